@@ -1,0 +1,16 @@
+# Notes
+
+## Open questions about the spec
+- **How wide are the integers?** The spec says "integer weight tables" and "byte shuffles", so weights and inputs are both `i8`. Outputs are 64-bit, so that no table is too wide for an exact answer. Wider weights or inputs would need a second kernel.
+- **What if the columns don't divide by four?** The last group is short. It keeps two weights like any other (or its only one), and its columns can be swapped.
+- **How long are swaps tried?** Until no single swap reduces the loss, or the caller's limit is reached. That needn't be the best of all orders.
+
+## Rules that must always hold
+1. Multiplying by the packed table gives exactly what plain multiplication by the pruned table gives, with my inputs in my own column order.
+2. Every group of four keeps two of my weights unchanged, and no weight that it discards is larger in magnitude than one that it keeps.
+3. Columns are swapped only if that reduces the total magnitude lost, so reordering never leaves me worse off.
+4. The report hides nothing: what was kept plus what it says was discarded is my table.
+
+## Other rules
+- Of two weights with the same magnitude, the one that comes first in its group is kept.
+- The magnitude of -128 is 128, so it beats 127.
