@@ -1,0 +1,40 @@
+// Tables and inputs for the tests.
+import random
+import ./model { Rows }
+import ./table { Table }
+
+// The kinds of numbers to draw. Most are chosen to cause ties, or to reach the ends of an i8.
+pub type Mix = uniform | tiny | extreme | sparse
+
+pub fn numbers(edit rng: random.Rng, mix: Mix, count: Size) -> List<i8> {
+  extremes: List<i8> = [-128, -128, -127, 127, 0]
+  List.filled_by(count, _ => match mix {
+    :uniform => i8(rng.below(256) - 128)
+    :tiny => i8(rng.below(5) - 2)
+    :extreme => extremes[rng.below(extremes.size)]
+    :sparse => if rng.below(3) == 0 { i8(rng.below(256) - 128) } else { 0 }
+  })
+}
+
+// A generated table. The ranges are small to keep the model quick, and other tests go beyond them.
+pub data Sample { height: Height, width: Width, mix: Mix, seed: u32 }
+pub type Height = Int where 1 <= it <= 36
+pub type Width = Int where 1 <= it <= 70
+
+pub fn Sample.rows(self) -> Rows { drawn_rows(@height, @width, @mix, @seed) }
+
+pub fn Sample.input(self) -> List<i8> { drawn_input(@width, @mix, @seed) }
+
+pub fn drawn_rows(height: Size, width: Size, mix: Mix, seed: u32 = 0) -> Rows {
+  var rng = random.new(seed)
+  List.filled_by(height, _ => numbers(edit rng, mix, width))
+}
+
+pub fn drawn_input(width: Size, mix: Mix, seed: u32 = 0) -> List<i8> {
+  var rng = random.new(~seed)
+  numbers(edit rng, mix, width)
+}
+
+pub fn table_of(rows: Rows) -> Table {
+  Table.new(rows.size, rows[0].size, rows.flat_map(row => copy row))
+}
