@@ -10,3 +10,11 @@ pub fn multiply(rows: Rows, input: [i8]) -> List<Int> {
     sum
   })
 }
+
+pub fn magnitude(weight: i8) -> Int { Int(weight).abs() }
+
+// Zeroes all but the two largest magnitudes. The sort is stable, so a tie goes to the earlier.
+pub fn prune_group(group: [i8]) -> List<i8> {
+  ranked = List.filled_by(group.size, at => at).sorted_by(at => -magnitude(group[at]))
+  List.filled_by(group.size, at => if ranked.first_items(2).has(at) { group[at] } else { 0 })
+}

@@ -1,0 +1,84 @@
+// Chooses the two weights that survive in a group of four.
+
+pub const group_size = 4
+
+pub type Position = u8 where it < group_size
+
+// The survivors of one group, in the order in which they stood there.
+pub data Pair { first: i8, second: i8, first_position: Position, second_position: Position }
+
+// The survivors of one row, with an item for each group. A group's positions take four bits: the
+// first survivor's are the low two, and the second's are the high two.
+pub data RowPairs { firsts: List<i8>, seconds: List<i8>, positions: List<u8> }
+  where seconds.size == firsts.size, positions.size == firsts.size
+
+pub fn RowPairs.zeros(groups: Size) -> RowPairs {
+  RowPairs {
+    firsts: List.filled(groups, i8(0)),
+    seconds: List.filled(groups, i8(0)),
+    positions: List.filled(groups, u8(0)),
+  }
+}
+
+pub inline fn RowPairs.get(self, group: Size) -> Pair {
+  require group < @firsts.size
+
+  Pair {
+    first: @firsts[group],
+    second: @seconds[group],
+    first_position: @positions[group] & 3,
+    second_position: (@positions[group] >> 2) & 3,
+  }
+}
+
+// A network of four comparisons, with no branches. The first two order each half of the group, and
+// the other two ask whether the loser of a half still beats the winner of the other half.
+inline fn two_largest(a: i8, b: i8, c: i8, d: i8) -> Pair {
+  spec group = [a, b, c, d]
+  spec first = Int(result.first_position)
+  spec second = Int(result.second_position)
+
+  // Two different weights of the group are kept, as they were.
+  claim first < second and result.first == group[first] and result.second == group[second]
+
+  // No discarded weight is larger than a kept one, and a tie goes to the earlier.
+  claim every other in 0..group_size {
+    if other != first and other != second {
+      outranks(group, first, other) and outranks(group, second, other)
+    }
+  }
+
+  a_wins = a.abs() >= b.abs()
+  c_wins = c.abs() >= d.abs()
+  keeps_left = min(a.abs(), b.abs()) >= max(c.abs(), d.abs())
+  keeps_right = min(c.abs(), d.abs()) > max(a.abs(), b.abs())
+
+  first_is_a = keeps_left | a_wins
+  second_is_c = c_wins & (not keeps_right)
+  Pair {
+    first: if keeps_right { c } else if first_is_a { a } else { b },
+    second: if keeps_left { b } else if second_is_c { c } else { d },
+    first_position: if keeps_right { 2 } else if first_is_a { 0 } else { 1 },
+    second_position: if keeps_left { 1 } else if second_is_c { 2 } else { 3 },
+  }
+}
+
+spec fn outranks(group: [i8], kept: Int, other: Int) -> Bool {
+  require 0 <= kept < group.size, 0 <= other < group.size
+
+  lead = Int(group[kept]).abs() - Int(group[other]).abs()
+  lead > 0 or (lead == 0 and kept < other)
+}
+
+// Runs the network on every group of a row, with one group in each vector lane.
+pub simd fn RowPairs.choose_from(edit self, row: [i8]) {
+  require row.size == @firsts.size * group_size
+
+  for group in 0..@firsts.size {
+    at = group * group_size
+    pair = two_largest(row[at], row[at + 1], row[at + 2], row[at + 3])
+    @firsts[group] = pair.first
+    @seconds[group] = pair.second
+    @positions[group] = pair.first_position | (pair.second_position << 2)
+  }
+}
