@@ -18,3 +18,7 @@ pub fn prune_group(group: [i8]) -> List<i8> {
   ranked = List.filled_by(group.size, at => at).sorted_by(at => -magnitude(group[at]))
   List.filled_by(group.size, at => if ranked.first_items(2).has(at) { group[at] } else { 0 })
 }
+
+pub fn prune(rows: Rows) -> Rows {
+  rows.map(row => row.chunks(4).list().flat_map(group => prune_group(group)))
+}

@@ -82,3 +82,27 @@ pub simd fn RowPairs.choose_from(edit self, row: [i8]) {
     @positions[group] = pair.first_position | (pair.second_position << 2)
   }
 }
+
+// Puts each survivor back in its place, with zeros between them.
+pub simd fn RowPairs.spread_into(self, edit row: [i8]) {
+  require row.size == @firsts.size * group_size
+
+  for group in 0..@firsts.size {
+    pair = @get(group)
+    at = group * group_size
+    row[at] = pair.weight_at(0)
+    row[at + 1] = pair.weight_at(1)
+    row[at + 2] = pair.weight_at(2)
+    row[at + 3] = pair.weight_at(3)
+  }
+}
+
+inline fn Pair.weight_at(self, position: Position) -> i8 {
+  if position == @first_position {
+    @first
+  } else if position == @second_position {
+    @second
+  } else {
+    0
+  }
+}

@@ -3,12 +3,7 @@ import ./model
 fn survivors_of(row: [i8]) -> List<i8> {
   var pairs = RowPairs.zeros(row.size / 4), kept = List.filled(row.size, i8(0))
   pairs.choose_from(row)
-  for group in 0..row.size / 4 {
-    pair = pairs.get(group)
-    kept[4 * group + pair.first_position] = pair.first
-    kept[4 * group + pair.second_position] = pair.second
-  }
-
+  pairs.spread_into(edit kept)
   kept
 }
 

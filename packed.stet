@@ -1,0 +1,41 @@
+// A pruned table in its packed form.
+import ./survivors { RowPairs, group_size }
+import ./table { Table }
+import ./tiles { Tiles }
+
+pub type Packed { pub readonly rows: Size, pub readonly columns: Size, tiles: Tiles }
+
+pub Packed is Equal
+
+// Keeps the two largest magnitudes in each group of four columns.
+pub fn pack(table: Table) -> Packed {
+  var tiles = Tiles.zeros(table.rows, table.columns)
+  var pairs = RowPairs.zeros(tiles.groups())
+
+  // The zeros at the end fill up a short group. They come last, so they lose every tie.
+  var padded = List.filled(tiles.groups() * group_size, i8(0))
+  for row in 0..table.rows {
+    padded[..table.columns].copy_from(table.row(row))
+    pairs.choose_from(padded)
+    tiles.store_row(row, pairs)
+  }
+
+  Packed { rows: table.rows, columns: table.columns, tiles }
+}
+
+// The pruned table, with a zero for each discarded weight.
+pub fn Packed.to_table(self) -> Table {
+  var weights = List<i8>()
+  var pairs = RowPairs.zeros(@tiles.groups())
+  var padded = List.filled(@tiles.groups() * group_size, i8(0))
+  for row in 0..@rows {
+    @tiles.load_row(row, edit pairs)
+    pairs.spread_into(edit padded)
+    weights.extend(padded[..@columns])
+  }
+
+  Table.new(@rows, @columns, weights) catch _ { panic("a packed table has a valid shape") }
+}
+
+// The memory that the packed form takes. The dense table takes one byte for each weight.
+pub fn Packed.size_in_bytes(self) -> Size { @tiles.size_in_bytes() }
