@@ -1,7 +1,8 @@
 // A pruned table in its packed form.
+import ./problem { Problem }
 import ./survivors { RowPairs, group_size }
 import ./table { Table }
-import ./tiles { Tiles }
+import ./tiles { Tiles, biased, max_run, slice_width }
 
 pub type Packed { pub readonly rows: Size, pub readonly columns: Size, tiles: Tiles }
 
@@ -39,3 +40,26 @@ pub fn Packed.to_table(self) -> Table {
 
 // The memory that the packed form takes. The dense table takes one byte for each weight.
 pub fn Packed.size_in_bytes(self) -> Size { @tiles.size_in_bytes() }
+
+// Multiplies the pruned table by an input, which has a number for each column.
+pub fn Packed.multiply(self, input: [i8]) -> List<Int> fails Problem {
+  var output = List.filled(@rows, 0)
+  @multiply_into(input, edit output)
+  output
+}
+
+// Like multiply, but overwrites an output that the caller owns, and doesn't use the heap.
+pub fn Packed.multiply_into(self, input: [i8], edit output: [Int]) fails Problem {
+  claim never allocates
+
+  if input.size != @columns { fail :wrong_input_size(@columns, input.size) }
+  if output.size != @rows { fail :wrong_output_size(@rows, output.size) }
+
+  output.fill(0)
+  var run = [u8(0); max_run]
+  for start in 0..@columns by max_run {
+    size = min(max_run, @columns - start)
+    for k in 0..size { run[k] = biased(input[start + k]) }
+    @tiles.add_products(start, run[..size.round_up(slice_width)], edit output)
+  }
+}

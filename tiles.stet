@@ -9,11 +9,14 @@
 // A byte of positions has the left slice's in its low four bits and the right slice's in its high
 // four. The last band may have fewer rows and its last tile may have no right slice. Neither is
 // padded, since that could make a small table larger than it was before pruning.
+part products
+
 import ./survivors { RowPairs, group_size }
 
 const band_height = 16
 const slice_groups = 4
 pub const slice_width = slice_groups * group_size
+const tile_width = 2 * slice_width
 const tile_planes = 5
 const vector_size = band_height * slice_groups
 
