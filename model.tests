@@ -19,6 +19,14 @@ pub fn prune_group(group: [i8]) -> List<i8> {
   List.filled_by(group.size, at => if ranked.first_items(2).has(at) { group[at] } else { 0 })
 }
 
-pub fn prune(rows: Rows) -> Rows {
-  rows.map(row => row.chunks(4).list().flat_map(group => prune_group(group)))
+// Prunes the groups that the order makes, and leaves each weight in its own column.
+pub fn prune(rows: Rows, order: [Int]) -> Rows {
+  rows.map(row => {
+    var pruned = copy row
+    for group in order.chunks(4) {
+      for at, weight in prune_group(group.map(column => row[column])) { pruned[group[at]] = weight }
+    }
+
+    pruned
+  })
 }

@@ -1,45 +1,51 @@
 // A pruned table in its packed form.
+import ./order { Order }
 import ./problem { Problem }
 import ./survivors { RowPairs, group_size }
 import ./table { Table }
 import ./tiles { Tiles, biased, max_run, slice_width }
 
-pub type Packed { pub readonly rows: Size, pub readonly columns: Size, tiles: Tiles }
+// The tiles hold the columns in their new order, but every method takes and gives the caller's.
+pub type Packed { pub readonly rows: Size, pub readonly columns: Size, order: Order, tiles: Tiles }
 
 pub Packed is Equal
 
-// Keeps the two largest magnitudes in each group of four columns.
-pub fn pack(table: Table) -> Packed {
+// Puts the columns in the given order, and keeps the two largest magnitudes in each group of four.
+pub fn pack(table: Table, take order: Order) -> Packed {
   var tiles = Tiles.zeros(table.rows, table.columns)
   var pairs = RowPairs.zeros(tiles.groups())
 
   // The zeros at the end fill up a short group. They come last, so they lose every tie.
   var padded = List.filled(tiles.groups() * group_size, i8(0))
   for row in 0..table.rows {
-    padded[..table.columns].copy_from(table.row(row))
+    order.gather(table.row(row), 0, edit padded[..table.columns], weight => weight)
     pairs.choose_from(padded)
     tiles.store_row(row, pairs)
   }
 
-  Packed { rows: table.rows, columns: table.columns, tiles }
+  Packed { rows: table.rows, columns: table.columns, order, tiles }
 }
 
-// The pruned table, with a zero for each discarded weight.
+// The caller's column that stands in each place. The first four make a group, then the next four.
+pub fn Packed.column_order(self) -> List<Int> { @order.columns() }
+
+// The pruned table, in the caller's column order and with a zero for each discarded weight.
 pub fn Packed.to_table(self) -> Table {
-  var weights = List<i8>()
+  columns = @column_order()
+  var weights = List.filled(@rows * @columns, i8(0))
   var pairs = RowPairs.zeros(@tiles.groups())
   var padded = List.filled(@tiles.groups() * group_size, i8(0))
   for row in 0..@rows {
     @tiles.load_row(row, edit pairs)
     pairs.spread_into(edit padded)
-    weights.extend(padded[..@columns])
+    for place, column in columns { weights[row * @columns + column] = padded[place] }
   }
 
   Table.new(@rows, @columns, weights) catch _ { panic("a packed table has a valid shape") }
 }
 
 // The memory that the packed form takes. The dense table takes one byte for each weight.
-pub fn Packed.size_in_bytes(self) -> Size { @tiles.size_in_bytes() }
+pub fn Packed.size_in_bytes(self) -> Size { @tiles.size_in_bytes() + @order.size_in_bytes() }
 
 // Multiplies the pruned table by an input, which has a number for each column.
 pub fn Packed.multiply(self, input: [i8]) -> List<Int> fails Problem {
@@ -59,7 +65,7 @@ pub fn Packed.multiply_into(self, input: [i8], edit output: [Int]) fails Problem
   var run = [u8(0); max_run]
   for start in 0..@columns by max_run {
     size = min(max_run, @columns - start)
-    for k in 0..size { run[k] = biased(input[start + k]) }
+    @order.gather(input, start, edit run[..size], value => biased(value))
     @tiles.add_products(start, run[..size.round_up(slice_width)], edit output)
   }
 }
