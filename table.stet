@@ -24,6 +24,13 @@ pub fn Table.new(rows: Int, columns: Int, take weights: List<i8>) -> Table fails
   Table { rows, columns, weights }
 }
 
+// A table of the same shape that holds other weights.
+pub fn Table.with_weights(self, take weights: List<i8>) -> Table {
+  require weights.size == @weights.size
+
+  Table { rows: @rows, columns: @columns, weights }
+}
+
 pub fn Table.row(self, row: Int) -> [i8] {
   require 0 <= row < @rows
   claim result.size == @columns

@@ -1,0 +1,63 @@
+// What pruning discarded. It's measured by comparing the packed table with the original.
+import ./table { Table }
+
+pub data Report {
+  // Each discarded weight in its original place, and a zero for each one that was kept.
+  discarded: Table,
+
+  // How many discarded weights weren't zero already, and the largest magnitude among them.
+  discarded_count: Int,
+  largest_discarded: Int,
+
+  // The sum of the magnitudes in the original table.
+  total_magnitude: Int,
+
+  // The magnitude that each row lost. Its output is off by at most this times the largest input.
+  lost_by_row: List<Int>,
+}
+
+// The total magnitude of the discarded weights.
+pub fn Report.lost(self) -> Int { @lost_by_row.sum() }
+
+pub fn compare(original: Table, pruned: Table) -> Report {
+  require pruned.rows == original.rows, pruned.columns == original.columns
+
+  // A weight was either kept or zeroed, so its difference fits in an i8.
+  differences =
+    List.filled_by(original.weights.size, at => original.weights[at] - pruned.weights[at])
+  discarded = original.with_weights(differences)
+  Report {
+    discarded_count: discarded.weights.count(weight => weight != 0),
+    largest_discarded: largest_magnitude(discarded.weights),
+    total_magnitude: total_magnitude(original.weights),
+    lost_by_row: List.filled_by(original.rows, row => total_magnitude(discarded.row(row))),
+    discarded,
+  }
+}
+
+simd fn total_magnitude(weights: [i8]) -> Int {
+  var total = 0
+  for weight in weights { total += weight.abs() }
+  total
+}
+
+simd fn largest_magnitude(weights: [i8]) -> Int {
+  var largest: u8 = 0
+  for weight in weights { largest = max(largest, weight.abs()) }
+  largest
+}
+
+pub Report is Shown {
+  fn text(self) -> Text {
+    """
+      Nonzero weights discarded: {@discarded_count} of {@discarded.weights.size}
+      Largest magnitude discarded: {@largest_discarded}
+      Magnitude lost: {share(@lost(), @total_magnitude)}
+      """
+  }
+}
+
+fn share(part: Int, whole: Int) -> Text {
+  percent = if whole == 0 { 0.0 } else { 100.0 * F64(part) / F64(whole) }
+  "{part} of {whole} ({percent.to_fixed(1)}%)"
+}

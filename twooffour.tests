@@ -1,0 +1,64 @@
+// The rules in NOTES.md, checked through the calls that a user makes.
+import ./model { magnitude }
+import ./samples { Sample, table_of }
+
+test "packed multiplication equals plain multiplication by the pruned table" (sample: Sample) {
+  rows = sample.rows()
+  pruning = prune(table_of(rows))
+  pruned = model.prune(rows, pruning.packed.column_order())
+  expect pruning.packed.to_table() == table_of(pruned)
+  expect pruning.packed.multiply(sample.input()) == model.multiply(pruned, sample.input())
+}
+
+test "no discarded weight is larger than a kept one in its group" (sample: Sample) {
+  pruning = prune(table_of(sample.rows()))
+  pruned = pruning.packed.to_table()
+  for row in 0..pruned.rows {
+    for group in pruning.packed.column_order().chunks(4) {
+      kept = group.map(column => magnitude(pruned.row(row)[column])).filter(size => size > 0)
+      discarded = group.map(column => magnitude(pruning.report.discarded.row(row)[column]))
+      expect kept.size <= 2
+      expect kept.size == 2 or discarded.all(size => size == 0)
+      expect discarded.all(lost => kept.all(size => lost <= size))
+    }
+  }
+}
+
+test "what's kept and what's reported add up to the original" (sample: Sample) {
+  original = table_of(sample.rows())
+  pruning = prune(original)
+  pruned = pruning.packed.to_table()
+  discarded = pruning.report.discarded.weights
+  for at, weight in original.weights {
+    expect [(weight, i8(0)), (i8(0), weight)].has((pruned.weights[at], discarded[at]))
+  }
+
+  expect pruning.report.total_magnitude == original.weights.sum(weight => magnitude(weight))
+  expect pruning.report.lost() == discarded.sum(weight => magnitude(weight))
+  expect pruning.report.discarded_count == discarded.count(weight => weight != 0)
+  expect pruning.report.largest_discarded == discarded.map(weight => magnitude(weight)).max()
+}
+
+test "an output is off by no more than its row's loss times the largest input" (sample: Sample) {
+  input = sample.input()
+  pruning = prune(table_of(sample.rows()))
+  exact = model.multiply(sample.rows(), input)
+  largest = input.map(value => magnitude(value)).max() else panic("an input isn't empty")
+  for row, output in pruning.packed.multiply(input) {
+    expect (output - exact[row]).abs() <= pruning.report.lost_by_row[row] * largest
+  }
+}
+
+test "a report prints as a summary" {
+  pruning = prune(table_of([[10, -3, 20, 0], [-128, -128, -128, 1]]))
+  expect pruning.report.lost_by_row == [3, 129]
+  expect "{pruning.report}" == """
+    Nonzero weights discarded: 3 of 8
+    Largest magnitude discarded: 128
+    Magnitude lost: 132 of 418 (31.6%)
+    """
+}
+
+test "a table of zeros loses nothing" {
+  expect "{prune(table_of([[0, 0, 0, 0]])).report}".contains("Magnitude lost: 0 of 0 (0.0%)")
+}
