@@ -30,3 +30,27 @@ pub fn prune(rows: Rows, order: [Int]) -> Rows {
     pruned
   })
 }
+
+// The total magnitude that's discarded from the groups that the order makes.
+pub fn loss(rows: Rows, order: [Int]) -> Int {
+  var lost = 0
+  for row in rows {
+    for group in order.chunks(4) {
+      sizes = group.map(column => magnitude(row[column])).sorted()
+      lost += sizes.first_items(max(sizes.size - 2, 0)).sum()
+    }
+  }
+
+  lost
+}
+
+// How much less is lost if the columns in two places of different groups are exchanged.
+pub fn gain(rows: Rows, order: [Int], one: Int, other: Int) -> Int {
+  var swapped = copy order
+  swapped.swap(one, other)
+  [one, other].sum(
+    place => loss(rows, group_at(order, place)) - loss(rows, group_at(swapped, place))
+  )
+}
+
+fn group_at(order: [Int], place: Int) -> [Int] { order[place / 4 * 4..].first_items(4) }
