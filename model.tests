@@ -54,3 +54,13 @@ pub fn gain(rows: Rows, order: [Int], one: Int, other: Int) -> Int {
 }
 
 fn group_at(order: [Int], place: Int) -> [Int] { order[place / 4 * 4..].first_items(4) }
+
+// The most that any one swap would gain, or 0 if none is useful.
+pub fn best_gain(rows: Rows, order: [Int]) -> Int {
+  var best = 0
+  for one in 0..order.size {
+    for other in 0..one / 4 * 4 { best = max(best, gain(rows, order, one, other)) }
+  }
+
+  best
+}

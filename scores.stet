@@ -9,7 +9,7 @@ import ./survivors { group_size }
 import ./table { Table }
 
 pub const block_width = 16
-pub const block_groups = block_width / group_size
+const block_groups = block_width / group_size
 
 // A vector holds a quad of four rows for a block of 16 places, with a 32-bit lane for each place.
 const quad_height = 4
