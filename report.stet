@@ -1,4 +1,5 @@
 // What pruning discarded. It's measured by comparing the packed table with the original.
+import ./search { Swap }
 import ./table { Table }
 
 pub data Report {
@@ -14,12 +15,18 @@ pub data Report {
 
   // The magnitude that each row lost. Its output is off by at most this times the largest input.
   lost_by_row: List<Int>,
+
+  // The swaps that were accepted, in the order they were made.
+  swaps: List<Swap>,
 }
 
 // The total magnitude of the discarded weights.
 pub fn Report.lost(self) -> Int { @lost_by_row.sum() }
 
-pub fn compare(original: Table, pruned: Table) -> Report {
+// What would have been lost with the columns left in their original order.
+pub fn Report.lost_without_swaps(self) -> Int { @lost() + @swaps.sum(made => made.gain) }
+
+pub fn compare(original: Table, pruned: Table, take swaps: List<Swap>) -> Report {
   require pruned.rows == original.rows, pruned.columns == original.columns
 
   // A weight was either kept or zeroed, so its difference fits in an i8.
@@ -32,6 +39,7 @@ pub fn compare(original: Table, pruned: Table) -> Report {
     total_magnitude: total_magnitude(original.weights),
     lost_by_row: List.filled_by(original.rows, row => total_magnitude(discarded.row(row))),
     discarded,
+    swaps,
   }
 }
 
@@ -49,10 +57,12 @@ simd fn largest_magnitude(weights: [i8]) -> Int {
 
 pub Report is Shown {
   fn text(self) -> Text {
+    swaps = @swaps.size.with_noun("column swap", "column swaps")
     """
       Nonzero weights discarded: {@discarded_count} of {@discarded.weights.size}
       Largest magnitude discarded: {@largest_discarded}
       Magnitude lost: {share(@lost(), @total_magnitude)}
+      Without the {swaps}: {share(@lost_without_swaps(), @total_magnitude)}
       """
   }
 }

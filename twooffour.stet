@@ -2,20 +2,29 @@
 
 pub module
 
+import ./order { Order }
 import ./packed { pack }
 import ./problem
 import ./report { compare }
+import ./search { arrange }
 import ./table
+
+pub type Gain = search.Gain
 
 pub type Packed = packed.Packed
 pub type Problem = problem.Problem
 pub type Report = report.Report
+pub type Swap = search.Swap
 pub type Table = table.Table
 
 pub data Pruning { packed: Packed, report: Report }
 
-// Keeps the two largest magnitudes in each group of four columns, and reports what was discarded.
-pub fn prune(original: Table) -> Pruning {
-  survivors = pack(original, :unchanged(original.columns))
-  Pruning { report: compare(original, survivors.to_table()), packed: survivors }
+// Swaps columns for as long as that reduces the total magnitude lost, and then keeps the two
+// largest magnitudes in each group of four. The search's time grows with the square of the table's
+// width, so `max_swaps` can stop it early. With 0, the columns stay where they are.
+pub fn prune(original: Table, max_swaps: Size? = none) -> Pruning {
+  arrangement = arrange(original, max_swaps)
+  order = Order.of(arrangement.columns) else panic("swaps leave every column in one place")
+  survivors = pack(original, order)
+  Pruning { report: compare(original, survivors.to_table(), arrangement.swaps), packed: survivors }
 }

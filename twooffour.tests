@@ -24,6 +24,24 @@ test "no discarded weight is larger than a kept one in its group" (sample: Sampl
   }
 }
 
+test "reordering never loses more than leaving the columns alone" (sample: Sample) {
+  rows = sample.rows()
+  given_order = List.filled_by(sample.width, column => column)
+  swapped = prune(table_of(rows))
+  unswapped = prune(table_of(rows), max_swaps: 0)
+  expect unswapped.packed.column_order() == given_order
+  expect unswapped.report.lost() == model.loss(rows, given_order)
+  expect swapped.report.lost_without_swaps() == unswapped.report.lost()
+  expect swapped.report.lost() <= unswapped.report.lost() - swapped.report.swaps.size
+}
+
+test "pruning a pruned table in its own groups loses nothing more" (sample: Sample) {
+  once = prune(table_of(sample.rows()), max_swaps: 0).packed.to_table()
+  again = prune(once)
+  expect again.report.swaps.is_empty()
+  expect again.packed.to_table() == once
+}
+
 test "what's kept and what's reported add up to the original" (sample: Sample) {
   original = table_of(sample.rows())
   pruning = prune(original)
@@ -50,12 +68,14 @@ test "an output is off by no more than its row's loss times the largest input" (
 }
 
 test "a report prints as a summary" {
-  pruning = prune(table_of([[10, -3, 20, 0], [-128, -128, -128, 1]]))
-  expect pruning.report.lost_by_row == [3, 129]
+  pruning =
+    prune(table_of([[9, -8, 7, 1, 0, 2, 0, 3], [-128, 127, 90, 0, 4, 0, 0, 5]]), max_swaps: 1)
+  expect pruning.report.lost_by_row == [3, 4]
   expect "{pruning.report}" == """
-    Nonzero weights discarded: 3 of 8
-    Largest magnitude discarded: 128
-    Magnitude lost: 132 of 418 (31.6%)
+    Nonzero weights discarded: 3 of 16
+    Largest magnitude discarded: 4
+    Magnitude lost: 7 of 384 (1.8%)
+    Without the 1 column swap: 98 of 384 (25.5%)
     """
 }
 
