@@ -1,4 +1,6 @@
 // A pruned table in its packed form.
+part saved
+
 import ./order { Order }
 import ./problem { Problem }
 import ./survivors { RowPairs, group_size }

@@ -90,3 +90,68 @@ test "multiply_into overwrites its output, unless a size is wrong" {
   packed.multiply_into([1, 1, 1, 1], edit output)
   expect output == [7, -1]
 }
+
+// Two rows of five columns, in the order 4, 1, 2, 3, 0. Later versions have to go on reading this.
+const saved_sample: List<u8> = [
+  '2', 'o', 'f', '4', 1,
+  0, 0, 0, 0, 0, 0, 0, 2,
+  0, 0, 0, 0, 0, 0, 0, 5,
+  1, 4, 1, 2, 3, 0,
+  0xfd, 9, 4, 0, 0b0100_1110,
+  7, 0x80, 6, 0, 0b0100_0100,
+]
+
+test "the saved format is the documented one" {
+  packed = packed_in([[9, 2, -3, 4, 1], [-128, 6, 0, 5, 7]], [4, 1, 2, 3, 0])
+  expect packed.to_bytes() == saved_sample
+  expect Packed.from_bytes(saved_sample) == packed
+}
+
+test "a saved table reads back the same" (sample: Sample) {
+  for columns in orders_to_try(sample.width) {
+    packed = packed_in(sample.rows(), columns)
+    expect Packed.from_bytes(packed.to_bytes()) == packed
+  }
+}
+
+test "a saved order reads back at each of its widths" {
+  (width, bytes_each) = each((256, 1), (260, 2), (65_536, 2), (65_540, 3))
+  packed = packed_in(drawn_rows(1, width, :uniform), shuffled(width, 1))
+  saved = packed.to_bytes()
+  expect saved.size == header_size + width * bytes_each + (width / 4 * 20).ceil_div(8)
+  expect Packed.from_bytes(saved) == packed
+}
+
+fn sample_with(at: Size, byte: u8) -> List<u8> {
+  var bytes = saved_sample
+  bytes[at] = byte
+  bytes
+}
+
+test "damaged bytes are refused" {
+  expect Packed.from_bytes(sample_with(0, 'x')) fails :not_a_packed_table
+  expect Packed.from_bytes(sample_with(4, 2)) fails :unknown_version(2)
+  expect Packed.from_bytes(sample_with(12, 0)) fails :empty_table
+  expect Packed.from_bytes(sample_with(each(5, 6, 13, 14), 0xff)) fails :damaged(:wrong_size)
+  expect Packed.from_bytes(saved_sample + [0]) fails :damaged(:wrong_size)
+  expect Packed.from_bytes(sample_with(21, 2)) fails :damaged(:bad_order)
+  expect Packed.from_bytes(sample_with(22, 1)) fails :damaged(:bad_order)
+  expect Packed.from_bytes(sample_with(22, 5)) fails :damaged(:bad_order)
+  expect Packed.from_bytes(sample_with(31, 0b0100_1010)) fails :damaged(:bad_position)
+  expect Packed.from_bytes(sample_with(31, 0b1001_1110)) fails :damaged(:bad_position)
+  expect Packed.from_bytes(sample_with(30, 1)) fails :damaged(:bad_position)
+}
+
+test "bytes that are cut short are refused" {
+  expect Packed.from_bytes(saved_sample[..each(4..saved_sample.size)]) fails :damaged(:wrong_size)
+}
+
+test "whatever is accepted with one byte changed still multiplies exactly" {
+  input: List<i8> = [3, -128, 127, 50, -7]
+  at = each(0..saved_sample.size)
+  for byte in 0..256 {
+    packed = Packed.from_bytes(sample_with(at, u8(byte))) catch _ { continue }
+    given = input.first_items(packed.columns)
+    expect packed.multiply(given) == packed.to_table().multiply(given)
+  }
+}

@@ -5,6 +5,15 @@ pub type Problem =
   | wrong_weight_count(rows: Int, columns: Int, given: Int)
   | wrong_input_size(needed: Int, given: Int)
   | wrong_output_size(needed: Int, given: Int)
+  | not_a_packed_table
+  | unknown_version(u8)
+  | damaged(Damage)
+
+pub table Damage | description: Str {
+  wrong_size     | "its size doesn't match its header"
+  bad_order      | "its column order is invalid"
+  bad_position   | "a weight has an impossible position"
+}
 
 pub Problem is Shown {
   fn text(self) -> Text {
@@ -14,6 +23,9 @@ pub Problem is Shown {
         "{given} weights don't make a table of {rows} by {columns}"
       :wrong_input_size(needed, given) => "the input's size is {given}, and has to be {needed}"
       :wrong_output_size(needed, given) => "the output's size is {given}, and has to be {needed}"
+      :not_a_packed_table => "these bytes aren't a packed table"
+      :unknown_version(version) => "the packed table has the unknown format version {version}"
+      :damaged(damage) => "the packed table is damaged: {damage.description}"
     }
   }
 }

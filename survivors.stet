@@ -7,16 +7,25 @@ pub type Position = u8 where it < group_size
 // The survivors of one group, in the order in which they stood there.
 pub data Pair { first: i8, second: i8, first_position: Position, second_position: Position }
 
+// Whether a group could hold this pair, if the table ends after this many more columns. A weight in
+// a column that isn't there would be multiplied by a stray input, so it has to be zero.
+pub fn Pair.fits(self, columns: Int) -> Bool {
+  @first_position < @second_position
+    and @first_position < columns
+    and (@second_position < columns or @second == 0)
+}
+
 // The survivors of one row, with an item for each group. A group's positions take four bits: the
 // first survivor's are the low two, and the second's are the high two.
 pub data RowPairs { firsts: List<i8>, seconds: List<i8>, positions: List<u8> }
   where seconds.size == firsts.size, positions.size == firsts.size
 
+// What a row of zeros is pruned to: each group keeps its first two.
 pub fn RowPairs.zeros(groups: Size) -> RowPairs {
   RowPairs {
     firsts: List.filled(groups, i8(0)),
     seconds: List.filled(groups, i8(0)),
-    positions: List.filled(groups, u8(0)),
+    positions: List.filled(groups, u8(0b01_00)),
   }
 }
 

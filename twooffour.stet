@@ -11,6 +11,7 @@ import ./table
 
 pub type Gain = search.Gain
 
+pub type Damage = problem.Damage
 pub type Packed = packed.Packed
 pub type Problem = problem.Problem
 pub type Report = report.Report

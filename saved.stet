@@ -1,0 +1,100 @@
+// A packed table as bytes, so that it can be pruned on one machine and used on another. The format
+// doesn't depend on how the tiles lie in memory. Its numbers are big-endian:
+//
+//     "2of4", and the version 1, in a byte
+//     the counts of rows and of columns, in 8 bytes each
+//     1 if the columns are reordered or else 0, in a byte
+//     if they are, the column in each place, in as few bytes as the last column's number takes
+//     for each row: every group's first survivor, then every group's second, and then their
+//       positions, with an even group's in a byte's low four bits and the next one's in its high four
+part of packed
+
+const magic = "2of4"
+const version = 1
+const header_size = 22
+
+fn bytes_per_column(columns: Size) -> Size { (columns - 1).bit_width().ceil_div(8) }
+
+pub fn Packed.to_bytes(self) -> List<u8> {
+  is_reordered = @order is not :unchanged(_)
+  var out = copy magic.bytes
+  out.push(version)
+  out.put_be64(u64(@rows))
+  out.put_be64(u64(@columns))
+  out.push(if is_reordered { 1 } else { 0 })
+  if is_reordered {
+    for column in @column_order() {
+      out.extend(u64(column).be_bytes().last_items(bytes_per_column(@columns)))
+    }
+  }
+
+  groups = @columns.ceil_div(group_size)
+  var pairs = RowPairs.zeros(@tiles.groups())
+  for row in 0..@rows {
+    @tiles.load_row(row, edit pairs)
+    for weight in pairs.firsts[..groups] { out.push(u8.wrap(weight)) }
+    for weight in pairs.seconds[..groups] { out.push(u8.wrap(weight)) }
+    for group in 0..groups by 2 {
+      next = if group + 1 < groups { pairs.positions[group + 1] } else { 0 }
+      out.push(pairs.positions[group] | (next << 4))
+    }
+  }
+
+  out
+}
+
+// Checks everything that multiplication relies on. There's no checksum, so a changed weight passes.
+pub fn Packed.from_bytes(bytes: [u8]) -> Packed fails Problem {
+  if not bytes.starts_with(magic) { fail :not_a_packed_table }
+  if bytes.size < header_size { fail :damaged(:wrong_size) }
+  if bytes[4] != version { fail :unknown_version(bytes[4]) }
+
+  rows = Size.of(bytes.load_be64(5)) else fail :damaged(:wrong_size)
+  columns = Size.of(bytes.load_be64(13)) else fail :damaged(:wrong_size)
+  if rows == 0 or columns == 0 { fail :empty_table }
+  if bytes[21] > 1 { fail :damaged(:bad_order) }
+
+  // The size is checked before anything is allocated, so a false header can't fill the memory.
+  is_reordered = bytes[21] == 1
+  groups = columns.ceil_div(group_size)
+  row_size = 2 * groups + groups.ceil_div(2)
+  rows_start = header_size + if is_reordered { columns * bytes_per_column(columns) } else { 0 }
+  if rows.checked_mul(row_size) != bytes.size - rows_start { fail :damaged(:wrong_size) }
+
+  order: Order = if is_reordered {
+    read_order(bytes[header_size..rows_start], columns)
+  } else {
+    :unchanged(columns)
+  }
+
+  var tiles = Tiles.zeros(rows, columns)
+  var pairs = RowPairs.zeros(tiles.groups())
+  for row in 0..rows {
+    start = rows_start + row * row_size
+    read_row(bytes[start..start + row_size], columns, edit pairs)
+    tiles.store_row(row, pairs)
+  }
+
+  Packed { rows, columns, order, tiles }
+}
+
+fn read_order(bytes: [u8], columns: Size) -> Order fails Problem {
+  width = bytes_per_column(columns)
+  listed = List.filled_by(columns, place => {
+    var column = 0
+    for byte in bytes[place * width..(place + 1) * width] { column = column * 256 + byte }
+    column
+  })
+
+  Order.of(listed) else fail :damaged(:bad_order)
+}
+
+fn read_row(bytes: [u8], columns: Size, edit pairs: RowPairs) fails Problem {
+  groups = columns.ceil_div(group_size)
+  for group in 0..groups {
+    pairs.firsts[group] = i8.wrap(bytes[group])
+    pairs.seconds[group] = i8.wrap(bytes[groups + group])
+    pairs.positions[group] = (bytes[2 * groups + group / 2] >> (group % 2 * 4)) & 0x0f
+    if not pairs.get(group).fits(columns - group * group_size) { fail :damaged(:bad_position) }
+  }
+}
