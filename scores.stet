@@ -70,7 +70,7 @@ inline fn middle(a: u8, b: u8, c: u8) -> u8 { max(min(a, b), min(max(a, b), c)) 
 
 // The rule at the top of this file, for one row: the least sum of two of the four magnitudes is
 // what the group loses.
-proof fn loss_splits(own: u8, a: u8, b: u8, c: u8) {
+pub proof fn loss_splits(own: u8, a: u8, b: u8, c: u8) {
   spec loss = min(min(min(own + a, own + b), min(own + c, a + b)), min(a + c, b + c))
 
   claim loss == min(a, min(b, c)) + min(middle(a, b, c), own)

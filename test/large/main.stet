@@ -1,0 +1,107 @@
+// Checks the rules on large and awkward tables. Tests run vector code a lane at a time, so this is
+// built as an optimized program, which uses the processor's real instructions.
+import random
+import twooffour { Packed, Pruning, Table, prune }
+
+data Broken { rule: Text }
+
+fn check(rule: Str, holds: Bool) {
+  if not holds { fail Broken { rule } }
+}
+
+fn magnitude(weight: i8) -> Int { Int(weight).abs() }
+
+// A quarter of the numbers are at an end of the range, where a saturating instruction would show.
+fn numbers(count: Size, edit rng: random.Rng) -> List<i8> {
+  List.filled_by(count, _ => match rng.below(8) {
+    0 => i8(-128)
+    1 => i8(127)
+    else => i8(rng.below(256) - 128)
+  })
+}
+
+fn loss_of(table: Table, group: [Int]) -> Int {
+  var lost = 0
+  for row in 0..table.rows {
+    sizes = group.map(column => magnitude(table.row(row)[column])).sorted()
+    lost += sizes.first_items(max(sizes.size - 2, 0)).sum()
+  }
+
+  lost
+}
+
+fn group_at(order: [Int], place: Int) -> [Int] { order[place / 4 * 4..].first_items(4) }
+
+fn check_swaps(table: Table, pruning: Pruning) {
+  var order = List.filled_by(table.columns, place => place)
+  for made in pruning.report.swaps {
+    places = [made.column, made.other_column].map(
+      column => order.find(column) else panic("no such column")
+    )
+    before = places.sum(place => loss_of(table, group_at(order, place)))
+    order.swap(places[0], places[1])
+    after = places.sum(place => loss_of(table, group_at(order, place)))
+    check("a swap reduces the loss by its gain", after < before and before - after == made.gain)
+  }
+
+  check("the swaps give the order", order == pruning.packed.column_order())
+}
+
+// The loss is the least that the order allows only if every group keeps its two largest.
+fn check_survivors(table: Table, pruning: Pruning) {
+  pruned = pruning.packed.to_table()
+  for at, weight in pruned.weights {
+    check("kept weights are unchanged", weight == 0 or weight == table.weights[at])
+  }
+
+  var least = 0
+  for group in pruning.packed.column_order().chunks(4) {
+    least += loss_of(table, group)
+    check("a group keeps at most two", loss_of(pruned, group) == 0)
+  }
+
+  lost = table.weights.sum(w => magnitude(w)) - pruned.weights.sum(w => magnitude(w))
+  check("the smallest are discarded", lost == least)
+  check("the report has the loss", lost == pruning.report.lost())
+}
+
+fn check_product(packed: Packed, input: [i8]) {
+  pruned = packed.to_table()
+  expected = List.filled_by(pruned.rows, row => {
+    var sum = 0
+    for column, weight in pruned.row(row) { sum += Int(weight) * Int(input[column]) }
+    sum
+  })
+
+  check("packed multiplication is exact", packed.multiply(input) == expected)
+  check("plain multiplication is exact", pruned.multiply(input) == expected)
+}
+
+fn check_table(table: Table, max_swaps: Size?, edit rng: random.Rng) {
+  pruning = prune(table, max_swaps)
+  check_swaps(table, pruning)
+  check_survivors(table, pruning)
+  check_product(pruning.packed, numbers(table.columns, edit rng))
+  for extreme in [-128, 127] {
+    check_product(pruning.packed, List.filled(table.columns, i8(extreme)))
+  }
+
+  check("a saved table reads back", Packed.from_bytes(pruning.packed.to_bytes()) == pruning.packed)
+}
+
+fn check_random(rows: Size, columns: Size, max_swaps: Size?, edit rng: random.Rng) {
+  check_table(Table.new(rows, columns, numbers(rows * columns, edit rng)), max_swaps, edit rng)
+}
+
+fn main() {
+  var rng = random.new(24)
+  for rows in 1..=34 {
+    for columns in 1..=67 { check_random(rows, columns, none, edit rng) }
+  }
+
+  check_random(1001, 4099, none, edit rng)
+  check_random(270_001, 9, none, edit rng)
+  check_random(3, 300_001, 50, edit rng)
+  check_table(Table.new(17, 270_000, List.filled(17 * 270_000, i8(-128))), 0, edit rng)
+  Console.print("Every rule held.")
+}
