@@ -37,19 +37,46 @@ pub fn Order.size_in_bytes(self) -> Size {
   }
 }
 
-// Fills `out` with the converted values of the places from `start` on.
-pub fn Order.gather<T: Plain>(
-  self,
-  values: [i8],
-  start: Size,
-  edit out: [T],
-  convert: fn(i8) -> T,
-) {
+// Fills `out` with the values of the columns in the places from `start` on.
+pub fn Order.gather(self, values: [i8], start: Size, edit out: [i8]) {
   end = start + out.size
   match self {
-    :unchanged(_) => for k, value in values[start..end] { out[k] = convert(value) }
-    :narrow(columns) => for k, column in columns[start..end] { out[k] = convert(values[column]) }
-    :medium(columns) => for k, column in columns[start..end] { out[k] = convert(values[column]) }
-    :wide(columns) => for k, column in columns[start..end] { out[k] = convert(values[column]) }
+    :unchanged(_) => out.copy_from(values[start..end])
+    :narrow(columns) => shuffle(values, columns[start..end], edit out)
+    :medium(columns) => for k, column in columns[start..end] { out[k] = values[column] }
+    :wide(columns) => for k, column in columns[start..end] { out[k] = values[column] }
+  }
+}
+
+// The most bytes that a shuffle can choose among.
+const window_size = 64
+
+// Fetching a small table's inputs one at a time can take as long as multiplying them. So this
+// shuffles each window of the values into a whole vector of places. A last window, or a last
+// vector, that would run past the end is moved back to overlap the one before it.
+simd fn shuffle(values: [i8], columns: [u8], edit out: [i8]) {
+  require values.size <= 1 << 8, columns.size == out.size
+
+  if min(values.size, out.size) < window_size {
+    for k, column in columns { out[k] = values[column] }
+    return
+  }
+
+  for next_place in 0..out.size by window_size {
+    place = min(next_place, out.size - window_size)
+    var found = [u8(0); window_size]
+    for next_column in 0..values.size by window_size {
+      first = min(next_column, values.size - window_size)
+      var window = [u8(0); window_size]
+      for k in 0..window_size { window[k] = u8.wrap(values[first + k]) }
+      for k in 0..window_size {
+        // A column before the window wraps to an offset beyond it.
+        offset = columns[place + k] -% u8(first)
+        value = window[Int(offset & (window_size - 1))]
+        found[k] = if offset < window_size { value } else { found[k] }
+      }
+    }
+
+    for k in 0..window_size { out[place + k] = i8.wrap(found[k]) }
   }
 }

@@ -5,7 +5,7 @@ import ./order { Order }
 import ./problem { Problem }
 import ./survivors { RowPairs, group_size }
 import ./table { Table }
-import ./tiles { Tiles, biased, max_run, slice_width }
+import ./tiles { Tiles, max_run, slice_width }
 
 // The tiles hold the columns in their new order, but every method takes and gives the caller's.
 pub type Packed { pub readonly rows: Size, pub readonly columns: Size, order: Order, tiles: Tiles }
@@ -20,7 +20,7 @@ pub fn pack(table: Table, take order: Order) -> Packed {
   // The zeros at the end fill up a short group. They come last, so they lose every tie.
   var padded = List.filled(tiles.groups() * group_size, i8(0))
   for row in 0..table.rows {
-    order.gather(table.row(row), 0, edit padded[..table.columns], weight => weight)
+    order.gather(table.row(row), 0, edit padded[..table.columns])
     pairs.choose_from(padded)
     tiles.store_row(row, pairs)
   }
@@ -64,10 +64,10 @@ pub fn Packed.multiply_into(self, input: [i8], edit output: [Int]) fails Problem
   if output.size != @rows { fail :wrong_output_size(@rows, output.size) }
 
   output.fill(0)
-  var run = [u8(0); max_run]
+  var run = [i8(0); max_run]
   for start in 0..@columns by max_run {
     size = min(max_run, @columns - start)
-    @order.gather(input, start, edit run[..size], value => biased(value))
+    @order.gather(input, start, edit run[..size])
     @tiles.add_products(start, run[..size.round_up(slice_width)], edit output)
   }
 }

@@ -5,11 +5,11 @@ part of tiles
 // 2^15 in magnitude, so its 32 bits never wrap.
 pub const max_run = 2048
 
-// Processors multiply unsigned bytes by signed ones. So the kernel takes each input with this added
-// to it, and subtracts as many times the sum of the row's weights at the end.
+// Processors multiply unsigned bytes by signed ones. So the kernel adds this to each input, and
+// subtracts as many times the sum of the row's weights at the end.
 const input_bias = 128
 
-pub inline fn biased(input: i8) -> u8 {
+inline fn biased(input: i8) -> u8 {
   claim result == input + input_bias
 
   u8.wrap(input) ^ input_bias
@@ -18,9 +18,9 @@ pub inline fn biased(input: i8) -> u8 {
 // For each row of a band, the sum of its weights times their biased inputs, and of its weights.
 data Sums { products: [i32; band_height], weights: [i32; band_height] }
 
-// Adds the products of a run of columns to every row's output. The inputs are biased, and in the
-// packed order. Those that only fill up the last slice meet zero weights, so they may be anything.
-pub simd fn Tiles.add_products(self, first_column: Size, inputs: [u8], edit output: [Int]) {
+// Adds the products of a run of columns to every row's output. The inputs are in the packed
+// order. Those that only fill up the last slice meet zero weights, so they may be anything.
+pub simd fn Tiles.add_products(self, first_column: Size, inputs: [i8], edit output: [Int]) {
   require first_column % tile_width == 0, inputs.size % slice_width == 0, inputs.size <= max_run
   require first_column + inputs.size <= @slices * slice_width, output.size == @rows
 
@@ -35,7 +35,7 @@ pub simd fn Tiles.add_products(self, first_column: Size, inputs: [u8], edit outp
   }
 }
 
-inline fn band_totals(bytes: [u8], plane_size: PlaneSize, inputs: [u8]) -> [i32; band_height] {
+inline fn band_totals(bytes: [u8], plane_size: PlaneSize, inputs: [i8]) -> [i32; band_height] {
   var sums = Sums { products: [0; band_height], weights: [0; band_height] }
   var at: Size = 0, column: Size = 0
   while column + tile_width <= inputs.size {
@@ -73,13 +73,13 @@ inline fn Sums.add_slice(
   tile: [u8],
   plane_size: PlaneSize,
   positions: Vector,
-  inputs: [u8],
+  inputs: [i8],
   side: Side,
 ) {
   require inputs.size == slice_width
 
   var choices = [u8(0); slice_width]
-  for k in 0..slice_width { choices[k] = inputs[k] }
+  for k in 0..slice_width { choices[k] = biased(inputs[k]) }
 
   if side is :left {
     @add_plane(load(tile, plane_size), select(choices, positions, 0))

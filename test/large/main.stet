@@ -99,6 +99,7 @@ fn main() {
     for columns in 1..=67 { check_random(rows, columns, none, edit rng) }
   }
 
+  for columns in 68..=260 { check_random(5, columns, none, edit rng) }
   check_random(1001, 4099, none, edit rng)
   check_random(270_001, 9, none, edit rng)
   check_random(3, 300_001, 50, edit rng)
