@@ -6,6 +6,8 @@ pub type Order = unchanged(size: Size) | narrow(List<u8>) | medium(List<u16>) | 
 
 // Returns none unless every column stands in exactly one place.
 pub fn Order.of(columns: [Int]) -> Order? {
+  claim if result is some(order) { order.columns() == columns }
+
   var is_placed = List.filled(columns.size, false), has_moved = false
   for place, column in columns {
     if not (0 <= column < columns.size) or is_placed[column] { return none }

@@ -43,19 +43,7 @@ pub inline fn RowPairs.get(self, group: Size) -> Pair {
 // A network of four comparisons, with no branches. The first two order each half of the group, and
 // the other two ask whether the loser of a half still beats the winner of the other half.
 inline fn two_largest(a: i8, b: i8, c: i8, d: i8) -> Pair {
-  spec group = [a, b, c, d]
-  spec first = Int(result.first_position)
-  spec second = Int(result.second_position)
-
-  // Two different weights of the group are kept, as they were.
-  claim first < second and result.first == group[first] and result.second == group[second]
-
-  // No discarded weight is larger than a kept one, and a tie goes to the earlier.
-  claim every other in 0..group_size {
-    if other != first and other != second {
-      outranks(group, first, other) and outranks(group, second, other)
-    }
-  }
+  claim result.is_best_of([a, b, c, d])
 
   a_wins = a.abs() >= b.abs()
   c_wins = c.abs() >= d.abs()
@@ -72,18 +60,44 @@ inline fn two_largest(a: i8, b: i8, c: i8, d: i8) -> Pair {
   }
 }
 
-spec fn outranks(group: [i8], kept: Int, other: Int) -> Bool {
-  require 0 <= kept < group.size, 0 <= other < group.size
+// Two different weights of the group are kept, as they were. No discarded weight is larger in
+// magnitude than a kept one, and a tie goes to the earlier.
+spec fn Pair.is_best_of(self, group: [i8; group_size]) -> Bool {
+  first = Int(@first_position)
+  second = Int(@second_position)
+  first < second
+    and @first == group[first]
+    and @second == group[second]
+    and every other in 0..group_size {
+      other == first
+        or other == second
+        or (outranks(group, first, other) and outranks(group, second, other))
+    }
+}
+
+spec fn outranks(group: [i8; group_size], kept: Int, other: Int) -> Bool {
+  require 0 <= kept < group_size, 0 <= other < group_size
 
   lead = Int(group[kept]).abs() - Int(group[other]).abs()
   lead > 0 or (lead == 0 and kept < other)
+}
+
+spec fn group_of(row: [i8], group: Int) -> [i8; group_size] {
+  require 0 <= group, (group + 1) * group_size <= row.size
+
+  [row[4 * group], row[4 * group + 1], row[4 * group + 2], row[4 * group + 3]]
 }
 
 // Runs the network on every group of a row, with one group in each vector lane.
 pub simd fn RowPairs.choose_from(edit self, row: [i8]) {
   require row.size == @firsts.size * group_size
 
+  claim @firsts.size == old @firsts.size
+  claim every group in 0..@firsts.size { @get(group).is_best_of(group_of(row, group)) }
+
   for group in 0..@firsts.size {
+    invariant every done in 0..group { @get(done).is_best_of(group_of(row, done)) }
+
     at = group * group_size
     pair = two_largest(row[at], row[at + 1], row[at + 2], row[at + 3])
     @firsts[group] = pair.first

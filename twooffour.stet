@@ -24,8 +24,30 @@ pub data Pruning { packed: Packed, report: Report }
 // largest magnitudes in each group of four. The search's time grows with the square of the table's
 // width, so `max_swaps` can stop it early. With 0, the columns stay where they are.
 pub fn prune(original: Table, max_swaps: Size? = none) -> Pruning {
+  spec pruned = result.packed.to_table()
+
+  // Nothing is invented or hidden, and every swap lowers what's really lost.
+  tested claim every at, weight in original.weights {
+    pruned.weights[at] + result.report.discarded.weights[at] == weight
+  }
+
+  tested claim result.report.lost() == least_loss(original, result.packed.column_order())
+  tested claim result.report.lost_without_swaps()
+    == least_loss(original, range_list(0, original.columns))
+
   arrangement = arrange(original, max_swaps)
   order = Order.of(arrangement.columns) else panic("swaps leave every column in one place")
   survivors = pack(original, order)
   Pruning { report: compare(original, survivors.to_table(), arrangement.swaps), packed: survivors }
+}
+
+// The magnitude that's lost if every group of the order keeps its two largest.
+spec fn least_loss(original: Table, order: [Int]) -> Int {
+  range_list(0, original.rows).sum(row => {
+    range_list(0, order.size.ceil_div(4)).sum(group => {
+      columns = order[4 * group..min(4 * group + 4, order.size)]
+      sizes = columns.map(column => Int(original.row(row)[column]).abs()).sorted()
+      sizes[..max(sizes.size - 2, 0)].sum()
+    })
+  })
 }
