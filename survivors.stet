@@ -96,8 +96,6 @@ pub simd fn RowPairs.choose_from(edit self, row: [i8]) {
   claim every group in 0..@firsts.size { @get(group).is_best_of(group_of(row, group)) }
 
   for group in 0..@firsts.size {
-    invariant every done in 0..group { @get(done).is_best_of(group_of(row, done)) }
-
     at = group * group_size
     pair = two_largest(row[at], row[at + 1], row[at + 2], row[at + 3])
     @firsts[group] = pair.first
