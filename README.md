@@ -49,7 +49,7 @@ A wrong size, or bytes that aren't a valid packed table, fail with a `Problem`.
 ## Size and speed
 A group takes 20 bits in place of 32. The column order costs a byte for each column (two above 256 columns, and more above 65,536), and in memory a row is rounded up to 16 columns. So **a table with only a few rows may not shrink**. Compare `size_in_bytes()`, and try `max_swaps: 0`, which needs no order.
 
-These are from bench/main.stet, on one core of a shared Xeon with AVX-512. Times vary by up to half between runs.
+These are from bench/main.stet, on one core of a shared Xeon with AVX-512. Times vary by up to half between runs. "Dense" is `Table.multiply`, a plain loop that the compiler vectorizes.
 
 | Rows by columns | Packed size | Lost without swaps | Lost with them | `prune` | `multiply` | Against dense |
 |-|-|-|-|-|-|-|
