@@ -64,3 +64,34 @@ pub fn best_gain(rows: Rows, order: [Int]) -> Int {
 
   best
 }
+
+// The search in NOTES.md's words, as each swap's two columns and its gain. Groups are visited in
+// turn, and each makes its best swap for as long as it has a useful one.
+pub fn swaps(rows: Rows) -> List<(Int, Int, Int)> {
+  var order = List.filled_by(rows[0].size, place => place), made = List<(Int, Int, Int)>()
+  loop {
+    count_before = made.size
+    for group in 0..order.size.ceil_div(4) {
+      while best_swap(rows, order, group) is some((one, other, saved)) {
+        made.push((order[one], order[other], saved))
+        order.swap(one, other)
+      }
+    }
+
+    if made.size == count_before { return made }
+  }
+}
+
+// Of equal swaps, this takes the one whose other place is first, and then whose own place is.
+fn best_swap(rows: Rows, order: [Int], group: Int) -> (Int, Int, Int)? {
+  var best = (0, 0, 0)
+  for other in 0..order.size {
+    if other / 4 == group { continue }
+    for one in 4 * group..min(4 * group + 4, order.size) {
+      saved = gain(rows, order, one, other)
+      if saved > best.2 { best = (one, other, saved) }
+    }
+  }
+
+  if best.2 > 0 { best } else { none }
+}

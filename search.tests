@@ -37,6 +37,20 @@ test "no useful swap is left in a table of many blocks" {
   expect model.best_gain(rows, arrangement.columns) == 0
 }
 
+fn listed(arrangement: Arrangement) -> List<(Int, Int, Int)> {
+  arrangement.swaps.map(made => (Int(made.column), Int(made.other_column), Int(made.gain)))
+}
+
+test "the swaps are the plain search's" (height: Few, width: samples.Width, mix: Mix, seed: u32) {
+  rows = drawn_rows(height, width, mix, seed)
+  expect listed(arrange(table_of(rows), none)) == model.swaps(rows)
+}
+
+test "the swaps are the plain search's in a table of many blocks" {
+  rows = drawn_rows(5, 150, each(Mix.all))
+  expect listed(arrange(table_of(rows), none)) == model.swaps(rows)
+}
+
 test "crowded weights are spread out, best swap first" {
   arrangement = arrange(table_of([[9, 8, 7, 6, 0, 0, 0, 0]]), none)
   expect arrangement.columns == [4, 5, 2, 3, 0, 1, 6, 7]
