@@ -5,7 +5,7 @@ import ./order { Order }
 import ./problem { Problem }
 import ./survivors { RowPairs, group_size }
 import ./table { Table }
-import ./tiles { Tiles, max_run, slice_width }
+import ./tiles { Tiles, prepare, run_width }
 
 // The tiles hold the columns in their new order, but every method takes and gives the caller's.
 pub type Packed { pub readonly rows: Size, pub readonly columns: Size, order: Order, tiles: Tiles }
@@ -63,11 +63,11 @@ pub fn Packed.multiply_into(self, input: [i8], edit output: [Int]) fails Problem
   if input.size != @columns { fail :wrong_input_size(@columns, input.size) }
   if output.size != @rows { fail :wrong_output_size(@rows, output.size) }
 
-  output.fill(0)
-  var run = [i8(0); max_run]
-  for start in 0..@columns by max_run {
-    size = min(max_run, @columns - start)
+  var run = [i8(0); run_width], inputs = [u8(0); run_width]
+  for start in 0..@columns by run_width {
+    size = min(run_width, @columns - start)
     @order.gather(input, start, edit run[..size])
-    @tiles.add_products(start, run[..size.round_up(slice_width)], edit output)
+    prepare(run[..size.round_up(64)], edit inputs)
+    @tiles.multiply_run(start / run_width, inputs, edit output)
   }
 }

@@ -30,7 +30,11 @@ fn expect_same_survivors(rows: model.Rows) {
 test "packing keeps what the model keeps" (sample: Sample) { expect_same_survivors(sample.rows()) }
 
 test "packing works on each side of a band, a group, a slice and a tile" {
-  rows = drawn_rows(each(1, 15, 16, 17, 33), each(1, 2, 3, 4, 5, 16, 17, 32, 33, 49), :uniform)
+  rows = drawn_rows(
+    each(1, 8, 9, 15, 16, 17, 33, 49, 64, 65, 130),
+    each(1, 2, 3, 4, 5, 16, 17, 32, 33, 49),
+    :uniform,
+  )
   expect_same_survivors(rows)
 }
 
@@ -38,15 +42,17 @@ fn packed_size(rows: Size, columns: Size) -> Int {
   packed_as_given(drawn_rows(rows, columns, :uniform)).size_in_bytes()
 }
 
-// A group takes 20 bits. A short band only adds the slack for one load: 52 bytes for three rows.
+// A group takes 20 bits, and a row has a sum of four bytes for each run. A short band only adds the
+// slack for one load: 52 bytes for three rows.
 test packed_size {
-  16, 32 => 320
-  64, 64 => 2560
-  3, 256 => 532
+  16, 32   => 384
+  64, 64   => 2816
+  3, 256   => 544
+  16, 4096 => 41_088
 }
 
 test "the size counts the column order" {
-  expect packed_in(drawn_rows(16, 32, :uniform), shuffled(32, 1)).size_in_bytes() == 320 + 32
+  expect packed_in(drawn_rows(16, 32, :uniform), shuffled(32, 1)).size_in_bytes() == 384 + 32
 }
 
 fn expect_exact_product(rows: model.Rows, input: [i8]) {
@@ -63,14 +69,14 @@ test "packed multiplication is plain multiplication by the pruned table" (sample
 test "multiplication works on each side of a band, a group, a slice and a tile" {
   width = each(1, 2, 3, 4, 5, 16, 17, 32, 33, 49)
   expect_exact_product(
-    drawn_rows(each(1, 15, 16, 17, 33), width, :uniform),
+    drawn_rows(each(1, 8, 9, 15, 16, 17, 33, 49, 64, 65, 130), width, :uniform),
     drawn_input(width, :uniform),
   )
 }
 
 test "multiplication works across the kernel's runs of columns" {
-  width = each(max_run - 1, max_run, max_run + 1, 2 * max_run + 37)
-  expect_exact_product(drawn_rows(each(2, 17), width, :uniform), drawn_input(width, :uniform))
+  width = each(run_width - 1, run_width, run_width + 1, 2 * run_width + 37)
+  expect_exact_product(drawn_rows(each(2, 17, 65), width, :uniform), drawn_input(width, :uniform))
 }
 
 test "the largest products neither saturate nor wrap" {

@@ -1,12 +1,8 @@
 // The multiplication kernel, which reads a band of tiles as it lies in memory.
 part of tiles
 
-// The most columns that one call takes. A lane then adds 1,024 products that are each less than
-// 2^15 in magnitude, so its 32 bits never wrap.
-pub const max_run = 2048
-
-// Processors multiply unsigned bytes by signed ones. So the kernel adds this to each input, and
-// subtracts as many times the sum of the row's weights at the end.
+// Processors multiply unsigned bytes by signed ones. So this is added to each input, and the kernel
+// starts each row at as many times the sum of its weights below zero.
 const input_bias = 128
 
 inline fn biased(input: i8) -> u8 {
@@ -15,82 +11,141 @@ inline fn biased(input: i8) -> u8 {
   u8.wrap(input) ^ input_bias
 }
 
-// For each row of a band, the sum of its weights times their biased inputs, and of its weights.
-data Sums { products: [i32; band_height], weights: [i32; band_height] }
+type Vector = [u8; vector_size]
+type Sums = [i32; lanes]
 
-// Adds the products of a run of columns to every row's output. The inputs are in the packed
-// order. Those that only fill up the last slice meet zero weights, so they may be anything.
-pub simd fn Tiles.add_products(self, first_column: Size, inputs: [i8], edit output: [Int]) {
-  require first_column % tile_width == 0, inputs.size % slice_width == 0, inputs.size <= max_run
-  require first_column + inputs.size <= @slices * slice_width, output.size == @rows
+// Turns two tiles' inputs into what the kernel reads. They're biased, and a right slice has its
+// four groups' first inputs together, then their second, and so on. That lets its positions be used
+// in the bits where they're stored.
+inline fn prepared(inputs: [i8; vector_size]) -> Vector {
+  var plain = [u8(0); vector_size], out = [u8(0); vector_size]
+  for k in 0..vector_size { plain[k] = biased(inputs[k]) }
+  for k in 0..vector_size {
+    out[k] =
+      plain[if k & slice_width == 0 { k } else { (k & 48) | ((k & 3) << 2) | ((k >> 2) & 3) }]
+  }
 
-  for top in 0..@rows by band_height {
-    band = @band_of(top)
-    start = band.start + first_column / tile_width * tile_planes * band.plane_size
-    totals = band_totals(@bytes[start..], band.plane_size, inputs)
+  out
+}
 
-    // In a short band, the other lanes have read the next plane's bytes, and mean nothing.
-    edit band_output = output[top..min(top + band_height, @rows)]
-    for lane in 0..band_output.size { band_output[lane] += totals[lane] }
+pub simd fn prepare(inputs: [i8], edit out: [u8]) {
+  for at in 0..inputs.size by vector_size {
+    var some_inputs = [i8(0); vector_size]
+    for k in 0..vector_size { some_inputs[k] = inputs[at + k] }
+    ready = prepared(some_inputs)
+    for k in 0..vector_size { out[at + k] = ready[k] }
   }
 }
 
-inline fn band_totals(bytes: [u8], plane_size: PlaneSize, inputs: [i8]) -> [i32; band_height] {
-  var sums = Sums { products: [0; band_height], weights: [0; band_height] }
-  var at: Size = 0, column: Size = 0
+// Multiplies one run of columns by its prepared inputs. The first run overwrites the output, and
+// the others add to it. Inputs that only fill up the last slice meet zero weights, so they may be
+// anything.
+pub simd fn Tiles.multiply_run(self, run: Size, inputs: [u8], edit output: [Int]) {
+  require output.size == @rows
+
+  slices = inputs[..min(run_slices, @slices - run * run_slices) * slice_width]
+  for top in 0..@rows by band_height {
+    band = @band_of(top, run)
+    planes = @bytes[band.start..]
+    edit rows = output[top..min(top + band_height, @rows)]
+    if rows.size == band_height {
+      multiply_band<4>(planes, band_vectors * vector_size, slices, run, edit rows[..band_height])
+    } else if rows.size <= lanes {
+      multiply_band<1>(planes, band.plane_size, slices, run, edit rows)
+    } else if rows.size <= 2 * lanes {
+      multiply_band<2>(planes, band.plane_size, slices, run, edit rows)
+    } else if rows.size <= 3 * lanes {
+      multiply_band<3>(planes, band.plane_size, slices, run, edit rows)
+    } else {
+      multiply_band<4>(planes, band.plane_size, slices, run, edit rows)
+    }
+  }
+}
+
+// A plane is n vectors. In a short one, the last lanes read the next plane, and mean nothing.
+inline fn multiply_band<n>(
+  planes: [u8],
+  plane_size: PlaneSize,
+  inputs: [u8],
+  run: Size,
+  edit output: [Int],
+) {
+  require (n - 1) * lanes < output.size <= n * lanes
+
+  // The two sides have their own sums, so that fewer additions wait for each other.
+  var left = [[i32(0); lanes]; n], right = [[i32(0); lanes]; n]
+  weight_sums = planes[..n * vector_size]
+  for v in 0..n {
+    for lane in 0..lanes {
+      left[v][lane] = i32.wrap(weight_sums.load_le32(v * vector_size + 4 * lane)) *% -input_bias
+    }
+  }
+
+  var at: Size = plane_size, column: Size = 0
   while column + tile_width <= inputs.size {
-    tile = bytes[at..at + 4 * plane_size + vector_size]
-    positions = load(tile, 0)
-    sums.add_slice(tile, plane_size, positions, inputs[column..column + slice_width], :left)
-    sums.add_slice(
-      tile,
-      plane_size,
-      positions,
-      inputs[column + slice_width..column + tile_width],
-      :right,
-    )
+    tile = planes[at..at + 4 * plane_size + n * vector_size]
+    left_inputs = repeated(inputs, column)
+    right_inputs = repeated(inputs, column + slice_width)
+    for v in 0..n {
+      here = v * vector_size
+      positions = load(tile, here)
+      add_slice(edit left[v], tile, here + plane_size, plane_size, left_inputs, left_of(positions))
+      add_slice(
+        edit right[v],
+        tile,
+        here + 3 * plane_size,
+        plane_size,
+        right_inputs,
+        right_of(positions),
+      )
+    }
+
     at += tile_planes * plane_size
     column += tile_width
   }
 
-  if column < inputs.size {
-    tile = bytes[at..at + 2 * plane_size + vector_size]
-    sums.add_slice(tile, plane_size, load(tile, 0), inputs[column..column + slice_width], :left)
+  if column + slice_width <= inputs.size {
+    tile = planes[at..at + 2 * plane_size + n * vector_size]
+    left_inputs = repeated(inputs, column)
+    for v in 0..n {
+      here = v * vector_size
+      add_slice(
+        edit right[v],
+        tile,
+        here + plane_size,
+        plane_size,
+        left_inputs,
+        left_of(load(tile, here)),
+      )
+    }
   }
 
-  var totals = [i32(0); band_height]
-  for lane in 0..band_height {
-    totals[lane] = sums.products[lane] -% sums.weights[lane] *% input_bias
+  for v in 0..n {
+    var totals = [i32(0); lanes]
+    for lane in 0..lanes { totals[lane] = left[v][lane] +% right[v][lane] }
+    edit rows = output[v * lanes..if v == n - 1 { output.size } else { (v + 1) * lanes }]
+    if run == 0 {
+      store_totals(totals, edit rows)
+    } else {
+      for lane in 0..rows.size { rows[lane] += totals[lane] }
+    }
   }
-
-  totals
 }
 
-type Side = left | right
+// A copy from part of a single vector becomes one masked store.
+inline fn store_totals(totals: Sums, edit rows: [Int]) {
+  require rows.size <= lanes
 
-inline fn Sums.add_slice(
-  edit self,
-  tile: [u8],
-  plane_size: PlaneSize,
-  positions: Vector,
-  inputs: [i8],
-  side: Side,
-) {
-  require inputs.size == slice_width
-
-  var choices = [u8(0); slice_width]
-  for k in 0..slice_width { choices[k] = biased(inputs[k]) }
-
-  if side is :left {
-    @add_plane(load(tile, plane_size), select(choices, positions, 0))
-    @add_plane(load(tile, 2 * plane_size), select(choices, positions, 2))
+  var low = [0; 8], high = [0; 8]
+  for k in 0..8 { low[k] = totals[k] }
+  for k in 0..8 { high[k] = totals[8 + k] }
+  if rows.size <= 8 {
+    rows.copy_from(low[..rows.size])
   } else {
-    @add_plane(load(tile, 3 * plane_size), select(choices, positions, 4))
-    @add_plane(load(tile, 4 * plane_size), select(choices, positions, 6))
+    for k in 0..8 { rows[k] = low[k] }
+    rows[8..].copy_from(high[..rows.size - 8])
   }
 }
-
-type Vector = [u8; vector_size]
 
 inline fn load(bytes: [u8], at: Size) -> Vector {
   require at + vector_size <= bytes.size
@@ -100,38 +155,62 @@ inline fn load(bytes: [u8], at: Size) -> Vector {
   vector
 }
 
-// One byte shuffle finds the input for every weight of a plane, among the 16 of its slice.
-inline fn select(choices: [u8; slice_width], positions: Vector, shift: Int) -> Vector {
-  require 0 <= shift <= 6
+// A slice's inputs, four times over. A shuffle of these ignores all but an index's low four bits.
+inline fn repeated(inputs: [u8], at: Size) -> Vector {
+  require at + slice_width <= inputs.size
 
-  var selected = [u8(0); vector_size]
-  for k in 0..vector_size {
-    group_start = u8((k & (slice_groups - 1)) * group_size)
-    selected[k] = choices[Int(((positions[k] >> shift) & 3) | group_start)]
-  }
-
-  selected
+  var vector = [u8(0); vector_size]
+  for k in 0..vector_size { vector[k] = inputs[at + (k & 15)] }
+  vector
 }
 
-// Each loop is written out as four terms, which is the form that becomes one dot-product
-// instruction.
-inline fn Sums.add_plane(edit self, plane: Vector, inputs: Vector) {
+// These two replace the other slice's bits with the number of each byte's group. Each half of a
+// byte is then the index of a prepared input: the low half for a first, and the high half for a
+// second.
+inline fn left_of(positions: Vector) -> Vector {
+  var indexes = [u8(0); vector_size]
+  for k in 0..vector_size { indexes[k] = (positions[k] & left_bits) | u8((k & 3) * 0x44) }
+  indexes
+}
+
+inline fn right_of(positions: Vector) -> Vector {
+  var indexes = [u8(0); vector_size]
+  for k in 0..vector_size {
+    indexes[k] = (positions[k] & ~left_bits) | u8((k & 3) * 0x11)
+  }
+
+  indexes
+}
+
+// One byte shuffle finds the inputs for a vector of firsts, and another for the seconds.
+inline fn add_slice(
+  edit sums: Sums,
+  tile: [u8],
+  at: Size,
+  plane_size: PlaneSize,
+  inputs: Vector,
+  indexes: Vector,
+) {
+  require at + plane_size + vector_size <= tile.size
+
+  var firsts = [u8(0); vector_size], seconds = [u8(0); vector_size]
+  for k in 0..vector_size { firsts[k] = inputs[Int(indexes[k] & 63)] }
+  for k in 0..vector_size { seconds[k] = inputs[Int((indexes[k] >> 4) & 63)] }
+  add_products(edit sums, firsts, load(tile, at))
+  add_products(edit sums, seconds, load(tile, at + plane_size))
+}
+
+// The sum is written out as four terms, which is the form that becomes one dot-product instruction.
+inline fn add_products(edit sums: Sums, inputs: Vector, plane: Vector) {
   var weights = [i8(0); vector_size]
   for k in 0..vector_size { weights[k] = i8.wrap(plane[k]) }
 
-  for lane in 0..band_height {
-    @products[lane] = @products[lane] +% (
+  for lane in 0..lanes {
+    sums[lane] = sums[lane] +% (
       i32(inputs[4 * lane]) * i32(weights[4 * lane])
         + i32(inputs[4 * lane + 1]) * i32(weights[4 * lane + 1])
         + i32(inputs[4 * lane + 2]) * i32(weights[4 * lane + 2])
         + i32(inputs[4 * lane + 3]) * i32(weights[4 * lane + 3])
-    )
-  }
-
-  for lane in 0..band_height {
-    @weights[lane] = @weights[lane] +% (
-      i32(weights[4 * lane]) + i32(weights[4 * lane + 1]) + i32(weights[4 * lane + 2])
-        + i32(weights[4 * lane + 3])
     )
   }
 }
