@@ -1,11 +1,13 @@
 // A pruned table in its packed form.
 part saved
 
+import hint
+import ./network
 import ./order { Order }
 import ./problem { Problem }
 import ./survivors { RowPairs, group_size }
 import ./table { Table }
-import ./tiles { Tiles, prepare, run_width }
+import ./tiles { Tiles, run_width }
 
 // The tiles hold the columns in their new order, but every method takes and gives the caller's.
 pub type Packed { pub readonly rows: Size, pub readonly columns: Size, order: Order, tiles: Tiles }
@@ -63,11 +65,36 @@ pub fn Packed.multiply_into(self, input: [i8], edit output: [Int]) fails Problem
   if input.size != @columns { fail :wrong_input_size(@columns, input.size) }
   if output.size != @rows { fail :wrong_output_size(@rows, output.size) }
 
-  var run = [i8(0); run_width], inputs = [u8(0); run_width]
+  if @columns <= run_width {
+    @multiply_run(0, input, edit output)
+  } else {
+    @multiply_runs(input, edit output)
+  }
+}
+
+fn Packed.multiply_runs(self, input: [i8], edit output: [Int]) {
+  hint.no_inline()  // A narrower table shouldn't pay for this buffer.
+  var gathered = [i8(0); run_width]
   for start in 0..@columns by run_width {
     size = min(run_width, @columns - start)
-    @order.gather(input, start, edit run[..size])
-    prepare(run[..size.round_up(64)], edit inputs)
-    @tiles.multiply_run(start / run_width, inputs, edit output)
+    @order.gather(input, start, edit gathered[..size])
+    @multiply_run(start / run_width, gathered[..size], edit output)
   }
+}
+
+// A narrow order is applied here, while the inputs are in registers. Any other has been already.
+inline fn Packed.multiply_run(self, run: Size, inputs: [i8], edit output: [Int]) {
+  match network.vectors_for(inputs.size) {
+    1 => @multiply_vectors<1>(run, inputs, edit output)
+    2 => @multiply_vectors<2>(run, inputs, edit output)
+    4 => @multiply_vectors<4>(run, inputs, edit output)
+    8 => @multiply_vectors<8>(run, inputs, edit output)
+    else => @multiply_vectors<network.max_vectors>(run, inputs, edit output)
+  }
+}
+
+simd fn Packed.multiply_vectors<n>(self, run: Size, inputs: [i8], edit output: [Int]) {
+  var vectors = network.load<n>(inputs)
+  if @order is :narrow(routes) { routes.reorder(edit vectors) }
+  @tiles.multiply_run(run, vectors, edit output)
 }

@@ -48,11 +48,11 @@ test packed_size {
   16, 32   => 384
   64, 64   => 2816
   3, 256   => 544
-  16, 4096 => 41_088
+  16, 4096 => 41_216
 }
 
 test "the size counts the column order" {
-  expect packed_in(drawn_rows(16, 32, :uniform), shuffled(32, 1)).size_in_bytes() == 384 + 32
+  expect packed_in(drawn_rows(16, 32, :uniform), shuffled(32, 1)).size_in_bytes() == 384 + 64
 }
 
 fn expect_exact_product(rows: model.Rows, input: [i8]) {
@@ -72,6 +72,11 @@ test "multiplication works on each side of a band, a group, a slice and a tile" 
     drawn_rows(each(1, 8, 9, 15, 16, 17, 33, 49, 64, 65, 130), width, :uniform),
     drawn_input(width, :uniform),
   )
+}
+
+test "multiplication works on each side of each count of input vectors" {
+  width = 64 * each(1, 2, 3, 4, 5, 8, 9) + each(-1, 0, 1)
+  expect_exact_product(drawn_rows(3, width, :uniform), drawn_input(width, :uniform))
 }
 
 test "multiplication works across the kernel's runs of columns" {

@@ -28,19 +28,25 @@ inline fn prepared(inputs: [i8; vector_size]) -> Vector {
   out
 }
 
-pub simd fn prepare(inputs: [i8], edit out: [u8]) {
-  for at in 0..inputs.size by vector_size {
-    var some_inputs = [i8(0); vector_size]
-    for k in 0..vector_size { some_inputs[k] = inputs[at + k] }
-    ready = prepared(some_inputs)
-    for k in 0..vector_size { out[at + k] = ready[k] }
+// Multiplies one run of columns by its inputs, which are in the packed order. The first run
+// overwrites the output, and the others add to it. Inputs that only fill up the last slice meet
+// zero weights, so they may be anything.
+pub inline fn Tiles.multiply_run<n>(
+  self,
+  run: Size,
+  inputs: [[i8; vector_size]; n],
+  edit output: [Int],
+) {
+  var flat = [u8(0); n * vector_size]
+  for v in 0..n {
+    ready = prepared(inputs[v])
+    for k in 0..vector_size { flat[v * vector_size + k] = ready[k] }
   }
+
+  @multiply_bands(run, flat, edit output)
 }
 
-// Multiplies one run of columns by its prepared inputs. The first run overwrites the output, and
-// the others add to it. Inputs that only fill up the last slice meet zero weights, so they may be
-// anything.
-pub simd fn Tiles.multiply_run(self, run: Size, inputs: [u8], edit output: [Int]) {
+simd fn Tiles.multiply_bands(self, run: Size, inputs: [u8], edit output: [Int]) {
   require output.size == @rows
 
   slices = inputs[..min(run_slices, @slices - run * run_slices) * slice_width]

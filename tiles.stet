@@ -7,7 +7,7 @@
 //     positions | left firsts | left seconds | right firsts | right seconds
 //
 // From the low end, a byte of positions has two bits each for the left first, the right first, the
-// left second and the right second. Each run of 2,048 columns begins with one more plane, which has
+// left second and the right second. Each run of 1,024 columns begins with one more plane, which has
 // the sum of each row's weights in that run.
 //
 // The last band may have fewer rows and its last tile may have no right slice. Neither is padded,
@@ -25,9 +25,9 @@ const tile_width = 2 * slice_width
 const tile_planes = 5
 const vector_size = lanes * slice_groups
 
-// A row keeps 1,024 weights of a run, and each of their products is less than 2^15 in magnitude. So
+// A row keeps 512 weights of a run, and each of their products is less than 2^15 in magnitude. So
 // the sums for one run never wrap their 32 bits.
-pub const run_width = 2048
+pub const run_width = 1024
 const run_slices = run_width / slice_width
 const run_planes = 1 + run_width / tile_width * tile_planes
 

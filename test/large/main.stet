@@ -99,7 +99,8 @@ fn main() {
     for columns in 1..=67 { check_random(rows, columns, none, edit rng) }
   }
 
-  for columns in 68..=260 { check_random(5, columns, none, edit rng) }
+  for rows in 35..=130 { check_random(rows, 50, none, edit rng) }
+  for columns in 68..=1100 { check_random(5, columns, none, edit rng) }
   check_random(1001, 4099, none, edit rng)
   check_random(270_001, 9, none, edit rng)
   check_random(3, 300_001, 50, edit rng)

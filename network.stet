@@ -1,0 +1,185 @@
+// Reorders up to 1,024 bytes with at most 13 vector instructions for each 64, whatever the order
+// is.
+//
+// It's a Benes network on n vectors, where n is a power of two. In a stage, each vector trades some
+// of its bytes with the vector at a fixed distance from it. The first stages, at distances from n/2
+// down to 1, collect the bytes in vectors. A shuffle puts each in its lane, and the last stages, at
+// distances from 1 up to n/2, deliver them.
+
+pub const vector_size = 64
+
+// This many vectors take eight stages, which is as many as a byte has bits for, and fit in
+// registers.
+pub const max_vectors = 16
+pub const max_size = max_vectors * vector_size
+
+pub type Vector = [i8; vector_size]
+
+// There's a shuffle for each vector, and then a switch for each pair. A switch's byte has a bit for
+// each stage, which says whether the pair trades that lane.
+pub type Network { pub readonly size: Size, controls: List<[u8; vector_size]> }
+
+pub Network is Equal
+
+// The two stages of a level pair the vectors that are 2^level apart.
+type Level = Int where 0 <= it < 4
+
+inline fn bit_before(level: Level) -> u8 { u8(1) << level }
+inline fn bit_after(level: Level) -> u8 { u8(16) << level }
+
+// The power of two that's enough vectors for this many bytes.
+pub inline fn vectors_for(size: Size) -> Size {
+  require 1 <= size <= max_size
+
+  1 << ((size - 1) / vector_size).bit_width()
+}
+
+// Makes the network that brings the byte at `sources[place]` to each place. No source may repeat.
+pub fn Network.of(sources: [Int]) -> Network {
+  require 1 <= sources.size <= max_size
+
+  count = vectors_for(sources.size)
+  var controls = List.filled(count + count / 2, [u8(0); vector_size])
+  var wanted = List.filled_by(count * vector_size, at => u16(sources.get(at) else at))
+  for level in reverse 0..count.trailing_zeros() {
+    wanted = split(wanted, level, edit controls[count..])
+  }
+
+  for place, source in wanted {
+    controls[place / vector_size][place % vector_size] = u8(source % vector_size)
+  }
+
+  Network { size: sources.size, controls }
+}
+
+// Sets the switches of a level's two stages, and returns the sources that are wanted from the
+// stages between them. Those work on a low half and a high half separately, so each pair of
+// sources, and each pair of places, needs one byte in each half. Sending one byte low forces a
+// chain of such choices, which always closes without a conflict.
+fn split(wanted: [u16], level: Level, edit switches: [[u8; vector_size]]) -> List<u16> {
+  high = vector_size << level
+  var place_of = List.filled(wanted.size, u16(0)), inner = List.filled(wanted.size, u16(0))
+  for place, source in wanted { place_of[source] = u16(place) }
+
+  var is_routed = List.filled(wanted.size, false)
+  for start in 0..wanted.size {
+    var place = start
+    while not is_routed[place & ~high] {
+      is_routed[place & ~high] = true
+      source = Int(wanted[place])
+      partner_place = Int(place_of[source ^ high])
+      send_low(edit switches, source, high, bit_before(level))
+      send_low(edit switches, place, high, bit_after(level))
+      inner[place & ~high] = u16(source & ~high)
+      inner[partner_place | high] = u16(source | high)
+      place = partner_place ^ high
+    }
+  }
+
+  inner
+}
+
+// Has a stage trade the byte at `at` with its partner, if it's the higher of the two.
+inline fn send_low(edit switches: [[u8; vector_size]], at: Int, high: Int, stage: u8) {
+  among_pairs = ((at >> 1) & ~(high - 1)) | (at & (high - 1))
+  switches[among_pairs >> 6][at & 63] |= stage * u8(at & high != 0)
+}
+
+pub fn Network.size_in_bytes(self) -> Size { vector_size * @controls.size }
+
+// Returns the values in n vectors, with zeros after them.
+pub inline fn load<n>(values: [i8]) -> [Vector; n] {
+  require n / 2 * vector_size <= values.size <= n * vector_size
+
+  var vectors = [[i8(0); vector_size]; n]
+  for v in 0..n / 2 {
+    for k in 0..vector_size { vectors[v][k] = values[v * vector_size + k] }
+  }
+
+  // A copy into part of a single vector becomes one masked load.
+  for v in n / 2..n {
+    some_values = values[min(v * vector_size, values.size)..].first_items(vector_size)
+    var vector = [i8(0); vector_size]
+    vector[..some_values.size].copy_from(some_values)
+    for k in 0..vector_size { vectors[v][k] = vector[k] }
+  }
+
+  vectors
+}
+
+// The count of vectors is a constant so that they can stay in registers.
+pub inline fn Network.reorder<n>(self, edit vectors: [Vector; n]) {
+  require @controls.size == n + n / 2
+
+  switches = @controls[n..]
+  if n > 8 { trade(edit vectors, switches, 8, bit_before(3)) }
+  if n > 4 { trade(edit vectors, switches, 4, bit_before(2)) }
+  if n > 2 { trade(edit vectors, switches, 2, bit_before(1)) }
+  if n > 1 { trade(edit vectors, switches, 1, bit_before(0)) }
+
+  for v in 0..n {
+    var bytes = [i8(0); vector_size]
+    for k in 0..vector_size { bytes[k] = vectors[v][k] }
+    for k in 0..vector_size { vectors[v][k] = bytes[Int(@controls[v][k] & 63)] }
+  }
+
+  if n > 1 { trade(edit vectors, switches, 1, bit_after(0)) }
+  if n > 2 { trade(edit vectors, switches, 2, bit_after(1)) }
+  if n > 4 { trade(edit vectors, switches, 4, bit_after(2)) }
+  if n > 8 { trade(edit vectors, switches, 8, bit_after(3)) }
+}
+
+inline fn trade<n>(
+  edit vectors: [Vector; n],
+  switches: [[u8; vector_size]],
+  distance: Size,
+  stage: u8,
+) {
+  require distance >= 1, switches.size == n / 2
+
+  for pair in 0..n / 2 {
+    low = pair / distance * 2 * distance + pair % distance
+    var a = [i8(0); vector_size], b = [i8(0); vector_size], trades = [u8(0); vector_size]
+    for k in 0..vector_size { a[k] = vectors[low][k] }
+    for k in 0..vector_size { b[k] = vectors[low + distance][k] }
+    for k in 0..vector_size { trades[k] = switches[pair][k] & stage }
+    for k in 0..vector_size {
+      vectors[low][k] = if trades[k] != 0 { b[k] } else { a[k] }
+    }
+
+    for k in 0..vector_size {
+      vectors[low + distance][k] = if trades[k] != 0 { a[k] } else { b[k] }
+    }
+  }
+}
+
+// Fills `out` with the values, reordered.
+pub fn Network.gather(self, values: [i8], edit out: [i8]) {
+  require values.size == @size, out.size == @size
+
+  match vectors_for(@size) {
+    1 => @gather_vectors<1>(values, edit out)
+    2 => @gather_vectors<2>(values, edit out)
+    4 => @gather_vectors<4>(values, edit out)
+    8 => @gather_vectors<8>(values, edit out)
+    else => @gather_vectors<max_vectors>(values, edit out)
+  }
+}
+
+simd fn Network.gather_vectors<n>(self, values: [i8], edit out: [i8]) {
+  var vectors = load<n>(values), flat = [i8(0); n * vector_size]
+  @reorder(edit vectors)
+  for v in 0..n {
+    for k in 0..vector_size { flat[v * vector_size + k] = vectors[v][k] }
+  }
+
+  out.copy_from(flat[..out.size])
+}
+
+// Reads the order back, by sending each byte of the sources' numbers through the network.
+pub fn Network.sources(self) -> List<Int> {
+  var low = List.filled(@size, i8(0)), high = List.filled(@size, i8(0))
+  @gather(List.filled_by(@size, source => i8.wrap(source)), edit low)
+  @gather(List.filled_by(@size, source => i8(source >> 8)), edit high)
+  List.filled_by(@size, place => 256 * Int(high[place]) + u8.wrap(low[place]))
+}
