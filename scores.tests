@@ -1,26 +1,44 @@
 import ./model
 import ./samples { Sample, table_of }
 
-test "gains are the model's, before and after swaps" (sample: Sample, swaps: [(u8, u8); 3]) {
-  rows = sample.rows()
-  width = sample.width
-  var scores = Scores.new(table_of(rows)), order = List.filled_by(width, place => place)
-  for (a, b) in swaps {
-    (one, other) = (Int(a) % width, Int(b) % width)
-    for place in 0..width {
-      if place / 4 == one / 4 { continue }
-      gains = scores.gains(one / 4, place / block_width)
-      expect gains[one % 4][place % block_width] == model.gain(rows, order, one, place)
-    }
+fn scores_of(rows: model.Rows) -> Scores { Scores.new(table_of(rows), 0, rows.size) }
 
-    scores.swap(one, other)
-    order.swap(one, other)
+// The group's gains are the model's, and none is offered within the group or beyond the table.
+fn expect_gains(scores: Scores, rows: model.Rows, order: [Int], group: Size) {
+  for place in 4 * group..4 * group + 4 {
+    for other in 0..order.size.round_up(block_width) {
+      if other / 4 == group or max(place, other) >= order.size {
+        expect scores.gain(place, other) <= 0
+      } else {
+        expect scores.gain(place, other) == model.gain(rows, order, place, other)
+      }
+    }
   }
 }
 
-test "gains are added up across more rows than one sum takes" {
-  height = quads_per_sum * quad_height + 5
+test "gains are the model's, before and after swaps" (sample: Sample, swaps: [(u8, u8); 3]) {
+  rows = sample.rows()
+  width = sample.width
+  var scores = scores_of(rows), order = List.filled_by(width, place => place)
+  for (a, b) in swaps {
+    (one, other) = (Int(a) % width, Int(b) % width)
+    for block in 0..width.ceil_div(block_width) { scores.try_swaps(one / 4, block) }
+    expect_gains(scores, rows, order, one / 4)
+
+    scores.swap(one, other)
+    order.swap(one, other)
+
+    // The search never makes such a swap, or retries after one.
+    if one / 4 == other / 4 { continue }
+    scores.retry_swaps(one, [other / block_width])
+    expect_gains(scores, rows, order, one / 4)
+  }
+}
+
+test "gains are added up across many rows" {
+  height = 262_149
   row: List<i8> = [-128, -128, -128, -128, 0]
-  scores = Scores.new(table_of(List.filled(height, row)))
-  expect scores.gains(0, 0)[0][4] == height * 128
+  var scores = scores_of(List.filled(height, row))
+  scores.try_swaps(0, 0)
+  expect scores.gain(0, 4) == height * 128
 }

@@ -51,6 +51,11 @@ test "the swaps are the plain search's in a table of many blocks" {
   expect listed(arrange(table_of(rows), none)) == model.swaps(rows)
 }
 
+test "a table that's scored in strips gets the same swaps" (sample: Sample, strip_height: Few) {
+  table = table_of(sample.rows())
+  expect arrange(table, none, strip_height) == arrange(table, none)
+}
+
 test "crowded weights are spread out, best swap first" {
   arrangement = arrange(table_of([[9, 8, 7, 6, 0, 0, 0, 0]]), none)
   expect arrangement.columns == [4, 5, 2, 3, 0, 1, 6, 7]

@@ -93,6 +93,14 @@ fn check_random(rows: Size, columns: Size, max_swaps: Size?, edit rng: random.Rn
   check_table(Table.new(rows, columns, numbers(rows * columns, edit rng)), max_swaps, edit rng)
 }
 
+// More rows than the search adds up in 32 bits, with the largest costs and gains.
+fn check_tallest() {
+  rows = 17_000_000
+  row: List<i8> = [-128, -128, -128, -128, 0]
+  swaps = prune(Table.new(rows, row.size, row.repeat(rows))).report.swaps
+  check("a gain may pass 32 bits", swaps.map(made => Int(made.gain)) == [128 * rows])
+}
+
 fn main() {
   var rng = random.new(24)
   for rows in 1..=34 {
@@ -103,6 +111,7 @@ fn main() {
   for columns in 68..=1100 { check_random(5, columns, none, edit rng) }
   check_random(1001, 4099, none, edit rng)
   check_random(270_001, 9, none, edit rng)
+  check_tallest()
   check_random(3, 300_001, 50, edit rng)
   check_table(Table.new(17, 270_000, List.filled(17 * 270_000, i8(-128))), 0, edit rng)
   Console.print("Every rule held.")
