@@ -50,21 +50,26 @@ simd fn Tiles.multiply_bands(self, run: Size, inputs: [u8], edit output: [Int]) 
   require output.size == @rows
 
   slices = inputs[..min(run_slices, @slices - run * run_slices) * slice_width]
-  for top in 0..@rows by band_height {
-    band = @band_of(top, run)
-    planes = @bytes[band.start..]
-    edit rows = output[top..min(top + band_height, @rows)]
-    if rows.size == band_height {
-      multiply_band<4>(planes, band_vectors * vector_size, slices, run, edit rows[..band_height])
-    } else if rows.size <= lanes {
-      multiply_band<1>(planes, band.plane_size, slices, run, edit rows)
-    } else if rows.size <= 2 * lanes {
-      multiply_band<2>(planes, band.plane_size, slices, run, edit rows)
-    } else if rows.size <= 3 * lanes {
-      multiply_band<3>(planes, band.plane_size, slices, run, edit rows)
-    } else {
-      multiply_band<4>(planes, band.plane_size, slices, run, edit rows)
-    }
+  for top in 0..@rows - band_height + 1 by band_height {
+    planes = @bytes[@band_of(top, run).start..]
+    edit rows = output[top..top + band_height]
+    multiply_band<band_vectors>(planes, band_vectors * vector_size, slices, run, edit rows)
+  }
+
+  height = @rows % band_height
+  if height == 0 { return }
+
+  band = @band_of(@rows - 1, run)
+  last_planes = @bytes[band.start..]
+  edit last_rows = output[@rows - height..]
+  if height <= lanes {
+    multiply_band<1>(last_planes, band.plane_size, slices, run, edit last_rows)
+  } else if height <= 2 * lanes {
+    multiply_band<2>(last_planes, band.plane_size, slices, run, edit last_rows)
+  } else if height <= 3 * lanes {
+    multiply_band<3>(last_planes, band.plane_size, slices, run, edit last_rows)
+  } else {
+    multiply_band<4>(last_planes, band.plane_size, slices, run, edit last_rows)
   }
 }
 
@@ -80,10 +85,10 @@ inline fn multiply_band<n>(
 
   // The two sides have their own sums, so that fewer additions wait for each other.
   var left = [[i32(0); lanes]; n], right = [[i32(0); lanes]; n]
-  weight_sums = planes[..n * vector_size]
+  first_sums = planes[..n * vector_size]
   for v in 0..n {
     for lane in 0..lanes {
-      left[v][lane] = i32.wrap(weight_sums.load_le32(v * vector_size + 4 * lane)) *% -input_bias
+      left[v][lane] = i32.wrap(first_sums.load_le32(v * vector_size + 4 * lane))
     }
   }
 

@@ -8,7 +8,7 @@
 //
 // From the low end, a byte of positions has two bits each for the left first, the right first, the
 // left second and the right second. Each run of 1,024 columns begins with one more plane, which has
-// the sum of each row's weights in that run.
+// the number that each row's sum starts at. products.stet explains it.
 //
 // The last band may have fewer rows and its last tile may have no right slice. Neither is padded,
 // since that could make a small table larger than it was before pruning.
@@ -31,7 +31,8 @@ pub const run_width = 1024
 const run_slices = run_width / slice_width
 const run_planes = 1 + run_width / tile_width * tile_planes
 
-pub type Tiles { rows: Size, slices: Size, bytes: List<u8> } where rows >= 1, slices >= 1
+pub type Tiles { rows: Size, slices: Size, planes_per_band: Size, bytes: List<u8> }
+  where rows >= 1, slices >= 1
 
 pub Tiles is Equal
 
@@ -47,21 +48,15 @@ type Shift = Int where it == 0 or it == 2
 // The bits of a byte of positions that belong to the left slice.
 const left_bits: u8 = 0b0011_0011
 
-fn planes_for(slices: Size) -> Size {
-  2 * slices + slices.ceil_div(2) + slices.ceil_div(run_slices)
-}
-
 pub fn Tiles.zeros(rows: Size, columns: Size) -> Tiles {
   require rows >= 1, columns >= 1
 
   // A plane is always loaded as whole vectors, so the last one needs room for the missing rows.
   slack = (rows.round_up(lanes) - rows) * slice_groups
   slices = columns.ceil_div(slice_width)
-  Tiles {
-    rows,
-    slices,
-    bytes: List.filled(rows * slice_groups * planes_for(slices) + slack, u8(0)),
-  }
+  planes_per_band = 2 * slices + slices.ceil_div(2) + slices.ceil_div(run_slices)
+  bytes = List.filled(rows * slice_groups * planes_per_band + slack, u8(0))
+  Tiles { rows, slices, planes_per_band, bytes }
 }
 
 // The number of groups in a row, including those that only fill up its last slice.
@@ -72,12 +67,9 @@ pub fn Tiles.size_in_bytes(self) -> Size { @bytes.size }
 inline fn Tiles.band_of(self, row: Size, run: Size) -> Band {
   require row < @rows
 
-  top = row.round_down(band_height)
+  top = row - row % band_height
   plane_size = min(band_height, @rows - top) * slice_groups
-  Band {
-    start: top * slice_groups * planes_for(@slices) + run * run_planes * plane_size,
-    plane_size,
-  }
+  Band { start: top * slice_groups * @planes_per_band + run * run_planes * plane_size, plane_size }
 }
 
 fn Band.place_of_sum(self, row: Size) -> Size { @start + row % band_height * slice_groups }
@@ -108,7 +100,7 @@ pub fn Tiles.store_row(edit self, row: Size, pairs: RowPairs) {
       }
     }
 
-    @bytes.store_le32(band.place_of_sum(row), u32.wrap(sum))
+    @bytes.store_le32(band.place_of_sum(row), u32.wrap(-input_bias * sum))
   }
 }
 
