@@ -20,8 +20,8 @@ const quad_height = 4
 const vector_size = block_width * quad_height
 const group_bytes = group_size * quad_height
 
-// A cost is at most 128 for each row, so with this many, three costs add up within 32 bits.
-pub const max_height = 1 << 22
+// A cost is at most 128 for each row, so with this many, four costs add up within 32 bits.
+pub const max_height = 1 << 21
 const max_cost: i32 = 128 * max_height
 
 // The scores for a strip of a table's rows. A block's quads are stored together, and rows and
@@ -32,7 +32,12 @@ pub type Scores {
   quads: List<Quad>,
   costs: List<Lanes>,
   trials: List<Trial>,
+
+  // For each seat and lane, the least price in the blocks that have been tried in this round.
+  least_prices: [Lanes; group_size] = no_prices,
 }
+
+const no_prices = [[i32.max_value(); block_width]; group_size]
 
 type Vector = [u8; vector_size]
 type Lanes = [i32; block_width]
@@ -42,7 +47,8 @@ data Quad { magnitudes: Vector, caps: Vector }
 
 // The costs after each swap between a group and a block, by the group's seat and the block's lane.
 // `incoming` is what the lane's column would cost in the seat, and `outgoing` is how much more the
-// seat's column would cost in the lane than the one that's there.
+// seat's column would cost in the lane than the one that's there. Their sum is the swap's
+// "price", and it gains the seat's present cost less that.
 data Trial { incoming: [Lanes; group_size], outgoing: [Lanes; group_size] }
 
 // A swap that's on offer, by its places.
@@ -121,8 +127,13 @@ simd fn Scores.refresh(edit self, block: Size) {
   }
 }
 
-// Works out every swap between a group and a block.
-pub simd fn Scores.try_swaps(edit self, group: Size, block: Size) {
+// Starts a round, and works out every swap between a group and the listed blocks.
+pub simd fn Scores.try_swaps(edit self, group: Size, blocks: [Size]) {
+  @least_prices = no_prices
+  for block in blocks { @try_block(group, block) }
+}
+
+simd fn Scores.try_block(edit self, group: Size, block: Size) {
   own = @quads.chunk(group / block_groups, @quads_per_block)
   others = @quads.chunk(block, @quads_per_block)
   at = group % block_groups * group_bytes
@@ -143,30 +154,33 @@ pub simd fn Scores.try_swaps(edit self, group: Size, block: Size) {
   for seat in 0..group_size {
     for lane in 0..block_width { trial.incoming[seat][lane] = incoming[seat][lane] }
     for lane in 0..block_width { trial.outgoing[seat][lane] = outgoing[seat][lane] }
+    keep_least(edit @least_prices[seat], incoming[seat], outgoing[seat])
   }
 }
 
-// Works out every swap of the group that has just got another group's column in this place. The
-// blocks that are listed, in order, are tried afresh. The rest were tried before the swap, and it
-// didn't change them, apart from the group itself.
-pub fn Scores.retry_swaps(edit self, place: Size, untried: [Size]) {
+// Starts a round, and works out every swap of the group that has just got another group's column in
+// this place. The blocks that are listed, in order, are tried afresh. The rest were tried before
+// the swap, and it didn't change them, apart from the group itself.
+pub simd fn Scores.retry_swaps(edit self, place: Size, untried: [Size]) {
+  @least_prices = no_prices
+
+  // What's kept for the group's own places is out of date, so it's made too dear to be chosen.
   group = place / group_size
+  edit own = @trials[group / block_groups]
+  first_lane = group % block_groups * group_size
+  for seat in 0..group_size {
+    for k in 0..group_size { own.incoming[seat][first_lane + k] = 2 * max_cost }
+    for k in 0..group_size { own.outgoing[seat][first_lane + k] = max_cost }
+  }
+
   var start: Size = 0
   for block in untried {
     @retry_range(place, start, block)
-    @try_swaps(group, block)
+    @try_block(group, block)
     start = block + 1
   }
 
   @retry_range(place, start, @trials.size)
-
-  // What was kept for the group's own places is out of date, and swaps among them change nothing.
-  edit own = @trials[group / block_groups]
-  first_lane = group % block_groups * group_size
-  for seat in 0..group_size {
-    for k in 0..group_size { own.incoming[seat][first_lane + k] = max_cost }
-    for k in 0..group_size { own.outgoing[seat][first_lane + k] = 0 }
-  }
 }
 
 simd fn Scores.retry_range(edit self, place: Size, start: Size, end: Size) {
@@ -208,12 +222,26 @@ inline fn Scores.retry_blocks<n>(edit self, place: Size, first_block: Size) {
   }
 
   edit trials = @trials[first_block..first_block + n]
-  for b in 0..n {
-    for k in 0..block_width { trials[b].outgoing[seat][k] = sums[b][0][k] }
-    for turn in 1..group_size {
-      for k in 0..block_width { trials[b].incoming[(seat + turn) & 3][k] = sums[b][turn][k] }
+  for turn in 0..group_size {
+    turned = (seat + turn) & 3
+    var least = [i32(0); block_width]
+    for k in 0..block_width { least[k] = @least_prices[turned][k] }
+    for b in 0..n {
+      if turn == 0 {
+        for k in 0..block_width { trials[b].outgoing[turned][k] = sums[b][turn][k] }
+        keep_least(edit least, sums[b][turn], trials[b].incoming[turned])
+      } else {
+        for k in 0..block_width { trials[b].incoming[turned][k] = sums[b][turn][k] }
+        keep_least(edit least, sums[b][turn], trials[b].outgoing[turned])
+      }
     }
+
+    for k in 0..block_width { @least_prices[turned][k] = least[k] }
   }
+}
+
+inline fn keep_least(edit least: Lanes, one_half: Lanes, other_half: Lanes) {
+  for k in 0..block_width { least[k] = min(least[k], one_half[k] +% other_half[k]) }
 }
 
 // What a swap would save, once its blocks have been tried for the first place's group. It's never
@@ -226,24 +254,13 @@ pub fn Scores.gain(self, place: Size, other_place: Size) -> Int {
 
 inline fn Scores.cost(self, place: Size) -> Int { @costs[place / block_width][place % block_width] }
 
-// The group's best swap with the listed blocks, which have been tried for it. Of equal offers, this
-// takes the one whose other place is first, and then whose own place is.
+// The group's best swap in this round, whose blocks are listed. Of equal offers, this takes the one
+// whose other place is first, and then whose own place is.
 pub simd fn Scores.best_offer(self, group: Size, blocks: [Size]) -> Offer? {
-  var least = [[i32.max_value(); block_width]; group_size]
-  for block in blocks {
-    trial = @trials[block]
-    for seat in 0..group_size {
-      for lane in 0..block_width {
-        least[seat][lane] =
-          min(least[seat][lane], trial.incoming[seat][lane] +% trial.outgoing[seat][lane])
-      }
-    }
-  }
-
   var prices = [i32(0); group_size], gain = 0
   for seat in 0..group_size {
     var price = i32.max_value()
-    for lane in 0..block_width { price = min(price, least[seat][lane]) }
+    for lane in 0..block_width { price = min(price, @least_prices[seat][lane]) }
     prices[seat] = price
     gain = max(gain, @cost(group * group_size + seat) - price)
   }

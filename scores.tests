@@ -22,7 +22,7 @@ test "gains are the model's, before and after swaps" (sample: Sample, swaps: [(u
   var scores = scores_of(rows), order = List.filled_by(width, place => place)
   for (a, b) in swaps {
     (one, other) = (Int(a) % width, Int(b) % width)
-    for block in 0..width.ceil_div(block_width) { scores.try_swaps(one / 4, block) }
+    scores.try_swaps(one / 4, List.filled_by(width.ceil_div(block_width), block => Size(block)))
     expect_gains(scores, rows, order, one / 4)
 
     scores.swap(one, other)
@@ -39,6 +39,6 @@ test "gains are added up across many rows" {
   height = 262_149
   row: List<i8> = [-128, -128, -128, -128, 0]
   var scores = scores_of(List.filled(height, row))
-  scores.try_swaps(0, 0)
+  scores.try_swaps(0, [0])
   expect scores.gain(0, 4) == height * 128
 }

@@ -89,9 +89,7 @@ fn Search.try_unsettled_blocks(edit self, group: Size) {
     if own.is_settled_with(times) { @untried.push(block) } else { @tried.push(block) }
   }
 
-  for edit strip in @strips {
-    for block in @tried { strip.try_swaps(group, block) }
-  }
+  for edit strip in @strips { strip.try_swaps(group, @tried) }
 }
 
 // Once the group has changed, every block counts. The one that it swapped with has changed too.
