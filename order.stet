@@ -31,6 +31,14 @@ pub fn Order.columns(self) -> List<Int> {
   }
 }
 
+// The order that puts each place's value back in its column.
+pub fn Order.inverse(self) -> Order {
+  columns = @columns()
+  var places = List.filled(columns.size, 0)
+  for place, column in columns { places[column] = place }
+  Order.of(places) else panic("every place has one column")
+}
+
 pub fn Order.size_in_bytes(self) -> Size {
   match self {
     :unchanged(_) => 0

@@ -35,14 +35,14 @@ pub fn Packed.column_order(self) -> List<Int> { @order.columns() }
 
 // The pruned table, in the caller's column order and with a zero for each discarded weight.
 pub fn Packed.to_table(self) -> Table {
-  columns = @column_order()
+  inverse = @order.inverse()
   var weights = List.filled(@rows * @columns, i8(0))
   var pairs = RowPairs.zeros(@tiles.groups())
   var padded = List.filled(@tiles.groups() * group_size, i8(0))
   for row in 0..@rows {
     @tiles.load_row(row, edit pairs)
     pairs.spread_into(edit padded)
-    for place, column in columns { weights[row * @columns + column] = padded[place] }
+    inverse.gather(padded[..@columns], 0, edit weights.chunk(row, @columns))
   }
 
   Table.new(@rows, @columns, weights) catch _ { panic("a packed table has a valid shape") }

@@ -26,15 +26,15 @@ pub fn Report.lost(self) -> Int { @lost_by_row.sum() }
 // What would have been lost with the columns left in their original order.
 pub fn Report.lost_without_swaps(self) -> Int { @lost() + @swaps.sum(made => made.gain) }
 
-pub fn compare(original: Table, pruned: Table, take swaps: List<Swap>) -> Report {
+pub fn compare(original: Table, take pruned: Table, take swaps: List<Swap>) -> Report {
   require pruned.rows == original.rows, pruned.columns == original.columns
 
   // A weight was either kept or zeroed, so its difference fits in an i8.
-  differences =
-    List.filled_by(original.weights.size, at => original.weights[at] - pruned.weights[at])
+  var differences = pruned.into_weights()
+  subtract_from(original.weights, edit differences)
   discarded = original.with_weights(differences)
   Report {
-    discarded_count: discarded.weights.count(weight => weight != 0),
+    discarded_count: nonzero_count(discarded.weights),
     largest_discarded: largest_magnitude(discarded.weights),
     total_magnitude: total_magnitude(original.weights),
     lost_by_row: List.filled_by(original.rows, row => total_magnitude(discarded.row(row))),
@@ -42,6 +42,14 @@ pub fn compare(original: Table, pruned: Table, take swaps: List<Swap>) -> Report
     swaps,
   }
 }
+
+simd fn subtract_from(whole: [i8], edit part: [i8]) {
+  require part.size == whole.size
+
+  for at, edit weight in part { weight = whole[at] - weight }
+}
+
+simd fn nonzero_count(weights: [i8]) -> Int { weights.count(weight => weight != 0) }
 
 simd fn total_magnitude(weights: [i8]) -> Int {
   var total = 0

@@ -15,9 +15,18 @@ const header_size = 22
 
 fn bytes_per_column(columns: Size) -> Size { (columns - 1).bit_width().ceil_div(8) }
 
+fn size_before_rows(columns: Size, is_reordered: Bool) -> Int {
+  header_size + if is_reordered { columns * bytes_per_column(columns) } else { 0 }
+}
+
+fn row_size(groups: Size) -> Int { 2 * groups + groups.ceil_div(2) }
+
 pub fn Packed.to_bytes(self) -> List<u8> {
   is_reordered = @order is not :unchanged(_)
-  var out = copy magic.bytes
+  groups = @columns.ceil_div(group_size)
+  var out = List<u8>()
+  out.reserve_exact(size_before_rows(@columns, is_reordered) + @rows * row_size(groups))
+  out.extend(magic)
   out.push(version)
   out.put_be64(u64(@rows))
   out.put_be64(u64(@columns))
@@ -28,19 +37,27 @@ pub fn Packed.to_bytes(self) -> List<u8> {
     }
   }
 
-  groups = @columns.ceil_div(group_size)
   var pairs = RowPairs.zeros(@tiles.groups())
   for row in 0..@rows {
     @tiles.load_row(row, edit pairs)
-    for weight in pairs.firsts[..groups] { out.push(u8.wrap(weight)) }
-    for weight in pairs.seconds[..groups] { out.push(u8.wrap(weight)) }
-    for group in 0..groups by 2 {
-      next = if group + 1 < groups { pairs.positions[group + 1] } else { 0 }
-      out.push(pairs.positions[group] | (next << 4))
-    }
+    out.grow_by(row_size(groups), 0)
+    write_row(pairs, groups, edit out.last_items(row_size(groups)))
   }
 
   out
+}
+
+simd fn write_row(pairs: RowPairs, groups: Size, edit bytes: [u8]) {
+  require groups <= pairs.firsts.size, bytes.size == row_size(groups)
+
+  for group in 0..groups { bytes[group] = u8.wrap(pairs.firsts[group]) }
+  for group in 0..groups { bytes[groups + group] = u8.wrap(pairs.seconds[group]) }
+  edit positions = bytes[2 * groups..]
+  for at in 0..groups / 2 {
+    positions[at] = (pairs.positions[2 * at] & 0x0f) | ((pairs.positions[2 * at + 1] & 0x0f) << 4)
+  }
+
+  if groups % 2 == 1 { positions[groups / 2] = pairs.positions[groups - 1] }
 }
 
 // Checks everything that multiplication relies on. There's no checksum, so a changed weight passes.
@@ -57,9 +74,8 @@ pub fn Packed.from_bytes(bytes: [u8]) -> Packed fails Problem {
   // The size is checked before anything is allocated, so a false header can't fill the memory.
   is_reordered = bytes[21] == 1
   groups = columns.ceil_div(group_size)
-  row_size = 2 * groups + groups.ceil_div(2)
-  rows_start = header_size + if is_reordered { columns * bytes_per_column(columns) } else { 0 }
-  if rows.checked_mul(row_size) != bytes.size - rows_start { fail :damaged(:wrong_size) }
+  rows_start = size_before_rows(columns, is_reordered)
+  if rows.checked_mul(row_size(groups)) != bytes.size - rows_start { fail :damaged(:wrong_size) }
 
   order: Order = if is_reordered {
     read_order(bytes[header_size..rows_start], columns)
@@ -70,8 +86,7 @@ pub fn Packed.from_bytes(bytes: [u8]) -> Packed fails Problem {
   var tiles = Tiles.zeros(rows, columns)
   var pairs = RowPairs.zeros(tiles.groups())
   for row in 0..rows {
-    start = rows_start + row * row_size
-    read_row(bytes[start..start + row_size], columns, edit pairs)
+    read_row(bytes[rows_start..].chunk(row, row_size(groups)), columns, edit pairs)
     tiles.store_row(row, pairs)
   }
 
@@ -89,12 +104,22 @@ fn read_order(bytes: [u8], columns: Size) -> Order fails Problem {
   Order.of(listed) else fail :damaged(:bad_order)
 }
 
-fn read_row(bytes: [u8], columns: Size, edit pairs: RowPairs) fails Problem {
+simd fn read_row(bytes: [u8], columns: Size, edit pairs: RowPairs) fails Problem {
+  require columns >= 1
+
   groups = columns.ceil_div(group_size)
-  for group in 0..groups {
-    pairs.firsts[group] = i8.wrap(bytes[group])
-    pairs.seconds[group] = i8.wrap(bytes[groups + group])
-    pairs.positions[group] = (bytes[2 * groups + group / 2] >> (group % 2 * 4)) & 0x0f
-    if not pairs.get(group).fits(columns - group * group_size) { fail :damaged(:bad_position) }
+  (firsts, seconds, positions) = (bytes[..groups], bytes[groups..2 * groups], bytes[2 * groups..])
+  for group in 0..groups { pairs.firsts[group] = i8.wrap(firsts[group]) }
+  for group in 0..groups { pairs.seconds[group] = i8.wrap(seconds[group]) }
+  for at in 0..groups / 2 {
+    pairs.positions[2 * at] = positions[at] & 0x0f
+    pairs.positions[2 * at + 1] = positions[at] >> 4
   }
+
+  if groups % 2 == 1 { pairs.positions[groups - 1] = positions[groups / 2] & 0x0f }
+
+  // Only the last group can be short.
+  var all_fit = pairs.get(groups - 1).fits(columns - (groups - 1) * group_size)
+  for group in 0..groups - 1 { all_fit &= pairs.get(group).fits(group_size) }
+  if not all_fit { fail :damaged(:bad_position) }
 }

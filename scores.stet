@@ -70,15 +70,33 @@ pub fn Scores.new(table: Table, top: Size, height: Size) -> Scores {
     trials: List.filled(blocks, Trial { incoming: zeros, outgoing: zeros }),
   }
 
-  for row in 0..height {
-    for place, weight in table.row(top + row) {
-      edit quad = scores.quads[place / block_width * quads_per_block + row / quad_height]
-      quad.magnitudes[place % block_width * quad_height + row % quad_height] = weight.abs()
-    }
+  weights = table.weights[top * table.columns..(top + height) * table.columns]
+  for block in 0..blocks {
+    scores.fill(block, weights)
+    scores.refresh(block)
   }
 
-  for block in 0..blocks { scores.refresh(block) }
   scores
+}
+
+// Sets a block's magnitudes from the strip's weights.
+simd fn Scores.fill(edit self, block: Size, weights: [i8]) {
+  columns = @columns
+  width = min(block_width, columns - block * block_width)
+  var at = block * block_width
+  for edit quad in @quads.chunk(block, @quads_per_block) {
+    var rows = [i8(0); vector_size]
+    for row in 0..quad_height {
+      var some_weights = [i8(0); block_width]
+      if at < weights.size { some_weights[..width].copy_from(weights[at..at + width]) }
+      for lane in 0..block_width { rows[row * block_width + lane] = some_weights[lane] }
+      at += columns
+    }
+
+    for k in 0..vector_size {
+      quad.magnitudes[k] = rows[(k & 3) * block_width + (k >> 2)].abs()
+    }
+  }
 }
 
 // Exchanges the columns in two places.

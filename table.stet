@@ -31,6 +31,8 @@ pub fn Table.with_weights(self, take weights: List<i8>) -> Table {
   Table { rows: @rows, columns: @columns, weights }
 }
 
+internal fn Table.into_weights(take self) -> List<i8> { take @weights }
+
 pub fn Table.row(self, row: Int) -> [i8] {
   require 0 <= row < @rows
   claim result.size == @columns

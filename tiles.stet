@@ -29,6 +29,7 @@ const vector_size = lanes * slice_groups
 // the sums for one run never wrap their 32 bits.
 pub const run_width = 1024
 const run_slices = run_width / slice_width
+const run_groups = run_width / group_size
 const run_planes = 1 + run_width / tile_width * tile_planes
 
 pub type Tiles { rows: Size, slices: Size, planes_per_band: Size, bytes: List<u8> }
@@ -72,52 +73,79 @@ inline fn Tiles.band_of(self, row: Size, run: Size) -> Band {
   Band { start: top * slice_groups * @planes_per_band + run * run_planes * plane_size, plane_size }
 }
 
-fn Band.place_of_sum(self, row: Size) -> Size { @start + row % band_height * slice_groups }
+inline fn Band.place_of_sum(self, row: Size) -> Size { @start + row % band_height * slice_groups }
 
 // The slice is counted from the start of the run.
-fn Band.place(self, row: Size, slice: Size) -> Place {
+inline fn Band.place(self, row: Size, slice: Size) -> Place {
   positions = @place_of_sum(row) + (1 + slice / 2 * tile_planes) * @plane_size
   firsts = positions + (1 + slice % 2 * 2) * @plane_size
   Place { positions, firsts, seconds: firsts + @plane_size, shift: slice % 2 * 2 }
 }
 
+// A slice's four groups are moved together, as the bytes of a word.
+const each_byte: u32 = 0x0101_0101
+
+inline fn word_at(weights: [i8], at: Size) -> u32 {
+  four = weights[at..at + slice_groups]
+  [u8.wrap(four[0]), u8.wrap(four[1]), u8.wrap(four[2]), u8.wrap(four[3])].load_le32(0)
+}
+
+inline fn set_word(edit weights: [i8], at: Size, word: u32) {
+  edit four = weights[at..at + slice_groups]
+  for k, byte in word.le_bytes() { four[k] = i8.wrap(byte) }
+}
+
+simd fn sum_of(weights: [i8]) -> i32 {
+  require weights.size <= run_width
+
+  var sum: i32 = 0
+  for weight in weights { sum += weight }
+  sum
+}
+
 pub fn Tiles.store_row(edit self, row: Size, pairs: RowPairs) {
   require row < @rows, pairs.firsts.size == @groups()
 
-  for first_slice in 0..@slices by run_slices {
-    band = @band_of(row, first_slice / run_slices)
-    var sum = 0
-    for slice in 0..min(run_slices, @slices - first_slice) {
+  for run in 0..@slices.ceil_div(run_slices) {
+    band = @band_of(row, run)
+    firsts = pairs.firsts.chunk_up_to(run, run_groups)
+    seconds = pairs.seconds.chunk_up_to(run, run_groups)
+    positions = pairs.positions.chunk_up_to(run, run_groups)
+    edit bytes = @bytes[..]
+    bytes.store_le32(
+      band.place_of_sum(row),
+      u32.wrap(-input_bias * (sum_of(firsts) + sum_of(seconds))),
+    )
+    for slice in 0..firsts.size / slice_groups {
       place = band.place(row, slice)
-      for k in 0..slice_groups {
-        pair = pairs.get((first_slice + slice) * slice_groups + k)
-        @bytes[place.firsts + k] = u8.wrap(pair.first)
-        @bytes[place.seconds + k] = u8.wrap(pair.second)
-        neighbor = @bytes[place.positions + k] & ~(left_bits << place.shift)
-        own = pair.first_position | (pair.second_position << 4)
-        @bytes[place.positions + k] = neighbor | (own << place.shift)
-        sum += Int(pair.first) + pair.second
-      }
-    }
+      group = slice * slice_groups
+      bytes.store_le32(place.firsts, word_at(firsts, group))
+      bytes.store_le32(place.seconds, word_at(seconds, group))
 
-    @bytes.store_le32(band.place_of_sum(row), u32.wrap(-input_bias * sum))
+      together = positions.load_le32(group)
+      apart = (together & (3 * each_byte)) | ((together & (12 * each_byte)) << 2)
+      neighbor = bytes.load_le32(place.positions) & ~((each_byte * left_bits) << place.shift)
+      bytes.store_le32(place.positions, neighbor | (apart << place.shift))
+    }
   }
 }
 
 pub fn Tiles.load_row(self, row: Size, edit pairs: RowPairs) {
   require row < @rows, pairs.firsts.size == @groups()
 
-  for first_slice in 0..@slices by run_slices {
-    band = @band_of(row, first_slice / run_slices)
-    for slice in 0..min(run_slices, @slices - first_slice) {
+  for run in 0..@slices.ceil_div(run_slices) {
+    band = @band_of(row, run)
+    edit firsts = pairs.firsts.chunk_up_to(run, run_groups)
+    edit seconds = pairs.seconds.chunk_up_to(run, run_groups)
+    edit positions = pairs.positions.chunk_up_to(run, run_groups)
+    for slice in 0..firsts.size / slice_groups {
       place = band.place(row, slice)
-      for k in 0..slice_groups {
-        group = (first_slice + slice) * slice_groups + k
-        pairs.firsts[group] = i8.wrap(@bytes[place.firsts + k])
-        pairs.seconds[group] = i8.wrap(@bytes[place.seconds + k])
-        own = (@bytes[place.positions + k] >> place.shift) & left_bits
-        pairs.positions[group] = (own | (own >> 2)) & 0x0f
-      }
+      group = slice * slice_groups
+      set_word(edit firsts, group, @bytes.load_le32(place.firsts))
+      set_word(edit seconds, group, @bytes.load_le32(place.seconds))
+
+      apart = (@bytes.load_le32(place.positions) >> place.shift) & (each_byte * left_bits)
+      positions.store_le32(group, (apart | (apart >> 2)) & (15 * each_byte))
     }
   }
 }
