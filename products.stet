@@ -210,18 +210,3 @@ inline fn add_slice(
   add_products(edit sums, firsts, load(tile, at))
   add_products(edit sums, seconds, load(tile, at + plane_size))
 }
-
-// The sum is written out as four terms, which is the form that becomes one dot-product instruction.
-inline fn add_products(edit sums: Sums, inputs: Vector, plane: Vector) {
-  var weights = [i8(0); vector_size]
-  for k in 0..vector_size { weights[k] = i8.wrap(plane[k]) }
-
-  for lane in 0..lanes {
-    sums[lane] = sums[lane] +% (
-      i32(inputs[4 * lane]) * i32(weights[4 * lane])
-        + i32(inputs[4 * lane + 1]) * i32(weights[4 * lane + 1])
-        + i32(inputs[4 * lane + 2]) * i32(weights[4 * lane + 2])
-        + i32(inputs[4 * lane + 3]) * i32(weights[4 * lane + 3])
-    )
-  }
-}

@@ -8,7 +8,10 @@
 //
 // A group often makes several swaps in a row. Each changes one of its columns and the caps of its
 // other three places, so half of what was worked out for the last swap is kept for the next.
+part probe
+
 import masks
+import ./dots { add_bytes, add_products }
 import ./survivors { group_size }
 import ./table { Table }
 
@@ -32,6 +35,7 @@ pub type Scores {
   quads: List<Quad>,
   costs: List<Lanes>,
   trials: List<Trial>,
+  probe: Probe,
 
   // For each seat and lane, the least price in the blocks that have been tried in this round.
   least_prices: [Lanes; group_size] = no_prices,
@@ -68,6 +72,7 @@ pub fn Scores.new(table: Table, top: Size, height: Size) -> Scores {
     quads: List.filled(blocks * quads_per_block, blank),
     costs: List.filled(blocks, [i32(0); block_width]),
     trials: List.filled(blocks, Trial { incoming: zeros, outgoing: zeros }),
+    probe: Probe.new(quads_per_block),
   }
 
   weights = table.weights[top * table.columns..(top + height) * table.columns]
@@ -145,116 +150,140 @@ simd fn Scores.refresh(edit self, block: Size) {
   }
 }
 
-// Starts a round, and works out every swap between a group and the listed blocks.
-pub simd fn Scores.try_swaps(edit self, group: Size, blocks: [Size]) {
-  @least_prices = no_prices
-  for block in blocks { @try_block(group, block) }
+// Works out every swap between a group and the listed blocks.
+pub fn Scores.try_swaps(edit self, group: Size, blocks: [Size]) {
+  @start_round(group * group_size)
+  @try_blocks(blocks)
 }
 
-simd fn Scores.try_block(edit self, group: Size, block: Size) {
-  own = @quads.chunk(group / block_groups, @quads_per_block)
-  others = @quads.chunk(block, @quads_per_block)
-  at = group % block_groups * group_bytes
-  var incoming = [[i32(0); block_width]; group_size], outgoing = [[i32(0); block_width]; group_size]
-  for seat in 0..group_size {
-    for lane in 0..block_width { outgoing[seat][lane] = 0 -% @costs[block][lane] }
-  }
-
-  for quad in 0..own.size {
-    for seat in 0..group_size {
-      lane_at = at + seat * quad_height
-      add_lesser(edit incoming[seat], others[quad].magnitudes, repeated(own[quad].caps, lane_at))
-      add_lesser(edit outgoing[seat], others[quad].caps, repeated(own[quad].magnitudes, lane_at))
-    }
-  }
-
-  edit trial = @trials[block]
-  for seat in 0..group_size {
-    for lane in 0..block_width { trial.incoming[seat][lane] = incoming[seat][lane] }
-    for lane in 0..block_width { trial.outgoing[seat][lane] = outgoing[seat][lane] }
-    keep_least(edit @least_prices[seat], incoming[seat], outgoing[seat])
-  }
-}
-
-// Starts a round, and works out every swap of the group that has just got another group's column in
-// this place. The blocks that are listed, in order, are tried afresh. The rest were tried before
-// the swap, and it didn't change them, apart from the group itself.
-pub simd fn Scores.retry_swaps(edit self, place: Size, untried: [Size]) {
-  @least_prices = no_prices
+// Works out every swap of the group that has just got another group's column in this place. The
+// blocks that are listed, in order, are tried afresh. The rest were tried before the swap, and it
+// didn't change them, apart from the group itself.
+pub fn Scores.retry_swaps(edit self, place: Size, untried: [Size]) {
+  @start_round(place)
 
   // What's kept for the group's own places is out of date, so it's made too dear to be chosen.
-  group = place / group_size
-  edit own = @trials[group / block_groups]
-  first_lane = group % block_groups * group_size
+  edit own = @trials[place / block_width]
+  first_lane = place % block_width / group_size * group_size
   for seat in 0..group_size {
     for k in 0..group_size { own.incoming[seat][first_lane + k] = 2 * max_cost }
     for k in 0..group_size { own.outgoing[seat][first_lane + k] = max_cost }
   }
 
+  @try_blocks(untried)
   var start: Size = 0
   for block in untried {
-    @retry_range(place, start, block)
-    @try_block(group, block)
+    @retry_blocks(start, block)
     start = block + 1
   }
 
-  @retry_range(place, start, @trials.size)
+  @retry_blocks(start, @trials.size)
 }
 
-simd fn Scores.retry_range(edit self, place: Size, start: Size, end: Size) {
+fn Scores.start_round(edit self, place: Size) {
+  @least_prices = no_prices
+  @probe.aim(place, @quads.chunk(place / block_width, @quads_per_block))
+}
+
+// Neighboring blocks are scored together, since they then share what's loaded for the group.
+simd fn Scores.try_blocks(edit self, blocks: [Size]) {
+  var at: Size = 0
+  while at < blocks.size {
+    if blocks.get(at + 1) == blocks[at] + 1 {
+      @score_blocks<2>(blocks[at], is_fresh: true)
+      at += 2
+    } else {
+      @score_blocks<1>(blocks[at], is_fresh: true)
+      at += 1
+    }
+  }
+}
+
+simd fn Scores.retry_blocks(edit self, start: Size, end: Size) {
   var block = start
   while block + 4 <= end {
-    @retry_blocks<4>(place, block)
+    @score_blocks<4>(block, is_fresh: false)
     block += 4
   }
 
-  for last in block..end { @retry_blocks<1>(place, last) }
+  for last in block..end { @score_blocks<1>(last, is_fresh: false) }
 }
 
-inline fn Scores.retry_blocks<n>(edit self, place: Size, first_block: Size) {
-  own = @quads.chunk(place / block_width, @quads_per_block)
+// Fills in the trials of n blocks for the probe's group. Unless they're fresh, they already have
+// the incoming costs of the probe's place, and the outgoing costs of the other three.
+inline fn Scores.score_blocks<n>(edit self, first_block: Size, is_fresh: Bool) {
+  own = @quads.chunk(@probe.place / block_width, @quads_per_block)
+  lane = @probe.place % block_width
   others = @quads[first_block * own.size..(first_block + n) * own.size]
-  lane = place % block_width
-  seat = place % group_size
-
-  // Sum 0 is the new column's, and sum k is that of the place that's k seats further around the
-  // group.
-  var sums = [[[i32(0); block_width]; group_size]; n]
   costs = @costs[first_block..first_block + n]
+
+  // Here a seat is numbered by the bits in which it differs from the probe's. The incoming costs of
+  // seats 1 to 3 are only differences from that of seat 0.
+  var incoming = [[[i32(0); block_width]; group_size]; n]
+  var outgoing = [[[i32(0); block_width]; group_size]; n]
   for b in 0..n {
-    for k in 0..block_width { sums[b][0][k] = 0 -% costs[b][k] }
+    for flip in 0..group_size {
+      for k in 0..block_width { outgoing[b][flip][k] = 0 -% costs[b][k] }
+    }
   }
 
-  for quad in 0..own.size {
-    column = repeated(own[quad].magnitudes, lane * quad_height)
-    for b in 0..n {
-      add_lesser(edit sums[b][0], others[b * own.size + quad].caps, column)
-    }
-
-    for turn in 1..group_size {
-      caps = repeated(own[quad].caps, (lane - seat + ((seat + turn) & 3)) * quad_height)
+  var start: Size = 0
+  for stretch in @probe.stretches {
+    end = stretch.end
+    if end > own.size { panic("a stretch lies within its strip") }
+    lanes = @probe.lanes[..end * group_bytes]
+    var near = [[i32(0); block_width]; n], far = [[i32(0); block_width]; n]
+    for quad in start..end {
       for b in 0..n {
-        add_lesser(edit sums[b][turn], others[b * own.size + quad].magnitudes, caps)
+        other = others[b * own.size + quad]
+        add_excesses(edit near[b], edit far[b], other.magnitudes, lanes, quad)
+        if is_fresh {
+          add_lesser(edit incoming[b][0], other.magnitudes, repeated(own[quad].caps, lane))
+        }
+
+        for flip in 0..group_size {
+          if is_fresh or flip == 0 {
+            add_lesser(
+              edit outgoing[b][flip],
+              other.caps,
+              repeated(own[quad].magnitudes, lane ^ flip),
+            )
+          }
+        }
       }
     }
+
+    for b in 0..n { stretch.add_differences(near[b], far[b], edit incoming[b]) }
+    start = end
   }
 
   edit trials = @trials[first_block..first_block + n]
-  for turn in 0..group_size {
-    turned = (seat + turn) & 3
+  for flip in 0..group_size {
+    seat = (lane ^ flip) & 3
     var least = [i32(0); block_width]
-    for k in 0..block_width { least[k] = @least_prices[turned][k] }
+    for k in 0..block_width { least[k] = @least_prices[seat][k] }
     for b in 0..n {
-      if turn == 0 {
-        for k in 0..block_width { trials[b].outgoing[turned][k] = sums[b][turn][k] }
-        keep_least(edit least, sums[b][turn], trials[b].incoming[turned])
+      edit trial = trials[b]
+      if flip == 0 and not is_fresh {
+        for k in 0..block_width { incoming[b][0][k] = trial.incoming[seat][k] }
       } else {
-        for k in 0..block_width { trials[b].incoming[turned][k] = sums[b][turn][k] }
-        keep_least(edit least, sums[b][turn], trials[b].outgoing[turned])
+        if flip > 0 {
+          for k in 0..block_width {
+            incoming[b][flip][k] = incoming[b][flip][k] +% incoming[b][0][k]
+          }
+        }
+
+        for k in 0..block_width { trial.incoming[seat][k] = incoming[b][flip][k] }
       }
+
+      if is_fresh or flip == 0 {
+        for k in 0..block_width { trial.outgoing[seat][k] = outgoing[b][flip][k] }
+      }
+
+      keep_least(edit least, incoming[b][flip], trial.outgoing[seat])
     }
 
-    for k in 0..block_width { @least_prices[turned][k] = least[k] }
+    for k in 0..block_width { @least_prices[seat][k] = least[k] }
   }
 }
 
@@ -310,9 +339,8 @@ inline fn Scores.first_at_price(self, seat: Seat, price: i32, blocks: [Size]) ->
 }
 
 // One lane of a vector, in every lane.
-inline fn repeated(vector: Vector, at: Size) -> Vector {
-  require at + quad_height <= vector_size
-
+inline fn repeated(vector: Vector, lane: Int) -> Vector {
+  at = (lane & (block_width - 1)) * quad_height
   var copies = [u8(0); vector_size]
   for k in 0..vector_size { copies[k] = vector[at + (k & 3)] }
   copies
@@ -322,10 +350,5 @@ inline fn repeated(vector: Vector, at: Size) -> Vector {
 inline fn add_lesser(edit sums: Lanes, one: Vector, other: Vector) {
   var lesser = [u8(0); vector_size]
   for k in 0..vector_size { lesser[k] = min(one[k], other[k]) }
-  for lane in 0..block_width {
-    sums[lane] = sums[lane] +% (
-      i32(lesser[4 * lane]) + i32(lesser[4 * lane + 1]) + i32(lesser[4 * lane + 2])
-        + i32(lesser[4 * lane + 3])
-    )
-  }
+  add_bytes(edit sums, lesser)
 }

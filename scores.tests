@@ -1,5 +1,5 @@
 import ./model
-import ./samples { Sample, table_of }
+import ./samples { Mix, Sample, drawn_rows, table_of }
 
 fn scores_of(rows: model.Rows) -> Scores { Scores.new(table_of(rows), 0, rows.size) }
 
@@ -41,4 +41,33 @@ test "gains are added up across many rows" {
   var scores = scores_of(List.filled(height, row))
   scores.try_swaps(0, [0])
   expect scores.gain(0, 4) == height * 128
+}
+
+// Tries the first group, and then has each of its seats swap with the last place.
+fn expect_gains_from_each_seat(rows: model.Rows) {
+  width = rows[0].size
+  var scores = scores_of(rows), order = List.filled_by(width, place => place)
+  scores.try_swaps(0, List.filled_by(width.ceil_div(block_width), block => Size(block)))
+  expect_gains(scores, rows, order, 0)
+  for seat in 0..group_size {
+    scores.swap(seat, width - 1)
+    order.swap(seat, width - 1)
+    scores.retry_swaps(seat, [(width - 1) / block_width])
+    expect_gains(scores, rows, order, 0)
+  }
+}
+
+test "gains are the model's where blocks are scored together" {
+  expect_gains_from_each_seat(drawn_rows(7, 100, each(Mix.all)))
+}
+
+test "gains are the model's across stretches" {
+  expect_gains_from_each_seat(drawn_rows(300, 20, each(Mix.all)))
+}
+
+// Each pair of seats has the large weights in turn, and the other columns reach both caps.
+test "gains are the model's when differences are as large as they can be" {
+  large = each([0, 1], [0, 2], [0, 3], [1, 2], [1, 3], [2, 3])
+  row = List.filled_by(6, place => if place == 4 or large.has(place) { i8(-128) } else { i8(0) })
+  expect_gains_from_each_seat(List.filled(each(31, 32, 33, 4100), row))
 }

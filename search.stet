@@ -71,25 +71,26 @@ pub fn arrange(
 fn Search.settle(edit self, group: Size, max_swaps: Size?) {
   if @swaps.size == max_swaps { return }
 
-  @try_unsettled_blocks(group)
-  while @best_offer(group) is some(offer) {
-    @accept(offer)
-    if @swaps.size == max_swaps { return }
-    @try_all_blocks_after(offer)
+  @list_unsettled_blocks(group)
+  if not @tried.is_empty() {
+    for edit strip in @strips { strip.try_swaps(group, @tried) }
+    while @best_offer(group) is some(offer) {
+      @accept(offer)
+      if @swaps.size == max_swaps { return }
+      @try_all_blocks_after(offer)
+    }
   }
 
   @set_times(group, Times { settled_at: @swaps.size, changed_at: no_time })
 }
 
-fn Search.try_unsettled_blocks(edit self, group: Size) {
+fn Search.list_unsettled_blocks(edit self, group: Size) {
   own = @group_times[group]
   @tried.clear()
   @untried.clear()
   for block, times in @block_times {
     if own.is_settled_with(times) { @untried.push(block) } else { @tried.push(block) }
   }
-
-  for edit strip in @strips { strip.try_swaps(group, @tried) }
 }
 
 // Once the group has changed, every block counts. The one that it swapped with has changed too.

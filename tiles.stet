@@ -14,6 +14,7 @@
 // since that could make a small table larger than it was before pruning.
 part products
 
+import ./dots { add_products }
 import ./survivors { RowPairs, group_size }
 
 const lanes = 16
