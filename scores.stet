@@ -304,38 +304,46 @@ inline fn Scores.cost(self, place: Size) -> Int { @costs[place / block_width][pl
 // The group's best swap in this round, whose blocks are listed. Of equal offers, this takes the one
 // whose other place is first, and then whose own place is.
 pub simd fn Scores.best_offer(self, group: Size, blocks: [Size]) -> Offer? {
-  var prices = [i32(0); group_size], gain = 0
+  var gain = 0
   for seat in 0..group_size {
     var price = i32.max_value()
     for lane in 0..block_width { price = min(price, @least_prices[seat][lane]) }
-    prices[seat] = price
     gain = max(gain, @cost(group * group_size + seat) - price)
   }
 
   if gain <= 0 { return none }
 
-  var best: Offer? = none
-  for seat, price in prices {
-    place = group * group_size + seat
-    if @cost(place) - price < gain { continue }
-    other_place = @first_at_price(seat, price, blocks)
-    if best is none or other_place < (best?.other_place else 0) {
-      best = Offer { place, other_place, gain }
+  // Only the seats that had that gain are searched for it.
+  var prices = [i32(0); group_size], is_wanted = [false; group_size]
+  for seat in 0..group_size {
+    price = i32(@cost(group * group_size + seat) - gain)
+    prices[seat] = price
+    is_wanted[seat] = masks.bitmask_x16(lane => @least_prices[seat][lane] == price) != 0
+  }
+
+  for block in blocks {
+    trial = @trials[block]
+    var first_lane = block_width, first_seat = 0
+    for seat in 0..group_size {
+      if not is_wanted[seat] { continue }
+      found = masks.bitmask_x16(
+        lane => trial.incoming[seat][lane] +% trial.outgoing[seat][lane] == prices[seat]
+      )
+      if found != 0 and found.trailing_zeros() < first_lane {
+        (first_lane, first_seat) = (found.trailing_zeros(), seat)
+      }
+    }
+
+    if first_lane < block_width {
+      return Offer {
+        place: group * group_size + first_seat,
+        other_place: block * block_width + first_lane,
+        gain,
+      }
     }
   }
 
-  best
-}
-
-inline fn Scores.first_at_price(self, seat: Seat, price: i32, blocks: [Size]) -> Size {
-  for block in blocks {
-    trial = @trials[block]
-    found =
-      masks.bitmask_x16(lane => trial.incoming[seat][lane] +% trial.outgoing[seat][lane] == price)
-    if found != 0 { return block * block_width + found.trailing_zeros() }
-  }
-
-  panic("the least price is some place's")
+  panic("the least price is some swap's")
 }
 
 // One lane of a vector, in every lane.

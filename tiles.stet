@@ -64,6 +64,8 @@ pub fn Tiles.zeros(rows: Size, columns: Size) -> Tiles {
 // The number of groups in a row, including those that only fill up its last slice.
 pub fn Tiles.groups(self) -> Size { @slices * slice_groups }
 
+inline fn Tiles.runs(self) -> Size { (@slices - 1) / run_slices + 1 }
+
 pub fn Tiles.size_in_bytes(self) -> Size { @bytes.size }
 
 inline fn Tiles.band_of(self, row: Size, run: Size) -> Band {
@@ -88,7 +90,9 @@ const each_byte: u32 = 0x0101_0101
 
 inline fn word_at(weights: [i8], at: Size) -> u32 {
   four = weights[at..at + slice_groups]
-  [u8.wrap(four[0]), u8.wrap(four[1]), u8.wrap(four[2]), u8.wrap(four[3])].load_le32(0)
+  var word: u32 = 0
+  for k in 0..slice_groups { word |= u32(u8.wrap(four[k])) << (8 * k) }
+  word
 }
 
 inline fn set_word(edit weights: [i8], at: Size, word: u32) {
@@ -96,7 +100,7 @@ inline fn set_word(edit weights: [i8], at: Size, word: u32) {
   for k, byte in word.le_bytes() { four[k] = i8.wrap(byte) }
 }
 
-simd fn sum_of(weights: [i8]) -> i32 {
+inline fn sum_of(weights: [i8]) -> i32 {
   require weights.size <= run_width
 
   var sum: i32 = 0
@@ -104,10 +108,10 @@ simd fn sum_of(weights: [i8]) -> i32 {
   sum
 }
 
-pub fn Tiles.store_row(edit self, row: Size, pairs: RowPairs) {
+pub simd fn Tiles.store_row(edit self, row: Size, pairs: RowPairs) {
   require row < @rows, pairs.firsts.size == @groups()
 
-  for run in 0..@slices.ceil_div(run_slices) {
+  for run in 0..@runs() {
     band = @band_of(row, run)
     firsts = pairs.firsts.chunk_up_to(run, run_groups)
     seconds = pairs.seconds.chunk_up_to(run, run_groups)
@@ -134,7 +138,7 @@ pub fn Tiles.store_row(edit self, row: Size, pairs: RowPairs) {
 pub fn Tiles.load_row(self, row: Size, edit pairs: RowPairs) {
   require row < @rows, pairs.firsts.size == @groups()
 
-  for run in 0..@slices.ceil_div(run_slices) {
+  for run in 0..@runs() {
     band = @band_of(row, run)
     edit firsts = pairs.firsts.chunk_up_to(run, run_groups)
     edit seconds = pairs.seconds.chunk_up_to(run, run_groups)
