@@ -1,5 +1,5 @@
 // Sums of four bytes in each 32-bit lane of a vector. Each is written out as four terms, which is
-// the form that becomes one dot-product instruction. Callers see that the sums never wrap.
+// the form that becomes one dot-product instruction. Each caller says why its sums fit.
 
 pub inline fn add_bytes(edit sums: [i32; 16], bytes: [u8; 64]) {
   for lane in 0..16 {

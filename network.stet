@@ -1,5 +1,4 @@
-// Reorders up to 1,024 bytes with at most 13 vector instructions for each 64, whatever the order
-// is.
+// Reorders up to 1,024 bytes with about a dozen vector instructions for each 64.
 //
 // It's a Benes network on n vectors, where n is a power of two. In a stage, each vector trades some
 // of its bytes with the vector at a fixed distance from it. The first stages, at distances from n/2

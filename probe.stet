@@ -86,6 +86,8 @@ inline fn lanes_for(caps: Vector) -> Vector {
   }
 
   for k in 0..vector_size { signs[k] = is_high[k] -% is_high[k & ~12] }
+
+  // Lane k is the sign of difference k - 1, plus 64 times that of difference k.
   for k in 0..vector_size {
     factors[k] = signs[(k & 48) | ((k + 12) & 15)] +% (signs[k] <<% radix_bits)
   }

@@ -1,8 +1,8 @@
 // The multiplication kernel, which reads a band of tiles as it lies in memory.
 part of tiles
 
-// Processors multiply unsigned bytes by signed ones. So this is added to each input, and the kernel
-// starts each row at as many times the sum of its weights below zero.
+// Processors multiply unsigned bytes by signed ones. So this is added to each input, and to make up
+// for it, a row's sum starts at -128 times the sum of its weights.
 const input_bias = 128
 
 inline fn biased(input: i8) -> u8 {

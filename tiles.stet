@@ -15,20 +15,22 @@
 part products
 
 import ./dots { add_products }
+import ./network
 import ./survivors { RowPairs, group_size }
 
 const lanes = 16
 const band_vectors = 4
 const band_height = band_vectors * lanes
 const slice_groups = 4
-pub const slice_width = slice_groups * group_size
+const slice_width = slice_groups * group_size
 const tile_width = 2 * slice_width
 const tile_planes = 5
 const vector_size = lanes * slice_groups
 
-// A row keeps 512 weights of a run, and each of their products is less than 2^15 in magnitude. So
-// the sums for one run never wrap their 32 bits.
-pub const run_width = 1024
+// A run is as many columns as one network can reorder. A row keeps 512 weights of those, and each
+// of their products is less than 2^15 in magnitude, so the sums for one run never wrap their 32
+// bits.
+pub const run_width = network.max_size
 const run_slices = run_width / slice_width
 const run_groups = run_width / group_size
 const run_planes = 1 + run_width / tile_width * tile_planes
