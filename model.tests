@@ -95,3 +95,23 @@ fn best_swap(rows: Rows, order: [Int], group: Int) -> (Int, Int, Int)? {
 
   if best.2 > 0 { best } else { none }
 }
+
+// The rows of the saved form, in saved.stet's words. A short group is filled up with zeros.
+pub fn saved_rows(rows: Rows, order: [Int]) -> List<u8> {
+  var bytes = List<u8>()
+  for row in rows {
+    var firsts = List<u8>(), seconds = List<u8>(), positions = List<u8>()
+    for columns in order.chunks(4) {
+      group = List.filled_by(4, at => if at < columns.size { row[columns[at]] } else { i8(0) })
+      kept = [0, 1, 2, 3].sorted_by(at => -magnitude(group[at])).first_items(2).sorted()
+      firsts.push(u8.wrap(group[kept[0]]))
+      seconds.push(u8.wrap(group[kept[1]]))
+      positions.push(u8(kept[0] + 4 * kept[1]))
+    }
+
+    bytes.extend(firsts + seconds)
+    for two in positions.chunks(2) { bytes.push(two[0] + 16 * (two.get(1) else 0)) }
+  }
+
+  bytes
+}

@@ -118,6 +118,30 @@ test "the saved format is the documented one" {
   expect Packed.from_bytes(saved_sample) == packed
 }
 
+fn expect_saved_as_documented(rows: model.Rows) {
+  for columns in orders_to_try(rows[0].size) {
+    packed = packed_in(rows, columns)
+    saved = packed.to_bytes()
+    rows_start = size_before_rows(columns.size, not columns.is_sorted())
+    expect saved[rows_start..] == model.saved_rows(rows, columns)
+    expect Packed.from_bytes(saved) == packed
+  }
+}
+
+test "rows are saved as the model saves them" (sample: Sample) {
+  expect_saved_as_documented(sample.rows())
+}
+
+test "rows are saved as the model saves them across bands and runs" {
+  expect_saved_as_documented(drawn_rows(each(2, 65), run_width + each(0, 1, 37), :uniform))
+}
+
+test "an impossible position is refused in any group" {
+  var saved = packed_as_given(drawn_rows(1, 280, :uniform)).to_bytes()
+  saved[saved.size - each(1..=35)] = each(u8(0b0100_0101), u8(0b0011_0100))
+  expect Packed.from_bytes(saved) fails :damaged(:bad_position)
+}
+
 test "a saved table reads back the same" (sample: Sample) {
   for columns in orders_to_try(sample.width) {
     packed = packed_in(sample.rows(), columns)

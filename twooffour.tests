@@ -1,6 +1,6 @@
 // The rules in NOTES.md, checked through the calls that a user makes.
 import ./model { magnitude }
-import ./samples { Sample, table_of }
+import ./samples { Mix, Sample, drawn_rows, table_of }
 
 test "packed multiplication equals plain multiplication by the pruned table" (sample: Sample) {
   rows = sample.rows()
@@ -65,6 +65,12 @@ test "an output is off by no more than its row's loss times the largest input" (
   for row, output in pruning.packed.multiply(input) {
     expect (output - exact[row]).abs() <= pruning.report.lost_by_row[row] * largest
   }
+}
+
+// A generated test skips prune's claims on its larger samples, so this one has the steps for them.
+test "prune's claims hold on the largest samples" {
+  set_max_claim_steps(200_000_000)
+  expect prune(table_of(drawn_rows(36, 70, each(Mix.all)))).packed.columns == 70
 }
 
 test "a report prints as a summary" {
