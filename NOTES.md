@@ -15,6 +15,6 @@
 - Of two weights with the same magnitude, the one that comes first in its group is kept.
 - The magnitude of -128 is 128, so it beats 127.
 - A table needs at least one row and one column.
-- Pruning is repeatable: the same table and limit give the same result. Groups are visited in turn and each makes its best swap first, so a limit of n gives the first n swaps of the full search.
+- Pruning is repeatable: the same table and limit give the same result. Groups are visited in turn and each makes its best swap first, so a limit of n gives the first n swaps of the full search. Of equal swaps, a group takes the one whose other place is first, and then whose own place is.
 - Two columns of the same group are never swapped, and nor are two whose swap would leave the loss as it was.
 - Bytes saved in format version 1 have to stay loadable.

@@ -39,7 +39,7 @@ demo/main.stet prunes a small vibration classifier. Build it with `stet build de
 | `packed.multiply_into(input, edit output)` | The same, into your own list or array, without using the heap. |
 | `packed.to_table()` | Gives the pruned table, in your column order. |
 | `packed.column_order()` | Lists your columns as they were grouped, four at a time. |
-| `packed.size_in_bytes()` | Says how much memory the weights, positions and order take. |
+| `packed.size_in_bytes()` | Says how much memory the packed table's contents take. |
 | `packed.to_bytes()`, `Packed.from_bytes(bytes)` | Save and load it. saved.stet describes the format, which has no checksum. |
 | `report.lost()`, `report.lost_without_swaps()` | Give the total magnitude discarded, and what it would have been in your order. |
 | `report.discarded`, `report.lost_by_row`, `report.swaps` | Have every discarded weight in its place, each row's loss, and each swap with its gain. |
@@ -47,19 +47,21 @@ demo/main.stet prunes a small vibration classifier. Build it with `stet build de
 A wrong size, or bytes that aren't a valid packed table, fail with a `Problem`.
 
 ## Size and speed
-A group takes 20 bits in place of 32. The column order costs a byte for each column (two above 256 columns, and more above 65,536), and in memory a row is rounded up to 16 columns. So **a table with only a few rows may not shrink**. Compare `size_in_bytes()`, and try `max_swaps: 0`, which needs no order.
+A group takes 20 bits in place of 32. In memory, a row is rounded up to 16 columns, and has four more bytes for each 1,024. Up to 1,024 columns, the column order takes at most a byte and a half for each, with their number rounded up to a power of two and at least 64. Above that it takes two bytes for each, and more above 65,536. So **a table with only a few rows or columns may not shrink**. Compare `size_in_bytes()`, and try `max_swaps: 0`, which needs no order.
 
 These are from bench/main.stet, on one core of a shared Xeon with AVX-512. Times vary by up to half between runs. "Dense" is `Table.multiply`, a plain loop that the compiler vectorizes.
 
 | Rows by columns | Packed size | Lost without swaps | Lost with them | `prune` | `multiply` | Against dense |
 |-|-|-|-|-|-|-|
-| 4 by 32 | 125% | 21.4% | 12.5% | 0.03 ms | 95 ns | 2.1x slower |
-| 16 by 64 | 69% | 23.1% | 16.6% | 0.06 ms | 97 ns | 2.0x faster |
-| 64 by 256 | 64% | 21.6% | 17.6% | 1.2 ms | 0.55 µs | 3.4x faster |
-| 256 by 1,024 | 63% | 20.9% | 17.9% | 56 ms | 7.6 µs | 3.4x faster |
-| 1,024 by 4,096 | 63% | 20.8% | 18.3% | 4.3 s | 134 µs | 3.2x faster |
+| 4 by 32 | 163% | 21.4% | 12.5% | 0.03 ms | 38 ns | the same |
+| 16 by 64 | 75% | 23.1% | 16.6% | 0.05 ms | 42 ns | 3.7x faster |
+| 64 by 256 | 66% | 21.6% | 17.6% | 0.56 ms | 0.15 µs | 7.5x faster |
+| 256 by 1,024 | 63% | 20.9% | 17.9% | 20 ms | 2.1 µs | 6.9x faster |
+| 1,024 by 4,096 | 63% | 20.8% | 18.3% | 2.3 s | 80 µs | 3.2x faster |
 
-Without AVX-512, the three larger tables multiply about twice as fast as dense ones. That still uses the VNNI dot-product instruction, so expect less on a processor that lacks it. The search's time grows with the rows times the square of the columns, so give a very wide table a `max_swaps`.
+bench/fleet.stet prunes, saves and loads 400 tables, and multiplies each by 10,000 inputs. It takes 1.6 to 2.4 s there, and under 1 MB of memory.
+
+Without AVX-512, the four larger tables multiply two to three times as fast as dense ones. That still uses the VNNI dot-product instruction, so expect less on a processor that lacks it. On an x86 processor without AVX2, the shuffles run a byte at a time. The search's time grows with the rows times the square of the columns, so give a very wide table a `max_swaps`.
 
 ## What's proved, and what's tested
 Proved:
@@ -69,8 +71,9 @@ Proved:
 
 Only tested, against a slow model, on generated tables and at the edges of the layout:
 - Packed multiplication equals plain multiplication by the pruned table, in your column order.
-- Every accepted swap reduces the total magnitude lost, by the gain that's reported, and a search with no limit leaves no swap that would help.
+- Every accepted swap reduces the total magnitude lost, by the gain that's reported, and a search with no limit leaves no swap that would help. The swaps are exactly those of a plain search.
+- A column order reads back as it was given.
 - What's kept and what's reported as discarded add up to your table.
 - A saved table loads back the same, and bytes with a wrong size, order or position are refused.
 
-test/large.sh also checks products, survivors and gains in optimized builds, with and without AVX-512, on tables of up to 4.6 million weights. Indexes and sums that aren't proved safe are checked at run time, apart from the vector kernels' sums, whose bounds are given in comments and tested with the largest values.
+test/large.sh also checks products, survivors and gains in optimized builds, with and without AVX-512, on tables of up to 4.6 million weights, and one gain in a table of 17 million rows. Indexes and sums that aren't proved safe are checked at run time, apart from the vector kernels' sums, whose bounds are given in comments and tested with the largest values.
