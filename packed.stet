@@ -1,7 +1,6 @@
 // A pruned table in its packed form.
 part saved
 
-import hint
 import ./network
 import ./order { Order }
 import ./problem { Problem }
@@ -73,7 +72,6 @@ pub fn Packed.multiply_into(self, input: [i8], edit output: [Int]) fails Problem
 }
 
 fn Packed.multiply_runs(self, input: [i8], edit output: [Int]) {
-  hint.no_inline()  // A narrower table shouldn't pay for this buffer.
   var gathered = [i8(0); run_width]
   for start in 0..@columns by run_width {
     size = min(run_width, @columns - start)
