@@ -4,6 +4,7 @@
 // of its bytes with the vector at a fixed distance from it. The first stages, at distances from n/2
 // down to 1, collect the bytes in vectors. A shuffle puts each in its lane, and the last stages, at
 // distances from 1 up to n/2, deliver them.
+part proofs/network
 
 pub const vector_size = 64
 
@@ -17,6 +18,8 @@ pub type Vector = [i8; vector_size]
 // There's a shuffle for each vector, and then a switch for each pair. A switch's byte has a bit for
 // each stage, which says whether the pair trades that lane.
 pub type Network { pub readonly size: Size, controls: List<[u8; vector_size]> }
+  claim 1 <= @size <= max_size
+  claim @controls.size == vectors_for(@size) + vectors_for(@size) / 2
 
 pub Network is Equal
 
@@ -29,6 +32,8 @@ inline fn bit_after(level: Level) -> u8 { u8(16) << level }
 // The power of two that's enough vectors for this many bytes.
 pub inline fn vectors_for(size: Size) -> Size {
   require 1 <= size <= max_size
+  claim result is 1 | 2 | 4 | 8 | 16
+  claim result / 2 * vector_size < size <= result * vector_size
 
   1 << ((size - 1) / vector_size).bit_width()
 }
@@ -86,17 +91,35 @@ inline fn send_low(edit switches: [[u8; vector_size]], at: Int, high: Int, stage
 
 pub fn Network.size_in_bytes(self) -> Size { vector_size * @controls.size }
 
+// The place that the network takes this place's byte from. It follows the byte back through the
+// switches.
+pub spec fn Network.source(self, place: Int) -> Int {
+  opaque
+  count = vectors_for(@size)
+  source_within(@controls[..count], @controls[count..], count.trailing_zeros(), place)
+}
+
+// The byte in a place of some vectors, or zero if there's no such place.
+pub spec fn byte_at<n>(vectors: [Vector; n], at: Int) -> i8 {
+  if 0 <= at < n * vector_size { vectors[at / vector_size][at % vector_size] } else { 0 }
+}
+
 // Returns the values in n vectors, with zeros after them.
 pub inline fn load<n>(values: [i8]) -> [Vector; n] {
   require n / 2 * vector_size <= values.size <= n * vector_size
+  claim every at: Int { byte_at(result, at) == (values.get(at) else 0) }
 
   var vectors = [[i8(0); vector_size]; n]
   for v in 0..n / 2 {
+    invariant is_loaded(vectors, values, v)
+
     for k in 0..vector_size { vectors[v][k] = values[v * vector_size + k] }
   }
 
   // A copy into part of a single vector becomes one masked load.
   for v in n / 2..n {
+    invariant is_loaded(vectors, values, v)
+
     some_values = values[min(v * vector_size, values.size)..].first_items(vector_size)
     var vector = [i8(0); vector_size]
     vector[..some_values.size].copy_from(some_values)
@@ -109,23 +132,46 @@ pub inline fn load<n>(values: [i8]) -> [Vector; n] {
 // The count of vectors is a constant so that they can stay in registers.
 pub inline fn Network.reorder<n>(self, edit vectors: [Vector; n]) {
   require @controls.size == n + n / 2
+  claim every place in 0..n * vector_size {
+    byte_at(vectors, place) == byte_at(old vectors, @source(place))
+  }
 
   switches = @controls[n..]
+  prove vectors_for(@size) == n
+  prove every place in 0..n * vector_size {
+    @source(place) == source_within(@controls[..n], switches, n.trailing_zeros(), place)
+  }
+
   if n > 8 { trade(edit vectors, switches, 8, bit_before(3)) }
   if n > 4 { trade(edit vectors, switches, 4, bit_before(2)) }
   if n > 2 { trade(edit vectors, switches, 2, bit_before(1)) }
   if n > 1 { trade(edit vectors, switches, 1, bit_before(0)) }
 
-  for v in 0..n {
-    var bytes = [i8(0); vector_size]
-    for k in 0..vector_size { bytes[k] = vectors[v][k] }
-    for k in 0..vector_size { vectors[v][k] = bytes[Int(@controls[v][k] & 63)] }
-  }
+  shuffle(edit vectors, @controls[..n])
 
   if n > 1 { trade(edit vectors, switches, 1, bit_after(0)) }
   if n > 2 { trade(edit vectors, switches, 2, bit_after(1)) }
   if n > 4 { trade(edit vectors, switches, 4, bit_after(2)) }
   if n > 8 { trade(edit vectors, switches, 8, bit_after(3)) }
+}
+
+inline fn shuffle<n>(edit vectors: [Vector; n], shuffles: [[u8; vector_size]]) {
+  require shuffles.size == n
+  claim every at in 0..n * vector_size {
+    byte_at(vectors, at) == byte_at(old vectors, shuffled_from(shuffles, at))
+  }
+
+  for v in 0..n {
+    invariant every w in 0..n {
+      every k in 0..vector_size {
+        vectors[w][k] == (old vectors)[w][if w < v { Int(shuffles[w][k] & 63) } else { k }]
+      }
+    }
+
+    var bytes = [i8(0); vector_size]
+    for k in 0..vector_size { bytes[k] = vectors[v][k] }
+    for k in 0..vector_size { vectors[v][k] = bytes[Int(shuffles[v][k] & 63)] }
+  }
 }
 
 inline fn trade<n>(
@@ -135,26 +181,76 @@ inline fn trade<n>(
   stage: u8,
 ) {
   require distance >= 1, switches.size == n / 2
+  proved require distance is 1 | 2 | 4 | 8, distance < n
+  claim every at in 0..n * vector_size {
+    byte_at(vectors, at)
+      == byte_at(old vectors, across(switches, at, distance * vector_size, stage))
+  }
 
   for pair in 0..n / 2 {
-    low = pair / distance * 2 * distance + pair % distance
-    var a = [i8(0); vector_size], b = [i8(0); vector_size], trades = [u8(0); vector_size]
-    for k in 0..vector_size { a[k] = vectors[low][k] }
-    for k in 0..vector_size { b[k] = vectors[low + distance][k] }
-    for k in 0..vector_size { trades[k] = switches[pair][k] & stage }
-    for k in 0..vector_size {
-      vectors[low][k] = if trades[k] != 0 { b[k] } else { a[k] }
+    invariant every v in 0..n {
+      every k in 0..vector_size {
+        own = pair_of(v, distance)
+        is_done = own < pair and switches[own][k] & stage != 0
+        vectors[v][k] == (old vectors)[if is_done { v ^ distance } else { v }][k]
+      }
     }
 
-    for k in 0..vector_size {
-      vectors[low + distance][k] = if trades[k] != 0 { a[k] } else { b[k] }
+    low = pair / distance * 2 * distance + pair % distance
+    prove every v in 0..n {
+      (pair_of(v, distance) == pair) == (v == low or v == low + distance)
+    } by {
+      pair_has_two(pair, distance, v)
     }
+
+    proof pair_has_two(pair, distance, low)
+
+    trade_pair(edit vectors, low, low + distance, switches[pair], stage)
+  }
+
+  prove every at in 0..n * vector_size {
+    byte_at(vectors, at)
+      == byte_at(old vectors, across(switches, at, distance * vector_size, stage))
+  } by {
+    lanes_stay(at, distance)
+    unfold across(switches, at, distance * vector_size, stage)
+  }
+}
+
+inline fn trade_pair<n>(
+  edit vectors: [Vector; n],
+  low: Size,
+  high: Size,
+  switch: [u8; vector_size],
+  stage: u8,
+) {
+  require low < high < n
+  claim every v in 0..n {
+    v == low or v == high or identical(vectors[v], (old vectors)[v])
+  }
+
+  claim every k in 0..vector_size {
+    vectors[low][k] == (old vectors)[if switch[k] & stage != 0 { high } else { low }][k]
+      and vectors[high][k] == (old vectors)[if switch[k] & stage != 0 { low } else { high }][k]
+  }
+
+  var a = [i8(0); vector_size], b = [i8(0); vector_size], trades = [u8(0); vector_size]
+  for k in 0..vector_size { a[k] = vectors[low][k] }
+  for k in 0..vector_size { b[k] = vectors[high][k] }
+  for k in 0..vector_size { trades[k] = switch[k] & stage }
+  for k in 0..vector_size {
+    vectors[low][k] = if trades[k] != 0 { b[k] } else { a[k] }
+  }
+
+  for k in 0..vector_size {
+    vectors[high][k] = if trades[k] != 0 { a[k] } else { b[k] }
   }
 }
 
 // Fills `out` with the values, reordered.
 pub fn Network.gather(self, values: [i8], edit out: [i8]) {
   require values.size == @size, out.size == @size
+  claim every place in 0..@size { out[place] == (values.get(@source(place)) else 0) }
 
   match vectors_for(@size) {
     1 => @gather_vectors<1>(values, edit out)
@@ -166,6 +262,8 @@ pub fn Network.gather(self, values: [i8], edit out: [i8]) {
 }
 
 simd fn Network.gather_vectors<n>(self, values: [i8], edit out: [i8]) {
+  claim every place in 0..out.size { out[place] == (values.get(@source(place)) else 0) }
+
   var vectors = load<n>(values), flat = [i8(0); n * vector_size]
   @reorder(edit vectors)
   for v in 0..n {
