@@ -4,7 +4,7 @@
 // of its bytes with the vector at a fixed distance from it. The first stages, at distances from n/2
 // down to 1, collect the bytes in vectors. A shuffle puts each in its lane, and the last stages, at
 // distances from 1 up to n/2, deliver them.
-part proofs/network
+part proofs/network, proofs/routing
 
 pub const vector_size = 64
 
@@ -14,6 +14,8 @@ pub const max_vectors = 16
 pub const max_size = max_vectors * vector_size
 
 pub type Vector = [i8; vector_size]
+
+type Controls = [[u8; vector_size]]
 
 // There's a shuffle for each vector, and then a switch for each pair. A switch's byte has a bit for
 // each stage, which says whether the pair trades that lane.
@@ -38,53 +40,146 @@ pub inline fn vectors_for(size: Size) -> Size {
   1 << ((size - 1) / vector_size).bit_width()
 }
 
+// Whether every number from 0 up to the size is listed once.
+pub spec fn is_order(sources: [Int]) -> Bool {
+  (every source in sources { 0 <= source < sources.size })
+    and sources.all_distinct(source => source)
+}
+
 // Makes the network that brings the byte at `sources[place]` to each place. No source may repeat.
 pub fn Network.of(sources: [Int]) -> Network {
   require 1 <= sources.size <= max_size
+  proved require is_order(sources)
+  claim result.size == sources.size
+  claim every place, source in sources { result.source(place) == source }
+  claim result.keeps_padding()
 
   count = vectors_for(sources.size)
   var controls = List.filled(count + count / 2, [u8(0); vector_size])
-  var wanted = List.filled_by(count * vector_size, at => u16(sources.get(at) else at))
-  for level in reverse 0..count.trailing_zeros() {
-    wanted = split(wanted, level, edit controls[count..])
-  }
-
-  for place, source in wanted {
-    controls[place / vector_size][place % vector_size] = u8(source % vector_size)
-  }
-
+  wanted = List.filled_by(count * vector_size, at => u16(sources.get(at) else at))
+  prove is_routable(wanted, count.trailing_zeros()) by { cases count }
+  route(wanted, count.trailing_zeros(), edit controls[..count], edit controls[count..])
   Network { size: sources.size, controls }
+}
+
+// Sets the switches of the innermost levels, and the shuffles between them.
+fn route(wanted: [u16], levels: Size, edit shuffles: Controls, edit switches: Controls) {
+  require levels <= 4
+  decreases levels
+  proved require shuffles.size is 1 | 2 | 4 | 8 | 16, 1 << levels <= shuffles.size
+  proved require wanted.size == shuffles.size * vector_size, switches.size == shuffles.size / 2
+  proved require is_routable(wanted, levels), are_clear(switches, bits_within(levels))
+  claim every place, source in wanted { source_within(shuffles, switches, levels, place) == source }
+  claim differ_only_in(switches, old switches, bits_within(levels))
+
+  if levels == 0 {
+    for place, source in wanted {
+      invariant every at in 0..place {
+        shuffles[at / vector_size][at % vector_size] == wanted[at] % vector_size
+      }
+
+      shuffles[place / vector_size][place % vector_size] = u8(source % vector_size)
+    }
+
+    prove every place, source in wanted { shuffled_from(shuffles, place) == source } by {
+      unfold shuffled_from(shuffles, place)
+    }
+
+    return
+  }
+
+  level = Level(levels - 1)
+  inner = split(wanted, level, edit switches)
+  spec outer = switches
+  proof levels_are_apart(old switches, outer, outer, level)
+  route(inner, level, edit shuffles, edit switches)
+  proof levels_are_apart(old switches, outer, switches, level)
+  proof level_is_routed(wanted, inner, level, shuffles, outer, switches)
 }
 
 // Sets the switches of a level's two stages, and returns the sources that are wanted from the
 // stages between them. Those work on a low half and a high half separately, so each pair of
 // sources, and each pair of places, needs one byte in each half. Sending one byte low forces a
 // chain of such choices, which always closes without a conflict.
-fn split(wanted: [u16], level: Level, edit switches: [[u8; vector_size]]) -> List<u16> {
+fn split(wanted: [u16], level: Level, edit switches: Controls) -> List<u16> {
+  proved require has_level(wanted.size, vector_size << level),
+    wanted.size == 2 * vector_size * switches.size
+  proved require is_routable(wanted, level + 1), are_clear(switches, bits_of(level))
+  claim result.size == wanted.size, is_routable(result, level)
+  claim is_split(wanted, result, switches, level)
+  claim differ_only_in(switches, old switches, bits_of(level))
+
   high = vector_size << level
   var place_of = List.filled(wanted.size, u16(0)), inner = List.filled(wanted.size, u16(0))
-  for place, source in wanted { place_of[source] = u16(place) }
+  for place, source in wanted {
+    invariant place_of.size == wanted.size, every at in 0..place { place_of[wanted[at]] == at }
 
+    place_of[source] = u16(place)
+  }
+
+  spec plan = Plan { wanted, place_of, level }
+  spec var is_low = List.filled(wanted.size, false)
   var is_routed = List.filled(wanted.size, false)
+  proof plan_starts(plan, is_low, is_routed, inner, switches)
   for start in 0..wanted.size {
+    invariant is_low.size == wanted.size,
+      plan.is_closed(is_low),
+      plan.is_recorded(is_low, is_routed)
+    invariant plan.is_inner(is_low, inner), plan.is_switched(is_low, switches)
+    invariant differ_only_in(switches, old switches, bits_of(level))
+    invariant every at in 0..start { is_routed[at & ~high] }
+
     var place = start
+    proof chain_starts(plan, is_low, is_routed, start)
     while not is_routed[place & ~high] {
+      invariant 0 <= place < wanted.size, place == start or is_routed[start & ~high]
+      invariant if is_routed[place & ~high] {
+        plan.is_closed(is_low)
+      } else {
+        plan.is_chain(is_low, start, place)
+      }
+
+      invariant is_low.size == wanted.size, plan.is_recorded(is_low, is_routed)
+      invariant plan.is_inner(is_low, inner), plan.is_switched(is_low, switches)
+      invariant differ_only_in(switches, old switches, bits_of(level))
+      invariant every at in 0..start { is_routed[at & ~high] }
+
+      spec (routed_before, inner_before, before) = (is_routed, inner, switches)
       is_routed[place & ~high] = true
       source = Int(wanted[place])
       partner_place = Int(place_of[source ^ high])
+      proof plan_has(plan, place)
+      proof bits_mean(place, high, wanted.size)
+      proof bits_mean(source, high, wanted.size)
+      prove partner_place == plan.mate(place)
+      proof bits_mean(partner_place, high, wanted.size)
       send_low(edit switches, source, high, bit_before(level))
+      spec between = switches
       send_low(edit switches, place, high, bit_after(level))
       inner[place & ~high] = u16(source & ~high)
       inner[partner_place | high] = u16(source | high)
+      proof {
+        chain_grows(plan, is_low, routed_before, is_routed, start, place)
+        inner_grows(plan, is_low, inner_before, inner, start, place)
+        switches_grow(plan, is_low, old switches, before, between, switches, place)
+      }
+
+      spec is_low = is_low.with_item_at(place, true)
       place = partner_place ^ high
+      proof bits_mean(place, high, wanted.size)
+      prove is_routed[place & ~high] == has(is_routed, lower(place, plan.high()))
     }
   }
 
+  proof plan_ends(plan, is_low, is_routed, inner, switches)
   inner
 }
 
 // Has a stage trade the byte at `at` with its partner, if it's the higher of the two.
-inline fn send_low(edit switches: [[u8; vector_size]], at: Int, high: Int, stage: u8) {
+inline fn send_low(edit switches: Controls, at: Int, high: Int, stage: u8) {
+  proved require high is 64 | 128 | 256 | 512, 0 <= at < max_size
+  claim is_sent_low(old switches, switches, at, high, stage)
+
   among_pairs = ((at >> 1) & ~(high - 1)) | (at & (high - 1))
   switches[among_pairs >> 6][at & 63] |= stage * u8(at & high != 0)
 }
@@ -97,6 +192,10 @@ pub spec fn Network.source(self, place: Int) -> Int {
   opaque
   count = vectors_for(@size)
   source_within(@controls[..count], @controls[count..], count.trailing_zeros(), place)
+}
+
+pub spec fn Network.keeps_padding(self) -> Bool {
+  every place in @size..vectors_for(@size) * vector_size { @source(place) == place }
 }
 
 // The byte in a place of some vectors, or zero if there's no such place.
@@ -275,6 +374,11 @@ simd fn Network.gather_vectors<n>(self, values: [i8], edit out: [i8]) {
 
 // Reads the order back, by sending each byte of the sources' numbers through the network.
 pub fn Network.sources(self) -> List<Int> {
+  claim result.size == @size
+  claim every place in 0..@size {
+    if 0 <= @source(place) < @size { result[place] == @source(place) }
+  }
+
   var low = List.filled(@size, i8(0)), high = List.filled(@size, i8(0))
   @gather(List.filled_by(@size, source => i8.wrap(source)), edit low)
   @gather(List.filled_by(@size, source => i8(source >> 8)), edit high)

@@ -1,16 +1,41 @@
 // The order in which a packed table holds the caller's columns.
-import ./network { Network }
+import ./network { Network, is_order }
 
 // Fetching inputs one at a time can take longer than multiplying them, so an order is kept as a
 // network if it fits one. A wider one lists the column that stands in each place.
 pub type Order = unchanged(size: Size) | narrow(Network) | medium(List<u16>) | wide(List<Int>)
 
+// The column that stands in each place.
+pub spec fn Order.listed(self) -> [Int] {
+  match self {
+    :unchanged(size) => range_list(0, size)
+    :narrow(routes) => range_list(0, routes.size).map(place => routes.source(place))
+    :medium(columns) => columns.map(column => Int(column))
+    :wide(columns) => columns
+  }
+}
+
+// Every column stands in one place, and a network leaves the padding after them where it is.
+pub spec fn Order.is_valid(self) -> Bool {
+  is_order(@listed()) and if self is :narrow(routes) { routes.keeps_padding() } else { true }
+}
+
 // Returns none unless every column stands in exactly one place.
 pub fn Order.of(columns: [Int]) -> Order? {
-  tested claim if result is some(order) { order.columns() == columns }
+  claim (result is not none) == is_order(columns)
+  claim if result is some(order) { order.is_valid() and order.listed() == columns }
+  claim if result is some(order) { order.columns() == columns }
 
   var is_placed = List.filled(columns.size, false), has_moved = false
   for place, column in columns {
+    invariant is_placed.size == columns.size
+    invariant every at in 0..columns.size { is_placed[at] == columns[..place].has(at) }
+    invariant every at in 0..place {
+      0 <= columns[at] < columns.size and (has_moved or columns[at] == at)
+    }
+
+    invariant columns[..place].all_distinct(each => each)
+
     if not (0 <= column < columns.size) or is_placed[column] { return none }
     is_placed[column] = true
     has_moved = has_moved or column != place
@@ -23,6 +48,8 @@ pub fn Order.of(columns: [Int]) -> Order? {
 }
 
 pub fn Order.columns(self) -> List<Int> {
+  claim if @is_valid() { result == @listed() }
+
   match self {
     :unchanged(size) => List.filled_by(size, place => place)
     :narrow(routes) => routes.sources()
@@ -33,9 +60,18 @@ pub fn Order.columns(self) -> List<Int> {
 
 // The order that puts each place's value back in its column.
 pub fn Order.inverse(self) -> Order {
+  proved require @is_valid()
+  claim result.is_valid(), result.listed().size == @listed().size
+  claim every place, column in @listed() { result.listed()[column] == place }
+
   columns = @columns()
   var places = List.filled(columns.size, 0)
-  for place, column in columns { places[column] = place }
+  for place, column in columns {
+    invariant places.size == columns.size, every at in 0..place { places[columns[at]] == at }
+
+    places[column] = place
+  }
+
   Order.of(places) else panic("every place has one column")
 }
 
@@ -51,6 +87,9 @@ pub fn Order.size_in_bytes(self) -> Size {
 // Fills `out` with the values of the columns in the places from `start` on. A narrow order is
 // gathered whole.
 pub fn Order.gather(self, values: [i8], start: Size, edit out: [i8]) {
+  proved require @is_valid(), values.size == @listed().size, start + out.size <= values.size
+  claim every k in 0..out.size { out[k] == values[@listed()[start + k]] }
+
   end = start + out.size
   match self {
     :unchanged(_) => out.copy_from(values[start..end])

@@ -10,11 +10,14 @@ import ./tiles { Tiles, run_width }
 
 // The tiles hold the columns in their new order, but every method takes and gives the caller's.
 pub type Packed { pub readonly rows: Size, pub readonly columns: Size, order: Order, tiles: Tiles }
+  claim @order.is_valid(), @order.listed().size == @columns
 
 pub Packed is Equal
 
 // Puts the columns in the given order, and keeps the two largest magnitudes in each group of four.
 pub fn pack(table: Table, take order: Order) -> Packed {
+  proved require order.is_valid(), order.listed().size == table.columns
+
   var tiles = Tiles.zeros(table.rows, table.columns)
   var pairs = RowPairs.zeros(tiles.groups())
 
@@ -72,6 +75,8 @@ pub fn Packed.multiply_into(self, input: [i8], edit output: [Int]) fails Problem
 }
 
 fn Packed.multiply_runs(self, input: [i8], edit output: [Int]) {
+  proved require input.size == @columns
+
   var gathered = [i8(0); run_width]
   for start in 0..@columns by run_width {
     size = min(run_width, @columns - start)

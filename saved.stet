@@ -94,6 +94,8 @@ pub fn Packed.from_bytes(bytes: [u8]) -> Packed fails Problem {
 }
 
 fn read_order(bytes: [u8], columns: Size) -> Order fails Problem {
+  claim if succeeds { result.is_valid() and result.listed().size == columns }
+
   width = bytes_per_column(columns)
   listed = List.filled_by(columns, place => {
     var column = 0

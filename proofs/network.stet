@@ -1,14 +1,20 @@
-// What a network's controls mean, and why routing sets them right.
+// What a network's controls mean.
 part of network
-
-type Controls = [[u8; vector_size]]
 
 // The number of the pair that a stage puts this place in, if it pairs places that are `high` apart.
 spec fn pair_of(at: Int, high: Int) -> Int { ((at >> 1) & ~(high - 1)) | (at & (high - 1)) }
 
+// A pair's bits for all of the stages.
+spec fn setting(switches: Controls, pair: Int) -> u8 {
+  if 0 <= pair < switches.size * vector_size {
+    switches[pair / vector_size][pair % vector_size]
+  } else {
+    0
+  }
+}
+
 spec fn is_traded(switches: Controls, pair: Int, stage: u8) -> Bool {
-  0 <= pair < switches.size * vector_size
-    and switches[pair / vector_size][pair % vector_size] & stage != 0
+  setting(switches, pair) & stage != 0
 }
 
 // Where a stage moves a byte to, which is also where it takes that place's new byte from.
