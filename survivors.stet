@@ -40,6 +40,15 @@ pub inline fn RowPairs.get(self, group: Size) -> Pair {
   }
 }
 
+pub spec fn RowPairs.list(self) -> [Pair] {
+  opaque
+
+  claim result.size == @firsts.size
+  claim every group in 0..result.size { result[group] == @get(group) }
+
+  range_list(0, @firsts.size).map(group => @get(group))
+}
+
 // A network of four comparisons, with no branches. The first two order each half of the group, and
 // the other two ask whether the loser of a half still beats the winner of the other half.
 inline fn two_largest(a: i8, b: i8, c: i8, d: i8) -> Pair {

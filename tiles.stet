@@ -12,11 +12,11 @@
 //
 // The last band may have fewer rows and its last tile may have no right slice. Neither is padded,
 // since that could make a small table larger than it was before pruning.
-part products
+part products, proofs/tiles
 
 import ./dots { add_products }
 import ./network
-import ./survivors { RowPairs, group_size }
+import ./survivors { Pair, RowPairs, group_size }
 
 const lanes = 16
 const band_vectors = 4
@@ -35,10 +35,29 @@ const run_slices = run_width / slice_width
 const run_groups = run_width / group_size
 const run_planes = 1 + run_width / tile_width * tile_planes
 
-pub type Tiles { rows: Size, slices: Size, planes_per_band: Size, bytes: List<u8> }
+pub type Tiles { pub readonly rows: Size, slices: Size, planes_per_band: Size, bytes: List<u8> }
   where rows >= 1, slices >= 1
+  claim @planes_per_band == 2 * @slices + @slices.ceil_div(2) + @slices.ceil_div(run_slices)
 
 pub Tiles is Equal
+
+// The survivors that the bytes hold for a row.
+pub spec fn Tiles.pairs(self, row: Int) -> [Pair] {
+  opaque
+
+  claim result.size == @slices * slice_groups
+  claim every group in 0..result.size { result[group] == @layout().pair(@bytes, row, group) }
+
+  range_list(0, @slices * slice_groups).map(group => @layout().pair(@bytes, row, group))
+}
+
+// Whether the numbers that a row's sums start at are the right ones for its survivors.
+pub spec fn Tiles.has_sums(self, row: Int) -> Bool {
+  opaque
+  every run in 0..@slices.ceil_div(run_slices) {
+    @layout().first_sum(@bytes, row, run) == -input_bias * weight_of(run_of(@pairs(row), run))
+  }
+}
 
 type PlaneSize = Int where slice_groups <= it <= band_vectors * vector_size
 
@@ -54,6 +73,7 @@ const left_bits: u8 = 0b0011_0011
 
 pub fn Tiles.zeros(rows: Size, columns: Size) -> Tiles {
   require rows >= 1, columns >= 1
+  claim result.rows == rows, result.groups() == columns.ceil_div(slice_width) * slice_groups
 
   // A plane is always loaded as whole vectors, so the last one needs room for the missing rows.
   slack = (rows.round_up(lanes) - rows) * slice_groups
@@ -72,6 +92,7 @@ pub fn Tiles.size_in_bytes(self) -> Size { @bytes.size }
 
 inline fn Tiles.band_of(self, row: Size, run: Size) -> Band {
   require row < @rows
+  claim @layout().has_band(result, row, run)
 
   top = row - row % band_height
   plane_size = min(band_height, @rows - top) * slice_groups
@@ -91,6 +112,8 @@ inline fn Band.place(self, row: Size, slice: Size) -> Place {
 const each_byte: u32 = 0x0101_0101
 
 inline fn word_at(weights: [i8], at: Size) -> u32 {
+  claim every k in 0..slice_groups { i8.wrap(byte_of(result, k)) == weights[at + k] }
+
   four = weights[at..at + slice_groups]
   var word: u32 = 0
   for k in 0..slice_groups { word |= u32(u8.wrap(four[k])) << (8 * k) }
@@ -98,12 +121,18 @@ inline fn word_at(weights: [i8], at: Size) -> u32 {
 }
 
 inline fn set_word(edit weights: [i8], at: Size, word: u32) {
+  claim every i, weight in weights {
+    weight
+      == if at <= i < at + slice_groups { i8.wrap(byte_of(word, i - at)) } else { (old weights)[i] }
+  }
+
   edit four = weights[at..at + slice_groups]
   for k, byte in word.le_bytes() { four[k] = i8.wrap(byte) }
 }
 
 inline fn sum_of(weights: [i8]) -> i32 {
   require weights.size <= run_width
+  claim result == weights.sum()
 
   var sum: i32 = 0
   for weight in weights { sum += weight }
@@ -112,47 +141,174 @@ inline fn sum_of(weights: [i8]) -> i32 {
 
 pub simd fn Tiles.store_row(edit self, row: Size, pairs: RowPairs) {
   require row < @rows, pairs.firsts.size == @groups()
+  claim @pairs(row) == pairs.list(), @has_sums(row)
+  claim every other in 0..@rows {
+    other == row
+      or (@pairs(other) == (old self).pairs(other)
+        and @has_sums(other) == (old self).has_sums(other))
+  }
 
+  spec layout = @layout()
   for run in 0..@runs() {
+    invariant layout.is_stored(old @bytes, @bytes, row, pairs, run, run * run_slices)
+
     band = @band_of(row, run)
     firsts = pairs.firsts.chunk_up_to(run, run_groups)
     seconds = pairs.seconds.chunk_up_to(run, run_groups)
     positions = pairs.positions.chunk_up_to(run, run_groups)
     edit bytes = @bytes[..]
-    bytes.store_le32(
-      band.place_of_sum(row),
-      u32.wrap(-input_bias * (sum_of(firsts) + sum_of(seconds))),
-    )
+    spec at_first = bytes
+    first_sum = -input_bias * (sum_of(firsts) + sum_of(seconds))
+    store_word(edit bytes, band.place_of_sum(row), u32.wrap(first_sum))
+    proof weight_splits(pairs, run, firsts, seconds)
+    proof sum_is_stored(layout, old @bytes, at_first, bytes, row, pairs, run, first_sum)
     for slice in 0..firsts.size / slice_groups {
+      invariant layout.is_stored(old @bytes, bytes, row, pairs, run + 1, run * run_slices + slice)
+
       place = band.place(row, slice)
       group = slice * slice_groups
-      bytes.store_le32(place.firsts, word_at(firsts, group))
-      bytes.store_le32(place.seconds, word_at(seconds, group))
-
-      together = positions.load_le32(group)
-      apart = (together & (3 * each_byte)) | ((together & (12 * each_byte)) << 2)
-      neighbor = bytes.load_le32(place.positions) & ~((each_byte * left_bits) << place.shift)
-      bytes.store_le32(place.positions, neighbor | (apart << place.shift))
+      proof place_is_right(layout, band, row, run, slice)
+      spec before = bytes
+      store_slice(
+        edit bytes,
+        place,
+        word_at(firsts, group),
+        word_at(seconds, group),
+        positions.load_le32(group),
+      )
+      proof slice_is_stored(
+        layout,
+        old @bytes,
+        before,
+        bytes,
+        row,
+        pairs,
+        run,
+        slice,
+        place,
+        word_at(firsts, group),
+        word_at(seconds, group),
+        positions.load_le32(group),
+      )
     }
   }
+
+  proof row_is_stored(old self, self, row, pairs)
+}
+
+inline fn store_word(edit bytes: [u8], at: Size, word: u32) {
+  proved require at % 4 == 0
+  claim is_written(old bytes, bytes, at, word)
+
+  bytes.store_le32(at, word)
+}
+
+// The positions are as a RowPairs has them.
+inline fn store_slice(edit bytes: [u8], place: Place, firsts: u32, seconds: u32, positions: u32) {
+  proved require place.is_apart()
+  claim has_slice(old bytes, bytes, place, firsts, seconds, positions)
+
+  store_word(edit bytes, place.firsts, firsts)
+  store_word(edit bytes, place.seconds, seconds)
+  store_word(
+    edit bytes,
+    place.positions,
+    merged(bytes.load_le32(place.positions), positions, place.shift),
+  )
+}
+
+// Replaces one slice's bits in a tile's positions.
+inline fn merged(tile: u32, together: u32, shift: Shift) -> u32 {
+  claim every k in 0..slice_groups {
+    bits = byte_of(result, k)
+    (bits >> shift) & 3 == byte_of(together, k) & 3
+      and (bits >> (shift + 4)) & 3 == (byte_of(together, k) >> 2) & 3
+      and (bits >> (2 - shift)) & 3 == (byte_of(tile, k) >> (2 - shift)) & 3
+      and (bits >> (6 - shift)) & 3 == (byte_of(tile, k) >> (6 - shift)) & 3
+  }
+
+  apart = (together & (3 * each_byte)) | ((together & (12 * each_byte)) << 2)
+  neighbor = tile & ~((each_byte * left_bits) << shift)
+  neighbor | (apart << shift)
+}
+
+// Takes one slice's bits out of a tile's positions.
+inline fn extracted(tile: u32, shift: Shift) -> u32 {
+  claim every k in 0..slice_groups {
+    byte_of(result, k) & 3 == (byte_of(tile, k) >> shift) & 3
+      and (byte_of(result, k) >> 2) & 3 == (byte_of(tile, k) >> (shift + 4)) & 3
+  }
+
+  apart = (tile >> shift) & (each_byte * left_bits)
+  (apart | (apart >> 2)) & (15 * each_byte)
 }
 
 pub fn Tiles.load_row(self, row: Size, edit pairs: RowPairs) {
   require row < @rows, pairs.firsts.size == @groups()
+  claim pairs.list() == @pairs(row)
 
+  spec layout = @layout()
   for run in 0..@runs() {
+    invariant pairs.firsts.size == @groups()
+    invariant every group in 0..min(run * run_groups, @groups()) {
+      pairs.get(group) == layout.pair(@bytes, row, group)
+    }
+
     band = @band_of(row, run)
     edit firsts = pairs.firsts.chunk_up_to(run, run_groups)
     edit seconds = pairs.seconds.chunk_up_to(run, run_groups)
     edit positions = pairs.positions.chunk_up_to(run, run_groups)
-    for slice in 0..firsts.size / slice_groups {
-      place = band.place(row, slice)
-      group = slice * slice_groups
-      set_word(edit firsts, group, @bytes.load_le32(place.firsts))
-      set_word(edit seconds, group, @bytes.load_le32(place.seconds))
+    @load_run(band, row, proof_only(run), edit firsts, edit seconds, edit positions)
+  }
+}
 
-      apart = (@bytes.load_le32(place.positions) >> place.shift) & (each_byte * left_bits)
-      positions.store_le32(group, (apart | (apart >> 2)) & (15 * each_byte))
+inline fn Tiles.load_run(
+  self,
+  band: Band,
+  row: Size,
+  run: ProofOnly<Size>,
+  edit firsts: [i8],
+  edit seconds: [i8],
+  edit positions: [u8],
+) {
+  proved require @layout().has_band(band, row, run),
+    firsts.size <= run_groups,
+    firsts.size % slice_groups == 0
+  proved require seconds.size == firsts.size, positions.size == firsts.size
+  claim every group in 0..firsts.size {
+    pair_from(firsts[group], seconds[group], positions[group])
+      == @layout().pair(@bytes, row, run * run_groups + group)
+  }
+
+  for slice in 0..firsts.size / slice_groups {
+    invariant every group in 0..slice * slice_groups {
+      pair_from(firsts[group], seconds[group], positions[group])
+        == @layout().pair(@bytes, row, run * run_groups + group)
+    }
+
+    place = band.place(row, slice)
+    group = slice * slice_groups
+    proof place_is_right(@layout(), band, row, run, slice)
+    set_word(edit firsts, group, @bytes.load_le32(place.firsts))
+    set_word(edit seconds, group, @bytes.load_le32(place.seconds))
+    store_positions(
+      edit positions,
+      group,
+      extracted(@bytes.load_le32(place.positions), place.shift),
+    )
+    prove every at in group..group + slice_groups {
+      pair_from(firsts[at], seconds[at], positions[at])
+        == @layout().pair(@bytes, row, run * run_groups + at)
+    } by {
+      pair_is_at(@layout(), @bytes, row, run * run_slices + slice, place, at - group)
     }
   }
+}
+
+inline fn store_positions(edit positions: [u8], at: Size, word: u32) {
+  claim every i, bits in positions {
+    bits == if at <= i < at + slice_groups { byte_of(word, i - at) } else { (old positions)[i] }
+  }
+
+  positions.store_le32(at, word)
 }
