@@ -1,22 +1,36 @@
 // A pruned table in its packed form.
-part saved
+part saved, proofs/packed
 
 import ./network
 import ./order { Order }
 import ./problem { Problem }
-import ./survivors { RowPairs, group_size }
+import ./rules { group_weights, is_pruned, keeps_only, keeps_two_largest }
+import ./survivors { Pair, Position, RowPairs, are_in_order, group_of, group_size, weight_in }
 import ./table { Table }
 import ./tiles { Tiles, run_width }
 
 // The tiles hold the columns in their new order, but every method takes and gives the caller's.
 pub type Packed { pub readonly rows: Size, pub readonly columns: Size, order: Order, tiles: Tiles }
   claim @order.is_valid(), @order.listed().size == @columns
+  claim @tiles.rows == @rows, @tiles.groups() == @columns.ceil_div(16) * 4
+  claim every row in 0..@rows { @tiles.has_sums(row) and are_in_order(@tiles.pairs(row)) }
 
 pub Packed is Equal
+
+// Whether this is the table that the tiles hold, with each place's weight in its column.
+spec fn Packed.holds(self, table: Table) -> Bool {
+  table.rows == @rows and table.columns == @columns and every row in 0..@rows {
+    every place, column in @order.listed() {
+      table.at(row, column) == weight_in(@tiles.pairs(row), place)
+    }
+  }
+}
 
 // Puts the columns in the given order, and keeps the two largest magnitudes in each group of four.
 pub fn pack(table: Table, take order: Order) -> Packed {
   proved require order.is_valid(), order.listed().size == table.columns
+  claim result.column_order() == order.listed()
+  claim if result.to_table() returns pruned { is_pruned(table, pruned, order.listed()) }
 
   var tiles = Tiles.zeros(table.rows, table.columns)
   var pairs = RowPairs.zeros(tiles.groups())
@@ -24,12 +38,22 @@ pub fn pack(table: Table, take order: Order) -> Packed {
   // The zeros at the end fill up a short group. They come last, so they lose every tie.
   var padded = List.filled(tiles.groups() * group_size, i8(0))
   for row in 0..table.rows {
+    invariant tiles.rows == table.rows, tiles.groups() == table.columns.ceil_div(16) * 4
+    invariant padded.size == tiles.groups() * group_size, pairs.firsts.size == tiles.groups()
+    invariant every place in table.columns..padded.size { padded[place] == 0 }
+    invariant every done in 0..row {
+      tiles.has_sums(done) and are_chosen(tiles.pairs(done), table, done, order.listed())
+    }
+
     order.gather(table.row(row), 0, edit padded[..table.columns])
     pairs.choose_from(padded)
+    proof row_is_chosen(pairs, padded, table, row, order.listed())
     tiles.store_row(row, pairs)
   }
 
-  Packed { rows: table.rows, columns: table.columns, order, tiles }
+  packed = Packed { rows: table.rows, columns: table.columns, order, tiles }
+  proof if packed.to_table() returns pruned { table_is_pruned(packed, table, pruned) }
+  packed
 }
 
 // The caller's column that stands in each place. The first four make a group, then the next four.
@@ -37,17 +61,26 @@ pub fn Packed.column_order(self) -> List<Int> { @order.columns() }
 
 // The pruned table, in the caller's column order and with a zero for each discarded weight.
 pub fn Packed.to_table(self) -> Table {
+  claim @holds(result)
+
   inverse = @order.inverse()
   var weights = List.filled(@rows * @columns, i8(0))
   var pairs = RowPairs.zeros(@tiles.groups())
   var padded = List.filled(@tiles.groups() * group_size, i8(0))
   for row in 0..@rows {
+    invariant weights.size == @rows * @columns, pairs.firsts.size == @tiles.groups()
+    invariant every done in 0..row { @has_row(weights, done) }
+
+    spec before = weights
     @tiles.load_row(row, edit pairs)
     pairs.spread_into(edit padded)
     inverse.gather(padded[..@columns], 0, edit weights.chunk(row, @columns))
+    proof row_is_spread(self, before, weights, row)
   }
 
-  Table.new(@rows, @columns, weights) catch _ { panic("a packed table has a valid shape") }
+  table = Table.new(@rows, @columns, weights) catch _ { panic("a packed table has a valid shape") }
+  proof rows_are_spread(self, table)
+  table
 }
 
 // The memory that the packed form takes. The dense table takes one byte for each weight.

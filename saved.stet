@@ -86,6 +86,11 @@ pub fn Packed.from_bytes(bytes: [u8]) -> Packed fails Problem {
   var tiles = Tiles.zeros(rows, columns)
   var pairs = RowPairs.zeros(tiles.groups())
   for row in 0..rows {
+    invariant tiles.rows == rows,
+      tiles.groups() == columns.ceil_div(16) * 4,
+      are_in_order(pairs.list())
+    invariant every done in 0..row { tiles.has_sums(done) and are_in_order(tiles.pairs(done)) }
+
     read_row(bytes[rows_start..].chunk(row, row_size(groups)), columns, edit pairs)
     tiles.store_row(row, pairs)
   }
@@ -108,12 +113,18 @@ fn read_order(bytes: [u8], columns: Size) -> Order fails Problem {
 
 simd fn read_row(bytes: [u8], columns: Size, edit pairs: RowPairs) fails Problem {
   require columns >= 1
+  claim if succeeds and are_in_order((old pairs).list()) { are_in_order(pairs.list()) }
 
   groups = columns.ceil_div(group_size)
   (firsts, seconds, positions) = (bytes[..groups], bytes[groups..2 * groups], bytes[2 * groups..])
   for group in 0..groups { pairs.firsts[group] = i8.wrap(firsts[group]) }
   for group in 0..groups { pairs.seconds[group] = i8.wrap(seconds[group]) }
   for at in 0..groups / 2 {
+    invariant pairs.positions.size == (old pairs).positions.size
+    invariant every group in groups..pairs.positions.size {
+      pairs.positions[group] == (old pairs).positions[group]
+    }
+
     pairs.positions[2 * at] = positions[at] & 0x0f
     pairs.positions[2 * at + 1] = positions[at] >> 4
   }
@@ -122,6 +133,17 @@ simd fn read_row(bytes: [u8], columns: Size, edit pairs: RowPairs) fails Problem
 
   // Only the last group can be short.
   var all_fit = pairs.get(groups - 1).fits(columns - (groups - 1) * group_size)
-  for group in 0..groups - 1 { all_fit &= pairs.get(group).fits(group_size) }
+  for group in 0..groups - 1 {
+    invariant if all_fit {
+      pairs.get(groups - 1).is_in_order()
+        and every done in 0..group { pairs.get(done).is_in_order() }
+    }
+
+    all_fit &= pairs.get(group).fits(group_size)
+  }
+
   if not all_fit { fail :damaged(:bad_position) }
+  prove every group in groups..pairs.firsts.size {
+    pairs.list()[group].is_in_order() == (old pairs).list()[group].is_in_order()
+  }
 }

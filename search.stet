@@ -43,6 +43,7 @@ pub fn arrange(
   strip_height: Size = scores.max_height,
 ) -> Arrangement {
   require strip_height >= 1
+  claim result.columns.size == table.columns
 
   columns = List.filled_by(table.columns, place => place)
   if max_swaps == 0 { return Arrangement { columns, swaps: [] } }

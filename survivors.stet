@@ -22,6 +22,8 @@ pub data RowPairs { firsts: List<i8>, seconds: List<i8>, positions: List<u8> }
 
 // What a row of zeros is pruned to: each group keeps its first two.
 pub fn RowPairs.zeros(groups: Size) -> RowPairs {
+  claim result.firsts.size == groups, are_in_order(result.list())
+
   RowPairs {
     firsts: List.filled(groups, i8(0)),
     seconds: List.filled(groups, i8(0)),
@@ -49,6 +51,21 @@ pub spec fn RowPairs.list(self) -> [Pair] {
   range_list(0, @firsts.size).map(group => @get(group))
 }
 
+pub spec fn are_in_order(pairs: [Pair]) -> Bool {
+  every pair in pairs { pair.is_in_order() }
+}
+
+pub spec fn Pair.is_in_order(self) -> Bool { @first_position < @second_position }
+
+// What a row's survivors leave in one of its places.
+pub spec fn weight_in(pairs: [Pair], place: Int) -> i8 {
+  if pairs.get(place / group_size) is some(pair) and place >= 0 {
+    pair.weight_at(Position(place % group_size))
+  } else {
+    0
+  }
+}
+
 // A network of four comparisons, with no branches. The first two order each half of the group, and
 // the other two ask whether the loser of a half still beats the winner of the other half.
 inline fn two_largest(a: i8, b: i8, c: i8, d: i8) -> Pair {
@@ -71,7 +88,7 @@ inline fn two_largest(a: i8, b: i8, c: i8, d: i8) -> Pair {
 
 // Two different weights of the group are kept, as they were. No discarded weight is larger in
 // magnitude than a kept one, and a tie goes to the earlier.
-spec fn Pair.is_best_of(self, group: [i8; group_size]) -> Bool {
+pub spec fn Pair.is_best_of(self, group: [i8; group_size]) -> Bool {
   first = Int(@first_position)
   second = Int(@second_position)
   first < second
@@ -91,7 +108,7 @@ spec fn outranks(group: [i8; group_size], kept: Int, other: Int) -> Bool {
   lead > 0 or (lead == 0 and kept < other)
 }
 
-spec fn group_of(row: [i8], group: Int) -> [i8; group_size] {
+pub spec fn group_of(row: [i8], group: Int) -> [i8; group_size] {
   require 0 <= group, (group + 1) * group_size <= row.size
 
   [row[4 * group], row[4 * group + 1], row[4 * group + 2], row[4 * group + 3]]
@@ -116,8 +133,11 @@ pub simd fn RowPairs.choose_from(edit self, row: [i8]) {
 // Puts each survivor back in its place, with zeros between them.
 pub simd fn RowPairs.spread_into(self, edit row: [i8]) {
   require row.size == @firsts.size * group_size
+  claim every place, weight in row { weight == weight_in(@list(), place) }
 
   for group in 0..@firsts.size {
+    invariant every place in 0..group * group_size { row[place] == weight_in(@list(), place) }
+
     pair = @get(group)
     at = group * group_size
     row[at] = pair.weight_at(0)
@@ -127,7 +147,7 @@ pub simd fn RowPairs.spread_into(self, edit row: [i8]) {
   }
 }
 
-inline fn Pair.weight_at(self, position: Position) -> i8 {
+pub inline fn Pair.weight_at(self, position: Position) -> i8 {
   if position == @first_position {
     @first
   } else if position == @second_position {

@@ -10,6 +10,16 @@ pub type Table {
 
 pub Table is Equal
 
+// A weight, or zero if the table has no such row or column.
+pub spec fn Table.at(self, row: Int, column: Int) -> i8 {
+  opaque
+  if 0 <= row < @rows and 0 <= column < @columns {
+    @weights.get(row * @columns + column) else 0
+  } else {
+    0
+  }
+}
+
 pub fn Table.new(rows: Int, columns: Int, take weights: List<i8>) -> Table fails Problem {
   claim succeeds == (rows >= 1 and columns >= 1 and weights.size == rows * columns)
   claim if succeeds {
@@ -36,6 +46,7 @@ internal fn Table.into_weights(take self) -> List<i8> { take @weights }
 pub fn Table.row(self, row: Int) -> [i8] {
   require 0 <= row < @rows
   claim result.size == @columns
+  claim every column, weight in result { weight == @at(row, column) }
 
   @weights[row * @columns..(row + 1) * @columns]
 }

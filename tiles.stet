@@ -141,6 +141,7 @@ inline fn sum_of(weights: [i8]) -> i32 {
 
 pub simd fn Tiles.store_row(edit self, row: Size, pairs: RowPairs) {
   require row < @rows, pairs.firsts.size == @groups()
+  claim @rows == old @rows, @groups() == (old self).groups()
   claim @pairs(row) == pairs.list(), @has_sums(row)
   claim every other in 0..@rows {
     other == row

@@ -2,10 +2,12 @@
 
 pub module
 
+import ./network { is_order }
 import ./order { Order }
 import ./packed { pack }
 import ./problem
 import ./report { compare }
+import ./rules { is_pruned }
 import ./search { arrange }
 import ./table
 
@@ -25,6 +27,12 @@ pub data Pruning { packed: Packed, report: Report }
 // width, so `max_swaps` can stop it early. With 0, the columns stay where they are.
 pub fn prune(original: Table, max_swaps: Size? = none) -> Pruning {
   spec pruned = result.packed.to_table()
+  spec grouped = result.packed.column_order()
+
+  // The order has each column once. Each of its groups keeps two weights unchanged, and discards
+  // none that's larger.
+  claim grouped.size == original.columns, is_order(grouped)
+  claim is_pruned(original, pruned, grouped)
 
   // Nothing is invented or hidden, and every swap lowers what's really lost.
   tested claim every at, weight in original.weights {

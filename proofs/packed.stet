@@ -1,0 +1,122 @@
+// Follows a row's survivors from the caller's table into the tiles, and back out.
+part of packed
+
+// The weight that the order puts in a place, or zero in the padding.
+spec fn placed(table: Table, row: Int, order: [Int], place: Int) -> i8 {
+  if order.get(place) is some(column) { table.at(row, column) } else { 0 }
+}
+
+spec fn placed_group(table: Table, row: Int, order: [Int], group: Int) -> [i8; group_size] {
+  [
+    placed(table, row, order, 4 * group),
+    placed(table, row, order, 4 * group + 1),
+    placed(table, row, order, 4 * group + 2),
+    placed(table, row, order, 4 * group + 3),
+  ]
+}
+
+spec fn are_chosen(pairs: [Pair], table: Table, row: Int, order: [Int]) -> Bool {
+  opaque
+
+  claim if result { are_in_order(pairs) }
+
+  every group, pair in pairs { pair.is_best_of(placed_group(table, row, order, group)) }
+}
+
+proof fn row_is_chosen(pairs: RowPairs, padded: [i8], table: Table, row: Int, order: [Int]) {
+  require padded.size == pairs.firsts.size * group_size
+  require every place, weight in padded { weight == placed(table, row, order, place) }
+  require every group in 0..pairs.firsts.size {
+    pairs.get(group).is_best_of(group_of(padded, group))
+  }
+
+  claim are_chosen(pairs.list(), table, row, order)
+
+  prove every group in 0..pairs.firsts.size {
+    group_of(padded, group) == placed_group(table, row, order, group)
+  }
+}
+
+proof fn table_is_pruned(packed: Packed, table: Table, pruned: Table) {
+  spec order = packed.order.listed()
+
+  require packed.holds(pruned), packed.rows == table.rows, packed.columns == table.columns
+  require every row in 0..table.rows { are_chosen(packed.tiles.pairs(row), table, row, order) }
+
+  claim is_pruned(table, pruned, order)
+
+  prove every row in 0..table.rows {
+    every group in 0..order.size.ceil_div(4) {
+      keeps_two_largest(
+        group_weights(table, row, order, group),
+        group_weights(pruned, row, order, group),
+      )
+    }
+  } by {
+    unfold are_chosen(packed.tiles.pairs(row), table, row, order)
+    group_is_pruned(
+      packed.tiles.pairs(row)[group],
+      placed_group(table, row, order, group),
+      group_weights(table, row, order, group),
+      group_weights(pruned, row, order, group),
+    )
+  }
+}
+
+// The padding comes last and is zero, so it's only kept in a group of one.
+proof fn group_is_pruned(pair: Pair, padded: [i8; group_size], given: [i8], pruned: [i8]) {
+  require pair.is_best_of(padded), 1 <= given.size <= group_size, pruned.size == given.size
+  require every at in 0..group_size { padded[at] == (given.get(at) else 0) }
+  require every at, weight in pruned { weight == pair.weight_at(Position(at)) }
+  claim keeps_two_largest(given, pruned)
+
+  prove given.size == 1 or pair.second_position < given.size
+  prove pair.first_position < given.size
+  prove keeps_only(
+    given,
+    pruned,
+    pair.first_position,
+    min(Int(pair.second_position), given.size - 1),
+  )
+
+  unfold keeps_two_largest(given, pruned)
+}
+
+spec fn Packed.has_row(self, weights: [i8], row: Int) -> Bool {
+  opaque
+  every place, column in @order.listed() {
+    weights.get(row * @columns + column) == weight_in(@tiles.pairs(row), place)
+  }
+}
+
+proof fn row_is_spread(packed: Packed, before: [i8], weights: [i8], row: Int) {
+  spec start = row * packed.columns
+
+  require row >= 0, start + packed.columns <= weights.size, before.size == weights.size
+  require every at in 0..start { weights[at] == before[at] }
+  require every done in 0..row { packed.has_row(before, done) }
+  require every place, column in packed.order.listed() {
+    weights[start + column] == weight_in(packed.tiles.pairs(row), place)
+  }
+
+  claim every done in 0..row + 1 { packed.has_row(weights, done) } by {
+    unfold packed.has_row(weights, done)
+    unfold packed.has_row(before, done)
+    prove done == row or (done + 1) * packed.columns <= start
+  }
+}
+
+proof fn rows_are_spread(packed: Packed, table: Table) {
+  require table.rows == packed.rows, table.columns == packed.columns
+  require every row in 0..packed.rows { packed.has_row(table.weights, row) }
+  claim packed.holds(table)
+
+  prove every row in 0..packed.rows {
+    every place, column in packed.order.listed() {
+      table.at(row, column) == weight_in(packed.tiles.pairs(row), place)
+    }
+  } by {
+    unfold packed.has_row(table.weights, row)
+    unfold table.at(row, column)
+  }
+}

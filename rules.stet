@@ -1,0 +1,52 @@
+// The words that the package's promises are made in. They follow SPEC.md, and call none of the code
+// that they judge.
+import ./table { Table }
+
+// One row's weights in a group of the order. The last group may be short.
+pub spec fn group_weights(table: Table, row: Int, order: [Int], group: Int) -> [i8] {
+  require 0 <= 4 * group <= order.size
+
+  order[4 * group..min(4 * group + 4, order.size)].map(column => table.at(row, column))
+}
+
+// Two weights are kept unchanged, or the only one. The rest become zero, and none of those was
+// larger in magnitude than a kept one. A tie goes to the earlier.
+pub spec fn keeps_two_largest(given: [i8], pruned: [i8]) -> Bool {
+  opaque
+  pruned.size == given.size and any one in 0..given.size {
+    any other in 0..given.size { keeps_only(given, pruned, one, other) }
+  }
+}
+
+pub spec fn keeps_only(given: [i8], pruned: [i8], one: Int, other: Int) -> Bool {
+  require pruned.size == given.size, 0 <= one < given.size, 0 <= other < given.size
+
+  (one != other or given.size == 1) and every at in 0..given.size {
+    if at == one or at == other {
+      pruned[at] == given[at]
+    } else {
+      pruned[at] == 0 and beats(given, one, at) and beats(given, other, at)
+    }
+  }
+}
+
+spec fn beats(given: [i8], kept: Int, lost: Int) -> Bool {
+  require 0 <= kept < given.size, 0 <= lost < given.size
+
+  (larger, smaller) = (Int(given[kept]).abs(), Int(given[lost]).abs())
+  larger > smaller or (larger == smaller and kept < lost)
+}
+
+// Whether every group of the order has kept its two largest, in every row.
+pub spec fn is_pruned(original: Table, pruned: Table, order: [Int]) -> Bool {
+  pruned.rows == original.rows
+    and pruned.columns == original.columns
+    and every row in 0..original.rows {
+      every group in 0..order.size.ceil_div(4) {
+        keeps_two_largest(
+          group_weights(original, row, order, group),
+          group_weights(pruned, row, order, group),
+        )
+      }
+    }
+}
