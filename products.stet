@@ -81,26 +81,62 @@ inline fn multiply_band<n>(
   run: Size,
   edit output: [Int],
 ) {
+  spec kernel = Kernel { planes, plane_size, inputs }
+
   require (n - 1) * lanes < output.size <= n * lanes
+  proved require inputs.size <= run_width, inputs.size % slice_width == 0
+  claim every row in 0..output.size {
+    if kernel.is_small(row) {
+      output[row]
+        == (if run == 0 { 0 } else { (old output)[row] })
+          + kernel.total(row, inputs.size / slice_width)
+    }
+  }
 
   // The two sides have their own sums, so that fewer additions wait for each other.
   var left = [[i32(0); lanes]; n], right = [[i32(0); lanes]; n]
   first_sums = planes[..n * vector_size]
   for v in 0..n {
+    invariant every w in 0..v { kernel.has_sums(left[w], right[w], w, 0) }
+
     for lane in 0..lanes {
       left[v][lane] = i32.wrap(first_sums.load_le32(v * vector_size + 4 * lane))
     }
+
+    proof sums_start(kernel, left[v], right[v], v)
   }
 
   var at: Size = plane_size, column: Size = 0
   while column + tile_width <= inputs.size {
+    invariant column <= inputs.size,
+      column % tile_width == 0,
+      at == kernel.tile_start(column / slice_width)
+    invariant every w in 0..n { kernel.has_sums(left[w], right[w], w, column / slice_width) }
+
+    spec slice = column / slice_width
     tile = planes[at..at + 4 * plane_size + n * vector_size]
     left_inputs = repeated(inputs, column)
     right_inputs = repeated(inputs, column + slice_width)
     for v in 0..n {
+      invariant every w in 0..n {
+        kernel.has_sums(left[w], right[w], w, if w < v { slice + 2 } else { slice })
+      }
+
       here = v * vector_size
       positions = load(tile, here)
+      spec (left_before, right_before) = (left[v], right[v])
       add_slice(edit left[v], tile, here + plane_size, plane_size, left_inputs, left_of(positions))
+      proof slice_is_added(
+        kernel,
+        tile,
+        left_inputs,
+        left_of(positions),
+        v,
+        slice,
+        left_before,
+        left[v],
+        right_before,
+      )
       add_slice(
         edit right[v],
         tile,
@@ -109,8 +145,20 @@ inline fn multiply_band<n>(
         right_inputs,
         right_of(positions),
       )
+      proof slice_is_added(
+        kernel,
+        tile,
+        right_inputs,
+        right_of(positions),
+        v,
+        slice + 1,
+        right_before,
+        right[v],
+        left[v],
+      )
     }
 
+    proof tiles_follow(kernel, slice)
     at += tile_planes * plane_size
     column += tile_width
   }
@@ -119,7 +167,12 @@ inline fn multiply_band<n>(
     tile = planes[at..at + 2 * plane_size + n * vector_size]
     left_inputs = repeated(inputs, column)
     for v in 0..n {
+      invariant every w in 0..n {
+        kernel.has_sums(left[w], right[w], w, column / slice_width + if w < v { 1 } else { 0 })
+      }
+
       here = v * vector_size
+      spec before = right[v]
       add_slice(
         edit right[v],
         tile,
@@ -128,24 +181,55 @@ inline fn multiply_band<n>(
         left_inputs,
         left_of(load(tile, here)),
       )
+      proof slice_is_added(
+        kernel,
+        tile,
+        left_inputs,
+        left_of(load(tile, here)),
+        v,
+        column / slice_width,
+        before,
+        right[v],
+        left[v],
+      )
     }
   }
 
+  prove every w in 0..n {
+    kernel.has_sums(left[w], right[w], w, inputs.size / slice_width)
+  }
+
   for v in 0..n {
+    invariant every row in 0..output.size {
+      if row >= v * lanes {
+        output[row] == (old output)[row]
+      } else {
+        not kernel.is_small(row)
+          or output[row]
+            == (if run == 0 { 0 } else { (old output)[row] })
+              + kernel.total(row, inputs.size / slice_width)
+      }
+    }
+
     var totals = [i32(0); lanes]
     for lane in 0..lanes { totals[lane] = left[v][lane] +% right[v][lane] }
+    proof sums_end(kernel, left[v], right[v], totals, v)
     edit rows = output[v * lanes..if v == n - 1 { output.size } else { (v + 1) * lanes }]
-    if run == 0 {
-      store_totals(totals, edit rows)
-    } else {
-      for lane in 0..rows.size { rows[lane] += totals[lane] }
-    }
+    if run == 0 { store_totals(totals, edit rows) } else { add_totals(totals, edit rows) }
   }
+}
+
+inline fn add_totals(totals: Sums, edit rows: [Int]) {
+  require rows.size <= lanes
+  claim every lane in 0..rows.size { rows[lane] == (old rows)[lane] + totals[lane] }
+
+  for lane in 0..rows.size { rows[lane] += totals[lane] }
 }
 
 // A copy from part of a single vector becomes one masked store.
 inline fn store_totals(totals: Sums, edit rows: [Int]) {
   require rows.size <= lanes
+  claim every lane in 0..rows.size { rows[lane] == totals[lane] }
 
   var low = [0; 8], high = [0; 8]
   for k in 0..8 { low[k] = totals[k] }
@@ -160,6 +244,7 @@ inline fn store_totals(totals: Sums, edit rows: [Int]) {
 
 inline fn load(bytes: [u8], at: Size) -> Vector {
   require at + vector_size <= bytes.size
+  claim every k in 0..vector_size { result[k] == bytes[at + k] }
 
   var vector = [u8(0); vector_size]
   for k in 0..vector_size { vector[k] = bytes[at + k] }
@@ -169,6 +254,7 @@ inline fn load(bytes: [u8], at: Size) -> Vector {
 // A slice's inputs, four times over. A shuffle of these ignores all but an index's low four bits.
 inline fn repeated(inputs: [u8], at: Size) -> Vector {
   require at + slice_width <= inputs.size
+  claim every k in 0..vector_size { result[k] == inputs[at + k % slice_width] }
 
   var vector = [u8(0); vector_size]
   for k in 0..vector_size { vector[k] = inputs[at + (k & 15)] }
@@ -179,12 +265,16 @@ inline fn repeated(inputs: [u8], at: Size) -> Vector {
 // byte is then the index of a prepared input: the low half for a first, and the high half for a
 // second.
 inline fn left_of(positions: Vector) -> Vector {
+  claim every k in 0..vector_size { points_at(result[k], positions[k], false, k % slice_groups) }
+
   var indexes = [u8(0); vector_size]
   for k in 0..vector_size { indexes[k] = (positions[k] & left_bits) | u8((k & 3) * 0x44) }
   indexes
 }
 
 inline fn right_of(positions: Vector) -> Vector {
+  claim every k in 0..vector_size { points_at(result[k], positions[k], true, k % slice_groups) }
+
   var indexes = [u8(0); vector_size]
   for k in 0..vector_size {
     indexes[k] = (positions[k] & ~left_bits) | u8((k & 3) * 0x11)
@@ -203,10 +293,18 @@ inline fn add_slice(
   indexes: Vector,
 ) {
   require at + plane_size + vector_size <= tile.size
+  claim is_added(old sums, sums, tile[at..], plane_size, inputs, indexes)
 
   var firsts = [u8(0); vector_size], seconds = [u8(0); vector_size]
   for k in 0..vector_size { firsts[k] = inputs[Int(indexes[k] & 63)] }
   for k in 0..vector_size { seconds[k] = inputs[Int((indexes[k] >> 4) & 63)] }
   add_products(edit sums, firsts, load(tile, at))
   add_products(edit sums, seconds, load(tile, at + plane_size))
+  prove every lane in 0..lanes {
+    shuffled_sum(tile[at..], plane_size, inputs, indexes, lane)
+      == dots.lane_products(firsts, load(tile, at), lane)
+        + dots.lane_products(seconds, load(tile, at + plane_size), lane)
+  } by {
+    unfold shuffled_sum(tile[at..], plane_size, inputs, indexes, lane)
+  }
 }

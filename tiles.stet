@@ -12,9 +12,9 @@
 //
 // The last band may have fewer rows and its last tile may have no right slice. Neither is padded,
 // since that could make a small table larger than it was before pruning.
-part products, proofs/tiles
+part products, proofs/tiles, proofs/kernel
 
-import ./dots { add_products }
+import ./dots { add_products, product }
 import ./network
 import ./survivors { Pair, RowPairs, group_size }
 
