@@ -15,9 +15,14 @@ pub spec fn Order.listed(self) -> [Int] {
   }
 }
 
-// Every column stands in one place, and a network leaves the padding after them where it is.
+// Every column stands in one place. A network leaves the padding after them where it is. A list is
+// only for more than one run, since multiplying a single run doesn't look for one.
 pub spec fn Order.is_valid(self) -> Bool {
-  is_order(@listed()) and if self is :narrow(routes) { routes.keeps_padding() } else { true }
+  is_order(@listed()) and match self {
+    :unchanged(_) => true
+    :narrow(routes) => routes.keeps_padding()
+    :medium(_) | :wide(_) => @listed().size > network.max_size
+  }
 }
 
 // Returns none unless every column stands in exactly one place.

@@ -4,10 +4,11 @@ part saved, proofs/packed
 import ./network
 import ./order { Order }
 import ./problem { Problem }
-import ./rules { group_weights, is_pruned, keeps_only, keeps_two_largest }
+import ./proofs/sums { four_more, sum_in_order }
+import ./rules { group_weights, is_product, is_pruned, keeps_only, keeps_two_largest }
 import ./survivors { Pair, Position, RowPairs, are_in_order, group_of, group_size, weight_in }
 import ./table { Table }
-import ./tiles { Tiles, run_width }
+import ./tiles { Tiles, group_products, products_up_to, run_width }
 
 // The tiles hold the columns in their new order, but every method takes and gives the caller's.
 pub type Packed { pub readonly rows: Size, pub readonly columns: Size, order: Order, tiles: Tiles }
@@ -88,6 +89,9 @@ pub fn Packed.size_in_bytes(self) -> Size { @tiles.size_in_bytes() + @order.size
 
 // Multiplies the pruned table by an input, which has a number for each column.
 pub fn Packed.multiply(self, input: [i8]) -> List<Int> fails Problem {
+  claim succeeds == (input.size == @columns)
+  claim if succeeds and @to_table() returns pruned { is_product(result, pruned, input) }
+
   var output = List.filled(@rows, 0)
   @multiply_into(input, edit output)
   output
@@ -96,41 +100,67 @@ pub fn Packed.multiply(self, input: [i8]) -> List<Int> fails Problem {
 // Like multiply, but overwrites an output that the caller owns, and doesn't use the heap.
 pub fn Packed.multiply_into(self, input: [i8], edit output: [Int]) fails Problem {
   claim never allocates
+  claim succeeds == (input.size == @columns and output.size == @rows)
+  claim if succeeds and @to_table() returns pruned { is_product(output, pruned, input) }
+  claim if fails { output == old output }
 
   if input.size != @columns { fail :wrong_input_size(@columns, input.size) }
   if output.size != @rows { fail :wrong_output_size(@rows, output.size) }
 
   if @columns <= run_width {
-    @multiply_run(0, input, edit output)
+    @multiply_run(0, input, edit output, proof_only(@reordered(input)))
   } else {
     @multiply_runs(input, edit output)
   }
+
+  proof if @to_table() returns pruned { product_is_plain(self, pruned, input, output) }
 }
 
 fn Packed.multiply_runs(self, input: [i8], edit output: [Int]) {
-  proved require input.size == @columns
+  proved require input.size == @columns, output.size == @rows, @columns > run_width
+  claim @has_products(output, input, @tiles.groups())
 
   var gathered = [i8(0); run_width]
   for start in 0..@columns by run_width {
+    invariant start == 0 or @has_products(output, input, start / group_size)
+
     size = min(run_width, @columns - start)
     @order.gather(input, start, edit gathered[..size])
-    @multiply_run(start / run_width, gathered[..size], edit output)
+    @multiply_run(start / run_width, gathered[..size], edit output, proof_only(@reordered(input)))
   }
 }
 
 // A narrow order is applied here, while the inputs are in registers. Any other has been already.
-inline fn Packed.multiply_run(self, run: Size, inputs: [i8], edit output: [Int]) {
+inline fn Packed.multiply_run(
+  self,
+  run: Size,
+  inputs: [i8],
+  edit output: [Int],
+  all: ProofOnly<List<i8>>,
+) {
+  proved require @is_run(run, inputs, all)
+  claim @tiles.has_run(old output, output, run, all)
+
   match network.vectors_for(inputs.size) {
-    1 => @multiply_vectors<1>(run, inputs, edit output)
-    2 => @multiply_vectors<2>(run, inputs, edit output)
-    4 => @multiply_vectors<4>(run, inputs, edit output)
-    8 => @multiply_vectors<8>(run, inputs, edit output)
-    else => @multiply_vectors<network.max_vectors>(run, inputs, edit output)
+    1 => @multiply_vectors<1>(run, inputs, edit output, all)
+    2 => @multiply_vectors<2>(run, inputs, edit output, all)
+    4 => @multiply_vectors<4>(run, inputs, edit output, all)
+    8 => @multiply_vectors<8>(run, inputs, edit output, all)
+    else => @multiply_vectors<network.max_vectors>(run, inputs, edit output, all)
   }
 }
 
-simd fn Packed.multiply_vectors<n>(self, run: Size, inputs: [i8], edit output: [Int]) {
+simd fn Packed.multiply_vectors<n>(
+  self,
+  run: Size,
+  inputs: [i8],
+  edit output: [Int],
+  all: ProofOnly<List<i8>>,
+) {
+  proved require @is_run(run, inputs, all), n == network.vectors_for(inputs.size)
+  claim @tiles.has_run(old output, output, run, all)
+
   var vectors = network.load<n>(inputs)
   if @order is :narrow(routes) { routes.reorder(edit vectors) }
-  @tiles.multiply_run(run, vectors, edit output)
+  @tiles.multiply_run(run, vectors, edit output, all)
 }

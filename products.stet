@@ -11,6 +11,36 @@ inline fn biased(input: i8) -> u8 {
   u8.wrap(input) ^ input_bias
 }
 
+// The sum of some groups' survivors, each times the input in its place. Missing inputs are zero.
+pub spec fn products_up_to(pairs: [Pair], inputs: [i8], groups: Int) -> Int {
+  if groups <= 0 { return 0 }
+  products_up_to(pairs, inputs, groups - 1) + group_products(pairs, inputs, groups - 1)
+}
+
+pub spec fn group_products(pairs: [Pair], inputs: [i8], group: Int) -> Int {
+  opaque
+  pair = pairs.get(group) else return 0
+  pair.first * (inputs.get(group * group_size + pair.first_position) else 0)
+    + pair.second * (inputs.get(group * group_size + pair.second_position) else 0)
+}
+
+// Whether a run's products have replaced the output, if it's the first, or else been added to it.
+pub spec fn Tiles.has_run(self, before: [Int], output: [Int], run: Int, inputs: [i8]) -> Bool {
+  output.size == before.size
+    and every row, total in output { total == @after_run(row, before[row], run, inputs) }
+}
+
+pub spec fn Tiles.after_run(self, row: Int, before: Int, run: Int, inputs: [i8]) -> Int {
+  end = min((run + 1) * run_groups, @slices * slice_groups)
+  (if run == 0 { 0 } else { before })
+    + products_up_to(@pairs(row), inputs, end)
+    - products_up_to(@pairs(row), inputs, run * run_groups)
+}
+
+pub spec fn Tiles.has_all_sums(self) -> Bool {
+  every row in 0..@rows { @has_sums(row) }
+}
+
 type Vector = [u8; vector_size]
 type Sums = [i32; lanes]
 
@@ -18,6 +48,8 @@ type Sums = [i32; lanes]
 // four groups' first inputs together, then their second, and so on. That lets its positions be used
 // in the bits where they're stored.
 inline fn prepared(inputs: [i8; vector_size]) -> Vector {
+  claim every k in 0..vector_size { result[k] == inputs[unprepared(k)] + input_bias }
+
   var plain = [u8(0); vector_size], out = [u8(0); vector_size]
   for k in 0..vector_size { plain[k] = biased(inputs[k]) }
   for k in 0..vector_size {
@@ -36,22 +68,57 @@ pub inline fn Tiles.multiply_run<n>(
   run: Size,
   inputs: [[i8; vector_size]; n],
   edit output: [Int],
+  all_inputs: ProofOnly<List<i8>>,
 ) {
-  var flat = [u8(0); n * vector_size]
-  for v in 0..n {
-    ready = prepared(inputs[v])
-    for k in 0..vector_size { flat[v * vector_size + k] = ready[k] }
+  proved require @has_all_sums(), run * run_groups < @groups()
+  proved require every at in 0..n * vector_size {
+    network.byte_at(inputs, at) == (all_inputs.get(run * run_width + at) else 0)
   }
 
-  @multiply_bands(run, flat, edit output)
+  claim @has_run(old output, output, run, all_inputs)
+
+  var flat = [u8(0); n * vector_size]
+  for v in 0..n {
+    invariant every at in 0..v * vector_size { flat[at] == prepared_input(all_inputs, run, at) }
+
+    ready = prepared(inputs[v])
+    for k in 0..vector_size { flat[v * vector_size + k] = ready[k] }
+    prove every at in v * vector_size..(v + 1) * vector_size {
+      flat[at] == prepared_input(all_inputs, run, at)
+    } by {
+      prove network.byte_at(inputs, unprepared(at)) == inputs[v][unprepared(at - v * vector_size)]
+      unfold prepared_input(all_inputs, run, at)
+    }
+  }
+
+  @multiply_bands(run, flat, edit output, all_inputs)
 }
 
-simd fn Tiles.multiply_bands(self, run: Size, inputs: [u8], edit output: [Int]) {
+simd fn Tiles.multiply_bands(
+  self,
+  run: Size,
+  inputs: [u8],
+  edit output: [Int],
+  all_inputs: ProofOnly<List<i8>>,
+) {
   require output.size == @rows
+  proved require @has_all_sums(), run * run_groups < @groups()
+  proved require every at, input in inputs { input == prepared_input(all_inputs, run, at) }
+  claim @has_run(old output, output, run, all_inputs)
 
   slices = inputs[..min(run_slices, @slices - run * run_slices) * slice_width]
   for top in 0..@rows - band_height + 1 by band_height {
+    invariant every row, total in output {
+      total
+        == if row < top {
+          @after_run(row, (old output)[row], run, all_inputs)
+        } else {
+          (old output)[row]
+        }
+    }
+
     planes = @bytes[@band_of(top, run).start..]
+    proof band_is_exact(self, @band_of(top, run), top, top, run, slices, all_inputs)
     edit rows = output[top..top + band_height]
     multiply_band<band_vectors>(planes, band_vectors * vector_size, slices, run, edit rows)
   }
@@ -61,6 +128,7 @@ simd fn Tiles.multiply_bands(self, run: Size, inputs: [u8], edit output: [Int]) 
 
   band = @band_of(@rows - 1, run)
   last_planes = @bytes[band.start..]
+  proof band_is_exact(self, band, @rows - height, @rows - 1, run, slices, all_inputs)
   edit last_rows = output[@rows - height..]
   if height <= lanes {
     multiply_band<1>(last_planes, band.plane_size, slices, run, edit last_rows)

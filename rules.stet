@@ -2,6 +2,13 @@
 // that they judge.
 import ./table { Table }
 
+// Plain multiplication, in exact arithmetic.
+pub spec fn is_product(output: [Int], table: Table, input: [i8]) -> Bool {
+  output.size == table.rows and input.size == table.columns and every row, total in output {
+    total == range_list(0, input.size).sum(column => table.at(row, column) * input[column])
+  }
+}
+
 // One row's weights in a group of the order. The last group may be short.
 pub spec fn group_weights(table: Table, row: Int, order: [Int], group: Int) -> [i8] {
   require 0 <= 4 * group <= order.size

@@ -1,5 +1,6 @@
 // A dense table of weights, which is what callers start from.
 import ./problem { Problem }
+import ./rules { is_product }
 
 // The weights are stored row by row. A row gives one output, and a column takes one input.
 pub type Table {
@@ -53,6 +54,9 @@ pub fn Table.row(self, row: Int) -> [i8] {
 
 // Plain multiplication: each output is the sum of a row's weights times the inputs.
 pub fn Table.multiply(self, input: [i8]) -> List<Int> fails Problem {
+  claim succeeds == (input.size == @columns)
+  claim if succeeds { is_product(result, self, input) }
+
   if input.size != @columns { fail :wrong_input_size(@columns, input.size) }
   List.filled_by(@rows, row => dot(@row(row), input))
 }
@@ -62,11 +66,17 @@ const products_per_sum = 1 << 16
 
 simd fn dot(weights: [i8], input: [i8]) -> Int {
   require weights.size == input.size
+  claim result == range_list(0, input.size).sum(at => weights[at] * input[at])
 
   var total = 0
   for start in 0..input.size by products_per_sum {
+    invariant total == range_list(0, start).sum(at => weights[at] * input[at])
+
     var sum: i32 = 0
     for at in start..min(start + products_per_sum, input.size) {
+      invariant total + sum == range_list(0, at).sum(done => weights[done] * input[done])
+      invariant -(at - start) * (1 << 14) <= sum <= (at - start) * (1 << 14)
+
       sum = sum +% i32(weights[at]) * i32(input[at])
     }
 

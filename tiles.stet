@@ -12,7 +12,7 @@
 //
 // The last band may have fewer rows and its last tile may have no right slice. Neither is padded,
 // since that could make a small table larger than it was before pruning.
-part products, proofs/tiles, proofs/kernel
+part products, proofs/tiles, proofs/kernel, proofs/products
 
 import ./dots { add_products, product }
 import ./network
@@ -38,6 +38,7 @@ const run_planes = 1 + run_width / tile_width * tile_planes
 pub type Tiles { pub readonly rows: Size, slices: Size, planes_per_band: Size, bytes: List<u8> }
   where rows >= 1, slices >= 1
   claim @planes_per_band == 2 * @slices + @slices.ceil_div(2) + @slices.ceil_div(run_slices)
+  claim @bytes.size % 4 == 0
 
 pub Tiles is Equal
 
@@ -151,6 +152,7 @@ pub simd fn Tiles.store_row(edit self, row: Size, pairs: RowPairs) {
 
   spec layout = @layout()
   for run in 0..@runs() {
+    invariant @bytes.size == old @bytes.size
     invariant layout.is_stored(old @bytes, @bytes, row, pairs, run, run * run_slices)
 
     band = @band_of(row, run)

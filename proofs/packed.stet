@@ -120,3 +120,99 @@ proof fn rows_are_spread(packed: Packed, table: Table) {
     unfold table.at(row, column)
   }
 }
+
+// The caller's inputs in the packed order.
+spec fn Packed.reordered(self, input: [i8]) -> List<i8> {
+  opaque
+
+  claim result.size == @columns
+  claim every place, column in @order.listed() { result[place] == (input.get(column) else 0) }
+
+  @order.listed().map(column => input.get(column) else 0)
+}
+
+// Whether these are a run's part of all the reordered inputs, or a narrow order makes them so.
+spec fn Packed.is_run(self, run: Int, inputs: [i8], all: [i8]) -> Bool {
+  all.size == @columns
+    and 1 <= inputs.size
+    and inputs.size == min(run_width, @columns - run * run_width)
+    and if @order is :narrow(routes) {
+      run == 0 and every place, input in all { input == (inputs.get(routes.source(place)) else 0) }
+    } else {
+      every at, input in inputs { input == (all.get(run * run_width + at) else 0) }
+    }
+}
+
+spec fn Packed.has_products(self, output: [Int], input: [i8], groups: Int) -> Bool {
+  output.size == @rows and every row, total in output {
+    total == products_up_to(@tiles.pairs(row), @reordered(input), groups)
+  }
+}
+
+proof fn product_is_plain(packed: Packed, pruned: Table, input: [i8], output: [Int]) {
+  require packed.holds(pruned),
+    input.size == packed.columns,
+    packed.has_products(output, input, packed.tiles.groups())
+  claim is_product(output, pruned, input)
+
+  prove every row, total in output {
+    total == range_list(0, input.size).sum(column => pruned.at(row, column) * input[column])
+  } by {
+    row_is_plain(packed, pruned, input, row)
+  }
+}
+
+proof fn row_is_plain(packed: Packed, pruned: Table, input: [i8], row: Int) {
+  spec (pairs, all, order) =
+    (packed.tiles.pairs(row), packed.reordered(input), packed.order.listed())
+
+  require packed.holds(pruned), input.size == packed.columns, 0 <= row < packed.rows
+
+  claim products_up_to(pairs, all, pairs.size)
+    == range_list(0, input.size).sum(column => pruned.at(row, column) * input[column])
+
+  products_by_place(pairs, all, pairs.size)
+  prove every place in 0..order.size {
+    place_product(pairs, all, place)
+      == pruned.at(row, order[place]) * (input.get(order[place]) else 0)
+  }
+
+  prove range_list(0, all.size).sum(place => place_product(pairs, all, place))
+    == order.sum(column => pruned.at(row, column) * (input.get(column) else 0))
+  sum_in_order(order, column => pruned.at(row, column) * (input.get(column) else 0))
+}
+
+spec fn place_product(pairs: [Pair], inputs: [i8], place: Int) -> Int {
+  opaque
+
+  claim 0 <= place < inputs.size or result == 0
+
+  weight_in(pairs, place) * (inputs.get(place) else 0)
+}
+
+proof fn products_by_place(pairs: [Pair], inputs: [i8], groups: Int) {
+  require are_in_order(pairs), 0 <= groups <= pairs.size
+  decreases groups
+  claim products_up_to(pairs, inputs, groups)
+    == range_list(0, min(groups * group_size, inputs.size))
+      .sum(place => place_product(pairs, inputs, place))
+
+  if groups > 0 {
+    products_by_place(pairs, inputs, groups - 1)
+    at = (groups - 1) * group_size
+    prove group_products(pairs, inputs, groups - 1)
+        == place_product(pairs, inputs, at)
+          + place_product(pairs, inputs, at + 1)
+          + place_product(pairs, inputs, at + 2)
+          + place_product(pairs, inputs, at + 3) by {
+      unfold group_products(pairs, inputs, groups - 1)
+      unfold place_product(pairs, inputs, at)
+      unfold place_product(pairs, inputs, at + 1)
+      unfold place_product(pairs, inputs, at + 2)
+      unfold place_product(pairs, inputs, at + 3)
+      cases pairs[groups - 1].first_position, pairs[groups - 1].second_position
+    }
+
+    four_more(at, inputs.size, place => place_product(pairs, inputs, place))
+  }
+}
