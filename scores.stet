@@ -8,10 +8,10 @@
 //
 // A group often makes several swaps in a row. Each changes one of its columns and the caps of its
 // other three places, so half of what was worked out for the last swap is kept for the next.
-part probe
+part probe, proofs/columns
 
 import masks
-import ./dots { add_bytes, add_products }
+import ./dots { add_bytes, add_products, lane_sum }
 import ./survivors { group_size }
 import ./table { Table }
 
@@ -25,6 +25,7 @@ const group_bytes = group_size * quad_height
 
 // A cost is at most 128 for each row, so with this many, four costs add up within 32 bits.
 pub const max_height = 1 << 21
+const max_quads = max_height / quad_height
 const max_cost: i32 = 128 * max_height
 
 // The scores for a strip of a table's rows. A block's quads are stored together, and rows and
@@ -59,8 +60,17 @@ data Trial { incoming: [Lanes; group_size], outgoing: [Lanes; group_size] }
 pub data Offer { place: Size, other_place: Size, gain: Gain }
 pub type Gain = Int where it > 0
 
+// Some of a table's rows.
+pub spec data Strip { table: Table, top: Int, height: Int }
+
+// Whether these are the strip's magnitudes in this order, with the caps and costs that they give.
+pub spec fn Scores.holds(self, strip: Strip, order: [Int]) -> Bool {
+  @is_valid() and @grid().holds(strip, order)
+}
+
 pub fn Scores.new(table: Table, top: Size, height: Size) -> Scores {
   require 1 <= height <= max_height, top + height <= table.rows
+  claim result.holds(Strip { table, top, height }, range_list(0, table.columns))
 
   quads_per_block = height.ceil_div(quad_height)
   blocks = table.columns.ceil_div(block_width)
@@ -76,22 +86,53 @@ pub fn Scores.new(table: Table, top: Size, height: Size) -> Scores {
   }
 
   weights = table.weights[top * table.columns..(top + height) * table.columns]
+  spec strip = Strip { table, top, height }
   for block in 0..blocks {
-    scores.fill(block, weights)
+    invariant scores.has_shape(),
+      scores.columns == table.columns,
+      scores.quads_per_block == quads_per_block
+    invariant every done in 0..block {
+      scores.grid().is_fresh(done) and is_filled(scores.grid().block(done), strip, done)
+    }
+
+    spec before = scores.grid()
+    fill(edit scores.quads.chunk(block, quads_per_block), block, weights, table.columns)
+    proof block_is_replaced(before, scores.grid(), block)
+    proof block_is_filled(scores.grid().block(block), strip, block, weights)
+    spec filled = scores.grid()
     scores.refresh(block)
+    proof refresh_keeps(filled, scores.grid(), block, strip)
   }
 
+  proof grid_is_filled(scores.grid(), strip)
   scores
 }
 
 // Sets a block's magnitudes from the strip's weights.
-simd fn Scores.fill(edit self, block: Size, weights: [i8]) {
-  columns = @columns
+simd fn fill(edit quads: [Quad], block: Size, weights: [i8], columns: Size) {
+  claim every number, quad in quads { is_read(quad.magnitudes, weights, columns, block, number) }
+
   width = min(block_width, columns - block * block_width)
   var at = block * block_width
-  for edit quad in @quads.chunk(block, @quads_per_block) {
+  for number, edit quad in quads {
+    invariant at == row_start(columns, block, number * quad_height)
+    invariant every done in 0..number {
+      is_read(quads[done].magnitudes, weights, columns, block, done)
+    }
+
     var rows = [i8(0); vector_size]
     for row in 0..quad_height {
+      invariant at == row_start(columns, block, number * quad_height + row)
+      invariant every k in 0..row * block_width {
+        rows[k] == weight_in(
+          weights,
+          columns,
+          block,
+          number * quad_height + k / block_width,
+          k % block_width,
+        )
+      }
+
       var some_weights = [i8(0); block_width]
       if at < weights.size { some_weights[..width].copy_from(weights[at..at + width]) }
       for lane in 0..block_width { rows[row * block_width + lane] = some_weights[lane] }
@@ -101,23 +142,57 @@ simd fn Scores.fill(edit self, block: Size, weights: [i8]) {
     for k in 0..vector_size {
       quad.magnitudes[k] = rows[(k & 3) * block_width + (k >> 2)].abs()
     }
+
+    prove is_read(quad.magnitudes, weights, columns, block, number)
   }
 }
 
 // Exchanges the columns in two places.
 pub fn Scores.swap(edit self, one: Size, other: Size) {
+  proved require @is_valid(), one < @columns, other < @columns
+  claim @is_valid(), @trials == old @trials
+  claim @grid().is_swapped((old self).grid(), one, other)
+
   (one_start, one_lane) = (one / block_width * @quads_per_block, one % block_width * quad_height)
   (other_start, other_lane) =
     (other / block_width * @quads_per_block, other % block_width * quad_height)
   for quad in 0..@quads_per_block {
-    held = @quads[one_start + quad].magnitudes.load_le32(one_lane)
-    moved = @quads[other_start + quad].magnitudes.load_le32(other_lane)
-    @quads[one_start + quad].magnitudes.store_le32(one_lane, moved)
-    @quads[other_start + quad].magnitudes.store_le32(other_lane, held)
+    invariant are_exchanged(old @quads, @quads, one_start, one_lane, other_start, other_lane, quad)
+
+    spec before = @quads
+    exchange(edit @quads, one_start + quad, one_lane, other_start + quad, other_lane)
+    proof blocks_are_apart(@quads_per_block, one / block_width, other / block_width)
+    proof exchange_goes_on(
+      old @quads,
+      before,
+      @quads,
+      one_start,
+      one_lane,
+      other_start,
+      other_lane,
+      quad,
+      @quads_per_block,
+    )
   }
 
+  spec exchanged = @grid()
+  proof columns_are_exchanged((old self).grid(), exchanged, one, other)
   @refresh(one / block_width)
+  spec halfway = @grid()
   @refresh(other / block_width)
+  proof swap_ends((old self).grid(), exchanged, halfway, @grid(), one, other)
+}
+
+// Exchanges one lane of a quad's magnitudes with one of another's. Lanes are given by their first
+// bytes.
+inline fn exchange(edit quads: [Quad], one: Size, one_lane: Size, other: Size, other_lane: Size) {
+  proved require one_lane % quad_height == 0, other_lane % quad_height == 0
+  claim are_exchanged(old quads, quads, one, one_lane, other, other_lane, 1)
+
+  held = quads[one].magnitudes.load_le32(one_lane)
+  moved = quads[other].magnitudes.load_le32(other_lane)
+  quads[one].magnitudes.store_le32(one_lane, moved)
+  quads[other].magnitudes.store_le32(other_lane, held)
 }
 
 inline fn middle(a: u8, b: u8, c: u8) -> u8 { max(min(a, b), min(max(a, b), c)) }
@@ -132,22 +207,57 @@ pub proof fn loss_splits(own: u8, a: u8, b: u8, c: u8) {
 
 // Works out the caps and the present costs of a block's places from its magnitudes.
 simd fn Scores.refresh(edit self, block: Size) {
+  proved require @has_shape(), block < @costs.size, is_bounded(@grid().block(block))
+  claim @has_shape(), @trials == old @trials, @grid().is_refreshed((old self).grid(), block)
+
+  costs = set_caps(edit @quads.chunk(block, @quads_per_block))
+
+  // A place beyond the table's last gets a cost so low that no swap with it can gain.
+  @costs[block] = costs
+  for lane in min(@columns - block * block_width, block_width)..block_width {
+    invariant @costs.size == (old @costs).size
+    invariant every other, each in @costs { other == block or each == (old @costs)[other] }
+    invariant every k in 0..block_width {
+      @costs[block][k]
+        == if @columns - block * block_width <= k < lane { -max_cost } else { costs[k] }
+    }
+
+    @costs[block][lane] = -max_cost
+  }
+
+  proof block_is_replaced((old self).grid(), @grid(), block)
+  proof unfold are_fresh(@grid().block(block), @costs[block], @columns - block * block_width)
+}
+
+// Returns the places' costs.
+inline fn set_caps(edit quads: [Quad]) -> Lanes {
+  proved require quads.size <= max_quads, is_bounded(quads)
+  claim have_same_magnitudes(quads, old quads), has_caps(quads)
+  claim every lane in 0..block_width {
+    result[lane] == cost_of(magnitudes_of(quads, lane), caps_of(quads, lane), quads.size)
+  }
+
   var costs = [i32(0); block_width]
-  for edit quad in @quads.chunk(block, @quads_per_block) {
+  for number, edit quad in quads {
+    invariant every at in 0..quads.size { quads[at].magnitudes == (old quads)[at].magnitudes }
+    invariant every done in 0..number { quads[done].has_caps() }
+    invariant are_own_costs(costs, old quads, number)
+
     var own = [u8(0); vector_size], caps = [u8(0); vector_size]
     for k in 0..vector_size { own[k] = quad.magnitudes[k] }
 
     // Flipping a bit of the seat brings the same row of another of the group's places.
     for k in 0..vector_size { caps[k] = middle(own[k ^ 4], own[k ^ 8], own[k ^ 12]) }
     for k in 0..vector_size { quad.caps[k] = caps[k] }
+    prove Quad { magnitudes: own, caps }.has_caps()
+    prove quad == Quad { magnitudes: own, caps }
+    spec before = costs
     add_lesser(edit costs, own, caps)
+    proof own_costs_grow(before, costs, old quads, number, Quad { magnitudes: own, caps })
   }
 
-  // A place beyond the table's last gets a cost so low that no swap with it can gain.
-  @costs[block] = costs
-  for lane in min(@columns - block * block_width, block_width)..block_width {
-    @costs[block][lane] = -max_cost
-  }
+  proof caps_are_set(old quads, quads, costs)
+  costs
 }
 
 // Works out every swap between a group and the listed blocks.
@@ -348,6 +458,10 @@ pub simd fn Scores.best_offer(self, group: Size, blocks: [Size]) -> Offer? {
 
 // One lane of a vector, in every lane.
 inline fn repeated(vector: Vector, lane: Int) -> Vector {
+  claim every k in 0..vector_size {
+    result[k] == vector[(lane & (block_width - 1)) * quad_height + k % quad_height]
+  }
+
   at = (lane & (block_width - 1)) * quad_height
   var copies = [u8(0); vector_size]
   for k in 0..vector_size { copies[k] = vector[at + (k & 3)] }
@@ -356,6 +470,8 @@ inline fn repeated(vector: Vector, lane: Int) -> Vector {
 
 // Adds the lesser of each pair of bytes to its lane's sum.
 inline fn add_lesser(edit sums: Lanes, one: Vector, other: Vector) {
+  claim is_lesser_added(old sums, sums, one, other)
+
   var lesser = [u8(0); vector_size]
   for k in 0..vector_size { lesser[k] = min(one[k], other[k]) }
   add_bytes(edit sums, lesser)

@@ -128,8 +128,7 @@ proof fn bias_adds_up(
   }
 }
 
-// A plane's bytes may lie beyond the end only if the kernel would have panicked, and both sides
-// then read zeros, so a word is compared whole.
+// The kernel reads single bytes where a row was stored in words.
 proof fn byte_is_in_word(
   kernel: Kernel,
   within: Int,
