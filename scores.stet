@@ -8,10 +8,10 @@
 //
 // A group often makes several swaps in a row. Each changes one of its columns and the caps of its
 // other three places, so half of what was worked out for the last swap is kept for the next.
-part probe, proofs/columns
+part probe, proofs/columns, proofs/probe
 
 import masks
-import ./dots { add_bytes, add_products, lane_sum }
+import ./dots { add_bytes, add_products, lane_products, product }
 import ./survivors { group_size }
 import ./table { Table }
 
