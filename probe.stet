@@ -213,7 +213,7 @@ inline fn add_excesses(
 }
 
 // Takes a stretch's two sums apart, and adds each difference to the lanes that have its number.
-inline fn Stretch.add_differences(self, near: Lanes, far: Lanes, edit sums: [Lanes; group_size]) {
+inline fn Stretch.add_differences(self, near: Lanes, far: Lanes, edit sums: Seats) {
   claim sums[0] == (old sums)[0]
   claim every k in 0..block_width {
     (first, second, third) = @differences(near[k], far[k])

@@ -8,10 +8,10 @@
 //
 // A group often makes several swaps in a row. Each changes one of its columns and the caps of its
 // other three places, so half of what was worked out for the last swap is kept for the next.
-part probe, proofs/columns, proofs/probe
+part probe, proofs/columns, proofs/probe, proofs/sweep, proofs/trials
 
 import masks
-import ./dots { add_bytes, add_products, lane_products, product }
+import ./dots { add_bytes, add_products, fits, lane_products, product }
 import ./survivors { group_size }
 import ./table { Table }
 
@@ -39,13 +39,14 @@ pub type Scores {
   probe: Probe,
 
   // For each seat and lane, the least price in the blocks that have been tried in this round.
-  least_prices: [Lanes; group_size] = no_prices,
+  least_prices: Seats = no_prices,
 }
 
 const no_prices = [[i32.max_value(); block_width]; group_size]
 
 type Vector = [u8; vector_size]
 type Lanes = [i32; block_width]
+type Seats = [Lanes; group_size]
 type Seat = Int where 0 <= it < group_size
 
 data Quad { magnitudes: Vector, caps: Vector }
@@ -54,7 +55,7 @@ data Quad { magnitudes: Vector, caps: Vector }
 // `incoming` is what the lane's column would cost in the seat, and `outgoing` is how much more the
 // seat's column would cost in the lane than the one that's there. Their sum is the swap's
 // "price", and it gains the seat's present cost less that.
-data Trial { incoming: [Lanes; group_size], outgoing: [Lanes; group_size] }
+data Trial { incoming: Seats, outgoing: Seats }
 
 // A swap that's on offer, by its places.
 pub data Offer { place: Size, other_place: Size, gain: Gain }
@@ -67,6 +68,28 @@ pub spec data Strip { table: Table, top: Int, height: Int }
 pub spec fn Scores.holds(self, strip: Strip, order: [Int]) -> Bool {
   @is_valid() and @grid().holds(strip, order)
 }
+
+// Whether a block's trial has the price of each swap with this group.
+pub spec fn Scores.has_tried(self, group: Int, block: Int) -> Bool {
+  @trials.get(block) is some(trial) and @grid().is_tried(group, block, trial)
+}
+
+// Whether a block's trial still has the halves that a new column in this place doesn't change.
+pub spec fn Scores.has_kept(self, place: Int, block: Int) -> Bool {
+  @trials.get(block) is some(trial) and @grid().is_kept(place, block, trial)
+}
+
+// What the trials say that a swap would save.
+pub spec fn Scores.offered(self, place: Int, other: Int) -> Int {
+  trial = @trials.get(other / block_width) else return 0
+  @grid().cost(place) - trial.incoming_of(place, other) - trial.outgoing_of(place, other)
+}
+
+pub spec fn Scores.has_columns_of(self, before: Scores) -> Bool {
+  @grid() == before.grid() and @blocks() == before.blocks()
+}
+
+pub spec fn Scores.blocks(self) -> Int { @trials.size }
 
 pub fn Scores.new(table: Table, top: Size, height: Size) -> Scores {
   require 1 <= height <= max_height, top + height <= table.rows
@@ -262,6 +285,9 @@ inline fn set_caps(edit quads: [Quad]) -> Lanes {
 
 // Works out every swap between a group and the listed blocks.
 pub fn Scores.try_swaps(edit self, group: Size, blocks: [Size]) {
+  proved require @is_valid(), group * group_size < @columns
+  claim @has_columns_of(old self), every block in blocks { @has_tried(group, block) }
+
   @start_round(group * group_size)
   @try_blocks(blocks)
 }
@@ -270,19 +296,28 @@ pub fn Scores.try_swaps(edit self, group: Size, blocks: [Size]) {
 // blocks that are listed, in order, are tried afresh. The rest were tried before the swap, and it
 // didn't change them, apart from the group itself.
 pub fn Scores.retry_swaps(edit self, place: Size, untried: [Size]) {
+  proved require @is_valid(), place < @columns
+  proved require every block in 0..@blocks() { untried.has(block) or @has_kept(place, block) }
+  claim @has_columns_of(old self),
+    every block in 0..@blocks() { @has_tried(place / group_size, block) }
+
   @start_round(place)
 
   // What's kept for the group's own places is out of date, so it's made too dear to be chosen.
-  edit own = @trials[place / block_width]
-  first_lane = place % block_width / group_size * group_size
-  for seat in 0..group_size {
-    for k in 0..group_size { own.incoming[seat][first_lane + k] = 2 * max_cost }
-    for k in 0..group_size { own.outgoing[seat][first_lane + k] = max_cost }
+  @trials[place / block_width].bar(place % block_width / group_size * group_size)
+  prove every block in 0..@blocks() { untried.has(block) or @is_ready(block) } by {
+    kept_is_ready(@grid(), place, block, (old @trials)[block], @trials[block])
   }
 
+  spec barred = self
   @try_blocks(untried)
   var start: Size = 0
   for block in untried {
+    invariant @is_round_of(barred), every each in 0..@blocks() { @is_ready(each) }
+    invariant every each in 0..@blocks() {
+      if each < start or untried.has(each) { @is_scored(each) }
+    }
+
     @retry_blocks(start, block)
     start = block + 1
   }
@@ -290,15 +325,46 @@ pub fn Scores.retry_swaps(edit self, place: Size, untried: [Size]) {
   @retry_blocks(start, @trials.size)
 }
 
+inline fn Trial.bar(edit self, first_lane: Size) {
+  claim has_barred(old self, self, first_lane, group_size)
+
+  for seat in 0..group_size {
+    invariant has_barred(old self, self, first_lane, seat)
+
+    for k in 0..group_size { @incoming[seat][first_lane + k] = 2 * max_cost }
+    for k in 0..group_size { @outgoing[seat][first_lane + k] = max_cost }
+  }
+}
+
 fn Scores.start_round(edit self, place: Size) {
+  proved require @is_valid(), place < @columns
+  claim @is_aimed(), @probe.place == place, @grid() == (old self).grid(), @trials == old @trials
+
+  proof block_is_at(@grid(), place / block_width)
+  proof unfold are_fresh(
+    @grid().block(place / block_width),
+    @costs[place / block_width],
+    @columns - place / block_width * block_width,
+  )
   @least_prices = no_prices
   @probe.aim(place, @quads.chunk(place / block_width, @quads_per_block))
 }
 
 // Neighboring blocks are scored together, since they then share what's loaded for the group.
 simd fn Scores.try_blocks(edit self, blocks: [Size]) {
+  proved require @is_aimed()
+  claim @is_round_of(old self), every block in blocks { @is_scored(block) }
+  claim every block in 0..@blocks() { @is_scored(block) or @trials[block] == (old @trials)[block] }
+
   var at: Size = 0
   while at < blocks.size {
+    invariant at <= blocks.size,
+      @is_round_of(old self),
+      every done in 0..at { @is_scored(blocks[done]) }
+    invariant every block in 0..@blocks() {
+      @is_scored(block) or @trials[block] == (old @trials)[block]
+    }
+
     if blocks.get(at + 1) == blocks[at] + 1 {
       @score_blocks<2>(blocks[at], is_fresh: true)
       at += 2
@@ -310,100 +376,351 @@ simd fn Scores.try_blocks(edit self, blocks: [Size]) {
 }
 
 simd fn Scores.retry_blocks(edit self, start: Size, end: Size) {
+  proved require @is_aimed(), end <= @blocks(), every each in 0..@blocks() { @is_ready(each) }
+  claim @has_scored(old self, start, end)
+
   var block = start
   while block + 4 <= end {
+    invariant start <= block <= max(start, end), @has_scored(old self, start, block)
+
     @score_blocks<4>(block, is_fresh: false)
     block += 4
   }
 
-  for last in block..end { @score_blocks<1>(last, is_fresh: false) }
+  for last in block..end {
+    invariant @has_scored(old self, start, last)
+
+    @score_blocks<1>(last, is_fresh: false)
+  }
 }
 
 // Fills in the trials of n blocks for the probe's group. Unless they're fresh, they already have
 // the incoming costs of the probe's place, and the outgoing costs of the other three.
 inline fn Scores.score_blocks<n>(edit self, first_block: Size, is_fresh: Bool) {
-  own = @quads.chunk(@probe.place / block_width, @quads_per_block)
-  lane = @probe.place % block_width
-  others = @quads[first_block * own.size..(first_block + n) * own.size]
-  costs = @costs[first_block..first_block + n]
+  proved require @is_aimed()
+  proved require is_fresh or every block in first_block..first_block + n { @is_ready(block) }
+  claim first_block + n <= @blocks(), @has_scored(old self, first_block, first_block + n)
 
   // Here a seat is numbered by the bits in which it differs from the probe's. The incoming costs of
   // seats 1 to 3 are only differences from that of seat 0.
   var incoming = [[[i32(0); block_width]; group_size]; n]
   var outgoing = [[[i32(0); block_width]; group_size]; n]
+  @add_up(first_block, is_fresh, edit incoming, edit outgoing)
+
+  spec sums = incoming
+  lane = @probe.place % block_width
+  prove every b in 0..n {
+    is_safe(@trials[first_block + b], sums[b], outgoing[b], lane, is_fresh)
+  } by {
+    sums_are_safe(self, first_block + b, sums[b], outgoing[b], is_fresh)
+  }
+
+  note(
+    edit @trials[first_block..first_block + n],
+    edit @least_prices,
+    edit incoming,
+    outgoing,
+    lane,
+    is_fresh,
+  )
+  prove every block in first_block..first_block + n {
+    @grid().is_ready(@probe.place, block, @trials[block])
+      and @grid().is_tried(@probe.place / group_size, block, @trials[block])
+  } by {
+    trial_is_right(
+      old self,
+      block,
+      @trials[block],
+      sums[block - first_block],
+      outgoing[block - first_block],
+      is_fresh,
+    )
+  }
+}
+
+// Adds up the costs over the strip's rows, from zeros.
+inline fn Scores.add_up<n>(
+  self,
+  first_block: Size,
+  is_fresh: Bool,
+  edit incoming: [Seats; n],
+  edit outgoing: [Seats; n],
+) {
+  proved require @is_aimed(), every seats in incoming { is_zero(seats) }
+  claim first_block + n <= @costs.size
+  claim every b in 0..n {
+    @pairing(first_block + b)
+      .has_sums(incoming[b], outgoing[b], @quads_per_block, @quads_per_block, is_fresh)
+  }
+
+  own = @quads.chunk(@probe.place / block_width, @quads_per_block)
+  lane = @probe.place % block_width
+  others = @quads[first_block * own.size..(first_block + n) * own.size]
+  costs = @costs[first_block..first_block + n]
+  proof block_is_at(@grid(), @probe.place / block_width)
   for b in 0..n {
-    for flip in 0..group_size {
-      for k in 0..block_width { outgoing[b][flip][k] = 0 -% costs[b][k] }
+    invariant every done in 0..b {
+      @pairing(first_block + done).has_sums(incoming[done], outgoing[done], 0, 0, is_fresh)
     }
+
+    start_below(edit outgoing[b], costs[b])
+    proof sums_begin(self, first_block + b, incoming[b], outgoing[b], is_fresh)
   }
 
   var start: Size = 0
-  for stretch in @probe.stretches {
+  for number, stretch in @probe.stretches {
+    invariant start == start_of(@probe.stretches, number)
+    invariant every b in 0..n {
+      @pairing(first_block + b).has_sums(incoming[b], outgoing[b], start, start, is_fresh)
+    }
+
     end = stretch.end
     if end > own.size { panic("a stretch lies within its strip") }
     lanes = @probe.lanes[..end * group_bytes]
     var near = [[i32(0); block_width]; n], far = [[i32(0); block_width]; n]
+    prove @aim().is_short(start, end, stretch.most)
     for quad in start..end {
+      invariant every b in 0..n {
+        @pairing(first_block + b).has_sums(incoming[b], outgoing[b], quad, start, is_fresh)
+      }
+
+      invariant every b in 0..n {
+        @pairing(first_block + b).has_carried(near[b], far[b], start, quad)
+      }
+
       for b in 0..n {
-        other = others[b * own.size + quad]
-        add_excesses(edit near[b], edit far[b], other.magnitudes, lanes, quad)
-        if is_fresh {
-          add_lesser(edit incoming[b][0], other.magnitudes, repeated(own[quad].caps, lane))
+        invariant every each in 0..n {
+          @pairing(first_block + each).has_sums(
+            incoming[each],
+            outgoing[each],
+            if each < b { quad + 1 } else { quad },
+            start,
+            is_fresh,
+          )
         }
 
-        for flip in 0..group_size {
-          if is_fresh or flip == 0 {
-            add_lesser(
-              edit outgoing[b][flip],
-              other.caps,
-              repeated(own[quad].magnitudes, lane ^ flip),
-            )
-          }
+        invariant every each in 0..n {
+          @pairing(first_block + each)
+            .has_carried(near[each], far[each], start, if each < b { quad + 1 } else { quad })
         }
+
+        other = others[b * own.size + quad]
+        spec pairing = @pairing(first_block + b)
+        proof quad_is_paired(self, first_block, b, quad)
+        prove other == pairing.others[quad]
+        spec (near_before, far_before, incoming_before, outgoing_before) =
+          (near[b], far[b], incoming[b], outgoing[b])
+        add_excesses(edit near[b], edit far[b], other.magnitudes, lanes, quad)
+        proof carried_grow(
+          pairing,
+          near_before,
+          far_before,
+          near[b],
+          far[b],
+          @probe.lanes,
+          start,
+          quad,
+          end,
+        )
+        add_costs(edit incoming[b], edit outgoing[b], own[quad], other, lane, is_fresh)
+        proof sums_grow(
+          pairing,
+          incoming_before,
+          outgoing_before,
+          incoming[b],
+          outgoing[b],
+          start,
+          quad,
+          is_fresh,
+        )
       }
     }
 
-    for b in 0..n { stretch.add_differences(near[b], far[b], edit incoming[b]) }
+    for b in 0..n {
+      invariant every each in 0..n {
+        @pairing(first_block + each).has_sums(
+          incoming[each],
+          outgoing[each],
+          end,
+          if each < b { end } else { start },
+          is_fresh,
+        )
+      }
+
+      spec before = incoming[b]
+      stretch.add_differences(near[b], far[b], edit incoming[b])
+      proof quad_is_paired(self, first_block, b, 0)
+      proof stretch_ends(
+        @pairing(first_block + b),
+        stretch,
+        start,
+        near[b],
+        far[b],
+        before,
+        incoming[b],
+        outgoing[b],
+        is_fresh,
+      )
+    }
+
     start = end
   }
+}
 
-  edit trials = @trials[first_block..first_block + n]
+inline fn start_below(edit outgoing: Seats, costs: Lanes) {
+  claim every seat in 0..group_size {
+    every k in 0..block_width { outgoing[seat][k] == 0 -% costs[k] }
+  }
+
   for flip in 0..group_size {
-    seat = (lane ^ flip) & 3
-    var least = [i32(0); block_width]
-    for k in 0..block_width { least[k] = @least_prices[seat][k] }
-    for b in 0..n {
-      edit trial = trials[b]
-      if flip == 0 and not is_fresh {
-        for k in 0..block_width { incoming[b][0][k] = trial.incoming[seat][k] }
+    for k in 0..block_width { outgoing[flip][k] = 0 -% costs[k] }
+  }
+}
+
+// Adds one quad to the costs that are worked out directly.
+inline fn add_costs(
+  edit incoming: Seats,
+  edit outgoing: Seats,
+  own: Quad,
+  other: Quad,
+  lane: Int,
+  is_fresh: Bool,
+) {
+  proved require 0 <= lane < block_width
+  claim are_costs_added(old incoming, old outgoing, incoming, outgoing, own, other, lane, is_fresh)
+
+  if is_fresh {
+    add_lesser(edit incoming[0], other.magnitudes, repeated(own.caps, lane))
+  }
+
+  for flip in 0..group_size {
+    invariant every each in 0..group_size {
+      if each < flip and (is_fresh or each == 0) {
+        is_lesser_added(
+          (old outgoing)[each],
+          outgoing[each],
+          other.caps,
+          repeated(own.magnitudes, beside(lane, each)),
+        )
       } else {
-        if flip > 0 {
-          for k in 0..block_width {
-            incoming[b][flip][k] = incoming[b][flip][k] +% incoming[b][0][k]
-          }
-        }
+        outgoing[each] == (old outgoing)[each]
+      }
+    }
 
-        for k in 0..block_width { trial.incoming[seat][k] = incoming[b][flip][k] }
+    proof flips_are_beside(lane, flip)
+    if is_fresh or flip == 0 {
+      add_lesser(edit outgoing[flip], other.caps, repeated(own.magnitudes, lane ^ flip))
+    }
+  }
+}
+
+// Puts the sums in their trials, and lowers each seat's least prices to match.
+inline fn note<n>(
+  edit trials: [Trial],
+  edit least_prices: Seats,
+  edit incoming: [Seats; n],
+  outgoing: [Seats; n],
+  lane: Int,
+  is_fresh: Bool,
+) {
+  proved require trials.size == n, 0 <= lane < block_width
+  proved require every b in 0..n { is_safe(trials[b], incoming[b], outgoing[b], lane, is_fresh) }
+  claim every b in 0..n {
+    is_noted((old trials)[b], trials[b], (old incoming)[b], outgoing[b], lane, is_fresh, group_size)
+  }
+
+  for flip in 0..group_size {
+    invariant every b in 0..n {
+      is_noting(
+        (old trials)[b],
+        trials[b],
+        (old incoming)[b],
+        incoming[b],
+        outgoing[b],
+        lane,
+        is_fresh,
+        flip,
+      )
+    }
+
+    seat = (lane ^ flip) & 3
+    proof flips_are_beside(lane, flip)
+    var least = [i32(0); block_width]
+    for k in 0..block_width { least[k] = least_prices[seat][k] }
+    for b in 0..n {
+      invariant every each in 0..n {
+        is_noting(
+          (old trials)[each],
+          trials[each],
+          (old incoming)[each],
+          incoming[each],
+          outgoing[each],
+          lane,
+          is_fresh,
+          if each < b { flip + 1 } else { flip },
+        )
       }
 
-      if is_fresh or flip == 0 {
-        for k in 0..block_width { trial.outgoing[seat][k] = outgoing[b][flip][k] }
-      }
-
+      edit trial = trials[b]
+      spec (before, sums) = (trial, incoming[b])
+      trial.note(seat, flip, edit incoming[b], outgoing[b], is_fresh)
+      proof noting_goes_on(
+        (old trials)[b],
+        before,
+        trial,
+        (old incoming)[b],
+        sums,
+        incoming[b],
+        outgoing[b],
+        lane,
+        is_fresh,
+        flip,
+      )
       keep_least(edit least, incoming[b][flip], trial.outgoing[seat])
     }
 
-    for k in 0..block_width { @least_prices[seat][k] = least[k] }
+    for k in 0..block_width { least_prices[seat][k] = least[k] }
+  }
+}
+
+// Fills in one seat, and leaves its whole incoming costs in `incoming[flip]`.
+inline fn Trial.note(
+  edit self,
+  seat: Seat,
+  flip: Seat,
+  edit incoming: Seats,
+  outgoing: Seats,
+  is_fresh: Bool,
+) {
+  claim is_seat_noted(old self, self, old incoming, incoming, outgoing, seat, flip, is_fresh)
+
+  if flip == 0 and not is_fresh {
+    for k in 0..block_width { incoming[0][k] = @incoming[seat][k] }
+  } else {
+    if flip > 0 {
+      for k in 0..block_width { incoming[flip][k] = incoming[flip][k] +% incoming[0][k] }
+    }
+
+    for k in 0..block_width { @incoming[seat][k] = incoming[flip][k] }
+  }
+
+  if is_fresh or flip == 0 {
+    for k in 0..block_width { @outgoing[seat][k] = outgoing[flip][k] }
   }
 }
 
 inline fn keep_least(edit least: Lanes, one_half: Lanes, other_half: Lanes) {
+  proved require every k in 0..block_width { fits(one_half[k] + other_half[k]) }
+  claim every k in 0..block_width { least[k] == min((old least)[k], one_half[k] + other_half[k]) }
+
   for k in 0..block_width { least[k] = min(least[k], one_half[k] +% other_half[k]) }
 }
 
 // What a swap would save, once its blocks have been tried for the first place's group. It's never
 // more than zero for two places in one group.
 pub fn Scores.gain(self, place: Size, other_place: Size) -> Int {
+  claim result == @offered(place, other_place)
+
   trial = @trials[other_place / block_width]
   (seat, lane) = (place % group_size, other_place % block_width)
   @cost(place) - trial.incoming[seat][lane] - trial.outgoing[seat][lane]
@@ -414,6 +731,13 @@ inline fn Scores.cost(self, place: Size) -> Int { @costs[place / block_width][pl
 // The group's best swap in this round, whose blocks are listed. Of equal offers, this takes the one
 // whose other place is first, and then whose own place is.
 pub simd fn Scores.best_offer(self, group: Size, blocks: [Size]) -> Offer? {
+  proved require every block in blocks { @has_tried(group, block) }
+  claim if result is some(offer) {
+    offer.place / group_size == group
+      and blocks.has(offer.other_place / block_width)
+      and offer.gain == @offered(offer.place, offer.other_place)
+  }
+
   var gain = 0
   for seat in 0..group_size {
     var price = i32.max_value()
@@ -426,6 +750,10 @@ pub simd fn Scores.best_offer(self, group: Size, blocks: [Size]) -> Offer? {
   // Only the seats that had that gain are searched for it.
   var prices = [i32(0); group_size], is_wanted = [false; group_size]
   for seat in 0..group_size {
+    invariant every done in 0..seat {
+      prices[done] == @grid().cost(group * group_size + done) - gain
+    }
+
     price = i32(@cost(group * group_size + seat) - gain)
     prices[seat] = price
     is_wanted[seat] = masks.bitmask_x16(lane => @least_prices[seat][lane] == price) != 0
@@ -435,6 +763,11 @@ pub simd fn Scores.best_offer(self, group: Size, blocks: [Size]) -> Offer? {
     trial = @trials[block]
     var first_lane = block_width, first_seat = 0
     for seat in 0..group_size {
+      invariant 0 <= first_seat < group_size, 0 <= first_lane <= block_width
+      invariant first_lane == block_width
+        or trial.incoming[first_seat][first_lane] +% trial.outgoing[first_seat][first_lane]
+          == prices[first_seat]
+
       if not is_wanted[seat] { continue }
       found = masks.bitmask_x16(
         lane => trial.incoming[seat][lane] +% trial.outgoing[seat][lane] == prices[seat]
@@ -445,6 +778,7 @@ pub simd fn Scores.best_offer(self, group: Size, blocks: [Size]) -> Offer? {
     }
 
     if first_lane < block_width {
+      proof price_is_known(self, group * group_size + first_seat, block * block_width + first_lane)
       return Offer {
         place: group * group_size + first_seat,
         other_place: block * block_width + first_lane,
