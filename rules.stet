@@ -57,3 +57,22 @@ pub spec fn is_pruned(original: Table, pruned: Table, order: [Int]) -> Bool {
       }
     }
 }
+
+// The magnitude that a group loses by keeping its two largest.
+pub spec fn group_loss(weights: [i8]) -> Int {
+  opaque
+  sizes = weights.map(weight => Int(weight).abs()).sorted()
+  sizes[..max(sizes.size - 2, 0)].sum()
+}
+
+pub spec fn row_loss(table: Table, row: Int, order: [Int]) -> Int {
+  opaque
+  range_list(0, order.size.ceil_div(4))
+    .sum(group => group_loss(group_weights(table, row, order, group)))
+}
+
+// The magnitude that's lost if every group of the order keeps its two largest.
+pub spec fn least_loss(table: Table, order: [Int]) -> Int {
+  opaque
+  range_list(0, table.rows).sum(row => row_loss(table, row, order))
+}

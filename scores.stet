@@ -8,10 +8,11 @@
 //
 // A group often makes several swaps in a row. Each changes one of its columns and the caps of its
 // other three places, so half of what was worked out for the last swap is kept for the next.
-part probe, proofs/columns, proofs/probe, proofs/sweep, proofs/trials
+part probe, proofs/columns, proofs/probe, proofs/sweep, proofs/trials, proofs/gains
 
 import masks
 import ./dots { add_bytes, add_products, fits, lane_products, product }
+import ./proofs/losses { least_pair, loss_at, saved_up_to, size_at, swap_changes_two_groups }
 import ./survivors { group_size }
 import ./table { Table }
 
@@ -173,8 +174,7 @@ simd fn fill(edit quads: [Quad], block: Size, weights: [i8], columns: Size) {
 // Exchanges the columns in two places.
 pub fn Scores.swap(edit self, one: Size, other: Size) {
   proved require @is_valid(), one < @columns, other < @columns
-  claim @is_valid(), @trials == old @trials
-  claim @grid().is_swapped((old self).grid(), one, other)
+  claim @is_swapped(old self, one, other)
 
   (one_start, one_lane) = (one / block_width * @quads_per_block, one % block_width * quad_height)
   (other_start, other_lane) =
@@ -222,10 +222,8 @@ inline fn middle(a: u8, b: u8, c: u8) -> u8 { max(min(a, b), min(max(a, b), c)) 
 
 // The rule at the top of this file, for one row: the least sum of two of the four magnitudes is
 // what the group loses.
-pub proof fn loss_splits(own: u8, a: u8, b: u8, c: u8) {
-  spec loss = min(min(min(own + a, own + b), min(own + c, a + b)), min(a + c, b + c))
-
-  claim loss == min(a, min(b, c)) + min(middle(a, b, c), own)
+proof fn loss_splits(own: u8, a: u8, b: u8, c: u8) {
+  claim least_pair(own, a, b, c) == min(a, min(b, c)) + min(middle(a, b, c), own)
 }
 
 // Works out the caps and the present costs of a block's places from its magnitudes.

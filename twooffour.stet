@@ -7,7 +7,7 @@ import ./order { Order }
 import ./packed { pack }
 import ./problem
 import ./report { compare }
-import ./rules { is_pruned }
+import ./rules { is_pruned, least_loss }
 import ./search { arrange }
 import ./table
 
@@ -47,15 +47,4 @@ pub fn prune(original: Table, max_swaps: Size? = none) -> Pruning {
   order = Order.of(arrangement.columns) else panic("swaps leave every column in one place")
   survivors = pack(original, order)
   Pruning { report: compare(original, survivors.to_table(), arrangement.swaps), packed: survivors }
-}
-
-// The magnitude that's lost if every group of the order keeps its two largest.
-spec fn least_loss(original: Table, order: [Int]) -> Int {
-  range_list(0, original.rows).sum(row => {
-    range_list(0, order.size.ceil_div(4)).sum(group => {
-      columns = order[4 * group..min(4 * group + 4, order.size)]
-      sizes = columns.map(column => Int(original.row(row)[column]).abs()).sorted()
-      sizes[..max(sizes.size - 2, 0)].sum()
-    })
-  })
 }

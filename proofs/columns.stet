@@ -303,7 +303,7 @@ spec fn Grid.is_valid(self) -> Bool {
   @has_shape() and every block in 0..@costs.size { @is_fresh(block) }
 }
 
-spec fn Scores.is_valid(self) -> Bool { @grid().is_valid() and @trials.size == @costs.size }
+pub spec fn Scores.is_valid(self) -> Bool { @grid().is_valid() and @trials.size == @costs.size }
 
 spec fn Grid.has_shape_of(self, other: Grid) -> Bool {
   @has_shape() and other.has_shape() and @columns == other.columns and @per_block == other.per_block
