@@ -1,5 +1,6 @@
 // The words that the package's promises are made in. They follow SPEC.md, and call none of the code
 // that they judge.
+import ./search { Swap }
 import ./table { Table }
 
 // Plain multiplication, in exact arithmetic.
@@ -75,4 +76,29 @@ pub spec fn row_loss(table: Table, row: Int, order: [Int]) -> Int {
 pub spec fn least_loss(table: Table, order: [Int]) -> Int {
   opaque
   range_list(0, table.rows).sum(row => row_loss(table, row, order))
+}
+
+// The order after some swaps, starting from the caller's own.
+pub spec fn order_after(columns: Int, swaps: [Swap]) -> [Int] {
+  claim result.size == max(columns, 0)
+
+  made = swaps.last() else return range_list(0, columns)
+  order_after(columns, swaps[..swaps.size - 1]).map(column => {
+    if column == made.column {
+      Int(made.other_column)
+    } else if column == made.other_column {
+      Int(made.column)
+    } else {
+      column
+    }
+  })
+}
+
+// Whether a swap lowered the total magnitude lost, and by the gain that it reports.
+pub spec fn reduces_loss(table: Table, swaps: [Swap], at: Int) -> Bool {
+  require 0 <= at < swaps.size
+
+  before = least_loss(table, order_after(table.columns, swaps[..at]))
+  after = least_loss(table, order_after(table.columns, swaps[..at + 1]))
+  after < before and before - after == swaps[at].gain
 }

@@ -1,5 +1,12 @@
 // Looks for column swaps that spread the large weights among the groups.
-import ./scores { Offer, Scores, block_groups, block_width }
+part proofs/search
+
+import ./network { is_order }
+import ./proofs/losses { rows_save_all, saved_up_to }
+import ./rules { least_loss, order_after, reduces_loss }
+import ./scores {
+  Offer, Scores, Strip, block_groups, block_width, can_swap, offer_is_real, swap_is_followed,
+}
 import ./survivors { group_size }
 import ./table { Table }
 
@@ -24,6 +31,8 @@ inline fn Times.is_settled_with(self, other: Times) -> Bool {
 // A table has one strip of scores, unless it has millions of rows. A block's times are the earliest
 // settling and the latest change among its groups.
 type Search {
+  table: ProofOnly<Table>,
+  strip_height: ProofOnly<Size>,
   strips: List<Scores>,
   columns: List<Int>,
   swaps: List<Swap> = [],
@@ -43,7 +52,9 @@ pub fn arrange(
   strip_height: Size = scores.max_height,
 ) -> Arrangement {
   require strip_height >= 1
-  claim result.columns.size == table.columns
+  claim result.columns == order_after(table.columns, result.swaps), is_order(result.columns)
+  claim every at in 0..result.swaps.size { reduces_loss(table, result.swaps, at) }
+  claim if max_swaps is some(limit) { result.swaps.size <= limit }
 
   columns = List.filled_by(table.columns, place => place)
   if max_swaps == 0 { return Arrangement { columns, swaps: [] } }
@@ -51,31 +62,63 @@ pub fn arrange(
   groups = table.columns.ceil_div(group_size)
   start = Times { settled_at: no_time, changed_at: 0 }
   var search = Search {
-    strips: List.filled_by(table.rows.ceil_div(strip_height), strip => {
-      top = strip * strip_height
-      Scores.new(table, top, min(strip_height, table.rows - top))
-    }),
+    table: proof_only(table),
+    strip_height: proof_only(strip_height),
+    strips: score_strips(table, strip_height),
     columns,
     group_times: List.filled(groups, start),
     block_times: List.filled(groups.ceil_div(block_groups), start),
   }
 
   loop {
+    invariant search.is_sound(), search.table == table, is_within(search.swaps, max_swaps)
+
     swaps_before = search.swaps.size
-    for group in 0..groups { search.settle(group, max_swaps) }
+    for group in 0..groups {
+      invariant search.is_sound(), search.table == table, is_within(search.swaps, max_swaps)
+
+      search.settle(group, max_swaps)
+    }
+
     if search.swaps.size == swaps_before { break }
   }
 
   Arrangement { columns: take search.columns, swaps: take search.swaps }
 }
 
+fn score_strips(table: Table, height: Size) -> List<Scores> {
+  require height >= 1
+  claim are_strips(result, table, height, range_list(0, table.columns))
+
+  count = table.rows.ceil_div(height)
+  var strips = List<Scores>()
+  strips.reserve_exact(count)
+  for strip in 0..count {
+    invariant strips.size == strip
+    invariant every done in 0..strip {
+      strips[done].holds(strip_of(table, height, done), range_list(0, table.columns))
+    }
+
+    top = strip * height
+    strips.push(Scores.new(table, top, min(height, table.rows - top)))
+  }
+
+  strips
+}
+
 fn Search.settle(edit self, group: Size, max_swaps: Size?) {
+  proved require @is_sound(), group * group_size < @columns.size, is_within(@swaps, max_swaps)
+  claim @is_sound(), @table == old @table, is_within(@swaps, max_swaps)
+
   if @swaps.size == max_swaps { return }
 
   @list_unsettled_blocks(group)
   if not @tried.is_empty() {
-    for edit strip in @strips { strip.try_swaps(group, @tried) }
+    @try_swaps(group)
     while @best_offer(group) is some(offer) {
+      invariant @is_sound(), @table == old @table, @lists_blocks(), @has_tried(group)
+      invariant is_within(@swaps, max_swaps), @swaps.size != max_swaps
+
       @accept(offer)
       if @swaps.size == max_swaps { return }
       @try_all_blocks_after(offer)
@@ -86,19 +129,50 @@ fn Search.settle(edit self, group: Size, max_swaps: Size?) {
 }
 
 fn Search.list_unsettled_blocks(edit self, group: Size) {
+  claim @lists_blocks()
+
   own = @group_times[group]
   @tried.clear()
   @untried.clear()
   for block, times in @block_times {
+    invariant are_blocks(@tried, @untried, block)
+
     if own.is_settled_with(times) { @untried.push(block) } else { @tried.push(block) }
+  }
+}
+
+fn Search.try_swaps(edit self, group: Size) {
+  proved require @has_strips(), group * group_size < @columns.size
+  claim @has_strips(), @has_tried(group)
+
+  for at, edit strip in @strips {
+    invariant @has_strips(), every done in 0..at { has_tried(@strips[done], group, @tried) }
+
+    strip.try_swaps(group, @tried)
   }
 }
 
 // Once the group has changed, every block counts. The one that it swapped with has changed too.
 fn Search.try_all_blocks_after(edit self, made: Offer) {
+  proved require @is_sound(), @lists_blocks(), @has_kept(made), made.place < @columns.size
+  claim @has_strips(), @lists_blocks(), @has_tried(made.place / group_size)
+
   changed = made.other_place / block_width
   @untried.insert(@untried.partition_point(block => block < changed), changed)
-  for edit strip in @strips { strip.retry_swaps(made.place, @untried) }
+  spec blocks = @block_times.size
+  prove every block in 0..blocks {
+    @untried.has(block) or (@tried.has(block) and block != changed)
+  }
+
+  for at, edit strip in @strips {
+    invariant @has_strips(),
+      every later in at..@strips.size { @strips[later] == (old @strips)[later] }
+    invariant every done in 0..at {
+      every block in 0..blocks { @strips[done].has_tried(made.place / group_size, block) }
+    }
+
+    strip.retry_swaps(made.place, @untried)
+  }
 
   @untried.clear()
   if @tried.size < @block_times.size { @tried = List.filled_by(@block_times.size, block => block) }
@@ -106,13 +180,27 @@ fn Search.try_all_blocks_after(edit self, made: Offer) {
 
 // Of equal offers, this takes the one whose other place is first, and then whose own place is.
 fn Search.best_offer(self, group: Size) -> Offer? {
-  if @strips is [only] { return only.best_offer(group, @tried) }
+  proved require @has_strips(), @has_tried(group), group * group_size < @columns.size
+  claim if result is some(offer) { offer.place / group_size == group and @is_real(offer) }
+
+  if @strips is [only] {
+    found = only.best_offer(group, @tried)
+    proof if found is some(offer) { offers_add_up(self, offer.place, offer.other_place, 1) }
+    return found
+  }
 
   var best: Offer? = none
   for block in @tried {
+    invariant if best is some(offer) { offer.place / group_size == group and @is_real(offer) }
+
     for other_place in block * block_width..(block + 1) * block_width {
+      invariant if best is some(offer) { offer.place / group_size == group and @is_real(offer) }
+
       for place in group * group_size..(group + 1) * group_size {
+        invariant if best is some(offer) { offer.place / group_size == group and @is_real(offer) }
+
         gain = @strips.sum(strip => strip.gain(place, other_place))
+        proof offers_add_up(self, place, other_place, @strips.size)
         if gain > (best?.gain else 0) { best = Offer { place, other_place, gain } }
       }
     }
@@ -122,6 +210,14 @@ fn Search.best_offer(self, group: Size) -> Offer? {
 }
 
 fn Search.accept(edit self, offer: Offer) {
+  // A swap is accepted only if it reduces the loss, by its gain.
+  proved require @is_real(offer)
+  proved require @is_sound(), @has_tried(offer.place / group_size)
+  claim @is_sound(),
+    @has_kept(offer),
+    @swaps.size == old @swaps.size + 1,
+    @columns.size == old @columns.size
+
   @swaps.push(Swap {
     column: @columns[offer.place],
     other_column: @columns[offer.other_place],
@@ -129,7 +225,26 @@ fn Search.accept(edit self, offer: Offer) {
   })
 
   @columns.swap(offer.place, offer.other_place)
-  for edit strip in @strips { strip.swap(offer.place, offer.other_place) }
+  proof history_grows(@table, old @swaps, old @columns, offer, @swaps[@swaps.size - 1])
+  for at, edit strip in @strips {
+    invariant @strips.size == old @strips.size,
+      every later in at..@strips.size { @strips[later] == (old @strips)[later] }
+    invariant every done in 0..at {
+      @strips[done].holds(strip_of(@table, @strip_height, done), @columns)
+        and has_kept(@strips[done], offer, @tried)
+    }
+
+    strip.swap(offer.place, offer.other_place)
+    proof swap_is_followed(
+      (old @strips)[at],
+      strip,
+      strip_of(@table, @strip_height, at),
+      old @columns,
+      offer.place,
+      offer.other_place,
+    )
+  }
+
   for place in [offer.place, offer.other_place] {
     group = place / group_size
     @set_times(group, Times { ..@group_times[group], changed_at: @swaps.size })

@@ -7,7 +7,7 @@ import ./order { Order }
 import ./packed { pack }
 import ./problem
 import ./report { compare }
-import ./rules { is_pruned, least_loss }
+import ./rules { is_pruned, least_loss, order_after, reduces_loss }
 import ./search { arrange }
 import ./table
 
@@ -28,11 +28,17 @@ pub data Pruning { packed: Packed, report: Report }
 pub fn prune(original: Table, max_swaps: Size? = none) -> Pruning {
   spec pruned = result.packed.to_table()
   spec grouped = result.packed.column_order()
+  spec swaps = result.report.swaps
 
   // The order has each column once. Each of its groups keeps two weights unchanged, and discards
   // none that's larger.
   claim grouped.size == original.columns, is_order(grouped)
   claim is_pruned(original, pruned, grouped)
+
+  // The reported swaps are the only ones, and each reduces the total magnitude lost by its gain.
+  claim grouped == order_after(original.columns, swaps)
+  claim every at in 0..swaps.size { reduces_loss(original, swaps, at) }
+  claim if max_swaps is some(limit) { swaps.size <= limit }
 
   // Nothing is invented or hidden, and every swap lowers what's really lost.
   tested claim every at, weight in original.weights {

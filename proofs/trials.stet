@@ -334,7 +334,7 @@ proof fn price_is_noted(
   k: Int,
 ) {
   spec (grid, place, other) = (scores.grid(), scores.probe.place, block * block_width + k)
-  spec (seat, lane) = (beside(place, flip), place % block_width)
+  spec lane = place % block_width
 
   require scores.is_aimed(),
     0 <= block < scores.costs.size,
