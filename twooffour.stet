@@ -6,8 +6,8 @@ import ./network { is_order }
 import ./order { Order }
 import ./packed { pack }
 import ./problem
-import ./report { compare }
-import ./rules { is_pruned, least_loss, order_after, reduces_loss }
+import ./report { compare, gains_add_up, report_has_loss }
+import ./rules { is_pruned, least_loss, order_after, reduces_loss, row_loss }
 import ./search { arrange }
 import ./table
 
@@ -40,17 +40,25 @@ pub fn prune(original: Table, max_swaps: Size? = none) -> Pruning {
   claim every at in 0..swaps.size { reduces_loss(original, swaps, at) }
   claim if max_swaps is some(limit) { swaps.size <= limit }
 
-  // Nothing is invented or hidden, and every swap lowers what's really lost.
-  tested claim every at, weight in original.weights {
+  // Nothing is invented or hidden, and the report's losses are the real ones.
+  claim every at, weight in original.weights {
     pruned.weights[at] + result.report.discarded.weights[at] == weight
   }
 
-  tested claim result.report.lost() == least_loss(original, result.packed.column_order())
-  tested claim result.report.lost_without_swaps()
-    == least_loss(original, range_list(0, original.columns))
+  claim result.report.adds_up(original)
+  claim every row, lost in result.report.lost_by_row { lost == row_loss(original, row, grouped) }
+  claim result.report.lost() == least_loss(original, grouped)
+  claim result.report.lost_without_swaps() == least_loss(original, range_list(0, original.columns))
+
+  // Reordering never leaves the caller worse off.
+  claim result.report.lost() <= least_loss(original, range_list(0, original.columns)) - swaps.size
 
   arrangement = arrange(original, max_swaps)
   order = Order.of(arrangement.columns) else panic("swaps leave every column in one place")
   survivors = pack(original, order)
-  Pruning { report: compare(original, survivors.to_table(), arrangement.swaps), packed: survivors }
+  spec (listed, made) = (arrangement.columns, arrangement.swaps)
+  measured = compare(original, survivors.to_table(), arrangement.swaps)
+  proof report_has_loss(measured, original, survivors.to_table(), listed)
+  proof gains_add_up(original, made, made.size)
+  Pruning { report: measured, packed: survivors }
 }

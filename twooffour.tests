@@ -67,10 +67,18 @@ test "an output is off by no more than its row's loss times the largest input" (
   }
 }
 
-// A generated test skips prune's claims on its larger samples, so this one has the steps for them.
-test "prune's claims hold on the largest samples" {
-  set_max_claim_steps(200_000_000)
-  expect prune(table_of(drawn_rows(36, 70, each(Mix.all)))).packed.columns == 70
+// A generated test seldom draws a sample this large.
+test "the largest samples are pruned and reported as the model says" {
+  rows = drawn_rows(36, 70, each(Mix.all))
+  pruning = prune(table_of(rows))
+  order = pruning.packed.column_order()
+  pruned = pruning.packed.to_table()
+  expect pruned == table_of(model.prune(rows, order))
+  expect pruning.report.lost_by_row == rows.map(row => model.loss([row], order))
+  expect pruning.report.lost_without_swaps() == model.loss(rows, order.sorted())
+  for at, weight in table_of(rows).weights {
+    expect pruned.weights[at] + pruning.report.discarded.weights[at] == weight
+  }
 }
 
 test "a report prints as a summary" {
