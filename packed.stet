@@ -100,6 +100,7 @@ pub fn Packed.multiply(self, input: [i8]) -> List<Int> fails Problem {
 // Like multiply, but overwrites an output that the caller owns, and doesn't use the heap.
 pub fn Packed.multiply_into(self, input: [i8], edit output: [Int]) fails Problem {
   claim never allocates
+  claim never panics
   claim succeeds == (input.size == @columns and output.size == @rows)
   claim if succeeds and @to_table() returns pruned { is_product(output, pruned, input) }
   claim if fails { output == old output }
@@ -118,6 +119,7 @@ pub fn Packed.multiply_into(self, input: [i8], edit output: [Int]) fails Problem
 
 fn Packed.multiply_runs(self, input: [i8], edit output: [Int]) {
   proved require input.size == @columns, output.size == @rows, @columns > run_width
+  claim never panics
   claim @has_products(output, input, @tiles.groups())
 
   var gathered = [i8(0); run_width]
@@ -138,7 +140,8 @@ inline fn Packed.multiply_run(
   edit output: [Int],
   all: ProofOnly<List<i8>>,
 ) {
-  proved require @is_run(run, inputs, all)
+  proved require @is_run(run, inputs, all), @tiles.has_room(output, run)
+  claim never panics
   claim @tiles.has_run(old output, output, run, all)
 
   match network.vectors_for(inputs.size) {
@@ -158,6 +161,8 @@ simd fn Packed.multiply_vectors<n>(
   all: ProofOnly<List<i8>>,
 ) {
   proved require @is_run(run, inputs, all), n == network.vectors_for(inputs.size)
+  proved require @tiles.has_room(output, run)
+  claim never panics
   claim @tiles.has_run(old output, output, run, all)
 
   var vectors = network.load<n>(inputs)

@@ -13,12 +13,17 @@ inline fn biased(input: i8) -> u8 {
 
 // The sum of some groups' survivors, each times the input in its place. Missing inputs are zero.
 pub spec fn products_up_to(pairs: [Pair], inputs: [i8], groups: Int) -> Int {
+  claim result.abs() <= max(groups, 0) << 15
+
   if groups <= 0 { return 0 }
   products_up_to(pairs, inputs, groups - 1) + group_products(pairs, inputs, groups - 1)
 }
 
 pub spec fn group_products(pairs: [Pair], inputs: [i8], group: Int) -> Int {
   opaque
+
+  claim result.abs() <= 1 << 15
+
   pair = pairs.get(group) else return 0
   pair.first * (inputs.get(group * group_size + pair.first_position) else 0)
     + pair.second * (inputs.get(group * group_size + pair.second_position) else 0)
@@ -35,6 +40,11 @@ pub spec fn Tiles.after_run(self, row: Int, before: Int, run: Int, inputs: [i8])
   (if run == 0 { 0 } else { before })
     + products_up_to(@pairs(row), inputs, end)
     - products_up_to(@pairs(row), inputs, run * run_groups)
+}
+
+// Whether the output has a number for each row, which a run can be added to.
+pub spec fn Tiles.has_room(self, output: [Int], run: Int) -> Bool {
+  output.size == @rows and can_add(output, run)
 }
 
 pub spec fn Tiles.has_all_sums(self) -> Bool {
@@ -70,11 +80,13 @@ pub inline fn Tiles.multiply_run<n>(
   edit output: [Int],
   all_inputs: ProofOnly<List<i8>>,
 ) {
-  proved require @has_all_sums(), run * run_groups < @groups()
+  proved require @has_all_sums(), run * run_groups < @groups(), @has_room(output, run)
+  proved require min(run_slices, @slices - run * run_slices) * slice_width <= n * vector_size
   proved require every at in 0..n * vector_size {
     network.byte_at(inputs, at) == (all_inputs.get(run * run_width + at) else 0)
   }
 
+  claim never panics
   claim @has_run(old output, output, run, all_inputs)
 
   var flat = [u8(0); n * vector_size]
@@ -102,8 +114,10 @@ simd fn Tiles.multiply_bands(
   all_inputs: ProofOnly<List<i8>>,
 ) {
   require output.size == @rows
-  proved require @has_all_sums(), run * run_groups < @groups()
+  proved require @has_all_sums(), run * run_groups < @groups(), @has_room(output, run)
+  proved require min(run_slices, @slices - run * run_slices) * slice_width <= inputs.size
   proved require every at, input in inputs { input == prepared_input(all_inputs, run, at) }
+  claim never panics
   claim @has_run(old output, output, run, all_inputs)
 
   slices = inputs[..min(run_slices, @slices - run * run_slices) * slice_width]
@@ -117,6 +131,7 @@ simd fn Tiles.multiply_bands(
         }
     }
 
+    proof band_fits(self, @band_of(top, run), top, run, band_vectors)
     planes = @bytes[@band_of(top, run).start..]
     proof band_is_exact(self, @band_of(top, run), top, top, run, slices, all_inputs)
     edit rows = output[top..top + band_height]
@@ -127,6 +142,7 @@ simd fn Tiles.multiply_bands(
   if height == 0 { return }
 
   band = @band_of(@rows - 1, run)
+  proof band_fits(self, band, @rows - 1, run, height.ceil_div(lanes))
   last_planes = @bytes[band.start..]
   proof band_is_exact(self, band, @rows - height, @rows - 1, run, slices, all_inputs)
   edit last_rows = output[@rows - height..]
@@ -153,6 +169,9 @@ inline fn multiply_band<n>(
 
   require (n - 1) * lanes < output.size <= n * lanes
   proved require inputs.size <= run_width, inputs.size % slice_width == 0
+  proved require are_planes(planes.size, plane_size, inputs.size / slice_width, n),
+    can_add(output, run)
+  claim never panics
   claim every row in 0..output.size {
     if kernel.is_small(row) {
       output[row]
@@ -182,6 +201,8 @@ inline fn multiply_band<n>(
     invariant every w in 0..n { kernel.has_sums(left[w], right[w], w, column / slice_width) }
 
     spec slice = column / slice_width
+    proof tile_fits(kernel, slice + 1, inputs.size / slice_width, n)
+    proof tiles_follow(kernel, slice)
     tile = planes[at..at + 4 * plane_size + n * vector_size]
     left_inputs = repeated(inputs, column)
     right_inputs = repeated(inputs, column + slice_width)
@@ -226,12 +247,12 @@ inline fn multiply_band<n>(
       )
     }
 
-    proof tiles_follow(kernel, slice)
     at += tile_planes * plane_size
     column += tile_width
   }
 
   if column + slice_width <= inputs.size {
+    proof tile_fits(kernel, column / slice_width, inputs.size / slice_width, n)
     tile = planes[at..at + 2 * plane_size + n * vector_size]
     left_inputs = repeated(inputs, column)
     for v in 0..n {

@@ -38,7 +38,8 @@ const run_planes = 1 + run_width / tile_width * tile_planes
 pub type Tiles { pub readonly rows: Size, slices: Size, planes_per_band: Size, bytes: List<u8> }
   where rows >= 1, slices >= 1
   claim @planes_per_band == 2 * @slices + @slices.ceil_div(2) + @slices.ceil_div(run_slices)
-  claim @bytes.size % 4 == 0
+  claim @bytes.size
+    == slice_groups * (@rows * @planes_per_band + @rows.ceil_div(lanes) * lanes - @rows)
 
 pub Tiles is Equal
 
@@ -93,7 +94,11 @@ pub fn Tiles.size_in_bytes(self) -> Size { @bytes.size }
 
 inline fn Tiles.band_of(self, row: Size, run: Size) -> Band {
   require row < @rows
+  proved require run < @slices.ceil_div(run_slices)
+  claim never panics
   claim @layout().has_band(result, row, run)
+
+  proof band_starts_inside(self, row, run)
 
   top = row - row % band_height
   plane_size = min(band_height, @rows - top) * slice_groups

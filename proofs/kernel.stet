@@ -220,3 +220,29 @@ proof fn sums_end(kernel: Kernel, left: Sums, right: Sums, totals: Sums, v: Int)
 
   unfold kernel.has_sums(left, right, v, slices)
 }
+
+spec fn can_add(output: [Int], run: Int) -> Bool {
+  run == 0 or every total in output { total.abs() <= 1 << 62 }
+}
+
+// Whether this many bytes have all of some slices' planes, with n whole vectors of the last.
+spec fn are_planes(size: Int, plane_size: Int, slices: Int, n: Int) -> Bool {
+  opaque
+
+  claim if result and slices >= 0 and plane_size >= 0 { n * vector_size <= size }
+
+  (2 * slices + slices.ceil_div(2)) * plane_size + n * vector_size <= size
+}
+
+proof fn tile_fits(kernel: Kernel, slice: Int, slices: Int, n: Int) {
+  require 0 <= slice < slices, are_planes(kernel.planes.size, kernel.plane_size, slices, n)
+  claim kernel.tile_start(slice)
+      + (if slice % 2 == 0 { 2 * kernel.plane_size } else { 4 * kernel.plane_size })
+      + n * vector_size
+    <= kernel.planes.size
+
+  last = 1 + slice / 2 * tile_planes + if slice % 2 == 0 { 2 } else { 4 }
+  prove last * kernel.plane_size <= (2 * slices + slices.ceil_div(2)) * kernel.plane_size
+  unfold kernel.tile_start(slice)
+  unfold are_planes(kernel.planes.size, kernel.plane_size, slices, n)
+}

@@ -429,3 +429,49 @@ proof fn row_is_kept(before: Tiles, after: Tiles, row: Int) {
   unfold after.has_sums(row)
   unfold before.has_sums(row)
 }
+
+// A band ends within the rows' bytes.
+proof fn band_ends_inside(layout: Layout, row: Int, plane: Int) {
+  spec top = row / band_height * band_height
+
+  require 0 <= row < layout.rows, 0 <= plane < layout.planes
+
+  claim top * layout.planes >= 0, plane * layout.height(row) >= 0
+  claim top * layout.planes + (plane + 1) * layout.height(row) <= layout.rows * layout.planes
+  claim layout.slot(row, plane)
+    == top * layout.planes + plane * layout.height(row) + row % band_height
+
+  prove (plane + 1) * layout.height(row) <= layout.planes * layout.height(row)
+  prove (top + layout.height(row)) * layout.planes <= layout.rows * layout.planes
+  unfold layout.slot(row, plane)
+}
+
+proof fn band_starts_inside(tiles: Tiles, row: Int, run: Int) {
+  spec (layout, top) = (tiles.layout(), row / band_height * band_height)
+
+  require 0 <= row < layout.rows, 0 <= run < layout.runs()
+
+  claim top * layout.planes >= 0, run * run_planes * layout.height(row) >= 0
+  claim slice_groups * (top * layout.planes + run * run_planes * layout.height(row))
+    <= tiles.bytes.size
+
+  band_ends_inside(layout, row, run * run_planes)
+}
+
+proof fn band_fits(tiles: Tiles, band: Band, row: Int, run: Int, n: Int) {
+  spec (layout, slices) = (tiles.layout(), min(run_slices, tiles.slices - run * run_slices))
+
+  require layout.has_band(band, row, run),
+    0 <= run < layout.runs(),
+    n == layout.height(row).ceil_div(lanes)
+
+  claim band.start <= tiles.bytes.size,
+    are_planes(tiles.bytes.size - band.start, band.plane_size, slices, n)
+
+  last = 2 * slices + slices.ceil_div(2)
+  band_ends_inside(layout, row, run * run_planes + last)
+  planes_follow(layout, row, run * run_planes, last)
+  prove n * lanes - layout.height(row) <= layout.rows.ceil_div(lanes) * lanes - layout.rows
+  prove last * band.plane_size >= 0
+  unfold are_planes(tiles.bytes.size - band.start, band.plane_size, slices, n)
+}
