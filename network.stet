@@ -69,6 +69,8 @@ fn route(wanted: [u16], levels: Size, edit shuffles: Controls, edit switches: Co
   proved require shuffles.size is 1 | 2 | 4 | 8 | 16, 1 << levels <= shuffles.size
   proved require wanted.size == shuffles.size * vector_size, switches.size == shuffles.size / 2
   proved require is_routable(wanted, levels), are_clear(switches, bits_within(levels))
+  claim never panics except ["deep recursion"]
+  claim terminates
   claim every place, source in wanted { source_within(shuffles, switches, levels, place) == source }
   claim differ_only_in(switches, old switches, bits_within(levels))
 
@@ -105,6 +107,8 @@ fn split(wanted: [u16], level: Level, edit switches: Controls) -> List<u16> {
   proved require has_level(wanted.size, vector_size << level),
     wanted.size == 2 * vector_size * switches.size
   proved require is_routable(wanted, level + 1), are_clear(switches, bits_of(level))
+  claim never panics
+  claim terminates
   claim result.size == wanted.size, is_routable(result, level)
   claim is_split(wanted, result, switches, level)
   claim differ_only_in(switches, old switches, bits_of(level))
@@ -132,6 +136,8 @@ fn split(wanted: [u16], level: Level, edit switches: Controls) -> List<u16> {
     var place = start
     proof chain_starts(plan, is_low, is_routed, start)
     while not is_routed[place & ~high] {
+      decreases is_routed.count(is_done => not is_done)
+      invariant is_routed.size == wanted.size, inner.size == wanted.size
       invariant 0 <= place < wanted.size, place == start or is_routed[start & ~high]
       invariant if is_routed[place & ~high] {
         plan.is_closed(is_low)
@@ -349,6 +355,7 @@ inline fn trade_pair<n>(
 // Fills `out` with the values, reordered.
 pub fn Network.gather(self, values: [i8], edit out: [i8]) {
   require values.size == @size, out.size == @size
+  claim never panics
   claim every place in 0..@size { out[place] == (values.get(@source(place)) else 0) }
 
   match vectors_for(@size) {
@@ -374,6 +381,7 @@ simd fn Network.gather_vectors<n>(self, values: [i8], edit out: [i8]) {
 
 // Reads the order back, by sending each byte of the sources' numbers through the network.
 pub fn Network.sources(self) -> List<Int> {
+  claim never panics
   claim result.size == @size
   claim every place in 0..@size {
     if 0 <= @source(place) < @size { result[place] == @source(place) }

@@ -27,6 +27,8 @@ pub spec fn Order.is_valid(self) -> Bool {
 
 // Returns none unless every column stands in exactly one place.
 pub fn Order.of(columns: [Int]) -> Order? {
+  claim never panics except ["deep recursion"]
+  claim terminates
   claim (result is not none) == is_order(columns)
   claim if result is some(order) { order.is_valid() and order.listed() == columns }
   claim if result is some(order) { order.columns() == columns }
@@ -53,7 +55,9 @@ pub fn Order.of(columns: [Int]) -> Order? {
 }
 
 pub fn Order.columns(self) -> List<Int> {
-  claim if @is_valid() { result == @listed() }
+  proved require @is_valid()
+  claim never panics
+  claim result == @listed()
 
   match self {
     :unchanged(size) => List.filled_by(size, place => place)
@@ -66,6 +70,8 @@ pub fn Order.columns(self) -> List<Int> {
 // The order that puts each place's value back in its column.
 pub fn Order.inverse(self) -> Order {
   proved require @is_valid()
+  claim never panics except ["deep recursion"]
+  claim terminates
   claim result.is_valid(), result.listed().size == @listed().size
   claim every place, column in @listed() { result.listed()[column] == place }
 
@@ -75,6 +81,11 @@ pub fn Order.inverse(self) -> Order {
     invariant places.size == columns.size, every at in 0..place { places[columns[at]] == at }
 
     places[column] = place
+  }
+
+  proof pigeonhole_in_range(columns, column => column, 0, columns.size)
+  prove every column in 0..columns.size {
+    0 <= places[column] < columns.size and columns[places[column]] == column
   }
 
   Order.of(places) else panic("every place has one column")
@@ -93,6 +104,8 @@ pub fn Order.size_in_bytes(self) -> Size {
 // gathered whole.
 pub fn Order.gather(self, values: [i8], start: Size, edit out: [i8]) {
   proved require @is_valid(), values.size == @listed().size, start + out.size <= values.size
+  proved require self is not :narrow(_) or out.size == values.size
+  claim never panics
   claim every k in 0..out.size { out[k] == values[@listed()[start + k]] }
 
   end = start + out.size

@@ -31,7 +31,7 @@ spec fn Packed.holds(self, table: Table) -> Bool {
 pub fn pack(table: Table, take order: Order) -> Packed {
   proved require order.is_valid(), order.listed().size == table.columns
   claim result.column_order() == order.listed()
-  claim if result.to_table() returns pruned { is_pruned(table, pruned, order.listed()) }
+  claim is_pruned(table, result.to_table(), order.listed())
 
   var tiles = Tiles.zeros(table.rows, table.columns)
   var pairs = RowPairs.zeros(tiles.groups())
@@ -53,15 +53,22 @@ pub fn pack(table: Table, take order: Order) -> Packed {
   }
 
   packed = Packed { rows: table.rows, columns: table.columns, order, tiles }
-  proof if packed.to_table() returns pruned { table_is_pruned(packed, table, pruned) }
+  proof table_is_pruned(packed, table, packed.to_table())
   packed
 }
 
 // The caller's column that stands in each place. The first four make a group, then the next four.
-pub fn Packed.column_order(self) -> List<Int> { @order.columns() }
+pub fn Packed.column_order(self) -> List<Int> {
+  claim never panics
+  claim terminates
+
+  @order.columns()
+}
 
 // The pruned table, in the caller's column order and with a zero for each discarded weight.
 pub fn Packed.to_table(self) -> Table {
+  claim never panics except ["deep recursion"]
+  claim terminates
   claim @holds(result)
 
   inverse = @order.inverse()
@@ -89,8 +96,9 @@ pub fn Packed.size_in_bytes(self) -> Size { @tiles.size_in_bytes() + @order.size
 
 // Multiplies the pruned table by an input, which has a number for each column.
 pub fn Packed.multiply(self, input: [i8]) -> List<Int> fails Problem {
+  claim never panics
   claim succeeds == (input.size == @columns)
-  claim if succeeds and @to_table() returns pruned { is_product(result, pruned, input) }
+  claim if succeeds { is_product(result, @to_table(), input) }
 
   var output = List.filled(@rows, 0)
   @multiply_into(input, edit output)
@@ -101,8 +109,9 @@ pub fn Packed.multiply(self, input: [i8]) -> List<Int> fails Problem {
 pub fn Packed.multiply_into(self, input: [i8], edit output: [Int]) fails Problem {
   claim never allocates
   claim never panics
+  claim terminates
   claim succeeds == (input.size == @columns and output.size == @rows)
-  claim if succeeds and @to_table() returns pruned { is_product(output, pruned, input) }
+  claim if succeeds { is_product(output, @to_table(), input) }
   claim if fails { output == old output }
 
   if input.size != @columns { fail :wrong_input_size(@columns, input.size) }
@@ -114,7 +123,7 @@ pub fn Packed.multiply_into(self, input: [i8], edit output: [Int]) fails Problem
     @multiply_runs(input, edit output)
   }
 
-  proof if @to_table() returns pruned { product_is_plain(self, pruned, input, output) }
+  proof product_is_plain(self, @to_table(), input, output)
 }
 
 fn Packed.multiply_runs(self, input: [i8], edit output: [Int]) {

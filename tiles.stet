@@ -253,6 +253,7 @@ inline fn extracted(tile: u32, shift: Shift) -> u32 {
 
 pub fn Tiles.load_row(self, row: Size, edit pairs: RowPairs) {
   require row < @rows, pairs.firsts.size == @groups()
+  claim never panics
   claim pairs.list() == @pairs(row)
 
   spec layout = @layout()
@@ -283,6 +284,8 @@ inline fn Tiles.load_run(
     firsts.size <= run_groups,
     firsts.size % slice_groups == 0
   proved require seconds.size == firsts.size, positions.size == firsts.size
+  proved require run * run_groups + firsts.size <= @groups()
+  claim never panics
   claim every group in 0..firsts.size {
     pair_from(firsts[group], seconds[group], positions[group])
       == @layout().pair(@bytes, row, run * run_groups + group)
@@ -294,6 +297,7 @@ inline fn Tiles.load_run(
         == @layout().pair(@bytes, row, run * run_groups + group)
     }
 
+    proof place_fits(self, band, row, run, slice)
     place = band.place(row, slice)
     group = slice * slice_groups
     proof place_is_right(@layout(), band, row, run, slice)

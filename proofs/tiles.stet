@@ -475,3 +475,19 @@ proof fn band_fits(tiles: Tiles, band: Band, row: Int, run: Int, n: Int) {
   prove last * band.plane_size >= 0
   unfold are_planes(tiles.bytes.size - band.start, band.plane_size, slices, n)
 }
+
+proof fn place_fits(tiles: Tiles, band: Band, row: Int, run: Int, slice: Int) {
+  spec layout = tiles.layout()
+  spec last = 1 + slice / 2 * tile_planes + 2 + slice % 2 * 2
+
+  require layout.has_band(band, row, run),
+    run >= 0,
+    0 <= slice < run_slices,
+    run * run_slices + slice < layout.slices
+
+  claim band.start + row % band_height * slice_groups + last * band.plane_size + 4
+    <= tiles.bytes.size
+
+  band_ends_inside(layout, row, run * run_planes + last)
+  planes_follow(layout, row, run * run_planes, last)
+}
