@@ -4,7 +4,7 @@ part saved, proofs/packed
 import ./network
 import ./order { Order }
 import ./problem { Problem }
-import ./proofs/sums { four_more, sum_in_order }
+import ./proofs/sums { factor_is_bounded, four_more, sum_in_order }
 import ./rules { group_weights, is_product, is_pruned, keeps_only, keeps_two_largest }
 import ./survivors { Pair, Position, RowPairs, are_in_order, group_of, group_size, weight_in }
 import ./table { Table }

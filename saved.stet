@@ -62,6 +62,9 @@ simd fn write_row(pairs: RowPairs, groups: Size, edit bytes: [u8]) {
 
 // Checks everything that multiplication relies on. There's no checksum, so a changed weight passes.
 pub fn Packed.from_bytes(bytes: [u8]) -> Packed fails Problem {
+  claim never panics except ["deep recursion"]
+  claim terminates
+
   if not bytes.starts_with(magic) { fail :not_a_packed_table }
   if bytes.size < header_size { fail :damaged(:wrong_size) }
   if bytes[4] != version { fail :unknown_version(bytes[4]) }
@@ -83,12 +86,14 @@ pub fn Packed.from_bytes(bytes: [u8]) -> Packed fails Problem {
     :unchanged(columns)
   }
 
+  proof factor_is_bounded(rows, columns, 2, row_size(groups))
   var tiles = Tiles.zeros(rows, columns)
   var pairs = RowPairs.zeros(tiles.groups())
   for row in 0..rows {
     invariant tiles.rows == rows,
       tiles.groups() == columns.ceil_div(16) * 4,
       are_in_order(pairs.list())
+    invariant pairs.firsts.size == tiles.groups()
     invariant every done in 0..row { tiles.has_sums(done) and are_in_order(tiles.pairs(done)) }
 
     read_row(bytes[rows_start..].chunk(row, row_size(groups)), columns, edit pairs)
@@ -99,12 +104,20 @@ pub fn Packed.from_bytes(bytes: [u8]) -> Packed fails Problem {
 }
 
 fn read_order(bytes: [u8], columns: Size) -> Order fails Problem {
+  proved require 1 <= columns <= 1 << 50, bytes.size == columns * bytes_per_column(columns)
+  claim never panics except ["deep recursion"]
+  claim terminates
   claim if succeeds { result.is_valid() and result.listed().size == columns }
 
   width = bytes_per_column(columns)
   listed = List.filled_by(columns, place => {
     var column = 0
-    for byte in bytes[place * width..(place + 1) * width] { column = column * 256 + byte }
+    for count, byte in bytes[place * width..(place + 1) * width] {
+      invariant 0 <= column < 1 << (8 * count)
+
+      column = column * 256 + byte
+    }
+
     column
   })
 
@@ -113,6 +126,10 @@ fn read_order(bytes: [u8], columns: Size) -> Order fails Problem {
 
 simd fn read_row(bytes: [u8], columns: Size, edit pairs: RowPairs) fails Problem {
   require columns >= 1
+  proved require bytes.size == row_size(columns.ceil_div(group_size)),
+    columns.ceil_div(group_size) <= pairs.firsts.size
+  claim never panics
+  claim pairs.firsts.size == (old pairs).firsts.size
   claim if succeeds and are_in_order((old pairs).list()) { are_in_order(pairs.list()) }
 
   groups = columns.ceil_div(group_size)

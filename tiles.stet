@@ -75,12 +75,15 @@ const left_bits: u8 = 0b0011_0011
 
 pub fn Tiles.zeros(rows: Size, columns: Size) -> Tiles {
   require rows >= 1, columns >= 1
+  proved require rows * columns <= 1 << 50
+  claim never panics
   claim result.rows == rows, result.groups() == columns.ceil_div(slice_width) * slice_groups
 
   // A plane is always loaded as whole vectors, so the last one needs room for the missing rows.
   slack = (rows.round_up(lanes) - rows) * slice_groups
   slices = columns.ceil_div(slice_width)
   planes_per_band = 2 * slices + slices.ceil_div(2) + slices.ceil_div(run_slices)
+  prove rows * planes_per_band <= rows * (4 * columns)
   bytes = List.filled(rows * slice_groups * planes_per_band + slack, u8(0))
   Tiles { rows, slices, planes_per_band, bytes }
 }
@@ -147,6 +150,7 @@ inline fn sum_of(weights: [i8]) -> i32 {
 
 pub simd fn Tiles.store_row(edit self, row: Size, pairs: RowPairs) {
   require row < @rows, pairs.firsts.size == @groups()
+  claim never panics
   claim @rows == old @rows, @groups() == (old self).groups()
   claim @pairs(row) == pairs.list(), @has_sums(row)
   claim every other in 0..@rows {
@@ -164,6 +168,7 @@ pub simd fn Tiles.store_row(edit self, row: Size, pairs: RowPairs) {
     firsts = pairs.firsts.chunk_up_to(run, run_groups)
     seconds = pairs.seconds.chunk_up_to(run, run_groups)
     positions = pairs.positions.chunk_up_to(run, run_groups)
+    proof band_ends_inside(layout, row, run * run_planes)
     edit bytes = @bytes[..]
     spec at_first = bytes
     first_sum = -input_bias * (sum_of(firsts) + sum_of(seconds))
@@ -173,6 +178,7 @@ pub simd fn Tiles.store_row(edit self, row: Size, pairs: RowPairs) {
     for slice in 0..firsts.size / slice_groups {
       invariant layout.is_stored(old @bytes, bytes, row, pairs, run + 1, run * run_slices + slice)
 
+      proof place_fits(old self, band, row, run, slice)
       place = band.place(row, slice)
       group = slice * slice_groups
       proof place_is_right(layout, band, row, run, slice)

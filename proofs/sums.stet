@@ -1,4 +1,4 @@
-// Facts about sums over a table's columns.
+// Facts about sums and products that several modules use.
 import ../network { is_order }
 
 // Taking the columns in another order doesn't change a sum over them.
@@ -27,4 +27,9 @@ pub proof fn four_more(at: Int, size: Int, term: fn(Int) -> Int) {
     range_list(0, min(end + 1, size)).sum(term)
       == range_list(0, min(end, size)).sum(term) + term(end)
   }
+}
+
+pub proof fn factor_is_bounded(count: Int, size: Int, times: Int, unit: Int) {
+  require count >= 0, size <= times * unit
+  claim count * size <= times * (count * unit)
 }
