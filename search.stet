@@ -2,7 +2,7 @@
 part proofs/search
 
 import ./network { is_order }
-import ./proofs/losses { rows_save_all, saved_up_to }
+import ./proofs/losses { gains_add_up, loss_is_not_negative, rows_save_all, saved_up_to }
 import ./rules { least_loss, order_after, reduces_loss }
 import ./scores {
   Offer, Scores, Strip, block_groups, block_width, can_swap, offer_is_real, swap_is_followed,
@@ -52,6 +52,7 @@ pub fn arrange(
   strip_height: Size = scores.max_height,
 ) -> Arrangement {
   require strip_height >= 1
+  claim terminates
   claim result.columns == order_after(table.columns, result.swaps), is_order(result.columns)
   claim every at in 0..result.swaps.size { reduces_loss(table, result.swaps, at) }
   claim if max_swaps is some(limit) { result.swaps.size <= limit }
@@ -71,14 +72,18 @@ pub fn arrange(
   }
 
   loop {
+    decreases search.room()
     invariant search.is_sound(), search.table == table, is_within(search.swaps, max_swaps)
 
     swaps_before = search.swaps.size
     for group in 0..groups {
       invariant search.is_sound(), search.table == table, is_within(search.swaps, max_swaps)
+      invariant search.swaps.size >= swaps_before
 
       search.settle(group, max_swaps)
     }
+
+    proof has_room(search)
 
     if search.swaps.size == swaps_before { break }
   }
@@ -108,7 +113,11 @@ fn score_strips(table: Table, height: Size) -> List<Scores> {
 
 fn Search.settle(edit self, group: Size, max_swaps: Size?) {
   proved require @is_sound(), group * group_size < @columns.size, is_within(@swaps, max_swaps)
-  claim @is_sound(), @table == old @table, is_within(@swaps, max_swaps)
+  claim terminates
+  claim @is_sound(),
+    @table == old @table,
+    is_within(@swaps, max_swaps),
+    @swaps.size >= old @swaps.size
 
   if @swaps.size == max_swaps { return }
 
@@ -116,10 +125,13 @@ fn Search.settle(edit self, group: Size, max_swaps: Size?) {
   if not @tried.is_empty() {
     @try_swaps(group)
     while @best_offer(group) is some(offer) {
+      decreases @room()
+      invariant @swaps.size >= old @swaps.size
       invariant @is_sound(), @table == old @table, @lists_blocks(), @has_tried(group)
       invariant is_within(@swaps, max_swaps), @swaps.size != max_swaps
 
       @accept(offer)
+      proof has_room(self)
       if @swaps.size == max_swaps { return }
       @try_all_blocks_after(offer)
     }

@@ -6,7 +6,8 @@ import ./network { is_order }
 import ./order { Order }
 import ./packed { pack }
 import ./problem
-import ./report { compare, gains_add_up, report_has_loss }
+import ./proofs/losses { gains_add_up }
+import ./report { compare, report_has_loss }
 import ./rules { is_pruned, least_loss, order_after, reduces_loss, row_loss }
 import ./search { arrange }
 import ./table
@@ -29,6 +30,8 @@ pub fn prune(original: Table, max_swaps: Size? = none) -> Pruning {
   spec pruned = result.packed.to_table()
   spec grouped = result.packed.column_order()
   spec swaps = result.report.swaps
+
+  claim terminates
 
   // The order has each column once. Each of its groups keeps two weights unchanged, and discards
   // none that's larger.

@@ -1,5 +1,6 @@
 // Puts the loss of rules.stet in terms of each group's four magnitudes.
-import ../rules { group_loss, group_weights, least_loss, row_loss }
+import ../rules { group_loss, group_weights, least_loss, order_after, reduces_loss, row_loss }
+import ../search { Swap }
 import ../table { Table }
 
 // The magnitude in a place, or zero in the padding of a short group.
@@ -160,4 +161,30 @@ proof fn sums_differ_twice(count: Int, one: Int, other: Int, f: fn(Int) -> Int, 
 
   sum_differs_at(range_list(0, count), one, f, at => if at == one { g(at) } else { f(at) })
   sum_differs_at(range_list(0, count), other, g, at => if at == one { g(at) } else { f(at) })
+}
+
+// The gains add up to all that the swaps saved.
+pub proof fn gains_add_up(table: Table, swaps: [Swap], count: Int) {
+  require 0 <= count <= swaps.size, every at in 0..swaps.size { reduces_loss(table, swaps, at) }
+  decreases count
+  claim least_loss(table, order_after(table.columns, swaps[..count]))
+      + swaps[..count].sum(made => made.gain)
+    == least_loss(table, range_list(0, table.columns))
+  claim swaps[..count].sum(made => made.gain) >= count
+
+  if count > 0 {
+    gains_add_up(table, swaps, count - 1)
+    prove reduces_loss(table, swaps, count - 1)
+  }
+}
+
+pub proof fn loss_is_not_negative(table: Table, order: [Int]) {
+  claim least_loss(table, order) >= 0
+
+  prove every row in 0..table.rows { row_loss(table, row, order) >= 0 } by {
+    row_has_loss(table, row, order)
+    prove every group in 0..order.size.ceil_div(4) { loss_at(table, row, order, group) >= 0 }
+  }
+
+  unfold least_loss(table, order)
 }

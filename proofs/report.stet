@@ -140,18 +140,3 @@ proof fn rest_are_least(given: [i8], kept: [i8], one: Int, other: Int) {
   unfold least_pair(size_in(given, 0), size_in(given, 1), size_in(given, 2), size_in(given, 3))
   cases one, other
 }
-
-// The gains add up to all that the swaps saved.
-pub proof fn gains_add_up(table: Table, swaps: [Swap], count: Int) {
-  require 0 <= count <= swaps.size, every at in 0..swaps.size { reduces_loss(table, swaps, at) }
-  decreases count
-  claim least_loss(table, order_after(table.columns, swaps[..count]))
-      + swaps[..count].sum(made => made.gain)
-    == least_loss(table, range_list(0, table.columns))
-  claim swaps[..count].sum(made => made.gain) >= count
-
-  if count > 0 {
-    gains_add_up(table, swaps, count - 1)
-    prove reduces_loss(table, swaps, count - 1)
-  }
-}

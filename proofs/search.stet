@@ -120,3 +120,20 @@ proof fn history_grows(table: Table, swaps: [Swap], order: [Int], offer: Offer, 
   prove is_order(after)
   unfold is_history(table, all, after)
 }
+
+// How many more swaps there could be, since each saves at least 1 of what was lost at first.
+spec fn Search.room(self) -> Int {
+  least_loss(@table, range_list(0, @table.columns)) - @swaps.size
+}
+
+proof fn has_room(search: Search) {
+  require search.is_sound()
+  claim search.room() >= 0
+
+  unfold is_history(search.table, search.swaps, search.columns)
+  gains_add_up(search.table, search.swaps, search.swaps.size)
+  loss_is_not_negative(
+    search.table,
+    order_after(search.table.columns, search.swaps[..search.swaps.size]),
+  )
+}
