@@ -57,7 +57,7 @@ pub fn Network.of(sources: [Int]) -> Network {
   count = vectors_for(sources.size)
   var controls = List.filled(count + count / 2, [u8(0); vector_size])
   wanted = List.filled_by(count * vector_size, at => u16(sources.get(at) else at))
-  prove is_routable(wanted, count.trailing_zeros()) by { cases count }
+  prove is_routable(wanted, count.trailing_zeros())
   route(wanted, count.trailing_zeros(), edit controls[..count], edit controls[count..])
   Network { size: sources.size, controls }
 }
@@ -76,15 +76,7 @@ fn route(wanted: [u16], levels: Size, edit shuffles: Controls, edit switches: Co
 
   if levels == 0 {
     for place, source in wanted {
-      invariant every at in 0..place {
-        shuffles[at / vector_size][at % vector_size] == wanted[at] % vector_size
-      }
-
       shuffles[place / vector_size][place % vector_size] = u8(source % vector_size)
-    }
-
-    prove every place, source in wanted { shuffled_from(shuffles, place) == source } by {
-      unfold shuffled_from(shuffles, place)
     }
 
     return
@@ -93,7 +85,6 @@ fn route(wanted: [u16], levels: Size, edit shuffles: Controls, edit switches: Co
   level = Level(levels - 1)
   inner = split(wanted, level, edit switches)
   spec outer = switches
-  proof levels_are_apart(old switches, outer, outer, level)
   route(inner, level, edit shuffles, edit switches)
   proof levels_are_apart(old switches, outer, switches, level)
   proof level_is_routed(wanted, inner, level, shuffles, outer, switches)
@@ -115,17 +106,14 @@ fn split(wanted: [u16], level: Level, edit switches: Controls) -> List<u16> {
 
   high = vector_size << level
   var place_of = List.filled(wanted.size, u16(0)), inner = List.filled(wanted.size, u16(0))
-  for place, source in wanted {
-    invariant place_of.size == wanted.size, every at in 0..place { place_of[wanted[at]] == at }
-
-    place_of[source] = u16(place)
-  }
+  for place, source in wanted { place_of[source] = u16(place) }
 
   spec plan = Plan { wanted, place_of, level }
   spec var is_low = List.filled(wanted.size, false)
   var is_routed = List.filled(wanted.size, false)
   proof plan_starts(plan, is_low, is_routed, inner, switches)
   for start in 0..wanted.size {
+    // Between chains, every choice has had the choices that it forces.
     invariant is_low.size == wanted.size,
       plan.is_closed(is_low),
       plan.is_recorded(is_low, is_routed)
@@ -137,7 +125,6 @@ fn split(wanted: [u16], level: Level, edit switches: Controls) -> List<u16> {
     proof chain_starts(plan, is_low, is_routed, start)
     while not is_routed[place & ~high] {
       decreases is_routed.count(is_done => not is_done)
-      invariant is_routed.size == wanted.size, inner.size == wanted.size
       invariant 0 <= place < wanted.size, place == start or is_routed[start & ~high]
       invariant if is_routed[place & ~high] {
         plan.is_closed(is_low)
@@ -145,6 +132,8 @@ fn split(wanted: [u16], level: Level, edit switches: Controls) -> List<u16> {
         plan.is_chain(is_low, start, place)
       }
 
+      // The switches and the inner sources are those of the choices so far.
+      invariant is_routed.size == wanted.size, inner.size == wanted.size
       invariant is_low.size == wanted.size, plan.is_recorded(is_low, is_routed)
       invariant plan.is_inner(is_low, inner), plan.is_switched(is_low, switches)
       invariant differ_only_in(switches, old switches, bits_of(level))
@@ -157,7 +146,6 @@ fn split(wanted: [u16], level: Level, edit switches: Controls) -> List<u16> {
       proof plan_has(plan, place)
       proof bits_mean(place, high, wanted.size)
       proof bits_mean(source, high, wanted.size)
-      prove partner_place == plan.mate(place)
       proof bits_mean(partner_place, high, wanted.size)
       send_low(edit switches, source, high, bit_before(level))
       spec between = switches
@@ -173,7 +161,6 @@ fn split(wanted: [u16], level: Level, edit switches: Controls) -> List<u16> {
       spec is_low = is_low.with_item_at(place, true)
       place = partner_place ^ high
       proof bits_mean(place, high, wanted.size)
-      prove is_routed[place & ~high] == has(is_routed, lower(place, plan.high()))
     }
   }
 

@@ -35,8 +35,6 @@ pub fn Order.of(columns: [Int]) -> Order? {
 
   var is_placed = List.filled(columns.size, false), has_moved = false
   for place, column in columns {
-    invariant is_placed.size == columns.size
-    invariant every at in 0..columns.size { is_placed[at] == columns[..place].has(at) }
     invariant every at in 0..place {
       0 <= columns[at] < columns.size and (has_moved or columns[at] == at)
     }
@@ -84,10 +82,6 @@ pub fn Order.inverse(self) -> Order {
   }
 
   proof pigeonhole_in_range(columns, column => column, 0, columns.size)
-  prove every column in 0..columns.size {
-    0 <= places[column] < columns.size and columns[places[column]] == column
-  }
-
   Order.of(places) else panic("every place has one column")
 }
 

@@ -8,7 +8,7 @@ import ./proofs/sums { factor_is_bounded, four_more, sum_in_order }
 import ./rules { group_weights, is_product, is_pruned, keeps_only, keeps_two_largest }
 import ./survivors { Pair, Position, RowPairs, are_in_order, group_of, group_size, weight_in }
 import ./table { Table }
-import ./tiles { Tiles, group_products, products_up_to, run_width }
+import ./tiles { Tiles, products_up_to, run_width }
 
 // The tiles hold the columns in their new order, but every method takes and gives the caller's.
 pub type Packed { pub readonly rows: Size, pub readonly columns: Size, order: Order, tiles: Tiles }
@@ -39,8 +39,6 @@ pub fn pack(table: Table, take order: Order) -> Packed {
   // The zeros at the end fill up a short group. They come last, so they lose every tie.
   var padded = List.filled(tiles.groups() * group_size, i8(0))
   for row in 0..table.rows {
-    invariant tiles.rows == table.rows, tiles.groups() == table.columns.ceil_div(16) * 4
-    invariant padded.size == tiles.groups() * group_size, pairs.firsts.size == tiles.groups()
     invariant every place in table.columns..padded.size { padded[place] == 0 }
     invariant every done in 0..row {
       tiles.has_sums(done) and are_chosen(tiles.pairs(done), table, done, order.listed())
@@ -76,14 +74,11 @@ pub fn Packed.to_table(self) -> Table {
   var pairs = RowPairs.zeros(@tiles.groups())
   var padded = List.filled(@tiles.groups() * group_size, i8(0))
   for row in 0..@rows {
-    invariant weights.size == @rows * @columns, pairs.firsts.size == @tiles.groups()
     invariant every done in 0..row { @has_row(weights, done) }
 
-    spec before = weights
     @tiles.load_row(row, edit pairs)
     pairs.spread_into(edit padded)
     inverse.gather(padded[..@columns], 0, edit weights.chunk(row, @columns))
-    proof row_is_spread(self, before, weights, row)
   }
 
   table = Table.new(@rows, @columns, weights) catch _ { panic("a packed table has a valid shape") }

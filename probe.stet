@@ -58,10 +58,6 @@ simd fn Probe.aim(edit self, place: Size, quads: [Quad]) {
 
     var by_seat = [u8(0); vector_size], caps = [u8(0); vector_size]
     for quad in 0..quads_per_vector {
-      invariant every k in 0..quad * group_bytes {
-        by_seat[k] == cap_in(quads, first + k / group_bytes, at + k % group_bytes)
-      }
-
       var own = [u8(0); group_bytes]
       if first + quad < quads.size {
         for k in 0..group_bytes { own[k] = quads[first + quad].caps[at + k] }
@@ -81,7 +77,6 @@ simd fn Probe.aim(edit self, place: Size, quads: [Quad]) {
     (fall, rise) = reach_of_first(caps)
     proof reach_is_right(aim, first, caps)
     if (most + rise) - (least - fall) >= radix * radix or first - start >= max_stretch_quads {
-      proof stretch_is_added(aim, @stretches, start, Stretch { end: first, most: i32(most) })
       @stretches.push(Stretch { end: first, most: i32(most) })
       (start, least, most) = (first, 0, 0)
     }
@@ -89,7 +84,6 @@ simd fn Probe.aim(edit self, place: Size, quads: [Quad]) {
     (least, most) = (least - fall, most + rise)
   }
 
-  proof stretch_is_added(aim, @stretches, start, Stretch { end: quads.size, most: i32(most) })
   @stretches.push(Stretch { end: quads.size, most: i32(most) })
 }
 

@@ -97,9 +97,6 @@ pub inline fn Tiles.multiply_run<n>(
     for k in 0..vector_size { flat[v * vector_size + k] = ready[k] }
     prove every at in v * vector_size..(v + 1) * vector_size {
       flat[at] == prepared_input(all_inputs, run, at)
-    } by {
-      prove network.byte_at(inputs, unprepared(at)) == inputs[v][unprepared(at - v * vector_size)]
-      unfold prepared_input(all_inputs, run, at)
     }
   }
 
@@ -202,7 +199,6 @@ inline fn multiply_band<n>(
 
     spec slice = column / slice_width
     proof tile_fits(kernel, slice + 1, inputs.size / slice_width, n)
-    proof tiles_follow(kernel, slice)
     tile = planes[at..at + 4 * plane_size + n * vector_size]
     left_inputs = repeated(inputs, column)
     right_inputs = repeated(inputs, column + slice_width)
@@ -252,7 +248,6 @@ inline fn multiply_band<n>(
   }
 
   if column + slice_width <= inputs.size {
-    proof tile_fits(kernel, column / slice_width, inputs.size / slice_width, n)
     tile = planes[at..at + 2 * plane_size + n * vector_size]
     left_inputs = repeated(inputs, column)
     for v in 0..n {
@@ -389,11 +384,4 @@ inline fn add_slice(
   for k in 0..vector_size { seconds[k] = inputs[Int((indexes[k] >> 4) & 63)] }
   add_products(edit sums, firsts, load(tile, at))
   add_products(edit sums, seconds, load(tile, at + plane_size))
-  prove every lane in 0..lanes {
-    shuffled_sum(tile[at..], plane_size, inputs, indexes, lane)
-      == dots.lane_products(firsts, load(tile, at), lane)
-        + dots.lane_products(seconds, load(tile, at + plane_size), lane)
-  } by {
-    unfold shuffled_sum(tile[at..], plane_size, inputs, indexes, lane)
-  }
 }

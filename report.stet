@@ -3,12 +3,11 @@ part proofs/report
 
 import ./network { is_order }
 import ./proofs/losses {
-  loss_at, least_pair, loss_is_least_pair, row_has_loss, group_has_loss, size_in,
+  group_has_loss, least_pair, loss_at, loss_is_least_pair, row_has_loss, size_in,
 }
 import ./proofs/sums { four_more, sum_in_order }
 import ./rules {
-  group_loss, group_weights, is_pruned, keeps_only, keeps_two_largest, least_loss, order_after,
-  reduces_loss, row_loss,
+  group_loss, group_weights, is_pruned, keeps_only, keeps_two_largest, least_loss, row_loss,
 }
 import ./search { Swap }
 import ./table { Table }

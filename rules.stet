@@ -106,14 +106,8 @@ pub spec fn reduces_loss(table: Table, swaps: [Swap], at: Int) -> Bool {
 
 // These examples were worked out by hand, and keep the words above from drifting.
 pub proof fn words_fit_examples() {
-  claim keeps_two_largest([1, -9, 3, 7], [0, -9, 0, 7]) by {
-    prove keeps_only([1, -9, 3, 7], [0, -9, 0, 7], 1, 3)
-  }
-
-  claim keeps_two_largest([127, 127, -128], [127, 0, -128]) by {
-    prove keeps_only([127, 127, -128], [127, 0, -128], 0, 2)
-  }
-
+  claim keeps_two_largest([1, -9, 3, 7], [0, -9, 0, 7])
+  claim keeps_two_largest([127, 127, -128], [127, 0, -128])
   claim not keeps_two_largest([1, -9, 3, 7], [0, 0, 3, 7])
   claim not keeps_two_largest([1, -9, 3, 7], [0, -9, 0, 0])
   claim not keeps_two_largest([1, -9, 3, 7], [0, -9, 3, 7])
@@ -121,5 +115,5 @@ pub proof fn words_fit_examples() {
   claim not keeps_two_largest([5, 5, 5, 5], [0, 0, 5, 5])
   claim group_loss([1, -9, 3, 7]) == 4 by { loss_is_least_pair([1, -9, 3, 7]) }
   claim group_loss([127, 127, -128]) == 127 by { loss_is_least_pair([127, 127, -128]) }
-  claim group_loss([8, 9]) == 0 by { loss_is_least_pair([8, 9]) }
+  claim group_loss([8, 9]) == 0
 }

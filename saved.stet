@@ -93,7 +93,6 @@ pub fn Packed.from_bytes(bytes: [u8]) -> Packed fails Problem {
     invariant tiles.rows == rows,
       tiles.groups() == columns.ceil_div(16) * 4,
       are_in_order(pairs.list())
-    invariant pairs.firsts.size == tiles.groups()
     invariant every done in 0..row { tiles.has_sums(done) and are_in_order(tiles.pairs(done)) }
 
     read_row(bytes[rows_start..].chunk(row, row_size(groups)), columns, edit pairs)
@@ -137,7 +136,6 @@ simd fn read_row(bytes: [u8], columns: Size, edit pairs: RowPairs) fails Problem
   for group in 0..groups { pairs.firsts[group] = i8.wrap(firsts[group]) }
   for group in 0..groups { pairs.seconds[group] = i8.wrap(seconds[group]) }
   for at in 0..groups / 2 {
-    invariant pairs.positions.size == (old pairs).positions.size
     invariant every group in groups..pairs.positions.size {
       pairs.positions[group] == (old pairs).positions[group]
     }
@@ -160,7 +158,4 @@ simd fn read_row(bytes: [u8], columns: Size, edit pairs: RowPairs) fails Problem
   }
 
   if not all_fit { fail :damaged(:bad_position) }
-  prove every group in groups..pairs.firsts.size {
-    pairs.list()[group].is_in_order() == (old pairs).list()[group].is_in_order()
-  }
 }

@@ -112,9 +112,6 @@ pub fn Scores.new(table: Table, top: Size, height: Size) -> Scores {
   weights = table.weights[top * table.columns..(top + height) * table.columns]
   spec strip = Strip { table, top, height }
   for block in 0..blocks {
-    invariant scores.has_shape(),
-      scores.columns == table.columns,
-      scores.quads_per_block == quads_per_block
     invariant every done in 0..block {
       scores.grid().is_fresh(done) and is_filled(scores.grid().block(done), strip, done)
     }
@@ -123,9 +120,7 @@ pub fn Scores.new(table: Table, top: Size, height: Size) -> Scores {
     fill(edit scores.quads.chunk(block, quads_per_block), block, weights, table.columns)
     proof block_is_replaced(before, scores.grid(), block)
     proof block_is_filled(scores.grid().block(block), strip, block, weights)
-    spec filled = scores.grid()
     scores.refresh(block)
-    proof refresh_keeps(filled, scores.grid(), block, strip)
   }
 
   proof grid_is_filled(scores.grid(), strip)
@@ -139,11 +134,6 @@ simd fn fill(edit quads: [Quad], block: Size, weights: [i8], columns: Size) {
   width = min(block_width, columns - block * block_width)
   var at = block * block_width
   for number, edit quad in quads {
-    invariant at == row_start(columns, block, number * quad_height)
-    invariant every done in 0..number {
-      is_read(quads[done].magnitudes, weights, columns, block, done)
-    }
-
     var rows = [i8(0); vector_size]
     for row in 0..quad_height {
       invariant at == row_start(columns, block, number * quad_height + row)
@@ -182,20 +172,7 @@ pub fn Scores.swap(edit self, one: Size, other: Size) {
   for quad in 0..@quads_per_block {
     invariant are_exchanged(old @quads, @quads, one_start, one_lane, other_start, other_lane, quad)
 
-    spec before = @quads
     exchange(edit @quads, one_start + quad, one_lane, other_start + quad, other_lane)
-    proof blocks_are_apart(@quads_per_block, one / block_width, other / block_width)
-    proof exchange_goes_on(
-      old @quads,
-      before,
-      @quads,
-      one_start,
-      one_lane,
-      other_start,
-      other_lane,
-      quad,
-      @quads_per_block,
-    )
   }
 
   spec exchanged = @grid()
@@ -236,8 +213,6 @@ simd fn Scores.refresh(edit self, block: Size) {
   // A place beyond the table's last gets a cost so low that no swap with it can gain.
   @costs[block] = costs
   for lane in min(@columns - block * block_width, block_width)..block_width {
-    invariant @costs.size == (old @costs).size
-    invariant every other, each in @costs { other == block or each == (old @costs)[other] }
     invariant every k in 0..block_width {
       @costs[block][k]
         == if @columns - block * block_width <= k < lane { -max_cost } else { costs[k] }
@@ -247,7 +222,6 @@ simd fn Scores.refresh(edit self, block: Size) {
   }
 
   proof block_is_replaced((old self).grid(), @grid(), block)
-  proof unfold are_fresh(@grid().block(block), @costs[block], @columns - block * block_width)
 }
 
 // Returns the places' costs.
@@ -260,17 +234,12 @@ inline fn set_caps(edit quads: [Quad]) -> Lanes {
 
   var costs = [i32(0); block_width]
   for number, edit quad in quads {
-    invariant every at in 0..quads.size { quads[at].magnitudes == (old quads)[at].magnitudes }
-    invariant every done in 0..number { quads[done].has_caps() }
-    invariant are_own_costs(costs, old quads, number)
-
     var own = [u8(0); vector_size], caps = [u8(0); vector_size]
     for k in 0..vector_size { own[k] = quad.magnitudes[k] }
 
     // Flipping a bit of the seat brings the same row of another of the group's places.
     for k in 0..vector_size { caps[k] = middle(own[k ^ 4], own[k ^ 8], own[k ^ 12]) }
     for k in 0..vector_size { quad.caps[k] = caps[k] }
-    prove Quad { magnitudes: own, caps }.has_caps()
     prove quad == Quad { magnitudes: own, caps }
     spec before = costs
     add_lesser(edit costs, own, caps)
@@ -307,11 +276,9 @@ pub fn Scores.retry_swaps(edit self, place: Size, untried: [Size]) {
     kept_is_ready(@grid(), place, block, (old @trials)[block], @trials[block])
   }
 
-  spec barred = self
   @try_blocks(untried)
   var start: Size = 0
   for block in untried {
-    invariant @is_round_of(barred), every each in 0..@blocks() { @is_ready(each) }
     invariant every each in 0..@blocks() {
       if each < start or untried.has(each) { @is_scored(each) }
     }
@@ -327,8 +294,6 @@ inline fn Trial.bar(edit self, first_lane: Size) {
   claim has_barred(old self, self, first_lane, group_size)
 
   for seat in 0..group_size {
-    invariant has_barred(old self, self, first_lane, seat)
-
     for k in 0..group_size { @incoming[seat][first_lane + k] = 2 * max_cost }
     for k in 0..group_size { @outgoing[seat][first_lane + k] = max_cost }
   }
@@ -339,11 +304,6 @@ fn Scores.start_round(edit self, place: Size) {
   claim @is_aimed(), @probe.place == place, @grid() == (old self).grid(), @trials == old @trials
 
   proof block_is_at(@grid(), place / block_width)
-  proof unfold are_fresh(
-    @grid().block(place / block_width),
-    @costs[place / block_width],
-    @columns - place / block_width * block_width,
-  )
   @least_prices = no_prices
   @probe.aim(place, @quads.chunk(place / block_width, @quads_per_block))
 }
@@ -356,13 +316,6 @@ simd fn Scores.try_blocks(edit self, blocks: [Size]) {
 
   var at: Size = 0
   while at < blocks.size {
-    invariant at <= blocks.size,
-      @is_round_of(old self),
-      every done in 0..at { @is_scored(blocks[done]) }
-    invariant every block in 0..@blocks() {
-      @is_scored(block) or @trials[block] == (old @trials)[block]
-    }
-
     if blocks.get(at + 1) == blocks[at] + 1 {
       @score_blocks<2>(blocks[at], is_fresh: true)
       at += 2
@@ -547,7 +500,6 @@ inline fn Scores.add_up<n>(
 
       spec before = incoming[b]
       stretch.add_differences(near[b], far[b], edit incoming[b])
-      proof quad_is_paired(self, first_block, b, 0)
       proof stretch_ends(
         @pairing(first_block + b),
         stretch,
@@ -628,21 +580,7 @@ inline fn note<n>(
   }
 
   for flip in 0..group_size {
-    invariant every b in 0..n {
-      is_noting(
-        (old trials)[b],
-        trials[b],
-        (old incoming)[b],
-        incoming[b],
-        outgoing[b],
-        lane,
-        is_fresh,
-        flip,
-      )
-    }
-
     seat = (lane ^ flip) & 3
-    proof flips_are_beside(lane, flip)
     var least = [i32(0); block_width]
     for k in 0..block_width { least[k] = least_prices[seat][k] }
     for b in 0..n {
@@ -761,7 +699,6 @@ pub simd fn Scores.best_offer(self, group: Size, blocks: [Size]) -> Offer? {
     trial = @trials[block]
     var first_lane = block_width, first_seat = 0
     for seat in 0..group_size {
-      invariant 0 <= first_seat < group_size, 0 <= first_lane <= block_width
       invariant first_lane == block_width
         or trial.incoming[first_seat][first_lane] +% trial.outgoing[first_seat][first_lane]
           == prices[first_seat]
@@ -776,7 +713,6 @@ pub simd fn Scores.best_offer(self, group: Size, blocks: [Size]) -> Offer? {
     }
 
     if first_lane < block_width {
-      proof price_is_known(self, group * group_size + first_seat, block * block_width + first_lane)
       return Offer {
         place: group * group_size + first_seat,
         other_place: block * block_width + first_lane,

@@ -31,8 +31,10 @@ inline fn Times.is_settled_with(self, other: Times) -> Bool {
 // A table has one strip of scores, unless it has millions of rows. A block's times are the earliest
 // settling and the latest change among its groups.
 type Search {
+  // What the strips were made from, for the proofs.
   table: ProofOnly<Table>,
   strip_height: ProofOnly<Size>,
+
   strips: List<Scores>,
   columns: List<Int>,
   swaps: List<Swap> = [],
@@ -76,12 +78,7 @@ pub fn arrange(
     invariant search.is_sound(), search.table == table, is_within(search.swaps, max_swaps)
 
     swaps_before = search.swaps.size
-    for group in 0..groups {
-      invariant search.is_sound(), search.table == table, is_within(search.swaps, max_swaps)
-      invariant search.swaps.size >= swaps_before
-
-      search.settle(group, max_swaps)
-    }
+    for group in 0..groups { search.settle(group, max_swaps) }
 
     proof has_room(search)
 
@@ -99,11 +96,6 @@ fn score_strips(table: Table, height: Size) -> List<Scores> {
   var strips = List<Scores>()
   strips.reserve_exact(count)
   for strip in 0..count {
-    invariant strips.size == strip
-    invariant every done in 0..strip {
-      strips[done].holds(strip_of(table, height, done), range_list(0, table.columns))
-    }
-
     top = strip * height
     strips.push(Scores.new(table, top, min(height, table.rows - top)))
   }
@@ -126,7 +118,8 @@ fn Search.settle(edit self, group: Size, max_swaps: Size?) {
     @try_swaps(group)
     while @best_offer(group) is some(offer) {
       decreases @room()
-      invariant @swaps.size >= old @swaps.size
+
+      // Every listed block has been scored for the columns as they now stand.
       invariant @is_sound(), @table == old @table, @lists_blocks(), @has_tried(group)
       invariant is_within(@swaps, max_swaps), @swaps.size != max_swaps
 
@@ -147,8 +140,6 @@ fn Search.list_unsettled_blocks(edit self, group: Size) {
   @tried.clear()
   @untried.clear()
   for block, times in @block_times {
-    invariant are_blocks(@tried, @untried, block)
-
     if own.is_settled_with(times) { @untried.push(block) } else { @tried.push(block) }
   }
 }
@@ -157,11 +148,7 @@ fn Search.try_swaps(edit self, group: Size) {
   proved require @has_strips(), group * group_size < @columns.size
   claim @has_strips(), @has_tried(group)
 
-  for at, edit strip in @strips {
-    invariant @has_strips(), every done in 0..at { has_tried(@strips[done], group, @tried) }
-
-    strip.try_swaps(group, @tried)
-  }
+  for edit strip in @strips { strip.try_swaps(group, @tried) }
 }
 
 // Once the group has changed, every block counts. The one that it swapped with has changed too.
@@ -206,11 +193,7 @@ fn Search.best_offer(self, group: Size) -> Offer? {
     invariant if best is some(offer) { offer.place / group_size == group and @is_real(offer) }
 
     for other_place in block * block_width..(block + 1) * block_width {
-      invariant if best is some(offer) { offer.place / group_size == group and @is_real(offer) }
-
       for place in group * group_size..(group + 1) * group_size {
-        invariant if best is some(offer) { offer.place / group_size == group and @is_real(offer) }
-
         gain = @strips.sum(strip => strip.gain(place, other_place))
         proof offers_add_up(self, place, other_place, @strips.size)
         if gain > (best?.gain else 0) { best = Offer { place, other_place, gain } }
@@ -239,8 +222,6 @@ fn Search.accept(edit self, offer: Offer) {
   @columns.swap(offer.place, offer.other_place)
   proof history_grows(@table, old @swaps, old @columns, offer, @swaps[@swaps.size - 1])
   for at, edit strip in @strips {
-    invariant @strips.size == old @strips.size,
-      every later in at..@strips.size { @strips[later] == (old @strips)[later] }
     invariant every done in 0..at {
       @strips[done].holds(strip_of(@table, @strip_height, done), @columns)
         and has_kept(@strips[done], offer, @tried)

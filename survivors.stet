@@ -136,8 +136,6 @@ pub simd fn RowPairs.spread_into(self, edit row: [i8]) {
   claim every place, weight in row { weight == weight_in(@list(), place) }
 
   for group in 0..@firsts.size {
-    invariant every place in 0..group * group_size { row[place] == weight_in(@list(), place) }
-
     pair = @get(group)
     at = group * group_size
     row[at] = pair.weight_at(0)

@@ -83,7 +83,6 @@ pub fn Tiles.zeros(rows: Size, columns: Size) -> Tiles {
   slack = (rows.round_up(lanes) - rows) * slice_groups
   slices = columns.ceil_div(slice_width)
   planes_per_band = 2 * slices + slices.ceil_div(2) + slices.ceil_div(run_slices)
-  prove rows * planes_per_band <= rows * (4 * columns)
   bytes = List.filled(rows * slice_groups * planes_per_band + slack, u8(0))
   Tiles { rows, slices, planes_per_band, bytes }
 }
@@ -264,7 +263,6 @@ pub fn Tiles.load_row(self, row: Size, edit pairs: RowPairs) {
 
   spec layout = @layout()
   for run in 0..@runs() {
-    invariant pairs.firsts.size == @groups()
     invariant every group in 0..min(run * run_groups, @groups()) {
       pairs.get(group) == layout.pair(@bytes, row, group)
     }

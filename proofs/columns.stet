@@ -151,10 +151,6 @@ proof fn cost_grows(
   claim cost_of(magnitudes, caps, quad + 1)
     == cost_of(magnitudes, caps, quad) + lesser_sum(one, other, lane)
   claim lesser_sum(other, one, lane) == lesser_sum(one, other, lane)
-
-  unfold is_small(magnitudes)
-  unfold lesser_sum(one, other, lane)
-  unfold lesser_sum(other, one, lane)
 }
 
 spec fn are_own_costs(costs: Lanes, block: [Quad], quads: Int) -> Bool {
@@ -172,11 +168,6 @@ proof fn cap_is_middle(block: [Quad], number: Int, quad: Quad, lane: Int, row: I
   prove k ^ 4 == 4 * beside(lane, 1) + row
     and k ^ 8 == 4 * beside(lane, 2) + row
     and k ^ 12 == 4 * beside(lane, 3) + row
-  unfold quad.has_caps()
-  prove every flip in 1..group_size {
-    value(magnitudes_of(block, beside(lane, flip)), 4 * number + row)
-      == quad.magnitudes[4 * beside(lane, flip) + row]
-  }
 }
 
 proof fn own_costs_grow(before: Lanes, after: Lanes, block: [Quad], number: Int, quad: Quad) {
@@ -197,15 +188,6 @@ proof fn own_costs_grow(before: Lanes, after: Lanes, block: [Quad], number: Int,
     } by {
       cap_is_middle(block, number, quad, lane, row)
     }
-
-    cost_grows(
-      quad.magnitudes,
-      quad.caps,
-      lane,
-      magnitudes_of(block, lane),
-      caps_for(block, lane),
-      number,
-    )
   }
 }
 
@@ -217,7 +199,6 @@ proof fn caps_are_set(before: [Quad], after: [Quad], costs: Lanes) {
     costs[lane] == cost_of(magnitudes_of(after, lane), caps_of(after, lane), after.size)
   }
 
-  prove have_same_magnitudes(after, before)
   prove every lane in 0..block_width {
     caps_of(after, lane) == caps_for(after, lane)
       and caps_for(after, lane) == caps_for(before, lane)
@@ -262,15 +243,6 @@ proof fn block_is_at(grid: Grid, block: Int) {
   claim 0 <= start,
     start + grid.per_block <= grid.quads.size,
     grid.block(block) == grid.quads[start..start + grid.per_block]
-
-  blocks_are_apart(grid.per_block, block, grid.costs.size)
-  unfold grid.block(block)
-}
-
-proof fn blocks_are_apart(size: Int, one: Int, other: Int) {
-  require size >= 0
-  claim one == other or one * size + size <= other * size or other * size + size <= one * size
-  claim if one < other { one * size + size <= other * size }
 }
 
 spec fn Grid.magnitudes(self, place: Int) -> Column {
@@ -332,14 +304,7 @@ proof fn block_is_replaced(before: Grid, after: Grid, block: Int) {
   claim before.block(block) == before.quads[start..start + after.per_block]
   claim every other in 0..after.costs.size {
     other == block or after.block(other) == before.block(other)
-  } by {
-    block_is_at(before, other)
-    block_is_at(after, other)
-    blocks_are_apart(after.per_block, block, other)
   }
-
-  block_is_at(before, block)
-  block_is_at(after, block)
 }
 
 // The magnitudes of one of the table's columns in the strip, and zeros for any other number.
@@ -387,28 +352,6 @@ spec fn is_filled(quads: [Quad], strip: Strip, block: Int) -> Bool {
   }
 }
 
-proof fn weight_is_in_table(strip: Strip, weights: [i8], block: Int, row: Int, lane: Int) {
-  spec columns = strip.table.columns
-
-  require strip.top >= 0,
-    strip.height >= 1,
-    strip.top + strip.height <= strip.table.rows,
-    block >= 0,
-    row >= 0,
-    lane >= 0
-  require weights == strip.table.weights[strip.top * columns..(strip.top + strip.height) * columns]
-
-  claim weight_in(weights, columns, block, row, lane)
-    == if row < strip.height {
-      strip.table.at(strip.top + row, block * block_width + lane)
-    } else {
-      0
-    }
-
-  blocks_are_apart(columns, row, strip.height)
-  unfold strip.table.at(strip.top + row, block * block_width + lane)
-}
-
 proof fn block_is_filled(quads: [Quad], strip: Strip, block: Int, weights: [i8]) {
   spec columns = strip.table.columns
 
@@ -427,17 +370,8 @@ proof fn block_is_filled(quads: [Quad], strip: Strip, block: Int, weights: [i8])
   } by {
     prove every row, size in magnitudes_of(quads, lane) {
       size == strip.column(block * block_width + lane)[row]
-    } by {
-      unfold is_read(quads[row / 4].magnitudes, weights, columns, block, row / 4)
-      prove size == weight_in(weights, columns, block, row, lane).abs()
-      weight_is_in_table(strip, weights, block, row, lane)
     }
   }
-}
-
-proof fn refresh_keeps(before: Grid, after: Grid, block: Int, strip: Strip) {
-  require after.is_refreshed(before, block), is_filled(before.block(block), strip, block)
-  claim is_filled(after.block(block), strip, block)
 }
 
 proof fn grid_is_filled(grid: Grid, strip: Strip) {
@@ -447,18 +381,6 @@ proof fn grid_is_filled(grid: Grid, strip: Strip) {
     grid.per_block == strip.height.ceil_div(quad_height)
   require every block in 0..grid.costs.size { is_filled(grid.block(block), strip, block) }
   claim grid.holds(strip, range_list(0, grid.columns))
-
-  prove every place in grid.columns..grid.costs.size * block_width {
-    strip.column(place) == strip.column(-1)
-  } by {
-    prove every row in 0..strip.height {
-      strip.table.at(strip.top + row, place) == 0 and strip.table.at(strip.top + row, -1) == 0
-    }
-  }
-
-  prove every place in 0..grid.costs.size * block_width {
-    grid.magnitudes(place) == strip.column(place)
-  }
 }
 
 // Two lanes have been exchanged in this many quads from two starts, and nothing else has changed.
@@ -487,28 +409,6 @@ spec fn are_exchanged(
 
 spec fn magnitude_in(quads: [Quad], at: Int, k: Int) -> u8 {
   if quads.get(at) is some(quad) { value(quad.magnitudes, k) } else { 0 }
-}
-
-proof fn exchange_goes_on(
-  first: [Quad],
-  before: [Quad],
-  after: [Quad],
-  one: Int,
-  one_lane: Int,
-  other: Int,
-  other_lane: Int,
-  done: Int,
-  size: Int,
-) {
-  require 0 <= done < size, one == other or one + size <= other or other + size <= one
-  require 0 <= one, one + done < first.size, 0 <= other, other + done < first.size
-  require 0 <= one_lane < vector_size,
-    0 <= other_lane < vector_size,
-    one_lane % 4 == 0,
-    other_lane % 4 == 0
-  require are_exchanged(first, before, one, one_lane, other, other_lane, done)
-  require are_exchanged(before, after, one + done, one_lane, other + done, other_lane, 1)
-  claim are_exchanged(first, after, one, one_lane, other, other_lane, done + 1)
 }
 
 spec fn traded(place: Int, one: Int, other: Int) -> Int {
@@ -553,27 +453,11 @@ proof fn columns_are_exchanged(before: Grid, after: Grid, one: Int, other: Int) 
     column_is_exchanged(before, after, one, other, place)
   }
 
-  prove every place in 0..after.costs.size * block_width { is_small(before.magnitudes(place)) } by {
-    place_is_fresh(before, place)
-  }
+  prove every place in 0..after.costs.size * block_width { is_small(before.magnitudes(place)) }
 
   prove every lane in 0..block_width {
     is_small(after.magnitudes(one / block_width * block_width + lane))
       and is_small(after.magnitudes(other / block_width * block_width + lane))
-  }
-
-  prove every block in 0..after.costs.size {
-    block == one / block_width
-      or block == other / block_width
-      or after.block(block) == before.block(block)
-  } by {
-    block_is_at(before, block)
-    block_is_at(after, block)
-    blocks_are_apart(after.per_block, block, one / block_width)
-    blocks_are_apart(after.per_block, block, other / block_width)
-    prove every at in block * after.per_block..block * after.per_block + after.per_block {
-      after.quads[at].magnitudes == before.quads[at].magnitudes
-    }
   }
 }
 
@@ -583,10 +467,7 @@ proof fn column_is_exchanged(before: Grid, after: Grid, one: Int, other: Int, pl
   claim after.magnitudes(place) == before.magnitudes(traded(place, one, other))
 
   from = traded(place, one, other)
-  block_is_at(after, place / block_width)
   block_is_at(before, from / block_width)
-  blocks_are_apart(after.per_block, place / block_width, one / block_width)
-  blocks_are_apart(after.per_block, place / block_width, other / block_width)
   prove every row in 0..after.per_block * quad_height {
     after.magnitudes(place)[row] == before.magnitudes(from)[row]
   } by {
@@ -595,12 +476,6 @@ proof fn column_is_exchanged(before: Grid, after: Grid, one: Int, other: Int, pl
       place / block_width * after.per_block + row / 4,
       place % block_width * 4 + row % 4,
     )
-    prove before.magnitudes(from)[row] == magnitude_in(
-      before.quads,
-      from / block_width * after.per_block + row / 4,
-      from % block_width * 4 + row % 4,
-    )
-    cases place == one, place == other
   }
 }
 

@@ -79,8 +79,6 @@ proof fn row_saves(grid: Grid, strip: Strip, order: [Int], one: Int, other: Int,
     swap_changes_two_groups(strip.table, strip.top + row, order, after, one, other)
     group_saves(grid, strip, order, after, one, other, row)
     group_saves(grid, strip, order, after, other, one, row)
-  } else {
-    prove value(grid.magnitudes(one), row) == 0 and value(grid.magnitudes(other), row) == 0
   }
 }
 
@@ -134,21 +132,6 @@ proof fn loss_is_seen_from(table: Table, row: Int, order: [Int], place: Int) {
     size_at(table, row, order, beside(place, 2)),
     size_at(table, row, order, beside(place, 3)),
   )
-
-  at = place / 4 * 4
-  seats_are_alike(
-    size_at(table, row, order, at),
-    size_at(table, row, order, at + 1),
-    size_at(table, row, order, at + 2),
-    size_at(table, row, order, at + 3),
-  )
-  cases place % 4
-}
-
-proof fn seats_are_alike(a: Int, b: Int, c: Int, d: Int) {
-  claim least_pair(b, a, d, c) == least_pair(a, b, c, d),
-    least_pair(c, d, a, b) == least_pair(a, b, c, d),
-    least_pair(d, c, b, a) == least_pair(a, b, c, d)
 }
 
 pub spec fn Scores.is_swapped(self, before: Scores, one: Int, other: Int) -> Bool {
@@ -190,7 +173,6 @@ proof fn block_is_kept(before: Grid, after: Grid, one: Int, other: Int, block: I
     before.is_tried(one / group_size, block, trial)
   claim after.is_kept(one, block, trial)
 
-  unfold before.is_tried(one / group_size, block, trial)
   place_is_kept(before, after, one, other, one)
   prove every third in block * block_width..(block + 1) * block_width {
     third / group_size == one / group_size or after.has_halves(one, third, trial)
@@ -202,8 +184,6 @@ proof fn block_is_kept(before: Grid, after: Grid, one: Int, other: Int, block: I
         and beside(one, flip) / group_size == one / group_size
     }
   }
-
-  unfold after.is_kept(one, block, trial)
 }
 
 // A place keeps its caps if the rest of its group keep their columns.

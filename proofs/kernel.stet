@@ -28,12 +28,6 @@ spec fn Kernel.tile_start(self, slice: Int) -> Int {
   (1 + slice / 2 * tile_planes) * @plane_size
 }
 
-proof fn tiles_follow(kernel: Kernel, slice: Int) {
-  require slice >= 0, slice % 2 == 0
-  claim kernel.tile_start(slice + 1) == kernel.tile_start(slice)
-  claim kernel.tile_start(slice + 2) == kernel.tile_start(slice) + tile_planes * kernel.plane_size
-}
-
 // Where `prepared` puts the input for a position in one of a slice's groups.
 spec fn input_index(is_right: Bool, group: Int, position: Int) -> Int {
   if is_right { 4 * position + group } else { 4 * group + position }
@@ -148,10 +142,6 @@ proof fn sums_start(kernel: Kernel, left: Sums, right: Sums, v: Int) {
   }
 
   claim kernel.has_sums(left, right, v, 0)
-
-  prove every lane in 0..lanes { left[lane] == kernel.first_sum(v * lanes + lane) } by {
-    unfold word_in(kernel.planes, slice_groups * (v * lanes + lane))
-  }
 }
 
 proof fn slice_is_added(
@@ -187,25 +177,15 @@ proof fn slice_is_added(
 
   claim kernel.has_sums(after, other, v, slice + 1), kernel.has_sums(other, after, v, slice + 1)
 
-  tiles_follow(kernel, slice - slice % 2)
   prove every k in 0..vector_size {
     shuffled_product(tile[firsts..], kernel.plane_size, inputs, indexes, k)
       == kernel.group_sum(v * lanes + k / 4, slice, k % 4)
-  } by {
-    unfold kernel.group_sum(v * lanes + k / 4, slice, k % 4)
   }
 
   prove every lane in 0..lanes {
     shuffled_sum(tile[firsts..], kernel.plane_size, inputs, indexes, lane)
       == kernel.slice_sum(v * lanes + lane, slice)
-  } by {
-    unfold shuffled_sum(tile[firsts..], kernel.plane_size, inputs, indexes, lane)
   }
-
-  unfold kernel.has_sums(before, other, v, slice)
-  unfold kernel.has_sums(other, before, v, slice)
-  unfold kernel.has_sums(after, other, v, slice + 1)
-  unfold kernel.has_sums(other, after, v, slice + 1)
 }
 
 proof fn sums_end(kernel: Kernel, left: Sums, right: Sums, totals: Sums, v: Int) {
@@ -217,8 +197,6 @@ proof fn sums_end(kernel: Kernel, left: Sums, right: Sums, totals: Sums, v: Int)
   claim every row in v * lanes..(v + 1) * lanes {
     if kernel.is_small(row) { totals[row - v * lanes] == kernel.total(row, slices) }
   }
-
-  unfold kernel.has_sums(left, right, v, slices)
 }
 
 spec fn can_add(output: [Int], run: Int) -> Bool {
@@ -240,9 +218,4 @@ proof fn tile_fits(kernel: Kernel, slice: Int, slices: Int, n: Int) {
       + (if slice % 2 == 0 { 2 * kernel.plane_size } else { 4 * kernel.plane_size })
       + n * vector_size
     <= kernel.planes.size
-
-  last = 1 + slice / 2 * tile_planes + if slice % 2 == 0 { 2 } else { 4 }
-  prove last * kernel.plane_size <= (2 * slices + slices.ceil_div(2)) * kernel.plane_size
-  unfold kernel.tile_start(slice)
-  unfold are_planes(kernel.planes.size, kernel.plane_size, slices, n)
 }

@@ -36,16 +36,9 @@ pub proof fn loss_is_least_pair(weights: [i8]) {
   sizes = weights.map(weight => Int(weight).abs())
   (a, b, c, d) =
     (size_in(weights, 0), size_in(weights, 1), size_in(weights, 2), size_in(weights, 3))
-  unfold group_loss(weights)
   if weights.size == 4 {
     prove sizes == [a, b, c, d]
     four_are_sorted(a, b, c, d, sizes.sorted())
-  } else {
-    unfold least_pair(a, b, c, d)
-    if weights.size == 3 {
-      prove sizes == [a, b, c]
-      prove sizes.sorted()[0] == min(a, min(b, c))
-    }
   }
 }
 
@@ -55,15 +48,8 @@ proof fn four_are_sorted(a: Int, b: Int, c: Int, d: Int, sorted: [Int]) {
     sorted[0] <= sorted[1] <= sorted[2] <= sorted[3]
   claim sorted[..2].sum() == least_pair(a, b, c, d)
 
-  (w, x, y, z) = (sorted[0], sorted[1], sorted[2], sorted[3])
-  prove sorted == [w, x, y, z]
-
-  // Both lists have the same total once it's capped at the second smallest, and as many below and
-  // up to it.
-  permutation_sum(sorted, [a, b, c, d], size => min(size, x))
-  permutation_sum(sorted, [a, b, c, d], size => if size < x { 1 } else { 0 })
-  permutation_sum(sorted, [a, b, c, d], size => if size <= x { 1 } else { 0 })
-  unfold least_pair(a, b, c, d)
+  // Both lists have the same total once each item is capped at the second smallest.
+  permutation_sum(sorted, [a, b, c, d], size => min(size, sorted[1]))
 }
 
 pub proof fn group_has_loss(table: Table, row: Int, order: [Int], group: Int) {
@@ -72,9 +58,6 @@ pub proof fn group_has_loss(table: Table, row: Int, order: [Int], group: Int) {
 
   weights = group_weights(table, row, order, group)
   unfold table.at(row, -1)
-  prove every at in 0..4 {
-    size_in(weights, at) == size_at(table, row, order, 4 * group + at)
-  }
 
   loss_is_least_pair(weights)
 }
@@ -103,15 +86,6 @@ pub spec fn saved_up_to(table: Table, before: [Int], after: [Int], rows: Int) ->
 pub proof fn rows_save_all(table: Table, before: [Int], after: [Int]) {
   claim saved_up_to(table, before, after, table.rows)
     == least_loss(table, before) - least_loss(table, after)
-
-  prove every rows in 0..table.rows + 1 {
-    saved_up_to(table, before, after, rows)
-      == range_list(0, rows).sum(row => row_loss(table, row, before))
-        - range_list(0, rows).sum(row => row_loss(table, row, after))
-  }
-
-  unfold least_loss(table, before)
-  unfold least_loss(table, after)
 }
 
 pub proof fn swap_changes_two_groups(
@@ -133,14 +107,6 @@ pub proof fn swap_changes_two_groups(
       - loss_at(table, row, after, other / 4)
 
   row_has_loss(table, row, order)
-  row_has_loss(table, row, after)
-  prove every group in 0..order.size.ceil_div(4) {
-    group == one / 4
-      or group == other / 4
-      or loss_at(table, row, order, group) == loss_at(table, row, after, group)
-  } by {
-    prove every place in 4 * group..4 * group + 4 { order.get(place) == after.get(place) }
-  }
 
   sums_differ_twice(
     order.size.ceil_div(4),
@@ -172,10 +138,7 @@ pub proof fn gains_add_up(table: Table, swaps: [Swap], count: Int) {
     == least_loss(table, range_list(0, table.columns))
   claim swaps[..count].sum(made => made.gain) >= count
 
-  if count > 0 {
-    gains_add_up(table, swaps, count - 1)
-    prove reduces_loss(table, swaps, count - 1)
-  }
+  if count > 0 { gains_add_up(table, swaps, count - 1) }
 }
 
 pub proof fn loss_is_not_negative(table: Table, order: [Int]) {
@@ -185,6 +148,4 @@ pub proof fn loss_is_not_negative(table: Table, order: [Int]) {
     row_has_loss(table, row, order)
     prove every group in 0..order.size.ceil_div(4) { loss_at(table, row, order, group) >= 0 }
   }
-
-  unfold least_loss(table, order)
 }

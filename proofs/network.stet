@@ -61,8 +61,8 @@ proof fn pair_has_two(pair: Int, distance: Int, v: Int) {
 
   require 0 <= pair < 8, distance is 1 | 2 | 4 | 8, 0 <= v < 16
 
-  claim (pair_of(v, distance) == pair) == (v == low or v == low + distance) by { cases distance }
-  claim low ^ distance == low + distance, (low + distance) ^ distance == low by { cases distance }
+  claim (pair_of(v, distance) == pair) == (v == low or v == low + distance)
+  claim low ^ distance == low + distance, (low + distance) ^ distance == low
 }
 
 // A stage moves a byte between vectors, and leaves it in its lane.

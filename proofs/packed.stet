@@ -31,10 +31,6 @@ proof fn row_is_chosen(pairs: RowPairs, padded: [i8], table: Table, row: Int, or
   }
 
   claim are_chosen(pairs.list(), table, row, order)
-
-  prove every group in 0..pairs.firsts.size {
-    group_of(padded, group) == placed_group(table, row, order, group)
-  }
 }
 
 proof fn table_is_pruned(packed: Packed, table: Table, pruned: Table) {
@@ -53,7 +49,6 @@ proof fn table_is_pruned(packed: Packed, table: Table, pruned: Table) {
       )
     }
   } by {
-    unfold are_chosen(packed.tiles.pairs(row), table, row, order)
     group_is_pruned(
       packed.tiles.pairs(row)[group],
       placed_group(table, row, order, group),
@@ -70,16 +65,12 @@ proof fn group_is_pruned(pair: Pair, padded: [i8; group_size], given: [i8], prun
   require every at, weight in pruned { weight == pair.weight_at(Position(at)) }
   claim keeps_two_largest(given, pruned)
 
-  prove given.size == 1 or pair.second_position < given.size
-  prove pair.first_position < given.size
   prove keeps_only(
     given,
     pruned,
     pair.first_position,
     min(Int(pair.second_position), given.size - 1),
   )
-
-  unfold keeps_two_largest(given, pruned)
 }
 
 spec fn Packed.has_row(self, weights: [i8], row: Int) -> Bool {
@@ -89,36 +80,10 @@ spec fn Packed.has_row(self, weights: [i8], row: Int) -> Bool {
   }
 }
 
-proof fn row_is_spread(packed: Packed, before: [i8], weights: [i8], row: Int) {
-  spec start = row * packed.columns
-
-  require row >= 0, start + packed.columns <= weights.size, before.size == weights.size
-  require every at in 0..start { weights[at] == before[at] }
-  require every done in 0..row { packed.has_row(before, done) }
-  require every place, column in packed.order.listed() {
-    weights[start + column] == weight_in(packed.tiles.pairs(row), place)
-  }
-
-  claim every done in 0..row + 1 { packed.has_row(weights, done) } by {
-    unfold packed.has_row(weights, done)
-    unfold packed.has_row(before, done)
-    prove done == row or (done + 1) * packed.columns <= start
-  }
-}
-
 proof fn rows_are_spread(packed: Packed, table: Table) {
   require table.rows == packed.rows, table.columns == packed.columns
   require every row in 0..packed.rows { packed.has_row(table.weights, row) }
   claim packed.holds(table)
-
-  prove every row in 0..packed.rows {
-    every place, column in packed.order.listed() {
-      table.at(row, column) == weight_in(packed.tiles.pairs(row), place)
-    }
-  } by {
-    unfold packed.has_row(table.weights, row)
-    unfold table.at(row, column)
-  }
 }
 
 // The caller's inputs in the packed order.
@@ -200,18 +165,6 @@ proof fn products_by_place(pairs: [Pair], inputs: [i8], groups: Int) {
   if groups > 0 {
     products_by_place(pairs, inputs, groups - 1)
     at = (groups - 1) * group_size
-    prove group_products(pairs, inputs, groups - 1)
-        == place_product(pairs, inputs, at)
-          + place_product(pairs, inputs, at + 1)
-          + place_product(pairs, inputs, at + 2)
-          + place_product(pairs, inputs, at + 3) by {
-      unfold group_products(pairs, inputs, groups - 1)
-      unfold place_product(pairs, inputs, at)
-      unfold place_product(pairs, inputs, at + 1)
-      unfold place_product(pairs, inputs, at + 2)
-      unfold place_product(pairs, inputs, at + 3)
-      cases pairs[groups - 1].first_position, pairs[groups - 1].second_position
-    }
 
     four_more(at, inputs.size, place => place_product(pairs, inputs, place))
   }

@@ -50,9 +50,7 @@ proof fn row_is_paired(aim: Aim, row: Int) {
     value(aim.magnitudes(2), row),
     value(aim.magnitudes(3), row),
   )
-  prove every flip in 0..group_size { value(aim.magnitudes(flip), row) <= 128 } by {
-    unfold is_small(aim.magnitudes(flip))
-  }
+  prove every flip in 0..group_size { value(aim.magnitudes(flip), row) <= 128 }
 
   seats_are_beside(aim.lane)
   prove every flip in 0..group_size {
@@ -61,18 +59,6 @@ proof fn row_is_paired(aim: Aim, row: Int) {
 
   prove caps.a == middle(b, c, d)
   prove caps.b == middle(a, d, c)
-  prove caps.c == middle(d, a, b)
-  prove caps.d == middle(c, b, a)
-  middles_pair_up(a, b, c, d)
-}
-
-proof fn middles_pair_up(a: u8, b: u8, c: u8, d: u8) {
-  claim Four {
-    a: middle(b, c, d),
-    b: middle(a, d, c),
-    c: middle(d, a, b),
-    d: middle(c, b, a),
-  }.is_paired()
 }
 
 proof fn seats_are_beside(place: Int) {
@@ -147,9 +133,7 @@ proof fn row_has_lanes(
     and signs[at + 12] == is_high[at + 12] -% is_high[at]
   prove factors[at + 8] == signs[at + 4] +% (signs[at + 8] <<% radix_bits)
     and factors[at + 12] == signs[at + 8] +% (signs[at + 12] <<% radix_bits)
-  factor_is_signed(is_high[at], is_high[at + 4], is_high[at + 8])
   factor_is_signed(is_high[at], is_high[at + 8], is_high[at + 12])
-  unfold are_lanes_for(four_at(lanes, at), four_at(caps, at))
 }
 
 proof fn bytes_are_beside(at: Int) {
@@ -207,12 +191,7 @@ proof fn caps_are_gathered(aim: Aim, first: Int, by_seat: Vector, caps: Vector) 
   } by {
     seat = beside(aim.lane, k / 4 % 4) % group_size
     prove Int((u8(k) ^ u8(aim.lane % group_size * quad_height)) & 63)
-        == k / group_bytes * group_bytes + seat * 4 + k % 4 by {
-      cases aim.lane % group_size, k / 4 % 4
-    }
-
-    prove caps[k]
-      == cap_in(aim.quads, first + k / group_bytes, beside(aim.lane, k / 4 % 4) * 4 + k % 4)
+      == k / group_bytes * group_bytes + seat * 4 + k % 4
   }
 }
 
@@ -313,10 +292,6 @@ proof fn reach_is_right(aim: Aim, first: Int, caps: Vector) {
   } by {
     quad_reaches(aim, first, caps, quad)
   }
-
-  unfold leads_in(caps, 0, 4)
-  unfold leads_in(caps, 4, 0)
-  cases min(aim.quads.size - first, 4)
 }
 
 proof fn quad_reaches(aim: Aim, first: Int, caps: Vector, quad: Int) {
@@ -356,11 +331,6 @@ spec fn Aim.has_stretches(self, stretches: [Stretch], end: Int) -> Bool {
   start_of(stretches, stretches.size) == end and every at, stretch in stretches {
     @is_short(start_of(stretches, at), stretch.end, stretch.most)
   }
-}
-
-proof fn stretch_is_added(aim: Aim, stretches: [Stretch], start: Int, stretch: Stretch) {
-  require aim.has_stretches(stretches, start), aim.is_short(start, stretch.end, stretch.most)
-  claim aim.has_stretches(stretches + [stretch], stretch.end)
 }
 
 spec fn Probe.is_aimed(self, aim: Aim) -> Bool {
@@ -418,7 +388,5 @@ proof fn excesses_are_right(
 
   claim every lane in 0..block_width {
     lane_products(excesses, copies, lane) == excess_sum(magnitudes, lanes, quad, factors, lane)
-  } by {
-    unfold excess_sum(magnitudes, lanes, quad, factors, lane)
   }
 }

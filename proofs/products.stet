@@ -51,9 +51,6 @@ proof fn band_is_exact(
       and kernel.total(within, prepared_inputs.size / slice_width)
         == tiles.after_run(top + within, 0, run, inputs)
   } by {
-    unfold tiles.layout().slot(member, run * run_planes)
-    unfold tiles.layout().slot(top + within, run * run_planes)
-    prove (top + within) / band_height == member / band_height
     row_is_exact(kernel, within, tiles, top + within, run, inputs)
   }
 }
@@ -68,14 +65,8 @@ proof fn row_is_exact(kernel: Kernel, within: Int, tiles: Tiles, row: Int, run: 
   claim kernel.is_small(within),
     kernel.total(within, slices) == tiles.after_run(row, 0, run, inputs)
 
-  pairs = run_of(tiles.pairs(row), run)
-  prove kernel.first_sum(within) == tiles.layout().first_sum(tiles.bytes, row, run) by {
-    unfold word_in(kernel.planes, slice_groups * within)
-    unfold word_in(tiles.bytes, tiles.layout().offset(row, run * run_planes))
-  }
+  prove kernel.first_sum(within) == tiles.layout().first_sum(tiles.bytes, row, run)
 
-  prove kernel.first_sum(within) == -input_bias * weight_of(pairs) by { unfold tiles.has_sums(row) }
-  sum_bounds(pairs, pair => pair.first + pair.second, -256, 256)
   prove every slice in 0..slices {
     every group in 0..slice_groups {
       whole = run * run_groups + slice * slice_groups + group
@@ -121,7 +112,6 @@ proof fn bias_adds_up(
 
   if slices > 0 {
     bias_adds_up(kernel, within, pairs, inputs, start, slices - 1)
-    unfold products_up_to(pairs, inputs, end) 4
     prove weight_of(pairs[start..end])
       == weight_of(pairs[start..end - 4]) + weight_of(pairs[end - 4..end])
     prove pairs[end - 4..end] == [pairs[end - 4], pairs[end - 3], pairs[end - 2], pairs[end - 1]]
@@ -147,13 +137,6 @@ proof fn byte_is_in_word(
 
   claim byte_in(kernel.planes, plane * kernel.plane_size + slice_groups * within + k)
     == byte_of(tiles.layout().word(tiles.bytes, row, run * run_planes + plane), k)
-
-  planes_follow(tiles.layout(), row, run * run_planes, plane)
-  at = tiles.layout().offset(row, run * run_planes + plane)
-  prove at == start + plane * kernel.plane_size + slice_groups * within
-  prove plane * kernel.plane_size >= 0
-  unfold word_in(tiles.bytes, at)
-  cases k
 }
 
 proof fn group_is_exact(
@@ -179,7 +162,6 @@ proof fn group_is_exact(
   byte_is_in_word(kernel, within, tiles, row, run, plane, group)
   byte_is_in_word(kernel, within, tiles, row, run, plane + side, group)
   byte_is_in_word(kernel, within, tiles, row, run, plane + side + 1, group)
-  unfold kernel.tile_start(slice)
   at = kernel.tile_start(slice) + slice_groups * within + group
   firsts = at + if is_right { 3 * kernel.plane_size } else { kernel.plane_size }
   (bits, first, second) = (
@@ -195,13 +177,10 @@ proof fn group_is_exact(
       and pair.first_position == first_position(bits, is_right)
       and pair.second_position == second_position(bits, is_right) by {
     unfold tiles.layout().pair(tiles.bytes, row, whole)
-    cases is_right
   }
 
   input_is_prepared(kernel, inputs, run, slice, group, pair.first_position, first)
   input_is_prepared(kernel, inputs, run, slice, group, pair.second_position, second)
-  unfold kernel.group_sum(within, slice, group)
-  unfold group_products(tiles.pairs(row), inputs, whole)
 }
 
 proof fn input_is_prepared(
@@ -223,8 +202,4 @@ proof fn input_is_prepared(
 
   claim product(byte_in(kernel.inputs, at), weight)
     == i8.wrap(weight) * (inputs.get(place) else 0) + input_bias * i8.wrap(weight)
-
-  prove run * run_width + unprepared(at) == place
-  unfold prepared_input(inputs, run, at)
-  unfold product(byte_in(kernel.inputs, at), weight)
 }

@@ -15,18 +15,8 @@ pub proof fn report_has_loss(report: Report, original: Table, pruned: Table, ord
   claim report.lost_by_row.sum() == least_loss(original, order)
 
   prove every row, lost in report.lost_by_row { lost == row_loss(original, row, order) } by {
-    prove every column in 0..order.size {
-      pruned.at(row, column) + report.discarded.at(row, column) == original.at(row, column)
-    } by {
-      unfold pruned.at(row, column)
-      unfold report.discarded.at(row, column)
-      unfold original.at(row, column)
-    }
-
     row_is_discarded(original, pruned, report.discarded, order, row)
   }
-
-  unfold least_loss(original, order)
 }
 
 proof fn row_is_discarded(
@@ -83,9 +73,6 @@ proof fn groups_are_discarded(
       (group_weights(original, row, order, last), group_weights(pruned, row, order, last))
     group_has_loss(original, row, order, last)
     smallest_are_discarded(given, kept)
-    prove every at in 0..4 {
-      lost_at(discarded, row, order, 4 * last + at) == lost_in(given, kept, at)
-    }
 
     four_more(4 * last, order.size, place => lost_at(discarded, row, order, place))
   }
@@ -105,7 +92,6 @@ proof fn smallest_are_discarded(given: [i8], kept: [i8]) {
 
   claim group_loss(given) == lost
 
-  unfold keeps_two_largest(given, kept)
   loss_is_least_pair(given)
   prove every one in 0..given.size {
     every other in 0..given.size {
@@ -136,7 +122,4 @@ proof fn rest_are_least(given: [i8], kept: [i8], one: Int, other: Int) {
         and size_in(given, at) <= min(size_in(given, one), size_in(given, other))
     }
   }
-
-  unfold least_pair(size_in(given, 0), size_in(given, 1), size_in(given, 2), size_in(given, 3))
-  cases one, other
 }

@@ -52,8 +52,8 @@ spec fn is_split(wanted: [u16], inner: [u16], switches: Controls, level: Level) 
 proof fn levels_are_apart(first: Controls, second: Controls, third: Controls, level: Level) {
   require are_clear(first, bits_within(level + 1)), differ_only_in(second, first, bits_of(level))
   require differ_only_in(third, second, bits_within(level))
-  claim are_clear(second, bits_within(level)) by { cases level }
-  claim differ_only_in(third, first, bits_within(level + 1)) by { cases level }
+  claim are_clear(second, bits_within(level))
+  claim differ_only_in(third, first, bits_within(level + 1))
 }
 
 proof fn level_is_routed(
@@ -72,7 +72,6 @@ proof fn level_is_routed(
   }
 
   high = vector_size << level
-  unfold is_split(wanted, inner, outer, level)
   prove every at in 0..max_size {
     across(switches, at, high, bit_before(level)) == across(outer, at, high, bit_before(level))
       and across(switches, at, high, bit_after(level)) == across(outer, at, high, bit_after(level))
@@ -89,11 +88,8 @@ proof fn stage_is_kept(outer: Controls, switches: Controls, level: Level, at: In
   claim across(switches, at, high, bit_before(level)) == across(outer, at, high, bit_before(level))
   claim across(switches, at, high, bit_after(level)) == across(outer, at, high, bit_after(level))
 
-  prove 0 <= pair_of(at, high) < max_size
   (one, other) = (setting(switches, pair_of(at, high)), setting(outer, pair_of(at, high)))
   prove one & ~bits_within(level) == other & ~bits_within(level)
-  prove one & bit_before(level) == other & bit_before(level) by { cases level }
-  prove one & bit_after(level) == other & bit_after(level) by { cases level }
 }
 
 spec fn is_high(at: Int, high: Int) -> Bool {
@@ -121,19 +117,12 @@ proof fn bits_mean(at: Int, high: Int, size: Int) {
   claim partner(partner(at, high), high) == at,
     is_high(partner(at, high), high) != is_high(at, high)
   claim 0 <= pair_of(at, high) < size / 2, pair_of(partner(at, high), high) == pair_of(at, high)
-
-  unfold partner(at, high)
-  unfold partner(at ^ high, high)
-  unfold is_high(at, high)
-  unfold is_high(at ^ high, high)
 }
 
 proof fn pairs_differ(one: Int, other: Int, high: Int) {
   require high is 64 | 128 | 256 | 512, 0 <= one < max_size, 0 <= other < max_size
   claim (pair_of(one, high) == pair_of(other, high))
     == (one == other or one == partner(other, high))
-
-  unfold partner(other, high)
 }
 
 spec fn is_sent_low(before: Controls, after: Controls, at: Int, high: Int, stage: u8) -> Bool {
@@ -179,7 +168,6 @@ proof fn plan_has(plan: Plan, at: Int) {
   claim is_high(plan.partner(at), plan.high()) != is_high(at, plan.high())
   claim plan.has(plan.mate(at)), plan.mate(plan.mate(at)) == at, plan.mate(at) != at
 
-  unfold plan.is_valid()
   bits_mean(at, plan.high(), plan.wanted.size)
   bits_mean(plan.source(at), plan.high(), plan.wanted.size)
 }
@@ -259,16 +247,6 @@ proof fn plan_starts(
   claim plan.is_inner(is_low, inner), plan.is_switched(is_low, switches)
 
   pigeonhole_in_range(plan.wanted, source => source, 0, size)
-  prove every at in 0..size {
-    plan.has(plan.place(at)) and plan.source(plan.place(at)) == at
-  }
-
-  prove every at in 0..size {
-    not is_traded(switches, pair_of(at, plan.high()), bit_after(plan.level))
-      and not is_traded(switches, pair_of(at, plan.high()), bit_before(plan.level))
-  } by {
-    bits_mean(at, plan.high(), size)
-  }
 }
 
 proof fn chain_starts(plan: Plan, is_low: [Bool], is_routed: [Bool], start: Int) {
@@ -279,11 +257,7 @@ proof fn chain_starts(plan: Plan, is_low: [Bool], is_routed: [Bool], start: Int)
   claim is_routed.size == plan.wanted.size
   claim has(is_routed, start & ~plan.high()) or plan.is_chain(is_low, start, start)
 
-  plan_has(plan, start)
   bits_mean(start, plan.high(), plan.wanted.size)
-  unfold plan.is_closed(is_low)
-  unfold plan.is_recorded(is_low, is_routed)
-  unfold plan.is_chain(is_low, start, start)
 }
 
 // The chain can't run into a place that has been chosen, other than its own start.
@@ -312,16 +286,12 @@ proof fn chain_grows(
   after = is_low.with_item_at(place, true)
   plan_has(plan, place)
   plan_has(plan, plan.mate(place))
-  unfold plan.is_chain(is_low, start, place)
-  unfold plan.is_recorded(is_low, before)
   prove every at in 0..plan.wanted.size {
     has(is_routed, lower(at, plan.high())) == (has(after, at) or has(after, plan.partner(at)))
   } by {
     plan_has(plan, at)
   }
 
-  prove not has(is_low, plan.mate(place))
-  prove has(after, next) == (next == start)
   prove every at in 0..plan.wanted.size {
     if has(after, at) {
       not has(after, plan.partner(at))
@@ -331,10 +301,6 @@ proof fn chain_grows(
   } by {
     plan_has(plan, at)
   }
-
-  unfold plan.is_recorded(after, is_routed)
-  unfold plan.is_closed(after)
-  unfold plan.is_chain(after, start, next)
 }
 
 proof fn inner_grows(
@@ -368,8 +334,6 @@ proof fn inner_grows(
   plan_has(plan, place)
   plan_has(plan, plan.mate(place))
   unfold plan.is_chain(is_low, start, place)
-  unfold plan.is_inner(is_low, before)
-  prove not has(is_low, plan.mate(place))
   prove every at in 0..plan.wanted.size {
     if has(after, at) {
       Int(inner.get(lower(at, high)) else 0) == lower(plan.source(at), high)
@@ -379,8 +343,6 @@ proof fn inner_grows(
     plan_has(plan, at)
     plan_has(plan, plan.mate(at))
   }
-
-  unfold plan.is_inner(after, inner)
 }
 
 proof fn switches_grow(
@@ -405,7 +367,6 @@ proof fn switches_grow(
   (after, source) = (is_low.with_item_at(place, true), plan.source(place))
   (early, late) = (bit_before(plan.level), bit_after(plan.level))
   plan_has(plan, place)
-  plan_has(plan, source)
   prove every pair in 0..max_size {
     is_traded(switches, pair, late)
         == (is_traded(before, pair, late)
@@ -419,19 +380,14 @@ proof fn switches_grow(
     stages_are_apart(setting(before, pair), plan.level)
   }
 
-  unfold plan.is_switched(is_low, before)
   prove every at in 0..plan.wanted.size {
     is_traded(switches, pair_of(at, high), late) == has(after, higher(at, high))
       and is_traded(switches, pair_of(at, high), early) == has(after, plan.place(higher(at, high)))
   } by {
-    plan_has(plan, at)
-    plan_has(plan, plan.partner(at))
     bits_mean(at, high, plan.wanted.size)
     pairs_differ(at, place, high)
     pairs_differ(at, source, high)
   }
-
-  unfold plan.is_switched(after, switches)
 }
 
 proof fn stages_are_apart(bits: u8, level: Level) {
@@ -465,11 +421,8 @@ proof fn plan_ends(
   claim inner.size == plan.wanted.size, is_routable(inner, plan.level)
   claim is_split(plan.wanted, inner, switches, plan.level)
 
-  unfold plan.is_inner(is_low, inner)
   prove every at in 0..plan.wanted.size { has(is_low, at) or has(is_low, plan.partner(at)) } by {
-    plan_has(plan, at)
     bits_mean(at, high, plan.wanted.size)
-    unfold plan.is_recorded(is_low, is_routed)
   }
 
   (early, late) = (bit_before(plan.level), bit_after(plan.level))
@@ -486,7 +439,6 @@ proof fn plan_ends(
       and Int(inner[at]) >> (6 + plan.level) == at >> (6 + plan.level)
   } by {
     plan_has(plan, at)
-    across_and_back(switches, at, high, late, inner.size)
     place_is_routed(plan, is_low, inner, switches, across(switches, at, high, late))
   }
 
@@ -494,8 +446,6 @@ proof fn plan_ends(
     plan.has(across(switches, at, high, late))
       and across(switches, inner[at], high, early) == plan.source(across(switches, at, high, late))
   }
-
-  unfold is_split(plan.wanted, inner, switches, plan.level)
 }
 
 proof fn across_and_back(switches: Controls, at: Int, high: Int, stage: u8, size: Int) {
@@ -507,9 +457,6 @@ proof fn across_and_back(switches: Controls, at: Int, high: Int, stage: u8, size
   claim 0 <= moved < size, across(switches, moved, high, stage) == at
 
   bits_mean(at, high, size)
-  bits_mean(partner(at, high), high, size)
-  unfold across(switches, at, high, stage)
-  unfold across(switches, moved, high, stage)
 }
 
 proof fn place_is_routed(plan: Plan, is_low: [Bool], inner: [u16], switches: Controls, place: Int) {
@@ -531,9 +478,7 @@ proof fn place_is_routed(plan: Plan, is_low: [Bool], inner: [u16], switches: Con
   plan_has(plan, source)
   plan_has(plan, plan.mate(place))
   prove has(is_low, plan.mate(place)) != has(is_low, place)
-      and has(is_low, plan.partner(place)) != has(is_low, place) by {
-    unfold plan.is_closed(is_low)
-  }
+    and has(is_low, plan.partner(place)) != has(is_low, place)
 
   across_and_back(switches, place, high, bit_after(plan.level), plan.wanted.size)
   across_and_back(switches, source, high, bit_before(plan.level), plan.wanted.size)
@@ -546,9 +491,7 @@ proof fn place_is_routed(plan: Plan, is_low: [Bool], inner: [u16], switches: Con
     unfold plan.is_switched(is_low, switches)
   }
 
-  prove inner.size == plan.wanted.size and inner[at] == from by {
-    unfold plan.is_inner(is_low, inner)
-  }
+  prove inner.size == plan.wanted.size and inner[at] == from
 
   halves_agree(place, source, plan.level)
 }
@@ -560,9 +503,4 @@ proof fn halves_agree(one: Int, other: Int, level: Level) {
 
   claim lower(one, high) >> (6 + level) == lower(other, high) >> (6 + level)
   claim higher(one, high) >> (6 + level) == higher(other, high) >> (6 + level)
-
-  bits_mean(one, high, max_size)
-  bits_mean(other, high, max_size)
-  prove (one & ~high) >> (6 + level) == (other & ~high) >> (6 + level) by bits
-  prove (one | high) >> (6 + level) == (other | high) >> (6 + level) by bits
 }

@@ -93,11 +93,9 @@ proof fn offers_add_up(search: Search, place: Int, other: Int, count: Int) {
 
   if count > 0 {
     offers_add_up(search, place, other, count - 1)
-    prove (count - 1) * height < table.rows
     offer_is_real(search.strips[count - 1], strip_of(table, height, count - 1), order, place, other)
   }
 
-  prove count < search.strips.size or count * height >= table.rows
   if can_swap(order, place, other) { rows_save_all(table, order, order.swapped(place, other)) }
 }
 
@@ -107,18 +105,6 @@ proof fn history_grows(table: Table, swaps: [Swap], order: [Int], offer: Offer, 
     made.other_column == order[offer.other_place],
     made.gain == offer.gain
   claim is_history(table, swaps + [made], order.swapped(offer.place, offer.other_place))
-
-  (all, after) = (swaps + [made], order.swapped(offer.place, offer.other_place))
-  unfold is_history(table, swaps, order)
-  prove every at in 0..swaps.size + 1 { all[..at] == swaps[..at] }
-  prove all[..swaps.size] == swaps, all[..swaps.size + 1] == all
-  prove order_after(table.columns, all) == after
-  prove every at in 0..all.size { reduces_loss(table, all, at) } by {
-    if at < swaps.size { prove reduces_loss(table, swaps, at) }
-  }
-
-  prove is_order(after)
-  unfold is_history(table, all, after)
 }
 
 // How many more swaps there could be, since each saves at least 1 of what was lost at first.
@@ -130,7 +116,6 @@ proof fn has_room(search: Search) {
   require search.is_sound()
   claim search.room() >= 0
 
-  unfold is_history(search.table, search.swaps, search.columns)
   gains_add_up(search.table, search.swaps, search.swaps.size)
   loss_is_not_negative(
     search.table,

@@ -7,10 +7,8 @@ pub proof fn sum_in_order(order: [Int], term: fn(Int) -> Int) {
   claim order.sum(term) == range_list(0, order.size).sum(term)
 
   pigeonhole_in_range(order, column => column, 0, order.size)
-  prove every column in 0..order.size { order.count_of(column) == 1 }
   prove every column in 0..order.size { range_list(0, order.size).count_of(column) == 1 }
   prove is_permutation(order, range_list(0, order.size))
-  permutation_sum(order, range_list(0, order.size), term)
 }
 
 // Adds one group to a sum over the places, where those beyond the size count for nothing.

@@ -91,22 +91,6 @@ spec fn Pairing.has_carried(self, near: Lanes, far: Lanes, start: Int, end: Int)
   }
 }
 
-proof fn pairing_is_valid(scores: Scores, block: Int) {
-  spec pairing = scores.pairing(block)
-
-  require scores.is_aimed(), 0 <= block < scores.costs.size
-
-  claim pairing.is_valid(),
-    pairing.others.size == scores.quads_per_block,
-    pairing.aim.quads.size == scores.quads_per_block
-  claim every cost in pairing.costs { -max_cost <= cost <= max_cost }
-
-  block_is_at(scores.grid(), block)
-  block_is_at(scores.grid(), scores.probe.place / block_width)
-  unfold are_fresh(pairing.others, pairing.costs, scores.columns - block * block_width)
-  unfold pairing.is_valid()
-}
-
 proof fn quad_is_paired(scores: Scores, first_block: Int, b: Int, quad: Int) {
   spec (pairing, size) = (scores.pairing(first_block + b), scores.quads_per_block)
 
@@ -118,9 +102,6 @@ proof fn quad_is_paired(scores: Scores, first_block: Int, b: Int, quad: Int) {
 
   claim pairing.is_valid(), pairing.others.size == size
   claim scores.quads.get(first_block * size + b * size + quad) == pairing.others[quad]
-
-  pairing_is_valid(scores, first_block + b)
-  block_is_at(scores.grid(), first_block + b)
 }
 
 proof fn sums_begin(scores: Scores, block: Int, incoming: Seats, outgoing: Seats, is_fresh: Bool) {
@@ -130,9 +111,6 @@ proof fn sums_begin(scores: Scores, block: Int, incoming: Seats, outgoing: Seats
   }
 
   claim scores.pairing(block).has_sums(incoming, outgoing, 0, 0, is_fresh)
-
-  pairing_is_valid(scores, block)
-  unfold scores.pairing(block).has_sums(incoming, outgoing, 0, 0, is_fresh)
 }
 
 proof fn flips_are_beside(lane: Int, flip: Int) {
@@ -140,8 +118,6 @@ proof fn flips_are_beside(lane: Int, flip: Int) {
   claim lane ^ flip == beside(lane, flip),
     (lane ^ flip) & 3 == beside(lane, flip) % group_size,
     0 <= beside(lane, flip) < block_width
-
-  cases flip
 }
 
 spec fn are_costs_added(
@@ -205,18 +181,13 @@ proof fn sums_grow(
 
   claim pairing.has_sums(incoming, outgoing, quad + 1, start, is_fresh)
 
-  unfold pairing.is_valid()
-  unfold pairing.has_sums(incoming_before, outgoing_before, quad, start, is_fresh)
   prove every flip in 0..group_size {
     every k in 0..block_width {
       pairing.has_sum(incoming, outgoing, quad + 1, start, is_fresh, flip, k)
     }
   } by {
-    prove pairing.has_sum(incoming_before, outgoing_before, quad, start, is_fresh, flip, k)
     costs_grow(pairing, quad, flip, k)
   }
-
-  unfold pairing.has_sums(incoming, outgoing, quad + 1, start, is_fresh)
 }
 
 proof fn costs_grow(pairing: Pairing, quad: Int, flip: Int, k: Int) {
@@ -239,10 +210,6 @@ proof fn costs_grow(pairing: Pairing, quad: Int, flip: Int, k: Int) {
     )
 
   (own, other, lane) = (aim.quads[quad], pairing.others[quad], beside(aim.lane, flip))
-  unfold pairing.is_valid()
-  flips_are_beside(aim.lane, flip)
-  quad_is_in_columns(aim.quads, quad, aim.lane)
-  quad_is_in_columns(aim.quads, quad, lane)
   quad_is_in_columns(pairing.others, quad, k)
   cost_grows(
     other.magnitudes,
@@ -272,11 +239,6 @@ proof fn excess_is_difference(size: u8, lanes: Four, caps: Four) {
 
   claim product(excess, lanes.c) == (b - a) + radix * (c - a),
     product(excess, lanes.d) == (c - a) + radix * (d - a)
-
-  unfold are_lanes_for(lanes, caps)
-  unfold product(excess, lanes.c)
-  unfold product(excess, lanes.d)
-  cases sign_of(caps.b, caps.a) + 1, sign_of(caps.c, caps.a) + 1, sign_of(caps.d, caps.a) + 1
 }
 
 spec fn Pairing.row_difference(self, flip: Int, lane: Int, row: Int) -> Int {
@@ -308,12 +270,8 @@ proof fn row_is_carried(pairing: Pairing, lanes: [u8], end: Int, quad: Int, k: I
     k,
   ) == pairing.row_difference(2, lane, row) + radix * pairing.row_difference(3, lane, row)
 
-  unfold pairing.is_valid()
   row_is_paired(pairing.aim, row)
   size = value(magnitudes_of(pairing.others, lane), row)
-  prove value(pairing.others[quad].magnitudes, k) == size
-  prove four_at(lanes[..end * group_bytes], quad * group_bytes + k % 4)
-    == four_at(lanes, row / 4 * group_bytes + row % 4)
   excess_is_difference(size, four_at(lanes, row / 4 * group_bytes + row % 4), pairing.aim.row(row))
 }
 
@@ -403,23 +361,8 @@ proof fn quad_is_carried(pairing: Pairing, lanes: [u8], end: Int, quad: Int, lan
   row_is_carried(pairing, lanes, end, quad, 4 * lane + 1)
   row_is_carried(pairing, lanes, end, quad, 4 * lane + 2)
   row_is_carried(pairing, lanes, end, quad, 4 * lane + 3)
-  quad_differs(pairing, 1, lane, quad)
   quad_differs(pairing, 2, lane, quad)
   quad_differs(pairing, 3, lane, quad)
-  unfold excess_sum(
-    pairing.others[quad].magnitudes,
-    lanes[..end * group_bytes],
-    quad,
-    near_lane,
-    lane,
-  )
-  unfold excess_sum(
-    pairing.others[quad].magnitudes,
-    lanes[..end * group_bytes],
-    quad,
-    far_lane,
-    lane,
-  )
 }
 
 proof fn cost_rises_slowly(magnitudes: [u8], caps: [u8], start: Int, end: Int) {
@@ -457,9 +400,6 @@ proof fn lead_limits_difference(magnitudes: [u8], one: [u8], other: [u8], start:
 
   if start < end {
     lead_limits_difference(magnitudes, one, other, start, end - 1)
-    prove every row in 4 * end - 4..4 * end {
-      row_cost(magnitudes, one, row) - row_cost(magnitudes, other, row) <= row_lead(one, other, row)
-    }
   }
 }
 
@@ -519,16 +459,4 @@ proof fn stretch_ends(
       pairing.difference(3, k, start, end),
     )
   }
-
-  unfold pairing.has_sums(before, outgoing, end, start, is_fresh)
-  prove every flip in 0..group_size {
-    every k in 0..block_width {
-      pairing.has_sum(incoming, outgoing, end, end, is_fresh, flip, k)
-    }
-  } by {
-    prove pairing.has_sum(before, outgoing, end, start, is_fresh, flip, k)
-    cases flip
-  }
-
-  unfold pairing.has_sums(incoming, outgoing, end, end, is_fresh)
 }

@@ -112,9 +112,6 @@ spec fn Place.is_apart(self) -> Bool {
 
 proof fn planes_follow(layout: Layout, row: Int, plane: Int, more: Int) {
   claim layout.slot(row, plane + more) == layout.slot(row, plane) + more * layout.height(row)
-
-  unfold layout.slot(row, plane)
-  unfold layout.slot(row, plane + more)
 }
 
 proof fn place_is_right(layout: Layout, band: Band, row: Size, run: Size, slice: Size) {
@@ -122,12 +119,7 @@ proof fn place_is_right(layout: Layout, band: Band, row: Size, run: Size, slice:
   claim layout.has_place(band.place(row, slice), row, run * run_slices + slice)
   claim band.place(row, slice).is_apart()
 
-  whole = run * run_slices + slice
-  prove positions_plane(whole) == run * run_planes + 1 + slice / 2 * tile_planes
   planes_follow(layout, row, run * run_planes, 1 + slice / 2 * tile_planes)
-  planes_follow(layout, row, positions_plane(whole), 1 + slice % 2 * 2)
-  planes_follow(layout, row, firsts_plane(whole), 1)
-  cases slice % 2
 }
 
 proof fn pair_is_at(layout: Layout, bytes: [u8], row: Int, slice: Int, place: Place, k: Int) {
@@ -140,11 +132,6 @@ proof fn pair_is_at(layout: Layout, bytes: [u8], row: Int, slice: Int, place: Pl
     place.shift == 2,
     k,
   )
-
-  unfold layout.pair(bytes, row, slice * slice_groups + k)
-  unfold word_in(bytes, place.firsts)
-  unfold word_in(bytes, place.seconds)
-  unfold word_in(bytes, place.positions)
 }
 
 // No two rows or planes share a word.
@@ -153,34 +140,6 @@ proof fn slots_differ(layout: Layout, row: Int, plane: Int, other_row: Int, othe
   require 0 <= plane < layout.planes, 0 <= other_plane < layout.planes
   claim (layout.slot(row, plane) == layout.slot(other_row, other_plane))
     == (row == other_row and plane == other_plane)
-
-  slots_ascend(layout, row, plane, other_row, other_plane)
-  slots_ascend(layout, other_row, other_plane, row, plane)
-  unfold layout.slot(row, plane)
-  unfold layout.slot(other_row, other_plane)
-}
-
-proof fn slots_ascend(layout: Layout, row: Int, plane: Int, other_row: Int, other_plane: Int) {
-  spec (band, other_band) = (row / band_height, other_row / band_height)
-
-  require 0 <= row < layout.rows, 0 <= other_row < layout.rows
-  require 0 <= plane < layout.planes, 0 <= other_plane < layout.planes
-
-  claim if band < other_band or (band == other_band and plane < other_plane) {
-    layout.slot(row, plane) < layout.slot(other_row, other_plane)
-  }
-
-  unfold layout.slot(row, plane)
-  unfold layout.slot(other_row, other_plane)
-  if band < other_band {
-    prove plane * layout.height(row) <= plane * band_height
-    prove (band + 1) * layout.planes <= other_band * layout.planes
-    prove other_plane * layout.height(other_row) >= 0
-  } else {
-    if band == other_band and plane < other_plane {
-      prove (plane + 1) * layout.height(row) <= other_plane * layout.height(row)
-    }
-  }
 }
 
 spec fn is_written(before: [u8], after: [u8], at: Int, word: u32) -> Bool {
@@ -244,14 +203,6 @@ proof fn weight_splits(pairs: RowPairs, run: Int, firsts: [i8], seconds: [i8]) {
     seconds == pairs.seconds[start..end]
 
   claim weight_of(run_of(pairs.list(), run)) == firsts.sum() + seconds.sum()
-
-  weights_add(run_of(pairs.list(), run), firsts, seconds)
-}
-
-proof fn weights_add(pairs: [Pair], firsts: [i8], seconds: [i8]) {
-  require firsts.size == pairs.size, seconds.size == pairs.size
-  require every at, pair in pairs { pair.first == firsts[at] and pair.second == seconds[at] }
-  claim weight_of(pairs) == firsts.sum() + seconds.sum()
 }
 
 proof fn planes_fit(layout: Layout, slice: Int) {
@@ -277,7 +228,6 @@ proof fn sum_is_stored(
   require sum == -input_bias * weight_of(run_of(pairs.list(), run))
   claim layout.is_stored(first, bytes, row, pairs, run + 1, run * run_slices)
 
-  prove run * run_planes < layout.planes
   prove every other in 0..layout.rows {
     every plane in 0..layout.planes {
       (other == row and plane == run * run_planes)
@@ -286,17 +236,6 @@ proof fn sum_is_stored(
   } by {
     slots_differ(layout, row, run * run_planes, other, plane)
   }
-
-  prove every group in 0..run * run_groups {
-    layout.pair(bytes, row, group) == layout.pair(before, row, group)
-  } by {
-    planes_fit(layout, group / slice_groups)
-    unfold layout.pair(bytes, row, group)
-    unfold layout.pair(before, row, group)
-  }
-
-  unfold layout.is_stored(first, before, row, pairs, run, run * run_slices)
-  unfold layout.is_stored(first, bytes, row, pairs, run + 1, run * run_slices)
 }
 
 proof fn slice_is_stored(
@@ -350,23 +289,12 @@ proof fn slice_is_stored(
   } by {
     planes_fit(layout, group / slice_groups)
     unfold layout.pair(bytes, row, group)
-    unfold layout.pair(before, row, group)
     cases group / slice_groups / 2 == slice / 2
   }
 
   prove every group in slice * slice_groups..(slice + 1) * slice_groups {
     layout.pair(bytes, row, group) == pairs.get(group)
-  } by {
-    unfold layout.pair(bytes, row, group)
-    cases group % slice_groups
   }
-
-  prove every each in 0..run + 1 {
-    layout.first_sum(bytes, row, each) == layout.first_sum(before, row, each)
-  }
-
-  unfold layout.is_stored(first, before, row, pairs, run + 1, slice)
-  unfold layout.is_stored(first, bytes, row, pairs, run + 1, slice + 1)
 }
 
 proof fn row_is_stored(before: Tiles, after: Tiles, row: Int, pairs: RowPairs) {
@@ -390,17 +318,6 @@ proof fn row_is_stored(before: Tiles, after: Tiles, row: Int, pairs: RowPairs) {
   } by {
     row_is_kept(before, after, other)
   }
-
-  unfold layout.is_stored(
-    before.bytes,
-    after.bytes,
-    row,
-    pairs,
-    layout.runs(),
-    layout.runs() * run_slices,
-  )
-  prove after.pairs(row) == pairs.list()
-  unfold after.has_sums(row)
 }
 
 proof fn row_is_kept(before: Tiles, after: Tiles, row: Int) {
@@ -417,17 +334,7 @@ proof fn row_is_kept(before: Tiles, after: Tiles, row: Int) {
     layout.pair(after.bytes, row, group) == layout.pair(before.bytes, row, group)
   } by {
     planes_fit(layout, group / slice_groups)
-    unfold layout.pair(after.bytes, row, group)
-    unfold layout.pair(before.bytes, row, group)
   }
-
-  prove after.pairs(row) == before.pairs(row)
-  prove every run in 0..layout.runs() {
-    layout.first_sum(after.bytes, row, run) == layout.first_sum(before.bytes, row, run)
-  }
-
-  unfold after.has_sums(row)
-  unfold before.has_sums(row)
 }
 
 // A band ends within the rows' bytes.
@@ -440,10 +347,6 @@ proof fn band_ends_inside(layout: Layout, row: Int, plane: Int) {
   claim top * layout.planes + (plane + 1) * layout.height(row) <= layout.rows * layout.planes
   claim layout.slot(row, plane)
     == top * layout.planes + plane * layout.height(row) + row % band_height
-
-  prove (plane + 1) * layout.height(row) <= layout.planes * layout.height(row)
-  prove (top + layout.height(row)) * layout.planes <= layout.rows * layout.planes
-  unfold layout.slot(row, plane)
 }
 
 proof fn band_starts_inside(tiles: Tiles, row: Int, run: Int) {
@@ -470,10 +373,6 @@ proof fn band_fits(tiles: Tiles, band: Band, row: Int, run: Int, n: Int) {
 
   last = 2 * slices + slices.ceil_div(2)
   band_ends_inside(layout, row, run * run_planes + last)
-  planes_follow(layout, row, run * run_planes, last)
-  prove n * lanes - layout.height(row) <= layout.rows.ceil_div(lanes) * lanes - layout.rows
-  prove last * band.plane_size >= 0
-  unfold are_planes(tiles.bytes.size - band.start, band.plane_size, slices, n)
 }
 
 proof fn place_fits(tiles: Tiles, band: Band, row: Int, run: Int, slice: Int) {
@@ -489,5 +388,4 @@ proof fn place_fits(tiles: Tiles, band: Band, row: Int, run: Int, slice: Int) {
     <= tiles.bytes.size
 
   band_ends_inside(layout, row, run * run_planes + last)
-  planes_follow(layout, row, run * run_planes, last)
 }

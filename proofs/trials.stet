@@ -168,27 +168,12 @@ proof fn noting_goes_on(
     fits(incoming[flip][k] + trial.outgoing[seat_of(lane, flip)][k])
   }
 
-  unfold is_safe(kept, sums, outgoing, lane, is_fresh)
   unfold is_noted(kept, before, sums, outgoing, lane, is_fresh, flip)
-  prove every other in 0..group_size {
-    other == flip or seat_of(lane, other) != seat_of(lane, flip)
-  }
 
   prove every other in 0..group_size {
     every k in 0..block_width {
       is_lane_noted(kept, trial, sums, outgoing, lane, is_fresh, flip + 1, other, k)
     }
-  } by {
-    prove is_lane_noted(kept, before, sums, outgoing, lane, is_fresh, flip, other, k)
-    prove is_lane_noted(kept, before, sums, outgoing, lane, is_fresh, flip, 0, k)
-    cases other == flip, flip == 0
-  }
-
-  unfold is_noted(kept, trial, sums, outgoing, lane, is_fresh, flip + 1)
-  prove every k in 0..block_width {
-    fits(incoming[flip][k] + trial.outgoing[seat_of(lane, flip)][k])
-  } by {
-    prove is_lane_noted(kept, trial, sums, outgoing, lane, is_fresh, flip + 1, flip, k)
   }
 }
 
@@ -302,18 +287,8 @@ proof fn sums_are_halves(
   claim -max_cost <= grid.outgoing(seat, other) <= 2 * max_cost, grid.cost(seat) <= max_cost
 
   pairing = scores.pairing(block)
-  unfold pairing.has_sums(sums, outgoing, scores.quads_per_block, scores.quads_per_block, is_fresh)
   prove pairing.has_sum(
     sums, outgoing, scores.quads_per_block, scores.quads_per_block, is_fresh, flip, k,
-  )
-  prove pairing.has_sum(
-    sums,
-    outgoing,
-    scores.quads_per_block,
-    scores.quads_per_block,
-    is_fresh,
-    0,
-    k,
   )
   prove seat / block_width == place / block_width
     and seat % block_width == beside(lane, flip)
@@ -356,12 +331,8 @@ proof fn price_is_noted(
 
   sums_are_halves(scores, block, sums, outgoing, is_fresh, flip, k)
   prove is_fresh
-      or grid.has_halves(place, other, scores.trials[block])
-      or is_barred(place, other, scores.trials[block]) by {
-    unfold grid.is_ready(place, block, scores.trials[block])
-  }
-
-  cases flip == 0, is_fresh
+    or grid.has_halves(place, other, scores.trials[block])
+    or is_barred(place, other, scores.trials[block])
 }
 
 spec fn is_price(
@@ -406,8 +377,6 @@ proof fn sums_are_safe(scores: Scores, block: Int, sums: Seats, outgoing: Seats,
   } by {
     price_is_noted(scores, block, sums, outgoing, is_fresh, flip, k)
   }
-
-  unfold is_safe(scores.trials[block], sums, outgoing, lane, is_fresh)
 }
 
 spec fn flip_between(place: Int, other: Int) -> Int {
@@ -468,27 +437,6 @@ proof fn trial_is_right(
     k = other - block * block_width
     sums_are_halves(scores, block, sums, outgoing, is_fresh, flip, k)
     price_is_noted(scores, block, sums, outgoing, is_fresh, flip, k)
-    prove is_lane_noted(
-      scores.trials[block],
-      trial,
-      sums,
-      outgoing,
-      place % block_width,
-      is_fresh,
-      group_size,
-      flip,
-      k,
-    ) by {
-      unfold is_noted(
-        scores.trials[block],
-        trial,
-        sums,
-        outgoing,
-        place % block_width,
-        is_fresh,
-        group_size,
-      )
-    }
   }
 
   prove every other in block * block_width..(block + 1) * block_width {
@@ -505,9 +453,6 @@ proof fn trial_is_right(
       is_fresh or grid.has_halves(place, other, scores.trials[block]),
     )
   }
-
-  unfold grid.is_ready(place, block, trial)
-  unfold grid.is_tried(place / group_size, block, trial)
 }
 
 proof fn prices_are_right(grid: Grid, place: Int, other: Int, trial: Trial, is_exact: Bool) {
@@ -529,27 +474,8 @@ proof fn prices_are_right(grid: Grid, place: Int, other: Int, trial: Trial, is_e
     grid.has_price(seat, other, trial)
   } by {
     seat_has_flip(place, seat)
-    prove is_price(
-      grid,
-      place,
-      other,
-      flip_between(place, seat),
-      is_exact,
-      trial.incoming_of(seat, other),
-      trial.outgoing_of(seat, other),
-    )
     if seat / group_size == other / group_size { own_swap_gains_nothing(grid, seat, other) }
   }
-
-  prove is_price(
-    grid,
-    place,
-    other,
-    0,
-    is_exact,
-    trial.incoming_of(place, other),
-    trial.outgoing_of(place, other),
-  )
 }
 
 // The formula is meant for two groups. Within one, it's too high a price, which does no harm.
@@ -591,8 +517,6 @@ proof fn larger_has_lower_cap(grid: Grid, place: Int, other: Int, row: Int) {
   cap_is_middle_of_others(grid, place, row)
   cap_is_middle_of_others(grid, other, row)
   seats_are_beside(place)
-  seat_has_flip(place, other)
-  cases flip_between(place, other)
 }
 
 proof fn cap_is_middle_of_others(grid: Grid, place: Int, row: Int) {
@@ -606,7 +530,6 @@ proof fn cap_is_middle_of_others(grid: Grid, place: Int, row: Int) {
   )
 
   place_is_fresh(grid, place)
-  place_is_fresh(grid, beside(place, 1))
 }
 
 proof fn costs_add_up(a: [u8], a_caps: [u8], b: [u8], b_caps: [u8], quads: Int) {
@@ -648,30 +571,9 @@ proof fn kept_is_ready(grid: Grid, place: Int, block: Int, before: Trial, after:
   }
 
   claim grid.is_ready(place, block, after)
-
-  unfold grid.is_kept(place, block, before)
-  prove every other in block * block_width..(block + 1) * block_width {
-    grid.has_halves(place, other, after) or is_barred(place, other, after)
-  } by {
-    if other / group_size == place / group_size {
-      prove is_barred(place, other, after)
-    } else {
-      prove grid.has_halves(place, other, before)
-      prove every seat in 0..group_size {
-        after.incoming[seat][other % block_width] == before.incoming[seat][other % block_width]
-          and after.outgoing[seat][other % block_width]
-            == before.outgoing[seat][other % block_width]
-      }
-    }
-  }
-
-  unfold grid.is_ready(place, block, after)
 }
 
 proof fn price_is_known(scores: Scores, place: Int, other: Int) {
   require place >= 0, other >= 0, scores.has_tried(place / group_size, other / block_width)
   claim scores.grid().has_price(place, other, scores.trials[other / block_width])
-
-  unfold scores.grid()
-    .is_tried(place / group_size, other / block_width, scores.trials[other / block_width])
 }
