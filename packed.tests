@@ -14,6 +14,8 @@ fn orders_to_try(size: Size) -> List<List<Int>> {
 }
 
 fn packed_in(rows: model.Rows, columns: [Int]) -> Packed {
+  require rows.size >= 1, columns.size == rows[0].size
+
   pack(table_of(rows), Order.of(columns) else panic("not an order"))
 }
 
