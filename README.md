@@ -64,16 +64,28 @@ bench/fleet.stet prunes, saves and loads 400 tables, and multiplies each by 10,0
 Without AVX-512, the four larger tables multiply two to three times as fast as dense ones. That still uses the VNNI dot-product instruction, so expect less on a processor that lacks it. On an x86 processor without AVX2, the shuffles run a byte at a time. The search's time grows with the rows times the square of the columns, so give a very wide table a `max_swaps`.
 
 ## What's proved, and what's tested
-Proved:
-- From each group of four that it's given, the comparison network keeps two weights unchanged, and discards none that's larger in magnitude than one it keeps. Feeding it the reordered rows and storing its choices are only tested.
-- The formula that scores swaps gives one row's real loss in one group. The vector code that adds it up is only tested.
-- `Table.new` accepts exactly the nonempty shapes that match their weights, and `multiply_into` never allocates.
+The promises are the claims on `prune`, `multiply` and `multiply_into`. rules.stet defines their words in plain arithmetic, and proofs/ has the lemmas.
 
-Only tested, against a slow model, on generated tables and at the edges of the layout:
-- Packed multiplication equals plain multiplication by the pruned table, in your column order.
-- Every accepted swap reduces the total magnitude lost, by the gain that's reported, and a search with no limit leaves no swap that would help. The swaps are exactly those of a plain search.
-- A column order reads back as it was given.
-- What's kept and what's reported as discarded add up to your table.
-- A saved table loads back the same, and bytes with a wrong size, order or position are refused.
+Proved, for every table and input:
+- **Multiplication is exact.** `multiply` and `multiply_into` give plain multiplication by `to_table()`, in your column order, whether the table was pruned here or loaded from bytes. They fail only if a size is wrong, and then leave your output alone. They never panic, and `multiply_into` never allocates.
+- **The right weights survive.** `column_order()` has each of your columns once. In `to_table()`, each of its groups has two of your weights unchanged (or its only one), and zeros for the rest. No discarded weight is larger in magnitude than a kept one, and a tie goes to the earlier.
+- **Every swap reduces the total magnitude lost,** by exactly the gain that's reported. The reported swaps are all that lead from your order to `column_order()`, there are at most `max_swaps`, and the search can't go on forever.
+- **The report hides nothing.** What's kept and what's discarded add up to your table. Its counts, its losses by row and in all, and the loss without swaps are the real ones.
+- `Order.of` accepts exactly the lists that have each column once. An order reads back as it was given, and the network moves each input to its place.
+- `Table.new` accepts exactly the nonempty shapes that match their weights, and `Table.multiply` is exact.
+- `from_bytes` ends without a panic on any bytes, and so do `to_table()` and `column_order()` on any packed table.
 
-test/large.sh also checks products, survivors and gains in optimized builds, with and without AVX-512, on tables of up to 4.6 million weights, and one gain in a table of 17 million rows. Indexes and sums that aren't proved safe are checked at run time, apart from the vector kernels' sums, whose bounds are given in comments and tested with the largest values.
+The proofs go through the vector code, so they also show that no sum which reaches an answer wraps, and that the scores' two dot products give their three differences back.
+
+Where the proofs stop:
+- The claims on `prune`, the report's totals and `Table.multiply` are about calls that return. That those never panic is only tested. Their indexes and plain sums are checked at run time where they aren't proved.
+- A search that made no swaps would meet every claim, so the proofs say that a swap is never bad, and not that a good one is found.
+- Running out of memory isn't covered. Nor is running out of stack in routing a network, which recurses five calls deep.
+- They're about the source, and trust the compiler to pick vector instructions that do the same.
+
+Only tested, against a slow model or by hand, on generated tables and at the edges of the layout:
+- A search with no limit leaves no swap that would help. Its swaps are exactly those of a plain search, and a limit gives the first of them.
+- A saved table loads back the same, in the documented format, and bytes with a wrong size, order or position are refused.
+- `size_in_bytes()`, which `Problem` a call fails with, and the wording of reports and problems.
+
+The tests also compare products, survivors, gains and reports with the model, which shares nothing with rules.stet. test/large.sh checks products, survivors and gains in optimized builds, with and without AVX-512, on tables of up to 4.6 million weights, and one gain in a table of 17 million rows.

@@ -12,6 +12,7 @@ import ./tiles { Tiles, products_up_to, run_width }
 
 // The tiles hold the columns in their new order, but every method takes and gives the caller's.
 pub type Packed { pub readonly rows: Size, pub readonly columns: Size, order: Order, tiles: Tiles }
+  // Multiplication relies on these, so pruning and loading both have to prove them.
   claim @order.is_valid(), @order.listed().size == @columns
   claim @tiles.rows == @rows, @tiles.groups() == @columns.ceil_div(16) * 4
   claim every row in 0..@rows { @tiles.has_sums(row) and are_in_order(@tiles.pairs(row)) }
@@ -137,6 +138,7 @@ fn Packed.multiply_runs(self, input: [i8], edit output: [Int]) {
 }
 
 // A narrow order is applied here, while the inputs are in registers. Any other has been already.
+// `all` is the whole input in the packed order.
 inline fn Packed.multiply_run(
   self,
   run: Size,

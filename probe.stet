@@ -15,7 +15,7 @@ part of scores
 const radix_bits = 6
 const radix = 1 << radix_bits
 
-// This keeps 4,096 d3 within 32 bits.
+// This keeps 4,096 d3 within 32 bits, as `differences_come_back` proves.
 const max_stretch_quads = 512
 
 // The place that the differences are from. For each quad, `lanes` has a lane each of low caps, high

@@ -72,7 +72,8 @@ inline fn prepared(inputs: [i8; vector_size]) -> Vector {
 
 // Multiplies one run of columns by its inputs, which are in the packed order. The first run
 // overwrites the output, and the others add to it. Inputs that only fill up the last slice meet
-// zero weights, so they may be anything.
+// zero weights, so they may be anything, though the proof takes them as zeros. `all_inputs` has
+// every run's.
 pub inline fn Tiles.multiply_run<n>(
   self,
   run: Size,

@@ -25,6 +25,7 @@ const vector_size = block_width * quad_height
 const group_bytes = group_size * quad_height
 
 // A cost is at most 128 for each row, so with this many, four costs add up within 32 bits.
+// proofs/sweep.stet and proofs/trials.stet prove that no cost or price wraps.
 pub const max_height = 1 << 21
 const max_quads = max_height / quad_height
 const max_cost: i32 = 128 * max_height

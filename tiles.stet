@@ -29,7 +29,7 @@ const vector_size = lanes * slice_groups
 
 // A run is as many columns as one network can reorder. A row keeps 512 weights of those, and each
 // of their products is less than 2^15 in magnitude, so the sums for one run never wrap their 32
-// bits.
+// bits. proofs/kernel.stet proves it.
 pub const run_width = network.max_size
 const run_slices = run_width / slice_width
 const run_groups = run_width / group_size
