@@ -35,6 +35,21 @@ test "reordering never loses more than leaving the columns alone" (sample: Sampl
   expect swapped.report.lost() <= unswapped.report.lost() - swapped.report.swaps.size
 }
 
+fn swaps_of(pruning: Pruning) -> List<(Int, Int, Int)> {
+  pruning.report.swaps.map(made => (Int(made.column), Int(made.other_column), Int(made.gain)))
+}
+
+// The claims only say that no swap is bad, so they'd let `prune` stop too soon.
+test "prune makes the plain search's swaps, up to any limit" {
+  rows = drawn_rows(9, 70, each(Mix.all))
+  expected = model.swaps(rows)
+  expect expected.size > 1
+  expect swaps_of(prune(table_of(rows))) == expected
+  for limit in 0..=expected.size + 1 {
+    expect swaps_of(prune(table_of(rows), max_swaps: limit)) == expected.first_items(limit)
+  }
+}
+
 test "pruning a pruned table in its own groups loses nothing more" (sample: Sample) {
   once = prune(table_of(sample.rows()), max_swaps: 0).packed.to_table()
   again = prune(once)
