@@ -32,15 +32,19 @@ fn loss_of(table: Table, group: [Int]) -> Int {
 
 fn group_at(order: [Int], place: Int) -> [Int] { order[place / 4 * 4..].first_items(4) }
 
+fn loss_around(table: Table, order: [Int], places: [Int]) -> Int {
+  places.sum(place => loss_of(table, group_at(order, place)))
+}
+
 fn check_swaps(table: Table, pruning: Pruning) {
   var order = List.filled_by(table.columns, place => place)
   for made in pruning.report.swaps {
     places = [made.column, made.other_column].map(
       column => order.find(column) else panic("no such column")
     )
-    before = places.sum(place => loss_of(table, group_at(order, place)))
+    before = loss_around(table, order, places)
     order.swap(places[0], places[1])
-    after = places.sum(place => loss_of(table, group_at(order, place)))
+    after = loss_around(table, order, places)
     check("a swap reduces the loss by its gain", after < before and before - after == made.gain)
   }
 
@@ -93,6 +97,20 @@ fn check_random(rows: Size, columns: Size, max_swaps: Size?, edit rng: random.Rn
   check_table(Table.new(rows, columns, numbers(rows * columns, edit rng)), max_swaps, edit rng)
 }
 
+// No claim covers the vector code that picks the best swap, so it could miss one.
+fn check_no_swap_is_left(rows: Size, columns: Size, edit rng: random.Rng) {
+  table = Table.new(rows, columns, numbers(rows * columns, edit rng))
+  var order = prune(table).packed.column_order()
+  for one in 0..columns {
+    for other in 0..one / 4 * 4 {
+      before = loss_around(table, order, [one, other])
+      order.swap(one, other)
+      check("no useful swap is left", loss_around(table, order, [one, other]) >= before)
+      order.swap(one, other)
+    }
+  }
+}
+
 // More rows than the search adds up in 32 bits, with the largest costs and gains.
 fn check_tallest() {
   rows = 17_000_000
@@ -114,5 +132,9 @@ fn main() {
   check_tallest()
   check_random(3, 300_001, 50, edit rng)
   check_table(Table.new(17, 270_000, List.filled(17 * 270_000, i8(-128))), 0, edit rng)
+  for (rows, columns) in [(1, 301), (5, 302), (34, 131), (300, 67), (5000, 21)] {
+    check_no_swap_is_left(rows, columns, edit rng)
+  }
+
   Console.print("Every rule held.")
 }
