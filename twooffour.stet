@@ -44,6 +44,8 @@ pub fn prune(original: Table, max_swaps: Size? = none) -> Pruning {
   claim if max_swaps is some(limit) { swaps.size <= limit }
 
   // Nothing is invented or hidden, and the report's losses are the real ones.
+  claim result.report.discarded.rows == original.rows
+  claim result.report.discarded.columns == original.columns
   claim every at, weight in original.weights {
     pruned.weights[at] + result.report.discarded.weights[at] == weight
   }
