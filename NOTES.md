@@ -3,7 +3,8 @@
 ## Open questions about the spec
 - **How wide are the integers?** The spec says "integer weight tables" and "byte shuffles", so weights and inputs are both `i8`. Outputs are 64-bit, so that no table is too wide for an exact answer. Wider weights or inputs would need a second kernel.
 - **What if the columns don't divide by four?** The last group is short. It keeps two weights like any other (or its only one), and its columns can be swapped.
-- **How long are swaps tried?** Until no single swap reduces the loss, or the caller's limit is reached. That needn't be the best of all orders.
+- **How long are swaps tried?** Until no single swap reduces the loss, or the caller's limit is reached. That needn't be the best of all orders. Pruning `to_table()` again usually loses about 1% more, though an order that loses nothing exists.
+- **Should a caller be able to limit the search's time?** `max_swaps` limits the swaps that are made, and not those that are tried, so a very wide table with no useful swap is searched in full. A limit on the swaps that are tried would be a new parameter.
 
 ## Rules that must always hold
 1. Multiplying by the packed table gives exactly what plain multiplication by the pruned table gives, with my inputs in my own column order.

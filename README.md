@@ -61,7 +61,9 @@ These are from bench/main.stet, on one core of a shared Xeon with AVX-512. Times
 
 bench/fleet.stet prunes, saves and loads 400 tables, and multiplies each by 10,000 inputs. It takes 1.6 to 2.4 s there, and under 1 MB of memory.
 
-Without AVX-512, the four larger tables multiply two to three times as fast as dense ones. That still uses the VNNI dot-product instruction, so expect less on a processor that lacks it. On an x86 processor without AVX2, the shuffles run a byte at a time. The search's time grows with the rows times the square of the columns, so give a very wide table a `max_swaps`.
+Without AVX-512, the four larger tables multiply two to three times as fast as dense ones. That still uses the VNNI dot-product instruction, so expect less on a processor that lacks it. On an x86 processor without AVX2, the shuffles run a byte at a time.
+
+The search's time grows with the rows times the square of the columns. `max_swaps` saves time only if the search reaches it, since finding that no swap helps means trying them all. With a limit of 1, a random table of 16 by 400,000 takes 0.05 s, but one that's already pruned, or has only 1s and -1s, takes a minute. Only `max_swaps: 0` is always quick.
 
 ## What's proved, and what's tested
 The promises are the claims on `prune`, `multiply` and `multiply_into`. rules.stet defines their words in plain arithmetic, and proofs/ has the lemmas.

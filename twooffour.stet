@@ -25,7 +25,8 @@ pub data Pruning { packed: Packed, report: Report }
 
 // Swaps columns for as long as that reduces the total magnitude lost, and then keeps the two
 // largest magnitudes in each group of four. The search's time grows with the square of the table's
-// width, so `max_swaps` can stop it early. With 0, the columns stay where they are.
+// width. `max_swaps` stops it after that many swaps, which saves no time if fewer are useful. With
+// 0, there's no search, and the columns stay where they are.
 pub fn prune(original: Table, max_swaps: Size? = none) -> Pruning {
   spec pruned = result.packed.to_table()
   spec grouped = result.packed.column_order()
