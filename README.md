@@ -47,7 +47,7 @@ demo/main.stet prunes a small vibration classifier. Build it with `stet build de
 A wrong size, or bytes that aren't a valid packed table, fail with a `Problem`.
 
 ## Size and speed
-A group takes 20 bits in place of 32. In memory, a row is rounded up to 16 columns, and has four more bytes for each 1,024. Up to 1,024 columns, the column order takes at most a byte and a half for each, with their number rounded up to a power of two and at least 64. Above that it takes two bytes for each, and more above 65,536. So **a table with only a few rows or columns may not shrink**. Compare `size_in_bytes()`, and try `max_swaps: 0`, which needs no order.
+A group takes 20 bits in place of 32. In memory, a row takes eight bytes for each 16 columns, four for each 32 and four for each 1,024, with each count rounded up, and a table takes up to 60 more. Up to 1,024 columns, the column order takes at most a byte and a half for each, with their number rounded up to a power of two and at least 64. Above that it takes two bytes for each, and more above 65,536. So **a table with only a few rows or columns may not shrink**, and one with up to 24 columns never does in memory. Compare `size_in_bytes()`, and try `max_swaps: 0`, which needs no order.
 
 These are from bench/main.stet, on one core of a shared Xeon with AVX-512. Times vary by up to half between runs. "Dense" is `Table.multiply`, a plain loop that the compiler vectorizes.
 
