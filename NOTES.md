@@ -2,6 +2,7 @@
 
 ## Open questions about the spec
 - **Must the smallest tables take less room too?** The spec is for small classifiers, but the layout was tuned for speed first. A reordered table of 4 by 32 takes 208 bytes in memory and 134 saved, where the dense one takes 128. Swaps are made whatever their order costs to store, so one of 4 by 64 takes 288 bytes with them and 224 without, against 256. The alternative is a tighter and slower layout for small tables.
+- **Should saved bytes have a checksum?** They have none. In a table of 8 by 64, 71% of single flipped bits load as another table, with no warning. The alternative is a format version 2 with four more bytes, which older programs couldn't load.
 - **How wide are the integers?** The spec says "integer weight tables" and "byte shuffles", so weights and inputs are both `i8`. Outputs are 64-bit, so that no table is too wide for an exact answer. Wider weights or inputs would need a second kernel.
 - **What if the columns don't divide by four?** The last group is short. It keeps two weights like any other (or its only one), and its columns can be swapped.
 - **How long are swaps tried?** Until no single swap reduces the loss, or the caller's limit is reached. That needn't be the best of all orders. Pruning `to_table()` again usually loses about 1% more, though an order that loses nothing exists.

@@ -40,11 +40,13 @@ demo/main.stet prunes a small vibration classifier. Build it with `stet build de
 | `packed.to_table()` | Gives the pruned table, in your column order. |
 | `packed.column_order()` | Lists your columns as they were grouped, four at a time. |
 | `packed.size_in_bytes()` | Says how much memory the packed table's contents take. |
-| `packed.to_bytes()`, `Packed.from_bytes(bytes)` | Save and load it. saved.stet describes the format, which has no checksum. |
+| `packed.to_bytes()`, `Packed.from_bytes(bytes)` | Save and load it. saved.stet describes the format. |
 | `report.lost()`, `report.lost_without_swaps()` | Give the total magnitude discarded, and what it would have been in your order. |
 | `report.discarded`, `report.lost_by_row`, `report.swaps` | Have every discarded weight in its place, each row's loss, and each swap with its gain. |
 
-A wrong size, or bytes that aren't a valid packed table, fail with a `Problem`.
+A wrong size, or bytes that aren't a valid packed table, fail with a `Problem`. The exceptions are a table's `row(n)` and `with_weights(weights)`, which panic if there's no such row or the count of weights is wrong.
+
+**The saved bytes have no checksum.** Most damage to them loads without complaint, as another table, so check them yourself if they could be damaged on the way.
 
 ## Size and speed
 A group takes 20 bits in place of 32. In memory, a row takes eight bytes for each 16 columns, four for each 32 and four for each 1,024, with each count rounded up, and a table takes up to 60 more. Up to 1,024 columns, the column order takes at most a byte and a half for each, with their number rounded up to a power of two and at least 64. Above that it takes two bytes for each, and more above 65,536. So **a table with only a few rows or columns may not shrink**, and one with up to 24 columns never does in memory. Compare `size_in_bytes()`, and try `max_swaps: 0`, which needs no order.

@@ -23,7 +23,8 @@ pub data Report {
   // The sum of the magnitudes in the original table.
   total_magnitude: Int,
 
-  // The magnitude that each row lost. Its output is off by at most this times the largest input.
+  // The magnitude that each row lost. Its output is off by at most this times the largest magnitude
+  // in the input.
   lost_by_row: List<Int>,
 
   // The swaps that were accepted, in the order they were made.
