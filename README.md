@@ -71,7 +71,7 @@ The search's time grows with the rows times the square of the columns. `max_swap
 The promises are the claims on `prune`, `multiply` and `multiply_into`. rules.stet defines their words in plain arithmetic, and proofs/ has the lemmas.
 
 Proved, for every table and input:
-- **Multiplication is exact.** `multiply` and `multiply_into` give plain multiplication by `to_table()`, in your column order, whether the table was pruned here or loaded from bytes. They fail only if a size is wrong, and then leave your output alone. They never panic, and `multiply_into` never allocates.
+- **Multiplication is exact.** `multiply` and `multiply_into` give plain multiplication by `to_table()`, in your column order, whether the table was pruned here or loaded from bytes. That a loaded table is the one that was saved is only tested. The two calls fail only if a size is wrong, and then leave your output alone. They never panic, and `multiply_into` never allocates.
 - **The right weights survive.** `column_order()` has each of your columns once. In `to_table()`, each of its groups has two of your weights unchanged (or its only one), and zeros for the rest. No discarded weight is larger in magnitude than a kept one, and a tie goes to the earlier.
 - **Every swap reduces the total magnitude lost,** by exactly the gain that's reported. The reported swaps are all that lead from your order to `column_order()`, there are at most `max_swaps`, and the search can't go on forever.
 - **The report hides nothing.** What's kept and what's discarded add up to your table. Its counts, its losses by row and in all, and the loss without swaps are the real ones.
@@ -82,14 +82,16 @@ Proved, for every table and input:
 The proofs go through the vector code, so they also show that no sum which reaches an answer wraps, and that the scores' two dot products give their three differences back.
 
 Where the proofs stop:
-- The claims on `prune`, the report's totals and `Table.multiply` are about calls that return. That those never panic is only tested. Their indexes and plain sums are checked at run time where they aren't proved.
+- The claims on `prune`, the report's totals and `Table.multiply` are about calls that return, and `to_bytes` has none. That those never panic is only tested. Their indexes and plain sums are checked at run time where they aren't proved.
 - A search that made no swaps would meet every claim, so the proofs say that a swap is never bad, and not that a good one is found.
 - Running out of memory isn't covered. Nor is running out of stack in routing a network, which recurses five calls deep.
-- They're about the source, and trust the compiler to pick vector instructions that do the same.
+- They're about the source, and trust the compiler to pick vector instructions that do the same. That's only tested on x86.
+- That `multiply_into` never allocates is checked in this package's own native build. To check it in yours, put `claim never allocates` on the function that calls it.
+- `must not panic` in your program refuses calls to `multiply`, `multiply_into` and `from_bytes`, since it doesn't use their claims. `claim never panics except ["deep recursion"]` on your own function does.
 
 Only tested, against a slow model or by hand, on generated tables and at the edges of the layout:
 - A search with no limit leaves no swap that would help. Its swaps are exactly those of a plain search, and a limit gives the first of them.
 - A saved table loads back the same, in the documented format, and bytes with a wrong size, order or position are refused.
 - `size_in_bytes()`, which `Problem` a call fails with, and the wording of reports and problems.
 
-The tests also compare products, survivors, gains and reports with the model, which shares nothing with rules.stet. test/large.sh checks products, survivors and gains in optimized builds, with and without AVX-512, on tables of up to 4.6 million weights, and one gain in a table of 17 million rows.
+The tests also compare products, survivors, gains and reports with the model, which shares nothing with rules.stet. test/large.sh checks products, survivors and gains in optimized builds, with and without AVX-512, on tables of up to 4.6 million weights, and one gain in a table of 17 million rows. On smaller tables, it checks that those builds leave no useful swap.
