@@ -192,3 +192,14 @@ test "whatever is accepted with one byte changed still multiplies exactly" {
     expect packed.multiply(given) == packed.to_table().multiply(given)
   }
 }
+
+// The README's table, in the order that pruning gives it.
+fn small_table() -> Packed {
+  packed_in([[9, -8, 7, 1, 0, 2, 0, 3], [-128, 127, 90, 0, 4, 0, 0, 5]], [4, 1, 2, 3, 0, 5, 6, 7])
+}
+
+test "a saved weight that flips from 3 to 131 is refused" {
+  var saved = small_table().to_bytes()
+  saved[saved.find_bytes([9, 7, 3]).map(at => at + 2) else panic("3 is saved after 9 and 7")] = 131
+  expect Packed.from_bytes(saved) fails :damaged(_)
+}
