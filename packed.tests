@@ -203,3 +203,28 @@ test "a saved weight that flips from 3 to 131 is refused" {
   saved[saved.find_bytes([9, 7, 3]).map(at => at + 2) else panic("3 is saved after 9 and 7")] = 131
   expect Packed.from_bytes(saved) fails :damaged(_)
 }
+
+fn is_refused(bytes: [u8]) -> Bool {
+  _ = Packed.from_bytes(bytes) catch _ { return true }
+  false
+}
+
+test "a saved table with any one byte changed is refused" (sample: Sample, flips: u8) {
+  for columns in orders_to_try(sample.width) {
+    var saved = packed_in(sample.rows().first_items(4), columns).to_bytes()
+    for at in 0..saved.size {
+      saved[at] ^= flips
+      expect is_refused(saved) == (flips != 0)
+      saved[at] ^= flips
+    }
+  }
+}
+
+test "a saved table with wider damage is refused" (sample: Sample) {
+  saved = packed_in(sample.rows(), shuffled(sample.width, sample.seed)).to_bytes()
+  var damaged = copy saved, rng = random.new(sample.seed)
+  for _ in 0..20 {
+    damaged[rng.below(saved.size)] = u8(rng.below(256))
+    expect is_refused(damaged) == (damaged != saved)
+  }
+}
