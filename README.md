@@ -40,13 +40,38 @@ demo/main.stet prunes a small vibration classifier. Build it with `stet build de
 | `packed.to_table()` | Gives the pruned table, in your column order. |
 | `packed.column_order()` | Lists your columns as they were grouped, four at a time. |
 | `packed.size_in_bytes()` | Says how much memory the packed table's contents take. |
-| `packed.to_bytes()`, `Packed.from_bytes(bytes)` | Save and load it. saved.stet describes the format. |
+| `packed.to_bytes()`, `Packed.from_bytes(bytes)` | Save and load it, in the format below. |
 | `report.lost()`, `report.lost_without_swaps()` | Give the total magnitude discarded, and what it would have been in your order. |
 | `report.discarded`, `report.lost_by_row`, `report.swaps` | Have every discarded weight in its place, each row's loss, and each swap with its gain. |
 
 A wrong size, or bytes that aren't a valid packed table, fail with a `Problem`. The exceptions are a table's `row(n)` and `with_weights(weights)`, which panic if there's no such row or the count of weights is wrong.
 
-**The saved bytes have no checksum.** Most damage to them loads without complaint, as another table, so check them yourself if they could be damaged on the way.
+## Limits
+- Weights and inputs are 8-bit, and outputs are 64-bit, so no table is too wide for an exact answer.
+- If the columns don't divide by four, the last group is short. It keeps two weights like any other (or its only one), and its columns can be swapped.
+- The search ends where no single swap helps, which needn't be the best of all orders. Pruning `to_table()` again usually loses about 1% more, though an order that loses nothing exists.
+- The search has no limit on its time, and a table with few rows may not shrink in memory, where the layout is made for speed. "Size and speed" has the figures for both.
+
+## The saved format
+`to_bytes` writes version 2, which has a checksum. `from_bytes` refuses it if any one byte has changed, or if bytes are missing from its end or added there. Wider random damage slips through about once in four billion times. The checksum is against accidents, and doesn't stop a forger.
+
+| Bytes | What they hold |
+|-|-|
+| 0 to 3 | "2of4", in ASCII |
+| 4 | The version, 2 |
+| 5 to 12 | The count of rows, big-endian, with every bit inverted |
+| 13 to 20 | The count of columns, in the same way |
+| 21 | 1 if the columns are reordered, or else 0 |
+| If they are | The order: the number of the column in each place, big-endian, in as few bytes as the last column's number takes |
+| For each row | Every group's first survivor, then every group's second, and then their positions |
+| The last 4 | The CRC-32 of all the bytes before them, little-endian. It's the one that zlib and PNG use |
+
+- Columns, places and groups count from 0. A group is four places in a row, and the last may be short. Both counts are at least 1, and an order has each column once.
+- A survivor is a byte in two's complement. Its position is its place in its group, from 0 to 3, and the first survivor's is lower than the second's.
+- A group's positions take four bits, with the first survivor's in the low two. An even group has a byte's low four bits, and the next group has its high four. A row's spare bits are written as zeros, and ignored.
+- In a short group, only the second survivor may stand past the last column, and then it has to be 0.
+
+Version 1 still loads, and saving it again writes version 2. It has 1 in byte 4, and its counts aren't inverted. **It has no checksum, so most damage to it loads as another table.** Version 2's counts are impossible in version 1, which keeps damage to byte 4 from getting around the checksum. Any other version is refused as unknown.
 
 ## Size and speed
 A group takes 20 bits in place of 32. In memory, a row takes eight bytes for each 16 columns, four for each 32 and four for each 1,024, with each count rounded up, and a table takes up to 60 more. Up to 1,024 columns, the column order takes at most a byte and a half for each, with their number rounded up to a power of two and at least 64. Above that it takes two bytes for each, and more above 65,536. So **a table with only a few rows or columns may not shrink**, and one with up to 24 columns never does in memory. Compare `size_in_bytes()`, and try `max_swaps: 0`, which needs no order.

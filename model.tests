@@ -96,8 +96,40 @@ fn best_swap(rows: Rows, order: [Int], group: Int) -> (Int, Int, Int)? {
   if best.2 > 0 { best } else { none }
 }
 
-// The rows of the saved form, in saved.stet's words. A short group is filled up with zeros.
-pub fn saved_rows(rows: Rows, order: [Int]) -> List<u8> {
+// The saved form, in README.md's words.
+pub fn saved(rows: Rows, order: [Int], version: u8) -> List<u8> {
+  var bytes = concat(["2of4", [version]])
+  for count in [rows.size, order.size] {
+    bytes.extend(u64(count).be_bytes().map(byte => if version == 2 { 255 - byte } else { byte }))
+  }
+
+  bytes.push(if order.is_sorted() { 0 } else { 1 })
+  if not order.is_sorted() { bytes.extend(saved_order(order)) }
+  bytes.extend(saved_rows(rows, order))
+  if version == 2 { with_checksum(bytes) } else { bytes }
+}
+
+fn saved_order(order: [Int]) -> List<u8> {
+  var width = 0
+  while 1 << width < order.size { width += 1 }
+  order.flat_map(column => copy u64(column).be_bytes().last_items(width.ceil_div(8)))
+}
+
+// Appends the CRC-32, which is worked out a bit at a time.
+pub fn with_checksum(bytes: [u8]) -> List<u8> {
+  var register: u32 = 0xffff_ffff
+  for byte in bytes {
+    register ^= byte
+    for _ in 0..8 { register = (register >> 1) ^ ((register & 1) * 0xedb8_8320) }
+  }
+
+  concat([bytes, (~register).le_bytes()])
+}
+
+expect with_checksum("123456789").last_items(4) == [0x26, 0x39, 0xf4, 0xcb]
+
+// A short group is filled up with zeros.
+fn saved_rows(rows: Rows, order: [Int]) -> List<u8> {
   var bytes = List<u8>()
   for row in rows {
     var firsts = List<u8>(), seconds = List<u8>(), positions = List<u8>()

@@ -1,6 +1,7 @@
 // A pruned table in its packed form.
 part saved, proofs/packed
 
+import crc { crc32 }
 import ./network
 import ./order { Order }
 import ./problem { Problem }

@@ -104,8 +104,8 @@ test "multiply_into overwrites its output, unless a size is wrong" {
   expect output == [7, -1]
 }
 
-// Two rows of five columns, in the order 4, 1, 2, 3, 0. Later versions have to go on reading this.
-const saved_sample: List<u8> = [
+// Two rows of five columns, in the order 4, 1, 2, 3, 0. Later versions have to go on reading these.
+const version_1_sample: List<u8> = [
   '2', 'o', 'f', '4', 1,
   0, 0, 0, 0, 0, 0, 0, 2,
   0, 0, 0, 0, 0, 0, 0, 5,
@@ -114,34 +114,52 @@ const saved_sample: List<u8> = [
   7, 0x80, 6, 0, 0b0100_0100,
 ]
 
+const version_2_sample: List<u8> = [
+  '2', 'o', 'f', '4', 2,
+  0xff, 0xff, 0xff, 0xff, 0xff, 0xff, 0xff, 0xfd,
+  0xff, 0xff, 0xff, 0xff, 0xff, 0xff, 0xff, 0xfa,
+  1, 4, 1, 2, 3, 0,
+  0xfd, 9, 4, 0, 0b0100_1110,
+  7, 0x80, 6, 0, 0b0100_0100,
+  0x40, 0x41, 0xbe, 0x55,
+]
+
 test "the saved format is the documented one" {
   packed = packed_in([[9, 2, -3, 4, 1], [-128, 6, 0, 5, 7]], [4, 1, 2, 3, 0])
-  expect packed.to_bytes() == saved_sample
-  expect Packed.from_bytes(saved_sample) == packed
+  expect packed.to_bytes() == version_2_sample
+  expect Packed.from_bytes(version_2_sample) == packed
+  expect Packed.from_bytes(version_1_sample) == packed
 }
 
 fn expect_saved_as_documented(rows: model.Rows) {
   for columns in orders_to_try(rows[0].size) {
     packed = packed_in(rows, columns)
     saved = packed.to_bytes()
-    rows_start = size_before_rows(columns.size, not columns.is_sorted())
-    expect saved[rows_start..] == model.saved_rows(rows, columns)
+    expect saved == model.saved(rows, columns, 2)
     expect Packed.from_bytes(saved) == packed
+    expect Packed.from_bytes(model.saved(rows, columns, 1)) == packed
   }
 }
 
-test "rows are saved as the model saves them" (sample: Sample) {
+test "a table is saved as the model saves it, and loads from either version" (sample: Sample) {
   expect_saved_as_documented(sample.rows())
 }
 
-test "rows are saved as the model saves them across bands and runs" {
+test "a table is saved as the model saves it across bands and runs" {
   expect_saved_as_documented(drawn_rows(each(2, 65), run_width + each(0, 1, 37), :uniform))
 }
 
+// Changes a byte as a faulty writer would, which leaves any checksum right.
+fn miswritten(saved: [u8], at: Size, byte: u8) -> List<u8> {
+  var bytes = copy saved
+  bytes[at] = byte
+  if saved[4] == 2 { model.with_checksum(bytes[..bytes.size - 4]) } else { bytes }
+}
+
 test "an impossible position is refused in any group" {
-  var saved = packed_as_given(drawn_rows(1, 280, :uniform)).to_bytes()
-  saved[saved.size - each(1..=35)] = each(u8(0b0100_0101), u8(0b0011_0100))
-  expect Packed.from_bytes(saved) fails :damaged(:bad_position)
+  saved = model.saved(drawn_rows(1, 280, :uniform), List.filled_by(280, place => place), each(1, 2))
+  bytes = miswritten(saved, header_size + 140 + each(0..35), each(0b0100_0101, 0b0011_0100))
+  expect Packed.from_bytes(bytes) fails :damaged(:bad_position)
 }
 
 test "a saved table reads back the same" (sample: Sample) {
@@ -153,41 +171,64 @@ test "a saved table reads back the same" (sample: Sample) {
 
 test "a saved order reads back at each of its widths" {
   (width, bytes_each) = each((256, 1), (260, 2), (65_536, 2), (65_540, 3))
-  packed = packed_in(drawn_rows(1, width, :uniform), shuffled(width, 1))
+  (rows, columns) = (drawn_rows(1, width, :uniform), shuffled(width, 1))
+  packed = packed_in(rows, columns)
   saved = packed.to_bytes()
-  expect saved.size == header_size + width * bytes_each + (width / 4 * 20).ceil_div(8)
+  expect saved.size == header_size + width * bytes_each + (width / 4 * 20).ceil_div(8) + 4
   expect Packed.from_bytes(saved) == packed
+  expect Packed.from_bytes(model.saved(rows, columns, 1)) == packed
 }
 
-fn sample_with(at: Size, byte: u8) -> List<u8> {
-  var bytes = saved_sample
-  bytes[at] = byte
-  bytes
+fn load_with(saved: [u8], at: Size, byte: u8) -> Packed {
+  Packed.from_bytes(miswritten(saved, at, byte))
 }
 
-test "damaged bytes are refused" {
-  expect Packed.from_bytes(sample_with(0, 'x')) fails :not_a_packed_table
-  expect Packed.from_bytes(sample_with(4, 2)) fails :unknown_version(2)
-  expect Packed.from_bytes(sample_with(12, 0)) fails :empty_table
-  expect Packed.from_bytes(sample_with(each(5, 6, 13, 14), 0xff)) fails :damaged(:wrong_size)
-  expect Packed.from_bytes(saved_sample + [0]) fails :damaged(:wrong_size)
-  expect Packed.from_bytes(sample_with(21, 2)) fails :damaged(:bad_order)
-  expect Packed.from_bytes(sample_with(22, 1)) fails :damaged(:bad_order)
-  expect Packed.from_bytes(sample_with(22, 5)) fails :damaged(:bad_order)
-  expect Packed.from_bytes(sample_with(31, 0b0100_1010)) fails :damaged(:bad_position)
-  expect Packed.from_bytes(sample_with(31, 0b1001_1110)) fails :damaged(:bad_position)
-  expect Packed.from_bytes(sample_with(30, 1)) fails :damaged(:bad_position)
+test "impossible bytes of version 1 are refused" {
+  saved = version_1_sample
+  expect load_with(saved, 0, 'x') fails :not_a_packed_table
+  expect load_with(saved, 4, 2) fails :damaged(:wrong_size)
+  expect load_with(saved, 12, 0) fails :empty_table
+  expect load_with(saved, each(5, 6, 13, 14), 0xff) fails :damaged(:wrong_size)
+  expect Packed.from_bytes(saved + [0]) fails :damaged(:wrong_size)
+  expect load_with(saved, 21, 2) fails :damaged(:bad_order)
+  expect load_with(saved, 22, 1) fails :damaged(:bad_order)
+  expect load_with(saved, 22, 5) fails :damaged(:bad_order)
+  expect load_with(saved, 31, 0b0100_1010) fails :damaged(:bad_position)
+  expect load_with(saved, 31, 0b1001_1110) fails :damaged(:bad_position)
+  expect load_with(saved, 30, 1) fails :damaged(:bad_position)
+}
+
+test "impossible bytes of version 2 are refused, even with the right checksum" {
+  saved = version_2_sample
+  expect load_with(saved, 0, 'x') fails :not_a_packed_table
+  expect load_with(saved, each(12, 20), 0xff) fails :empty_table
+  expect load_with(saved, each(5, 6, 12, 13, 14, 20), 0) fails :damaged(:wrong_size)
+  expect Packed.from_bytes(model.with_checksum(saved)) fails :damaged(:wrong_size)
+  expect load_with(saved, 21, 2) fails :damaged(:bad_order)
+  expect load_with(saved, 22, 1) fails :damaged(:bad_order)
+  expect load_with(saved, 22, 5) fails :damaged(:bad_order)
+  expect load_with(saved, 31, 0b0100_1010) fails :damaged(:bad_position)
+  expect load_with(saved, 31, 0b1001_1110) fails :damaged(:bad_position)
+  expect load_with(saved, 30, 1) fails :damaged(:bad_position)
+}
+
+test "any other version is unknown, however little follows it" {
+  version = u8(each(0, 3, 255))
+  bytes = miswritten(version_2_sample, 4, version)
+  expect Packed.from_bytes(bytes[..each(5..=bytes.size)]) fails :unknown_version(version)
 }
 
 test "bytes that are cut short are refused" {
-  expect Packed.from_bytes(saved_sample[..each(4..saved_sample.size)]) fails :damaged(:wrong_size)
+  saved = each(version_1_sample, version_2_sample)
+  expect Packed.from_bytes(saved[..each(4..saved.size)]) fails :damaged(:wrong_size)
 }
 
-test "whatever is accepted with one byte changed still multiplies exactly" {
+test "whatever is accepted with one byte miswritten still multiplies exactly" {
   input: List<i8> = [3, -128, 127, 50, -7]
-  at = each(0..saved_sample.size)
+  saved = each(version_1_sample, version_2_sample)
+  at = each(0..saved.size)
   for byte in 0..256 {
-    packed = Packed.from_bytes(sample_with(at, u8(byte))) catch _ { continue }
+    packed = load_with(saved, at, u8(byte)) catch _ { continue }
     given = input.first_items(packed.columns)
     expect packed.multiply(given) == packed.to_table().multiply(given)
   }
@@ -201,7 +242,7 @@ fn small_table() -> Packed {
 test "a saved weight that flips from 3 to 131 is refused" {
   var saved = small_table().to_bytes()
   saved[saved.find_bytes([9, 7, 3]).map(at => at + 2) else panic("3 is saved after 9 and 7")] = 131
-  expect Packed.from_bytes(saved) fails :damaged(_)
+  expect Packed.from_bytes(saved) fails :damaged(:bad_checksum)
 }
 
 fn is_refused(bytes: [u8]) -> Bool {
@@ -227,4 +268,33 @@ test "a saved table with wider damage is refused" (sample: Sample) {
     damaged[rng.below(saved.size)] = u8(rng.below(256))
     expect is_refused(damaged) == (damaged != saved)
   }
+}
+
+test "a changed weight is blamed on the checksum, even in a short group's empty place" {
+  var saved = version_2_sample
+  saved[27 + each(0, 5) + each(0..4)] ^= each(0x01, 0x80, 0xff)
+  expect Packed.from_bytes(saved) fails :damaged(:bad_checksum)
+}
+
+test "the small table is refused with any byte changed to any other value" {
+  saved = small_table().to_bytes()
+  at = each(0..saved.size)
+  for flips in 1..256 {
+    var damaged = copy saved
+    damaged[at] ^= u8(flips)
+    expect is_refused(damaged)
+  }
+}
+
+test "the small table is refused with bytes missing or added" {
+  saved = small_table().to_bytes()
+  expect is_refused(saved[..each(0..saved.size)])
+  expect Packed.from_bytes(saved + [0]) fails :damaged(:wrong_size)
+}
+
+// With four columns, an order of version 1 is as long as a checksum, so the sizes would agree.
+test "damage can't pass a table off as version 1" {
+  var saved = packed_as_given([[1, 0, 0, 0], [0, 0, 3, 2]]).to_bytes()
+  (saved[4], saved[21]) = (1, 1)
+  expect Packed.from_bytes(saved) fails :damaged(:wrong_size)
 }

@@ -13,6 +13,7 @@ pub table Damage | description: Str {
   wrong_size     | "its size doesn't match its header"
   bad_order      | "its column order is invalid"
   bad_position   | "a weight has an impossible position"
+  bad_checksum   | "its checksum doesn't match"
 }
 
 pub Problem is Shown {

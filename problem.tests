@@ -8,4 +8,5 @@ test message {
   :not_a_packed_table          => "these bytes aren't a packed table"
   :unknown_version(9)          => "the packed table has the unknown format version 9"
   :damaged(:bad_order)         => "the packed table is damaged: its column order is invalid"
+  :damaged(:bad_checksum)      => "the packed table is damaged: its checksum doesn't match"
 }

@@ -1,35 +1,40 @@
 // A packed table as bytes, so that it can be pruned on one machine and used on another. The format
-// doesn't depend on how the tiles lie in memory. Its numbers are big-endian:
-//
-//     "2of4", and the version 1, in a byte
-//     the counts of rows and of columns, in 8 bytes each
-//     1 if the columns are reordered or else 0, in a byte
-//     if they are, the column in each place, in as few bytes as the last column's number takes
-//     for each row: every group's first survivor, then every group's second, and then their
-//       positions, with an even group's in a byte's low four bits and the next one's in its high four
+// doesn't depend on how the tiles lie in memory. README.md describes it, for other programs to
+// read.
 part of packed
 
 const magic = "2of4"
-const version = 1
 const header_size = 22
+
+// Version 1 is only read.
+table Version | checksum_size: Size {
+  one         | 0
+  two         | 4
+}
+
+data Header { version: Version, rows: Size, columns: Size, is_reordered: Bool }
 
 fn bytes_per_column(columns: Size) -> Size { (columns - 1).bit_width().ceil_div(8) }
 
-fn size_before_rows(columns: Size, is_reordered: Bool) -> Int {
-  header_size + if is_reordered { columns * bytes_per_column(columns) } else { 0 }
+fn Header.rows_start(self) -> Int {
+  header_size + if @is_reordered { @columns * bytes_per_column(@columns) } else { 0 }
 }
 
 fn row_size(groups: Size) -> Int { 2 * groups + groups.ceil_div(2) }
 
 pub fn Packed.to_bytes(self) -> List<u8> {
   is_reordered = @order is not :unchanged(_)
+  header = Header { version: :two, rows: @rows, columns: @columns, is_reordered }
   groups = @columns.ceil_div(group_size)
   var out = List<u8>()
-  out.reserve_exact(size_before_rows(@columns, is_reordered) + @rows * row_size(groups))
+  out.reserve_exact(header.rows_start() + @rows * row_size(groups) + header.version.checksum_size)
   out.extend(magic)
-  out.push(version)
-  out.put_be64(u64(@rows))
-  out.put_be64(u64(@columns))
+  out.push(2)
+
+  // The counts are inverted so that version 1 finds them impossible. Otherwise damage to the
+  // version's byte could get a table loaded without a look at its checksum.
+  out.put_be64(~u64(@rows))
+  out.put_be64(~u64(@columns))
   out.push(if is_reordered { 1 } else { 0 })
   if is_reordered {
     for column in @column_order() {
@@ -44,6 +49,7 @@ pub fn Packed.to_bytes(self) -> List<u8> {
     write_row(pairs, groups, edit out.last_items(row_size(groups)))
   }
 
+  out.put_le32(crc32(0, out))
   out
 }
 
@@ -60,25 +66,21 @@ simd fn write_row(pairs: RowPairs, groups: Size, edit bytes: [u8]) {
   if groups % 2 == 1 { positions[groups / 2] = pairs.positions[groups - 1] }
 }
 
-// Checks everything that multiplication relies on. There's no checksum, so a changed weight passes.
+// Checks everything that multiplication relies on, even if the checksum is right. Version 1 has no
+// checksum, so a changed weight passes there.
 pub fn Packed.from_bytes(bytes: [u8]) -> Packed fails Problem {
   claim never panics except ["deep recursion"]
   claim terminates
 
-  if not bytes.starts_with(magic) { fail :not_a_packed_table }
-  if bytes.size < header_size { fail :damaged(:wrong_size) }
-  if bytes[4] != version { fail :unknown_version(bytes[4]) }
-
-  rows = Size.of(bytes.load_be64(5)) else fail :damaged(:wrong_size)
-  columns = Size.of(bytes.load_be64(13)) else fail :damaged(:wrong_size)
-  if rows == 0 or columns == 0 { fail :empty_table }
-  if bytes[21] > 1 { fail :damaged(:bad_order) }
-
   // The size is checked before anything is allocated, so a false header can't fill the memory.
-  is_reordered = bytes[21] == 1
+  header = read_header(bytes)
+  Header { version, rows, columns, is_reordered } = header
   groups = columns.ceil_div(group_size)
-  rows_start = size_before_rows(columns, is_reordered)
-  if rows.checked_mul(row_size(groups)) != bytes.size - rows_start { fail :damaged(:wrong_size) }
+  (rows_start, rows_end) = (header.rows_start(), bytes.size - version.checksum_size)
+  if rows.checked_mul(row_size(groups)) != rows_end - rows_start { fail :damaged(:wrong_size) }
+  if version is :two and bytes.load_le32(rows_end) != crc32(0, bytes[..rows_end]) {
+    fail :damaged(:bad_checksum)
+  }
 
   order: Order = if is_reordered {
     read_order(bytes[header_size..rows_start], columns)
@@ -100,6 +102,27 @@ pub fn Packed.from_bytes(bytes: [u8]) -> Packed fails Problem {
   }
 
   Packed { rows, columns, order, tiles }
+}
+
+fn read_header(bytes: [u8]) -> Header fails Problem {
+  if not bytes.starts_with(magic) { fail :not_a_packed_table }
+  number = bytes.get(4) else fail :damaged(:wrong_size)
+  version: Version = match number {
+    1 => :one
+    2 => :two
+    else => fail :unknown_version(number)
+  }
+
+  if bytes.size < header_size { fail :damaged(:wrong_size) }
+  rows = read_count(bytes.load_be64(5), version)
+  columns = read_count(bytes.load_be64(13), version)
+  if rows == 0 or columns == 0 { fail :empty_table }
+  if bytes[21] > 1 { fail :damaged(:bad_order) }
+  Header { version, rows, columns, is_reordered: bytes[21] == 1 }
+}
+
+fn read_count(word: u64, version: Version) -> Size fails Problem {
+  Size.of(if version is :one { word } else { ~word }) else fail :damaged(:wrong_size)
 }
 
 fn read_order(bytes: [u8], columns: Size) -> Order fails Problem {

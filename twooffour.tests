@@ -1,4 +1,5 @@
 // The rules in NOTES.md, checked through the calls that a user makes.
+import codec
 import ./model { magnitude }
 import ./samples { Mix, Sample, drawn_rows, table_of }
 
@@ -110,4 +111,33 @@ test "a report prints as a summary" {
 
 test "a table of zeros loses nothing" {
   expect "{prune(table_of([[0, 0, 0, 0]])).report}".contains("Magnitude lost: 0 of 0 (0.0%)")
+}
+
+fn small_table() -> Packed {
+  prune(table_of([[9, -8, 7, 1, 0, 2, 0, 3], [-128, 127, 90, 0, 4, 0, 0, 5]])).packed
+}
+
+test "the small table is saved in version 2, and loads with its order" {
+  saved = small_table().to_bytes()
+  expect saved.starts_with("2of4") and saved[4] == 2 and saved.size <= 44
+  loaded = Packed.from_bytes(saved)
+  expect loaded.column_order() == [4, 1, 2, 3, 0, 5, 6, 7]
+  expect loaded.multiply([1, 2, 3, 4, 5, 6, 7, 8]) == [38, 436]
+}
+
+fn small_table_in_version_1() -> List<u8> {
+  hex = "326f66340100000000000000020000000000000008010401020300050607f8090703c97f805a05c9"
+  codec.from_hex(hex) else panic("it's hexadecimal")
+}
+
+test "a table of version 1 loads, and is saved again in version 2" {
+  loaded = Packed.from_bytes(small_table_in_version_1())
+  expect loaded == small_table()
+  expect loaded.to_bytes() == small_table().to_bytes()
+}
+
+test "version 1 has no checksum, so a changed weight still loads" {
+  var saved = small_table_in_version_1()
+  saved[33] = 0x83
+  expect Packed.from_bytes(saved).multiply([1, 2, 3, 4, 5, 6, 7, 8]) == [-986, 436]
 }
