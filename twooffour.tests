@@ -141,3 +141,18 @@ test "version 1 has no checksum, so a changed weight still loads" {
   saved[33] = 0x83
   expect Packed.from_bytes(saved).multiply([1, 2, 3, 4, 5, 6, 7, 8]) == [-986, 436]
 }
+
+// Half of the groups have four large weights, and the other half have none.
+fn striped(rows: Size, columns: Size) -> Table {
+  row = List.filled_by(columns, column => i8(if column % 8 < 4 { 100 } else { 1 }))
+  Table.new(rows, columns, row.repeat(rows))
+}
+
+test "a striped table saves in fewer bytes than the dense one" {
+  (columns, score) = each((1024, 51_200), (65, 3300), (2048, 102_400))
+  pruning = prune(striped(4, columns))
+  expect pruning.report.swaps.size == columns / 8 * 2
+  saved = pruning.packed.to_bytes()
+  expect saved.size < 4 * columns
+  expect Packed.from_bytes(saved).multiply(List.filled(columns, i8(1))) == [score; 4]
+}
