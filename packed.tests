@@ -137,7 +137,9 @@ fn expect_saved_as_documented(rows: model.Rows) {
     saved = packed.to_bytes()
     expect saved == model.saved(rows, columns, 2)
     expect Packed.from_bytes(saved) == packed
-    expect Packed.from_bytes(model.saved(rows, columns, 1)) == packed
+    in_version_1 = model.saved(rows, columns, 1)
+    expect Packed.from_bytes(in_version_1) == packed
+    expect saved.size <= in_version_1.size + 4
   }
 }
 
@@ -297,4 +299,10 @@ test "damage can't pass a table off as version 1" {
   var saved = packed_as_given([[1, 0, 0, 0], [0, 0, 3, 2]]).to_bytes()
   (saved[4], saved[21]) = (1, 1)
   expect Packed.from_bytes(saved) fails :damaged(:wrong_size)
+}
+
+type ClassifierWidth = Int where 64 <= it <= 2048
+
+test "four shuffled rows save in fewer bytes than dense ones" (width: ClassifierWidth) {
+  expect packed_in(drawn_rows(4, width, :uniform), shuffled(width, 1)).to_bytes().size < 4 * width
 }

@@ -23,6 +23,9 @@ fn Header.rows_start(self) -> Int {
 fn row_size(groups: Size) -> Int { 2 * groups + groups.ceil_div(2) }
 
 pub fn Packed.to_bytes(self) -> List<u8> {
+  // A classifier takes less room than the dense one, whatever its order.
+  claim if @rows >= 4 and 64 <= @columns <= 2048 { result.size < @rows * @columns }
+
   is_reordered = @order is not :unchanged(_)
   header = Header { version: :two, rows: @rows, columns: @columns, is_reordered }
   groups = @columns.ceil_div(group_size)
