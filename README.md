@@ -62,16 +62,17 @@ A wrong size, or bytes that aren't a valid packed table, fail with a `Problem`. 
 | 5 to 12 | The count of rows, big-endian, with every bit inverted |
 | 13 to 20 | The count of columns, in the same way |
 | 21 | 1 if the columns are reordered, or else 0 |
-| If they are | The order: the number of the column in each place, big-endian, in as few bytes as the last column's number takes |
+| If they are | The order: the number of the column in each place, in as few bits as the highest column's number takes |
 | For each row | Every group's first survivor, then every group's second, and then their positions |
 | The last 4 | The CRC-32 of all the bytes before them, little-endian. It's the one that zlib and PNG use |
 
 - Columns, places and groups count from 0. A group is four places in a row, and the last may be short. Both counts are at least 1, and an order has each column once.
+- The order's numbers follow each other with no gaps. Each begins with its lowest bit, and bytes are filled from their lowest, so 4, 1, 2, 3, 0 is 0x8c, 0x06. The last byte's spare bits are written as zeros, and ignored.
 - A survivor is a byte in two's complement. Its position is its place in its group, from 0 to 3, and the first survivor's is lower than the second's.
 - A group's positions take four bits, with the first survivor's in the low two. An even group has a byte's low four bits, and the next group has its high four. A row's spare bits are written as zeros, and ignored.
 - In a short group, only the second survivor may stand past the last column, and then it has to be 0.
 
-Version 1 still loads, and saving it again writes version 2. It has 1 in byte 4, and its counts aren't inverted. **It has no checksum, so most damage to it loads as another table.** Version 2's counts are impossible in version 1, which keeps damage to byte 4 from getting around the checksum. Any other version is refused as unknown.
+Version 1 still loads, and saving it again writes version 2. It has 1 in byte 4, its counts aren't inverted, and each number in its order is big-endian, in as few whole bytes as the highest takes. **It has no checksum, so most damage to it loads as another table.** Version 2's counts are impossible in version 1, which keeps damage to byte 4 from getting around the checksum. Any other version is refused as unknown.
 
 ## Size and speed
 A group takes 20 bits in place of 32. In memory, a row takes eight bytes for each 16 columns, four for each 32 and four for each 1,024, with each count rounded up, and a table takes up to 60 more. Up to 1,024 columns, the column order takes at most a byte and a half for each, with their number rounded up to a power of two and at least 64. Above that it takes two bytes for each, and more above 65,536. So **a table with only a few rows or columns may not shrink**, and one with up to 24 columns never does in memory. Compare `size_in_bytes()`, and try `max_swaps: 0`, which needs no order.
@@ -85,6 +86,8 @@ These are from bench/main.stet, on one core of a shared Xeon with AVX-512. Times
 | 64 by 256 | 66% | 21.6% | 17.6% | 0.56 ms | 0.15 µs | 7.5x faster |
 | 256 by 1,024 | 63% | 20.9% | 17.9% | 20 ms | 2.1 µs | 6.9x faster |
 | 1,024 by 4,096 | 63% | 20.8% | 18.3% | 2.3 s | 80 µs | 3.2x faster |
+
+**Saved, a table with at least 4 rows and from 64 to 2,048 columns is always smaller than the dense one.** A saved table takes 26 bytes, 20 bits for each group of each row, and for each column of a reordered table the bits of the highest column's number. Each row and the order are rounded up to whole bytes. So 4 by 1,024 takes at most 3,866 bytes, and no table takes more than four over what it took in version 1.
 
 bench/fleet.stet prunes, saves and loads 400 tables, and multiplies each by 10,000 inputs. It takes 1.6 to 2.4 s there, and under 1 MB of memory.
 

@@ -104,15 +104,26 @@ pub fn saved(rows: Rows, order: [Int], version: u8) -> List<u8> {
   }
 
   bytes.push(if order.is_sorted() { 0 } else { 1 })
-  if not order.is_sorted() { bytes.extend(saved_order(order)) }
+  if not order.is_sorted() { bytes.extend(saved_order(order, version)) }
   bytes.extend(saved_rows(rows, order))
   if version == 2 { with_checksum(bytes) } else { bytes }
 }
 
-fn saved_order(order: [Int]) -> List<u8> {
+fn saved_order(order: [Int], version: u8) -> List<u8> {
   var width = 0
   while 1 << width < order.size { width += 1 }
+  if version == 2 { return in_bits(order, width) }
   order.flat_map(column => copy u64(column).be_bytes().last_items(width.ceil_div(8)))
+}
+
+// Gives each number the same count of bits, and fills each byte from its lowest.
+pub fn in_bits(numbers: [Int], width: Size) -> List<u8> {
+  var bytes = List.filled((numbers.size * width).ceil_div(8), u8(0))
+  for bit in 0..numbers.size * width {
+    bytes[bit / 8] |= u8((numbers[bit / width] >> (bit % width)) & 1) << (bit % 8)
+  }
+
+  bytes
 }
 
 // Appends the CRC-32, which is worked out a bit at a time.

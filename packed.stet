@@ -2,6 +2,7 @@
 part saved, proofs/packed
 
 import crc { crc32 }
+import cursor/low_bits
 import ./network
 import ./order { Order }
 import ./problem { Problem }

@@ -118,10 +118,10 @@ const version_2_sample: List<u8> = [
   '2', 'o', 'f', '4', 2,
   0xff, 0xff, 0xff, 0xff, 0xff, 0xff, 0xff, 0xfd,
   0xff, 0xff, 0xff, 0xff, 0xff, 0xff, 0xff, 0xfa,
-  1, 4, 1, 2, 3, 0,
+  1, 0b10_001_100, 0b0_000_011_0,
   0xfd, 9, 4, 0, 0b0100_1110,
   7, 0x80, 6, 0, 0b0100_0100,
-  0x40, 0x41, 0xbe, 0x55,
+  0xf1, 0x3f, 0xab, 0xdd,
 ]
 
 test "the saved format is the documented one" {
@@ -172,13 +172,21 @@ test "a saved table reads back the same" (sample: Sample) {
 }
 
 test "a saved order reads back at each of its widths" {
-  (width, bytes_each) = each((256, 1), (260, 2), (65_536, 2), (65_540, 3))
+  (width, bits_each) = each((256, 8), (260, 9), (65_536, 16), (65_540, 17))
   (rows, columns) = (drawn_rows(1, width, :uniform), shuffled(width, 1))
   packed = packed_in(rows, columns)
   saved = packed.to_bytes()
-  expect saved.size == header_size + width * bytes_each + (width / 4 * 20).ceil_div(8) + 4
+  expect saved.size
+    == header_size + (width * bits_each).ceil_div(8) + (width / 4 * 20).ceil_div(8) + 4
   expect Packed.from_bytes(saved) == packed
   expect Packed.from_bytes(model.saved(rows, columns, 1)) == packed
+}
+
+// No table that fits in a test has an order this wide.
+test "columns of any width are written as the model writes them" {
+  width = each(1..=56)
+  columns = [(1 << width) - 1, 0, 1 << (width - 1), 1, 0x5a_c3_96_0f_e1_78_2d % (1 << width)]
+  expect order_bytes(columns, width) == model.in_bits(columns, width)
 }
 
 fn load_with(saved: [u8], at: Size, byte: u8) -> Packed {
@@ -207,11 +215,11 @@ test "impossible bytes of version 2 are refused, even with the right checksum" {
   expect load_with(saved, each(5, 6, 12, 13, 14, 20), 0) fails :damaged(:wrong_size)
   expect Packed.from_bytes(model.with_checksum(saved)) fails :damaged(:wrong_size)
   expect load_with(saved, 21, 2) fails :damaged(:bad_order)
-  expect load_with(saved, 22, 1) fails :damaged(:bad_order)
-  expect load_with(saved, 22, 5) fails :damaged(:bad_order)
-  expect load_with(saved, 31, 0b0100_1010) fails :damaged(:bad_position)
-  expect load_with(saved, 31, 0b1001_1110) fails :damaged(:bad_position)
-  expect load_with(saved, 30, 1) fails :damaged(:bad_position)
+  expect load_with(saved, 22, 0b10_001_001) fails :damaged(:bad_order)
+  expect load_with(saved, 22, 0b10_001_101) fails :damaged(:bad_order)
+  expect load_with(saved, 28, 0b0100_1010) fails :damaged(:bad_position)
+  expect load_with(saved, 28, 0b1001_1110) fails :damaged(:bad_position)
+  expect load_with(saved, 27, 1) fails :damaged(:bad_position)
 }
 
 test "any other version is unknown, however little follows it" {
@@ -274,7 +282,7 @@ test "a saved table with wider damage is refused" (sample: Sample) {
 
 test "a changed weight is blamed on the checksum, even in a short group's empty place" {
   var saved = version_2_sample
-  saved[27 + each(0, 5) + each(0..4)] ^= each(0x01, 0x80, 0xff)
+  saved[24 + each(0, 5) + each(0..4)] ^= each(0x01, 0x80, 0xff)
   expect Packed.from_bytes(saved) fails :damaged(:bad_checksum)
 }
 

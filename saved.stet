@@ -14,11 +14,16 @@ table Version | checksum_size: Size {
 
 data Header { version: Version, rows: Size, columns: Size, is_reordered: Bool }
 
-fn bytes_per_column(columns: Size) -> Size { (columns - 1).bit_width().ceil_div(8) }
-
-fn Header.rows_start(self) -> Int {
-  header_size + if @is_reordered { @columns * bytes_per_column(@columns) } else { 0 }
+fn Header.bits_per_column(self) -> Size {
+  needed = (@columns - 1).bit_width()
+  if @version is :one { needed.round_up(8) } else { needed }
 }
+
+fn Header.order_size(self) -> Int {
+  if @is_reordered { (@columns * @bits_per_column()).ceil_div(8) } else { 0 }
+}
+
+fn Header.rows_start(self) -> Int { header_size + @order_size() }
 
 fn row_size(groups: Size) -> Int { 2 * groups + groups.ceil_div(2) }
 
@@ -40,9 +45,7 @@ pub fn Packed.to_bytes(self) -> List<u8> {
   out.put_be64(~u64(@columns))
   out.push(if is_reordered { 1 } else { 0 })
   if is_reordered {
-    for column in @column_order() {
-      out.extend(u64(column).be_bytes().last_items(bytes_per_column(@columns)))
-    }
+    out.extend(order_bytes(@column_order(), header.bits_per_column()))
   }
 
   var pairs = RowPairs.zeros(@tiles.groups())
@@ -54,6 +57,17 @@ pub fn Packed.to_bytes(self) -> List<u8> {
 
   out.put_le32(crc32(0, out))
   out
+}
+
+fn order_bytes(order: [Int], width: Size) -> List<u8> {
+  var writer = low_bits.Writer.new()
+  for column in order {
+    // The writer takes at most 32 bits at a time.
+    writer.put(column, min(width, 32))
+    if width > 32 { writer.put(column >> 32, width - 32) }
+  }
+
+  writer.finish()
 }
 
 simd fn write_row(pairs: RowPairs, groups: Size, edit bytes: [u8]) {
@@ -86,7 +100,7 @@ pub fn Packed.from_bytes(bytes: [u8]) -> Packed fails Problem {
   }
 
   order: Order = if is_reordered {
-    read_order(bytes[header_size..rows_start], columns)
+    read_order(bytes[header_size..rows_start], header)
   } else {
     :unchanged(columns)
   }
@@ -128,25 +142,33 @@ fn read_count(word: u64, version: Version) -> Size fails Problem {
   Size.of(if version is :one { word } else { ~word }) else fail :damaged(:wrong_size)
 }
 
-fn read_order(bytes: [u8], columns: Size) -> Order fails Problem {
-  proved require 1 <= columns <= 1 << 50, bytes.size == columns * bytes_per_column(columns)
+fn read_order(bytes: [u8], header: Header) -> Order fails Problem {
+  proved require header.is_reordered, 1 <= header.columns <= 1 << 50
+  proved require bytes.size == header.order_size()
   claim never panics except ["deep recursion"]
   claim terminates
-  claim if succeeds { result.is_valid() and result.listed().size == columns }
+  claim if succeeds { result.is_valid() and result.listed().size == header.columns }
 
-  width = bytes_per_column(columns)
-  listed = List.filled_by(columns, place => {
-    var column = 0
-    for count, byte in bytes[place * width..(place + 1) * width] {
-      invariant 0 <= column < 1 << (8 * count)
-
-      column = column * 256 + byte
-    }
-
-    column
+  width = header.bits_per_column()
+  listed = List.filled_by(header.columns, place => match header.version {
+    :one => read_big_endian(bytes.chunk(place, width / 8))
+    :two => Int(low_bits.peek_at(bytes, place * width) & ((u64(1) << width) - 1))
   })
 
   Order.of(listed) else fail :damaged(:bad_order)
+}
+
+fn read_big_endian(bytes: [u8]) -> Int {
+  require bytes.size <= 7
+
+  var number = 0
+  for count, byte in bytes {
+    invariant 0 <= number < 1 << (8 * count)
+
+    number = number * 256 + byte
+  }
+
+  number
 }
 
 simd fn read_row(bytes: [u8], columns: Size, edit pairs: RowPairs) fails Problem {
