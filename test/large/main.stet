@@ -119,6 +119,16 @@ fn check_tallest() {
   check("a gain may pass 32 bits", swaps.map(made => Int(made.gain)) == [128 * rows])
 }
 
+// Its count of rows doesn't fit in 20 bits.
+fn check_tall_table_is_saved() {
+  rows = 1_048_577
+  row: List<i8> = [1, 2, 3, 4]
+  packed = prune(Table.new(rows, row.size, row.repeat(rows))).packed
+  loaded = Packed.from_bytes(packed.to_bytes())
+  check("a tall table reads back", loaded == packed)
+  check("a tall table scores the same", loaded.multiply([1, 1, 1, 1]) == List.filled(rows, 7))
+}
+
 fn main() {
   var rng = random.new(24)
   for rows in 1..=34 {
@@ -130,6 +140,7 @@ fn main() {
   check_random(1001, 4099, none, edit rng)
   check_random(270_001, 9, none, edit rng)
   check_tallest()
+  check_tall_table_is_saved()
   check_random(3, 300_001, 50, edit rng)
   check_table(Table.new(17, 270_000, List.filled(17 * 270_000, i8(-128))), 0, edit rng)
   for (rows, columns) in [(1, 301), (5, 302), (34, 131), (300, 67), (5000, 21)] {
