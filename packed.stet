@@ -1,23 +1,27 @@
 // A pruned table in its packed form.
-part saved, proofs/packed
+part saved, proofs/packed, proofs/saved
 
-import crc { crc32 }
+import crc { crc32, crc32_of }
 import cursor/low_bits
 import ./network
 import ./order { Order }
 import ./problem { Problem }
 import ./proofs/sums { factor_is_bounded, four_more, sum_in_order }
 import ./rules { group_weights, is_product, is_pruned, keeps_only, keeps_two_largest }
-import ./survivors { Pair, Position, RowPairs, are_in_order, group_of, group_size, weight_in }
+import ./survivors {
+  Pair, Position, RowPairs, all_fit, are_in_order, group_of, group_size, weight_in, zero_pair,
+}
 import ./table { Table }
 import ./tiles { Tiles, products_up_to, run_width }
 
 // The tiles hold the columns in their new order, but every method takes and gives the caller's.
 pub type Packed { pub readonly rows: Size, pub readonly columns: Size, order: Order, tiles: Tiles }
-  // Multiplication relies on these, so pruning and loading both have to prove them.
+  // Multiplying and saving rely on these, so pruning and loading both have to prove them.
   claim @order.is_valid(), @order.listed().size == @columns
   claim @tiles.rows == @rows, @tiles.groups() == @columns.ceil_div(16) * 4
-  claim every row in 0..@rows { @tiles.has_sums(row) and are_in_order(@tiles.pairs(row)) }
+  claim every row in 0..@rows {
+    @tiles.has_sums(row) and all_fit(@tiles.pairs(row), @columns)
+  }
 
 pub Packed is Equal
 
@@ -51,6 +55,10 @@ pub fn pack(table: Table, take order: Order) -> Packed {
     pairs.choose_from(padded)
     proof row_is_chosen(pairs, padded, table, row, order.listed())
     tiles.store_row(row, pairs)
+  }
+
+  prove every row in 0..table.rows { all_fit(tiles.pairs(row), table.columns) } by {
+    chosen_pairs_fit(tiles.pairs(row), table, row, order.listed())
   }
 
   packed = Packed { rows: table.rows, columns: table.columns, order, tiles }

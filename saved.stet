@@ -13,6 +13,7 @@ table Version | checksum_size: Size {
 }
 
 data Header { version: Version, rows: Size, columns: Size, is_reordered: Bool }
+  where rows >= 1, columns >= 1
 
 fn Header.bits_per_column(self) -> Size {
   needed = (@columns - 1).bit_width()
@@ -88,6 +89,8 @@ simd fn write_row(pairs: RowPairs, groups: Size, edit bytes: [u8]) {
 pub fn Packed.from_bytes(bytes: [u8]) -> Packed fails Problem {
   claim never panics except ["deep recursion"]
   claim terminates
+  claim succeeds == (read_header(bytes) returns found and found.has_table(bytes))
+  claim if succeeds { read_header(bytes).holds(bytes, result) }
 
   // The size is checked before anything is allocated, so a false header can't fill the memory.
   header = read_header(bytes)
@@ -105,20 +108,7 @@ pub fn Packed.from_bytes(bytes: [u8]) -> Packed fails Problem {
     :unchanged(columns)
   }
 
-  proof factor_is_bounded(rows, columns, 2, row_size(groups))
-  var tiles = Tiles.zeros(rows, columns)
-  var pairs = RowPairs.zeros(tiles.groups())
-  for row in 0..rows {
-    invariant tiles.rows == rows,
-      tiles.groups() == columns.ceil_div(16) * 4,
-      are_in_order(pairs.list())
-    invariant every done in 0..row { tiles.has_sums(done) and are_in_order(tiles.pairs(done)) }
-
-    read_row(bytes[rows_start..].chunk(row, row_size(groups)), columns, edit pairs)
-    tiles.store_row(row, pairs)
-  }
-
-  Packed { rows, columns, order, tiles }
+  Packed { rows, columns, order, tiles: read_rows(bytes[rows_start..rows_end], rows, columns) }
 }
 
 fn read_header(bytes: [u8]) -> Header fails Problem {
@@ -143,27 +133,43 @@ fn read_count(word: u64, version: Version) -> Size fails Problem {
 }
 
 fn read_order(bytes: [u8], header: Header) -> Order fails Problem {
-  proved require header.is_reordered, 1 <= header.columns <= 1 << 50
+  proved require header.is_reordered, header.columns <= 1 << 50
   proved require bytes.size == header.order_size()
   claim never panics except ["deep recursion"]
   claim terminates
-  claim if succeeds { result.is_valid() and result.listed().size == header.columns }
+  claim succeeds == network.is_order(header.saved_order(bytes))
+  claim if succeeds {
+    result.is_valid() and result.listed() == header.saved_order(bytes)
+  }
 
   width = header.bits_per_column()
   listed = List.filled_by(header.columns, place => match header.version {
     :one => read_big_endian(bytes.chunk(place, width / 8))
-    :two => Int(low_bits.peek_at(bytes, place * width) & ((u64(1) << width) - 1))
+    :two => read_bits(bytes, place * width, width)
   })
 
+  prove listed == header.saved_order(bytes)
   Order.of(listed) else fail :damaged(:bad_order)
+}
+
+fn read_bits(bytes: [u8], start: Int, width: Size) -> Int {
+  require start >= 0, width <= 56
+  claim never panics
+  claim result == low_bits.number_at(bytes, start, width)
+
+  word = low_bits.peek_at(bytes, start)
+  proof low_bits.number_is_in_word(bytes, 8 * (start >> 3), start & 7, width)
+  Int(word & ((u64(1) << width) - 1))
 }
 
 fn read_big_endian(bytes: [u8]) -> Int {
   require bytes.size <= 7
+  claim never panics
+  claim result == big_endian(bytes)
 
   var number = 0
   for count, byte in bytes {
-    invariant 0 <= number < 1 << (8 * count)
+    invariant 0 <= number < 1 << (8 * count), number == big_endian(bytes[..count])
 
     number = number * 256 + byte
   }
@@ -171,13 +177,52 @@ fn read_big_endian(bytes: [u8]) -> Int {
   number
 }
 
+fn read_rows(bytes: [u8], rows: Size, columns: Size) -> Tiles fails Problem {
+  proved require rows >= 1,
+    columns >= 1,
+    bytes.size == rows * row_size(columns.ceil_div(group_size))
+  claim never panics
+  claim succeeds == every row in 0..rows { all_fit(saved_row(bytes, columns, row), columns) }
+  claim if succeeds {
+    result.rows == rows and result.groups() == columns.ceil_div(16) * 4
+  }
+
+  claim if succeeds {
+    every row in 0..rows {
+      result.has_sums(row) and result.pairs(row) == saved_row(bytes, columns, row)
+    }
+  }
+
+  size = row_size(columns.ceil_div(group_size))
+  proof factor_is_bounded(rows, columns, 2, size)
+  var tiles = Tiles.zeros(rows, columns)
+  var pairs = RowPairs.zeros(tiles.groups())
+  for row in 0..rows {
+    invariant tiles.rows == rows, tiles.groups() == columns.ceil_div(16) * 4
+    invariant pairs.firsts.size == tiles.groups(), is_padded(pairs, columns)
+    invariant every done in 0..row {
+      tiles.has_sums(done)
+        and tiles.pairs(done) == saved_row(bytes, columns, done)
+        and all_fit(saved_row(bytes, columns, done), columns)
+    }
+
+    prove saved_row(bytes, columns, row) == saved_pairs(bytes.chunk(row, size), columns)
+    read_row(bytes.chunk(row, size), columns, edit pairs)
+    tiles.store_row(row, pairs)
+  }
+
+  tiles
+}
+
 simd fn read_row(bytes: [u8], columns: Size, edit pairs: RowPairs) fails Problem {
   require columns >= 1
   proved require bytes.size == row_size(columns.ceil_div(group_size)),
-    columns.ceil_div(group_size) <= pairs.firsts.size
+    pairs.firsts.size == columns.ceil_div(16) * 4,
+    is_padded(pairs, columns)
   claim never panics
   claim pairs.firsts.size == (old pairs).firsts.size
-  claim if succeeds and are_in_order((old pairs).list()) { are_in_order(pairs.list()) }
+  claim is_padded(pairs, columns), pairs.list() == saved_pairs(bytes, columns)
+  claim succeeds == all_fit(saved_pairs(bytes, columns), columns)
 
   groups = columns.ceil_div(group_size)
   (firsts, seconds, positions) = (bytes[..groups], bytes[groups..2 * groups], bytes[2 * groups..])
@@ -188,22 +233,25 @@ simd fn read_row(bytes: [u8], columns: Size, edit pairs: RowPairs) fails Problem
       pairs.positions[group] == (old pairs).positions[group]
     }
 
+    invariant every group in 0..2 * at { pairs.get(group) == saved_pair(bytes, groups, group) }
+
     pairs.positions[2 * at] = positions[at] & 0x0f
     pairs.positions[2 * at + 1] = positions[at] >> 4
   }
 
   if groups % 2 == 1 { pairs.positions[groups - 1] = positions[groups / 2] & 0x0f }
+  prove every group in 0..pairs.firsts.size { pairs.get(group) == saved_pair(bytes, groups, group) }
+  prove pairs.list() == saved_pairs(bytes, columns)
 
   // Only the last group can be short.
-  var all_fit = pairs.get(groups - 1).fits(columns - (groups - 1) * group_size)
+  var is_possible = pairs.get(groups - 1).fits(columns - (groups - 1) * group_size)
   for group in 0..groups - 1 {
-    invariant if all_fit {
-      pairs.get(groups - 1).is_in_order()
-        and every done in 0..group { pairs.get(done).is_in_order() }
-    }
+    invariant is_possible
+      == (pairs.get(groups - 1).fits(columns - (groups - 1) * group_size)
+        and every done in 0..group { pairs.get(done).is_in_order() })
 
-    all_fit &= pairs.get(group).fits(group_size)
+    is_possible &= pairs.get(group).fits(group_size)
   }
 
-  if not all_fit { fail :damaged(:bad_position) }
+  if not is_possible { fail :damaged(:bad_position) }
 }

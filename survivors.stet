@@ -22,7 +22,7 @@ pub data RowPairs { firsts: List<i8>, seconds: List<i8>, positions: List<u8> }
 
 // What a row of zeros is pruned to: each group keeps its first two.
 pub fn RowPairs.zeros(groups: Size) -> RowPairs {
-  claim result.firsts.size == groups, are_in_order(result.list())
+  claim result.firsts.size == groups, every pair in result.list() { pair == zero_pair }
 
   RowPairs {
     firsts: List.filled(groups, i8(0)),
@@ -56,6 +56,24 @@ pub spec fn are_in_order(pairs: [Pair]) -> Bool {
 }
 
 pub spec fn Pair.is_in_order(self) -> Bool { @first_position < @second_position }
+
+// What a group of zeros keeps.
+pub const zero_pair = Pair { first: 0, second: 0, first_position: 0, second_position: 1 }
+
+// Whether a row of this many columns could hold these pairs. Any groups past its end are zeros.
+pub spec fn all_fit(pairs: [Pair], columns: Size) -> Bool {
+  opaque
+
+  claim if result { are_in_order(pairs) }
+
+  every group, pair in pairs {
+    if group * group_size < columns {
+      pair.fits(columns - group * group_size)
+    } else {
+      pair == zero_pair
+    }
+  }
+}
 
 // What a row's survivors leave in one of its places.
 pub spec fn weight_in(pairs: [Pair], place: Int) -> i8 {

@@ -33,6 +33,12 @@ proof fn row_is_chosen(pairs: RowPairs, padded: [i8], table: Table, row: Int, or
   claim are_chosen(pairs.list(), table, row, order)
 }
 
+// The padding loses every tie, so a group never keeps it in place of a real weight.
+proof fn chosen_pairs_fit(pairs: [Pair], table: Table, row: Int, order: [Int]) {
+  require are_chosen(pairs, table, row, order), order.size == table.columns
+  claim all_fit(pairs, table.columns)
+}
+
 proof fn table_is_pruned(packed: Packed, table: Table, pruned: Table) {
   spec order = packed.order.listed()
 
