@@ -28,51 +28,138 @@ fn Header.rows_start(self) -> Int { header_size + @order_size() }
 
 fn row_size(groups: Size) -> Int { 2 * groups + groups.ceil_div(2) }
 
+fn Packed.header(self) -> Header {
+  Header {
+    version: :two,
+    rows: @rows,
+    columns: @columns,
+    is_reordered: @order is not :unchanged(_),
+  }
+}
+
 pub fn Packed.to_bytes(self) -> List<u8> {
+  claim never panics
+  claim terminates
+  claim read_header(result) == @header(), @header().holds(result, self)
+
   // A classifier takes less room than the dense one, whatever its order.
   claim if @rows >= 4 and 64 <= @columns <= 2048 { result.size < @rows * @columns }
+  claim result.size <= Header { ..@header(), version: :one }.size() + 4
 
-  is_reordered = @order is not :unchanged(_)
-  header = Header { version: :two, rows: @rows, columns: @columns, is_reordered }
-  groups = @columns.ceil_div(group_size)
-  var out = List<u8>()
-  out.reserve_exact(header.rows_start() + @rows * row_size(groups) + header.version.checksum_size)
-  out.extend(magic)
-  out.push(2)
-
-  // The counts are inverted so that version 1 finds them impossible. Otherwise damage to the
-  // version's byte could get a table loaded without a look at its checksum.
-  out.put_be64(~u64(@rows))
-  out.put_be64(~u64(@columns))
-  out.push(if is_reordered { 1 } else { 0 })
-  if is_reordered {
-    out.extend(order_bytes(@column_order(), header.bits_per_column()))
+  header = @header()
+  rows_start = header.rows_start()
+  rows_end = rows_start + @rows * row_size(@columns.ceil_div(group_size))
+  var out = List.filled(rows_end + header.version.checksum_size, u8(0))
+  write_header(header, edit out[..header_size])
+  if header.is_reordered {
+    out[header_size..rows_start].copy_from(order_bytes(@column_order(), header.bits_per_column()))
   }
 
-  var pairs = RowPairs.zeros(@tiles.groups())
-  for row in 0..@rows {
-    @tiles.load_row(row, edit pairs)
-    out.grow_by(row_size(groups), 0)
-    write_row(pairs, groups, edit out.last_items(row_size(groups)))
-  }
-
-  out.put_le32(crc32(0, out))
+  @write_rows(edit out[rows_start..rows_end])
+  spec before = out
+  out.store_le32(rows_end, crc32(0, out[..rows_end]))
+  prove out[..rows_end] == before[..rows_end]
+  prove header.is_intact(out)
+  prove header.rows_part(out) == before[rows_start..rows_end]
+  prove header.order_part(out) == before[header_size..rows_start]
+  prove @order.listed() == header.saved_order(header.order_part(out))
+  proof header_is_first(out)
+  proof classifier_shrinks(header)
   out
 }
 
+fn write_header(header: Header, edit bytes: [u8]) {
+  proved require header.version is :two, bytes.size == header_size
+  claim read_header(bytes) == header
+
+  bytes[..4].copy_from(magic)
+  bytes[4] = 2
+
+  // The counts are inverted so that version 1 finds them impossible. Otherwise damage to the
+  // version's byte could get a table loaded without a look at its checksum.
+  bytes.store_be64(5, ~u64(header.rows))
+  bytes.store_be64(13, ~u64(header.columns))
+  bytes[21] = if header.is_reordered { 1 } else { 0 }
+}
+
 fn order_bytes(order: [Int], width: Size) -> List<u8> {
+  require width <= 56
+  proved require every column in order { 0 <= column < 1 << width }
+  claim result.size == (order.size * width).ceil_div(8)
+  claim every place, column in order { low_bits.number_at(result, place * width, width) == column }
+
   var writer = low_bits.Writer.new()
-  for column in order {
-    // The writer takes at most 32 bits at a time.
-    writer.put(column, min(width, 32))
-    if width > 32 { writer.put(column >> 32, width - 32) }
+  for place, column in order {
+    invariant writer.position() == place * width
+    invariant every done in 0..place { writer.number_at(done * width, width) == order[done] }
+
+    spec before = writer
+    put_bits(edit writer, column, width)
+    prove every done in 0..place { writer.number_at(done * width, width) == order[done] } by {
+      number_is_kept(before, writer, done * width, width)
+    }
+  }
+
+  spec unpadded = writer
+  writer.align()
+  prove every place, column in order {
+    low_bits.number_at(writer.out, place * width, width) == column
+  } by {
+    low_bits.written_number_reads_back(
+      writer.out,
+      unpadded.out,
+      unpadded.out.size,
+      unpadded.buffer,
+      place * width,
+      width,
+    )
   }
 
   writer.finish()
 }
 
+// The writer takes at most 32 bits at a time.
+fn put_bits(edit writer: low_bits.Writer, number: Int, width: Size) {
+  proved require width <= 56, 0 <= number < 1 << width
+  claim writer.extends(old writer), writer.position() == (old writer).position() + width
+  claim writer.number_at((old writer).position(), width) == number
+
+  writer.put(number, min(width, 32))
+  if width > 32 {
+    spec halfway = writer
+    writer.put(number >> 32, width - 32)
+    proof number_is_kept(halfway, writer, (old writer).position(), 32)
+    proof number_has_halves(writer, (old writer).position(), 32, width - 32)
+  }
+}
+
+fn Packed.write_rows(self, edit bytes: [u8]) {
+  proved require bytes.size == @rows * row_size(@columns.ceil_div(group_size))
+  claim every row in 0..@rows { saved_row(bytes, @columns, row) == @tiles.pairs(row) }
+
+  groups = @columns.ceil_div(group_size)
+  size = row_size(groups)
+  var pairs = RowPairs.zeros(@tiles.groups())
+  for row in 0..@rows {
+    invariant pairs.firsts.size == @tiles.groups()
+    invariant every done in 0..row { saved_row(bytes, @columns, done) == @tiles.pairs(done) }
+
+    @tiles.load_row(row, edit pairs)
+    spec before = bytes
+    write_row(pairs, groups, edit bytes.chunk(row, size))
+    prove saved_pairs(bytes.chunk(row, size), @columns) == pairs.list()
+    prove every done in 0..row {
+      saved_row(bytes, @columns, done) == saved_row(before, @columns, done)
+    } by {
+      prove done * size + size <= row * size
+      prove bytes[done * size..done * size + size] == before[done * size..done * size + size]
+    }
+  }
+}
+
 simd fn write_row(pairs: RowPairs, groups: Size, edit bytes: [u8]) {
   require groups <= pairs.firsts.size, bytes.size == row_size(groups)
+  claim every group in 0..groups { saved_pair(bytes, groups, group) == pairs.get(group) }
 
   for group in 0..groups { bytes[group] = u8.wrap(pairs.firsts[group]) }
   for group in 0..groups { bytes[groups + group] = u8.wrap(pairs.seconds[group]) }

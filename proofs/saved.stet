@@ -1,11 +1,14 @@
 // What saved bytes mean, and why the table that they load is the one that was saved.
 part of packed
 
+spec fn Header.size(self) -> Int {
+  @rows_start() + @rows * row_size(@columns.ceil_div(group_size)) + @version.checksum_size
+}
+
 // Whether the bytes are as many as the header says, and have the right checksum if they need one.
 spec fn Header.is_intact(self, bytes: [u8]) -> Bool {
-  end = @rows_start() + @rows * row_size(@columns.ceil_div(group_size))
-  bytes.size == end + @version.checksum_size
-    and (@version is :one or bytes.load_le32(end) == crc32_of(0, bytes[..end]))
+  end = bytes.size - 4
+  bytes.size == @size() and (@version is :one or bytes.load_le32(end) == crc32_of(0, bytes[..end]))
 }
 
 // The survivors in a saved row, and zeros for the groups that fill up its last slice.
@@ -88,4 +91,53 @@ spec fn Header.holds(self, bytes: [u8], packed: Packed) -> Bool {
 
 spec fn is_padded(pairs: RowPairs, columns: Size) -> Bool {
   every group in columns.ceil_div(group_size)..pairs.firsts.size { pairs.get(group) == zero_pair }
+}
+
+proof fn header_is_first(bytes: [u8]) {
+  require header_size <= bytes.size <= 1 << 48
+  claim if read_header(bytes[..header_size]) returns header { read_header(bytes) == header }
+}
+
+proof fn classifier_shrinks(header: Header) {
+  spec size = row_size(header.columns.ceil_div(group_size))
+
+  require header.version is :two
+
+  claim if header.rows >= 4 and 64 <= header.columns <= 2048 {
+    header.size() < header.rows * header.columns
+  }
+
+  if header.rows >= 4 and 64 <= header.columns <= 2048 {
+    prove header.rows_start() + 4 * size + 4 < 4 * header.columns by {
+      cases header.bits_per_column()
+    }
+
+    prove (header.rows - 4) * size <= (header.rows - 4) * header.columns
+  }
+}
+
+proof fn number_is_kept(before: low_bits.Writer, after: low_bits.Writer, start: Int, width: Int) {
+  require after.extends(before), start >= 0, start + width <= before.position()
+  claim after.number_at(start, width) == before.number_at(start, width)
+
+  low_bits.matching_bits_give_same_number(
+    after.out,
+    after.out.size,
+    after.buffer,
+    before.out,
+    before.out.size,
+    before.buffer,
+    before.position(),
+    start,
+    width,
+  )
+}
+
+proof fn number_has_halves(writer: low_bits.Writer, start: Int, low: Int, high: Int) {
+  require low >= 0, high >= 0
+  decreases low
+  claim writer.number_at(start, low + high)
+    == writer.number_at(start, low) + (1 << low) * writer.number_at(start + low, high)
+
+  if low > 0 { number_has_halves(writer, start + 1, low - 1, high) }
 }
