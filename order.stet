@@ -25,6 +25,12 @@ pub spec fn Order.is_valid(self) -> Bool {
   }
 }
 
+// Whether it has the form that `Order.of` gives, which is the same for all orders that list the
+// same.
+pub spec fn Order.is_canonical(self) -> Bool {
+  self is :unchanged(_) or Order.of(@listed()) == self
+}
+
 // Returns none unless every column stands in exactly one place.
 pub fn Order.of(columns: [Int]) -> Order? {
   claim never panics except ["deep recursion"]
@@ -32,6 +38,7 @@ pub fn Order.of(columns: [Int]) -> Order? {
   claim (result is not none) == is_order(columns)
   claim if result is some(order) { order.is_valid() and order.listed() == columns }
   claim if result is some(order) { order.columns() == columns }
+  claim if columns == range_list(0, columns.size) { result == :unchanged(columns.size) }
 
   var is_placed = List.filled(columns.size, false), has_moved = false
   for place, column in columns {
@@ -39,6 +46,7 @@ pub fn Order.of(columns: [Int]) -> Order? {
       0 <= columns[at] < columns.size and (has_moved or columns[at] == at)
     }
 
+    invariant if columns == range_list(0, columns.size) { not has_moved }
     invariant columns[..place].all_distinct(each => each)
 
     if not (0 <= column < columns.size) or is_placed[column] { return none }

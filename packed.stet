@@ -12,7 +12,7 @@ import ./survivors {
   Pair, Position, RowPairs, all_fit, are_in_order, group_of, group_size, weight_in, zero_pair,
 }
 import ./table { Table }
-import ./tiles { Tiles, products_up_to, run_width }
+import ./tiles { Tiles, products_up_to, run_width, tiles_are_equal }
 
 // The tiles hold the columns in their new order, but every method takes and gives the caller's.
 pub type Packed { pub readonly rows: Size, pub readonly columns: Size, order: Order, tiles: Tiles }
@@ -22,6 +22,9 @@ pub type Packed { pub readonly rows: Size, pub readonly columns: Size, order: Or
   claim every row in 0..@rows {
     @tiles.has_sums(row) and all_fit(@tiles.pairs(row), @columns)
   }
+
+  // A table has only one form, so `==` holds of two with the same order and survivors.
+  claim @order.is_canonical(), @tiles.is_tidy()
 
 pub Packed is Equal
 
@@ -36,7 +39,7 @@ spec fn Packed.holds(self, table: Table) -> Bool {
 
 // Puts the columns in the given order, and keeps the two largest magnitudes in each group of four.
 pub fn pack(table: Table, take order: Order) -> Packed {
-  proved require order.is_valid(), order.listed().size == table.columns
+  proved require order.is_valid(), order.is_canonical(), order.listed().size == table.columns
   claim result.column_order() == order.listed()
   claim is_pruned(table, result.to_table(), order.listed())
 
@@ -46,6 +49,7 @@ pub fn pack(table: Table, take order: Order) -> Packed {
   // The zeros at the end fill up a short group. They come last, so they lose every tie.
   var padded = List.filled(tiles.groups() * group_size, i8(0))
   for row in 0..table.rows {
+    invariant tiles.is_tidy()
     invariant every place in table.columns..padded.size { padded[place] == 0 }
     invariant every done in 0..row {
       tiles.has_sums(done) and are_chosen(tiles.pairs(done), table, done, order.listed())

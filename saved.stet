@@ -40,6 +40,9 @@ fn Packed.header(self) -> Header {
 pub fn Packed.to_bytes(self) -> List<u8> {
   claim never panics
   claim terminates
+
+  // What's loaded is exactly what was saved.
+  claim Packed.from_bytes(result) == self
   claim read_header(result) == @header(), @header().holds(result, self)
 
   // A classifier takes less room than the dense one, whatever its order.
@@ -65,6 +68,7 @@ pub fn Packed.to_bytes(self) -> List<u8> {
   prove @order.listed() == header.saved_order(header.order_part(out))
   proof header_is_first(out)
   proof classifier_shrinks(header)
+  proof held_table_loads(header, out, self)
   out
 }
 
@@ -225,9 +229,8 @@ fn read_order(bytes: [u8], header: Header) -> Order fails Problem {
   claim never panics except ["deep recursion"]
   claim terminates
   claim succeeds == network.is_order(header.saved_order(bytes))
-  claim if succeeds {
-    result.is_valid() and result.listed() == header.saved_order(bytes)
-  }
+  claim if succeeds { result.is_valid() and result.is_canonical() }
+  claim if succeeds { result.listed() == header.saved_order(bytes) }
 
   width = header.bits_per_column()
   listed = List.filled_by(header.columns, place => match header.version {
@@ -271,7 +274,7 @@ fn read_rows(bytes: [u8], rows: Size, columns: Size) -> Tiles fails Problem {
   claim never panics
   claim succeeds == every row in 0..rows { all_fit(saved_row(bytes, columns, row), columns) }
   claim if succeeds {
-    result.rows == rows and result.groups() == columns.ceil_div(16) * 4
+    result.rows == rows and result.groups() == columns.ceil_div(16) * 4 and result.is_tidy()
   }
 
   claim if succeeds {
@@ -285,7 +288,7 @@ fn read_rows(bytes: [u8], rows: Size, columns: Size) -> Tiles fails Problem {
   var tiles = Tiles.zeros(rows, columns)
   var pairs = RowPairs.zeros(tiles.groups())
   for row in 0..rows {
-    invariant tiles.rows == rows, tiles.groups() == columns.ceil_div(16) * 4
+    invariant tiles.rows == rows, tiles.groups() == columns.ceil_div(16) * 4, tiles.is_tidy()
     invariant pairs.firsts.size == tiles.groups(), is_padded(pairs, columns)
     invariant every done in 0..row {
       tiles.has_sums(done)

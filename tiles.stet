@@ -12,7 +12,7 @@
 //
 // The last band may have fewer rows and its last tile may have no right slice. Neither is padded,
 // since that could make a small table larger than it was before pruning.
-part products, proofs/tiles, proofs/kernel, proofs/products
+part products, proofs/tiles, proofs/equal, proofs/kernel, proofs/products
 
 import ./dots { add_products, product }
 import ./network
@@ -61,6 +61,9 @@ pub spec fn Tiles.has_sums(self, row: Int) -> Bool {
   }
 }
 
+// Whether the bits that belong to no survivor or sum are all zeros.
+pub spec fn Tiles.is_tidy(self) -> Bool { @layout().is_tidy(@bytes) }
+
 type PlaneSize = Int where slice_groups <= it <= band_vectors * vector_size
 
 // Where a band's planes for one run begin among the bytes, and how far apart they are.
@@ -78,6 +81,7 @@ pub fn Tiles.zeros(rows: Size, columns: Size) -> Tiles {
   proved require rows * columns <= 1 << 50
   claim never panics
   claim result.rows == rows, result.groups() == columns.ceil_div(slice_width) * slice_groups
+  claim result.is_tidy()
 
   // A plane is always loaded as whole vectors, so the last one needs room for the missing rows.
   slack = (rows.round_up(lanes) - rows) * slice_groups
@@ -152,6 +156,7 @@ pub simd fn Tiles.store_row(edit self, row: Size, pairs: RowPairs) {
   claim never panics
   claim @rows == old @rows, @groups() == (old self).groups()
   claim @pairs(row) == pairs.list(), @has_sums(row)
+  claim if (old self).is_tidy() { @is_tidy() }
   claim every other in 0..@rows {
     other == row
       or (@pairs(other) == (old self).pairs(other)
@@ -162,6 +167,7 @@ pub simd fn Tiles.store_row(edit self, row: Size, pairs: RowPairs) {
   for run in 0..@runs() {
     invariant @bytes.size == old @bytes.size
     invariant layout.is_stored(old @bytes, @bytes, row, pairs, run, run * run_slices)
+    invariant if (old self).is_tidy() { layout.is_tidy(@bytes) }
 
     band = @band_of(row, run)
     firsts = pairs.firsts.chunk_up_to(run, run_groups)
@@ -174,8 +180,10 @@ pub simd fn Tiles.store_row(edit self, row: Size, pairs: RowPairs) {
     store_word(edit bytes, band.place_of_sum(row), u32.wrap(first_sum))
     proof weight_splits(pairs, run, firsts, seconds)
     proof sum_is_stored(layout, old @bytes, at_first, bytes, row, pairs, run, first_sum)
+    proof sum_stays_tidy(layout, at_first, bytes, row, run, u32.wrap(first_sum))
     for slice in 0..firsts.size / slice_groups {
       invariant layout.is_stored(old @bytes, bytes, row, pairs, run + 1, run * run_slices + slice)
+      invariant if (old self).is_tidy() { layout.is_tidy(bytes) }
 
       proof place_fits(old self, band, row, run, slice)
       place = band.place(row, slice)
@@ -198,6 +206,17 @@ pub simd fn Tiles.store_row(edit self, row: Size, pairs: RowPairs) {
         pairs,
         run,
         slice,
+        place,
+        word_at(firsts, group),
+        word_at(seconds, group),
+        positions.load_le32(group),
+      )
+      proof slice_stays_tidy(
+        layout,
+        before,
+        bytes,
+        row,
+        run * run_slices + slice,
         place,
         word_at(firsts, group),
         word_at(seconds, group),

@@ -141,3 +141,15 @@ proof fn number_has_halves(writer: low_bits.Writer, start: Int, low: Int, high: 
 
   if low > 0 { number_has_halves(writer, start + 1, low - 1, high) }
 }
+
+proof fn held_table_loads(header: Header, bytes: [u8], packed: Packed) {
+  require bytes.size <= 1 << 48, read_header(bytes) == header, header.holds(bytes, packed)
+  claim Packed.from_bytes(bytes) == packed
+
+  prove header.has_table(bytes)
+
+  loaded = Packed.from_bytes(bytes)
+  prove loaded.order.listed() == packed.order.listed()
+  prove loaded.order == packed.order
+  tiles_are_equal(loaded.tiles, packed.tiles)
+}
