@@ -1,7 +1,7 @@
 // A pruned table in its packed form.
 part saved, proofs/packed, proofs/saved
 
-import crc { crc32, crc32_of }
+import crc { crc32, crc32_of, crc32_shows_change }
 import cursor/low_bits
 import ./network
 import ./order { Order }

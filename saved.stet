@@ -345,3 +345,30 @@ simd fn read_row(bytes: [u8], columns: Size, edit pairs: RowPairs) fails Problem
 
   if not is_possible { fail :damaged(:bad_position) }
 }
+
+// A saved table never loads with one byte changed, wherever that is.
+pub proof fn changed_byte_is_refused(packed: Packed, at: Int, byte: u8) {
+  spec saved = packed.to_bytes()
+
+  require 0 <= at < saved.size, byte != saved[at]
+
+  claim Packed.from_bytes(saved.with_item_at(at, byte)) fails
+
+  change_shows(packed.header(), saved, at, byte)
+}
+
+// Nor does it with bytes missing from its end, or added there.
+pub proof fn changed_size_is_refused(packed: Packed, bytes: [u8]) {
+  spec saved = packed.to_bytes()
+
+  require bytes != saved, bytes.is_prefix_of(saved) or saved.is_prefix_of(bytes)
+
+  claim Packed.from_bytes(bytes) fails
+
+  if bytes.size >= header_size {
+    header_is_first(saved)
+    header_is_first(bytes)
+    prove bytes[..header_size] == saved[..header_size]
+    prove read_header(bytes) == packed.header()
+  }
+}

@@ -153,3 +153,28 @@ proof fn held_table_loads(header: Header, bytes: [u8], packed: Packed) {
   prove loaded.order == packed.order
   tiles_are_equal(loaded.tiles, packed.tiles)
 }
+
+// Version 1 finds the inverted counts impossible, and any other change shows in the checksum.
+proof fn change_shows(header: Header, saved: [u8], at: Int, byte: u8) {
+  spec changed = saved.with_item_at(at, byte)
+
+  require saved.size <= 1 << 48,
+    read_header(saved) == header,
+    header.version is :two,
+    header.is_intact(saved)
+  require 0 <= at < saved.size, byte != saved[at]
+
+  claim if read_header(changed) returns found { not found.is_intact(changed) }
+
+  end = saved.size - 4
+  if at == 4 {
+    prove changed.load_be64(5) == saved.load_be64(5)
+  } else if at < end {
+    crc32_shows_change(0, saved[..end], at, byte)
+    prove changed[..end] == saved[..end].with_item_at(at, byte)
+    prove changed.load_le32(end) == saved.load_le32(end)
+  } else {
+    prove changed[..end] == saved[..end]
+    prove changed.load_le32(end) != saved.load_le32(end)
+  }
+}
