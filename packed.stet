@@ -49,7 +49,6 @@ pub fn pack(table: Table, take order: Order) -> Packed {
   // The zeros at the end fill up a short group. They come last, so they lose every tie.
   var padded = List.filled(tiles.groups() * group_size, i8(0))
   for row in 0..table.rows {
-    invariant tiles.is_tidy()
     invariant every place in table.columns..padded.size { padded[place] == 0 }
     invariant every done in 0..row {
       tiles.has_sums(done) and are_chosen(tiles.pairs(done), table, done, order.listed())

@@ -43,10 +43,14 @@ pub fn Packed.to_bytes(self) -> List<u8> {
 
   // What's loaded is exactly what was saved.
   claim Packed.from_bytes(result) == self
+
+  // The bytes are in the documented format.
   claim read_header(result) == @header(), @header().holds(result, self)
 
   // A classifier takes less room than the dense one, whatever its order.
   claim if @rows >= 4 and 64 <= @columns <= 2048 { result.size < @rows * @columns }
+
+  // No table takes more than four bytes over its size in version 1.
   claim result.size <= Header { ..@header(), version: :one }.size() + 4
 
   header = @header()
@@ -94,6 +98,7 @@ fn order_bytes(order: [Int], width: Size) -> List<u8> {
 
   var writer = low_bits.Writer.new()
   for place, column in order {
+    // The columns so far are in the writer, with no gaps.
     invariant writer.position() == place * width
     invariant every done in 0..place { writer.number_at(done * width, width) == order[done] }
 
@@ -145,7 +150,6 @@ fn Packed.write_rows(self, edit bytes: [u8]) {
   size = row_size(groups)
   var pairs = RowPairs.zeros(@tiles.groups())
   for row in 0..@rows {
-    invariant pairs.firsts.size == @tiles.groups()
     invariant every done in 0..row { saved_row(bytes, @columns, done) == @tiles.pairs(done) }
 
     @tiles.load_row(row, edit pairs)
@@ -155,7 +159,6 @@ fn Packed.write_rows(self, edit bytes: [u8]) {
     prove every done in 0..row {
       saved_row(bytes, @columns, done) == saved_row(before, @columns, done)
     } by {
-      prove done * size + size <= row * size
       prove bytes[done * size..done * size + size] == before[done * size..done * size + size]
     }
   }
@@ -180,6 +183,8 @@ simd fn write_row(pairs: RowPairs, groups: Size, edit bytes: [u8]) {
 pub fn Packed.from_bytes(bytes: [u8]) -> Packed fails Problem {
   claim never panics except ["deep recursion"]
   claim terminates
+
+  // It accepts exactly the bytes that hold a table, and returns that table.
   claim succeeds == (read_header(bytes) returns found and found.has_table(bytes))
   claim if succeeds { read_header(bytes).holds(bytes, result) }
 
@@ -258,12 +263,7 @@ fn read_big_endian(bytes: [u8]) -> Int {
   claim result == big_endian(bytes)
 
   var number = 0
-  for count, byte in bytes {
-    invariant 0 <= number < 1 << (8 * count), number == big_endian(bytes[..count])
-
-    number = number * 256 + byte
-  }
-
+  for byte in bytes { number = number * 256 + byte }
   number
 }
 
@@ -288,8 +288,10 @@ fn read_rows(bytes: [u8], rows: Size, columns: Size) -> Tiles fails Problem {
   var tiles = Tiles.zeros(rows, columns)
   var pairs = RowPairs.zeros(tiles.groups())
   for row in 0..rows {
-    invariant tiles.rows == rows, tiles.groups() == columns.ceil_div(16) * 4, tiles.is_tidy()
     invariant pairs.firsts.size == tiles.groups(), is_padded(pairs, columns)
+
+    // The rows so far were possible, and the tiles hold them.
+    invariant tiles.rows == rows, tiles.groups() == columns.ceil_div(16) * 4, tiles.is_tidy()
     invariant every done in 0..row {
       tiles.has_sums(done)
         and tiles.pairs(done) == saved_row(bytes, columns, done)
@@ -323,15 +325,12 @@ simd fn read_row(bytes: [u8], columns: Size, edit pairs: RowPairs) fails Problem
       pairs.positions[group] == (old pairs).positions[group]
     }
 
-    invariant every group in 0..2 * at { pairs.get(group) == saved_pair(bytes, groups, group) }
-
     pairs.positions[2 * at] = positions[at] & 0x0f
     pairs.positions[2 * at + 1] = positions[at] >> 4
   }
 
   if groups % 2 == 1 { pairs.positions[groups - 1] = positions[groups / 2] & 0x0f }
   prove every group in 0..pairs.firsts.size { pairs.get(group) == saved_pair(bytes, groups, group) }
-  prove pairs.list() == saved_pairs(bytes, columns)
 
   // Only the last group can be short.
   var is_possible = pairs.get(groups - 1).fits(columns - (groups - 1) * group_size)

@@ -18,7 +18,6 @@ proof fn sum_stays_tidy(layout: Layout, before: [u8], after: [u8], row: Int, run
   claim if layout.is_tidy(before) { layout.is_tidy(after) }
 
   last = positions_plane(layout.slices - 1)
-  planes_fit(layout, layout.slices - 1)
   band_ends_inside(layout, row, run * run_planes)
   prove every other in 0..layout.rows {
     layout.word(after, other, last) == layout.word(before, other, last)
@@ -44,10 +43,7 @@ proof fn slice_stays_tidy(
   claim if layout.is_tidy(before) { layout.is_tidy(after) }
 
   last = positions_plane(layout.slices - 1)
-  planes_fit(layout, slice)
   planes_fit(layout, layout.slices - 1)
-  band_ends_inside(layout, row, positions_plane(slice))
-  band_ends_inside(layout, row, firsts_plane(slice))
   band_ends_inside(layout, row, firsts_plane(slice) + 1)
   left_stays_left(word_in(before, place.positions), positions)
   prove every other in 0..layout.rows {
@@ -74,7 +70,6 @@ pub proof fn tiles_are_equal(one: Tiles, other: Tiles) {
   claim one == other
 
   layout = one.layout()
-  prove other.layout() == layout
   prove every slot in 0..layout.rows * layout.planes {
     word_in(one.bytes, slice_groups * slot) == word_in(other.bytes, slice_groups * slot)
   } by {
@@ -84,14 +79,7 @@ pub proof fn tiles_are_equal(one: Tiles, other: Tiles) {
 
   prove every at, byte in one.bytes { byte == other.bytes[at] } by {
     prove word_in(one.bytes, at / 4 * 4) == word_in(other.bytes, at / 4 * 4)
-    word_has_byte(one.bytes, at)
-    word_has_byte(other.bytes, at)
   }
-}
-
-proof fn word_has_byte(bytes: [u8], at: Int) {
-  require 0 <= at < bytes.size, bytes.size % 4 == 0
-  claim bytes[at] == byte_of(word_in(bytes, at / 4 * 4), at % 4)
 }
 
 // The row and the plane that a word belongs to.
@@ -122,7 +110,6 @@ proof fn planes_are_equal(one: Tiles, other: Tiles, row: Int, plane: Int) {
   run = plane / run_planes
   if plane % run_planes == 0 {
     prove run < layout.runs()
-    prove layout.first_sum(one.bytes, row, run) == layout.first_sum(other.bytes, row, run)
   } else {
     left = run * run_slices + (plane % run_planes - 1) / tile_planes * 2
     prove left < layout.slices, positions_plane(left) <= plane < positions_plane(left) + tile_planes
