@@ -66,7 +66,7 @@ A wrong size, or bytes that aren't a valid packed table, fail with a `Problem`. 
 | For each row | Every group's first survivor, then every group's second, and then their positions |
 | The last 4 | The CRC-32 of all the bytes before them, little-endian. It's the one that zlib and PNG use |
 
-- Columns, places and groups count from 0. A group is four places in a row, and the last may be short. Both counts are at least 1, and an order has each column once.
+- Columns, places and groups count from 0. A group is four consecutive places, and the last may be short. Both counts are at least 1, and an order has each column once.
 - The order's numbers follow each other with no gaps. Each begins with its lowest bit, and bytes are filled from their lowest, so 4, 1, 2, 3, 0 is 0x8c, 0x06. The last byte's spare bits are written as zeros, and ignored.
 - A survivor is a byte in two's complement. Its position is its place in its group, from 0 to 3, and the first survivor's is lower than the second's.
 - A group's positions take four bits, with the first survivor's in the low two. An even group has a byte's low four bits, and the next group has its high four. A row's spare bits are written as zeros, and ignored.
@@ -75,7 +75,7 @@ A wrong size, or bytes that aren't a valid packed table, fail with a `Problem`. 
 Version 1 still loads, and saving it again writes version 2. It has 1 in byte 4, its counts aren't inverted, and each number in its order is big-endian, in as few whole bytes as the highest takes. **It has no checksum, so most damage to it loads as another table.** Version 2's counts are impossible in version 1, which keeps damage to byte 4 from getting around the checksum. Any other version is refused as unknown.
 
 ## Size and speed
-A group takes 20 bits in place of 32. In memory, a row takes eight bytes for each 16 columns, four for each 32 and four for each 1,024, with each count rounded up, and a table takes up to 60 more. Up to 1,024 columns, the column order takes at most a byte and a half for each, with their number rounded up to a power of two and at least 64. Above that it takes two bytes for each, and more above 65,536. So **a table with only a few rows or columns may not shrink**, and one with up to 24 columns never does in memory. Compare `size_in_bytes()`, and try `max_swaps: 0`, which needs no order.
+A group takes 20 bits in place of 32. In memory, a row takes eight bytes for each 16 columns, four for each 32 and four for each 1,024, with each count rounded up, and a table takes up to 60 more. Up to 1,024 columns, the column order takes at most a byte and a half for each, with their number rounded up to a power of two and at least 64. Above that it takes two bytes for each, and more above 65,536. So **a table with only a few rows or columns may not shrink in memory**, and one with up to 24 columns never does. Compare `size_in_bytes()`, and try `max_swaps: 0`, which needs no order.
 
 These are from bench/main.stet, on one core of a shared Xeon with AVX-512. Times vary by up to half between runs. "Dense" is `Table.multiply`, a plain loop that the compiler vectorizes.
 
@@ -96,22 +96,27 @@ Without AVX-512, the four larger tables multiply two to three times as fast as d
 The search's time grows with the rows times the square of the columns. `max_swaps` saves time only if the search reaches it, since finding that no swap helps means trying them all. With a limit of 1, a random table of 16 by 400,000 takes 0.05 s, but one that's already pruned, or has only 1s and -1s, takes a minute. Only `max_swaps: 0` is always quick.
 
 ## What's proved, and what's tested
-The promises are the claims on `prune`, `multiply` and `multiply_into`. rules.stet defines their words in plain arithmetic, and proofs/ has the lemmas.
+The promises are the claims on `prune`, `multiply`, `multiply_into` and `to_bytes`, and the two lemmas at the end of saved.stet. rules.stet defines their words in plain arithmetic, and proofs/ has the other lemmas.
 
 Proved, for every table and input:
-- **Multiplication is exact.** `multiply` and `multiply_into` give plain multiplication by `to_table()`, in your column order, whether the table was pruned here or loaded from bytes. That a loaded table is the one that was saved is only tested. The two calls fail only if a size is wrong, and then leave your output alone. They never panic, and `multiply_into` never allocates.
+- **Multiplication is exact.** `multiply` and `multiply_into` give plain multiplication by `to_table()`, in your column order, whether the table was pruned here or loaded from bytes. The two calls fail only if a size is wrong, and then leave your output alone. They never panic, and `multiply_into` never allocates.
 - **The right weights survive.** `column_order()` has each of your columns once. In `to_table()`, each of its groups has two of your weights unchanged (or its only one), and zeros for the rest. No discarded weight is larger in magnitude than a kept one, and a tie goes to the earlier.
 - **Every swap reduces the total magnitude lost,** by exactly the gain that's reported. The reported swaps are all that lead from your order to `column_order()`, there are at most `max_swaps`, and the search can't go on forever.
 - **The report hides nothing.** What's kept and what's discarded add up to your table. Its counts, its losses by row and in all, and the loss without swaps are the real ones.
+- **What you load is what you saved.** `from_bytes` accepts whatever `to_bytes` writes, and gives a table that's `==` to the saved one, with its column order, at any size.
+- **A damaged table never loads,** if one byte of what `to_bytes` wrote has been changed, or bytes are missing from its end or added there.
+- **A saved table is smaller than the dense one,** if it has at least 4 rows and from 64 to 2,048 columns.
 - `Order.of` accepts exactly the lists that have each column once. An order reads back as it was given, and the network moves each input to its place.
 - `Table.new` accepts exactly the nonempty shapes that match their weights, and `Table.multiply` is exact.
-- `from_bytes` ends without a panic on any bytes, and so do `to_table()` and `column_order()` on any packed table.
+- `from_bytes` ends without a panic on any bytes, and so do `to_bytes()`, `to_table()` and `column_order()` on any packed table.
 
 The proofs go through the vector code, so they also show that no sum which reaches an answer wraps, and that the scores' two dot products give their three differences back.
 
 Where the proofs stop:
-- The claims on `prune`, the report's totals and `Table.multiply` are about calls that return, and `to_bytes` has none. That those never panic is only tested. Their indexes and plain sums are checked at run time where they aren't proved.
+- The claims on `prune`, the report's totals and `Table.multiply` are about calls that return. That those never panic is only tested. Their indexes and plain sums are checked at run time where they aren't proved.
 - A search that made no swaps would meet every claim, so the proofs say that a swap is never bad, and not that a good one is found.
+- The proofs of the saved form show that the writer and the reader agree, and that no table takes more than four bytes over what the reader expects of version 1. They'd still hold if both strayed from the format above, or if the reader misread version 1's header.
+- They take the claims of Stet's CRC-32 and bit writer as given. The odds for wider damage are those of any 32-bit CRC, and aren't proved.
 - Running out of memory isn't covered. Nor is running out of stack in routing a network, which recurses five calls deep.
 - They're about the source, and trust the compiler to pick vector instructions that do the same. That's only tested on x86.
 - That `multiply_into` never allocates is checked in this package's own native build. To check it in yours, put `claim never allocates` on the function that calls it.
@@ -119,7 +124,7 @@ Where the proofs stop:
 
 Only tested, against a slow model or by hand, on generated tables and at the edges of the layout:
 - A search with no limit leaves no swap that would help. Its swaps are exactly those of a plain search, and a limit gives the first of them.
-- A saved table loads back the same, in the documented format, and bytes with a wrong size, order or position are refused.
+- Saved bytes are in the documented format, and those of version 1 load as the same table. Bytes with an impossible size, order or position are refused, even if their checksum is right.
 - `size_in_bytes()`, which `Problem` a call fails with, and the wording of reports and problems.
 
 The tests also compare products, survivors, gains and reports with the model, which shares nothing with rules.stet. test/large.sh checks products, survivors and gains in optimized builds, with and without AVX-512, on tables of up to 4.6 million weights, and one gain in a table of 17 million rows. On smaller tables, it checks that those builds leave no useful swap.
