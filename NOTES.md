@@ -8,6 +8,9 @@
 5. What I load is exactly the table that I saved, with its column order.
 6. A version 2 table with one changed byte never loads.
 7. Bytes saved in version 1 still load as the same table.
+8. A calibrated classifier never changes more of my samples' decisions than plain pruning does.
+9. Its table is exactly what plain pruning gives when limited to the swaps used.
+10. A saved classifier loads back exactly, biases included. It never loads with one changed byte, or with bytes missing or added, and never as a bare table.
 
 ## Other rules
 - Of two weights with the same magnitude, the one that comes first in its group is kept.
@@ -16,3 +19,6 @@
 - Pruning is repeatable: the same table and limit give the same result. Groups are visited in turn and each makes its best swap first, so a limit of n gives the first n swaps of the full search. Of equal swaps, a group takes the one whose other place is first, and then whose own place is.
 - Two columns of the same group are never swapped, and nor are two whose swap would leave the loss as it was.
 - Saved bytes are checked for their version, header and size before their checksum, and then for their order and positions. The first fault is the one that's reported, so a table that's cut short has the wrong size.
+- A candidate whose corrections all come to zero still counts as corrected, so it wins a tie with plain pruning.
+- Only the corrected bias has to fit in 32 bits. The correction itself may be larger.
+- A comparison lists the changed inputs in rising order, and an input that's given twice counts twice.
