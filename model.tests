@@ -11,6 +11,11 @@ pub fn multiply(rows: Rows, input: [i8]) -> List<Int> {
   })
 }
 
+pub fn scores(rows: Rows, biases: [i32], input: [i8]) -> List<Int> {
+  products = multiply(rows, input)
+  List.filled_by(rows.size, row => products[row] + Int(biases[row]))
+}
+
 pub fn magnitude(weight: i8) -> Int { Int(weight).abs() }
 
 // Zeroes all but the two largest magnitudes. The sort is stable, so a tie goes to the earlier.

@@ -1,5 +1,5 @@
 // A pruned table in its packed form.
-part saved, proofs/packed, proofs/saved
+part classifier, saved, proofs/packed, proofs/saved
 
 import crc { crc32, crc32_of, crc32_shows_change }
 import cursor/low_bits
@@ -7,7 +7,7 @@ import ./network
 import ./order { Order }
 import ./problem { Problem }
 import ./proofs/sums { factor_is_bounded, four_more, sum_in_order }
-import ./rules { group_weights, is_product, is_pruned, keeps_only, keeps_two_largest }
+import ./rules { are_scores, group_weights, is_product, is_pruned, keeps_only, keeps_two_largest }
 import ./survivors {
   Pair, Position, RowPairs, all_fit, are_in_order, group_of, group_size, weight_in, zero_pair,
 }

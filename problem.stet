@@ -3,6 +3,7 @@
 pub type Problem =
   | empty_table
   | wrong_weight_count(rows: Int, columns: Int, given: Int)
+  | wrong_bias_count(needed: Int, given: Int)
   | wrong_input_size(needed: Int, given: Int)
   | wrong_output_size(needed: Int, given: Int)
   | not_a_packed_table
@@ -22,6 +23,7 @@ pub Problem is Shown {
       :empty_table => "a table needs at least one row and one column"
       :wrong_weight_count(rows, columns, given) =>
         "{given} weights don't make a table of {rows} by {columns}"
+      :wrong_bias_count(needed, given) => "the count of biases is {given}, and has to be {needed}"
       :wrong_input_size(needed, given) => "the input's size is {given}, and has to be {needed}"
       :wrong_output_size(needed, given) => "the output's size is {given}, and has to be {needed}"
       :not_a_packed_table => "these bytes aren't a packed table"

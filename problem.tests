@@ -3,6 +3,7 @@ fn message(problem: Problem) -> Text { "{problem}" }
 test message {
   :empty_table                 => "a table needs at least one row and one column"
   :wrong_weight_count(2, 4, 7) => "7 weights don't make a table of 2 by 4"
+  :wrong_bias_count(2, 3)      => "the count of biases is 3, and has to be 2"
   :wrong_input_size(4, 3)      => "the input's size is 3, and has to be 4"
   :wrong_output_size(2, 5)     => "the output's size is 5, and has to be 2"
   :not_a_packed_table          => "these bytes aren't a packed table"

@@ -11,6 +11,17 @@ pub spec fn is_product(output: [Int], table: Table, input: [i8]) -> Bool {
   }
 }
 
+// A row's product plus its bias, in exact arithmetic.
+pub spec fn score(table: Table, biases: [i32], input: [i8], row: Int) -> Int {
+  range_list(0, input.size).sum(column => table.at(row, column) * input[column])
+    + (biases.get(row) else 0)
+}
+
+pub spec fn are_scores(output: [Int], table: Table, biases: [i32], input: [i8]) -> Bool {
+  output.size == table.rows
+    and every row, total in output { total == score(table, biases, input, row) }
+}
+
 // One row's weights in a group of the order. The last group may be short.
 pub spec fn group_weights(table: Table, row: Int, order: [Int], group: Int) -> [i8] {
   require 0 <= 4 * group <= order.size

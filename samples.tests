@@ -25,6 +25,8 @@ pub fn Sample.rows(self) -> Rows { drawn_rows(@height, @width, @mix, @seed) }
 
 pub fn Sample.input(self) -> List<i8> { drawn_input(@width, @mix, @seed) }
 
+pub fn Sample.biases(self) -> List<i32> { drawn_biases(@height, @mix, @seed) }
+
 pub fn drawn_rows(height: Size, width: Size, mix: Mix, seed: u32 = 0) -> Rows {
   var rng = random.new(seed)
   List.filled_by(height, _ => numbers(edit rng, mix, width))
@@ -33,6 +35,18 @@ pub fn drawn_rows(height: Size, width: Size, mix: Mix, seed: u32 = 0) -> Rows {
 pub fn drawn_input(width: Size, mix: Mix, seed: u32 = 0) -> List<i8> {
   var rng = random.new(~seed)
   numbers(edit rng, mix, width)
+}
+
+// Tiny biases leave ties, and extreme ones leave little or no room for a correction.
+pub fn drawn_biases(height: Size, mix: Mix, seed: u32 = 0) -> List<i32> {
+  var rng = random.new(seed ^ 1)
+  end = if seed % 2 == 0 { i32.max_value() } else { i32.min_value() }
+  List.filled_by(height, _ => match mix {
+    :uniform => i32(rng.below(20_001) - 10_000)
+    :tiny => i32(rng.below(3) - 1)
+    :extreme => i32(Int(end) - Int(end).sign() * rng.below(100_000))
+    :sparse => 0
+  })
 }
 
 pub fn table_of(rows: Rows) -> Table {

@@ -14,6 +14,7 @@ import ./table
 
 pub type Gain = search.Gain
 
+pub type Classifier = packed.Classifier
 pub type Damage = problem.Damage
 pub type Packed = packed.Packed
 pub type Problem = problem.Problem
