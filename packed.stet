@@ -7,7 +7,9 @@ import ./network
 import ./order { Order }
 import ./problem { Problem }
 import ./proofs/sums { factor_is_bounded, four_more, sum_in_order }
-import ./rules { are_scores, group_weights, is_product, is_pruned, keeps_only, keeps_two_largest }
+import ./rules {
+  are_scores, group_weights, is_product, is_pruned, keeps_only, keeps_two_largest, row_product,
+}
 import ./survivors {
   Pair, Position, RowPairs, all_fit, are_in_order, group_of, group_size, weight_in, zero_pair,
 }
@@ -126,27 +128,44 @@ pub fn Packed.multiply_into(self, input: [i8], edit output: [Int]) fails Problem
   if input.size != @columns { fail :wrong_input_size(@columns, input.size) }
   if output.size != @rows { fail :wrong_output_size(@rows, output.size) }
 
-  if @columns <= run_width {
-    @multiply_run(0, input, edit output, proof_only(@reordered(input)))
-  } else {
-    @multiply_runs(input, edit output)
-  }
-
-  proof product_is_plain(self, @to_table(), input, output)
+  @multiply_rows(0, input, edit output)
 }
 
-fn Packed.multiply_runs(self, input: [i8], edit output: [Int]) {
-  proved require input.size == @columns, output.size == @rows, @columns > run_width
+// Gives the products of the rows from `first_row` on, for as many as the output has room for.
+inline fn Packed.multiply_rows(self, first_row: Size, input: [i8], edit output: [Int]) {
+  proved require input.size == @columns, @tiles.are_bands(first_row, output.size)
   claim never panics
-  claim @has_products(output, input, @tiles.groups())
+  claim every at, total in output { total == row_product(@to_table(), input, first_row + at) }
+
+  if @columns <= run_width {
+    @multiply_run(first_row, 0, input, edit output, proof_only(@reordered(input)))
+  } else {
+    @multiply_runs(first_row, input, edit output)
+  }
+
+  proof product_is_plain(self, @to_table(), first_row, input, output)
+}
+
+fn Packed.multiply_runs(self, first_row: Size, input: [i8], edit output: [Int]) {
+  proved require input.size == @columns,
+    @tiles.are_bands(first_row, output.size),
+    @columns > run_width
+  claim never panics
+  claim @has_products(first_row, output, input, @tiles.groups())
 
   var gathered = [i8(0); run_width]
   for start in 0..@columns by run_width {
-    invariant start == 0 or @has_products(output, input, start / group_size)
+    invariant start == 0 or @has_products(first_row, output, input, start / group_size)
 
     size = min(run_width, @columns - start)
     @order.gather(input, start, edit gathered[..size])
-    @multiply_run(start / run_width, gathered[..size], edit output, proof_only(@reordered(input)))
+    @multiply_run(
+      first_row,
+      start / run_width,
+      gathered[..size],
+      edit output,
+      proof_only(@reordered(input)),
+    )
   }
 }
 
@@ -154,37 +173,39 @@ fn Packed.multiply_runs(self, input: [i8], edit output: [Int]) {
 // `all` is the whole input in the packed order.
 inline fn Packed.multiply_run(
   self,
+  first_row: Size,
   run: Size,
   inputs: [i8],
   edit output: [Int],
   all: ProofOnly<List<i8>>,
 ) {
-  proved require @is_run(run, inputs, all), @tiles.has_room(output, run)
+  proved require @is_run(run, inputs, all), @tiles.has_room(first_row, output, run)
   claim never panics
-  claim @tiles.has_run(old output, output, run, all)
+  claim @tiles.has_run(first_row, old output, output, run, all)
 
   match network.vectors_for(inputs.size) {
-    1 => @multiply_vectors<1>(run, inputs, edit output, all)
-    2 => @multiply_vectors<2>(run, inputs, edit output, all)
-    4 => @multiply_vectors<4>(run, inputs, edit output, all)
-    8 => @multiply_vectors<8>(run, inputs, edit output, all)
-    else => @multiply_vectors<network.max_vectors>(run, inputs, edit output, all)
+    1 => @multiply_vectors<1>(first_row, run, inputs, edit output, all)
+    2 => @multiply_vectors<2>(first_row, run, inputs, edit output, all)
+    4 => @multiply_vectors<4>(first_row, run, inputs, edit output, all)
+    8 => @multiply_vectors<8>(first_row, run, inputs, edit output, all)
+    else => @multiply_vectors<network.max_vectors>(first_row, run, inputs, edit output, all)
   }
 }
 
 simd fn Packed.multiply_vectors<n>(
   self,
+  first_row: Size,
   run: Size,
   inputs: [i8],
   edit output: [Int],
   all: ProofOnly<List<i8>>,
 ) {
   proved require @is_run(run, inputs, all), n == network.vectors_for(inputs.size)
-  proved require @tiles.has_room(output, run)
+  proved require @tiles.has_room(first_row, output, run)
   claim never panics
-  claim @tiles.has_run(old output, output, run, all)
+  claim @tiles.has_run(first_row, old output, output, run, all)
 
   var vectors = network.load<n>(inputs)
   if @order is :narrow(routes) { routes.reorder(edit vectors) }
-  @tiles.multiply_run(run, vectors, edit output, all)
+  @tiles.multiply_run(first_row, run, vectors, edit output, all)
 }

@@ -86,6 +86,16 @@ test "multiplication works across the kernel's runs of columns" {
   expect_exact_product(drawn_rows(each(2, 17, 65), width, :uniform), drawn_input(width, :uniform))
 }
 
+test "some bands can be multiplied without the others" {
+  width = each(37, run_width + 37)
+  (first_row, end) = each((0, 64), (64, 192), (128, 200), (192, 200))
+  (packed, input) =
+    (packed_in(drawn_rows(200, width, :uniform), shuffled(width, 1)), drawn_input(width, :uniform))
+  var output = List.filled(end - first_row, 55)
+  packed.multiply_rows(first_row, input, edit output)
+  expect output == packed.to_table().multiply(input)[first_row..end]
+}
+
 test "the largest products neither saturate nor wrap" {
   width = 270_000
   (weight, input) = (i8(each(-128, 127)), i8(each(-128, 127)))

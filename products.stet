@@ -30,9 +30,16 @@ pub spec fn group_products(pairs: [Pair], inputs: [i8], group: Int) -> Int {
 }
 
 // Whether a run's products have replaced the output, if it's the first, or else been added to it.
-pub spec fn Tiles.has_run(self, before: [Int], output: [Int], run: Int, inputs: [i8]) -> Bool {
+pub spec fn Tiles.has_run(
+  self,
+  first_row: Int,
+  before: [Int],
+  output: [Int],
+  run: Int,
+  inputs: [i8],
+) -> Bool {
   output.size == before.size
-    and every row, total in output { total == @after_run(row, before[row], run, inputs) }
+    and every at, total in output { total == @after_run(first_row + at, before[at], run, inputs) }
 }
 
 pub spec fn Tiles.after_run(self, row: Int, before: Int, run: Int, inputs: [i8]) -> Int {
@@ -42,9 +49,16 @@ pub spec fn Tiles.after_run(self, row: Int, before: Int, run: Int, inputs: [i8])
     - products_up_to(@pairs(row), inputs, run * run_groups)
 }
 
-// Whether the output has a number for each row, which a run can be added to.
-pub spec fn Tiles.has_room(self, output: [Int], run: Int) -> Bool {
-  output.size == @rows and can_add(output, run)
+// Whether some consecutive rows are whole bands, of which the table's last may be short.
+pub spec fn Tiles.are_bands(self, first_row: Int, count: Int) -> Bool {
+  first_row % band_height == 0
+    and first_row + count <= @rows
+    and (count % band_height == 0 or first_row + count == @rows)
+}
+
+// Whether the output has a number for each row of some bands, which a run can be added to.
+pub spec fn Tiles.has_room(self, first_row: Int, output: [Int], run: Int) -> Bool {
+  @are_bands(first_row, output.size) and can_add(output, run)
 }
 
 pub spec fn Tiles.has_all_sums(self) -> Bool {
@@ -70,25 +84,26 @@ inline fn prepared(inputs: [i8; vector_size]) -> Vector {
   out
 }
 
-// Multiplies one run of columns by its inputs, which are in the packed order. The first run
-// overwrites the output, and the others add to it. Inputs that only fill up the last slice meet
-// zero weights, so they may be anything, though the proof takes them as zeros. `all_inputs` has
-// every run's.
+// Multiplies one run of columns by its inputs, which are in the packed order. The output is for the
+// rows from `first_row` on. The first run overwrites it, and the others add to it. Inputs that only
+// fill up the last slice meet zero weights, so they may be anything, though the proof takes them as
+// zeros. `all_inputs` has every run's.
 pub inline fn Tiles.multiply_run<n>(
   self,
+  first_row: Size,
   run: Size,
   inputs: [[i8; vector_size]; n],
   edit output: [Int],
   all_inputs: ProofOnly<List<i8>>,
 ) {
-  proved require @has_all_sums(), run * run_groups < @groups(), @has_room(output, run)
+  proved require @has_all_sums(), run * run_groups < @groups(), @has_room(first_row, output, run)
   proved require min(run_slices, @slices - run * run_slices) * slice_width <= n * vector_size
   proved require every at in 0..n * vector_size {
     network.byte_at(inputs, at) == (all_inputs.get(run * run_width + at) else 0)
   }
 
   claim never panics
-  claim @has_run(old output, output, run, all_inputs)
+  claim @has_run(first_row, old output, output, run, all_inputs)
 
   var flat = [u8(0); n * vector_size]
   for v in 0..n {
@@ -101,49 +116,51 @@ pub inline fn Tiles.multiply_run<n>(
     }
   }
 
-  @multiply_bands(run, flat, edit output, all_inputs)
+  @multiply_bands(first_row, run, flat, edit output, all_inputs)
 }
 
 simd fn Tiles.multiply_bands(
   self,
+  first_row: Size,
   run: Size,
   inputs: [u8],
   edit output: [Int],
   all_inputs: ProofOnly<List<i8>>,
 ) {
-  require output.size == @rows
-  proved require @has_all_sums(), run * run_groups < @groups(), @has_room(output, run)
+  require first_row + output.size <= @rows
+  proved require @has_all_sums(), run * run_groups < @groups(), @has_room(first_row, output, run)
   proved require min(run_slices, @slices - run * run_slices) * slice_width <= inputs.size
   proved require every at, input in inputs { input == prepared_input(all_inputs, run, at) }
   claim never panics
-  claim @has_run(old output, output, run, all_inputs)
+  claim @has_run(first_row, old output, output, run, all_inputs)
 
   slices = inputs[..min(run_slices, @slices - run * run_slices) * slice_width]
-  for top in 0..@rows - band_height + 1 by band_height {
-    invariant every row, total in output {
+  for done in 0..output.size - band_height + 1 by band_height {
+    invariant every at, total in output {
       total
-        == if row < top {
-          @after_run(row, (old output)[row], run, all_inputs)
+        == if at < done {
+          @after_run(first_row + at, (old output)[at], run, all_inputs)
         } else {
-          (old output)[row]
+          (old output)[at]
         }
     }
 
+    top = first_row + done
     proof band_fits(self, @band_of(top, run), top, run, band_vectors)
     planes = @bytes[@band_of(top, run).start..]
     proof band_is_exact(self, @band_of(top, run), top, top, run, slices, all_inputs)
-    edit rows = output[top..top + band_height]
+    edit rows = output[done..done + band_height]
     multiply_band<band_vectors>(planes, band_vectors * vector_size, slices, run, edit rows)
   }
 
-  height = @rows % band_height
+  height = output.size % band_height
   if height == 0 { return }
 
   band = @band_of(@rows - 1, run)
   proof band_fits(self, band, @rows - 1, run, height.ceil_div(lanes))
   last_planes = @bytes[band.start..]
   proof band_is_exact(self, band, @rows - height, @rows - 1, run, slices, all_inputs)
-  edit last_rows = output[@rows - height..]
+  edit last_rows = output[output.size - height..]
   if height <= lanes {
     multiply_band<1>(last_planes, band.plane_size, slices, run, edit last_rows)
   } else if height <= 2 * lanes {

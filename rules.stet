@@ -5,16 +5,19 @@ import ./search { Swap }
 import ./table { Table }
 
 // Plain multiplication, in exact arithmetic.
-pub spec fn is_product(output: [Int], table: Table, input: [i8]) -> Bool {
-  output.size == table.rows and input.size == table.columns and every row, total in output {
-    total == range_list(0, input.size).sum(column => table.at(row, column) * input[column])
-  }
+pub spec fn row_product(table: Table, input: [i8], row: Int) -> Int {
+  range_list(0, input.size).sum(column => table.at(row, column) * input[column])
 }
 
-// A row's product plus its bias, in exact arithmetic.
+pub spec fn is_product(output: [Int], table: Table, input: [i8]) -> Bool {
+  output.size == table.rows
+    and input.size == table.columns
+    and every row, total in output { total == row_product(table, input, row) }
+}
+
+// A row's product plus its bias.
 pub spec fn score(table: Table, biases: [i32], input: [i8], row: Int) -> Int {
-  range_list(0, input.size).sum(column => table.at(row, column) * input[column])
-    + (biases.get(row) else 0)
+  row_product(table, input, row) + (biases.get(row) else 0)
 }
 
 pub spec fn are_scores(output: [Int], table: Table, biases: [i32], input: [i8]) -> Bool {

@@ -20,7 +20,7 @@ import ./survivors { Pair, RowPairs, group_size }
 
 const lanes = 16
 const band_vectors = 4
-const band_height = band_vectors * lanes
+pub const band_height = band_vectors * lanes
 const slice_groups = 4
 const slice_width = slice_groups * group_size
 const tile_width = 2 * slice_width

@@ -114,22 +114,23 @@ spec fn Packed.is_run(self, run: Int, inputs: [i8], all: [i8]) -> Bool {
     }
 }
 
-spec fn Packed.has_products(self, output: [Int], input: [i8], groups: Int) -> Bool {
-  output.size == @rows and every row, total in output {
-    total == products_up_to(@tiles.pairs(row), @reordered(input), groups)
+spec fn Packed.has_products(self, first_row: Int, output: [Int], input: [i8], groups: Int) -> Bool {
+  every at, total in output {
+    total == products_up_to(@tiles.pairs(first_row + at), @reordered(input), groups)
   }
 }
 
-proof fn product_is_plain(packed: Packed, pruned: Table, input: [i8], output: [Int]) {
-  require packed.holds(pruned),
-    input.size == packed.columns,
-    packed.has_products(output, input, packed.tiles.groups())
-  claim is_product(output, pruned, input)
-
-  prove every row, total in output {
-    total == range_list(0, input.size).sum(column => pruned.at(row, column) * input[column])
-  } by {
-    row_is_plain(packed, pruned, input, row)
+proof fn product_is_plain(
+  packed: Packed,
+  pruned: Table,
+  first_row: Size,
+  input: [i8],
+  output: [Int],
+) {
+  require packed.holds(pruned), input.size == packed.columns, first_row + output.size <= packed.rows
+  require packed.has_products(first_row, output, input, packed.tiles.groups())
+  claim every at, total in output { total == row_product(pruned, input, first_row + at) } by {
+    row_is_plain(packed, pruned, input, first_row + at)
   }
 }
 
@@ -139,8 +140,7 @@ proof fn row_is_plain(packed: Packed, pruned: Table, input: [i8], row: Int) {
 
   require packed.holds(pruned), input.size == packed.columns, 0 <= row < packed.rows
 
-  claim products_up_to(pairs, all, pairs.size)
-    == range_list(0, input.size).sum(column => pruned.at(row, column) * input[column])
+  claim products_up_to(pairs, all, pairs.size) == row_product(pruned, input, row)
 
   products_by_place(pairs, all, pairs.size)
   prove every place in 0..order.size {
