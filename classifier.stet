@@ -36,12 +36,67 @@ pub fn Classifier.scores_into(self, input: [i8], edit output: [Int]) fails Probl
   claim if fails { output == old output }
 
   @packed.multiply_into(input, edit output)
-  add_biases(@biases, edit output)
+  _ = add_biases(@biases, edit output)
 }
 
-simd fn add_biases(biases: [i32], edit products: [Int]) {
-  require products.size == biases.size
-  claim every row, total in products { total == (old products)[row] + biases[row] }
+// The row with the highest score, and the first of those that tie. It doesn't use the heap.
+pub fn Classifier.decide(self, input: [i8]) -> Int fails Problem {
+  claim never allocates
+  claim never panics
+  claim terminates
+  claim succeeds == (input.size == @packed.columns)
+  claim if succeeds { result == decision(@packed.to_table(), @biases, input) }
 
-  for row, edit total in products { total += biases[row] }
+  if input.size != @packed.columns { fail :wrong_input_size(@packed.columns, input.size) }
+
+  // Each batch reorders the input again, which favors large ones. But clearing room for a large
+  // batch would take longer than multiplying a small table.
+  if @packed.rows <= band_height {
+    @decide_in_batches<band_height>(input)
+  } else if @packed.rows <= 4 * band_height {
+    @decide_in_batches<4 * band_height>(input)
+  } else {
+    @decide_in_batches<16 * band_height>(input)
+  }
+}
+
+// Scores n rows at a time, on the stack.
+fn Classifier.decide_in_batches<n>(self, input: [i8]) -> Int {
+  proved require input.size == @packed.columns, n >= 1, n % band_height == 0
+  claim never panics
+  claim result == decision(@packed.to_table(), @biases, input)
+
+  var room = [0; n], best_row = 0, best_score = Int.min_value()
+  for first_row in 0..@packed.rows by n {
+    edit batch = room[..min(n, @packed.rows - first_row)]
+    @packed.multiply_rows(first_row, input, edit batch)
+    highest = add_biases(@biases[first_row..first_row + batch.size], edit batch)
+    if highest > best_score {
+      at = batch.find(highest) else panic("one of the scores is the highest")
+      (best_row, best_score) = (first_row + at, highest)
+    }
+  }
+
+  best_row
+}
+
+// Turns products into scores, and returns the highest. The claim shows that no sum wraps, so the
+// vector code needn't test for that.
+simd fn add_biases(biases: [i32], edit products: [Int]) -> Int {
+  require products.size == biases.size
+  proved require every product in products { -(1 << 62) <= product <= 1 << 62 }
+  claim every row, total in products {
+    total == (old products)[row] + biases[row] and total <= result
+  }
+
+  claim products.is_empty() or products.has(result)
+
+  simd512.enable()
+  var highest = Int.min_value()
+  for row, edit total in products {
+    total = total +% Int(biases[row])
+    highest = max(highest, total)
+  }
+
+  highest
 }

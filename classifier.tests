@@ -1,5 +1,5 @@
 import ./model
-import ./samples { Sample, table_of }
+import ./samples { Mix, Sample, drawn_biases, drawn_input, drawn_rows, table_of }
 import ./twooffour { prune }
 
 fn classifier_of(rows: model.Rows, take biases: List<i32>) -> Classifier {
@@ -35,4 +35,44 @@ test "scores_into overwrites its output, unless a size is wrong" {
 
   classifier.scores_into([1, 1, 1, 1], edit output)
   expect output == [10, 15]
+}
+
+fn expect_same_decision(rows: model.Rows, biases: [i32], input: [i8]) {
+  classifier = Classifier.new(prune(table_of(rows), max_swaps: 2).packed, copy biases)
+  pruned = model.prune(rows, classifier.packed.column_order())
+  expect classifier.decide(input) == model.decision(pruned, biases, input)
+}
+
+test "a classifier decides as the model does" (sample: Sample) {
+  expect_same_decision(sample.rows(), sample.biases(), sample.input())
+}
+
+test "deciding works across batches of rows and runs of columns" {
+  (height, width) = each((64, 9), (65, 9), (256, 9), (257, 9), (1024, 9), (2100, 9), (70, 1030))
+  mix = each(Mix.uniform, Mix.tiny)
+  expect_same_decision(
+    drawn_rows(height, width, mix),
+    drawn_biases(height, mix),
+    drawn_input(width, mix),
+  )
+}
+
+test "a tie goes to the first row, in whichever batches they are" {
+  first = each(0, 63, 1023, 1024, 2047, 2048, 2099)
+  rows = List.filled_by(2100, row => List.filled(4, i8(if row < first { -2 } else { -1 })))
+  expect classifier_of(rows, List.filled(2100, i32.min_value())).decide([1, 1, 1, 1]) == first
+}
+
+test "a bias can make a tie" {
+  rows: model.Rows = [[9, -8, 7, 1, 0, 2, 0, 3], [-128, 127, 90, 0, 4, 0, 0, 5]]
+  input: List<i8> = [1, 2, 3, 4, 5, 6, 7, 8]
+  expect classifier_of(rows, [397, 0]).decide(input) == 1
+  expect classifier_of(rows, [398, 0]).scores(input) == [436, 436]
+  expect classifier_of(rows, [398, 0]).decide(input) == 0
+}
+
+test "deciding refuses an input of the wrong size" {
+  classifier = classifier_of([[5, 5, 4, 4], [7, 7, 0, 0]], [0, 1])
+  expect classifier.decide([1, 1, 1, 1, 1]) fails :wrong_input_size(4, 5)
+  expect classifier.decide([]) fails :wrong_input_size(4, 0)
 }

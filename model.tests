@@ -16,6 +16,16 @@ pub fn scores(rows: Rows, biases: [i32], input: [i8]) -> List<Int> {
   List.filled_by(rows.size, row => products[row] + Int(biases[row]))
 }
 
+pub fn decision(rows: Rows, biases: [i32], input: [i8]) -> Int {
+  all = scores(rows, biases, input)
+  var best = 0
+  for row, score in all {
+    if score > all[best] { best = row }
+  }
+
+  best
+}
+
 pub fn magnitude(weight: i8) -> Int { Int(weight).abs() }
 
 // Zeroes all but the two largest magnitudes. The sort is stable, so a tie goes to the earlier.

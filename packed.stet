@@ -2,19 +2,21 @@
 part classifier, saved, proofs/packed, proofs/saved
 
 import crc { crc32, crc32_of, crc32_shows_change }
+import cpu/simd512
 import cursor/low_bits
 import ./network
 import ./order { Order }
 import ./problem { Problem }
 import ./proofs/sums { factor_is_bounded, four_more, sum_in_order }
 import ./rules {
-  are_scores, group_weights, is_product, is_pruned, keeps_only, keeps_two_largest, row_product,
+  are_scores, decision, group_weights, is_product, is_pruned, keeps_only, keeps_two_largest,
+  row_product,
 }
 import ./survivors {
   Pair, Position, RowPairs, all_fit, are_in_order, group_of, group_size, weight_in, zero_pair,
 }
 import ./table { Table }
-import ./tiles { Tiles, products_up_to, run_width, tiles_are_equal }
+import ./tiles { Tiles, band_height, products_up_to, run_width, tiles_are_equal }
 
 // The tiles hold the columns in their new order, but every method takes and gives the caller's.
 pub type Packed { pub readonly rows: Size, pub readonly columns: Size, order: Order, tiles: Tiles }

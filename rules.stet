@@ -25,6 +25,28 @@ pub spec fn are_scores(output: [Int], table: Table, biases: [i32], input: [i8]) 
     and every row, total in output { total == score(table, biases, input, row) }
 }
 
+// The row with the highest score, and the first of those that tie.
+pub spec fn decision(table: Table, biases: [i32], input: [i8]) -> Int {
+  best_row(table, biases, input, table.rows)
+}
+
+// The same, among the first few rows.
+pub spec fn best_row(table: Table, biases: [i32], input: [i8], rows: Int) -> Int {
+  claim 0 <= result < max(rows, 1)
+  claim every row in 0..rows {
+    lead = score(table, biases, input, result) - score(table, biases, input, row)
+    lead > 0 or (lead == 0 and result <= row)
+  }
+
+  if rows <= 1 { return 0 }
+  best = best_row(table, biases, input, rows - 1)
+  if score(table, biases, input, rows - 1) > score(table, biases, input, best) {
+    rows - 1
+  } else {
+    best
+  }
+}
+
 // One row's weights in a group of the order. The last group may be short.
 pub spec fn group_weights(table: Table, row: Int, order: [Int], group: Int) -> [i8] {
   require 0 <= 4 * group <= order.size
