@@ -124,6 +124,13 @@ pub fn saved(rows: Rows, order: [Int], version: u8) -> List<u8> {
   if version == 2 { with_checksum(bytes) } else { bytes }
 }
 
+pub fn saved_classifier(rows: Rows, order: [Int], biases: [i32]) -> List<u8> {
+  table = saved(rows, order, 2)
+  var bytes = concat(["2o4c", table[4..table.size - 4]])
+  for bias in biases { bytes.extend(u32.wrap(bias).le_bytes()) }
+  with_checksum(bytes)
+}
+
 fn saved_order(order: [Int], version: u8) -> List<u8> {
   var width = 0
   while 1 << width < order.size { width += 1 }

@@ -7,6 +7,7 @@ pub type Problem =
   | wrong_input_size(needed: Int, given: Int)
   | wrong_output_size(needed: Int, given: Int)
   | not_a_packed_table
+  | is_a_classifier
   | unknown_version(u8)
   | damaged(Damage)
 
@@ -27,6 +28,7 @@ pub Problem is Shown {
       :wrong_input_size(needed, given) => "the input's size is {given}, and has to be {needed}"
       :wrong_output_size(needed, given) => "the output's size is {given}, and has to be {needed}"
       :not_a_packed_table => "these bytes aren't a packed table"
+      :is_a_classifier => "these bytes are a classifier, and a bare table would lose its biases"
       :unknown_version(version) => "the packed table has the unknown format version {version}"
       :damaged(damage) => "the packed table is damaged: {damage.description}"
     }

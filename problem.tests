@@ -7,6 +7,7 @@ test message {
   :wrong_input_size(4, 3)      => "the input's size is 3, and has to be 4"
   :wrong_output_size(2, 5)     => "the output's size is 5, and has to be 2"
   :not_a_packed_table          => "these bytes aren't a packed table"
+  :is_a_classifier             => "these bytes are a classifier, and a bare table would lose its biases"
   :unknown_version(9)          => "the packed table has the unknown format version 9"
   :damaged(:bad_order)         => "the packed table is damaged: its column order is invalid"
   :damaged(:bad_checksum)      => "the packed table is damaged: its checksum doesn't match"

@@ -1,10 +1,14 @@
-// A packed table as bytes, so that it can be pruned on one machine and used on another. The format
-// doesn't depend on how the tiles lie in memory. README.md describes it, for other programs to
-// read.
+// A packed table or a classifier as bytes, so that it can be pruned on one machine and used on
+// another. The format doesn't depend on how the tiles lie in memory. README.md describes it, for
+// other programs to read.
 part of packed
 
-const magic = "2of4"
+// These differ in two bytes, so that one changed byte can't turn either into the other.
+const table_magic = "2of4"
+const classifier_magic = "2o4c"
+
 const header_size = 22
+const bias_size = 4
 
 // Version 1 is only read.
 table Version | checksum_size: Size {
@@ -12,7 +16,7 @@ table Version | checksum_size: Size {
   two         | 4
 }
 
-data Header { version: Version, rows: Size, columns: Size, is_reordered: Bool }
+data Header { is_classifier: Bool, version: Version, rows: Size, columns: Size, is_reordered: Bool }
   where rows >= 1, columns >= 1
 
 fn Header.bits_per_column(self) -> Size {
@@ -26,10 +30,15 @@ fn Header.order_size(self) -> Int {
 
 fn Header.rows_start(self) -> Int { header_size + @order_size() }
 
+fn Header.biases_size(self) -> Int {
+  if @is_classifier { @rows * bias_size } else { 0 }
+}
+
 fn row_size(groups: Size) -> Int { 2 * groups + groups.ceil_div(2) }
 
-fn Packed.header(self) -> Header {
+fn Packed.header(self, is_classifier: Bool = false) -> Header {
   Header {
+    is_classifier,
     version: :two,
     rows: @rows,
     columns: @columns,
@@ -47,32 +56,57 @@ pub fn Packed.to_bytes(self) -> List<u8> {
   // The bytes are in the documented format.
   claim read_header(result) == @header(), @header().holds(result, self)
 
-  // A classifier takes less room than the dense one, whatever its order.
+  // The table takes less room than the dense one, whatever its order.
   claim if @rows >= 4 and 64 <= @columns <= 2048 { result.size < @rows * @columns }
 
   // No table takes more than four bytes over its size in version 1.
   claim result.size <= Header { ..@header(), version: :one }.size() + 4
 
-  header = @header()
+  out = @save(@header(), [])
+  proof classifier_shrinks(@header())
+  proof held_table_loads(@header(), out, self)
+  out
+}
+
+pub fn Classifier.to_bytes(self) -> List<u8> {
+  claim never panics
+  claim terminates
+
+  // What's loaded is exactly what was saved, and the biases can't be dropped on the way.
+  claim Classifier.from_bytes(result) == self
+  claim Packed.from_bytes(result) fails :is_a_classifier
+
+  claim result.size == @packed.to_bytes().size + 4 * @packed.rows
+
+  @packed.save(@packed.header(is_classifier: true), @biases)
+}
+
+fn Packed.save(self, header: Header, biases: [i32]) -> List<u8> {
+  proved require header == @header(header.is_classifier),
+    biases.size * bias_size == header.biases_size()
+  claim never panics
+  claim terminates
+  claim read_header(result) == header, header.holds(result, self)
+
   rows_start = header.rows_start()
   rows_end = rows_start + @rows * row_size(@columns.ceil_div(group_size))
-  var out = List.filled(rows_end + header.version.checksum_size, u8(0))
+  end = rows_end + header.biases_size()
+  var out = List.filled(end + header.version.checksum_size, u8(0))
   write_header(header, edit out[..header_size])
   if header.is_reordered {
     out[header_size..rows_start].copy_from(order_bytes(@column_order(), header.bits_per_column()))
   }
 
   @write_rows(edit out[rows_start..rows_end])
+  write_biases(biases, edit out[rows_end..end])
   spec before = out
-  out.store_le32(rows_end, crc32(0, out[..rows_end]))
-  prove out[..rows_end] == before[..rows_end]
+  out.store_le32(end, crc32(0, out[..end]))
+  prove out[..end] == before[..end]
   prove header.is_intact(out)
   prove header.rows_part(out) == before[rows_start..rows_end]
   prove header.order_part(out) == before[header_size..rows_start]
   prove @order.listed() == header.saved_order(header.order_part(out))
   proof header_is_first(out)
-  proof classifier_shrinks(header)
-  proof held_table_loads(header, out, self)
   out
 }
 
@@ -80,7 +114,7 @@ fn write_header(header: Header, edit bytes: [u8]) {
   proved require header.version is :two, bytes.size == header_size
   claim read_header(bytes) == header
 
-  bytes[..4].copy_from(magic)
+  bytes[..4].copy_from(if header.is_classifier { classifier_magic } else { table_magic })
   bytes[4] = 2
 
   // The counts are inverted so that version 1 finds them impossible. Otherwise damage to the
@@ -178,23 +212,58 @@ simd fn write_row(pairs: RowPairs, groups: Size, edit bytes: [u8]) {
   if groups % 2 == 1 { positions[groups / 2] = pairs.positions[groups - 1] }
 }
 
+fn write_biases(biases: [i32], edit bytes: [u8]) {
+  proved require bytes.size == biases.size * bias_size
+
+  for row, bias in biases { bytes.store_le32(row * bias_size, u32.wrap(bias)) }
+}
+
 // Checks everything that multiplication relies on, even if the checksum is right. Version 1 has no
-// checksum, so a changed weight passes there.
+// checksum, so a changed weight passes there. A classifier is refused, or it would lose its biases.
 pub fn Packed.from_bytes(bytes: [u8]) -> Packed fails Problem {
   claim never panics except ["deep recursion"]
   claim terminates
 
   // It accepts exactly the bytes that hold a table, and returns that table.
-  claim succeeds == (read_header(bytes) returns found and found.has_table(bytes))
+  claim succeeds
+    == (read_header(bytes) returns found and not found.is_classifier and found.has_table(bytes))
   claim if succeeds { read_header(bytes).holds(bytes, result) }
 
-  // The size is checked before anything is allocated, so a false header can't fill the memory.
   header = read_header(bytes)
-  Header { version, rows, columns, is_reordered } = header
+  if header.is_classifier { fail :is_a_classifier }
+  read_table(bytes, header)
+}
+
+// Loads a saved classifier, or a saved table with a zero for each bias.
+pub fn Classifier.from_bytes(bytes: [u8]) -> Classifier fails Problem {
+  claim never panics except ["deep recursion"]
+  claim terminates
+  claim succeeds == (read_header(bytes) returns found and found.has_table(bytes))
+  claim if succeeds { read_header(bytes).holds(bytes, result.packed) }
+
+  header = read_header(bytes)
+  packed = read_table(bytes, header)
+  start = bytes.size - header.version.checksum_size - header.biases_size()
+  biases = List.filled_by(header.rows, row => {
+    if header.is_classifier { i32.wrap(bytes.load_le32(start + row * bias_size)) } else { 0 }
+  })
+
+  Classifier { packed, biases }
+}
+
+fn read_table(bytes: [u8], header: Header) -> Packed fails Problem {
+  claim never panics except ["deep recursion"]
+  claim terminates
+  claim succeeds == header.has_table(bytes)
+  claim if succeeds { header.holds(bytes, result) }
+
+  // The size is checked before anything is allocated, so a false header can't fill the memory.
+  Header { version, rows, columns, is_reordered, .. } = header
   groups = columns.ceil_div(group_size)
-  (rows_start, rows_end) = (header.rows_start(), bytes.size - version.checksum_size)
+  end = bytes.size - version.checksum_size
+  (rows_start, rows_end) = (header.rows_start(), end - header.biases_size())
   if rows.checked_mul(row_size(groups)) != rows_end - rows_start { fail :damaged(:wrong_size) }
-  if version is :two and bytes.load_le32(rows_end) != crc32(0, bytes[..rows_end]) {
+  if version is :two and bytes.load_le32(end) != crc32(0, bytes[..end]) {
     fail :damaged(:bad_checksum)
   }
 
@@ -208,10 +277,11 @@ pub fn Packed.from_bytes(bytes: [u8]) -> Packed fails Problem {
 }
 
 fn read_header(bytes: [u8]) -> Header fails Problem {
-  if not bytes.starts_with(magic) { fail :not_a_packed_table }
+  is_classifier = bytes.starts_with(classifier_magic)
+  if not is_classifier and not bytes.starts_with(table_magic) { fail :not_a_packed_table }
   number = bytes.get(4) else fail :damaged(:wrong_size)
   version: Version = match number {
-    1 => :one
+    1 if not is_classifier => :one
     2 => :two
     else => fail :unknown_version(number)
   }
@@ -221,7 +291,7 @@ fn read_header(bytes: [u8]) -> Header fails Problem {
   columns = read_count(bytes.load_be64(13), version)
   if rows == 0 or columns == 0 { fail :empty_table }
   if bytes[21] > 1 { fail :damaged(:bad_order) }
-  Header { version, rows, columns, is_reordered: bytes[21] == 1 }
+  Header { is_classifier, version, rows, columns, is_reordered: bytes[21] == 1 }
 }
 
 fn read_count(word: u64, version: Version) -> Size fails Problem {

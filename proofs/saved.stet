@@ -3,7 +3,10 @@ part of packed
 
 // The size of the bytes that a header belongs to.
 spec fn Header.size(self) -> Int {
-  @rows_start() + @rows * row_size(@columns.ceil_div(group_size)) + @version.checksum_size
+  @rows_start()
+    + @rows * row_size(@columns.ceil_div(group_size))
+    + @biases_size()
+    + @version.checksum_size
 }
 
 // Whether the bytes are as many as the header says, and have the right checksum if they need one.
@@ -67,7 +70,7 @@ spec fn Header.order_part(self, bytes: [u8]) -> [u8] {
 }
 
 spec fn Header.rows_part(self, bytes: [u8]) -> [u8] {
-  bytes.slice(@rows_start(), bytes.size - @version.checksum_size) else []
+  bytes.slice(@rows_start(), bytes.size - @version.checksum_size - @biases_size()) else []
 }
 
 // Whether bytes with this header hold any table.
