@@ -26,6 +26,25 @@ pub fn decision(rows: Rows, biases: [i32], input: [i8]) -> Int {
   best
 }
 
+pub data Layer { rows: Rows, biases: List<i32> }
+
+// The numbers of the inputs that the two decide differently.
+pub fn changed(dense: Layer, pruned: Layer, inputs: Rows) -> List<Int> {
+  List.filled_by(inputs.size, number => number).filter(number => {
+    decision(dense.rows, dense.biases, inputs[number])
+      != decision(pruned.rows, pruned.biases, inputs[number])
+  })
+}
+
+pub fn largest_errors(dense: Layer, pruned: Layer, inputs: Rows) -> List<Int> {
+  both = inputs.map(
+    input => (scores(dense.rows, dense.biases, input), scores(pruned.rows, pruned.biases, input))
+  )
+  List.filled_by(dense.rows.size, row => {
+    both.map(((one, other)) => (one[row] - other[row]).abs()).max() else panic("no inputs")
+  })
+}
+
 pub fn magnitude(weight: i8) -> Int { Int(weight).abs() }
 
 // Zeroes all but the two largest magnitudes. The sort is stable, so a tie goes to the earlier.

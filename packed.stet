@@ -1,5 +1,5 @@
 // A pruned table in its packed form.
-part classifier, saved, proofs/packed, proofs/saved
+part classifier, comparison, saved, proofs/packed, proofs/saved
 
 import crc { crc32, crc32_of, crc32_shows_change }
 import cpu/simd512
@@ -9,8 +9,8 @@ import ./order { Order }
 import ./problem { Problem }
 import ./proofs/sums { factor_is_bounded, four_more, sum_in_order }
 import ./rules {
-  are_scores, decision, group_weights, is_product, is_pruned, keeps_only, keeps_two_largest,
-  row_product,
+  are_scores, can_run, changed_inputs, decision, largest_error, group_weights, is_product,
+  is_pruned, keeps_only, keeps_two_largest, row_product,
 }
 import ./survivors {
   Pair, Position, RowPairs, all_fit, are_in_order, group_of, group_size, weight_in, zero_pair,

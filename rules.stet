@@ -47,6 +47,44 @@ pub spec fn best_row(table: Table, biases: [i32], input: [i8], rows: Int) -> Int
   }
 }
 
+// Whether there's a bias for each row, and one or more inputs with a number for each column.
+pub spec fn can_run(table: Table, biases: [i32], inputs: [List<i8>]) -> Bool {
+  biases.size == table.rows
+    and inputs.size >= 1
+    and every input in inputs { input.size == table.columns }
+}
+
+// The numbers of the inputs that two tables, each with its biases, decide differently.
+pub spec fn changed_inputs(
+  dense: Table,
+  biases: [i32],
+  pruned: Table,
+  pruned_biases: [i32],
+  inputs: [List<i8>],
+) -> [Int] {
+  last = inputs.last() else return []
+  earlier = changed_inputs(dense, biases, pruned, pruned_biases, inputs[..inputs.size - 1])
+  if decision(dense, biases, last) == decision(pruned, pruned_biases, last) {
+    earlier
+  } else {
+    earlier + [inputs.size - 1]
+  }
+}
+
+// The largest magnitude of the difference between a row's two scores.
+pub spec fn largest_error(
+  dense: Table,
+  biases: [i32],
+  pruned: Table,
+  pruned_biases: [i32],
+  inputs: [List<i8>],
+  row: Int,
+) -> Int {
+  last = inputs.last() else return 0
+  earlier = largest_error(dense, biases, pruned, pruned_biases, inputs[..inputs.size - 1], row)
+  max(earlier, (score(dense, biases, last, row) - score(pruned, pruned_biases, last, row)).abs())
+}
+
 // One row's weights in a group of the order. The last group may be short.
 pub spec fn group_weights(table: Table, row: Int, order: [Int], group: Int) -> [i8] {
   require 0 <= 4 * group <= order.size

@@ -25,6 +25,9 @@ pub fn Sample.rows(self) -> Rows { drawn_rows(@height, @width, @mix, @seed) }
 
 pub fn Sample.input(self) -> List<i8> { drawn_input(@width, @mix, @seed) }
 
+// From one to eight inputs.
+pub fn Sample.inputs(self) -> Rows { drawn_rows(1 + @seed % 8, @width, @mix, ~@seed) }
+
 pub fn Sample.biases(self) -> List<i32> { drawn_biases(@height, @mix, @seed) }
 
 pub fn drawn_rows(height: Size, width: Size, mix: Mix, seed: u32 = 0) -> Rows {

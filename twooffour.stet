@@ -15,6 +15,7 @@ import ./table
 pub type Gain = search.Gain
 
 pub type Classifier = packed.Classifier
+pub type Comparison = packed.Comparison
 pub type Damage = problem.Damage
 pub type Packed = packed.Packed
 pub type Problem = problem.Problem
