@@ -88,6 +88,20 @@ pub fn arrange(
   Arrangement { columns: take search.columns, swaps: take search.swaps }
 }
 
+// Makes swaps that a search has already found.
+pub fn replay(width: Size, swaps: [Swap]) -> Arrangement {
+  claim result.swaps == swaps, result.columns == order_after(width, swaps), is_order(result.columns)
+
+  var columns = List.filled_by(width, place => place)
+  var places = List.filled_by(width, column => column)
+  for made in swaps {
+    columns.swap(places[made.column], places[made.other_column])
+    places.swap(made.column, made.other_column)
+  }
+
+  Arrangement { columns, swaps: copy swaps }
+}
+
 fn score_strips(table: Table, height: Size) -> List<Scores> {
   require height >= 1
   claim are_strips(result, table, height, range_list(0, table.columns))

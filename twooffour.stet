@@ -9,7 +9,7 @@ import ./problem
 import ./proofs/losses { gains_add_up }
 import ./report { compare, report_has_loss }
 import ./rules { is_pruned, least_loss, order_after, reduces_loss, row_loss }
-import ./search { arrange }
+import ./search { Arrangement, arrange, replay }
 import ./table
 
 pub type Gain = search.Gain
@@ -61,7 +61,10 @@ pub fn prune(original: Table, max_swaps: Size? = none) -> Pruning {
   // Reordering never leaves the caller worse off.
   claim result.report.lost() <= least_loss(original, range_list(0, original.columns)) - swaps.size
 
-  arrangement = arrange(original, max_swaps)
+  prune_as(original, arrange(original, max_swaps))
+}
+
+fn prune_as(original: Table, take arrangement: Arrangement) -> Pruning {
   order = Order.of(arrangement.columns) else panic("swaps leave every column in one place")
   survivors = pack(original, order)
   spec (listed, made) = (arrangement.columns, arrangement.swaps)

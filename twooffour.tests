@@ -51,6 +51,14 @@ test "prune makes the plain search's swaps, up to any limit" {
   }
 }
 
+test "replaying the first swaps prunes as a limit does" {
+  table = table_of(drawn_rows(9, 70, each(Mix.all)))
+  swaps = prune(table).report.swaps
+  for limit in 0..=swaps.size {
+    expect prune_as(table, replay(table.columns, swaps[..limit])) == prune(table, max_swaps: limit)
+  }
+}
+
 test "pruning a pruned table in its own groups loses nothing more" (sample: Sample) {
   once = prune(table_of(sample.rows()), max_swaps: 0).packed.to_table()
   again = prune(once)
