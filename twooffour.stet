@@ -2,9 +2,11 @@
 
 pub module
 
+part calibration
+
 import ./network { is_order }
 import ./order { Order }
-import ./packed { pack }
+import ./packed { dense_scores, first_highest, pack }
 import ./problem
 import ./proofs/losses { gains_add_up }
 import ./report { compare, report_has_loss }
