@@ -1,5 +1,5 @@
 import ./model { Rows }
-import ./samples { table_of }
+import ./samples { Mix, Sample, drawn_biases, drawn_rows, table_of }
 
 test "a correction is the mean of what was discarded, with halves away from zero" {
   dense = table_of([[1, 2, 3, 4]])
@@ -108,4 +108,44 @@ test "calibrating refuses whatever has the wrong size" {
   expect calibrate(dense, [0, 1], []) fails :no_inputs
   expect calibrate(dense, [0, 1, 2], [[1, 1, 1, 1]]) fails :wrong_bias_count(2, 3)
   expect calibrate(dense, [0, 1], [[1, 1, 1, 1], [1, 1, 1]]) fails :wrong_input_size(4, 3)
+}
+
+fn expect_same_winner(rows: Rows, biases: [i32], samples: Rows, max_swaps: Size?) {
+  (dense, layer) = (table_of(rows), model.Layer { rows, biases: copy biases })
+  made =
+    prune(dense, max_swaps).report.swaps.map(swap => (Int(swap.column), Int(swap.other_column)))
+  candidates = model.candidates(layer, samples, made)
+  winner = model.winner(layer, samples, candidates)
+
+  Calibration { classifier, report } = calibrate(dense, biases, samples, max_swaps)
+  expect classifier.packed.to_table() == table_of(winner.layer.rows)
+  expect classifier.biases == winner.layer.biases and report.corrections == winner.corrections
+  expect report.pruning.swaps.size == winner.swap_count and report.plain_swap_count == made.size
+  expect report.comparison.changed == model.changed(layer, winner.layer, samples)
+  expect report.comparison.largest_errors == model.largest_errors(layer, winner.layer, samples)
+  expect report.plain_changed_count == model.changed(layer, candidates[0].layer, samples).size
+
+  // These are the rules in NOTES.md.
+  expect report.comparison.changed.size <= report.plain_changed_count
+  expect prune(dense, max_swaps: winner.swap_count)
+    == Pruning { packed: classifier.packed, report: report.pruning }
+}
+
+test "calibrating chooses what the model chooses" (sample: Sample, limit: u8?) {
+  max_swaps = limit.map(count => Size(count % 20))
+  expect_same_winner(sample.rows(), sample.biases(), sample.inputs(), max_swaps)
+}
+
+// With many samples, the candidates seldom tie, so any of them may win.
+test "calibrating chooses what the model chooses on many samples" {
+  (mix, seed) = (each(Mix.all), u32(each(0..12)))
+  spectra = drawn_rows(30, 41, mix, ~seed)
+    .map(row => row.map(bin => if seed % 3 == 0 { bin } else { bin & 127 }))
+  expect_same_winner(drawn_rows(4, 41, mix, seed), drawn_biases(4, mix, seed), spectra, none)
+}
+
+test "a correction may pass 32 bits, if its bias has room" {
+  (row, sample) = (List.filled(300_000, i8(-128)), List.filled(300_000, i8(-128)))
+  found = calibrate(table_of([row]), [-2_000_000_000], [sample], max_swaps: 0)
+  expect found.report.corrections == [2_457_600_000] and found.classifier.biases == [457_600_000]
 }

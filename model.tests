@@ -130,6 +130,64 @@ fn best_swap(rows: Rows, order: [Int], group: Int) -> (Int, Int, Int)? {
   if best.2 > 0 { best } else { none }
 }
 
+pub data Candidate { layer: Layer, swap_count: Int, corrections: List<Int>, is_corrected: Bool }
+
+// Everything that calibrating chooses from, given plain pruning's swaps. The first is plain
+// pruning.
+pub fn candidates(dense: Layer, samples: Rows, made: [(Int, Int)]) -> List<Candidate> {
+  plain = Layer { rows: prune_after(dense.rows, made), biases: dense.biases }
+  zeros = List.filled(dense.rows.size, 0)
+  var all: List<Candidate> = [
+    Candidate { layer: plain, swap_count: made.size, corrections: zeros, is_corrected: false },
+  ]
+  for k in 0..=8 {
+    swap_count = k * made.size / 8
+    rows = prune_after(dense.rows, made[..swap_count])
+    corrections = List.filled_by(rows.size, row => {
+      nearest_mean(
+        samples.map(
+          sample => multiply([dense.rows[row]], sample)[0] - multiply([rows[row]], sample)[0]
+        )
+      )
+    })
+
+    sums = List.filled_by(rows.size, row => Int(dense.biases[row]) + corrections[row])
+    if sums.all(sum => -2_147_483_648 <= sum <= 2_147_483_647) {
+      layer = Layer { rows, biases: sums.map(sum => i32(sum)) }
+      all.push(Candidate { layer, swap_count, corrections, is_corrected: true })
+    }
+  }
+
+  all
+}
+
+pub fn winner(dense: Layer, samples: Rows, all: [Candidate]) -> Candidate {
+  all.sorted_by(
+    one => (changed(dense, one.layer, samples).size, not one.is_corrected, -one.swap_count)
+  )[0]
+}
+
+fn prune_after(rows: Rows, made: [(Int, Int)]) -> Rows {
+  var order = List.filled_by(rows[0].size, place => place)
+  for (one, other) in made {
+    order = order.map(column => if column == one {
+      other
+    } else if column == other {
+      one
+    } else {
+      column
+    })
+  }
+
+  prune(rows, order)
+}
+
+// A half goes away from zero.
+fn nearest_mean(numbers: [Int]) -> Int {
+  total = numbers.sum()
+  total.sign() * ((2 * total.abs() + numbers.size) / (2 * numbers.size))
+}
+
 // The saved form, in README.md's words.
 pub fn saved(rows: Rows, order: [Int], version: u8) -> List<u8> {
   var bytes = concat(["2of4", [version]])
