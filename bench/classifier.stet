@@ -1,6 +1,6 @@
-// Times a classifier's scores and decisions against bare multiplication.
+// Times a classifier's scores and decisions against bare multiplication, and then calibrating.
 import random
-import twooffour { Classifier, Table, prune }
+import twooffour { Classifier, Table, calibrate, prune }
 import extra/timing
 
 fn numbers(count: Size, edit rng: random.Rng) -> List<i8> {
@@ -21,6 +21,15 @@ fn measure(rows: Size, columns: Size) {
   Console.print("{rows} by {columns}\n{times.comparison_text("multiply")}\n")
 }
 
+fn measure_calibration(rows: Size, columns: Size, sample_count: Size) {
+  var rng = random.new(1)
+  dense = Table.new(rows, columns, numbers(rows * columns, edit rng))
+  samples = List.filled_by(sample_count, _ => List.filled_by(columns, _ => i8(rng.below(128))))
+  start = Clock.monotonic()
+  report = calibrate(dense, List.filled(rows, i32(0)), samples).report
+  Console.print("{rows} by {columns}, calibrated in {Clock.monotonic() - start}\n{report}")
+}
+
 fn main() {
   for (rows, columns) in [
     (4, 32),
@@ -34,4 +43,6 @@ fn main() {
   ] {
     measure(rows, columns)
   }
+
+  measure_calibration(128, 1024, 2000)
 }

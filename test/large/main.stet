@@ -1,7 +1,7 @@
 // Checks the rules on large and awkward tables. Tests run vector code a lane at a time, so this is
 // built as an optimized program, which uses the processor's real instructions.
 import random
-import twooffour { Packed, Pruning, Table, prune }
+import twooffour { Classifier, Packed, Pruning, Table, calibrate, prune }
 
 data Broken { rule: Text }
 
@@ -81,6 +81,29 @@ fn check_product(packed: Packed, input: [i8]) {
   check("plain multiplication is exact", pruned.multiply(input) == expected)
 }
 
+fn scores_of(table: Table, biases: [i32], input: [i8]) -> List<Int> {
+  products = table.multiply(input)
+  List.filled_by(table.rows, row => products[row] + biases[row])
+}
+
+fn decision_of(scores: [Int]) -> Int {
+  scores.find_max_by(score => score) else panic("a table has a row")
+}
+
+// The biases are at an end of their range, and close enough that any row can win.
+fn check_classifier(packed: Packed, edit rng: random.Rng) {
+  lowest = if rng.below(2) == 0 { Int(i32.min_value()) } else { i32.max_value() - 2 }
+  classifier = Classifier.new(packed, List.filled_by(packed.rows, _ => i32(lowest + rng.below(3))))
+  pruned = packed.to_table()
+  for input in [numbers(packed.columns, edit rng), List.filled(packed.columns, i8(0))] {
+    expected = scores_of(pruned, classifier.biases, input)
+    check("scores are exact", classifier.scores(input) == expected)
+    check("the first highest score decides", classifier.decide(input) == decision_of(expected))
+  }
+
+  check("a saved classifier reads back", Classifier.from_bytes(classifier.to_bytes()) == classifier)
+}
+
 fn check_table(table: Table, max_swaps: Size?, edit rng: random.Rng) {
   pruning = prune(table, max_swaps)
   check_swaps(table, pruning)
@@ -90,6 +113,7 @@ fn check_table(table: Table, max_swaps: Size?, edit rng: random.Rng) {
     check_product(pruning.packed, List.filled(table.columns, i8(extreme)))
   }
 
+  check_classifier(pruning.packed, edit rng)
   check("a saved table reads back", Packed.from_bytes(pruning.packed.to_bytes()) == pruning.packed)
 }
 
@@ -129,6 +153,38 @@ fn check_tall_table_is_saved() {
   check("a tall table scores the same", loaded.multiply([1, 1, 1, 1]) == List.filled(rows, 7))
 }
 
+fn count_changed(classifier: Classifier, dense: Table, biases: [i32], samples: [List<i8>]) -> Int {
+  pruned = classifier.packed.to_table()
+  samples.count(sample => {
+    decision_of(scores_of(pruned, classifier.biases, sample))
+      != decision_of(scores_of(dense, biases, sample))
+  })
+}
+
+// The samples are never negative, like spectra.
+fn check_calibration(
+  rows: Size,
+  columns: Size,
+  sample_count: Size,
+  edit rng: random.Rng,
+) -> Duration {
+  dense = Table.new(rows, columns, numbers(rows * columns, edit rng))
+  biases = List.filled_by(rows, _ => i32(rng.below(2001) - 1000))
+  samples = List.filled_by(sample_count, _ => List.filled_by(columns, _ => i8(rng.below(128))))
+  start = Clock.monotonic()
+  found = calibrate(dense, biases, samples)
+  time = Clock.monotonic() - start
+
+  changed = count_changed(found.classifier, dense, biases, samples)
+  plain_changed = count_changed(Classifier.new(prune(dense).packed, biases), dense, biases, samples)
+  check("calibrating changes no more than plain pruning", changed <= plain_changed)
+  check("the report has the changes", changed == found.report.comparison.changed.size)
+  check("the report has plain pruning's changes", plain_changed == found.report.plain_changed_count)
+  limited = prune(dense, max_swaps: found.report.pruning.swaps.size)
+  check("the table is what a limit gives", found.classifier.packed == limited.packed)
+  time
+}
+
 fn main() {
   var rng = random.new(24)
   for rows in 1..=34 {
@@ -147,5 +203,8 @@ fn main() {
     check_no_swap_is_left(rows, columns, edit rng)
   }
 
+  check("calibrating takes under a second", check_calibration(128, 1024, 2000, edit rng) < 1s)
+  _ = check_calibration(3000, 37, 300, edit rng)
+  _ = check_calibration(7, 2500, 300, edit rng)
   Console.print("Every rule held.")
 }
