@@ -51,30 +51,46 @@ pub fn Classifier.decide(self, input: [i8]) -> Int fails Problem {
 
   // Each batch reorders the input again, which favors large ones. But clearing room for a large
   // batch would take longer than multiplying a small table.
-  if @packed.rows <= band_height {
+  best = if @packed.rows <= band_height {
     @decide_in_batches<band_height>(input)
   } else if @packed.rows <= 4 * band_height {
     @decide_in_batches<4 * band_height>(input)
   } else {
     @decide_in_batches<16 * band_height>(input)
   }
+
+  proof leader_is_decision(self, @packed.to_table(), input, best)
+  best
 }
 
 // Scores n rows at a time, on the stack.
 fn Classifier.decide_in_batches<n>(self, input: [i8]) -> Int {
   proved require input.size == @packed.columns, n >= 1, n % band_height == 0
   claim never panics
-  claim result == decision(@packed.to_table(), @biases, input)
+  claim @leads(input, result, @packed.rows)
 
   var room = [0; n], best_row = 0, best_score = Int.min_value()
   for first_row in 0..@packed.rows by n {
+    // The best so far is the best of all the earlier batches.
+    invariant if first_row == 0 {
+      best_score == Int.min_value()
+    } else {
+      @leads(input, best_row, first_row) and best_score == @kernel_score(input, best_row)
+    }
+
     edit batch = room[..min(n, @packed.rows - first_row)]
     @packed.multiply_rows(first_row, input, edit batch)
     highest = add_biases(@biases[first_row..first_row + batch.size], edit batch)
+    prove every row in first_row..first_row + batch.size {
+      batch[row - first_row] == @kernel_score(input, row)
+    }
+
     if highest > best_score {
       at = batch.find(highest) else panic("one of the scores is the highest")
       (best_row, best_score) = (first_row + at, highest)
     }
+
+    prove @leads(input, best_row, first_row + batch.size)
   }
 
   best_row
@@ -94,6 +110,8 @@ simd fn add_biases(biases: [i32], edit products: [Int]) -> Int {
   simd512.enable()
   var highest = Int.min_value()
   for row, edit total in products {
+    invariant if row == 0 { highest == Int.min_value() } else { products[..row].has(highest) }
+
     total = total +% Int(biases[row])
     highest = max(highest, total)
   }

@@ -45,8 +45,17 @@ pub fn Classifier.compare(self, dense: Table, biases: [i32], inputs: [List<i8>])
 
   var changed = List<Int>(), largest_errors = List.filled(dense.rows, 0)
   for number, input in inputs {
+    invariant Comparison { input_count: number, changed, largest_errors }.is_true_of(
+      self,
+      dense,
+      biases,
+      inputs[..number],
+    )
+
     expected = dense_scores(dense, biases, input)
     found = @scores(input)
+    prove first_highest(found) == decision(@packed.to_table(), @biases, input)
+    prove first_highest(expected) == decision(dense, biases, input)
     if first_highest(found) != first_highest(expected) { changed.push(number) }
     for row, edit largest in largest_errors {
       largest = max(largest, (expected[row] - found[row]).abs())
@@ -68,6 +77,10 @@ pub fn dense_scores(dense: Table, biases: [i32], input: [i8]) -> List<Int> fails
 
 pub fn first_highest(scores: [Int]) -> Int {
   require scores.size >= 1
+  claim 0 <= result < scores.size
+  claim every row, total in scores {
+    total < scores[result] or (total == scores[result] and result <= row)
+  }
 
   scores.find_max_by(total => total) else panic("there's at least one score")
 }

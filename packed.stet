@@ -1,5 +1,5 @@
 // A pruned table in its packed form.
-part classifier, comparison, saved, proofs/packed, proofs/saved
+part classifier, comparison, saved, proofs/classifier, proofs/packed, proofs/saved
 
 import crc { crc32, crc32_of, crc32_shows_change }
 import cpu/simd512
@@ -131,21 +131,20 @@ pub fn Packed.multiply_into(self, input: [i8], edit output: [Int]) fails Problem
   if output.size != @rows { fail :wrong_output_size(@rows, output.size) }
 
   @multiply_rows(0, input, edit output)
+  proof product_is_plain(self, @to_table(), input, output)
 }
 
 // Gives the products of the rows from `first_row` on, for as many as the output has room for.
 inline fn Packed.multiply_rows(self, first_row: Size, input: [i8], edit output: [Int]) {
   proved require input.size == @columns, @tiles.are_bands(first_row, output.size)
   claim never panics
-  claim every at, total in output { total == row_product(@to_table(), input, first_row + at) }
+  claim @has_products(first_row, output, input, @tiles.groups())
 
   if @columns <= run_width {
     @multiply_run(first_row, 0, input, edit output, proof_only(@reordered(input)))
   } else {
     @multiply_runs(first_row, input, edit output)
   }
-
-  proof product_is_plain(self, @to_table(), first_row, input, output)
 }
 
 fn Packed.multiply_runs(self, first_row: Size, input: [i8], edit output: [Int]) {

@@ -76,9 +76,15 @@ pub fn Classifier.to_bytes(self) -> List<u8> {
   claim Classifier.from_bytes(result) == self
   claim Packed.from_bytes(result) fails :is_a_classifier
 
+  // It's saved as its table is, with four more bytes for each row.
+  claim read_header(result) == @packed.header(is_classifier: true),
+    read_header(result).is_intact(result)
   claim result.size == @packed.to_bytes().size + 4 * @packed.rows
 
-  @packed.save(@packed.header(is_classifier: true), @biases)
+  header = @packed.header(is_classifier: true)
+  out = @packed.save(header, @biases)
+  proof held_table_loads(header, out, @packed)
+  out
 }
 
 fn Packed.save(self, header: Header, biases: [i32]) -> List<u8> {
@@ -86,7 +92,7 @@ fn Packed.save(self, header: Header, biases: [i32]) -> List<u8> {
     biases.size * bias_size == header.biases_size()
   claim never panics
   claim terminates
-  claim read_header(result) == header, header.holds(result, self)
+  claim read_header(result) == header, header.holds(result, self), header.has_biases(result, biases)
 
   rows_start = header.rows_start()
   rows_end = rows_start + @rows * row_size(@columns.ceil_div(group_size))
@@ -104,6 +110,7 @@ fn Packed.save(self, header: Header, biases: [i32]) -> List<u8> {
   prove out[..end] == before[..end]
   prove header.is_intact(out)
   prove header.rows_part(out) == before[rows_start..rows_end]
+  prove header.biases_part(out) == before[rows_end..end]
   prove header.order_part(out) == before[header_size..rows_start]
   prove @order.listed() == header.saved_order(header.order_part(out))
   proof header_is_first(out)
@@ -214,8 +221,13 @@ simd fn write_row(pairs: RowPairs, groups: Size, edit bytes: [u8]) {
 
 fn write_biases(biases: [i32], edit bytes: [u8]) {
   proved require bytes.size == biases.size * bias_size
+  claim every row, bias in biases { saved_bias(bytes, row) == bias }
 
-  for row, bias in biases { bytes.store_le32(row * bias_size, u32.wrap(bias)) }
+  for row, bias in biases {
+    invariant every done in 0..row { saved_bias(bytes, done) == biases[done] }
+
+    bytes.store_le32(row * bias_size, u32.wrap(bias))
+  }
 }
 
 // Checks everything that multiplication relies on, even if the checksum is right. Version 1 has no
@@ -239,7 +251,8 @@ pub fn Classifier.from_bytes(bytes: [u8]) -> Classifier fails Problem {
   claim never panics except ["deep recursion"]
   claim terminates
   claim succeeds == (read_header(bytes) returns found and found.has_table(bytes))
-  claim if succeeds { read_header(bytes).holds(bytes, result.packed) }
+  claim if succeeds { result.packed == read_table(bytes, read_header(bytes)) }
+  claim if succeeds { read_header(bytes).has_biases(bytes, result.biases) }
 
   header = read_header(bytes)
   packed = read_table(bytes, header)
@@ -422,6 +435,7 @@ pub proof fn changed_byte_is_refused(packed: Packed, at: Int, byte: u8) {
   require 0 <= at < saved.size, byte != saved[at]
 
   claim Packed.from_bytes(saved.with_item_at(at, byte)) fails
+  claim Classifier.from_bytes(saved.with_item_at(at, byte)) fails
 
   change_shows(packed.header(), saved, at, byte)
 }
@@ -433,11 +447,38 @@ pub proof fn changed_size_is_refused(packed: Packed, bytes: [u8]) {
   require bytes != saved, bytes.is_prefix_of(saved) or saved.is_prefix_of(bytes)
 
   claim Packed.from_bytes(bytes) fails
+  claim Classifier.from_bytes(bytes) fails
 
-  if bytes.size >= header_size {
-    header_is_first(saved)
-    header_is_first(bytes)
-    prove bytes[..header_size] == saved[..header_size]
-    prove read_header(bytes) == packed.header()
+  size_shows(packed.header(), saved, bytes)
+}
+
+// The same two hold of a saved classifier.
+pub proof fn changed_classifier_is_refused(classifier: Classifier, at: Int, byte: u8) {
+  spec saved = classifier.to_bytes()
+
+  require 0 <= at < saved.size, byte != saved[at]
+
+  claim Packed.from_bytes(saved.with_item_at(at, byte)) fails
+  claim Classifier.from_bytes(saved.with_item_at(at, byte)) fails
+
+  change_shows(classifier.packed.header(is_classifier: true), saved, at, byte)
+}
+
+pub proof fn resized_classifier_is_refused(classifier: Classifier, bytes: [u8]) {
+  spec saved = classifier.to_bytes()
+
+  require bytes != saved, bytes.is_prefix_of(saved) or saved.is_prefix_of(bytes)
+
+  claim Packed.from_bytes(bytes) fails
+  claim Classifier.from_bytes(bytes) fails
+
+  size_shows(classifier.packed.header(is_classifier: true), saved, bytes)
+}
+
+// Whatever loads as a table also loads as a classifier, with zero biases.
+pub proof fn table_loads_as_classifier(bytes: [u8]) {
+  claim if Packed.from_bytes(bytes) returns packed {
+    Classifier.from_bytes(bytes).packed == packed
+      and every bias in Classifier.from_bytes(bytes).biases { bias == 0 }
   }
 }

@@ -94,7 +94,11 @@ pub fn replay(width: Size, swaps: [Swap]) -> Arrangement {
 
   var columns = List.filled_by(width, place => place)
   var places = List.filled_by(width, column => column)
-  for made in swaps {
+  for at, made in swaps {
+    invariant columns == order_after(width, swaps[..at]), places.size == width
+    invariant every place, column in columns { 0 <= column < width and places[column] == place }
+    invariant every column, place in places { 0 <= place < width and columns[place] == column }
+
     columns.swap(places[made.column], places[made.other_column])
     places.swap(made.column, made.other_column)
   }

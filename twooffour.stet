@@ -63,15 +63,18 @@ pub fn prune(original: Table, max_swaps: Size? = none) -> Pruning {
   // Reordering never leaves the caller worse off.
   claim result.report.lost() <= least_loss(original, range_list(0, original.columns)) - swaps.size
 
-  prune_as(original, arrange(original, max_swaps))
+  arrangement = arrange(original, max_swaps)
+  proof gains_add_up(original, arrangement.swaps, arrangement.swaps.size)
+  prune_as(original, arrangement)
 }
 
 fn prune_as(original: Table, take arrangement: Arrangement) -> Pruning {
+  proved require arrangement.columns.size == original.columns
+
   order = Order.of(arrangement.columns) else panic("swaps leave every column in one place")
   survivors = pack(original, order)
-  spec (listed, made) = (arrangement.columns, arrangement.swaps)
+  spec listed = arrangement.columns
   measured = compare(original, survivors.to_table(), arrangement.swaps)
   proof report_has_loss(measured, original, survivors.to_table(), listed)
-  proof gains_add_up(original, made, made.size)
   Pruning { report: measured, packed: survivors }
 }

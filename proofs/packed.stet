@@ -120,17 +120,13 @@ spec fn Packed.has_products(self, first_row: Int, output: [Int], input: [i8], gr
   }
 }
 
-proof fn product_is_plain(
-  packed: Packed,
-  pruned: Table,
-  first_row: Size,
-  input: [i8],
-  output: [Int],
-) {
-  require packed.holds(pruned), input.size == packed.columns, first_row + output.size <= packed.rows
-  require packed.has_products(first_row, output, input, packed.tiles.groups())
-  claim every at, total in output { total == row_product(pruned, input, first_row + at) } by {
-    row_is_plain(packed, pruned, input, first_row + at)
+proof fn product_is_plain(packed: Packed, pruned: Table, input: [i8], output: [Int]) {
+  require packed.holds(pruned), input.size == packed.columns, output.size == packed.rows
+  require packed.has_products(0, output, input, packed.tiles.groups())
+  claim is_product(output, pruned, input)
+
+  prove every row, total in output { total == row_product(pruned, input, row) } by {
+    row_is_plain(packed, pruned, input, row)
   }
 }
 

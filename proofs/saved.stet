@@ -73,6 +73,18 @@ spec fn Header.rows_part(self, bytes: [u8]) -> [u8] {
   bytes.slice(@rows_start(), bytes.size - @version.checksum_size - @biases_size()) else []
 }
 
+spec fn Header.biases_part(self, bytes: [u8]) -> [u8] {
+  end = bytes.size - @version.checksum_size
+  bytes.slice(end - @biases_size(), end) else []
+}
+
+// A table has no bytes for its biases, and they're zeros.
+spec fn saved_bias(biases: [u8], row: Int) -> i32 { i32.wrap(biases.le32(row * bias_size) else 0) }
+
+spec fn Header.has_biases(self, bytes: [u8], biases: [i32]) -> Bool {
+  every row, bias in biases { bias == saved_bias(@biases_part(bytes), row) }
+}
+
 // Whether bytes with this header hold any table.
 spec fn Header.has_table(self, bytes: [u8]) -> Bool {
   @is_intact(bytes)
@@ -106,7 +118,7 @@ proof fn header_is_first(bytes: [u8]) {
 proof fn classifier_shrinks(header: Header) {
   spec size = row_size(header.columns.ceil_div(group_size))
 
-  require header.version is :two
+  require header.version is :two, not header.is_classifier
 
   claim if header.rows >= 4 and 64 <= header.columns <= 2048 {
     header.size() < header.rows * header.columns
@@ -134,11 +146,11 @@ proof fn number_has_halves(writer: low_bits.Writer, start: Int, low: Int, high: 
 
 proof fn held_table_loads(header: Header, bytes: [u8], packed: Packed) {
   require bytes.size <= 1 << 48, read_header(bytes) == header, header.holds(bytes, packed)
-  claim Packed.from_bytes(bytes) == packed
+  claim header.has_table(bytes), read_table(bytes, header) == packed
 
   prove header.has_table(bytes)
 
-  loaded = Packed.from_bytes(bytes)
+  loaded = read_table(bytes, header)
   prove loaded.order.listed() == packed.order.listed()
   prove loaded.order == packed.order
   tiles_are_equal(loaded.tiles, packed.tiles)
@@ -158,4 +170,21 @@ proof fn change_shows(header: Header, saved: [u8], at: Int, byte: u8) {
 
   end = saved.size - 4
   if at < end { crc32_shows_change(0, saved[..end], at, byte) }
+}
+
+// A header says how many bytes there are.
+proof fn size_shows(header: Header, saved: [u8], bytes: [u8]) {
+  require saved.size <= 1 << 48,
+    bytes.size <= 1 << 48,
+    read_header(saved) == header,
+    header.is_intact(saved)
+  require bytes != saved, bytes.is_prefix_of(saved) or saved.is_prefix_of(bytes)
+  claim if read_header(bytes) returns found { not found.is_intact(bytes) }
+
+  if bytes.size >= header_size {
+    header_is_first(saved)
+    header_is_first(bytes)
+    prove bytes[..header_size] == saved[..header_size]
+    prove read_header(bytes) == header
+  }
 }
