@@ -18,6 +18,19 @@ pub data CalibrationReport {
   plain_changed_count: Int,
 }
 
+// What the candidates are measured against: the dense table's decision on each sample, and each
+// column's total over the samples.
+type Target {
+  dense: read Table,
+  biases: [i32],
+  samples: [List<i8>],
+  decisions: List<Int>,
+  totals: List<Int>,
+}
+  claim can_run(@dense, @biases, @samples), @decisions.size == @samples.size
+  claim every number, sample in @samples { @decisions[number] == decision(@dense, @biases, sample) }
+  claim @totals.size == @dense.columns, are_totals(@totals, @samples)
+
 data Candidate { classifier: Classifier, pruning: Report, corrections: List<Int> }
 
 // The candidates' counts of swaps rise from none to all in this many steps.
@@ -32,31 +45,71 @@ pub fn calibrate(
   samples: [List<i8>],
   max_swaps: Size? = none,
 ) -> Calibration fails Problem {
-  // These check every size, before any time is spent on the search.
-  if samples.is_empty() { fail :no_inputs }
-  decisions = samples.map(sample => first_highest(dense_scores(dense, biases, sample)))
-  totals = column_totals(dense.columns, samples)
+  spec usual = prune(dense, max_swaps)
+  spec made = usual.report.swaps
+  spec used = result.report.pruning.swaps
+  spec table = result.classifier.packed.to_table()
+  spec sums = result.classifier.biases
+  spec changed = changed_inputs(dense, biases, table, sums, samples)
+  spec plain_changed = changed_inputs(dense, biases, usual.packed.to_table(), biases, samples)
 
-  plain = prune(dense, max_swaps)
-  swaps = copy plain.report.swaps
-  var best = Candidate {
-    classifier: Classifier.new(take plain.packed, copy biases),
-    pruning: take plain.report,
+  claim terminates
+  claim succeeds == can_run(dense, biases, samples)
+
+  // Calibrating never leaves the caller worse off.
+  claim if succeeds { changed.size <= plain_changed.size }
+
+  // The table and its report are those of plain pruning's first swaps.
+  claim if succeeds { used.is_prefix_of(made) }
+  claim if succeeds { is_pruned(dense, table, order_after(dense.columns, used)) }
+  claim if succeeds {
+    is_plain(dense, result.classifier.packed, result.report.pruning)
+  }
+
+  // The winner is one of the candidates, and no corrected one should have beaten it.
+  claim if succeeds {
+    any step in 0..=8 { used.size == eighths(step, made.size) }
+  }
+
+  claim if succeeds {
+    corrected_biases(dense, biases, table, samples) == sums or (sums == biases and used == made)
+  }
+
+  claim if succeeds {
+    every step in 0..=8 {
+      count = eighths(step, made.size)
+      if prune_after(dense, made[..count]) returns rival {
+        outranks(table, sums, used.size, rival.packed.to_table(), count, dense, biases, samples)
+      }
+    }
+  }
+
+  // The rest of the report is true.
+  claim if succeeds { are_added(biases, result.report.corrections, sums) }
+  claim if succeeds {
+    result.report.comparison == result.classifier.compare(dense, biases, samples)
+  }
+
+  claim if succeeds {
+    result.report.plain_swap_count == made.size
+      and result.report.plain_changed_count == plain_changed.size
+  }
+
+  // This checks every size, before any time is spent on the search.
+  target = Target.new(dense, biases, samples)
+
+  Pruning { packed, report } = prune(dense, max_swaps)
+  plain = Candidate {
+    classifier: Classifier.new(packed, copy biases),
+    pruning: report,
     corrections: List.filled(dense.rows, 0),
   }
 
-  plain_changed_count = count_changed(best.classifier, samples, decisions)
-  var fewest = plain_changed_count
-  for step in 0..=swap_steps {
-    pruning = prune_as(dense, replay(dense.columns, swaps[..step * swaps.size / swap_steps]))
-    candidate = corrected(pruning, biases, totals, samples.size) else continue
-    count = count_changed(candidate.classifier, samples, decisions)
+  prove eighths(8, plain.pruning.swaps.size) == plain.pruning.swaps.size
+  (plain_swap_count, plain_changed_count) =
+    (plain.pruning.swaps.size, target.count_changed(plain.classifier))
 
-    // The candidates come in rising order of preference, so the later one takes a tie.
-    if count <= fewest { (best, fewest) = (candidate, count) }
-  }
-
-  Candidate { classifier, pruning, corrections } = take best
+  Candidate { classifier, pruning, corrections } = target.choose(plain, plain_changed_count)
   comparison = classifier.compare(dense, biases, samples)
   Calibration {
     classifier,
@@ -64,53 +117,152 @@ pub fn calibrate(
       pruning,
       corrections,
       comparison,
-      plain_swap_count: swaps.size,
+      plain_swap_count,
       plain_changed_count,
     },
   }
 }
 
-fn column_totals(columns: Size, samples: [List<i8>]) -> List<Int> {
-  var totals = List.filled(columns, 0)
-  for sample in samples {
+// Whether these are exactly what `prune` gives, with any limit that has it make the same swaps.
+spec fn is_plain(dense: Table, packed: Packed, report: Report) -> Bool {
+  opaque
+  every limit: Size? {
+    if prune(dense, limit) returns limited and limited.report.swaps == report.swaps {
+      limited == Pruning { packed, report }
+    }
+  }
+}
+
+fn Target.choose(self, take plain: Candidate, plain_changed_count: Int) -> Candidate {
+  proved require plain.classifier.biases == @biases, @is_candidate(plain, plain.pruning.swaps)
+  proved require plain_changed_count == @changes(plain)
+  claim succeeds and @is_candidate(result, (old plain).pruning.swaps)
+  claim succeeds and @changes(result) <= plain_changed_count
+  claim succeeds and every step in 0..=8 { @leads(result, (old plain).pruning.swaps, step) }
+
+  swaps = copy plain.pruning.swaps
+  var best = plain, fewest = plain_changed_count
+  for step in 0..swap_steps + 1 {
+    invariant @is_candidate(best, swaps), fewest == @changes(best), fewest <= plain_changed_count
+    invariant every done in 0..step { @leads(best, swaps, done) }
+
+    prove step * swaps.size / swap_steps == eighths(step, swaps.size)
+    candidate = @corrected(swaps[..step * swaps.size / swap_steps]) else continue
+    count = @count_changed(candidate.classifier)
+    prove @is_candidate(candidate, swaps)
+    prove @leads(candidate, swaps, step)
+    prove if count > fewest { @leads(best, swaps, step) }
+    prove if count <= fewest {
+      every done in 0..step { @leads(candidate, swaps, done) }
+    } by {
+      lead_passes_on(self, best, candidate, swaps, step)
+    }
+
+    // The candidates come in rising order of preference, so the later one takes a tie.
+    if count <= fewest { (best, fewest) = (candidate, count) }
+  }
+
+  best
+}
+
+// Prunes with swaps that a search has already found.
+fn prune_after(dense: Table, swaps: [Swap]) -> Pruning {
+  claim result.report.swaps == swaps, is_plain(dense, result.packed, result.report)
+  claim result.packed.rows == dense.rows, result.packed.columns == dense.columns
+  claim is_pruned(dense, result.packed.to_table(), order_after(dense.columns, swaps))
+  claim is_difference(result.report.discarded, dense, result.packed.to_table())
+
+  prune_as(dense, replay(dense.columns, swaps))
+}
+
+fn Target.new(dense: Table, biases: [i32], samples: [List<i8>]) -> Target fails Problem {
+  claim succeeds == can_run(dense, biases, samples)
+  claim if succeeds {
+    result.dense == dense and result.biases == biases and result.samples == samples
+  }
+
+  if samples.is_empty() { fail :no_inputs }
+
+  var decisions = List<Int>(), totals = List.filled(dense.columns, 0)
+  for number, sample in samples {
+    invariant number == 0 or biases.size == dense.rows
+    invariant decisions.size == number,
+      every done in 0..number { decisions[done] == decision(dense, biases, samples[done]) }
+    invariant totals.size == dense.columns, are_totals(totals, samples[..number])
+
+    decisions.push(first_highest(dense_scores(dense, biases, sample)))
+    prove decisions[number] == decision(dense, biases, sample)
     for column, edit total in totals { total += sample[column] }
   }
 
-  totals
+  Target { dense, biases, samples, decisions, totals }
 }
 
 // Returns none if a corrected bias wouldn't fit in 32 bits.
-fn corrected(
-  take pruning: Pruning,
-  biases: [i32],
-  totals: [Int],
-  sample_count: Size,
-) -> Candidate? {
-  corrections = List.filled_by(
-    biases.size,
-    row => mean_product(pruning.report.discarded.row(row), totals, sample_count),
-  )
-  var new_biases = List<i32>()
-  for row, bias in biases { new_biases.push(try i32.of(bias + corrections[row])) }
-  Candidate {
-    classifier: Classifier.new(take pruning.packed, new_biases),
-    pruning: take pruning.report,
-    corrections,
+fn Target.corrected(self, swaps: [Swap]) -> Candidate? {
+  spec expected = prune_after(@dense, swaps)
+  spec sums = corrected_biases(@dense, @biases, expected.packed.to_table(), @samples)
+
+  claim succeeds and (result is none) == (sums is none)
+  claim if succeeds and result is some(found) {
+    found.classifier.packed == expected.packed
+      and found.pruning == expected.report
+      and found.pruning.swaps == swaps
+      and is_plain(@dense, found.classifier.packed, found.pruning)
+      and is_pruned(@dense, found.classifier.packed.to_table(), order_after(@dense.columns, swaps))
+      and sums == found.classifier.biases
+      and are_added(@biases, found.corrections, found.classifier.biases)
   }
+
+  Pruning { packed, report } = prune_after(@dense, swaps)
+  corrections = List.filled_by(
+    @biases.size,
+    row => mean_product(report.discarded.row(row), @totals, @samples.size),
+  )
+  spec pruned = packed.to_table()
+  prove every row, amount in corrections {
+    amount == correction(@dense, pruned, @samples, row)
+  } by {
+    shortfall_by_column(@dense, pruned, report.discarded, @samples, row)
+  }
+
+  var biases = List<i32>()
+  for row, bias in @biases { biases.push(try i32.of(bias + corrections[row])) }
+  Candidate { classifier: Classifier.new(packed, biases), pruning: report, corrections }
 }
 
 // A dense product less a pruned one is the product of the discarded weights. So its sum over the
 // samples is their product with the columns' totals, and no sample has to be multiplied.
 fn mean_product(discarded: [i8], totals: [Int], sample_count: Size) -> Int {
+  require discarded.size == totals.size
+  claim result == nearest_mean(
+    range_list(0, discarded.size).sum(column => discarded[column] * totals[column]),
+    sample_count,
+  )
+
   var sum = 0
-  for column, weight in discarded { sum += weight * totals[column] }
+  for at, weight in discarded {
+    invariant sum == range_list(0, at).sum(column => discarded[column] * totals[column])
+
+    sum += weight * totals[at]
+  }
+
   sum.mul_div(1, sample_count, :half_up) else panic("there's at least one sample")
 }
 
-fn count_changed(classifier: Classifier, samples: [List<i8>], decisions: [Int]) -> Int {
+fn Target.count_changed(self, classifier: Classifier) -> Int {
+  spec pruned = classifier.packed.to_table()
+
+  proved require classifier.packed.columns == @dense.columns
+  claim succeeds
+    and result == changed_inputs(@dense, @biases, pruned, classifier.biases, @samples).size
+
   var count = 0
-  for number, sample in samples {
-    if classifier.decide(sample) != decisions[number] { count += 1 }
+  for number, sample in @samples {
+    invariant count
+      == changed_inputs(@dense, @biases, pruned, classifier.biases, @samples[..number]).size
+
+    if classifier.decide(sample) != @decisions[number] { count += 1 }
   }
 
   count

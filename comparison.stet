@@ -11,23 +11,25 @@ pub data Comparison {
   largest_errors: List<Int>,
 }
 
-// Whether this is what a classifier does on the inputs, beside the dense table and its biases.
+// Whether this is how two tables, each with its biases, differ on the inputs.
 pub spec fn Comparison.is_true_of(
   self,
-  classifier: Classifier,
   dense: Table,
   biases: [i32],
+  pruned: Table,
+  pruned_biases: [i32],
   inputs: [List<i8>],
 ) -> Bool {
-  pruned = classifier.packed.to_table()
+  opaque
   @input_count == inputs.size
-    and @changed == changed_inputs(dense, biases, pruned, classifier.biases, inputs)
+    and @changed == changed_inputs(dense, biases, pruned, pruned_biases, inputs)
     and @largest_errors.size == dense.rows
     and every row, largest in @largest_errors {
-      largest == largest_error(dense, biases, pruned, classifier.biases, inputs, row)
+      largest == largest_error(dense, biases, pruned, pruned_biases, inputs, row)
     }
 }
 
+// Runs both on each input. There has to be at least one.
 pub fn Classifier.compare(self, dense: Table, biases: [i32], inputs: [List<i8>]) -> Comparison
     fails Problem {
   claim terminates
@@ -35,7 +37,9 @@ pub fn Classifier.compare(self, dense: Table, biases: [i32], inputs: [List<i8>])
     == (dense.rows == @packed.rows
       and dense.columns == @packed.columns
       and can_run(dense, biases, inputs))
-  claim if succeeds { result.is_true_of(self, dense, biases, inputs) }
+  claim if succeeds {
+    result.is_true_of(dense, biases, @packed.to_table(), @biases, inputs)
+  }
 
   if dense.rows != @packed.rows or dense.columns != @packed.columns {
     fail :different_shapes(@packed.rows, @packed.columns, dense.rows, dense.columns)
@@ -45,12 +49,9 @@ pub fn Classifier.compare(self, dense: Table, biases: [i32], inputs: [List<i8>])
 
   var changed = List<Int>(), largest_errors = List.filled(dense.rows, 0)
   for number, input in inputs {
-    invariant Comparison { input_count: number, changed, largest_errors }.is_true_of(
-      self,
-      dense,
-      biases,
-      inputs[..number],
-    )
+    spec so_far = Comparison { input_count: number, changed, largest_errors }
+
+    invariant so_far.is_true_of(dense, biases, @packed.to_table(), @biases, inputs[..number])
 
     expected = dense_scores(dense, biases, input)
     found = @scores(input)

@@ -9,8 +9,8 @@ import ./order { Order }
 import ./problem { Problem }
 import ./proofs/sums { factor_is_bounded, four_more, sum_in_order }
 import ./rules {
-  are_scores, can_run, changed_inputs, decision, largest_error, group_weights, is_product,
-  is_pruned, keeps_only, keeps_two_largest, row_product,
+  are_scores, can_run, changed_inputs, decision, group_weights, is_product, is_pruned, keeps_only,
+  keeps_two_largest, largest_error, row_product,
 }
 import ./survivors {
   Pair, Position, RowPairs, all_fit, are_in_order, group_of, group_size, weight_in, zero_pair,

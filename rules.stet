@@ -85,6 +85,87 @@ pub spec fn largest_error(
   max(earlier, (score(dense, biases, last, row) - score(pruned, pruned_biases, last, row)).abs())
 }
 
+// The sum, over the samples, of a row's dense product less its pruned one.
+pub spec fn shortfall(dense: Table, pruned: Table, samples: [List<i8>], row: Int) -> Int {
+  last = samples.last() else return 0
+  shortfall(dense, pruned, samples[..samples.size - 1], row)
+    + row_product(dense, last, row)
+    - row_product(pruned, last, row)
+}
+
+// The integer that's nearest to a mean, with halves away from zero.
+pub spec fn nearest_mean(total: Int, count: Int) -> Int {
+  opaque
+  if count <= 0 {
+    0
+  } else if total >= 0 {
+    (2 * total + count) / (2 * count)
+  } else {
+    -((count - 2 * total) / (2 * count))
+  }
+}
+
+pub spec fn correction(dense: Table, pruned: Table, samples: [List<i8>], row: Int) -> Int {
+  nearest_mean(shortfall(dense, pruned, samples, row), samples.size)
+}
+
+// Each bias with its correction added, or none if any of those doesn't fit in 32 bits.
+pub spec fn corrected_biases(
+  dense: Table,
+  biases: [i32],
+  pruned: Table,
+  samples: [List<i8>],
+) -> [i32]? {
+  opaque
+
+  fit = every row, bias in biases {
+    i32.min_value() <= bias + correction(dense, pruned, samples, row) <= i32.max_value()
+  }
+
+  if not fit { return none }
+  range_list(0, biases.size)
+    .map(row => i32.wrap(biases[row] + correction(dense, pruned, samples, row)))
+}
+
+// How many of plain pruning's swaps a candidate uses.
+pub spec fn eighths(step: Int, swaps: Int) -> Int {
+  opaque
+
+  require 0 <= step <= 8, swaps >= 0
+
+  claim 0 <= result <= swaps
+
+  step * swaps / 8
+}
+
+pub spec fn are_added(biases: [i32], corrections: [Int], sums: [i32]) -> Bool {
+  corrections.size == biases.size
+    and sums.size == biases.size
+    and every row, sum in sums { sum == biases[row] + corrections[row] }
+}
+
+// Whether a table with its own biases and count of swaps does at least as well as a rival that's
+// corrected. A rival whose biases wouldn't fit is passed over. A tie goes to a corrected one, and
+// then to the most swaps.
+pub spec fn outranks(
+  table: Table,
+  own_biases: [i32],
+  swaps: Int,
+  rival: Table,
+  rival_swaps: Int,
+  dense: Table,
+  biases: [i32],
+  samples: [List<i8>],
+) -> Bool {
+  rival_biases = corrected_biases(dense, biases, rival, samples) else return true
+  lead = changed_inputs(dense, biases, rival, rival_biases, samples).size
+    - changed_inputs(dense, biases, table, own_biases, samples).size
+  lead > 0
+    or (lead == 0
+      and corrected_biases(dense, biases, table, samples) == own_biases
+      and swaps >= rival_swaps)
+}
+
 // One row's weights in a group of the order. The last group may be short.
 pub spec fn group_weights(table: Table, row: Int, order: [Int], group: Int) -> [i8] {
   require 0 <= 4 * group <= order.size
@@ -190,4 +271,6 @@ pub proof fn words_fit_examples() {
   claim group_loss([1, -9, 3, 7]) == 4 by { loss_is_least_pair([1, -9, 3, 7]) }
   claim group_loss([127, 127, -128]) == 127 by { loss_is_least_pair([127, 127, -128]) }
   claim group_loss([8, 9]) == 0
+  claim nearest_mean(5, 2) == 3, nearest_mean(-5, 2) == -3
+  claim nearest_mean(4, 3) == 1, nearest_mean(-4, 3) == -1, nearest_mean(5, 3) == 2
 }

@@ -2,7 +2,7 @@
 
 pub module
 
-part calibration
+part calibration, proofs/calibration
 
 import ./network { is_order }
 import ./order { Order }
@@ -10,7 +10,10 @@ import ./packed { dense_scores, first_highest, pack }
 import ./problem
 import ./proofs/losses { gains_add_up }
 import ./report { compare, report_has_loss }
-import ./rules { is_pruned, least_loss, order_after, reduces_loss, row_loss }
+import ./rules {
+  are_added, can_run, changed_inputs, corrected_biases, correction, decision, eighths, is_pruned,
+  least_loss, nearest_mean, order_after, outranks, reduces_loss, row_loss, shortfall,
+}
 import ./search { Arrangement, arrange, replay }
 import ./table
 
@@ -68,6 +71,7 @@ pub fn prune(original: Table, max_swaps: Size? = none) -> Pruning {
   prune_as(original, arrangement)
 }
 
+// Keeps the two largest in each of the arrangement's groups, and reports on the rest.
 fn prune_as(original: Table, take arrangement: Arrangement) -> Pruning {
   proved require arrangement.columns.size == original.columns
 
