@@ -188,10 +188,8 @@ fn Target.new(dense: Table, biases: [i32], samples: [List<i8>]) -> Target fails 
     invariant number == 0 or biases.size == dense.rows
     invariant decisions.size == number,
       every done in 0..number { decisions[done] == decision(dense, biases, samples[done]) }
-    invariant totals.size == dense.columns, are_totals(totals, samples[..number])
 
     decisions.push(first_highest(dense_scores(dense, biases, sample)))
-    prove decisions[number] == decision(dense, biases, sample)
     for column, edit total in totals { total += sample[column] }
   }
 

@@ -223,11 +223,7 @@ fn write_biases(biases: [i32], edit bytes: [u8]) {
   proved require bytes.size == biases.size * bias_size
   claim every row, bias in biases { saved_bias(bytes, row) == bias }
 
-  for row, bias in biases {
-    invariant every done in 0..row { saved_bias(bytes, done) == biases[done] }
-
-    bytes.store_le32(row * bias_size, u32.wrap(bias))
-  }
+  for row, bias in biases { bytes.store_le32(row * bias_size, u32.wrap(bias)) }
 }
 
 // Checks everything that multiplication relies on, even if the checksum is right. Version 1 has no

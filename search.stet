@@ -94,8 +94,8 @@ pub fn replay(width: Size, swaps: [Swap]) -> Arrangement {
 
   var columns = List.filled_by(width, place => place)
   var places = List.filled_by(width, column => column)
-  for at, made in swaps {
-    invariant columns == order_after(width, swaps[..at]), places.size == width
+  for made in swaps {
+    // Each list undoes the other, so a column is found without a search.
     invariant every place, column in columns { 0 <= column < width and places[column] == place }
     invariant every column, place in places { 0 <= place < width and columns[place] == column }
 

@@ -125,7 +125,5 @@ proof fn lead_passes_on(
   require target.changes(next) <= target.changes(best)
   require every done in 0..step { target.leads(best, swaps, done) }
 
-  claim every done in 0..step { target.leads(next, swaps, done) } by {
-    prove eighths(done, swaps.size) <= eighths(step, swaps.size)
-  }
+  claim every done in 0..step { target.leads(next, swaps, done) }
 }

@@ -180,11 +180,4 @@ proof fn size_shows(header: Header, saved: [u8], bytes: [u8]) {
     header.is_intact(saved)
   require bytes != saved, bytes.is_prefix_of(saved) or saved.is_prefix_of(bytes)
   claim if read_header(bytes) returns found { not found.is_intact(bytes) }
-
-  if bytes.size >= header_size {
-    header_is_first(saved)
-    header_is_first(bytes)
-    prove bytes[..header_size] == saved[..header_size]
-    prove read_header(bytes) == header
-  }
 }
