@@ -146,8 +146,16 @@ fn Target.choose(self, take plain: Candidate, plain_changed_count: Int) -> Candi
     invariant @is_candidate(best, swaps), fewest == @changes(best), fewest <= plain_changed_count
     invariant every done in 0..step { @leads(best, swaps, done) }
 
-    prove step * swaps.size / swap_steps == eighths(step, swaps.size)
-    candidate = @corrected(swaps[..step * swaps.size / swap_steps]) else continue
+    // With few swaps, a step may have the same candidate as the one before it.
+    swap_count = step * swaps.size / swap_steps
+    prove swap_count == eighths(step, swaps.size)
+    prove if step > 0 {
+      (step - 1) * swaps.size / swap_steps == eighths(step - 1, swaps.size)
+    }
+
+    if step > 0 and swap_count == (step - 1) * swaps.size / swap_steps { continue }
+
+    candidate = @corrected(swaps[..swap_count]) else continue
     count = @count_changed(candidate.classifier)
     prove @is_candidate(candidate, swaps)
     prove @leads(candidate, swaps, step)
