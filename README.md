@@ -1,5 +1,5 @@
 # twooffour
-A Stet package that shrinks a table of `i8` weights by keeping the two largest magnitudes in each group of four columns. It first swaps columns to spread the important weights among the groups, and it reports what it discarded. It multiplies straight from the packed form, and your inputs stay in your own column order.
+A Stet package that shrinks a table of `i8` weights by keeping the two largest magnitudes in each group of four columns. It first swaps columns to spread the important weights among the groups, and it reports what it discarded. It multiplies straight from the packed form, and your inputs stay in your own column order. Given sample inputs, it prunes a whole classifier and corrects its biases.
 
 Add it with `stet add PATH local/twooffour`, where PATH is this folder.
 
@@ -44,7 +44,60 @@ demo/main.stet prunes a small vibration classifier. Build it with `stet build de
 | `report.lost()`, `report.lost_without_swaps()` | Give the total magnitude discarded, and what it would have been in your order. |
 | `report.discarded`, `report.lost_by_row`, `report.swaps` | Have every discarded weight in its place, each row's loss, and each swap with its gain. |
 
-A wrong size, or bytes that aren't a valid packed table, fail with a `Problem`. The exceptions are a table's `row(n)` and `with_weights(weights)`, which panic if there's no such row or the count of weights is wrong.
+A wrong size or count, no samples or inputs, or bytes that aren't a valid packed table or classifier, fail with a `Problem`. The exceptions are a table's `row(n)` and `with_weights(weights)`, which panic if there's no such row or the count of weights is wrong.
+
+## Calibrating a classifier
+If your inputs don't average zero, as spectra don't, the discarded weights shift each output. `calibrate` corrects the biases for that, and may use fewer swaps.
+
+```stet
+import local/twooffour { Classifier, Table, calibrate }
+
+fn main() {
+  dense = Table.new(2, 8, [
+    4, 2, 3, 1, 9, 9, 6, 8,
+    0, 8, 4, 8, 8, 6, 5, 3,
+  ])
+
+  samples: List<List<i8>> = [
+    [1, 0, 2, 2, 0, 2, 0, 2],
+    [0, 1, 3, 0, 1, 1, 3, 0],
+    [3, 2, 2, 3, 2, 0, 1, 3],
+  ]
+
+  calibration = calibrate(dense, [0, 0], samples)
+  Console.print("{calibration.report}")
+
+  classifier = Classifier.from_bytes(calibration.classifier.to_bytes())
+  Console.print("{classifier.scores(samples[0])}, so row {classifier.decide(samples[0])}")
+}
+```
+```text
+Nonzero weights discarded: 7 of 16
+Largest magnitude discarded: 6
+Magnitude lost: 24 of 84 (28.6%)
+Without the 1 column swap: 29 of 84 (34.5%)
+Swaps used: 1 of 2
+Decisions changed: 0 of 3 (1 with plain pruning)
+[57, 49], so row 0
+```
+
+| Call | What it does |
+|-|-|
+| `calibrate(dense, biases, samples)` | Returns a `classifier` and a `report`. It takes `max_swaps` as `prune` does. |
+| `Classifier.new(packed, biases)` | Makes a classifier with an `i32` bias for each row. `.packed` and `.biases` give them back. |
+| `classifier.scores(input)` | Returns each row's product plus its bias, as an exact `Int`. |
+| `classifier.scores_into(input, edit output)` | The same, into your own list or array, without using the heap. |
+| `classifier.decide(input)` | Returns the row with the highest score, and the first of those that tie. It doesn't use the heap, and keeps at most 8 KB of scores on the stack. |
+| `classifier.compare(dense, biases, inputs)` | Gives the numbers of the `changed` inputs, which the two decide differently, and each row's `largest_errors`. |
+| `classifier.to_bytes()`, `Classifier.from_bytes(bytes)` | Save and load it. A saved table loads with zero biases. |
+| `report.pruning`, `report.corrections`, `report.comparison` | Have the winner's usual report, what was added to each bias, and its comparison on the samples. |
+| `report.plain_swap_count`, `report.plain_changed_count` | Say how many swaps plain pruning makes, and how many samples it changes. |
+
+Say that plain pruning makes s swaps. These are the candidates:
+- For each k from 0 to 8, the table pruned with the first k × s / 8 of them, rounded down, and with corrected biases. A row's correction is the mean, over the samples, of its dense product less its pruned one, rounded to the nearest integer with halves away from zero. It's passed over if a bias wouldn't fit in 32 bits.
+- Plain pruning, with your biases as they are.
+
+The one that changes the fewest samples wins. A tie goes to a corrected one, and then to the most swaps. **The winner was chosen on your samples, so its report flatters it.** Run `compare` on inputs that you held back.
 
 ## Limits
 - Weights and inputs are 8-bit, and outputs are 64-bit, so no table is too wide for an exact answer.
@@ -74,6 +127,8 @@ A wrong size, or bytes that aren't a valid packed table, fail with a `Problem`. 
 
 Version 1 still loads, and saving it again writes version 2. It has 1 in byte 4, its counts aren't inverted, and each number in its order is big-endian, in as few whole bytes as the highest takes. **It has no checksum, so most damage to it loads as another table.** Version 2's counts are impossible in version 1, which keeps damage to byte 4 from getting around the checksum. Any other version is refused as unknown.
 
+**A saved classifier** is a version 2 table with two differences. It begins with "2o4c", and between its last row and its checksum it has each row's bias, as four little-endian bytes in two's complement. So it takes four more bytes for each row, and its damage is refused in the same way. `Packed.from_bytes` refuses it with `:is_a_classifier`, and a copy of this package from before classifiers says that it isn't a packed table.
+
 ## Size and speed
 A group takes 20 bits in place of 32. In memory, a row takes eight bytes for each 16 columns, four for each 32 and four for each 1,024, with each count rounded up, and a table takes up to 60 more. Up to 1,024 columns, the column order takes at most a byte and a half for each, with their number rounded up to a power of two and at least 64. Above that it takes two bytes for each, and more above 65,536. So **a table with only a few rows or columns may not shrink in memory**, and one with up to 24 columns never does. Compare `size_in_bytes()`, and try `max_swaps: 0`, which needs no order.
 
@@ -91,12 +146,14 @@ These are from bench/main.stet, on one core of a shared Xeon with AVX-512. Times
 
 bench/fleet.stet prunes, saves and loads 400 tables, and multiplies each by 10,000 inputs. It takes 1.6 to 2.4 s there, and under 1 MB of memory.
 
+bench/classifier.stet times a classifier. At 128 by 1,024, `scores` and `decide` take within 5% of the time of `multiply`, and calibrating on 2,000 samples takes about 0.1 s. A table with only 32 or 64 columns has less work to hide them behind, and can take up to twice as long as `multiply`. Calibrating searches once, and then runs every sample through the dense table twice and through up to ten candidates.
+
 Without AVX-512, the four larger tables multiply two to three times as fast as dense ones. That still uses the VNNI dot-product instruction, so expect less on a processor that lacks it. On an x86 processor without AVX2, the shuffles run a byte at a time.
 
 The search's time grows with the rows times the square of the columns. `max_swaps` saves time only if the search reaches it, since finding that no swap helps means trying them all. With a limit of 1, a random table of 16 by 400,000 takes 0.05 s, but one that's already pruned, or has only 1s and -1s, takes a minute. Only `max_swaps: 0` is always quick.
 
 ## What's proved, and what's tested
-The promises are the claims on `prune`, `multiply`, `multiply_into` and `to_bytes`, and the two lemmas at the end of saved.stet. rules.stet defines their words in plain arithmetic, and proofs/ has the other lemmas.
+The promises are the claims on `prune`, `calibrate` and the methods of `Packed` and `Classifier`, and the lemmas at the end of saved.stet. rules.stet defines their words in plain arithmetic, and proofs/ has the other lemmas.
 
 Proved, for every table and input:
 - **Multiplication is exact.** `multiply` and `multiply_into` give plain multiplication by `to_table()`, in your column order, whether the table was pruned here or loaded from bytes. The two calls fail only if a size is wrong, and then leave your output alone. They never panic, and `multiply_into` never allocates.
@@ -106,20 +163,25 @@ Proved, for every table and input:
 - **What you load is what you saved.** `from_bytes` accepts whatever `to_bytes` writes, and gives a table that's `==` to the saved one, with its column order, at any size.
 - **A damaged table never loads,** if one byte of what `to_bytes` wrote has been changed, or bytes are missing from its end or added there.
 - **A saved table is smaller than the dense one,** if it has at least 4 rows and from 64 to 2,048 columns.
+- **A classifier's scores are exact, and its decision is the first of the highest.** `scores`, `scores_into` and `decide` fail only if a size is wrong, and then leave your output alone. They never panic, and the last two never allocate.
+- **A calibrated classifier never changes more of your samples than plain pruning does.** It's one of the candidates above, and no corrected one should have beaten it. Its corrections, its comparison and the report's two counts for plain pruning are the real ones.
+- **Its table is pruned with the first of plain pruning's swaps.** The table and its report are exactly what `prune` gives with any limit that makes those same swaps. That a limit of n makes the first n is only tested.
+- **A comparison** lists exactly the changed inputs, and has each row's largest error. `compare` and `calibrate` fail exactly when a shape, a size or a count is wrong, or there are no inputs.
+- **A saved classifier loads back `==`, with its biases,** and takes four bytes for each row more than its saved table. It's refused as a bare table. With one byte changed, or bytes missing from its end or added there, neither a classifier nor a table loads in either way. Whatever loads as a table also loads as a classifier with zero biases.
 - `Order.of` accepts exactly the lists that have each column once. An order reads back as it was given, and the network moves each input to its place.
 - `Table.new` accepts exactly the nonempty shapes that match their weights, and `Table.multiply` is exact.
-- `from_bytes` ends without a panic on any bytes, and so do `to_bytes()`, `to_table()` and `column_order()` on any packed table.
+- Each `from_bytes` ends without a panic on any bytes, and so do `to_bytes()` on any classifier, and `to_bytes()`, `to_table()` and `column_order()` on any packed table.
 
 The proofs go through the vector code, so they also show that no sum which reaches an answer wraps, and that the scores' two dot products give their three differences back.
 
 Where the proofs stop:
-- The claims on `prune`, the report's totals and `Table.multiply` are about calls that return. That those never panic is only tested. Their indexes and plain sums are checked at run time where they aren't proved.
+- The claims on `prune`, `calibrate`, `compare`, the report's totals and `Table.multiply` are about calls that return. That those never panic is only tested. Their indexes and plain sums are checked at run time where they aren't proved.
 - A search that made no swaps would meet every claim, so the proofs say that a swap is never bad, and not that a good one is found.
 - The proofs of the saved form show that the writer and the reader agree, and that no table takes more than four bytes over what the reader expects of version 1. They'd still hold if both strayed from the format above, or if the reader misread version 1's header.
 - They take the claims of Stet's CRC-32 and bit writer as given. The odds for wider damage are those of any 32-bit CRC, and aren't proved.
 - Running out of memory isn't covered. Nor is running out of stack in routing a network, which recurses five calls deep.
 - They're about the source, and trust the compiler to pick vector instructions that do the same. That's only tested on x86.
-- That `multiply_into` never allocates is checked in this package's own native build. To check it in yours, put `claim never allocates` on the function that calls it.
+- That `multiply_into`, `scores_into` and `decide` never allocate is checked in this package's own native build. To check it in yours, put `claim never allocates` on the function that calls one.
 - `must not panic` in your program refuses calls to `multiply`, `multiply_into` and `from_bytes`, since it doesn't use their claims. `claim never panics except ["deep recursion"]` on your own function does.
 
 Only tested, against a slow model or by hand, on generated tables and at the edges of the layout:
@@ -127,4 +189,4 @@ Only tested, against a slow model or by hand, on generated tables and at the edg
 - Saved bytes are in the documented format, and those of version 1 load as the same table. Bytes with an impossible size, order or position are refused, even if their checksum is right.
 - `size_in_bytes()`, which `Problem` a call fails with, and the wording of reports and problems.
 
-The tests also compare products, survivors, gains and reports with the model, which shares nothing with rules.stet. test/large.sh checks products, survivors and gains in optimized builds, with and without AVX-512, on tables of up to 4.6 million weights, and one gain in a table of 17 million rows. On smaller tables, it checks that those builds leave no useful swap.
+The tests also compare products, survivors, gains, reports, decisions and calibrations with the model, which shares nothing with rules.stet. test/large.sh checks products, survivors and gains in optimized builds, with and without AVX-512, on tables of up to 4.6 million weights, and one gain in a table of 17 million rows. On smaller tables, it checks that those builds leave no useful swap. It also checks their scores, decisions and saved classifiers, and that calibrating 128 by 1,024 on 2,000 samples takes under a second.
