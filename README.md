@@ -167,7 +167,7 @@ Proved, for every table and input:
 - **A calibrated classifier never changes more of your samples than plain pruning does.** It's one of the candidates above, and no corrected one should have beaten it. Its corrections, its comparison and the report's two counts for plain pruning are the real ones.
 - **Its table is pruned with the first of plain pruning's swaps.** The table and its report are exactly what `prune` gives with any limit that makes those same swaps. That a limit of n makes the first n is only tested.
 - **A comparison** lists exactly the changed inputs, and has each row's largest error. `compare` and `calibrate` fail exactly when a shape, a size or a count is wrong, or there are no inputs.
-- **A saved classifier loads back `==`, with its biases,** and takes four bytes for each row more than its saved table. It's refused as a bare table. With one byte changed, or bytes missing from its end or added there, neither a classifier nor a table loads in either way. Whatever loads as a table also loads as a classifier with zero biases.
+- **A saved classifier loads back `==`, with its biases,** and takes four bytes for each row more than its saved table. It's refused as a bare table. With one byte changed, or bytes missing from its end or added there, neither a classifier nor a version 2 table loads in either way. Whatever loads as a table also loads as a classifier with zero biases.
 - `Order.of` accepts exactly the lists that have each column once. An order reads back as it was given, and the network moves each input to its place.
 - `Table.new` accepts exactly the nonempty shapes that match their weights, and `Table.multiply` is exact.
 - Each `from_bytes` ends without a panic on any bytes, and so do `to_bytes()` on any classifier, and `to_bytes()`, `to_table()` and `column_order()` on any packed table.
