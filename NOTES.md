@@ -1,5 +1,8 @@
 # Notes
 
+## Open question
+- Should an allowance be able to leave you worse off than plain pruning? The ticket's words give up the swaps whenever the cost is within the allowance, but that can break rule 8, which the ticket doesn't mention. Rule 8 is kept: the usual winner stays, whatever the allowance, if the candidate with no swaps changes more samples than plain pruning does. So the swaps always stay when plain pruning is the usual winner. None of the ticket's cases is affected.
+
 ## Rules that must always hold
 1. Multiplying by the packed table gives exactly what plain multiplication by the pruned table gives, with my inputs in my own column order.
 2. Every group of four keeps two of my weights unchanged, and no weight that it discards is larger in magnitude than one that it keeps.
@@ -8,9 +11,12 @@
 5. What I load is exactly the table that I saved, with its column order.
 6. A version 2 table with one changed byte never loads.
 7. Bytes saved in version 1 still load as the same table.
-8. A calibrated classifier never changes more of my samples' decisions than plain pruning does.
+8. A calibrated classifier never changes more of my samples' decisions than plain pruning does, with any allowance.
 9. Its table is exactly what plain pruning gives when limited to the swaps used.
 10. A saved classifier loads back exactly, biases included. It never loads with one changed byte, or with bytes missing or added, and never as a bare table.
+11. An allowance never costs me more changed samples than I allowed, counted from the usual winner's.
+12. An allowance never makes the saved classifier larger.
+13. With no allowance, I get the usual winner and its six-line report.
 
 ## Other rules
 - Of two weights with the same magnitude, the one that comes first in its group is kept.
