@@ -16,7 +16,13 @@ pub data CalibrationReport {
   // How many swaps plain pruning makes, and how many of the samples' decisions it changes.
   plain_swap_count: Int,
   plain_changed_count: Int,
+
+  // This is none unless the allowance gave up the swaps.
+  without_allowance: UsualWinner? = none,
 }
+
+// How many swaps the usual winner used, and how many of the samples' decisions it changed.
+pub data UsualWinner { swap_count: Int, changed_count: Int }
 
 // What the candidates are measured against: the dense table's decision on each sample, and each
 // column's total over the samples.
@@ -33,17 +39,25 @@ type Target {
 
 data Candidate { classifier: Classifier, pruning: Report, corrections: List<Int> }
 
+// The usual winner, and how many decisions it and the corrected candidate with no swaps change. The
+// last is none if that candidate was passed over.
+data Choice { winner: Candidate, changed_count: Int, unswapped_changed_count: Int? }
+
 // The candidates' counts of swaps rise from none to all in this many steps.
 const swap_steps = 8
 
 // Tries plain pruning, and then each eighth of its swaps with the biases corrected for what was
 // discarded. The one that changes the fewest of the samples' decisions wins. A tie goes to a
 // corrected one, and then to the most swaps.
+//
+// With an allowance, that winner gives way to the corrected candidate with no swaps, if that
+// changes at most so many more samples, and no more than plain pruning does.
 pub fn calibrate(
   dense: Table,
   biases: [i32],
   samples: [List<i8>],
   max_swaps: Size? = none,
+  allowance: Size? = none,
 ) -> Calibration fails Problem {
   spec usual = prune(dense, max_swaps)
   spec made = usual.report.swaps
@@ -66,7 +80,8 @@ pub fn calibrate(
     is_plain(dense, result.classifier.packed, result.report.pruning)
   }
 
-  // The winner is one of the candidates, and no corrected one should have beaten it.
+  // The winner is one of the candidates. No corrected one should have beaten it, unless an
+  // allowance gave up the swaps.
   claim if succeeds {
     any step in 0..=8 { used.size == eighths(step, made.size) }
   }
@@ -75,7 +90,8 @@ pub fn calibrate(
     corrected_biases(dense, biases, table, samples) == sums or (sums == biases and used == made)
   }
 
-  claim if succeeds {
+  claim if succeeds and allowance is none { result.report.without_allowance is none }
+  claim if succeeds and result.report.without_allowance is none {
     every step in 0..=8 {
       count = eighths(step, made.size)
       if prune_after(dense, made[..count]) returns rival {
@@ -109,7 +125,14 @@ pub fn calibrate(
   (plain_swap_count, plain_changed_count) =
     (plain.pruning.swaps.size, target.count_changed(plain.classifier))
 
-  Candidate { classifier, pruning, corrections } = target.choose(plain, plain_changed_count)
+  choice = target.choose(plain, plain_changed_count)
+  without_allowance = choice.given_up(allowance, plain_changed_count)
+  Candidate { classifier, pruning, corrections } = if without_allowance is not none {
+    target.corrected([]) else panic("its biases fitted when it was counted")
+  } else {
+    take choice.winner
+  }
+
   comparison = classifier.compare(dense, biases, samples)
   Calibration {
     classifier,
@@ -119,8 +142,20 @@ pub fn calibrate(
       comparison,
       plain_swap_count,
       plain_changed_count,
+      without_allowance,
     },
   }
+}
+
+// Describes the winner if the allowance gives up its swaps, and returns none if it stays.
+fn Choice.given_up(self, allowance: Size?, plain_changed_count: Int) -> UsualWinner? {
+  (allowed, count) = (try allowance, try @unswapped_changed_count)
+  swap_count = @winner.pruning.swaps.size
+  if swap_count == 0 or count - @changed_count > allowed { return none }
+
+  // However large the allowance is, calibrating mustn't do worse than plain pruning.
+  if count > plain_changed_count { return none }
+  UsualWinner { swap_count, changed_count: @changed_count }
 }
 
 // Whether these are exactly what `prune` gives, with any limit that has it make the same swaps.
@@ -133,15 +168,16 @@ spec fn is_plain(dense: Table, packed: Packed, report: Report) -> Bool {
   }
 }
 
-fn Target.choose(self, take plain: Candidate, plain_changed_count: Int) -> Candidate {
+fn Target.choose(self, take plain: Candidate, plain_changed_count: Int) -> Choice {
   proved require plain.classifier.biases == @biases, @is_candidate(plain, plain.pruning.swaps)
   proved require plain_changed_count == @changes(plain)
-  claim succeeds and @is_candidate(result, (old plain).pruning.swaps)
-  claim succeeds and @changes(result) <= plain_changed_count
-  claim succeeds and every step in 0..=8 { @leads(result, (old plain).pruning.swaps, step) }
+  claim succeeds and @is_candidate(result.winner, (old plain).pruning.swaps)
+  claim succeeds and @changes(result.winner) <= plain_changed_count
+  claim succeeds and every step in 0..=8 { @leads(result.winner, (old plain).pruning.swaps, step) }
 
   swaps = copy plain.pruning.swaps
   var best = plain, fewest = plain_changed_count
+  var unswapped_changed_count: Int? = none
   for step in 0..swap_steps + 1 {
     invariant @is_candidate(best, swaps), fewest == @changes(best), fewest <= plain_changed_count
     invariant every done in 0..step { @leads(best, swaps, done) }
@@ -157,6 +193,7 @@ fn Target.choose(self, take plain: Candidate, plain_changed_count: Int) -> Candi
 
     candidate = @corrected(swaps[..swap_count]) else continue
     count = @count_changed(candidate.classifier)
+    if step == 0 { unswapped_changed_count = count }
     prove @is_candidate(candidate, swaps)
     prove @leads(candidate, swaps, step)
     prove if count > fewest { @leads(best, swaps, step) }
@@ -170,7 +207,7 @@ fn Target.choose(self, take plain: Candidate, plain_changed_count: Int) -> Candi
     if count <= fewest { (best, fewest) = (candidate, count) }
   }
 
-  best
+  Choice { winner: best, changed_count: fewest, unswapped_changed_count }
 }
 
 // Prunes with swaps that a search has already found.
@@ -277,10 +314,15 @@ fn Target.count_changed(self, classifier: Classifier) -> Int {
 pub CalibrationReport is Shown {
   fn text(self) -> Text {
     changed = "{@comparison.changed.size} of {@comparison.input_count}"
-    """
+    lines = """
       {@pruning}
       Swaps used: {@pruning.swaps.size} of {@plain_swap_count}
       Decisions changed: {changed} ({@plain_changed_count} with plain pruning)
       """
+
+    usual = @without_allowance else return lines
+    swaps = "{usual.swap_count} of {@plain_swap_count} swaps"
+    usual_changed = "{usual.changed_count} of {@comparison.input_count} changed"
+    "{lines}\nWithout the allowance: {swaps}, {usual_changed}"
   }
 }

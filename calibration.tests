@@ -71,14 +71,114 @@ test "calibrating keeps to a limit on swaps" {
   expect report.plain_swap_count == 0
 }
 
+fn striped_table() -> Table {
+  Table.new(4, 1024, List.filled_by(4096, at => i8(if at % 8 < 4 { 100 } else { 1 })))
+}
+
 test "a tie goes to a corrected candidate with the most swaps" {
-  dense = Table.new(4, 1024, List.filled_by(4096, at => i8(if at % 8 < 4 { 100 } else { 1 })))
+  dense = striped_table()
   ones = List.filled(1024, i8(1))
   Calibration { classifier, report } = calibrate(dense, [0, 5, 5, -5], [ones])
   expect report.pruning.swaps.size == 256 and report.corrections == [512; 4]
   expect classifier.scores(ones) == [51_712, 51_717, 51_717, 51_707]
   expect classifier.decide(ones) == 1
   expect classifier.to_bytes().size <= 3882
+}
+
+test "an allowance gives up swaps that barely help" {
+  dense = table_of(wider_rows)
+  Calibration { classifier, report } = calibrate(dense, [0, 0], wider_samples, allowance: 1)
+  expect classifier.packed.column_order() == [0, 1, 2, 3, 4, 5, 6, 7]
+  expect report.corrections == [25, 21]
+  expect wider_samples.map(sample => classifier.scores(sample)) == [[53, 49], [52, 43], [61, 77]]
+  expect report.comparison == Comparison { input_count: 3, changed: [1], largest_errors: [12, 7] }
+  expect classifier.to_bytes().size == 44
+  expect report.without_allowance == UsualWinner { swap_count: 1, changed_count: 0 }
+  expect "{report}" == """
+    Nonzero weights discarded: 7 of 16
+    Largest magnitude discarded: 8
+    Magnitude lost: 29 of 84 (34.5%)
+    Without the 0 column swaps: 29 of 84 (34.5%)
+    Swaps used: 0 of 2
+    Decisions changed: 1 of 3 (1 with plain pruning)
+    Without the allowance: 1 of 2 swaps, 0 of 3 changed
+    """
+}
+
+test "an allowance that's too small changes nothing" {
+  dense = table_of(wider_rows)
+  found = calibrate(dense, [0, 0], wider_samples, allowance: 0)
+  expect found == calibrate(dense, [0, 0], wider_samples)
+  expect found.report.pruning.swaps.size == 1 and found.report.corrections == [19, 21]
+  expect found.report.comparison.changed.is_empty() and found.classifier.to_bytes().size == 47
+  expect "{found.report}".lines().size == 6
+}
+
+test "an allowance is counted from the usual winner's changes" {
+  dense = table_of(wider_rows)
+  samples: Rows = [
+    [5, 0, 0, 0, 1, 5, 1, 1],
+    [5, 5, 0, 2, 5, 5, 0, 2],
+    [2, 1, 2, 1, 2, 0, 4, 0],
+    [3, 5, 4, 1, 2, 5, 0, 3],
+  ]
+
+  kept = calibrate(dense, [0, 3], samples, allowance: 1)
+  expect kept.report.pruning.swaps.size == 1 and kept.classifier.biases == [19, 20]
+  expect kept.report.comparison.changed == [1]
+
+  Calibration { classifier, report } =
+    calibrate(dense, [0, 3], samples, allowance: each(2, 1_000_000, 1 << 56))
+  expect report.pruning.swaps.is_empty() and classifier.biases == [26, 20]
+  expect report.comparison.changed == [1, 2, 3]
+  expect "{report}".ends_with("\nWithout the allowance: 1 of 2 swaps, 1 of 4 changed")
+}
+
+test "an allowance works together with a limit on swaps" {
+  dense = table_of(wider_rows)
+  samples: Rows = [[0, 1, 0, 3, 1, 0, 0, 2], [0, 2, 1, 2, 1, 1, 2, 2], [0, 0, 2, 1, 1, 0, 0, 1]]
+  kept = calibrate(dense, [0, 0], samples, allowance: 0).report
+  expect kept.pruning.swaps.size == 2 and kept.corrections == [7, 12]
+
+  report = calibrate(dense, [0, 0], samples, max_swaps: 1, allowance: 0).report
+  expect report.pruning.swaps.is_empty() and report.corrections == [21, 12]
+  expect report.comparison.changed == [2]
+  expect "{report}".ends_with("\nWithout the allowance: 1 of 1 swaps, 1 of 3 changed")
+}
+
+test "an allowance of 0 gives up the swaps on a tie" {
+  (dense, ones) = (striped_table(), List.filled(1024, i8(1)))
+  Calibration { classifier, report } = calibrate(dense, [0, 5, 5, -5], [ones], allowance: 0)
+  expect report.pruning.swaps.is_empty() and report.corrections == [25_856; 4]
+  expect report.without_allowance == UsualWinner { swap_count: 256, changed_count: 0 }
+  expect classifier.scores(ones) == [51_712, 51_717, 51_717, 51_707]
+  expect classifier.to_bytes().size == 2602
+  expect calibrate(dense, [0, 5, 5, -5], [ones]).classifier.to_bytes().size == 3882
+}
+
+test "the swaps stay if a bias wouldn't fit without them" {
+  ones = List.filled(1024, i8(1))
+  report = calibrate(striped_table(), [2_147_483_000; 4], [ones], allowance: 5).report
+  expect report.pruning.swaps.size == 256 and report.corrections == [512; 4]
+  expect "{report}".lines().size == 6
+}
+
+test "a winner with no swaps stays, whatever the allowance" {
+  samples: Rows = [[1, 1, 0, 0], [2, 2, 0, 0], [0, 0, 0, 0], [9, 9, 6, 6]]
+  Calibration { classifier, report } = calibrate(table_of(two_rows), [0, 1], samples, allowance: 10)
+  expect classifier.biases == [0, 1] and report.comparison.changed == [3]
+  expect "{report}".lines().size == 6
+}
+
+// This is rule 8 in NOTES.md. The corrections with no swaps would be 31 and 26.
+test "the swaps stay if giving them up would be worse than plain pruning" {
+  dense = table_of(wider_rows)
+  samples: Rows = [[1, 1, 2, 2, 2, 2, 1, 3], [0, 0, 3, 1, 1, 2, 3, 1]]
+  usual = calibrate(dense, [0, 0], samples)
+  unswapped = Classifier.new(prune(dense, max_swaps: 0).packed, [31, 26])
+  expect usual.report.pruning.swaps.size == 2 and usual.report.plain_changed_count == 0
+  expect unswapped.compare(dense, [0, 0], samples).changed.size == 1
+  expect calibrate(dense, [0, 0], samples, allowance: each(1, 1_000_000)) == usual
 }
 
 fn expect_refused(bytes: [u8]) {
