@@ -216,18 +216,47 @@ fn expect_same_winner(rows: Rows, biases: [i32], samples: Rows, max_swaps: Size?
     prune(dense, max_swaps).report.swaps.map(swap => (Int(swap.column), Int(swap.other_column)))
   candidates = model.candidates(layer, samples, made)
   winner = model.winner(layer, samples, candidates)
+  winner_changed_count = model.changed(layer, winner.layer, samples).size
 
-  Calibration { classifier, report } = calibrate(dense, biases, samples, max_swaps)
+  usual = calibrate(dense, biases, samples, max_swaps)
+  expect_candidate(usual, winner, candidates[0], layer, samples)
+  expect usual.report.without_allowance is none
+
+  for allowance in [0, 1, 3, 1_000_000] {
+    found = calibrate(dense, biases, samples, max_swaps, allowance)
+    if model.replacement(layer, samples, candidates, allowance) is some(unswapped) {
+      expect_candidate(found, unswapped, candidates[0], layer, samples)
+      expect found.report.without_allowance
+        == UsualWinner { swap_count: winner.swap_count, changed_count: winner_changed_count }
+    } else {
+      expect found == usual
+    }
+
+    // These are the rules on allowances in NOTES.md.
+    expect found.report.comparison.changed.size <= winner_changed_count + allowance
+    expect found.classifier.to_bytes().size <= usual.classifier.to_bytes().size
+  }
+}
+
+fn expect_candidate(
+  found: Calibration,
+  winner: model.Candidate,
+  plain: model.Candidate,
+  layer: model.Layer,
+  samples: Rows,
+) {
+  Calibration { classifier, report } = found
   expect classifier.packed.to_table() == table_of(winner.layer.rows)
   expect classifier.biases == winner.layer.biases and report.corrections == winner.corrections
-  expect report.pruning.swaps.size == winner.swap_count and report.plain_swap_count == made.size
+  expect report.pruning.swaps.size == winner.swap_count
+    and report.plain_swap_count == plain.swap_count
   expect report.comparison.changed == model.changed(layer, winner.layer, samples)
   expect report.comparison.largest_errors == model.largest_errors(layer, winner.layer, samples)
-  expect report.plain_changed_count == model.changed(layer, candidates[0].layer, samples).size
+  expect report.plain_changed_count == model.changed(layer, plain.layer, samples).size
 
   // These are the rules in NOTES.md.
   expect report.comparison.changed.size <= report.plain_changed_count
-  expect prune(dense, max_swaps: winner.swap_count)
+  expect prune(table_of(layer.rows), max_swaps: winner.swap_count)
     == Pruning { packed: classifier.packed, report: report.pruning }
 }
 

@@ -167,6 +167,19 @@ pub fn winner(dense: Layer, samples: Rows, all: [Candidate]) -> Candidate {
   )[0]
 }
 
+// The candidate that an allowance takes in place of the usual winner, if there is one. Rule 8 in
+// NOTES.md rules out any that does worse than plain pruning.
+pub fn replacement(dense: Layer, samples: Rows, all: [Candidate], allowance: Int) -> Candidate? {
+  usual = winner(dense, samples, all)
+  if usual.swap_count == 0 { return none }
+  unswapped = try all.first_where(one => one.is_corrected and one.swap_count == 0)
+  most = min(
+    changed(dense, usual.layer, samples).size + allowance,
+    changed(dense, all[0].layer, samples).size,
+  )
+  if changed(dense, unswapped.layer, samples).size <= most { unswapped } else { none }
+}
+
 fn prune_after(rows: Rows, made: [(Int, Int)]) -> Rows {
   var order = List.filled_by(rows[0].size, place => place)
   for (one, other) in made {
