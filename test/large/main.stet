@@ -161,7 +161,8 @@ fn count_changed(classifier: Classifier, dense: Table, biases: [i32], samples: [
   })
 }
 
-// The samples are never negative, like spectra.
+// The samples are never negative, like spectra. It returns the longer of the times with and without
+// an allowance.
 fn check_calibration(
   rows: Size,
   columns: Size,
@@ -182,7 +183,16 @@ fn check_calibration(
   check("the report has plain pruning's changes", plain_changed == found.report.plain_changed_count)
   limited = prune(dense, max_swaps: found.report.pruning.swaps.size)
   check("the table is what a limit gives", found.classifier.packed == limited.packed)
-  time
+
+  // This allowance is large enough for any cost.
+  second_start = Clock.monotonic()
+  smaller = calibrate(dense, biases, samples, allowance: sample_count).classifier
+  second_time = Clock.monotonic() - second_start
+  check("the allowance gives up the swaps", smaller.packed == prune(dense, max_swaps: 0).packed)
+  check("an allowance saves room", smaller.to_bytes().size < found.classifier.to_bytes().size)
+  smaller_changed = count_changed(smaller, dense, biases, samples)
+  check("an allowance changes no more than plain pruning", smaller_changed <= plain_changed)
+  max(time, second_time)
 }
 
 fn main() {
