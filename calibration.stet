@@ -39,9 +39,16 @@ type Target {
 
 data Candidate { classifier: Classifier, pruning: Report, corrections: List<Int> }
 
-// The usual winner, and how many decisions it and the corrected candidate with no swaps change. The
-// last is none if that candidate was passed over.
-data Choice { winner: Candidate, changed_count: Int, unswapped_changed_count: Int? }
+// The usual winner, and all that an allowance needs to know of the candidates.
+data Choice {
+  winner: Candidate,
+  changed_count: Int,
+  plain_swap_count: Int,
+  plain_changed_count: Int,
+
+  // This is none if the corrected candidate with no swaps was passed over.
+  unswapped_changed_count: Int?,
+}
 
 // The candidates' counts of swaps rise from none to all in this many steps.
 const swap_steps = 8
@@ -100,6 +107,14 @@ pub fn calibrate(
     }
   }
 
+  // Giving up the swaps gives up all of them. The lemmas at the end of this file say when it
+  // happens.
+  claim if succeeds and result.report.without_allowance is not none {
+    used.is_empty()
+      and result.classifier.packed.has_own_order()
+      and corrected_biases(dense, biases, table, samples) == sums
+  }
+
   // The rest of the report is true.
   claim if succeeds { are_added(biases, result.report.corrections, sums) }
   claim if succeeds {
@@ -111,24 +126,21 @@ pub fn calibrate(
       and result.report.plain_changed_count == plain_changed.size
   }
 
+  // The usual winner is the same with any allowance, which lets the lemmas compare two calls.
+  claim if succeeds {
+    Target.new(dense, biases, samples) returns measure
+      and measure.usual_choice(max_swaps) returns best
+      and measure.gives(result, best, allowance)
+  }
+
   // This checks every size, before any time is spent on the search.
   target = Target.new(dense, biases, samples)
 
-  Pruning { packed, report } = prune(dense, max_swaps)
-  plain = Candidate {
-    classifier: Classifier.new(packed, copy biases),
-    pruning: report,
-    corrections: List.filled(dense.rows, 0),
-  }
-
-  prove eighths(8, plain.pruning.swaps.size) == plain.pruning.swaps.size
-  (plain_swap_count, plain_changed_count) =
-    (plain.pruning.swaps.size, target.count_changed(plain.classifier))
-
-  choice = target.choose(plain, plain_changed_count)
-  without_allowance = choice.given_up(allowance, plain_changed_count)
+  choice = target.usual_choice(max_swaps)
+  Choice { plain_swap_count, plain_changed_count, .. } = choice
+  without_allowance = choice.given_up(allowance)
   Candidate { classifier, pruning, corrections } = if without_allowance is not none {
-    target.corrected([]) else panic("its biases fitted when it was counted")
+    target.unswapped(proof_only(choice.unswapped_changed_count))
   } else {
     take choice.winner
   }
@@ -148,13 +160,13 @@ pub fn calibrate(
 }
 
 // Describes the winner if the allowance gives up its swaps, and returns none if it stays.
-fn Choice.given_up(self, allowance: Size?, plain_changed_count: Int) -> UsualWinner? {
+fn Choice.given_up(self, allowance: Size?) -> UsualWinner? {
   (allowed, count) = (try allowance, try @unswapped_changed_count)
   swap_count = @winner.pruning.swaps.size
   if swap_count == 0 or count - @changed_count > allowed { return none }
 
   // However large the allowance is, calibrating mustn't do worse than plain pruning.
-  if count > plain_changed_count { return none }
+  if count > @plain_changed_count { return none }
   UsualWinner { swap_count, changed_count: @changed_count }
 }
 
@@ -168,12 +180,32 @@ spec fn is_plain(dense: Table, packed: Packed, report: Report) -> Bool {
   }
 }
 
+fn Target.usual_choice(self, max_swaps: Size?) -> Choice {
+  spec usual = prune(@dense, max_swaps)
+  spec made = usual.report.swaps
+
+  claim succeeds and @is_choice(result, made)
+  claim succeeds
+    and result.plain_changed_count
+      == changed_inputs(@dense, @biases, usual.packed.to_table(), @biases, @samples).size
+
+  Pruning { packed, report } = prune(@dense, max_swaps)
+  plain = Candidate {
+    classifier: Classifier.new(packed, copy @biases),
+    pruning: report,
+    corrections: List.filled(@dense.rows, 0),
+  }
+
+  prove eighths(8, plain.pruning.swaps.size) == plain.pruning.swaps.size
+  plain_changed_count = @count_changed(plain.classifier)
+  @choose(plain, plain_changed_count)
+}
+
 fn Target.choose(self, take plain: Candidate, plain_changed_count: Int) -> Choice {
   proved require plain.classifier.biases == @biases, @is_candidate(plain, plain.pruning.swaps)
   proved require plain_changed_count == @changes(plain)
-  claim succeeds and @is_candidate(result.winner, (old plain).pruning.swaps)
-  claim succeeds and @changes(result.winner) <= plain_changed_count
-  claim succeeds and every step in 0..=8 { @leads(result.winner, (old plain).pruning.swaps, step) }
+  claim succeeds and @is_choice(result, (old plain).pruning.swaps)
+  claim succeeds and result.plain_changed_count == plain_changed_count
 
   swaps = copy plain.pruning.swaps
   var best = plain, fewest = plain_changed_count
@@ -181,6 +213,11 @@ fn Target.choose(self, take plain: Candidate, plain_changed_count: Int) -> Choic
   for step in 0..swap_steps + 1 {
     invariant @is_candidate(best, swaps), fewest == @changes(best), fewest <= plain_changed_count
     invariant every done in 0..step { @leads(best, swaps, done) }
+    invariant if step == 0 {
+      unswapped_changed_count is none
+    } else {
+      @counts_unswapped(unswapped_changed_count)
+    }
 
     // With few swaps, a step may have the same candidate as the one before it.
     swap_count = step * swaps.size / swap_steps
@@ -207,7 +244,27 @@ fn Target.choose(self, take plain: Candidate, plain_changed_count: Int) -> Choic
     if count <= fewest { (best, fewest) = (candidate, count) }
   }
 
-  Choice { winner: best, changed_count: fewest, unswapped_changed_count }
+  Choice {
+    winner: best,
+    changed_count: fewest,
+    plain_swap_count: swaps.size,
+    plain_changed_count,
+    unswapped_changed_count,
+  }
+}
+
+// Makes the corrected candidate with no swaps again, which is quick, and saves keeping it in
+// memory.
+fn Target.unswapped(self, count: ProofOnly<Int?>) -> Candidate {
+  proved require count is not none, @counts_unswapped(count)
+  claim succeeds and result.pruning.swaps.is_empty() and @changes(result) == count
+  claim succeeds and result.classifier.packed.has_own_order()
+  claim succeeds and every swaps: [Swap] { @is_candidate(result, swaps) }
+  claim succeeds
+    and corrected_biases(@dense, @biases, result.classifier.packed.to_table(), @samples)
+      == result.classifier.biases
+
+  @corrected([]) else panic("its biases fitted when it was counted")
 }
 
 // Prunes with swaps that a search has already found.
@@ -216,6 +273,7 @@ fn prune_after(dense: Table, swaps: [Swap]) -> Pruning {
   claim result.packed.rows == dense.rows, result.packed.columns == dense.columns
   claim is_pruned(dense, result.packed.to_table(), order_after(dense.columns, swaps))
   claim is_difference(result.report.discarded, dense, result.packed.to_table())
+  claim if swaps.is_empty() { result.packed.has_own_order() }
 
   prune_as(dense, replay(dense.columns, swaps))
 }
@@ -324,5 +382,63 @@ pub CalibrationReport is Shown {
     swaps = "{usual.swap_count} of {@plain_swap_count} swaps"
     usual_changed = "{usual.changed_count} of {@comparison.input_count} changed"
     "{lines}\nWithout the allowance: {swaps}, {usual_changed}"
+  }
+}
+
+// How many of the samples' decisions its classifier changes.
+spec fn Calibration.changes(self, dense: Table, biases: [i32], samples: [List<i8>]) -> Int {
+  changed_inputs(dense, biases, @classifier.packed.to_table(), @classifier.biases, samples).size
+}
+
+// An allowance gives up the usual winner's swaps exactly when the corrected candidate with none
+// costs no more than it allows, and does no worse than plain pruning. Otherwise it changes nothing.
+pub proof fn allowance_is_followed(
+  dense: Table,
+  biases: [i32],
+  samples: [List<i8>],
+  max_swaps: Size?,
+  allowance: Size,
+) {
+  claim if calibrate(dense, biases, samples, max_swaps) returns usual
+      and calibrate(dense, biases, samples, max_swaps, allowance) returns found
+      and prune_after(dense, []) returns unswapped {
+    pruned = unswapped.packed.to_table()
+    swap_count = usual.report.pruning.swaps.size
+    changed_count = usual.changes(dense, biases, samples)
+    most = min(changed_count + allowance, usual.report.plain_changed_count)
+    if swap_count > 0
+        and corrected_biases(dense, biases, pruned, samples) is some(sums)
+        and changed_inputs(dense, biases, pruned, sums, samples).size <= most {
+      found.report.without_allowance is some(given_up)
+        and given_up.swap_count == swap_count
+        and given_up.changed_count == changed_count
+    } else {
+      found == usual
+    }
+  }
+}
+
+// An allowance never costs more changed samples than it allows, and never any room.
+pub proof fn allowance_does_no_harm(
+  dense: Table,
+  biases: [i32],
+  samples: [List<i8>],
+  max_swaps: Size?,
+  allowance: Size,
+) {
+  claim if calibrate(dense, biases, samples, max_swaps) returns usual
+      and calibrate(dense, biases, samples, max_swaps, allowance) returns found {
+    found.changes(dense, biases, samples) <= usual.changes(dense, biases, samples) + allowance
+  }
+
+  claim if calibrate(dense, biases, samples, max_swaps) returns usual
+      and calibrate(dense, biases, samples, max_swaps, allowance) returns found {
+    found.classifier.to_bytes().size <= usual.classifier.to_bytes().size
+  }
+
+  if calibrate(dense, biases, samples, max_swaps) returns usual
+      and calibrate(dense, biases, samples, max_swaps, allowance) returns found
+      and found.report.without_allowance is not none {
+    own_order_saves_smallest(found.classifier, usual.classifier)
   }
 }

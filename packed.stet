@@ -41,6 +41,9 @@ spec fn Packed.holds(self, table: Table) -> Bool {
   }
 }
 
+// Whether the columns stand in the caller's own order.
+pub spec fn Packed.has_own_order(self) -> Bool { @order.listed() == range_list(0, @columns) }
+
 // Puts the columns in the given order, and keeps the two largest magnitudes in each group of four.
 pub fn pack(table: Table, take order: Order) -> Packed {
   proved require order.is_valid(), order.is_canonical(), order.listed().size == table.columns

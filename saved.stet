@@ -478,3 +478,12 @@ pub proof fn table_loads_as_classifier(bytes: [u8]) {
       and every bias in Classifier.from_bytes(bytes).biases { bias == 0 }
   }
 }
+
+// A classifier whose columns are in their own order saves in no more bytes than any other of its
+// shape.
+pub proof fn own_order_saves_smallest(one: Classifier, other: Classifier) {
+  require one.packed.rows == other.packed.rows, one.packed.columns == other.packed.columns
+  require one.packed.has_own_order()
+
+  claim one.to_bytes().size <= other.to_bytes().size
+}

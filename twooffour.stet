@@ -6,7 +6,7 @@ part calibration, proofs/calibration
 
 import ./network { is_order }
 import ./order { Order }
-import ./packed { dense_scores, first_highest, pack }
+import ./packed { dense_scores, first_highest, own_order_saves_smallest, pack }
 import ./problem
 import ./proofs/losses { gains_add_up }
 import ./report { compare, report_has_loss }

@@ -74,6 +74,16 @@ spec fn Target.changes(self, candidate: Candidate) -> Int {
   changed_inputs(@dense, @biases, packed.to_table(), biases, @samples).size
 }
 
+// Whether the corrected candidate with no swaps changes this many samples, or has no count because
+// it's passed over.
+spec fn Target.counts_unswapped(self, count: Int?) -> Bool {
+  if prune_after(@dense, []) returns unswapped {
+    pruned = unswapped.packed.to_table()
+    sums = corrected_biases(@dense, @biases, pruned, @samples) else return count is none
+    count == changed_inputs(@dense, @biases, pruned, sums, @samples).size
+  }
+}
+
 // Whether it's plain pruning, which makes these swaps, or a corrected candidate.
 spec fn Target.is_candidate(self, candidate: Candidate, swaps: [Swap]) -> Bool {
   Classifier { packed, biases } = candidate.classifier
@@ -107,6 +117,31 @@ spec fn Target.leads(self, candidate: Candidate, swaps: [Swap], step: Int) -> Bo
       @samples,
     )
   }
+}
+
+// Whether its winner is the best of the candidates that these swaps give, and its counts are true.
+spec fn Target.is_choice(self, choice: Choice, swaps: [Swap]) -> Bool {
+  @is_candidate(choice.winner, swaps)
+    and (every step in 0..=8 { @leads(choice.winner, swaps, step) })
+    and choice.changed_count == @changes(choice.winner)
+    and choice.changed_count <= choice.plain_changed_count
+    and choice.plain_swap_count == swaps.size
+    and @counts_unswapped(choice.unswapped_changed_count)
+}
+
+// Whether what's found is the choice's winner, or else the candidate that the allowance takes in
+// its place.
+spec fn Target.gives(self, found: Calibration, choice: Choice, allowance: Size?) -> Bool {
+  Calibration { classifier, report } = found
+  report.without_allowance == choice.given_up(allowance)
+    and report.plain_changed_count == choice.plain_changed_count
+    and if report.without_allowance is none {
+      classifier == choice.winner.classifier
+        and report.pruning == choice.winner.pruning
+        and report.corrections == choice.winner.corrections
+    } else {
+      found.changes(@dense, @biases, @samples) == choice.unswapped_changed_count
+    }
 }
 
 // A corrected candidate that changes no more than the best so far outranks the earlier steps too.
