@@ -84,6 +84,7 @@ Decisions changed: 0 of 3 (1 with plain pruning)
 | Call | What it does |
 |-|-|
 | `calibrate(dense, biases, samples)` | Returns a `classifier` and a `report`. It takes `max_swaps` as `prune` does. |
+| `calibrate(dense, biases, samples, allowance: n)` | Gives up the swaps if that changes at most n more samples, as described below. |
 | `Classifier.new(packed, biases)` | Makes a classifier with an `i32` bias for each row. `.packed` and `.biases` give them back. |
 | `classifier.scores(input)` | Returns each row's product plus its bias, as an exact `Int`. |
 | `classifier.scores_into(input, edit output)` | The same, into your own list or array, without using the heap. |
@@ -92,12 +93,25 @@ Decisions changed: 0 of 3 (1 with plain pruning)
 | `classifier.to_bytes()`, `Classifier.from_bytes(bytes)` | Save and load it. A saved table loads with zero biases. |
 | `report.pruning`, `report.corrections`, `report.comparison` | Have the winner's usual report, what was added to each bias, and its comparison on the samples. |
 | `report.plain_swap_count`, `report.plain_changed_count` | Say how many swaps plain pruning makes, and how many samples it changes. |
+| `report.without_allowance` | Has the usual winner's `swap_count` and `changed_count` if the swaps were given up, and is otherwise none. |
 
 Say that plain pruning makes s swaps. These are the candidates:
 - For each k from 0 to 8, the table pruned with the first k × s / 8 of them, rounded down, and with corrected biases. A row's correction is the mean, over the samples, of its dense product less its pruned one, rounded to the nearest integer with halves away from zero. It's passed over if a bias wouldn't fit in 32 bits.
 - Plain pruning, with your biases as they are.
 
 The one that changes the fewest samples wins. A tie goes to a corrected one, and then to the most swaps. **The winner was chosen on your samples, so its report flatters it.** Run `compare` on inputs that you held back.
+
+### Giving up the swaps
+A column order takes room, and may barely help. An `allowance` is a count of samples, zero or more, that you'd trade for it. If the usual winner uses any swaps, and the corrected candidate with none changes at most that many more samples, you get that candidate instead. So 0 gives up the swaps on a tie. It never picks a candidate with only some of the swaps, and it works together with `max_swaps`.
+
+Whatever the allowance, the usual winner stays if the candidate with no swaps was passed over for its biases, or **if it changes more samples than plain pruning does.**
+
+The report describes the classifier that you get, and has a seventh line only if the swaps were given up. With `allowance: 1`, the example above saves in 44 bytes in place of 47, and its report ends:
+```text
+Swaps used: 0 of 2
+Decisions changed: 1 of 3 (1 with plain pruning)
+Without the allowance: 1 of 2 swaps, 0 of 3 changed
+```
 
 ## Limits
 - Weights and inputs are 8-bit, and outputs are 64-bit, so no table is too wide for an exact answer.
@@ -146,14 +160,14 @@ These are from bench/main.stet, on one core of a shared Xeon with AVX-512. Times
 
 bench/fleet.stet prunes, saves and loads 400 tables, and multiplies each by 10,000 inputs. It takes 1.6 to 2.4 s there, and under 1 MB of memory.
 
-bench/classifier.stet times a classifier. At 128 by 1,024, `scores` and `decide` take within 5% of the time of `multiply`, and calibrating on 2,000 samples takes about 0.1 s. A table with only 32 or 64 columns has less work to hide them behind, and can take up to twice as long as `multiply`. Calibrating searches once, and then runs every sample through the dense table twice and through up to ten candidates.
+bench/classifier.stet times a classifier. At 128 by 1,024, `scores` and `decide` take within 5% of the time of `multiply`, and calibrating on 2,000 samples takes about 0.1 s. A table with only 32 or 64 columns has less work to hide them behind, and can take up to twice as long as `multiply`. Calibrating searches once, and then runs every sample through the dense table twice and through up to ten candidates. An allowance runs no sample again, and prunes the table once more if it gives up the swaps.
 
 Without AVX-512, the four larger tables multiply two to three times as fast as dense ones. That still uses the VNNI dot-product instruction, so expect less on a processor that lacks it. On an x86 processor without AVX2, the shuffles run a byte at a time.
 
 The search's time grows with the rows times the square of the columns. `max_swaps` saves time only if the search reaches it, since finding that no swap helps means trying them all. With a limit of 1, a random table of 16 by 400,000 takes 0.05 s, but one that's already pruned, or has only 1s and -1s, takes a minute. Only `max_swaps: 0` is always quick.
 
 ## What's proved, and what's tested
-The promises are the claims on `prune`, `calibrate` and the methods of `Packed` and `Classifier`, and the lemmas at the end of saved.stet. rules.stet defines their words in plain arithmetic, and proofs/ has the other lemmas.
+The promises are the claims on `prune`, `calibrate` and the methods of `Packed` and `Classifier`, and the lemmas at the ends of saved.stet and calibration.stet. rules.stet defines their words in plain arithmetic, and proofs/ has the other lemmas.
 
 Proved, for every table and input:
 - **Multiplication is exact.** `multiply` and `multiply_into` give plain multiplication by `to_table()`, in your column order, whether the table was pruned here or loaded from bytes. The two calls fail only if a size is wrong, and then leave your output alone. They never panic, and `multiply_into` never allocates.
@@ -164,8 +178,9 @@ Proved, for every table and input:
 - **A damaged table never loads,** if one byte of what `to_bytes` wrote has been changed, or bytes are missing from its end or added there.
 - **A saved table is smaller than the dense one,** if it has at least 4 rows and from 64 to 2,048 columns.
 - **A classifier's scores are exact, and its decision is the first of the highest.** `scores`, `scores_into` and `decide` fail only if a size is wrong, and then leave your output alone. They never panic, and the last two never allocate.
-- **A calibrated classifier never changes more of your samples than plain pruning does.** It's one of the candidates above, and no corrected one should have beaten it. Its corrections, its comparison and the report's two counts for plain pruning are the real ones.
-- **Its table is pruned with the first of plain pruning's swaps.** The table and its report are exactly what `prune` gives with any limit that makes those same swaps. That a limit of n makes the first n is only tested.
+- **A calibrated classifier never changes more of your samples than plain pruning does,** with or without an allowance. It's one of the candidates above, and no corrected one should have beaten it, unless an allowance gave up the swaps. Its corrections, its comparison and the report's two counts for plain pruning are the real ones.
+- **An allowance never costs more changed samples than it allows, and never makes the saved classifier larger.** It gives up the swaps exactly when the rules above say so, and then you get the corrected candidate with none, and the usual winner's real counts. Otherwise the classifier and its report are `==` to those with no allowance.
+- **A calibrated classifier's table is pruned with the first of plain pruning's swaps.** The table and its report are exactly what `prune` gives with any limit that makes those same swaps. That a limit of n makes the first n is only tested.
 - **A comparison** lists exactly the changed inputs, and has each row's largest error. `compare` and `calibrate` fail exactly when a shape, a size or a count is wrong, or there are no inputs.
 - **A saved classifier loads back `==`, with its biases,** and takes four bytes for each row more than its saved table. It's refused as a bare table. With one byte changed, or bytes missing from its end or added there, neither a classifier nor a version 2 table loads in either way. Whatever loads as a table also loads as a classifier with zero biases.
 - `Order.of` accepts exactly the lists that have each column once. An order reads back as it was given, and the network moves each input to its place.
@@ -189,4 +204,4 @@ Only tested, against a slow model or by hand, on generated tables and at the edg
 - Saved bytes are in the documented format, and those of version 1 load as the same table. Bytes with an impossible size, order or position are refused, even if their checksum is right.
 - `size_in_bytes()`, which `Problem` a call fails with, and the wording of reports and problems.
 
-The tests also compare products, survivors, gains, reports, decisions and calibrations with the model, which shares nothing with rules.stet. test/large.sh checks products, survivors and gains in optimized builds, with and without AVX-512, on tables of up to 4.6 million weights, and one gain in a table of 17 million rows. On smaller tables, it checks that those builds leave no useful swap. It also checks their scores, decisions and saved classifiers, and that calibrating 128 by 1,024 on 2,000 samples takes under a second.
+The tests also compare products, survivors, gains, reports, decisions and calibrations with the model, which shares nothing with rules.stet. test/large.sh checks products, survivors and gains in optimized builds, with and without AVX-512, on tables of up to 4.6 million weights, and one gain in a table of 17 million rows. On smaller tables, it checks that those builds leave no useful swap. It also checks their scores, decisions and saved classifiers, and that calibrating 128 by 1,024 on 2,000 samples takes under a second, with and without an allowance.
