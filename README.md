@@ -169,39 +169,43 @@ The search's time grows with the rows times the square of the columns. `max_swap
 ## What's proved, and what's tested
 The promises are the claims on `prune`, `calibrate` and the methods of `Packed` and `Classifier`, and the lemmas at the ends of saved.stet and calibration.stet. rules.stet defines their words in plain arithmetic, and proofs/ has the other lemmas.
 
-Proved, for every table and input:
+Proved of tables, for every table and input:
 - **Multiplication is exact.** `multiply` and `multiply_into` give plain multiplication by `to_table()`, in your column order, whether the table was pruned here or loaded from bytes. The two calls fail only if a size is wrong, and then leave your output alone. They never panic, and `multiply_into` never allocates.
-- **The right weights survive.** `column_order()` has each of your columns once. In `to_table()`, each of its groups has two of your weights unchanged (or its only one), and zeros for the rest. No discarded weight is larger in magnitude than a kept one, and a tie goes to the earlier.
-- **Every swap reduces the total magnitude lost,** by exactly the gain that's reported. The reported swaps are all that lead from your order to `column_order()`, there are at most `max_swaps`, and the search can't go on forever.
-- **The report hides nothing.** What's kept and what's discarded add up to your table. Its counts, its losses by row and in all, and the loss without swaps are the real ones.
-- **What you load is what you saved.** `from_bytes` accepts whatever `to_bytes` writes, and gives a table that's `==` to the saved one, with its column order, at any size.
-- **A damaged table never loads,** if one byte of what `to_bytes` wrote has been changed, or bytes are missing from its end or added there.
-- **A saved table is smaller than the dense one,** if it has at least 4 rows and from 64 to 2,048 columns.
-- **A classifier's scores are exact, and its decision is the first of the highest.** `scores`, `scores_into` and `decide` fail only if a size is wrong, and then leave your output alone. They never panic, and the last two never allocate.
-- **A calibrated classifier never changes more of your samples than plain pruning does,** with or without an allowance. It's one of the candidates above, and no corrected one should have beaten it, unless an allowance gave up the swaps. Its corrections, its comparison and the report's two counts for plain pruning are the real ones.
-- **An allowance never costs more changed samples than it allows, and never makes the saved classifier larger.** It gives up the swaps exactly when the rules above say so, and then you get the corrected candidate with none, and the usual winner's real counts. Otherwise the classifier and its report are `==` to those with no allowance.
-- **A calibrated classifier's table is pruned with the first of plain pruning's swaps.** The table and its report are exactly what `prune` gives with any limit that makes those same swaps. That a limit of n makes the first n is only tested.
-- **A comparison** lists exactly the changed inputs, and has each row's largest error. `compare` and `calibrate` fail exactly when a shape, a size or a count is wrong, or there are no inputs.
-- **A saved classifier loads back `==`, with its biases,** and takes four bytes for each row more than its saved table. It's refused as a bare table. With one byte changed, or bytes missing from its end or added there, neither a classifier nor a version 2 table loads in either way. Whatever loads as a table also loads as a classifier with zero biases.
-- `Order.of` accepts exactly the lists that have each column once. An order reads back as it was given, and the network moves each input to its place.
-- `Table.new` accepts exactly the nonempty shapes that match their weights, and `Table.multiply` is exact.
-- Each `from_bytes` ends without a panic on any bytes, and so do `to_bytes()` on any classifier, and `to_bytes()`, `to_table()` and `column_order()` on any packed table.
+- **The right weights survive.** `column_order()` has each of your columns once. In `to_table()`, each of its groups has two of your weights unchanged (or its only one), and zeros for the rest. No discarded weight is larger in magnitude than one that its group kept, and a tie goes to the earlier in `column_order()`.
+- **Every swap reduces the total magnitude lost,** by exactly the gain that's reported. No swap goes unreported, there are at most `max_swaps`, and the search can't go on forever.
+- **`prune`'s report hides nothing.** What's kept and what's discarded add up to your table. Its counts, its losses by row and in all, and the loss without swaps are the real ones.
+- **A dense table is right too.** `Table.new` accepts exactly the nonempty shapes that match their weights, and `Table.multiply` is exact.
 
-The proofs go through the vector code, so they also show that no sum which reaches an answer wraps, and that the scores' two dot products give their three differences back.
+Proved of classifiers. Here **plain pruning means `prune` with the same `max_swaps`,** and your biases as they are. So with a limit, you may do worse than `prune` does with none. The counts are of the samples that you gave, and promise nothing about other inputs.
+- **Scores are exact, and the decision is the first of the highest.** `scores`, `scores_into` and `decide` fail only if a size is wrong, and then leave your output alone. They never panic, and the last two never allocate.
+- **A calibrated classifier never changes more of your samples than plain pruning does,** with or without an allowance.
+- **Calibrating picks the winner that's described above,** unless an allowance gives up its swaps. The report's corrections, its comparison and its two counts for plain pruning are the real ones.
+- **A calibrated table is what `prune` gives when it's limited to the swaps used,** and so is `report.pruning`. This is only partly proved. The table does keep the right weights after the first of plain pruning's swaps. The rest depends on a limit of n making the first n swaps, which is only tested.
+- **An allowance never costs more changed samples than it allows, and never makes the saved classifier larger.** It gives up the swaps exactly when "Giving up the swaps" says so, which isn't every time that the cost is within it. Then you get the corrected candidate with none, and the usual winner's real counts. Otherwise the classifier and its report are `==` to those with no allowance.
+- **A comparison lists exactly the changed inputs,** and has each row's largest error.
+- `compare` and `calibrate` fail exactly when a shape, a size or a count is wrong, or there are no inputs.
+
+Proved of saving, for both tables and classifiers:
+- **What you load is what you saved.** `from_bytes` accepts whatever `to_bytes` writes, and gives a value that's `==` to the saved one, with its column order and any biases, at any size.
+- **Damaged bytes never load,** as a table or as a classifier, if one byte of what `to_bytes` wrote has been changed, or bytes are missing from its end or added there. That isn't so of files that were saved in version 1.
+- **A saved table is smaller than the dense one,** if it has at least 4 rows and from 64 to 2,048 columns. A saved classifier takes four more bytes for each row.
+- **A saved classifier never loads as a bare table.** Whatever loads as a table also loads as a classifier with zero biases.
+- **Loading never panics or hangs, whatever the bytes.** Nor do `to_bytes()`, `to_table()` and `column_order()`.
 
 Where the proofs stop:
-- The claims on `prune`, `calibrate`, `compare`, the report's totals and `Table.multiply` are about calls that return. That those never panic is only tested. Their indexes and plain sums are checked at run time where they aren't proved.
+- That `prune`, `calibrate`, `compare`, the report's totals and `Table.multiply` never panic is only tested. What's proved is that any answer they give is right.
 - A search that made no swaps would meet every claim, so the proofs say that a swap is never bad, and not that a good one is found.
-- The proofs of the saved form show that the writer and the reader agree, and that no table takes more than four bytes over what the reader expects of version 1. They'd still hold if both strayed from the format above, or if the reader misread version 1's header.
-- They take the claims of Stet's CRC-32 and bit writer as given. The odds for wider damage are those of any 32-bit CRC, and aren't proved.
-- Running out of memory isn't covered. Nor is running out of stack in routing a network, which recurses five calls deep.
-- They're about the source, and trust the compiler to pick vector instructions that do the same. That's only tested on x86.
+- The proofs of saving show that this package's writer and reader agree. They'd still hold if both strayed from the format above, or if the reader misread version 1's header.
+- They take the claims of Stet's own libraries as given, such as its CRC-32 and bit writer. The odds for wider damage are those of any 32-bit CRC, and aren't proved.
+- Running out of memory isn't covered. Nor is running out of stack, though the package recurses only five calls deep.
+- The proofs cover the vector code's source, but trust the compiler to pick instructions that do the same. That's only tested on x86.
 - That `multiply_into`, `scores_into` and `decide` never allocate is checked in this package's own native build. To check it in yours, put `claim never allocates` on the function that calls one.
-- `must not panic` in your program refuses calls to `multiply`, `multiply_into` and `from_bytes`, since it doesn't use their claims. `claim never panics except ["deep recursion"]` on your own function does.
+- `must not panic` in your program refuses calls to `multiply`, `multiply_into` and `from_bytes`, since it doesn't use their claims. Put `claim never panics except ["deep recursion"]` on your own function instead.
 
 Only tested, against a slow model or by hand, on generated tables and at the edges of the layout:
 - A search with no limit leaves no swap that would help. Its swaps are exactly those of a plain search, and a limit gives the first of them.
 - Saved bytes are in the documented format, and those of version 1 load as the same table. Bytes with an impossible size, order or position are refused, even if their checksum is right.
-- `size_in_bytes()`, which `Problem` a call fails with, and the wording of reports and problems.
+- A printed report shows the right words and numbers. The proofs are about its fields and methods.
+- `size_in_bytes()`, which `Problem` a call fails with, and how a problem is worded.
 
 The tests also compare products, survivors, gains, reports, decisions and calibrations with the model, which shares nothing with rules.stet. test/large.sh checks products, survivors and gains in optimized builds, with and without AVX-512, on tables of up to 4.6 million weights, and one gain in a table of 17 million rows. On smaller tables, it checks that those builds leave no useful swap. It also checks their scores, decisions and saved classifiers, and that calibrating 128 by 1,024 on 2,000 samples takes under a second, with and without an allowance.
