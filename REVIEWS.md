@@ -26,3 +26,24 @@ README.md or NOTES.md gives each of these, so they aren't counted as bugs.
 6. **A small table grows in memory.** README.md's 2 by 8 classifier has 16 weights, and its `size_in_bytes()` is 152, or 88 with no swaps.
 
 Also seen: a report prints "Without the 1,017 column swaps", but none of its other numbers has a comma.
+
+## 2027-01-09, second review, at 6874a1a
+**No bug found.** It looked where the first didn't, and that review's six points still stand.
+
+### What was tried
+- **Other builds.** A separate caller pruned, multiplied, calibrated and saved 3,036 tables, of up to 8,200 rows or 300,001 columns, and checked each product against a plain loop. Its swaps, reports and bytes were the same in a release, with `--min`, with `--no-avx512`, with AVX2 hidden from it, in Wasm, in JavaScript and under valgrind, which found no bad access. It also builds for ARM and RISC-V, but nothing here could run those.
+- **Files from the real older packages.** Four earlier commits each saved the same 728 tables, two in version 1 and two in version 2. All four made today's column orders and products. The files of each version loaded as today's tables.
+- **False counts on 32-bit and JavaScript targets.** 20,000 files, most of them with changed counts or bytes and any checksum mended, gave the same answers there as natively, and nothing panicked.
+- One classifier that 200 tasks used at once, 16 calibrations at once, a stack of 64 KB, and a classifier that was loaded into a `const` at build time.
+- `stet prove deps` in a caller's project, which passes without proofs/found/.
+- Tables that were bred to take many swaps. The worst took 156 for 64 columns, about four times as many as a random one.
+- Peak memory on tall and wide tables, up to 2,200,000 by 64, where calibrating took 684 MB and 12 s. `scores` and `decide` kept close to `multiply` on 16 shapes.
+
+### For the owner to decide
+An owner could fairly have wanted each of these, so they aren't counted as bugs.
+1. **Switching off one row with the lowest bias can switch off every row's correction,** and the report doesn't say so. A candidate is passed over if any bias wouldn't fit, as the ticket for classifiers asked, even in a row that can never win.
+   - Take the rows 5, 5, 4, 4 and 7, 7, 0, 0 and -1, -1, -1, -1, the biases 0, 1 and -2,147,483,648, and the samples [1, 1, 1, 1], [2, 2, 1, 1], [4, 4, 1, 1] and [1, 1, 2, 2]. The corrections are zeros, and two samples change. With -2,000,000,000 as the last bias, they're 10, 0 and -3, and one changes.
+   - Of 100 random tables of 8 by 64 with such a row, 20 got no correction. Those changed 248 of their 500 samples on average, against 131 with the milder bias.
+2. **An `allowance` or `max_swaps` that's negative, or above 2^56, panics,** and a `catch` doesn't help. Both are a `Size`, so the panic is at the caller's own line, as when it passes an `Int` that holds -1 or `Int.max_value()` to mean "no limit". README.md says that a wrong count fails with a `Problem`, and doesn't list these among its exceptions.
+3. **Above 1,024 columns, a reordered table with few rows multiplies more slowly than the dense one.** 4 by 1,024 took 153 ns, and 4 by 1,025 took 412, against 139 dense. 4 by 2,048 took 789 ns, against 267 dense and 256 with no swaps. It's ahead again by 16 rows. README.md warns only of such a table's size.
+4. **Every version 2 file has the same CRC-32 as a whole,** 0x2144df1c, since it ends with its own. Loading isn't affected, but an updater that compares sizes and CRC-32s would take a retrained table for the one that it already has.
