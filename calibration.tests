@@ -15,8 +15,12 @@ test "a correction is the mean of what was discarded, with halves away from zero
     == [0]
 }
 
-test "a candidate is passed over if a bias wouldn't fit" {
+test "a corrected bias stops at the nearer end of 32 bits" {
   dense = table_of([[1, 2, 3, 4]])
+  stopped = calibrate(dense, [2_147_483_646], [[1, 1, 0, 0]])
+  expect stopped.classifier.biases == [2_147_483_647] and stopped.report.corrections == [1]
+  expect stopped.report.comparison.largest_errors == [2]
+
   found = calibrate(dense, [2_147_483_647], [[1, 0, 0, 0]])
   expect found.report.corrections == [0]
   expect found.classifier.scores([1, 1, 1, 1]) == [2_147_483_654]
@@ -35,6 +39,17 @@ test "corrections win if they change fewer samples" {
 
   held_back = classifier.compare(table_of(two_rows), [0, 1], [[9, 9, 6, 6], [0, 0, 1, 1]])
   expect held_back.changed == [0] and held_back.largest_errors == [38, 0]
+}
+
+test "a row that's switched off leaves the others their corrections" {
+  (last_bias, last_correction) = each((-2_147_483_648, 0), (-2_147_483_646, -2))
+  dense = table_of([[5, 5, 4, 4], [7, 7, 0, 0], [-1, -1, -1, -1]])
+  samples: Rows = [[1, 1, 1, 1], [2, 2, 1, 1], [4, 4, 1, 1], [1, 1, 2, 2]]
+  Calibration { classifier, report } = calibrate(dense, [0, 1, i32(last_bias)], samples)
+  expect report.corrections == [10, 0, last_correction]
+  expect classifier == Classifier.new(prune(dense).packed, [10, 1, -2_147_483_648])
+  expect report.comparison.changed == [1] and report.comparison.largest_errors == [6, 0, 4]
+  expect classifier.scores(samples[0]) == [20, 15, -2_147_483_650]
 }
 
 test "plain pruning wins if corrections would change more samples" {
@@ -156,11 +171,29 @@ test "an allowance of 0 gives up the swaps on a tie" {
   expect calibrate(dense, [0, 5, 5, -5], [ones]).classifier.to_bytes().size == 3882
 }
 
-test "the swaps stay if a bias wouldn't fit without them" {
-  ones = List.filled(1024, i8(1))
-  report = calibrate(striped_table(), [2_147_483_000; 4], [ones], allowance: 5).report
-  expect report.pruning.swaps.size == 256 and report.corrections == [512; 4]
-  expect "{report}".lines().size == 6
+test "a candidate with a row that's switched off competes like any other" {
+  dense = table_of(wider_rows + [List.filled(8, i8(-1))])
+  biases: List<i32> = [0, 0, -2_147_483_648]
+  usual = calibrate(dense, biases, wider_samples)
+  expect usual.report.pruning.swaps.size == 1 and usual.report.plain_swap_count == 2
+  expect usual.report.corrections == [19, 21, 0] and usual.report.comparison.changed.is_empty()
+  expect usual.classifier.to_bytes().size == 56
+
+  Calibration { classifier, report } = calibrate(dense, biases, wider_samples, allowance: 1)
+  expect report.pruning.swaps.is_empty() and report.corrections == [25, 21, 0]
+  expect report.comparison.changed == [1] and classifier.to_bytes().size == 53
+}
+
+test "an allowance gives up the swaps even if the biases then stop short" {
+  (dense, ones) = (striped_table(), List.filled(1024, i8(1)))
+  usual = calibrate(dense, [2_147_483_000; 4], [ones]).report
+  expect usual.pruning.swaps.size == 256 and usual.corrections == [512; 4]
+  expect "{usual}".lines().size == 6
+
+  report = calibrate(dense, [2_147_483_000; 4], [ones], allowance: 5).report
+  expect report.pruning.swaps.is_empty() and report.corrections == [647; 4]
+  expect report.comparison.largest_errors == [25_209; 4]
+  expect "{report}".ends_with("\nWithout the allowance: 256 of 256 swaps, 0 of 1 changed")
 }
 
 test "a winner with no swaps stays, whatever the allowance" {
