@@ -304,7 +304,7 @@ fn Target.corrected(self, swaps: [Swap]) -> Candidate? {
   spec expected = prune_after(@dense, swaps)
   spec sums = corrected_biases(@dense, @biases, expected.packed.to_table(), @samples)
 
-  claim succeeds and (result is none) == (sums is none)
+  claim succeeds and result is not none
   claim if succeeds and result is some(found) {
     found.classifier.packed == expected.packed
       and found.pruning == expected.report
@@ -313,6 +313,12 @@ fn Target.corrected(self, swaps: [Swap]) -> Candidate? {
       and is_pruned(@dense, found.classifier.packed.to_table(), order_after(@dense.columns, swaps))
       and sums == found.classifier.biases
       and are_added(@biases, found.corrections, found.classifier.biases)
+  }
+
+  // A row that has room gets its whole correction, whatever the other rows' biases are.
+  claim succeeds and result is some(found) and every row, added in found.corrections {
+    wanted = correction(@dense, expected.packed.to_table(), @samples, row)
+    if i32.min_value() <= @biases[row] + wanted <= i32.max_value() { added == wanted }
   }
 
   Pruning { packed, report } = prune_after(@dense, swaps)
@@ -403,12 +409,11 @@ pub proof fn allowance_is_followed(
       and calibrate(dense, biases, samples, max_swaps, allowance) returns found
       and prune_after(dense, []) returns unswapped {
     pruned = unswapped.packed.to_table()
+    sums = corrected_biases(dense, biases, pruned, samples)
     swap_count = usual.report.pruning.swaps.size
     changed_count = usual.changes(dense, biases, samples)
     most = min(changed_count + allowance, usual.report.plain_changed_count)
-    if swap_count > 0
-        and corrected_biases(dense, biases, pruned, samples) is some(sums)
-        and changed_inputs(dense, biases, pruned, sums, samples).size <= most {
+    if swap_count > 0 and changed_inputs(dense, biases, pruned, sums, samples).size <= most {
       found.report.without_allowance is some(given_up)
         and given_up.swap_count == swap_count
         and given_up.changed_count == changed_count

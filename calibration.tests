@@ -306,6 +306,26 @@ test "calibrating chooses what the model chooses on many samples" {
   expect_same_winner(drawn_rows(4, 41, mix, seed), drawn_biases(4, mix, seed), spectra, none)
 }
 
+// Either bias keeps its row from ever winning, and only the milder has room for any correction.
+test "it doesn't matter how far a row is switched off" (sample: Sample, place: u8) {
+  rows = drawn_rows(sample.height + 1, sample.width, sample.mix, sample.seed)
+  off = place % rows.size
+  var mild = drawn_biases(rows.size, :uniform, sample.seed)
+  mild[off] = -2_000_000_000
+  var lowest = copy mild
+  lowest[off] = i32.min_value()
+
+  allowances: List<Size?> = [none, 0, 1_000_000]
+  for allowance in allowances {
+    expected = calibrate(table_of(rows), mild, sample.inputs(), none, allowance).report
+    found = calibrate(table_of(rows), lowest, sample.inputs(), none, allowance).report
+    var corrections = copy expected.corrections
+    corrections[off] = max(corrections[off], 0)
+    expect found.corrections == corrections and found.pruning == expected.pruning
+    expect found.comparison.changed == expected.comparison.changed
+  }
+}
+
 test "a correction may pass 32 bits, if its bias has room" {
   (row, sample) = (List.filled(300_000, i8(-128)), List.filled(300_000, i8(-128)))
   found = calibrate(table_of([row]), [-2_000_000_000], [sample], max_swaps: 0)

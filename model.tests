@@ -143,7 +143,7 @@ pub fn candidates(dense: Layer, samples: Rows, made: [(Int, Int)]) -> List<Candi
   for k in 0..=8 {
     swap_count = k * made.size / 8
     rows = prune_after(dense.rows, made[..swap_count])
-    corrections = List.filled_by(rows.size, row => {
+    means = List.filled_by(rows.size, row => {
       nearest_mean(
         samples.map(
           sample => multiply([dense.rows[row]], sample)[0] - multiply([rows[row]], sample)[0]
@@ -151,11 +151,11 @@ pub fn candidates(dense: Layer, samples: Rows, made: [(Int, Int)]) -> List<Candi
       )
     })
 
-    sums = List.filled_by(rows.size, row => Int(dense.biases[row]) + corrections[row])
-    if sums.all(sum => -2_147_483_648 <= sum <= 2_147_483_647) {
-      layer = Layer { rows, biases: sums.map(sum => i32(sum)) }
-      all.push(Candidate { layer, swap_count, corrections, is_corrected: true })
-    }
+    sums = List.filled_by(rows.size, row => Int(dense.biases[row]) + means[row])
+    biases = sums.map(sum => i32(max(-2_147_483_648, min(sum, 2_147_483_647))))
+    corrections = List.filled_by(rows.size, row => Int(biases[row]) - Int(dense.biases[row]))
+    layer = Layer { rows, biases }
+    all.push(Candidate { layer, swap_count, corrections, is_corrected: true })
   }
 
   all
@@ -172,7 +172,8 @@ pub fn winner(dense: Layer, samples: Rows, all: [Candidate]) -> Candidate {
 pub fn replacement(dense: Layer, samples: Rows, all: [Candidate], allowance: Int) -> Candidate? {
   usual = winner(dense, samples, all)
   if usual.swap_count == 0 { return none }
-  unswapped = try all.first_where(one => one.is_corrected and one.swap_count == 0)
+  unswapped =
+    all.first_where(one => one.is_corrected and one.swap_count == 0) else panic("k = 0 gives one")
   most = min(
     changed(dense, usual.layer, samples).size + allowance,
     changed(dense, all[0].layer, samples).size,

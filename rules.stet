@@ -109,22 +109,21 @@ pub spec fn correction(dense: Table, pruned: Table, samples: [List<i8>], row: In
   nearest_mean(shortfall(dense, pruned, samples, row), samples.size)
 }
 
-// Each bias with its correction added, or none if any of those doesn't fit in 32 bits.
+// The nearest number that fits in 32 bits.
+pub spec fn nearest_bias(wanted: Int) -> i32 {
+  i32.of(wanted) else if wanted < 0 { i32.min_value() } else { i32.max_value() }
+}
+
+// Each bias with as much of its own row's correction as fits.
 pub spec fn corrected_biases(
   dense: Table,
   biases: [i32],
   pruned: Table,
   samples: [List<i8>],
-) -> [i32]? {
+) -> [i32] {
   opaque
-
-  fit = every row, bias in biases {
-    i32.min_value() <= bias + correction(dense, pruned, samples, row) <= i32.max_value()
-  }
-
-  if not fit { return none }
   range_list(0, biases.size)
-    .map(row => i32.wrap(biases[row] + correction(dense, pruned, samples, row)))
+    .map(row => nearest_bias(biases[row] + correction(dense, pruned, samples, row)))
 }
 
 // How many of plain pruning's swaps a candidate uses.
@@ -145,8 +144,7 @@ pub spec fn are_added(biases: [i32], corrections: [Int], sums: [i32]) -> Bool {
 }
 
 // Whether a table with its own biases and count of swaps does at least as well as a rival that's
-// corrected. A rival whose biases wouldn't fit is passed over. A tie goes to a corrected one, and
-// then to the most swaps.
+// corrected. A tie goes to a corrected one, and then to the most swaps.
 pub spec fn outranks(
   table: Table,
   own_biases: [i32],
@@ -157,7 +155,7 @@ pub spec fn outranks(
   biases: [i32],
   samples: [List<i8>],
 ) -> Bool {
-  rival_biases = corrected_biases(dense, biases, rival, samples) else return true
+  rival_biases = corrected_biases(dense, biases, rival, samples)
   lead = changed_inputs(dense, biases, rival, rival_biases, samples).size
     - changed_inputs(dense, biases, table, own_biases, samples).size
   lead > 0
@@ -273,4 +271,6 @@ pub proof fn words_fit_examples() {
   claim group_loss([8, 9]) == 0
   claim nearest_mean(5, 2) == 3, nearest_mean(-5, 2) == -3
   claim nearest_mean(4, 3) == 1, nearest_mean(-4, 3) == -1, nearest_mean(5, 3) == 2
+  claim nearest_bias(-7) == -7, nearest_bias(2_147_483_648) == 2_147_483_647
+  claim nearest_bias(-2_147_483_649) == -2_147_483_648
 }

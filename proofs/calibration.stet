@@ -74,12 +74,11 @@ spec fn Target.changes(self, candidate: Candidate) -> Int {
   changed_inputs(@dense, @biases, packed.to_table(), biases, @samples).size
 }
 
-// Whether the corrected candidate with no swaps changes this many samples, or has no count because
-// it's passed over.
+// Whether the corrected candidate with no swaps changes this many samples.
 spec fn Target.counts_unswapped(self, count: Int?) -> Bool {
   if prune_after(@dense, []) returns unswapped {
     pruned = unswapped.packed.to_table()
-    sums = corrected_biases(@dense, @biases, pruned, @samples) else return count is none
+    sums = corrected_biases(@dense, @biases, pruned, @samples)
     count == changed_inputs(@dense, @biases, pruned, sums, @samples).size
   }
 }
