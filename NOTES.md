@@ -17,6 +17,7 @@
 11. An allowance never costs me more changed samples than I allowed, counted from the usual winner's.
 12. An allowance never makes the saved classifier larger.
 13. With no allowance, I get the usual winner and its six-line report.
+14. In a corrected candidate, one row's bias never costs another row its correction.
 
 ## Other rules
 - Of two weights with the same magnitude, the one that comes first in its group is kept.
@@ -25,6 +26,6 @@
 - Pruning is repeatable: the same table and limit give the same result. Groups are visited in turn and each makes its best swap first, so a limit of n gives the first n swaps of the full search. Of equal swaps, a group takes the one whose other place is first, and then whose own place is.
 - Two columns of the same group are never swapped, and nor are two whose swap would leave the loss as it was.
 - Saved bytes are checked for their version, header and size before their checksum, and then for their order and positions. The first fault is the one that's reported, so a table that's cut short has the wrong size.
-- A candidate whose corrections all come to zero still counts as corrected, so it wins a tie with plain pruning.
-- Only the corrected bias has to fit in 32 bits. The correction itself may be larger.
+- A candidate whose corrections all come to zero, even for lack of room, still counts as corrected, so it wins a tie with plain pruning.
+- Only the corrected bias stops at the ends of 32 bits. The correction itself may be larger.
 - A comparison lists the changed inputs in rising order, and an input that's given twice counts twice.

@@ -96,7 +96,7 @@ Decisions changed: 0 of 3 (1 with plain pruning)
 | `report.without_allowance` | Has the usual winner's `swap_count` and `changed_count` if the swaps were given up, and is otherwise none. |
 
 Say that plain pruning makes s swaps. These are the candidates:
-- For each k from 0 to 8, the table pruned with the first k × s / 8 of them, rounded down, and with corrected biases. A row's correction is the mean, over the samples, of its dense product less its pruned one, rounded to the nearest integer with halves away from zero. It's passed over if a bias wouldn't fit in 32 bits.
+- For each k from 0 to 8, the table pruned with the first k × s / 8 of them, rounded down, and with corrected biases. A row's correction is the mean, over the samples, of its dense product less its pruned one, rounded to the nearest integer with halves away from zero. A bias that wouldn't fit in 32 bits stops at the nearer end of that range, and the report has what was really added. The other rows are corrected as usual, so you can switch a row off with the lowest bias.
 - Plain pruning, with your biases as they are.
 
 The one that changes the fewest samples wins. A tie goes to a corrected one, and then to the most swaps. **The winner was chosen on your samples, so its report flatters it.** Run `compare` on inputs that you held back.
@@ -104,7 +104,7 @@ The one that changes the fewest samples wins. A tie goes to a corrected one, and
 ### Giving up the swaps
 A column order takes room, and may barely help. An `allowance` is a count of samples, zero or more, that you'd trade for it. If the usual winner uses any swaps, and the corrected candidate with none changes at most that many more samples, you get that candidate instead. So 0 gives up the swaps on a tie. It never picks a candidate with only some of the swaps, and it works together with `max_swaps`.
 
-Whatever the allowance, the usual winner stays if the candidate with no swaps was passed over for its biases, or **if it changes more samples than plain pruning does.**
+Whatever the allowance, **the usual winner stays if the candidate with no swaps changes more samples than plain pruning does.**
 
 The report describes the classifier that you get, and has a seventh line only if the swaps were given up. With `allowance: 1`, the example above saves in 44 bytes in place of 47, and its report ends:
 ```text
@@ -180,6 +180,7 @@ Proved of classifiers. Here **plain pruning means `prune` with the same `max_swa
 - **Scores are exact, and the decision is the first of the highest.** `scores`, `scores_into` and `decide` fail only if a size is wrong, and then leave your output alone. They never panic, and the last two never allocate.
 - **A calibrated classifier never changes more of your samples than plain pruning does,** with or without an allowance.
 - **Calibrating picks the winner that's described above,** unless an allowance gives up its swaps. The report's corrections, its comparison and its two counts for plain pruning are the real ones.
+- **In a corrected candidate, one row's bias never costs another row its correction.** Each row gets the whole of its own, or as much as fits.
 - **A calibrated table is what `prune` gives when it's limited to the swaps used,** and so is `report.pruning`. This is only partly proved. The table does keep the right weights after the first of plain pruning's swaps. The rest depends on a limit of n making the first n swaps, which is only tested.
 - **An allowance never costs more changed samples than it allows, and never makes the saved classifier larger.** It gives up the swaps exactly when "Giving up the swaps" says so, which isn't every time that the cost is within it. Then you get the corrected candidate with none, and the usual winner's real counts. Otherwise the classifier and its report are `==` to those with no allowance.
 - **A comparison lists exactly the changed inputs,** and has each row's largest error.

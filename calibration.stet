@@ -45,9 +45,7 @@ data Choice {
   changed_count: Int,
   plain_swap_count: Int,
   plain_changed_count: Int,
-
-  // This is none if the corrected candidate with no swaps was passed over.
-  unswapped_changed_count: Int?,
+  unswapped_changed_count: Int,
 }
 
 // The candidates' counts of swaps rise from none to all in this many steps.
@@ -140,7 +138,8 @@ pub fn calibrate(
   Choice { plain_swap_count, plain_changed_count, .. } = choice
   without_allowance = choice.given_up(allowance)
   Candidate { classifier, pruning, corrections } = if without_allowance is not none {
-    target.unswapped(proof_only(choice.unswapped_changed_count))
+    // Making it again is quick, and saves keeping it in memory.
+    target.corrected([])
   } else {
     take choice.winner
   }
@@ -161,7 +160,7 @@ pub fn calibrate(
 
 // Describes the winner if the allowance gives up its swaps, and returns none if it stays.
 fn Choice.given_up(self, allowance: Size?) -> UsualWinner? {
-  (allowed, count) = (try allowance, try @unswapped_changed_count)
+  (allowed, count) = (try allowance, @unswapped_changed_count)
   swap_count = @winner.pruning.swaps.size
   if swap_count == 0 or count - @changed_count > allowed { return none }
 
@@ -208,16 +207,11 @@ fn Target.choose(self, take plain: Candidate, plain_changed_count: Int) -> Choic
   claim succeeds and result.plain_changed_count == plain_changed_count
 
   swaps = copy plain.pruning.swaps
-  var best = plain, fewest = plain_changed_count
-  var unswapped_changed_count: Int? = none
+  var best = plain, fewest = plain_changed_count, unswapped_changed_count = 0
   for step in 0..swap_steps + 1 {
     invariant @is_candidate(best, swaps), fewest == @changes(best), fewest <= plain_changed_count
     invariant every done in 0..step { @leads(best, swaps, done) }
-    invariant if step == 0 {
-      unswapped_changed_count is none
-    } else {
-      @counts_unswapped(unswapped_changed_count)
-    }
+    invariant if step > 0 { @counts_unswapped(unswapped_changed_count) }
 
     // With few swaps, a step may have the same candidate as the one before it.
     swap_count = step * swaps.size / swap_steps
@@ -228,7 +222,7 @@ fn Target.choose(self, take plain: Candidate, plain_changed_count: Int) -> Choic
 
     if step > 0 and swap_count == (step - 1) * swaps.size / swap_steps { continue }
 
-    candidate = @corrected(swaps[..swap_count]) else continue
+    candidate = @corrected(swaps[..swap_count])
     count = @count_changed(candidate.classifier)
     if step == 0 { unswapped_changed_count = count }
     prove @is_candidate(candidate, swaps)
@@ -251,20 +245,6 @@ fn Target.choose(self, take plain: Candidate, plain_changed_count: Int) -> Choic
     plain_changed_count,
     unswapped_changed_count,
   }
-}
-
-// Makes the corrected candidate with no swaps again, which is quick, and saves keeping it in
-// memory.
-fn Target.unswapped(self, count: ProofOnly<Int?>) -> Candidate {
-  proved require count is not none, @counts_unswapped(count)
-  claim succeeds and result.pruning.swaps.is_empty() and @changes(result) == count
-  claim succeeds and result.classifier.packed.has_own_order()
-  claim succeeds and every swaps: [Swap] { @is_candidate(result, swaps) }
-  claim succeeds
-    and corrected_biases(@dense, @biases, result.classifier.packed.to_table(), @samples)
-      == result.classifier.biases
-
-  @corrected([]) else panic("its biases fitted when it was counted")
 }
 
 // Prunes with swaps that a search has already found.
@@ -299,42 +279,40 @@ fn Target.new(dense: Table, biases: [i32], samples: [List<i8>]) -> Target fails 
   Target { dense, biases, samples, decisions, totals }
 }
 
-// Returns none if a corrected bias wouldn't fit in 32 bits.
-fn Target.corrected(self, swaps: [Swap]) -> Candidate? {
+// A corrected bias that wouldn't fit in 32 bits stops at the nearer end.
+fn Target.corrected(self, swaps: [Swap]) -> Candidate {
   spec expected = prune_after(@dense, swaps)
-  spec sums = corrected_biases(@dense, @biases, expected.packed.to_table(), @samples)
+  spec pruned = expected.packed.to_table()
 
-  claim succeeds and result is not none
-  claim if succeeds and result is some(found) {
-    found.classifier.packed == expected.packed
-      and found.pruning == expected.report
-      and found.pruning.swaps == swaps
-      and is_plain(@dense, found.classifier.packed, found.pruning)
-      and is_pruned(@dense, found.classifier.packed.to_table(), order_after(@dense.columns, swaps))
-      and sums == found.classifier.biases
-      and are_added(@biases, found.corrections, found.classifier.biases)
-  }
+  claim succeeds
+    and result.classifier.packed == expected.packed
+    and result.pruning == expected.report
+    and result.pruning.swaps == swaps
+    and is_plain(@dense, result.classifier.packed, result.pruning)
+    and is_pruned(@dense, pruned, order_after(@dense.columns, swaps))
+    and result.classifier.biases == corrected_biases(@dense, @biases, pruned, @samples)
+    and are_added(@biases, result.corrections, result.classifier.biases)
 
   // A row that has room gets its whole correction, whatever the other rows' biases are.
-  claim succeeds and result is some(found) and every row, added in found.corrections {
-    wanted = correction(@dense, expected.packed.to_table(), @samples, row)
+  claim succeeds and every row, added in result.corrections {
+    wanted = correction(@dense, pruned, @samples, row)
     if i32.min_value() <= @biases[row] + wanted <= i32.max_value() { added == wanted }
   }
 
   Pruning { packed, report } = prune_after(@dense, swaps)
-  corrections = List.filled_by(
+  means = List.filled_by(
     @biases.size,
     row => mean_product(report.discarded.row(row), @totals, @samples.size),
   )
-  spec pruned = packed.to_table()
-  prove every row, amount in corrections {
-    amount == correction(@dense, pruned, @samples, row)
-  } by {
+  prove every row, mean in means { mean == correction(@dense, pruned, @samples, row) } by {
     shortfall_by_column(@dense, pruned, report.discarded, @samples, row)
   }
 
-  var biases = List<i32>()
-  for row, bias in @biases { biases.push(try i32.of(bias + corrections[row])) }
+  biases = List.filled_by(
+    @biases.size,
+    row => i32((@biases[row] + means[row]).clamp(i32.min_value(), i32.max_value())),
+  )
+  corrections = List.filled_by(@biases.size, row => Int(biases[row]) - @biases[row])
   Candidate { classifier: Classifier.new(packed, biases), pruning: report, corrections }
 }
 

@@ -42,13 +42,13 @@ test "corrections win if they change fewer samples" {
 }
 
 test "a row that's switched off leaves the others their corrections" {
-  (last_bias, last_correction) = each((-2_147_483_648, 0), (-2_147_483_646, -2))
+  (last_bias, last_correction, last_error) = each((-2_147_483_648, 0, 4), (-2_147_483_646, -2, 2))
   dense = table_of([[5, 5, 4, 4], [7, 7, 0, 0], [-1, -1, -1, -1]])
   samples: Rows = [[1, 1, 1, 1], [2, 2, 1, 1], [4, 4, 1, 1], [1, 1, 2, 2]]
   Calibration { classifier, report } = calibrate(dense, [0, 1, i32(last_bias)], samples)
   expect report.corrections == [10, 0, last_correction]
   expect classifier == Classifier.new(prune(dense).packed, [10, 1, -2_147_483_648])
-  expect report.comparison.changed == [1] and report.comparison.largest_errors == [6, 0, 4]
+  expect report.comparison.changed == [1] and report.comparison.largest_errors == [6, 0, last_error]
   expect classifier.scores(samples[0]) == [20, 15, -2_147_483_650]
 }
 

@@ -75,7 +75,7 @@ spec fn Target.changes(self, candidate: Candidate) -> Int {
 }
 
 // Whether the corrected candidate with no swaps changes this many samples.
-spec fn Target.counts_unswapped(self, count: Int?) -> Bool {
+spec fn Target.counts_unswapped(self, count: Int) -> Bool {
   if prune_after(@dense, []) returns unswapped {
     pruned = unswapped.packed.to_table()
     sums = corrected_biases(@dense, @biases, pruned, @samples)
