@@ -214,6 +214,33 @@ test "the swaps stay if giving them up would be worse than plain pruning" {
   expect calibrate(dense, [0, 0], samples, allowance: each(1, 1_000_000)) == usual
 }
 
+test "a report says why an allowance that was enough wasn't used" {
+  dense = table_of(wider_rows)
+  samples: Rows = [[1, 0, 0, 2, 2, 0, 1, 2], [1, 3, 2, 3, 1, 3, 2, 0]]
+  usual = calibrate(dense, [0, 0], samples)
+  expect "{usual.report}".lines().size == 6
+  expect calibrate(dense, [0, 0], samples, allowance: 0) == usual
+
+  Calibration { classifier, report } =
+    calibrate(dense, [0, 0], samples, allowance: each(1, 1_000_000))
+  expect classifier == usual.classifier and report.corrections == [13, 15]
+  expect "{report}" == """
+    {prune(dense).report}
+    Swaps used: 2 of 2
+    Decisions changed: 0 of 2 (0 with plain pruning)
+    Allowance not used: no swaps would change 1 of 2, more than plain pruning
+    """
+}
+
+test "a limit on swaps can make plain pruning too good for an allowance" {
+  Calibration { classifier, report } =
+    calibrate(table_of(wider_rows), [0, 0], wider_samples, max_swaps: 1, allowance: 1)
+  expect report.pruning.swaps.size == 1 and report.corrections == [19, 21]
+  expect report.comparison.changed.is_empty() and classifier.to_bytes().size == 47
+  expect "{report}".lines().last()
+    == "Allowance not used: no swaps would change 1 of 3, more than plain pruning"
+}
+
 fn expect_refused(bytes: [u8]) {
   expect Classifier.from_bytes(bytes) fails _
   expect Packed.from_bytes(bytes) fails _
