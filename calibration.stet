@@ -19,6 +19,10 @@ pub data CalibrationReport {
 
   // This is none unless the allowance gave up the swaps.
   without_allowance: UsualWinner? = none,
+
+  // This is none unless the allowance was enough and the swaps stayed. Then it's how many samples
+  // the corrected candidate with no swaps changes, which is more than plain pruning does.
+  refused_changed_count: Int? = none,
 }
 
 // How many swaps the usual winner used, and how many of the samples' decisions it changed.
@@ -95,7 +99,10 @@ pub fn calibrate(
     corrected_biases(dense, biases, table, samples) == sums or (sums == biases and used == made)
   }
 
-  claim if succeeds and allowance is none { result.report.without_allowance is none }
+  claim if succeeds and allowance is none {
+    result.report.without_allowance is none and result.report.refused_changed_count is none
+  }
+
   claim if succeeds and result.report.without_allowance is none {
     every step in 0..=8 {
       count = eighths(step, made.size)
@@ -375,7 +382,8 @@ spec fn Calibration.changes(self, dense: Table, biases: [i32], samples: [List<i8
 }
 
 // An allowance gives up the usual winner's swaps exactly when the corrected candidate with none
-// costs no more than it allows, and does no worse than plain pruning. Otherwise it changes nothing.
+// costs no more than it allows, and does no worse than plain pruning. If only plain pruning
+// stands in the way, the report gains that candidate's count. Otherwise it changes nothing.
 pub proof fn allowance_is_followed(
   dense: Table,
   biases: [i32],
@@ -390,13 +398,37 @@ pub proof fn allowance_is_followed(
     sums = corrected_biases(dense, biases, pruned, samples)
     swap_count = usual.report.pruning.swaps.size
     changed_count = usual.changes(dense, biases, samples)
-    most = min(changed_count + allowance, usual.report.plain_changed_count)
-    if swap_count > 0 and changed_inputs(dense, biases, pruned, sums, samples).size <= most {
+    count = changed_inputs(dense, biases, pruned, sums, samples).size
+    if swap_count == 0 or count > changed_count + allowance {
+      found == usual
+    } else if count > usual.report.plain_changed_count {
+      found.classifier == usual.classifier
+        and found.report == CalibrationReport { ..usual.report, refused_changed_count: count }
+    } else {
       found.report.without_allowance is some(given_up)
         and given_up.swap_count == swap_count
         and given_up.changed_count == changed_count
-    } else {
-      found == usual
+        and found.report.refused_changed_count is none
+    }
+  }
+}
+
+// If the allowance was enough and the swaps stayed, the report says why.
+pub proof fn unused_allowance_is_explained(
+  dense: Table,
+  biases: [i32],
+  samples: [List<i8>],
+  max_swaps: Size?,
+  allowance: Size,
+) {
+  claim if calibrate(dense, biases, samples, max_swaps, allowance) returns found
+      and prune_after(dense, []) returns unswapped {
+    pruned = unswapped.packed.to_table()
+    sums = corrected_biases(dense, biases, pruned, samples)
+    count = changed_inputs(dense, biases, pruned, sums, samples).size
+    if count <= found.changes(dense, biases, samples) + allowance
+        and not found.report.pruning.swaps.is_empty() {
+      found.report.refused_changed_count == count and count > found.report.plain_changed_count
     }
   }
 }

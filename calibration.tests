@@ -203,6 +203,16 @@ test "a winner with no swaps stays, whatever the allowance" {
   expect "{report}".lines().size == 6
 }
 
+fn expect_allowance_unused(found: Calibration, usual: Calibration, count: Int) {
+  expect found.classifier == usual.classifier
+  expect found.report == CalibrationReport { ..usual.report, refused_changed_count: count }
+  changed = "{count} of {usual.report.comparison.input_count}"
+  expect "{found.report}" == """
+    {usual.report}
+    Allowance not used: no swaps would change {changed}, more than plain pruning
+    """
+}
+
 // This is rule 8 in NOTES.md. The corrections with no swaps would be 31 and 26.
 test "the swaps stay if giving them up would be worse than plain pruning" {
   dense = table_of(wider_rows)
@@ -211,7 +221,11 @@ test "the swaps stay if giving them up would be worse than plain pruning" {
   unswapped = Classifier.new(prune(dense, max_swaps: 0).packed, [31, 26])
   expect usual.report.pruning.swaps.size == 2 and usual.report.plain_changed_count == 0
   expect unswapped.compare(dense, [0, 0], samples).changed.size == 1
-  expect calibrate(dense, [0, 0], samples, allowance: each(1, 1_000_000)) == usual
+  expect_allowance_unused(
+    calibrate(dense, [0, 0], samples, allowance: each(1, 1_000_000)),
+    usual,
+    1,
+  )
 }
 
 test "a report says why an allowance that was enough wasn't used" {
@@ -280,14 +294,20 @@ fn expect_same_winner(rows: Rows, biases: [i32], samples: Rows, max_swaps: Size?
 
   usual = calibrate(dense, biases, samples, max_swaps)
   expect_candidate(usual, winner, candidates[0], layer, samples)
-  expect usual.report.without_allowance is none
+  expect usual.report.without_allowance is none and usual.report.refused_changed_count is none
 
   for allowance in [0, 1, 3, 1_000_000] {
     found = calibrate(dense, biases, samples, max_swaps, allowance)
-    if model.replacement(layer, samples, candidates, allowance) is some(unswapped) {
-      expect_candidate(found, unswapped, candidates[0], layer, samples)
-      expect found.report.without_allowance
-        == UsualWinner { swap_count: winner.swap_count, changed_count: winner_changed_count }
+    if model.affordable(layer, samples, candidates, allowance) is some(unswapped) {
+      count = model.changed(layer, unswapped.layer, samples).size
+      if count > model.changed(layer, candidates[0].layer, samples).size {
+        expect_allowance_unused(found, usual, count)
+      } else {
+        expect_candidate(found, unswapped, candidates[0], layer, samples)
+        expect found.report.without_allowance
+          == UsualWinner { swap_count: winner.swap_count, changed_count: winner_changed_count }
+        expect found.report.refused_changed_count is none
+      }
     } else {
       expect found == usual
     }

@@ -167,17 +167,13 @@ pub fn winner(dense: Layer, samples: Rows, all: [Candidate]) -> Candidate {
   )[0]
 }
 
-// The candidate that an allowance takes in place of the usual winner, if there is one. Rule 8 in
-// NOTES.md rules out any that does worse than plain pruning.
-pub fn replacement(dense: Layer, samples: Rows, all: [Candidate], allowance: Int) -> Candidate? {
+// The corrected candidate with no swaps, if the usual winner has some and the allowance is enough.
+pub fn affordable(dense: Layer, samples: Rows, all: [Candidate], allowance: Int) -> Candidate? {
   usual = winner(dense, samples, all)
   if usual.swap_count == 0 { return none }
   unswapped =
     all.first_where(one => one.is_corrected and one.swap_count == 0) else panic("k = 0 gives one")
-  most = min(
-    changed(dense, usual.layer, samples).size + allowance,
-    changed(dense, all[0].layer, samples).size,
-  )
+  most = changed(dense, usual.layer, samples).size + allowance
   if changed(dense, unswapped.layer, samples).size <= most { unswapped } else { none }
 }
 
