@@ -1,8 +1,5 @@
 # Notes
 
-## Open question
-- Should an allowance be able to leave you worse off than plain pruning? The ticket's words give up the swaps whenever the cost is within the allowance, but that can break rule 8, which the ticket doesn't mention. Rule 8 is kept: the usual winner stays, whatever the allowance, if the candidate with no swaps changes more samples than plain pruning does. So the swaps always stay when plain pruning is the usual winner. None of the ticket's cases is affected.
-
 ## Rules that must always hold
 1. Multiplying by the packed table gives exactly what plain multiplication by the pruned table gives, with my inputs in my own column order.
 2. Every group of four keeps two of my weights unchanged, and no weight that it discards is larger in magnitude than one that it keeps.
@@ -18,6 +15,7 @@
 12. An allowance never makes the saved classifier larger.
 13. With no allowance, I get the usual winner and its six-line report.
 14. In a corrected candidate, one row's bias never costs another row its correction.
+15. If my allowance was enough and the swaps stayed, the report says why.
 
 ## Other rules
 - Of two weights with the same magnitude, the one that comes first in its group is kept.

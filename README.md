@@ -94,6 +94,7 @@ Decisions changed: 0 of 3 (1 with plain pruning)
 | `report.pruning`, `report.corrections`, `report.comparison` | Have the winner's usual report, what was added to each bias, and its comparison on the samples. |
 | `report.plain_swap_count`, `report.plain_changed_count` | Say how many swaps plain pruning makes, and how many samples it changes. |
 | `report.without_allowance` | Has the usual winner's `swap_count` and `changed_count` if the swaps were given up, and is otherwise none. |
+| `report.refused_changed_count` | Says how many samples would change with no swaps, if your allowance was enough but the swaps stayed. It's otherwise none. |
 
 Say that plain pruning makes s swaps. These are the candidates:
 - For each k from 0 to 8, the table pruned with the first k × s / 8 of them, rounded down, and with corrected biases. A row's correction is the mean, over the samples, of its dense product less its pruned one, rounded to the nearest integer with halves away from zero. A bias that wouldn't fit in 32 bits stops at the nearer end of that range, and the report has what was really added. The other rows are corrected as usual, so you can switch a row off with the lowest bias.
@@ -104,14 +105,20 @@ The one that changes the fewest samples wins. A tie goes to a corrected one, and
 ### Giving up the swaps
 A column order takes room, and may barely help. An `allowance` is a count of samples, zero or more, that you'd trade for it. If the usual winner uses any swaps, and the corrected candidate with none changes at most that many more samples, you get that candidate instead. So 0 gives up the swaps on a tie. It never picks a candidate with only some of the swaps, and it works together with `max_swaps`.
 
-Whatever the allowance, **the usual winner stays if the candidate with no swaps changes more samples than plain pruning does.**
-
-The report describes the classifier that you get, and has a seventh line only if the swaps were given up. With `allowance: 1`, the example above saves in 44 bytes in place of 47, and its report ends:
+The report describes the classifier that you get, and has a seventh line if the swaps were given up. With `allowance: 1`, the example above saves in 44 bytes in place of 47, and its report ends:
 ```text
 Swaps used: 0 of 2
 Decisions changed: 1 of 3 (1 with plain pruning)
 Without the allowance: 1 of 2 swaps, 0 of 3 changed
 ```
+
+Whatever the allowance, **the usual winner stays if the candidate with no swaps changes more samples than plain pruning does.** That's common when the inputs average zero. If your allowance was enough, the report then has that candidate's count in `refused_changed_count`, and in a seventh line. With `max_swaps: 1, allowance: 1`, the example's report ends:
+```text
+Swaps used: 1 of 1
+Decisions changed: 0 of 3 (0 with plain pruning)
+Allowance not used: no swaps would change 1 of 3, more than plain pruning
+```
+In every other case, the report has six lines.
 
 ## Limits
 - Weights and inputs are 8-bit, and outputs are 64-bit, so no table is too wide for an exact answer.
@@ -182,7 +189,8 @@ Proved of classifiers. Here **plain pruning means `prune` with the same `max_swa
 - **Calibrating picks the winner that's described above,** unless an allowance gives up its swaps. The report's corrections, its comparison and its two counts for plain pruning are the real ones.
 - **In a corrected candidate, one row's bias never costs another row its correction.** Each row gets the whole of its own, or as much as fits.
 - **A calibrated table is what `prune` gives when it's limited to the swaps used,** and so is `report.pruning`. This is only partly proved. The table does keep the right weights after the first of plain pruning's swaps. The rest depends on a limit of n making the first n swaps, which is only tested.
-- **An allowance never costs more changed samples than it allows, and never makes the saved classifier larger.** It gives up the swaps exactly when "Giving up the swaps" says so, which isn't every time that the cost is within it. Then you get the corrected candidate with none, and the usual winner's real counts. Otherwise the classifier and its report are `==` to those with no allowance.
+- **An allowance never costs more changed samples than it allows, and never makes the saved classifier larger.** It gives up the swaps exactly when "Giving up the swaps" says so, which isn't every time that the cost is within it. Then you get the corrected candidate with none, and the usual winner's real counts. Otherwise the classifier and its report are `==` to those with no allowance, apart from `refused_changed_count`.
+- **If your allowance was enough and the swaps stayed, the report says why.** `refused_changed_count` is then the real count, and more than plain pruning's. In every other case it's none.
 - **A comparison lists exactly the changed inputs,** and has each row's largest error.
 - `compare` and `calibrate` fail exactly when a shape, a size or a count is wrong, or there are no inputs.
 

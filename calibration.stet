@@ -60,7 +60,8 @@ const swap_steps = 8
 // corrected one, and then to the most swaps.
 //
 // With an allowance, that winner gives way to the corrected candidate with no swaps, if that
-// changes at most so many more samples, and no more than plain pruning does.
+// changes at most so many more samples, and no more than plain pruning does. If it fails only the
+// second test, the report says so.
 pub fn calibrate(
   dense: Table,
   biases: [i32],
@@ -144,6 +145,7 @@ pub fn calibrate(
   choice = target.usual_choice(max_swaps)
   Choice { plain_swap_count, plain_changed_count, .. } = choice
   without_allowance = choice.given_up(allowance)
+  refused_changed_count = choice.refused(allowance)
   Candidate { classifier, pruning, corrections } = if without_allowance is not none {
     // Making it again is quick, and saves keeping it in memory.
     target.corrected([])
@@ -161,19 +163,28 @@ pub fn calibrate(
       plain_swap_count,
       plain_changed_count,
       without_allowance,
+      refused_changed_count,
     },
   }
 }
 
 // Describes the winner if the allowance gives up its swaps, and returns none if it stays.
 fn Choice.given_up(self, allowance: Size?) -> UsualWinner? {
-  (allowed, count) = (try allowance, @unswapped_changed_count)
-  swap_count = @winner.pruning.swaps.size
-  if swap_count == 0 or count - @changed_count > allowed { return none }
+  if not @is_covered_by(allowance) or @refused(allowance) is not none { return none }
+  UsualWinner { swap_count: @winner.pruning.swaps.size, changed_count: @changed_count }
+}
 
-  // However large the allowance is, calibrating mustn't do worse than plain pruning.
-  if count > @plain_changed_count { return none }
-  UsualWinner { swap_count, changed_count: @changed_count }
+// However large the allowance is, calibrating mustn't do worse than plain pruning. If that's all
+// that keeps the swaps, this returns how many samples would change without them.
+fn Choice.refused(self, allowance: Size?) -> Int? {
+  count = @unswapped_changed_count
+  if @is_covered_by(allowance) and count > @plain_changed_count { count } else { none }
+}
+
+// Whether the winner has swaps, and the allowance is enough to give them up.
+fn Choice.is_covered_by(self, allowance: Size?) -> Bool {
+  allowed = allowance else return false
+  @winner.pruning.swaps.size > 0 and @unswapped_changed_count - @changed_count <= allowed
 }
 
 // Whether these are exactly what `prune` gives, with any limit that has it make the same swaps.
@@ -368,6 +379,11 @@ pub CalibrationReport is Shown {
       Swaps used: {@pruning.swaps.size} of {@plain_swap_count}
       Decisions changed: {changed} ({@plain_changed_count} with plain pruning)
       """
+
+    if @refused_changed_count is some(count) {
+      cost = "no swaps would change {count} of {@comparison.input_count}"
+      return "{lines}\nAllowance not used: {cost}, more than plain pruning"
+    }
 
     usual = @without_allowance else return lines
     swaps = "{usual.swap_count} of {@plain_swap_count} swaps"

@@ -133,6 +133,7 @@ spec fn Target.is_choice(self, choice: Choice, swaps: [Swap]) -> Bool {
 spec fn Target.gives(self, found: Calibration, choice: Choice, allowance: Size?) -> Bool {
   Calibration { classifier, report } = found
   report.without_allowance == choice.given_up(allowance)
+    and report.refused_changed_count == choice.refused(allowance)
     and report.plain_changed_count == choice.plain_changed_count
     and if report.without_allowance is none {
       classifier == choice.winner.classifier
