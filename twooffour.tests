@@ -164,3 +164,11 @@ test "a striped table saves in fewer bytes than the dense one" {
   expect saved.size < 4 * columns
   expect Packed.from_bytes(saved).multiply(List.filled(columns, i8(1))) == [score; 4]
 }
+
+test "a report writes a large count of swaps in one way" {
+  line = "Without the 1024 column swaps: 413696 of 827392 (50.0%)"
+  dense = striped(4, 4096)
+  expect "{prune(dense).report}".lines().last() == line
+  report = calibrate(dense, [0; 4], [List.filled(4096, i8(1))]).report
+  expect "{report}".contains("\n{line}\nSwaps used: 1024 of 1024\n")
+}
