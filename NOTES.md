@@ -26,4 +26,5 @@
 - Saved bytes are checked for their version, header and size before their checksum, and then for their order and positions. The first fault is the one that's reported, so a table that's cut short has the wrong size.
 - A candidate whose corrections all come to zero, even for lack of room, still counts as corrected, so it wins a tie with plain pruning.
 - Only the corrected bias stops at the ends of 32 bits. The correction itself may be larger.
+- No number in a printed report has a thousands separator. "1 column swap" is singular.
 - A comparison lists the changed inputs in rising order, and an input that's given twice counts twice.

@@ -101,7 +101,7 @@ simd fn largest_magnitude(weights: [i8]) -> Int {
 
 pub Report is Shown {
   fn text(self) -> Text {
-    swaps = @swaps.size.with_noun("column swap", "column swaps")
+    swaps = if @swaps.size == 1 { "1 column swap" } else { "{@swaps.size} column swaps" }
     """
       Nonzero weights discarded: {@discarded_count} of {@discarded.weights.size}
       Largest magnitude discarded: {@largest_discarded}
