@@ -105,6 +105,8 @@ The one that changes the fewest samples wins. A tie goes to a corrected one, and
 ### Giving up the swaps
 A column order takes room, and may barely help. An `allowance` is a count of samples, zero or more, that you'd trade for it. If the usual winner uses any swaps, and the corrected candidate with none changes at most that many more samples, you get that candidate instead. So 0 gives up the swaps on a tie. It never picks a candidate with only some of the swaps, and it works together with `max_swaps`.
 
+**An allowance counts only your samples, so with few it can look free when it isn't.** With one sample, even 0 nearly always gives up the swaps, since a correction fits that sample exactly. With few, calibrate with and without the allowance, and `compare` both classifiers on inputs that you held back.
+
 The report describes the classifier that you get, and has a seventh line if the swaps were given up. With `allowance: 1`, the example above saves in 44 bytes in place of 47, and its report ends:
 ```text
 Swaps used: 0 of 2

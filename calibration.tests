@@ -171,6 +171,21 @@ test "an allowance of 0 gives up the swaps on a tie" {
   expect calibrate(dense, [0, 5, 5, -5], [ones]).classifier.to_bytes().size == 3882
 }
 
+test "an allowance counts only the samples, even if there's just one" {
+  dense = table_of(wider_rows)
+  samples: Rows = [[1, 3, 2, 3, 1, 3, 2, 0]]
+  held_back: Rows = [[1, 0, 0, 2, 2, 0, 1, 2]]
+  Calibration { classifier, report } = calibrate(dense, [0, 0], samples, allowance: 0)
+  expect report.pruning.swaps.is_empty() and report.corrections == [21, 18]
+  expect report.without_allowance == UsualWinner { swap_count: 2, changed_count: 0 }
+  expect report.comparison.changed.is_empty()
+  expect classifier.compare(dense, [0, 0], held_back).changed == [0]
+
+  usual = calibrate(dense, [0, 0], samples)
+  expect usual.report.corrections == [19, 18]
+  expect usual.classifier.compare(dense, [0, 0], held_back).changed.is_empty()
+}
+
 test "a candidate with a row that's switched off competes like any other" {
   dense = table_of(wider_rows + [List.filled(8, i8(-1))])
   biases: List<i32> = [0, 0, -2_147_483_648]
