@@ -286,7 +286,6 @@ fn Target.new(dense: Table, biases: [i32], samples: [List<i8>]) -> Target fails 
 
   var decisions = List<Int>(), totals = List.filled(dense.columns, 0)
   for number, sample in samples {
-    invariant number == 0 or biases.size == dense.rows
     invariant decisions.size == number,
       every done in 0..number { decisions[done] == decision(dense, biases, samples[done]) }
 
@@ -362,6 +361,7 @@ fn Target.count_changed(self, classifier: Classifier) -> Int {
 
   var count = 0
   for number, sample in @samples {
+    // The count is right for the samples so far.
     invariant count
       == changed_inputs(@dense, @biases, pruned, classifier.biases, @samples[..number]).size
 

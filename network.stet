@@ -86,7 +86,6 @@ fn route(wanted: [u16], levels: Size, edit shuffles: Controls, edit switches: Co
   inner = split(wanted, level, edit switches)
   spec outer = switches
   route(inner, level, edit shuffles, edit switches)
-  proof levels_are_apart(old switches, outer, switches, level)
   proof level_is_routed(wanted, inner, level, shuffles, outer, switches)
 }
 

@@ -7,7 +7,7 @@ import cursor/low_bits
 import ./network
 import ./order { Order }
 import ./problem { Problem }
-import ./proofs/sums { factor_is_bounded, four_more, sum_in_order }
+import ./proofs/sums { four_more, sum_in_order }
 import ./rules {
   are_scores, can_run, changed_inputs, decision, group_weights, is_product, is_pruned, keeps_only,
   keeps_two_largest, largest_error, row_product,
@@ -57,6 +57,8 @@ pub fn pack(table: Table, take order: Order) -> Packed {
   var padded = List.filled(tiles.groups() * group_size, i8(0))
   for row in 0..table.rows {
     invariant every place in table.columns..padded.size { padded[place] == 0 }
+
+    // The tiles hold the survivors of the rows so far.
     invariant every done in 0..row {
       tiles.has_sums(done) and are_chosen(tiles.pairs(done), table, done, order.listed())
     }

@@ -363,7 +363,6 @@ fn read_rows(bytes: [u8], rows: Size, columns: Size) -> Tiles fails Problem {
   }
 
   size = row_size(columns.ceil_div(group_size))
-  proof factor_is_bounded(rows, columns, 2, size)
   var tiles = Tiles.zeros(rows, columns)
   var pairs = RowPairs.zeros(tiles.groups())
   for row in 0..rows {

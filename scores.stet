@@ -459,7 +459,6 @@ inline fn Scores.add_up<n>(
         other = others[b * own.size + quad]
         spec pairing = @pairing(first_block + b)
         proof quad_is_paired(self, first_block, b, quad)
-        prove other == pairing.others[quad]
         spec (near_before, far_before, incoming_before, outgoing_before) =
           (near[b], far[b], incoming[b], outgoing[b])
         add_excesses(edit near[b], edit far[b], other.magnitudes, lanes, quad)

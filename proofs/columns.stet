@@ -453,8 +453,6 @@ proof fn columns_are_exchanged(before: Grid, after: Grid, one: Int, other: Int) 
     column_is_exchanged(before, after, one, other, place)
   }
 
-  prove every place in 0..after.costs.size * block_width { is_small(before.magnitudes(place)) }
-
   prove every lane in 0..block_width {
     is_small(after.magnitudes(one / block_width * block_width + lane))
       and is_small(after.magnitudes(other / block_width * block_width + lane))

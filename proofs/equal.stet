@@ -43,7 +43,6 @@ proof fn slice_stays_tidy(
   claim if layout.is_tidy(before) { layout.is_tidy(after) }
 
   last = positions_plane(layout.slices - 1)
-  planes_fit(layout, layout.slices - 1)
   band_ends_inside(layout, row, firsts_plane(slice) + 1)
   left_stays_left(word_in(before, place.positions), positions)
   prove every other in 0..layout.rows {

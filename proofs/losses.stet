@@ -57,7 +57,6 @@ pub proof fn group_has_loss(table: Table, row: Int, order: [Int], group: Int) {
   claim group_loss(group_weights(table, row, order, group)) == loss_at(table, row, order, group)
 
   weights = group_weights(table, row, order, group)
-  unfold table.at(row, -1)
 
   loss_is_least_pair(weights)
 }

@@ -122,12 +122,6 @@ proof fn row_has_lanes(
   claim are_lanes_for(four_at(lanes, at), four_at(caps, at))
 
   bytes_are_beside(at)
-  (a, b, c, d) = (caps[at], caps[at + 4], caps[at + 8], caps[at + 12])
-  prove low[at] == min(min(a, b), c)
-    and low[at + 4] == min(min(b, a), d)
-    and low[at + 8] == min(min(c, d), a)
-    and low[at + 12] == min(min(d, c), b)
-  prove high[at + 4] == max(max(b, a), d)
   prove signs[at + 4] == is_high[at + 4] -% is_high[at]
     and signs[at + 8] == is_high[at + 8] -% is_high[at]
     and signs[at + 12] == is_high[at + 12] -% is_high[at]

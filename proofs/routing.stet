@@ -49,13 +49,6 @@ spec fn is_split(wanted: [u16], inner: [u16], switches: Controls, level: Level) 
   }
 }
 
-proof fn levels_are_apart(first: Controls, second: Controls, third: Controls, level: Level) {
-  require are_clear(first, bits_within(level + 1)), differ_only_in(second, first, bits_of(level))
-  require differ_only_in(third, second, bits_within(level))
-  claim are_clear(second, bits_within(level))
-  claim differ_only_in(third, first, bits_within(level + 1))
-}
-
 proof fn level_is_routed(
   wanted: [u16],
   inner: [u16],

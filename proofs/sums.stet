@@ -26,8 +26,3 @@ pub proof fn four_more(at: Int, size: Int, term: fn(Int) -> Int) {
       == range_list(0, min(end, size)).sum(term) + term(end)
   }
 }
-
-pub proof fn factor_is_bounded(count: Int, size: Int, times: Int, unit: Int) {
-  require count >= 0, size <= times * unit
-  claim count * size <= times * (count * unit)
-}

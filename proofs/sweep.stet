@@ -210,7 +210,6 @@ proof fn costs_grow(pairing: Pairing, quad: Int, flip: Int, k: Int) {
     )
 
   (own, other, lane) = (aim.quads[quad], pairing.others[quad], beside(aim.lane, flip))
-  quad_is_in_columns(pairing.others, quad, k)
   cost_grows(
     other.magnitudes,
     repeated(own.caps, aim.lane),

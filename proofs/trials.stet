@@ -168,8 +168,6 @@ proof fn noting_goes_on(
     fits(incoming[flip][k] + trial.outgoing[seat_of(lane, flip)][k])
   }
 
-  unfold is_noted(kept, before, sums, outgoing, lane, is_fresh, flip)
-
   prove every other in 0..group_size {
     every k in 0..block_width {
       is_lane_noted(kept, trial, sums, outgoing, lane, is_fresh, flip + 1, other, k)
