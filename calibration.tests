@@ -228,7 +228,7 @@ fn expect_allowance_unused(found: Calibration, usual: Calibration, count: Int) {
     """
 }
 
-// This is rule 8 in NOTES.md. The corrections with no swaps would be 31 and 26.
+// This is rule 7 in NOTES.md. The corrections with no swaps would be 31 and 26.
 test "the swaps stay if giving them up would be worse than plain pruning" {
   dense = table_of(wider_rows)
   samples: Rows = [[1, 1, 2, 2, 2, 2, 1, 3], [0, 0, 3, 1, 1, 2, 3, 1]]
