@@ -435,3 +435,24 @@ test "no number in a printed report has a separator" (drawn: u32) {
     }
   }
 }
+
+test "calibrating blames missing samples first, and then the biases" {
+  dense = table_of(two_rows)
+  expect calibrate(dense, [0, 1, 2], []) fails :no_inputs
+  expect calibrate(dense, [0, 1, 2], [[1, 1, 1]]) fails :wrong_bias_count(2, 3)
+}
+
+test "a row that's switched off still takes a positive correction" {
+  Calibration { classifier, report } =
+    calibrate(table_of([[1, 2, 3, 4]]), [-2_147_483_648], [[1, 1, 0, 0]])
+  expect report.corrections == [3] and classifier.biases == [-2_147_483_645]
+  expect report.comparison.largest_errors == [0]
+}
+
+test "a candidate whose corrections are all zero still wins a tie with plain pruning" {
+  samples: Rows = [[0, 0, 0, 0, 1, 0, 0, 0], [-1, 0, 0, 0, 0, -1, 0, 0]]
+  report = calibrate(table_of(wider_rows), [0, 0], samples).report
+  expect report.corrections == [0, 0]
+  expect "{report}".lines().last_items(2)
+    == ["Swaps used: 1 of 2", "Decisions changed: 0 of 2 (0 with plain pruning)"]
+}

@@ -146,3 +146,42 @@ test "a classifier has only one version, which has a checksum" {
   saved[4] = version
   expect Classifier.from_bytes(saved) fails :unknown_version(version)
 }
+
+test "a classifier is refused as a table once its header is whole, whatever follows" {
+  var unsealed = copy saved_sample[..saved_sample.size - 4]
+  unsealed[24] = 0x0b
+  bad_position = model.with_checksum(unsealed)
+  expect Classifier.from_bytes(bad_position) fails :damaged(:bad_position)
+  expect Packed.from_bytes(bad_position) fails :is_a_classifier
+  expect Classifier.from_bytes(saved_sample[..22]) fails :damaged(:wrong_size)
+  expect Packed.from_bytes(saved_sample[..22]) fails :is_a_classifier
+}
+
+test "both loaders refuse a classifier alike if its header is cut short" {
+  (size, problem) = each(
+    (21, Problem.damaged(:wrong_size)),
+    (3, Problem.not_a_packed_table),
+    (0, Problem.not_a_packed_table),
+  )
+  expect Classifier.from_bytes(saved_sample[..size]) fails problem
+  expect Packed.from_bytes(saved_sample[..size]) fails problem
+}
+
+test "scores_into blames the input first, if both sizes are wrong" {
+  classifier = classifier_of([[5, 5, 4, 4], [7, 7, 0, 0]], [0, 1])
+  var output = [0, 0, 0]
+  expect classifier.scores_into([1, 1, 1], edit output) fails :wrong_input_size(4, 3)
+}
+
+test "a table that's both tall and wide decides across batches and runs" {
+  rows = List.filled_by(1100, row => {
+    large = i8(if row == 1030 or row == 1090 { 101 } else { 100 })
+    List.filled_by(1032, column => if column % 8 < 4 { large } else { 1 })
+  })
+
+  classifier = Classifier.new(prune(table_of(rows), max_swaps: 2).packed, List.filled(1100, i32(0)))
+  ones = List.filled(1032, i8(1))
+  expect classifier.scores(ones)
+    == List.filled_by(1100, row => if row == 1030 or row == 1090 { 26_516 } else { 26_256 })
+  expect classifier.decide(ones) == 1030
+}

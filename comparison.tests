@@ -48,3 +48,9 @@ test "a comparison refuses whatever has the wrong size" {
   expect classifier.compare(dense, [0], [[1, 1, 1, 1]]) fails :wrong_bias_count(2, 1)
   expect classifier.compare(dense, [0, 1], [[1, 1, 1, 1], []]) fails :wrong_input_size(4, 0)
 }
+
+test "an input that's given twice counts twice" {
+  inputs: model.Rows = [[9, 9, 6, 6], [0, 0, 1, 1], [9, 9, 6, 6]]
+  expect pruned_with(two_rows, [10, 1]).compare(table_of(two_rows), [0, 1], inputs)
+    == Comparison { input_count: 3, changed: [0, 2], largest_errors: [38, 0] }
+}

@@ -324,3 +324,25 @@ type ClassifierWidth = Int where 64 <= it <= 2048
 test "four shuffled rows save in fewer bytes than dense ones" (width: ClassifierWidth) {
   expect packed_in(drawn_rows(4, width, :uniform), shuffled(width, 1)).to_bytes().size < 4 * width
 }
+
+test "spare bits are ignored, and are saved again as zeros" {
+  one_row = packed_as_given([[1, 2, 3, 4]]).to_bytes()
+  expect one_row.size == 29
+
+  (saved, at, written, with_spare_bits) =
+    each((one_row, 24, 0x0e, 0xfe), (version_2_sample, 23, 0x06, 0x86))
+  expect saved[at] == written
+  loaded = load_with(saved, at, u8(with_spare_bits))
+  expect loaded == Packed.from_bytes(saved) and loaded.to_bytes() == saved
+}
+
+test "a saved order that moves nothing loads as no order at all" {
+  packed = packed_as_given([[1, 2, 3, 4]])
+  saved = packed.to_bytes()
+  with_order = model.with_checksum(concat([saved[..21], [1, 0xe4], saved[22..25]]))
+  expect saved.size == 29 and with_order.size == 30
+
+  loaded = Packed.from_bytes(with_order)
+  expect loaded == packed and loaded.size_in_bytes() == packed.size_in_bytes()
+  expect loaded.to_bytes() == saved
+}
