@@ -176,7 +176,7 @@ Without AVX-512, the four larger tables multiply two to three times as fast as d
 The search's time grows with the rows times the square of the columns. `max_swaps` saves time only if the search reaches it, since finding that no swap helps means trying them all. With a limit of 1, a random table of 16 by 400,000 takes 0.05 s, but one that's already pruned, or has only 1s and -1s, takes a minute. Only `max_swaps: 0` is always quick.
 
 ## What's proved, and what's tested
-The promises are the claims on `prune`, `calibrate` and the methods of `Packed` and `Classifier`, and the lemmas at the ends of saved.stet and calibration.stet. rules.stet defines their words in plain arithmetic, and proofs/ has the other lemmas.
+The promises are the claims on `prune`, `calibrate` and the methods of `Packed` and `Classifier`, and the lemmas at the ends of saved.stet and allowance.stet. rules.stet defines their words in plain arithmetic, and proofs/ has the other lemmas.
 
 Proved of tables, for every table and input:
 - **Multiplication is exact.** `multiply` and `multiply_into` give plain multiplication by `to_table()`, in your column order, whether the table was pruned here or loaded from bytes. The two calls fail only if a size is wrong, and then leave your output alone. They never panic, and `multiply_into` never allocates.

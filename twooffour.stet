@@ -2,7 +2,7 @@
 
 pub module
 
-part calibration, proofs/calibration
+part allowance, calibration, calibration_report, candidates, proofs/calibration
 
 import ./network { is_order }
 import ./order { Order }
