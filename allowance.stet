@@ -2,23 +2,16 @@
 // one.
 part of twooffour
 
-// Describes the winner if the allowance gives up its swaps, and returns none if it stays.
-fn Choice.given_up(self, allowance: Size?) -> UsualWinner? {
-  if not @is_covered_by(allowance) or @refused(allowance) is not none { return none }
-  UsualWinner { swap_count: @winner.pruning.swaps.size, changed_count: @changed_count }
-}
+// An allowance has no effect if there's none, if the winner has no swaps, or if it isn't enough.
+type Outcome = no_effect | swaps_given_up | refused
 
-// However large the allowance is, calibrating mustn't do worse than plain pruning. If that's all
-// that keeps the swaps, this returns how many samples would change without them.
-fn Choice.refused(self, allowance: Size?) -> Int? {
-  count = @unswapped_changed_count
-  if @is_covered_by(allowance) and count > @plain_changed_count { count } else { none }
-}
+fn Counts.outcome_of(self, allowance: Size?) -> Outcome {
+  allowed = allowance else return :no_effect
+  cost = @unswapped_changed_count - @winner.changed_count
+  if @winner.swap_count == 0 or cost > allowed { return :no_effect }
 
-// Whether the winner has swaps, and the allowance is enough to give them up.
-fn Choice.is_covered_by(self, allowance: Size?) -> Bool {
-  allowed = allowance else return false
-  @winner.pruning.swaps.size > 0 and @unswapped_changed_count - @changed_count <= allowed
+  // However large the allowance is, calibrating mustn't do worse than plain pruning.
+  if @unswapped_changed_count > @plain_changed_count { :refused } else { :swaps_given_up }
 }
 
 // How many of the samples' decisions its classifier changes.

@@ -79,40 +79,40 @@ pub fn calibrate(
       and result.report.plain_changed_count == plain_changed.size
   }
 
-  // The usual winner is the same with any allowance, which lets the lemmas compare two calls.
-  claim if succeeds {
-    Target.new(dense, biases, samples) returns measure
-      and measure.usual_choice(max_swaps) returns best
-      and measure.gives(result, best, allowance)
-  }
-
   // This checks every size, before any time is spent on the search.
   target = Target.new(dense, biases, samples)
 
-  choice = target.usual_choice(max_swaps)
-  Choice { plain_swap_count, plain_changed_count, .. } = choice
-  without_allowance = choice.given_up(allowance)
-  refused_changed_count = choice.refused(allowance)
-  Candidate { classifier, pruning, corrections } = if without_allowance is not none {
-    // Making it again is quick, and saves keeping it in memory.
-    target.corrected([])
+  target.calibration_from(target.find_usual_winner(max_swaps), allowance)
+}
+
+// Reports on the usual winner, or on the candidate that the allowance takes in its place.
+fn Target.calibration_from(self, take choice: Choice, allowance: Size?) -> Calibration {
+  proved require @counts_unswapped(choice.counts.unswapped_changed_count)
+
+  // This lets the lemmas in allowance.stet compare two calls that differ only in their allowance.
+  claim if succeeds { @gives(result, old choice, allowance) }
+
+  Choice { winner, counts } = take choice
+  outcome = counts.outcome_of(allowance)
+
+  // Making that candidate again is quick, and saves keeping it in memory.
+  Candidate { classifier, pruning, corrections } = if outcome is :swaps_given_up {
+    @corrected([])
   } else {
-    take choice.winner
+    winner
   }
 
-  comparison = classifier.compare(dense, biases, samples)
-  Calibration {
-    classifier,
-    report: CalibrationReport {
-      pruning,
-      corrections,
-      comparison,
-      plain_swap_count,
-      plain_changed_count,
-      without_allowance,
-      refused_changed_count,
-    },
+  report = CalibrationReport {
+    pruning,
+    corrections,
+    comparison: classifier.compare(@dense, @biases, @samples),
+    plain_swap_count: counts.plain_swap_count,
+    plain_changed_count: counts.plain_changed_count,
+    without_allowance: if outcome is :swaps_given_up { counts.winner } else { none },
+    refused_changed_count: if outcome is :refused { counts.unswapped_changed_count } else { none },
   }
+
+  Calibration { classifier, report }
 }
 
 // Whether these are exactly what `prune` gives, with any limit that has it make the same swaps.

@@ -16,10 +16,13 @@ type Target {
 
 data Candidate { classifier: Classifier, pruning: Report, corrections: List<Int> }
 
-// The usual winner, and all that an allowance needs to know of the candidates.
-data Choice {
-  winner: Candidate,
-  changed_count: Int,
+// The usual winner, which is the same with any allowance.
+data Choice { winner: Candidate, counts: Counts }
+
+// All that an allowance and a report need to know of the candidates. The unswapped one is the
+// corrected candidate with no swaps.
+data Counts {
+  winner: UsualWinner,
   plain_swap_count: Int,
   plain_changed_count: Int,
   unswapped_changed_count: Int,
@@ -28,35 +31,19 @@ data Choice {
 // The candidates' counts of swaps rise from none to all in this many steps.
 const swap_steps = 8
 
-fn Target.usual_choice(self, max_swaps: Size?) -> Choice {
+// Tries every candidate, and keeps only the best so far in memory.
+fn Target.find_usual_winner(self, max_swaps: Size?) -> Choice {
   spec usual = prune(@dense, max_swaps)
-  spec made = usual.report.swaps
 
-  claim succeeds and @is_choice(result, made)
+  claim succeeds and @is_choice(result, usual.report.swaps)
   claim succeeds
-    and result.plain_changed_count
+    and result.counts.plain_changed_count
       == changed_inputs(@dense, @biases, usual.packed.to_table(), @biases, @samples).size
 
-  Pruning { packed, report } = prune(@dense, max_swaps)
-  plain = Candidate {
-    classifier: Classifier.new(packed, copy @biases),
-    pruning: report,
-    corrections: List.filled(@dense.rows, 0),
-  }
-
-  prove eighths(8, plain.pruning.swaps.size) == plain.pruning.swaps.size
-  plain_changed_count = @count_changed(plain.classifier)
-  @choose(plain, plain_changed_count)
-}
-
-fn Target.choose(self, take plain: Candidate, plain_changed_count: Int) -> Choice {
-  proved require plain.classifier.biases == @biases, @is_candidate(plain, plain.pruning.swaps)
-  proved require plain_changed_count == @changes(plain)
-  claim succeeds and @is_choice(result, (old plain).pruning.swaps)
-  claim succeeds and result.plain_changed_count == plain_changed_count
-
-  swaps = copy plain.pruning.swaps
-  var best = plain, fewest = plain_changed_count, unswapped_changed_count = 0
+  var best = @plain(max_swaps)
+  swaps = copy best.pruning.swaps
+  plain_changed_count = @count_changed(best.classifier)
+  var fewest = plain_changed_count, unswapped_changed_count = 0
   for step in 0..swap_steps + 1 {
     invariant @is_candidate(best, swaps), fewest == @changes(best), fewest <= plain_changed_count
     invariant every done in 0..step { @leads(best, swaps, done) }
@@ -87,12 +74,32 @@ fn Target.choose(self, take plain: Candidate, plain_changed_count: Int) -> Choic
     if count <= fewest { (best, fewest) = (candidate, count) }
   }
 
-  Choice {
-    winner: best,
-    changed_count: fewest,
+  counts = Counts {
+    winner: UsualWinner { swap_count: best.pruning.swaps.size, changed_count: fewest },
     plain_swap_count: swaps.size,
     plain_changed_count,
     unswapped_changed_count,
+  }
+
+  Choice { winner: best, counts }
+}
+
+// Plain pruning, with the caller's biases as they are.
+fn Target.plain(self, max_swaps: Size?) -> Candidate {
+  spec usual = prune(@dense, max_swaps)
+
+  claim succeeds
+    and result.classifier.packed == usual.packed
+    and result.classifier.biases == @biases
+    and result.pruning == usual.report
+    and @is_candidate(result, usual.report.swaps)
+
+  Pruning { packed, report } = prune(@dense, max_swaps)
+  prove eighths(8, report.swaps.size) == report.swaps.size
+  Candidate {
+    classifier: Classifier.new(packed, copy @biases),
+    pruning: report,
+    corrections: List.filled(@dense.rows, 0),
   }
 }
 

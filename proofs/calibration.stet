@@ -120,27 +120,32 @@ spec fn Target.leads(self, candidate: Candidate, swaps: [Swap], step: Int) -> Bo
 
 // Whether its winner is the best of the candidates that these swaps give, and its counts are true.
 spec fn Target.is_choice(self, choice: Choice, swaps: [Swap]) -> Bool {
-  @is_candidate(choice.winner, swaps)
-    and (every step in 0..=8 { @leads(choice.winner, swaps, step) })
-    and choice.changed_count == @changes(choice.winner)
-    and choice.changed_count <= choice.plain_changed_count
-    and choice.plain_swap_count == swaps.size
-    and @counts_unswapped(choice.unswapped_changed_count)
+  Choice { winner, counts } = choice
+  @is_candidate(winner, swaps)
+    and (every step in 0..=8 { @leads(winner, swaps, step) })
+    and counts.winner.swap_count == winner.pruning.swaps.size
+    and counts.winner.changed_count == @changes(winner)
+    and counts.winner.changed_count <= counts.plain_changed_count
+    and counts.plain_swap_count == swaps.size
+    and @counts_unswapped(counts.unswapped_changed_count)
 }
 
 // Whether what's found is the choice's winner, or else the candidate that the allowance takes in
 // its place.
 spec fn Target.gives(self, found: Calibration, choice: Choice, allowance: Size?) -> Bool {
   Calibration { classifier, report } = found
-  report.without_allowance == choice.given_up(allowance)
-    and report.refused_changed_count == choice.refused(allowance)
-    and report.plain_changed_count == choice.plain_changed_count
-    and if report.without_allowance is none {
-      classifier == choice.winner.classifier
-        and report.pruning == choice.winner.pruning
-        and report.corrections == choice.winner.corrections
+  Choice { winner, counts } = choice
+  outcome = counts.outcome_of(allowance)
+  report.without_allowance == (if outcome is :swaps_given_up { counts.winner } else { none })
+    and report.refused_changed_count
+      == (if outcome is :refused { counts.unswapped_changed_count } else { none })
+    and report.plain_changed_count == counts.plain_changed_count
+    and if outcome is :swaps_given_up {
+      found.changes(@dense, @biases, @samples) == counts.unswapped_changed_count
     } else {
-      found.changes(@dense, @biases, @samples) == choice.unswapped_changed_count
+      classifier == winner.classifier
+        and report.pruning == winner.pruning
+        and report.corrections == winner.corrections
     }
 }
 
