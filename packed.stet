@@ -16,13 +16,13 @@ import ./survivors {
   Pair, Position, RowPairs, all_fit, are_in_order, group_of, group_size, weight_in, zero_pair,
 }
 import ./table { Table }
-import ./tiles { Tiles, band_height, products_up_to, run_width, tiles_are_equal }
+import ./tiles { Tiles, band_height, padded_groups, products_up_to, run_width, tiles_are_equal }
 
 // The tiles hold the columns in their new order, but every method takes and gives the caller's.
 pub type Packed { pub readonly rows: Size, pub readonly columns: Size, order: Order, tiles: Tiles }
   // Multiplying and saving rely on these, so pruning and loading both have to prove them.
   claim @order.is_valid(), @order.listed().size == @columns
-  claim @tiles.rows == @rows, @tiles.groups() == @columns.ceil_div(16) * 4
+  claim @tiles.rows == @rows, @tiles.groups() == padded_groups(@columns)
   claim every row in 0..@rows {
     @tiles.has_sums(row) and all_fit(@tiles.pairs(row), @columns)
   }

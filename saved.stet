@@ -353,7 +353,7 @@ fn read_rows(bytes: [u8], rows: Size, columns: Size) -> Tiles fails Problem {
   claim never panics
   claim succeeds == every row in 0..rows { all_fit(saved_row(bytes, columns, row), columns) }
   claim if succeeds {
-    result.rows == rows and result.groups() == columns.ceil_div(16) * 4 and result.is_tidy()
+    result.rows == rows and result.groups() == padded_groups(columns) and result.is_tidy()
   }
 
   claim if succeeds {
@@ -369,7 +369,7 @@ fn read_rows(bytes: [u8], rows: Size, columns: Size) -> Tiles fails Problem {
     invariant pairs.firsts.size == tiles.groups(), is_padded(pairs, columns)
 
     // The rows so far were possible, and the tiles hold them.
-    invariant tiles.rows == rows, tiles.groups() == columns.ceil_div(16) * 4, tiles.is_tidy()
+    invariant tiles.rows == rows, tiles.groups() == padded_groups(columns), tiles.is_tidy()
     invariant every done in 0..row {
       tiles.has_sums(done)
         and tiles.pairs(done) == saved_row(bytes, columns, done)
@@ -387,7 +387,7 @@ fn read_rows(bytes: [u8], rows: Size, columns: Size) -> Tiles fails Problem {
 simd fn read_row(bytes: [u8], columns: Size, edit pairs: RowPairs) fails Problem {
   require columns >= 1
   proved require bytes.size == row_size(columns.ceil_div(group_size)),
-    pairs.firsts.size == columns.ceil_div(16) * 4,
+    pairs.firsts.size == padded_groups(columns),
     is_padded(pairs, columns)
   claim never panics
   claim pairs.firsts.size == (old pairs).firsts.size

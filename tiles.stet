@@ -76,11 +76,15 @@ type Shift = Int where it == 0 or it == 2
 // The bits of a byte of positions that belong to the left slice.
 const left_bits: u8 = 0b0011_0011
 
+// How many groups the tiles hold for a row of this many columns. The kernel reads whole slices, so
+// the last is filled up with groups of zeros. The saved format leaves those out.
+pub spec fn padded_groups(columns: Int) -> Int { columns.ceil_div(slice_width) * slice_groups }
+
 pub fn Tiles.zeros(rows: Size, columns: Size) -> Tiles {
   require rows >= 1, columns >= 1
   proved require rows * columns <= 1 << 50
   claim never panics
-  claim result.rows == rows, result.groups() == columns.ceil_div(slice_width) * slice_groups
+  claim result.rows == rows, result.groups() == padded_groups(columns)
   claim result.is_tidy()
 
   // A plane is always loaded as whole vectors, so the last one needs room for the missing rows.

@@ -19,12 +19,12 @@ spec fn Header.is_intact(self, bytes: [u8]) -> Bool {
 spec fn saved_pairs(bytes: [u8], columns: Size) -> [Pair] {
   opaque
 
-  claim result.size == columns.ceil_div(16) * 4
+  claim result.size == padded_groups(columns)
   claim every group, pair in result {
     pair == saved_pair(bytes, columns.ceil_div(group_size), group)
   }
 
-  range_list(0, columns.ceil_div(16) * 4)
+  range_list(0, padded_groups(columns))
     .map(group => saved_pair(bytes, columns.ceil_div(group_size), group))
 }
 
