@@ -3,25 +3,23 @@
 // other programs to read.
 part of packed
 
-// These differ in two bytes, so that one changed byte can't turn either into the other.
-const table_magic = "2of4"
-const classifier_magic = "2o4c"
-
 const header_size = 22
 const bias_size = 4
 
-// Version 1 is only read.
-table Version | checksum_size: Size {
-  one         | 0
-  two         | 4
+// What saved bytes can be. Version 1 is only read. The two magics differ in two bytes, so that one
+// changed byte can't turn a table into a classifier, or back.
+table Format   | magic: Str | version: u8 | bias_bytes_per_row: Size | checksum_size: Size {
+  table_1      | "2of4"     | 1           | 0                        | 0
+  table_2      | "2of4"     | 2           | 0                        | 4
+  classifier_2 | "2o4c"     | 2           | bias_size                | 4
 }
 
-data Header { is_classifier: Bool, version: Version, rows: Size, columns: Size, is_reordered: Bool }
+data Header { format: Format, rows: Size, columns: Size, is_reordered: Bool }
   where rows >= 1, columns >= 1
 
 fn Header.bits_per_column(self) -> Size {
   needed = (@columns - 1).bit_width()
-  if @version is :one { needed.round_up(8) } else { needed }
+  if @format.version == 1 { needed.round_up(8) } else { needed }
 }
 
 fn Header.order_size(self) -> Int {
@@ -30,20 +28,12 @@ fn Header.order_size(self) -> Int {
 
 fn Header.rows_start(self) -> Int { header_size + @order_size() }
 
-fn Header.biases_size(self) -> Int {
-  if @is_classifier { @rows * bias_size } else { 0 }
-}
+fn Header.biases_size(self) -> Int { @rows * @format.bias_bytes_per_row }
 
 fn row_size(groups: Size) -> Int { 2 * groups + groups.ceil_div(2) }
 
-fn Packed.header(self, is_classifier: Bool = false) -> Header {
-  Header {
-    is_classifier,
-    version: :two,
-    rows: @rows,
-    columns: @columns,
-    is_reordered: @order is not :unchanged(_),
-  }
+fn Packed.header(self, format: Format) -> Header {
+  Header { format, rows: @rows, columns: @columns, is_reordered: @order is not :unchanged(_) }
 }
 
 pub fn Packed.to_bytes(self) -> List<u8> {
@@ -54,17 +44,17 @@ pub fn Packed.to_bytes(self) -> List<u8> {
   claim Packed.from_bytes(result) == self
 
   // The bytes are in the documented format.
-  claim read_header(result) == @header(), @header().holds(result, self)
+  claim read_header(result) == @header(:table_2), @header(:table_2).holds(result, self)
 
   // The table takes less room than the dense one, whatever its order.
   claim if @rows >= 4 and 64 <= @columns <= 2048 { result.size < @rows * @columns }
 
   // No table takes more than four bytes over its size in version 1.
-  claim result.size <= Header { ..@header(), version: :one }.size() + 4
+  claim result.size <= @header(:table_1).size() + 4
 
-  out = @save(@header(), [])
-  proof classifier_shrinks(@header())
-  proof held_table_loads(@header(), out, self)
+  out = @save(@header(:table_2), [])
+  proof classifier_shrinks(@header(:table_2))
+  proof held_table_loads(@header(:table_2), out, self)
   out
 }
 
@@ -77,18 +67,18 @@ pub fn Classifier.to_bytes(self) -> List<u8> {
   claim Packed.from_bytes(result) fails :is_a_classifier
 
   // It's saved as its table is, with four more bytes for each row.
-  claim read_header(result) == @packed.header(is_classifier: true),
-    read_header(result).is_intact(result)
+  claim read_header(result) == @packed.header(:classifier_2), read_header(result).is_intact(result)
   claim result.size == @packed.to_bytes().size + 4 * @packed.rows
 
-  header = @packed.header(is_classifier: true)
+  header = @packed.header(:classifier_2)
   out = @packed.save(header, @biases)
   proof held_table_loads(header, out, @packed)
   out
 }
 
 fn Packed.save(self, header: Header, biases: [i32]) -> List<u8> {
-  proved require header == @header(header.is_classifier),
+  proved require header == @header(header.format),
+    header.format.version == 2,
     biases.size * bias_size == header.biases_size()
   claim never panics
   claim terminates
@@ -97,7 +87,7 @@ fn Packed.save(self, header: Header, biases: [i32]) -> List<u8> {
   rows_start = header.rows_start()
   rows_end = rows_start + @rows * row_size(@columns.ceil_div(group_size))
   end = rows_end + header.biases_size()
-  var out = List.filled(end + header.version.checksum_size, u8(0))
+  var out = List.filled(end + header.format.checksum_size, u8(0))
   write_header(header, edit out[..header_size])
   if header.is_reordered {
     out[header_size..rows_start].copy_from(order_bytes(@column_order(), header.bits_per_column()))
@@ -118,11 +108,11 @@ fn Packed.save(self, header: Header, biases: [i32]) -> List<u8> {
 }
 
 fn write_header(header: Header, edit bytes: [u8]) {
-  proved require header.version is :two, bytes.size == header_size
+  proved require header.format.version == 2, bytes.size == header_size
   claim read_header(bytes) == header
 
-  bytes[..4].copy_from(if header.is_classifier { classifier_magic } else { table_magic })
-  bytes[4] = 2
+  bytes[..4].copy_from(header.format.magic)
+  bytes[4] = header.format.version
 
   // The counts are inverted so that version 1 finds them impossible. Otherwise damage to the
   // version's byte could get a table loaded without a look at its checksum.
@@ -234,11 +224,13 @@ pub fn Packed.from_bytes(bytes: [u8]) -> Packed fails Problem {
 
   // It accepts exactly the bytes that hold a table, and returns that table.
   claim succeeds
-    == (read_header(bytes) returns found and not found.is_classifier and found.has_table(bytes))
+    == (read_header(bytes) returns found
+      and found.format is not :classifier_2
+      and found.has_table(bytes))
   claim if succeeds { read_header(bytes).holds(bytes, result) }
 
   header = read_header(bytes)
-  if header.is_classifier { fail :is_a_classifier }
+  if header.format is :classifier_2 { fail :is_a_classifier }
   read_table(bytes, header)
 }
 
@@ -252,12 +244,8 @@ pub fn Classifier.from_bytes(bytes: [u8]) -> Classifier fails Problem {
 
   header = read_header(bytes)
   packed = read_table(bytes, header)
-  start = bytes.size - header.version.checksum_size - header.biases_size()
-  biases = List.filled_by(header.rows, row => {
-    if header.is_classifier { i32.wrap(bytes.load_le32(start + row * bias_size)) } else { 0 }
-  })
-
-  Classifier { packed, biases }
+  end = bytes.size - header.format.checksum_size
+  Classifier { packed, biases: read_biases(bytes[end - header.biases_size()..end], header.rows) }
 }
 
 fn read_table(bytes: [u8], header: Header) -> Packed fails Problem {
@@ -267,12 +255,12 @@ fn read_table(bytes: [u8], header: Header) -> Packed fails Problem {
   claim if succeeds { header.holds(bytes, result) }
 
   // The size is checked before anything is allocated, so a false header can't fill the memory.
-  Header { version, rows, columns, is_reordered, .. } = header
+  Header { format, rows, columns, is_reordered } = header
   groups = columns.ceil_div(group_size)
-  end = bytes.size - version.checksum_size
+  end = bytes.size - format.checksum_size
   (rows_start, rows_end) = (header.rows_start(), end - header.biases_size())
   if rows.checked_mul(row_size(groups)) != rows_end - rows_start { fail :damaged(:wrong_size) }
-  if version is :two and bytes.load_le32(end) != crc32(0, bytes[..end]) {
+  if format.checksum_size > 0 and bytes.load_le32(end) != crc32(0, bytes[..end]) {
     fail :damaged(:bad_checksum)
   }
 
@@ -286,25 +274,27 @@ fn read_table(bytes: [u8], header: Header) -> Packed fails Problem {
 }
 
 fn read_header(bytes: [u8]) -> Header fails Problem {
-  is_classifier = bytes.starts_with(classifier_magic)
-  if not is_classifier and not bytes.starts_with(table_magic) { fail :not_a_packed_table }
-  number = bytes.get(4) else fail :damaged(:wrong_size)
-  version: Version = match number {
-    1 if not is_classifier => :one
-    2 => :two
-    else => fail :unknown_version(number)
-  }
-
+  format = read_format(bytes)
   if bytes.size < header_size { fail :damaged(:wrong_size) }
-  rows = read_count(bytes.load_be64(5), version)
-  columns = read_count(bytes.load_be64(13), version)
+  rows = read_count(bytes.load_be64(5), format)
+  columns = read_count(bytes.load_be64(13), format)
   if rows == 0 or columns == 0 { fail :empty_table }
   if bytes[21] > 1 { fail :damaged(:bad_order) }
-  Header { is_classifier, version, rows, columns, is_reordered: bytes[21] == 1 }
+  Header { format, rows, columns, is_reordered: bytes[21] == 1 }
 }
 
-fn read_count(word: u64, version: Version) -> Size fails Problem {
-  Size.of(if version is :one { word } else { ~word }) else fail :damaged(:wrong_size)
+fn read_format(bytes: [u8]) -> Format fails Problem {
+  if not Format.all.any(format => bytes.starts_with(format.magic)) { fail :not_a_packed_table }
+  version = bytes.get(4) else fail :damaged(:wrong_size)
+  for format in Format.all {
+    if bytes.starts_with(format.magic) and format.version == version { return format }
+  }
+
+  fail :unknown_version(version)
+}
+
+fn read_count(word: u64, format: Format) -> Size fails Problem {
+  Size.of(if format.version == 1 { word } else { ~word }) else fail :damaged(:wrong_size)
 }
 
 fn read_order(bytes: [u8], header: Header) -> Order fails Problem {
@@ -317,9 +307,12 @@ fn read_order(bytes: [u8], header: Header) -> Order fails Problem {
   claim if succeeds { result.listed() == header.saved_order(bytes) }
 
   width = header.bits_per_column()
-  listed = List.filled_by(header.columns, place => match header.version {
-    :one => read_big_endian(bytes.chunk(place, width / 8))
-    :two => read_bits(bytes, place * width, width)
+  listed = List.filled_by(header.columns, place => {
+    if header.format.version == 1 {
+      read_big_endian(bytes.chunk(place, width / 8))
+    } else {
+      read_bits(bytes, place * width, width)
+    }
   })
 
   prove listed == header.saved_order(bytes)
@@ -423,6 +416,17 @@ simd fn read_row(bytes: [u8], columns: Size, edit pairs: RowPairs) fails Problem
   if not is_possible { fail :damaged(:bad_position) }
 }
 
+// A table has no bytes here, so its biases stay zero.
+fn read_biases(bytes: [u8], rows: Size) -> List<i32> {
+  proved require bytes.size % bias_size == 0, bytes.size <= rows * bias_size, rows <= 1 << 48
+  claim never panics
+  claim result.size == rows, every row, bias in result { bias == saved_bias(bytes, row) }
+
+  var biases = List.filled(rows, i32(0))
+  for row in 0..bytes.size / bias_size { biases[row] = i32.wrap(bytes.load_le32(row * bias_size)) }
+  biases
+}
+
 // A saved table never loads with one byte changed, wherever that is.
 pub proof fn changed_byte_is_refused(packed: Packed, at: Int, byte: u8) {
   spec saved = packed.to_bytes()
@@ -432,7 +436,7 @@ pub proof fn changed_byte_is_refused(packed: Packed, at: Int, byte: u8) {
   claim Packed.from_bytes(saved.with_item_at(at, byte)) fails
   claim Classifier.from_bytes(saved.with_item_at(at, byte)) fails
 
-  change_shows(packed.header(), saved, at, byte)
+  change_shows(packed.header(:table_2), saved, at, byte)
 }
 
 // Nor does it with bytes missing from its end, or added there.
@@ -444,7 +448,7 @@ pub proof fn changed_size_is_refused(packed: Packed, bytes: [u8]) {
   claim Packed.from_bytes(bytes) fails
   claim Classifier.from_bytes(bytes) fails
 
-  size_shows(packed.header(), saved, bytes)
+  size_shows(packed.header(:table_2), saved, bytes)
 }
 
 // The same two hold of a saved classifier.
@@ -456,7 +460,7 @@ pub proof fn changed_classifier_is_refused(classifier: Classifier, at: Int, byte
   claim Packed.from_bytes(saved.with_item_at(at, byte)) fails
   claim Classifier.from_bytes(saved.with_item_at(at, byte)) fails
 
-  change_shows(classifier.packed.header(is_classifier: true), saved, at, byte)
+  change_shows(classifier.packed.header(:classifier_2), saved, at, byte)
 }
 
 pub proof fn resized_classifier_is_refused(classifier: Classifier, bytes: [u8]) {
@@ -467,7 +471,7 @@ pub proof fn resized_classifier_is_refused(classifier: Classifier, bytes: [u8]) 
   claim Packed.from_bytes(bytes) fails
   claim Classifier.from_bytes(bytes) fails
 
-  size_shows(classifier.packed.header(is_classifier: true), saved, bytes)
+  size_shows(classifier.packed.header(:classifier_2), saved, bytes)
 }
 
 // Whatever loads as a table also loads as a classifier, with zero biases.

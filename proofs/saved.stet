@@ -6,13 +6,14 @@ spec fn Header.size(self) -> Int {
   @rows_start()
     + @rows * row_size(@columns.ceil_div(group_size))
     + @biases_size()
-    + @version.checksum_size
+    + @format.checksum_size
 }
 
 // Whether the bytes are as many as the header says, and have the right checksum if they need one.
 spec fn Header.is_intact(self, bytes: [u8]) -> Bool {
   end = bytes.size - 4
-  bytes.size == @size() and (@version is :one or bytes.load_le32(end) == crc32_of(0, bytes[..end]))
+  bytes.size == @size()
+    and (@format is :table_1 or bytes.load_le32(end) == crc32_of(0, bytes[..end]))
 }
 
 // The survivors in a saved row, and zeros for the groups that fill up its last slice.
@@ -59,9 +60,10 @@ spec fn Header.saved_order(self, bytes: [u8]) -> [Int] {
 spec fn Header.saved_column(self, bytes: [u8], place: Int) -> Int {
   width = @bits_per_column()
   if not @is_reordered { return place }
-  match @version {
-    :one => big_endian(bytes.slice(place * (width / 8), (place + 1) * (width / 8)) else [])
-    :two => low_bits.number_at(bytes, place * width, width)
+  if @format is :table_1 {
+    big_endian(bytes.slice(place * (width / 8), (place + 1) * (width / 8)) else [])
+  } else {
+    low_bits.number_at(bytes, place * width, width)
   }
 }
 
@@ -70,11 +72,11 @@ spec fn Header.order_part(self, bytes: [u8]) -> [u8] {
 }
 
 spec fn Header.rows_part(self, bytes: [u8]) -> [u8] {
-  bytes.slice(@rows_start(), bytes.size - @version.checksum_size - @biases_size()) else []
+  bytes.slice(@rows_start(), bytes.size - @format.checksum_size - @biases_size()) else []
 }
 
 spec fn Header.biases_part(self, bytes: [u8]) -> [u8] {
-  end = bytes.size - @version.checksum_size
+  end = bytes.size - @format.checksum_size
   bytes.slice(end - @biases_size(), end) else []
 }
 
@@ -118,7 +120,7 @@ proof fn header_is_first(bytes: [u8]) {
 proof fn classifier_shrinks(header: Header) {
   spec size = row_size(header.columns.ceil_div(group_size))
 
-  require header.version is :two, not header.is_classifier
+  require header.format is :table_2
 
   claim if header.rows >= 4 and 64 <= header.columns <= 2048 {
     header.size() < header.rows * header.columns
@@ -162,7 +164,7 @@ proof fn change_shows(header: Header, saved: [u8], at: Int, byte: u8) {
 
   require saved.size <= 1 << 48,
     read_header(saved) == header,
-    header.version is :two,
+    header.format.version == 2,
     header.is_intact(saved)
   require 0 <= at < saved.size, byte != saved[at]
 
