@@ -26,11 +26,24 @@ fn Header.order_size(self) -> Int {
   if @is_reordered { (@columns * @bits_per_column()).ceil_div(8) } else { 0 }
 }
 
-fn Header.rows_start(self) -> Int { header_size + @order_size() }
-
-fn Header.biases_size(self) -> Int { @rows * @format.bias_bytes_per_row }
-
 fn row_size(groups: Size) -> Int { 2 * groups + groups.ceil_div(2) }
+
+// Where each section after the order begins, and where the bytes end. The order follows the header.
+// A section that these bytes don't have is empty.
+data Sections { rows: Int, biases: Int, checksum: Int, end: Int }
+
+fn Header.sections(self) -> Sections {
+  rows = header_size + @order_size()
+  biases = rows + @rows * row_size(@columns.ceil_div(group_size))
+  checksum = biases + @rows * @format.bias_bytes_per_row
+  Sections { rows, biases, checksum, end: checksum + @format.checksum_size }
+}
+
+// A false header may have counts so large that working out its sections would overflow.
+fn Header.has_size(self, size: Size) -> Bool {
+  rows_size = @rows.checked_mul(row_size(@columns.ceil_div(group_size))) else return false
+  rows_size <= size and @sections().end == size
+}
 
 fn Packed.header(self, format: Format) -> Header {
   Header { format, rows: @rows, columns: @columns, is_reordered: @order is not :unchanged(_) }
@@ -52,7 +65,10 @@ pub fn Packed.to_bytes(self) -> List<u8> {
   // No table takes more than four bytes over its size in version 1.
   claim result.size <= @header(:table_1).size() + 4
 
-  out = @save(@header(:table_2), [])
+  var out = @unsealed_bytes(:table_2)
+  spec unsealed = out
+  seal(edit out)
+  proof sealed_bytes_hold(@header(:table_2), unsealed, out, self)
   proof classifier_shrinks(@header(:table_2))
   proof held_table_loads(@header(:table_2), out, self)
   out
@@ -71,40 +87,49 @@ pub fn Classifier.to_bytes(self) -> List<u8> {
   claim result.size == @packed.to_bytes().size + 4 * @packed.rows
 
   header = @packed.header(:classifier_2)
-  out = @packed.save(header, @biases)
+  var out = @packed.unsealed_bytes(header.format)
+  spec unsealed = out
+  sections = header.sections()
+  write_biases(@biases, edit out[sections.biases..sections.checksum])
+  spec saved_biases = header.biases_part(out)
+  seal(edit out)
+  proof sealed_bytes_hold(header, unsealed, out, @packed)
+  prove header.biases_part(out) == saved_biases
+  prove header.has_biases(out, @biases)
   proof held_table_loads(header, out, @packed)
   out
 }
 
-fn Packed.save(self, header: Header, biases: [i32]) -> List<u8> {
-  proved require header == @header(header.format),
-    header.format.version == 2,
-    biases.size * bias_size == header.biases_size()
+// Writes the header, the order and the rows, and leaves room for any biases and the checksum.
+fn Packed.unsealed_bytes(self, format: Format) -> List<u8> {
+  proved require format.version == 2
   claim never panics
   claim terminates
-  claim read_header(result) == header, header.holds(result, self), header.has_biases(result, biases)
+  claim @header(format).is_laid_out(result, self)
 
-  rows_start = header.rows_start()
-  rows_end = rows_start + @rows * row_size(@columns.ceil_div(group_size))
-  end = rows_end + header.biases_size()
-  var out = List.filled(end + header.format.checksum_size, u8(0))
+  header = @header(format)
+  sections = header.sections()
+  var out = List.filled(sections.end, u8(0))
   write_header(header, edit out[..header_size])
   if header.is_reordered {
-    out[header_size..rows_start].copy_from(order_bytes(@column_order(), header.bits_per_column()))
+    order = order_bytes(@column_order(), header.bits_per_column())
+    out[header_size..sections.rows].copy_from(order)
   }
 
-  @write_rows(edit out[rows_start..rows_end])
-  write_biases(biases, edit out[rows_end..end])
-  spec before = out
-  out.store_le32(end, crc32(0, out[..end]))
-  prove out[..end] == before[..end]
-  prove header.is_intact(out)
-  prove header.rows_part(out) == before[rows_start..rows_end]
-  prove header.biases_part(out) == before[rows_end..end]
-  prove header.order_part(out) == before[header_size..rows_start]
+  @write_rows(edit out[sections.rows..sections.biases])
   prove @order.listed() == header.saved_order(header.order_part(out))
-  proof header_is_first(out)
   out
+}
+
+// Fills in the last four bytes with the checksum of the rest.
+fn seal(edit bytes: [u8]) {
+  spec end = bytes.size - 4
+
+  proved require bytes.size >= 4
+  claim bytes[..end] == (old bytes)[..end], bytes.load_le32(end) == crc32_of(0, bytes[..end])
+
+  at = bytes.size - 4
+  bytes.store_le32(at, crc32(0, bytes[..at]))
 }
 
 fn write_header(header: Header, edit bytes: [u8]) {
@@ -244,8 +269,8 @@ pub fn Classifier.from_bytes(bytes: [u8]) -> Classifier fails Problem {
 
   header = read_header(bytes)
   packed = read_table(bytes, header)
-  end = bytes.size - header.format.checksum_size
-  Classifier { packed, biases: read_biases(bytes[end - header.biases_size()..end], header.rows) }
+  sections = header.sections()
+  Classifier { packed, biases: read_biases(bytes[sections.biases..sections.checksum], header.rows) }
 }
 
 fn read_table(bytes: [u8], header: Header) -> Packed fails Problem {
@@ -255,22 +280,23 @@ fn read_table(bytes: [u8], header: Header) -> Packed fails Problem {
   claim if succeeds { header.holds(bytes, result) }
 
   // The size is checked before anything is allocated, so a false header can't fill the memory.
+  if not header.has_size(bytes.size) { fail :damaged(:wrong_size) }
+
   Header { format, rows, columns, is_reordered } = header
-  groups = columns.ceil_div(group_size)
-  end = bytes.size - format.checksum_size
-  (rows_start, rows_end) = (header.rows_start(), end - header.biases_size())
-  if rows.checked_mul(row_size(groups)) != rows_end - rows_start { fail :damaged(:wrong_size) }
-  if format.checksum_size > 0 and bytes.load_le32(end) != crc32(0, bytes[..end]) {
+  sections = header.sections()
+  if format.checksum_size > 0
+      and bytes.load_le32(sections.checksum) != crc32(0, bytes[..sections.checksum]) {
     fail :damaged(:bad_checksum)
   }
 
   order: Order = if is_reordered {
-    read_order(bytes[header_size..rows_start], header)
+    read_order(bytes[header_size..sections.rows], header)
   } else {
     :unchanged(columns)
   }
 
-  Packed { rows, columns, order, tiles: read_rows(bytes[rows_start..rows_end], rows, columns) }
+  tiles = read_rows(bytes[sections.rows..sections.biases], rows, columns)
+  Packed { rows, columns, order, tiles }
 }
 
 fn read_header(bytes: [u8]) -> Header fails Problem {

@@ -1,6 +1,11 @@
 // What saved bytes mean, and why the table that they load is the one that was saved.
 part of packed
 
+// The proofs work out where the sections lie for themselves, and don't call `Header.sections`.
+spec fn Header.rows_start(self) -> Int { header_size + @order_size() }
+
+spec fn Header.biases_size(self) -> Int { @rows * @format.bias_bytes_per_row }
+
 // The size of the bytes that a header belongs to.
 spec fn Header.size(self) -> Int {
   @rows_start()
@@ -98,13 +103,24 @@ spec fn Header.has_table(self, bytes: [u8]) -> Bool {
 
 // Whether bytes with this header hold this table.
 spec fn Header.holds(self, bytes: [u8], packed: Packed) -> Bool {
-  @is_intact(bytes)
-    and packed.rows == @rows
+  @is_intact(bytes) and @has_order_and_rows(bytes, packed)
+}
+
+spec fn Header.has_order_and_rows(self, bytes: [u8], packed: Packed) -> Bool {
+  packed.rows == @rows
     and packed.columns == @columns
     and packed.order.listed() == @saved_order(@order_part(bytes))
     and every row in 0..@rows {
       packed.tiles.pairs(row) == saved_row(@rows_part(bytes), @columns, row)
     }
+}
+
+// Whether they have this header and this table, whatever their biases and checksum are.
+spec fn Header.is_laid_out(self, bytes: [u8], packed: Packed) -> Bool {
+  bytes.size == @size()
+    and read_header(bytes[..header_size]) returns found
+    and found == self
+    and @has_order_and_rows(bytes, packed)
 }
 
 // Whether the groups past a row's end are zeros.
@@ -115,6 +131,21 @@ spec fn is_padded(pairs: RowPairs, columns: Size) -> Bool {
 proof fn header_is_first(bytes: [u8]) {
   require header_size <= bytes.size <= 1 << 48
   claim if read_header(bytes[..header_size]) returns header { read_header(bytes) == header }
+}
+
+// Filling in the biases and the checksum leaves the table where it was.
+proof fn sealed_bytes_hold(header: Header, unsealed: [u8], sealed: [u8], packed: Packed) {
+  spec table_end = header.size() - header.format.checksum_size - header.biases_size()
+
+  require sealed.size <= 1 << 48, header.is_laid_out(unsealed, packed), header.is_intact(sealed)
+  require sealed[..table_end] == unsealed[..table_end]
+
+  claim read_header(sealed) == header, header.holds(sealed, packed)
+
+  prove sealed[..header_size] == unsealed[..header_size]
+  prove header.order_part(sealed) == header.order_part(unsealed)
+  prove header.rows_part(sealed) == header.rows_part(unsealed)
+  header_is_first(sealed)
 }
 
 proof fn classifier_shrinks(header: Header) {
