@@ -1,8 +1,9 @@
+import ./fixtures { one_row, striped, two_rows, wider_rows, wider_samples }
 import ./model { Rows }
 import ./samples { Mix, Sample, drawn_biases, drawn_rows, table_of }
 
 test "a correction is the mean of what was discarded, with halves away from zero" {
-  dense = table_of([[1, 2, 3, 4]])
+  dense = table_of(one_row)
   found = calibrate(dense, [10], [[1, 0, 0, 0], [0, 1, 0, 0]])
   expect found.report.corrections == [2] and found.classifier.biases == [12]
   expect found.report.comparison.largest_errors == [1]
@@ -16,7 +17,7 @@ test "a correction is the mean of what was discarded, with halves away from zero
 }
 
 test "a corrected bias stops at the nearer end of 32 bits" {
-  dense = table_of([[1, 2, 3, 4]])
+  dense = table_of(one_row)
   stopped = calibrate(dense, [2_147_483_646], [[1, 1, 0, 0]])
   expect stopped.classifier.biases == [2_147_483_647] and stopped.report.corrections == [1]
   expect stopped.report.comparison.largest_errors == [2]
@@ -28,8 +29,6 @@ test "a corrected bias stops at the nearer end of 32 bits" {
   expect calibrate(dense, [-2_147_483_647], [[-1, 0, 0, 0]]).report.corrections == [-1]
   expect calibrate(dense, [-2_147_483_648], [[-1, 0, 0, 0]]).report.corrections == [0]
 }
-
-const two_rows: Rows = [[5, 5, 4, 4], [7, 7, 0, 0]]
 
 test "corrections win if they change fewer samples" {
   samples: Rows = [[1, 1, 1, 1], [2, 2, 1, 1], [4, 4, 1, 1], [1, 1, 2, 2]]
@@ -59,14 +58,6 @@ test "plain pruning wins if corrections would change more samples" {
   expect report.comparison == Comparison { input_count: 4, changed: [3], largest_errors: [48, 0] }
 }
 
-const wider_rows: Rows = [[4, 2, 3, 1, 9, 9, 6, 8], [0, 8, 4, 8, 8, 6, 5, 3]]
-
-const wider_samples: Rows = [
-  [1, 0, 2, 2, 0, 2, 0, 2],
-  [0, 1, 3, 0, 1, 1, 3, 0],
-  [3, 2, 2, 3, 2, 0, 1, 3],
-]
-
 test "fewer swaps win if they change fewer samples" {
   dense = table_of(wider_rows)
   Calibration { classifier, report } = calibrate(dense, [0, 0], wider_samples)
@@ -86,12 +77,8 @@ test "calibrating keeps to a limit on swaps" {
   expect report.plain_swap_count == 0
 }
 
-fn striped_table() -> Table {
-  Table.new(4, 1024, List.filled_by(4096, at => i8(if at % 8 < 4 { 100 } else { 1 })))
-}
-
 test "a tie goes to a corrected candidate with the most swaps" {
-  dense = striped_table()
+  dense = striped(4, 1024)
   ones = List.filled(1024, i8(1))
   Calibration { classifier, report } = calibrate(dense, [0, 5, 5, -5], [ones])
   expect report.pruning.swaps.size == 256 and report.corrections == [512; 4]
@@ -162,7 +149,7 @@ test "an allowance works together with a limit on swaps" {
 }
 
 test "an allowance of 0 gives up the swaps on a tie" {
-  (dense, ones) = (striped_table(), List.filled(1024, i8(1)))
+  (dense, ones) = (striped(4, 1024), List.filled(1024, i8(1)))
   Calibration { classifier, report } = calibrate(dense, [0, 5, 5, -5], [ones], allowance: 0)
   expect report.pruning.swaps.is_empty() and report.corrections == [25_856; 4]
   expect report.without_allowance == UsualWinner { swap_count: 256, changed_count: 0 }
@@ -200,7 +187,7 @@ test "a candidate with a row that's switched off competes like any other" {
 }
 
 test "an allowance gives up the swaps even if the biases then stop short" {
-  (dense, ones) = (striped_table(), List.filled(1024, i8(1)))
+  (dense, ones) = (striped(4, 1024), List.filled(1024, i8(1)))
   usual = calibrate(dense, [2_147_483_000; 4], [ones]).report
   expect usual.pruning.swaps.size == 256 and usual.corrections == [512; 4]
   expect "{usual}".lines().size == 6
@@ -444,7 +431,7 @@ test "calibrating blames missing samples first, and then the biases" {
 
 test "a row that's switched off still takes a positive correction" {
   Calibration { classifier, report } =
-    calibrate(table_of([[1, 2, 3, 4]]), [-2_147_483_648], [[1, 1, 0, 0]])
+    calibrate(table_of(one_row), [-2_147_483_648], [[1, 1, 0, 0]])
   expect report.corrections == [3] and classifier.biases == [-2_147_483_645]
   expect report.comparison.largest_errors == [0]
 }

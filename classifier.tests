@@ -1,13 +1,10 @@
+import ./fixtures { classifier_of, one_row, small_input, small_order, small_rows, two_rows }
 import ./model
 import ./samples { Mix, Sample, drawn_biases, drawn_input, drawn_rows, table_of }
 import ./twooffour { prune }
 
-fn classifier_of(rows: model.Rows, take biases: List<i32>) -> Classifier {
-  Classifier.new(prune(table_of(rows)).packed, biases)
-}
-
 test "a classifier gives back its table and its biases, and needs one for each row" {
-  packed = prune(table_of([[5, 5, 4, 4], [7, 7, 0, 0]])).packed
+  packed = prune(table_of(two_rows)).packed
   classifier = Classifier.new(packed, [0, 1])
   expect classifier.packed == packed and classifier.biases == [0, 1]
   expect Classifier.new(packed, [0]) fails :wrong_bias_count(2, 1)
@@ -26,7 +23,7 @@ test "a score may pass 32 bits" {
 }
 
 test "scores_into overwrites its output, unless a size is wrong" {
-  classifier = classifier_of([[5, 5, 4, 4], [7, 7, 0, 0]], [0, 1])
+  classifier = classifier_of(two_rows, [0, 1])
   var output = [55, 66], too_long = [1, 2, 3]
   expect classifier.scores([1, 1, 1]) fails :wrong_input_size(4, 3)
   expect classifier.scores_into([1, 1, 1], edit output) fails :wrong_input_size(4, 3)
@@ -64,15 +61,13 @@ test "a tie goes to the first row, in whichever batches they are" {
 }
 
 test "a bias can make a tie" {
-  rows: model.Rows = [[9, -8, 7, 1, 0, 2, 0, 3], [-128, 127, 90, 0, 4, 0, 0, 5]]
-  input: List<i8> = [1, 2, 3, 4, 5, 6, 7, 8]
-  expect classifier_of(rows, [397, 0]).decide(input) == 1
-  expect classifier_of(rows, [398, 0]).scores(input) == [436, 436]
-  expect classifier_of(rows, [398, 0]).decide(input) == 0
+  expect classifier_of(small_rows, [397, 0]).decide(small_input) == 1
+  expect classifier_of(small_rows, [398, 0]).scores(small_input) == [436, 436]
+  expect classifier_of(small_rows, [398, 0]).decide(small_input) == 0
 }
 
 test "deciding refuses an input of the wrong size" {
-  classifier = classifier_of([[5, 5, 4, 4], [7, 7, 0, 0]], [0, 1])
+  classifier = classifier_of(two_rows, [0, 1])
   expect classifier.decide([1, 1, 1, 1, 1]) fails :wrong_input_size(4, 5)
   expect classifier.decide([]) fails :wrong_input_size(4, 0)
 }
@@ -99,17 +94,16 @@ const saved_sample: List<u8> = [
 ]
 
 test "a classifier's saved format is the documented one" {
-  classifier = classifier_of([[1, 2, 3, 4]], [-2])
+  classifier = classifier_of(one_row, [-2])
   expect classifier.to_bytes() == saved_sample
   expect Classifier.from_bytes(saved_sample) == classifier
 }
 
 test "a saved table of either version loads with zero biases" {
-  rows: model.Rows = [[9, -8, 7, 1, 0, 2, 0, 3], [-128, 127, 90, 0, 4, 0, 0, 5]]
-  loaded = Classifier.from_bytes(model.saved(rows, [4, 1, 2, 3, 0, 5, 6, 7], each(1, 2)))
-  expect loaded == classifier_of(rows, [0, 0])
-  expect loaded.scores([1, 2, 3, 4, 5, 6, 7, 8]) == [38, 436]
-  expect loaded.decide([1, 2, 3, 4, 5, 6, 7, 8]) == 1
+  loaded = Classifier.from_bytes(model.saved(small_rows, small_order, each(1, 2)))
+  expect loaded == classifier_of(small_rows, [0, 0])
+  expect loaded.scores(small_input) == [38, 436]
+  expect loaded.decide(small_input) == 1
 }
 
 fn loads_as_neither(bytes: [u8]) -> Bool {
@@ -168,7 +162,7 @@ test "both loaders refuse a classifier alike if its header is cut short" {
 }
 
 test "scores_into blames the input first, if both sizes are wrong" {
-  classifier = classifier_of([[5, 5, 4, 4], [7, 7, 0, 0]], [0, 1])
+  classifier = classifier_of(two_rows, [0, 1])
   var output = [0, 0, 0]
   expect classifier.scores_into([1, 1, 1], edit output) fails :wrong_input_size(4, 3)
 }

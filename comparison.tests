@@ -1,22 +1,16 @@
+import ./fixtures { classifier_of, one_row, two_rows, wider_rows }
 import ./model
 import ./samples { Sample, table_of }
-import ./twooffour { prune }
-
-const two_rows: model.Rows = [[5, 5, 4, 4], [7, 7, 0, 0]]
-
-fn pruned_with(rows: model.Rows, take biases: List<i32>) -> Classifier {
-  Classifier.new(prune(table_of(rows)).packed, biases)
-}
 
 test "a comparison lists the changed inputs, and each row's largest error" {
-  found =
-    pruned_with(two_rows, [10, 1]).compare(table_of(two_rows), [0, 1], [[9, 9, 6, 6], [0, 0, 1, 1]])
+  found = classifier_of(two_rows, [10, 1])
+    .compare(table_of(two_rows), [0, 1], [[9, 9, 6, 6], [0, 0, 1, 1]])
   expect found == Comparison { input_count: 2, changed: [0], largest_errors: [38, 0] }
 }
 
 test "a comparison is the model's" (sample: Sample) {
   (rows, biases, inputs) = (sample.rows(), sample.biases(), sample.inputs())
-  classifier = pruned_with(rows, biases.reversed())
+  classifier = classifier_of(rows, biases.reversed())
   pruned = model.Layer {
     rows: model.prune(rows, classifier.packed.column_order()),
     biases: biases.reversed(),
@@ -29,16 +23,16 @@ test "a comparison is the model's" (sample: Sample) {
 
 test "an error may pass 32 bits" {
   rows: model.Rows = [[1, 0, 0, 0]]
-  found =
-    pruned_with(rows, [i32.max_value()]).compare(table_of(rows), [i32.min_value()], [[1, 1, 1, 1]])
+  found = classifier_of(rows, [i32.max_value()])
+    .compare(table_of(rows), [i32.min_value()], [[1, 1, 1, 1]])
   expect found.largest_errors == [4_294_967_295]
 }
 
 test "a comparison refuses whatever has the wrong size" {
-  (classifier, dense) = (pruned_with(two_rows, [0, 1]), table_of(two_rows))
-  wider = table_of([[4, 2, 3, 1, 9, 9, 6, 8], [0, 8, 4, 8, 8, 6, 5, 3]])
+  (classifier, dense) = (classifier_of(two_rows, [0, 1]), table_of(two_rows))
+  wider = table_of(wider_rows)
   expect classifier.compare(wider, [0, 0], [[1, 1, 1, 1]]) fails :different_shapes(2, 4, 2, 8)
-  expect classifier.compare(table_of([[1, 2, 3, 4]]), [0], [[1, 1, 1, 1]]) fails :different_shapes(
+  expect classifier.compare(table_of(one_row), [0], [[1, 1, 1, 1]]) fails :different_shapes(
     2,
     4,
     1,
@@ -51,6 +45,6 @@ test "a comparison refuses whatever has the wrong size" {
 
 test "an input that's given twice counts twice" {
   inputs: model.Rows = [[9, 9, 6, 6], [0, 0, 1, 1], [9, 9, 6, 6]]
-  expect pruned_with(two_rows, [10, 1]).compare(table_of(two_rows), [0, 1], inputs)
+  expect classifier_of(two_rows, [10, 1]).compare(table_of(two_rows), [0, 1], inputs)
     == Comparison { input_count: 3, changed: [0, 2], largest_errors: [38, 0] }
 }

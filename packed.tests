@@ -1,25 +1,7 @@
 import random
+import ./fixtures { one_row, packed_as_given, packed_in, small_table }
 import ./model
-import ./samples { Sample, drawn_input, drawn_rows, table_of }
-
-fn shuffled(size: Size, seed: u32) -> List<Int> {
-  var columns = List.filled_by(size, place => place), rng = random.new(seed)
-  rng.shuffle(edit columns)
-  columns
-}
-
-// Each check is made both with the columns left alone and with them shuffled.
-fn orders_to_try(size: Size) -> List<List<Int>> {
-  [List.filled_by(size, place => place), shuffled(size, u32(size))]
-}
-
-fn packed_in(rows: model.Rows, columns: [Int]) -> Packed {
-  require rows.size >= 1, columns.size == rows[0].size
-
-  pack(table_of(rows), Order.of(columns) else panic("not an order"))
-}
-
-fn packed_as_given(rows: model.Rows) -> Packed { pack(table_of(rows), :unchanged(rows[0].size)) }
+import ./samples { Sample, drawn_input, drawn_rows, orders_to_try, shuffled, table_of }
 
 fn expect_same_survivors(rows: model.Rows) {
   for columns in orders_to_try(rows[0].size) {
@@ -254,11 +236,6 @@ test "whatever is accepted with one byte miswritten still multiplies exactly" {
   }
 }
 
-// The README's table, in the order that pruning gives it.
-fn small_table() -> Packed {
-  packed_in([[9, -8, 7, 1, 0, 2, 0, 3], [-128, 127, 90, 0, 4, 0, 0, 5]], [4, 1, 2, 3, 0, 5, 6, 7])
-}
-
 test "a saved weight that flips from 3 to 131 is refused" {
   var saved = small_table().to_bytes()
   saved[saved.find_bytes([9, 7, 3]).map(at => at + 2) else panic("3 is saved after 9 and 7")] = 131
@@ -326,18 +303,18 @@ test "four shuffled rows save in fewer bytes than dense ones" (width: Classifier
 }
 
 test "spare bits are ignored, and are saved again as zeros" {
-  one_row = packed_as_given([[1, 2, 3, 4]]).to_bytes()
-  expect one_row.size == 29
+  unordered = packed_as_given(one_row).to_bytes()
+  expect unordered.size == 29
 
   (saved, at, written, with_spare_bits) =
-    each((one_row, 24, 0x0e, 0xfe), (version_2_sample, 23, 0x06, 0x86))
+    each((unordered, 24, 0x0e, 0xfe), (version_2_sample, 23, 0x06, 0x86))
   expect saved[at] == written
   loaded = load_with(saved, at, u8(with_spare_bits))
   expect loaded == Packed.from_bytes(saved) and loaded.to_bytes() == saved
 }
 
 test "a saved order that moves nothing loads as no order at all" {
-  packed = packed_as_given([[1, 2, 3, 4]])
+  packed = packed_as_given(one_row)
   saved = packed.to_bytes()
   with_order = model.with_checksum(concat([saved[..21], [1, 0xe4], saved[22..25]]))
   expect saved.size == 29 and with_order.size == 30

@@ -1,4 +1,4 @@
-// Tables and inputs for the tests.
+// Random tables, orders and inputs for the tests.
 import random
 import ./model { Rows }
 import ./table { Table }
@@ -50,6 +50,17 @@ pub fn drawn_biases(height: Size, mix: Mix, seed: u32 = 0) -> List<i32> {
     :extreme => i32(Int(end) - Int(end).sign() * rng.below(100_000))
     :sparse => 0
   })
+}
+
+pub fn shuffled(size: Size, seed: u32) -> List<Int> {
+  var columns = List.filled_by(size, place => place), rng = random.new(seed)
+  rng.shuffle(edit columns)
+  columns
+}
+
+// Each check is made both with the columns left alone and with them shuffled.
+pub fn orders_to_try(size: Size) -> List<List<Int>> {
+  [List.filled_by(size, place => place), shuffled(size, u32(size))]
 }
 
 pub fn table_of(rows: Rows) -> Table {

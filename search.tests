@@ -1,3 +1,4 @@
+import ./fixtures { swaps_as_tuples }
 import ./model
 import ./samples { Mix, Sample, drawn_rows, table_of }
 
@@ -37,18 +38,14 @@ test "no useful swap is left in a table of many blocks" {
   expect model.best_gain(rows, arrangement.columns) == 0
 }
 
-fn listed(arrangement: Arrangement) -> List<(Int, Int, Int)> {
-  arrangement.swaps.map(made => (Int(made.column), Int(made.other_column), Int(made.gain)))
-}
-
 test "the swaps are the plain search's" (height: Few, width: samples.Width, mix: Mix, seed: u32) {
   rows = drawn_rows(height, width, mix, seed)
-  expect listed(arrange(table_of(rows), none)) == model.swaps(rows)
+  expect swaps_as_tuples(arrange(table_of(rows), none).swaps) == model.swaps(rows)
 }
 
 test "the swaps are the plain search's in a table of many blocks" {
   rows = drawn_rows(5, 150, each(Mix.all))
-  expect listed(arrange(table_of(rows), none)) == model.swaps(rows)
+  expect swaps_as_tuples(arrange(table_of(rows), none).swaps) == model.swaps(rows)
 }
 
 test "a table that's scored in strips gets the same swaps" (sample: Sample, strip_height: Few) {

@@ -1,5 +1,6 @@
 // The rules in NOTES.md, checked through the calls that a user makes.
 import codec
+import ./fixtures { small_input, small_order, small_rows, small_table, striped, swaps_as_tuples }
 import ./model { magnitude }
 import ./samples { Mix, Sample, drawn_rows, table_of }
 
@@ -36,18 +37,15 @@ test "reordering never loses more than leaving the columns alone" (sample: Sampl
   expect swapped.report.lost() <= unswapped.report.lost() - swapped.report.swaps.size
 }
 
-fn swaps_of(pruning: Pruning) -> List<(Int, Int, Int)> {
-  pruning.report.swaps.map(made => (Int(made.column), Int(made.other_column), Int(made.gain)))
-}
-
 // The claims only say that no swap is bad, so they'd let `prune` stop too soon.
 test "prune makes the plain search's swaps, up to any limit" {
   rows = drawn_rows(9, 70, each(Mix.all))
   expected = model.swaps(rows)
   expect expected.size > 1
-  expect swaps_of(prune(table_of(rows))) == expected
+  expect swaps_as_tuples(prune(table_of(rows)).report.swaps) == expected
   for limit in 0..=expected.size + 1 {
-    expect swaps_of(prune(table_of(rows), max_swaps: limit)) == expected.first_items(limit)
+    limited = prune(table_of(rows), max_swaps: limit)
+    expect swaps_as_tuples(limited.report.swaps) == expected.first_items(limit)
   }
 }
 
@@ -106,8 +104,7 @@ test "the largest samples are pruned and reported as the model says" {
 }
 
 test "a report prints as a summary" {
-  pruning =
-    prune(table_of([[9, -8, 7, 1, 0, 2, 0, 3], [-128, 127, 90, 0, 4, 0, 0, 5]]), max_swaps: 1)
+  pruning = prune(table_of(small_rows), max_swaps: 1)
   expect pruning.report.lost_by_row == [3, 4]
   expect "{pruning.report}" == """
     Nonzero weights discarded: 3 of 16
@@ -121,16 +118,12 @@ test "a table of zeros loses nothing" {
   expect "{prune(table_of([[0, 0, 0, 0]])).report}".contains("Magnitude lost: 0 of 0 (0.0%)")
 }
 
-fn small_table() -> Packed {
-  prune(table_of([[9, -8, 7, 1, 0, 2, 0, 3], [-128, 127, 90, 0, 4, 0, 0, 5]])).packed
-}
-
 test "the small table is saved in version 2, and loads with its order" {
   saved = small_table().to_bytes()
   expect saved.starts_with("2of4") and saved[4] == 2 and saved.size <= 44
   loaded = Packed.from_bytes(saved)
-  expect loaded.column_order() == [4, 1, 2, 3, 0, 5, 6, 7]
-  expect loaded.multiply([1, 2, 3, 4, 5, 6, 7, 8]) == [38, 436]
+  expect loaded.column_order() == small_order
+  expect loaded.multiply(small_input) == [38, 436]
 }
 
 fn small_table_in_version_1() -> List<u8> {
@@ -147,13 +140,7 @@ test "a table of version 1 loads, and is saved again in version 2" {
 test "version 1 has no checksum, so a changed weight still loads" {
   var saved = small_table_in_version_1()
   saved[33] = 0x83
-  expect Packed.from_bytes(saved).multiply([1, 2, 3, 4, 5, 6, 7, 8]) == [-986, 436]
-}
-
-// Half of the groups have four large weights, and the other half have none.
-fn striped(rows: Size, columns: Size) -> Table {
-  row = List.filled_by(columns, column => i8(if column % 8 < 4 { 100 } else { 1 }))
-  Table.new(rows, columns, row.repeat(rows))
+  expect Packed.from_bytes(saved).multiply(small_input) == [-986, 436]
 }
 
 test "a striped table saves in fewer bytes than the dense one" {
