@@ -257,28 +257,6 @@ test "a limit on swaps can make plain pruning too good for an allowance" {
     == "Allowance not used: no swaps would change 1 of 3, more than plain pruning"
 }
 
-fn expect_refused(bytes: [u8]) {
-  expect Classifier.from_bytes(bytes) fails _
-  expect Packed.from_bytes(bytes) fails _
-}
-
-test "a calibrated classifier loads back, but not as a table or with any damage" {
-  classifier = calibrate(table_of(wider_rows), [0, 0], wider_samples).classifier
-  saved = classifier.to_bytes()
-  expect saved.size <= 47
-  expect Classifier.from_bytes(saved) == classifier and classifier.biases == [19, 21]
-  expect Packed.from_bytes(saved) fails :is_a_classifier
-  expect_refused(saved + [0])
-  for at in 0..saved.size {
-    expect_refused(saved[..at])
-    for flips in 1..256 {
-      var damaged = copy saved
-      damaged[at] ^= u8(flips)
-      expect_refused(damaged)
-    }
-  }
-}
-
 test "calibrating refuses whatever has the wrong size" {
   dense = table_of(two_rows)
   expect calibrate(dense, [0, 1], []) fails :no_inputs

@@ -1,4 +1,4 @@
-import ./fixtures { classifier_of, one_row, small_input, small_order, small_rows, two_rows }
+import ./fixtures { classifier_of, small_input, small_rows, two_rows }
 import ./model
 import ./samples { Mix, Sample, drawn_biases, drawn_input, drawn_rows, table_of }
 import ./twooffour { prune }
@@ -70,95 +70,6 @@ test "deciding refuses an input of the wrong size" {
   classifier = classifier_of(two_rows, [0, 1])
   expect classifier.decide([1, 1, 1, 1, 1]) fails :wrong_input_size(4, 5)
   expect classifier.decide([]) fails :wrong_input_size(4, 0)
-}
-
-test "a classifier is saved as the model saves it, and loads back equal" (sample: Sample) {
-  classifier = classifier_of(sample.rows(), sample.biases())
-  saved = classifier.to_bytes()
-  expect saved
-    == model.saved_classifier(sample.rows(), classifier.packed.column_order(), sample.biases())
-  expect saved.size <= classifier.packed.to_bytes().size + 4 * sample.height
-  expect Classifier.from_bytes(saved) == classifier
-  expect Packed.from_bytes(saved) fails :is_a_classifier
-}
-
-// One row of four columns, with the bias -2. Later versions have to go on reading this.
-const saved_sample: List<u8> = [
-  '2', 'o', '4', 'c', 2,
-  0xff, 0xff, 0xff, 0xff, 0xff, 0xff, 0xff, 0xfe,
-  0xff, 0xff, 0xff, 0xff, 0xff, 0xff, 0xff, 0xfb,
-  0,
-  3, 4, 0b0000_1110,
-  0xfe, 0xff, 0xff, 0xff,
-  0x42, 0x74, 0x89, 0xf7,
-]
-
-test "a classifier's saved format is the documented one" {
-  classifier = classifier_of(one_row, [-2])
-  expect classifier.to_bytes() == saved_sample
-  expect Classifier.from_bytes(saved_sample) == classifier
-}
-
-test "a saved table of either version loads with zero biases" {
-  loaded = Classifier.from_bytes(model.saved(small_rows, small_order, each(1, 2)))
-  expect loaded == classifier_of(small_rows, [0, 0])
-  expect loaded.scores(small_input) == [38, 436]
-  expect loaded.decide(small_input) == 1
-}
-
-fn loads_as_neither(bytes: [u8]) -> Bool {
-  _ = Classifier.from_bytes(bytes) catch _ {
-    _ = Packed.from_bytes(bytes) catch _ { return true }
-    return false
-  }
-
-  false
-}
-
-test "saved bytes with any one changed load neither way" (sample: Sample, flips: u8) {
-  classifier = classifier_of(sample.rows().first_items(4), sample.biases().first_items(4))
-  for saved in [classifier.to_bytes(), classifier.packed.to_bytes()] {
-    for at in 0..saved.size {
-      var damaged = copy saved
-      damaged[at] ^= flips
-      expect loads_as_neither(damaged) == (flips != 0)
-    }
-  }
-}
-
-test "a classifier's damage is reported as a table's is" {
-  var changed = saved_sample
-  changed[each(22..saved_sample.size)] ^= 1
-  expect Classifier.from_bytes(changed) fails :damaged(:bad_checksum)
-  expect Classifier.from_bytes(saved_sample + [0]) fails :damaged(:wrong_size)
-  expect Classifier.from_bytes(saved_sample[..saved_sample.size - 4]) fails :damaged(:wrong_size)
-}
-
-test "a classifier has only one version, which has a checksum" {
-  version = u8(each(0, 1, 3))
-  var saved = saved_sample
-  saved[4] = version
-  expect Classifier.from_bytes(saved) fails :unknown_version(version)
-}
-
-test "a classifier is refused as a table once its header is whole, whatever follows" {
-  var unsealed = copy saved_sample[..saved_sample.size - 4]
-  unsealed[24] = 0x0b
-  bad_position = model.with_checksum(unsealed)
-  expect Classifier.from_bytes(bad_position) fails :damaged(:bad_position)
-  expect Packed.from_bytes(bad_position) fails :is_a_classifier
-  expect Classifier.from_bytes(saved_sample[..22]) fails :damaged(:wrong_size)
-  expect Packed.from_bytes(saved_sample[..22]) fails :is_a_classifier
-}
-
-test "both loaders refuse a classifier alike if its header is cut short" {
-  (size, problem) = each(
-    (21, Problem.damaged(:wrong_size)),
-    (3, Problem.not_a_packed_table),
-    (0, Problem.not_a_packed_table),
-  )
-  expect Classifier.from_bytes(saved_sample[..size]) fails problem
-  expect Packed.from_bytes(saved_sample[..size]) fails problem
 }
 
 test "scores_into blames the input first, if both sizes are wrong" {

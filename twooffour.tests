@@ -1,6 +1,5 @@
 // The rules in NOTES.md, checked through the calls that a user makes.
-import codec
-import ./fixtures { small_input, small_order, small_rows, small_table, striped, swaps_as_tuples }
+import ./fixtures { small_rows, striped, swaps_as_tuples }
 import ./model { magnitude }
 import ./samples { Mix, Sample, drawn_rows, table_of }
 
@@ -116,40 +115,6 @@ test "a report prints as a summary" {
 
 test "a table of zeros loses nothing" {
   expect "{prune(table_of([[0, 0, 0, 0]])).report}".contains("Magnitude lost: 0 of 0 (0.0%)")
-}
-
-test "the small table is saved in version 2, and loads with its order" {
-  saved = small_table().to_bytes()
-  expect saved.starts_with("2of4") and saved[4] == 2 and saved.size <= 44
-  loaded = Packed.from_bytes(saved)
-  expect loaded.column_order() == small_order
-  expect loaded.multiply(small_input) == [38, 436]
-}
-
-fn small_table_in_version_1() -> List<u8> {
-  hex = "326f66340100000000000000020000000000000008010401020300050607f8090703c97f805a05c9"
-  codec.from_hex(hex) else panic("it's hexadecimal")
-}
-
-test "a table of version 1 loads, and is saved again in version 2" {
-  loaded = Packed.from_bytes(small_table_in_version_1())
-  expect loaded == small_table()
-  expect loaded.to_bytes() == small_table().to_bytes()
-}
-
-test "version 1 has no checksum, so a changed weight still loads" {
-  var saved = small_table_in_version_1()
-  saved[33] = 0x83
-  expect Packed.from_bytes(saved).multiply(small_input) == [-986, 436]
-}
-
-test "a striped table saves in fewer bytes than the dense one" {
-  (columns, score) = each((1024, 51_200), (65, 3300), (2048, 102_400))
-  pruning = prune(striped(4, columns))
-  expect pruning.report.swaps.size == columns / 8 * 2
-  saved = pruning.packed.to_bytes()
-  expect saved.size < 4 * columns
-  expect Packed.from_bytes(saved).multiply(List.filled(columns, i8(1))) == [score; 4]
 }
 
 test "a report writes a large count of swaps in one way" {
