@@ -10,7 +10,7 @@
 //
 // Then 64 far - near is 4,096 d3 - d1, which gives d3 if d1 has at most 4,096 possible values. The
 // rows are cut into stretches that are short enough for that, which is usually a few hundred rows.
-part of scores
+part of prices
 
 const radix_bits = 6
 const radix = 1 << radix_bits

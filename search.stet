@@ -4,15 +4,15 @@ part proofs/search
 import ./network { is_order }
 import ./proofs/losses { gains_add_up, loss_is_not_negative, rows_save_all, saved_up_to }
 import ./rules { least_loss, order_after, reduces_loss }
-import ./scores {
-  Offer, Scores, Strip, block_groups, block_width, can_swap, offer_is_real, swap_is_followed,
+import ./prices {
+  Offer, Pricer, Strip, block_groups, block_width, can_swap, offer_is_real, swap_is_followed,
 }
 import ./survivors { group_size }
 import ./table { Table }
 
 // Two of the caller's columns that traded places, and how much less magnitude was lost for it.
 pub data Swap { column: Size, other_column: Size, gain: Gain }
-pub type Gain = scores.Gain
+pub type Gain = prices.Gain
 
 // The column that ended up in each place, and the swaps that put it there.
 pub data Arrangement { columns: List<Int>, swaps: List<Swap> }
@@ -28,14 +28,14 @@ inline fn Times.is_settled_with(self, other: Times) -> Bool {
   @changed_at <= other.settled_at and other.changed_at <= @settled_at
 }
 
-// A table has one strip of scores, unless it has millions of rows. A block's times are the earliest
-// settling and the latest change among its groups.
+// A table has one strip with its pricer, unless it has millions of rows. A block's times are the
+// earliest settling and the latest change among its groups.
 type Search {
   // What the strips were made from, for the proofs.
   table: ProofOnly<Table>,
   strip_height: ProofOnly<Size>,
 
-  strips: List<Scores>,
+  strips: List<Pricer>,
   columns: List<Int>,
   swaps: List<Swap> = [],
   group_times: List<Times>,
@@ -51,7 +51,7 @@ type Search {
 pub fn arrange(
   table: Table,
   max_swaps: Size?,
-  strip_height: Size = scores.max_height,
+  strip_height: Size = prices.max_height,
 ) -> Arrangement {
   require strip_height >= 1
   claim terminates
@@ -67,7 +67,7 @@ pub fn arrange(
   var search = Search {
     table: proof_only(table),
     strip_height: proof_only(strip_height),
-    strips: score_strips(table, strip_height),
+    strips: strip_pricers(table, strip_height),
     columns,
     group_times: List.filled(groups, start),
     block_times: List.filled(groups.ceil_div(block_groups), start),
@@ -106,16 +106,16 @@ pub fn replay(width: Size, swaps: [Swap]) -> Arrangement {
   Arrangement { columns, swaps: copy swaps }
 }
 
-fn score_strips(table: Table, height: Size) -> List<Scores> {
+fn strip_pricers(table: Table, height: Size) -> List<Pricer> {
   require height >= 1
   claim are_strips(result, table, height, range_list(0, table.columns))
 
   count = table.rows.ceil_div(height)
-  var strips = List<Scores>()
+  var strips = List<Pricer>()
   strips.reserve_exact(count)
   for strip in 0..count {
     top = strip * height
-    strips.push(Scores.new(table, top, min(height, table.rows - top)))
+    strips.push(Pricer.new(table, top, min(height, table.rows - top)))
   }
 
   strips
@@ -137,7 +137,7 @@ fn Search.settle(edit self, group: Size, max_swaps: Size?) {
     while @best_offer(group) is some(offer) {
       decreases @room()
 
-      // Every listed block has been scored for the columns as they now stand.
+      // Every listed block has been priced for the columns as they now stand.
       invariant @is_sound(), @table == old @table, @lists_blocks(), @has_tried(group)
       invariant is_within(@swaps, max_swaps), @swaps.size != max_swaps
 

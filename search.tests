@@ -48,7 +48,7 @@ test "the swaps are the plain search's in a table of many blocks" {
   expect swaps_as_tuples(arrange(table_of(rows), none).swaps) == model.swaps(rows)
 }
 
-test "a table that's scored in strips gets the same swaps" (sample: Sample, strip_height: Few) {
+test "a table that's priced in strips gets the same swaps" (sample: Sample, strip_height: Few) {
   table = table_of(sample.rows())
   expect arrange(table, none, strip_height) == arrange(table, none)
 }

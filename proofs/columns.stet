@@ -1,5 +1,5 @@
 // Reads the quads as columns, and shows that they follow the table through each swap.
-part of scores
+part of prices
 
 // One place's magnitudes or caps, with a value for each row.
 type Column = [u8]
@@ -209,10 +209,10 @@ proof fn caps_are_set(before: [Quad], after: [Quad], costs: Lanes) {
   }
 }
 
-// The part of a Scores that only a swap changes.
+// The part of a Pricer that only a swap changes.
 spec data Grid { columns: Int, per_block: Int, quads: List<Quad>, costs: List<Lanes> }
 
-spec fn Scores.grid(self) -> Grid {
+spec fn Pricer.grid(self) -> Grid {
   Grid { columns: @columns, per_block: @quads_per_block, quads: @quads, costs: @costs }
 }
 
@@ -223,7 +223,7 @@ spec fn Grid.has_shape(self) -> Bool {
     and @quads.size == @costs.size * @per_block
 }
 
-spec fn Scores.has_shape(self) -> Bool { @grid().has_shape() and @trials.size == @costs.size }
+spec fn Pricer.has_shape(self) -> Bool { @grid().has_shape() and @trials.size == @costs.size }
 
 spec fn Grid.block(self, block: Int) -> [Quad] {
   opaque
@@ -275,7 +275,7 @@ spec fn Grid.is_valid(self) -> Bool {
   @has_shape() and every block in 0..@costs.size { @is_fresh(block) }
 }
 
-pub spec fn Scores.is_valid(self) -> Bool { @grid().is_valid() and @trials.size == @costs.size }
+pub spec fn Pricer.is_valid(self) -> Bool { @grid().is_valid() and @trials.size == @costs.size }
 
 spec fn Grid.has_shape_of(self, other: Grid) -> Bool {
   @has_shape() and other.has_shape() and @columns == other.columns and @per_block == other.per_block

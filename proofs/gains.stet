@@ -1,29 +1,29 @@
-// Why what the scores offer for a swap is what it really saves in their strip.
-part of scores
+// Why what a pricer offers for a swap is what it really saves in their strip.
+part of prices
 
 // Whether these places are real ones, in different groups.
 pub spec fn can_swap(order: [Int], one: Int, other: Int) -> Bool {
   0 <= one < order.size and 0 <= other < order.size and one / group_size != other / group_size
 }
 
-pub proof fn offer_is_real(scores: Scores, strip: Strip, order: [Int], place: Int, other: Int) {
-  require scores.holds(strip, order),
+pub proof fn offer_is_real(pricer: Pricer, strip: Strip, order: [Int], place: Int, other: Int) {
+  require pricer.holds(strip, order),
     strip.top >= 0,
     place >= 0,
     other >= 0,
     place / group_size * group_size < order.size
-  require scores.has_tried(place / group_size, other / block_width)
+  require pricer.has_tried(place / group_size, other / block_width)
   claim if can_swap(order, place, other) {
     after = order.swapped(place, other)
-    scores.offered(place, other)
+    pricer.offered(place, other)
       == saved_up_to(strip.table, order, after, strip.top + strip.height)
         - saved_up_to(strip.table, order, after, strip.top)
   } else {
-    scores.offered(place, other) <= 0
+    pricer.offered(place, other) <= 0
   }
 
-  grid = scores.grid()
-  price_is_known(scores, place, other)
+  grid = pricer.grid()
+  price_is_known(pricer, place, other)
   place_is_fresh(grid, place)
   place_is_fresh(grid, other)
   if can_swap(order, place, other) { quads_save(grid, strip, order, place, other, grid.per_block) }
@@ -134,15 +134,15 @@ proof fn loss_is_seen_from(table: Table, row: Int, order: [Int], place: Int) {
   )
 }
 
-pub spec fn Scores.is_swapped(self, before: Scores, one: Int, other: Int) -> Bool {
+pub spec fn Pricer.is_swapped(self, before: Pricer, one: Int, other: Int) -> Bool {
   @is_valid() and @trials == before.trials and @grid().is_swapped(before.grid(), one, other)
 }
 
-// After a swap, the scores are those of the new order, and other blocks' trials are still half
+// After a swap, the grid is that of the new order, and other blocks' trials are still half
 // right.
 pub proof fn swap_is_followed(
-  before: Scores,
-  after: Scores,
+  before: Pricer,
+  after: Pricer,
   strip: Strip,
   order: [Int],
   one: Int,

@@ -1,5 +1,5 @@
 // What a probe holds once it's aimed, and why its two sums carry three differences.
-part of scores
+part of prices
 
 // The block that a probe's place is in, and the place's lane there.
 spec data Aim { quads: List<Quad>, lane: Int }

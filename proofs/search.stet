@@ -5,7 +5,7 @@ spec fn strip_of(table: Table, height: Int, number: Int) -> Strip {
   Strip { table, top: number * height, height: min(height, table.rows - number * height) }
 }
 
-spec fn are_strips(strips: [Scores], table: Table, height: Int, order: [Int]) -> Bool {
+spec fn are_strips(strips: [Pricer], table: Table, height: Int, order: [Int]) -> Bool {
   height >= 1
     and strips.size == table.rows.ceil_div(height)
     and every at, strip in strips { strip.holds(strip_of(table, height, at), order) }
@@ -41,7 +41,7 @@ spec fn are_blocks(tried: [Size], untried: [Size], count: Int) -> Bool {
 
 spec fn Search.lists_blocks(self) -> Bool { are_blocks(@tried, @untried, @block_times.size) }
 
-spec fn has_tried(strip: Scores, group: Int, blocks: [Size]) -> Bool {
+spec fn has_tried(strip: Pricer, group: Int, blocks: [Size]) -> Bool {
   every block in blocks { strip.has_tried(group, block) }
 }
 
@@ -49,7 +49,7 @@ spec fn Search.has_tried(self, group: Int) -> Bool {
   every strip in @strips { has_tried(strip, group, @tried) }
 }
 
-spec fn has_kept(strip: Scores, made: Offer, blocks: [Size]) -> Bool {
+spec fn has_kept(strip: Pricer, made: Offer, blocks: [Size]) -> Bool {
   every block in blocks {
     block == made.other_place / block_width or strip.has_kept(made.place, block)
   }

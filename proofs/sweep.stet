@@ -1,18 +1,18 @@
 // What one sweep over a block's quads adds up, and why none of its sums wraps.
-part of scores
+part of prices
 
 // The probe's group, and a block that it may swap with. Seats are numbered by their flips.
 spec data Pairing { aim: Aim, others: List<Quad>, costs: Lanes }
 
-spec fn Scores.aim(self) -> Aim {
+spec fn Pricer.aim(self) -> Aim {
   Aim { quads: @grid().block(@probe.place / block_width), lane: @probe.place % block_width }
 }
 
-spec fn Scores.is_aimed(self) -> Bool {
+spec fn Pricer.is_aimed(self) -> Bool {
   @is_valid() and @probe.place < @costs.size * block_width and @probe.is_aimed(@aim())
 }
 
-spec fn Scores.pairing(self, block: Int) -> Pairing {
+spec fn Pricer.pairing(self, block: Int) -> Pairing {
   Pairing {
     aim: @aim(),
     others: @grid().block(block),
@@ -91,26 +91,26 @@ spec fn Pairing.has_carried(self, near: Lanes, far: Lanes, start: Int, end: Int)
   }
 }
 
-proof fn quad_is_paired(scores: Scores, first_block: Int, b: Int, quad: Int) {
-  spec (pairing, size) = (scores.pairing(first_block + b), scores.quads_per_block)
+proof fn quad_is_paired(pricer: Pricer, first_block: Int, b: Int, quad: Int) {
+  spec (pairing, size) = (pricer.pairing(first_block + b), pricer.quads_per_block)
 
-  require scores.is_aimed(),
+  require pricer.is_aimed(),
     first_block >= 0,
     b >= 0,
-    first_block + b < scores.costs.size,
+    first_block + b < pricer.costs.size,
     0 <= quad < size
 
   claim pairing.is_valid(), pairing.others.size == size
-  claim scores.quads.get(first_block * size + b * size + quad) == pairing.others[quad]
+  claim pricer.quads.get(first_block * size + b * size + quad) == pairing.others[quad]
 }
 
-proof fn sums_begin(scores: Scores, block: Int, incoming: Seats, outgoing: Seats, is_fresh: Bool) {
-  require scores.is_aimed(), 0 <= block < scores.costs.size, is_zero(incoming)
+proof fn sums_begin(pricer: Pricer, block: Int, incoming: Seats, outgoing: Seats, is_fresh: Bool) {
+  require pricer.is_aimed(), 0 <= block < pricer.costs.size, is_zero(incoming)
   require every seat in 0..group_size {
-    every k in 0..block_width { outgoing[seat][k] == 0 -% scores.costs[block][k] }
+    every k in 0..block_width { outgoing[seat][k] == 0 -% pricer.costs[block][k] }
   }
 
-  claim scores.pairing(block).has_sums(incoming, outgoing, 0, 0, is_fresh)
+  claim pricer.pairing(block).has_sums(incoming, outgoing, 0, 0, is_fresh)
 }
 
 proof fn flips_are_beside(lane: Int, flip: Int) {

@@ -1,6 +1,6 @@
 // Why the trials have each swap's exact price, whether they're fresh or half kept from the last
 // round.
-part of scores
+part of prices
 
 spec fn seat_of(place: Int, flip: Int) -> Int {
   claim 0 <= result < group_size
@@ -233,28 +233,28 @@ spec fn Grid.is_tried(self, group: Int, block: Int, trial: Trial) -> Bool {
   }
 }
 
-spec fn Scores.is_ready(self, block: Int) -> Bool {
+spec fn Pricer.is_ready(self, block: Int) -> Bool {
   @trials.get(block) is some(trial) and @grid().is_ready(@probe.place, block, trial)
 }
 
-spec fn Scores.is_scored(self, block: Int) -> Bool {
+spec fn Pricer.is_priced(self, block: Int) -> Bool {
   @is_ready(block) and @has_tried(@probe.place / group_size, block)
 }
 
 // Only some blocks' trials and the least prices have changed, and those trials are right.
-spec fn Scores.has_scored(self, before: Scores, start: Int, end: Int) -> Bool {
+spec fn Pricer.has_priced(self, before: Pricer, start: Int, end: Int) -> Bool {
   @is_round_of(before) and every block in 0..@trials.size {
-    if start <= block < end { @is_scored(block) } else { @trials[block] == before.trials[block] }
+    if start <= block < end { @is_priced(block) } else { @trials[block] == before.trials[block] }
   }
 }
 
-spec fn Scores.is_round_of(self, before: Scores) -> Bool {
+spec fn Pricer.is_round_of(self, before: Pricer) -> Bool {
   @grid() == before.grid() and @probe == before.probe and @trials.size == before.trials.size
 }
 
 // Puts a sweep's sums in the grid's terms.
 proof fn sums_are_halves(
-  scores: Scores,
+  pricer: Pricer,
   block: Int,
   sums: Seats,
   outgoing: Seats,
@@ -262,15 +262,15 @@ proof fn sums_are_halves(
   flip: Int,
   k: Int,
 ) {
-  spec (grid, place, other) = (scores.grid(), scores.probe.place, block * block_width + k)
+  spec (grid, place, other) = (pricer.grid(), pricer.probe.place, block * block_width + k)
   spec (seat, lane) = (beside(place, flip), place % block_width)
 
-  require scores.is_aimed(),
-    0 <= block < scores.costs.size,
+  require pricer.is_aimed(),
+    0 <= block < pricer.costs.size,
     0 <= flip < group_size,
     0 <= k < block_width
-  require scores.pairing(block)
-    .has_sums(sums, outgoing, scores.quads_per_block, scores.quads_per_block, is_fresh)
+  require pricer.pairing(block)
+    .has_sums(sums, outgoing, pricer.quads_per_block, pricer.quads_per_block, is_fresh)
 
   claim if is_fresh { sums[0][k] == grid.incoming(place, other) }
   claim if flip > 0 {
@@ -284,9 +284,9 @@ proof fn sums_are_halves(
   claim 0 <= grid.incoming(seat, other) <= max_cost, 0 <= grid.incoming(place, other) <= max_cost
   claim -max_cost <= grid.outgoing(seat, other) <= 2 * max_cost, grid.cost(seat) <= max_cost
 
-  pairing = scores.pairing(block)
+  pairing = pricer.pairing(block)
   prove pairing.has_sum(
-    sums, outgoing, scores.quads_per_block, scores.quads_per_block, is_fresh, flip, k,
+    sums, outgoing, pricer.quads_per_block, pricer.quads_per_block, is_fresh, flip, k,
   )
   prove seat / block_width == place / block_width
     and seat % block_width == beside(lane, flip)
@@ -298,7 +298,7 @@ proof fn sums_are_halves(
 
 // What gets noted for one swap, if it's fresh, half kept or barred.
 proof fn price_is_noted(
-  scores: Scores,
+  pricer: Pricer,
   block: Int,
   sums: Seats,
   outgoing: Seats,
@@ -306,31 +306,31 @@ proof fn price_is_noted(
   flip: Int,
   k: Int,
 ) {
-  spec (grid, place, other) = (scores.grid(), scores.probe.place, block * block_width + k)
+  spec (grid, place, other) = (pricer.grid(), pricer.probe.place, block * block_width + k)
   spec lane = place % block_width
 
-  require scores.is_aimed(),
-    0 <= block < scores.costs.size,
+  require pricer.is_aimed(),
+    0 <= block < pricer.costs.size,
     0 <= flip < group_size,
     0 <= k < block_width
-  require scores.pairing(block)
-    .has_sums(sums, outgoing, scores.quads_per_block, scores.quads_per_block, is_fresh)
-  require is_fresh or scores.is_ready(block)
+  require pricer.pairing(block)
+    .has_sums(sums, outgoing, pricer.quads_per_block, pricer.quads_per_block, is_fresh)
+  require is_fresh or pricer.is_ready(block)
 
   claim is_price(
     grid,
     place,
     other,
     flip,
-    is_fresh or grid.has_halves(place, other, scores.trials[block]),
-    noted_incoming(scores.trials[block], sums, lane, is_fresh, flip, k),
-    noted_outgoing(scores.trials[block], outgoing, lane, is_fresh, flip, k),
+    is_fresh or grid.has_halves(place, other, pricer.trials[block]),
+    noted_incoming(pricer.trials[block], sums, lane, is_fresh, flip, k),
+    noted_outgoing(pricer.trials[block], outgoing, lane, is_fresh, flip, k),
   )
 
-  sums_are_halves(scores, block, sums, outgoing, is_fresh, flip, k)
+  sums_are_halves(pricer, block, sums, outgoing, is_fresh, flip, k)
   prove is_fresh
-    or grid.has_halves(place, other, scores.trials[block])
-    or is_barred(place, other, scores.trials[block])
+    or grid.has_halves(place, other, pricer.trials[block])
+    or is_barred(place, other, pricer.trials[block])
 }
 
 spec fn is_price(
@@ -354,26 +354,26 @@ spec fn is_price(
     }
 }
 
-proof fn sums_are_safe(scores: Scores, block: Int, sums: Seats, outgoing: Seats, is_fresh: Bool) {
-  spec lane = scores.probe.place % block_width
+proof fn sums_are_safe(pricer: Pricer, block: Int, sums: Seats, outgoing: Seats, is_fresh: Bool) {
+  spec lane = pricer.probe.place % block_width
 
-  require scores.is_aimed(), 0 <= block < scores.costs.size, is_fresh or scores.is_ready(block)
-  require scores.pairing(block)
-    .has_sums(sums, outgoing, scores.quads_per_block, scores.quads_per_block, is_fresh)
+  require pricer.is_aimed(), 0 <= block < pricer.costs.size, is_fresh or pricer.is_ready(block)
+  require pricer.pairing(block)
+    .has_sums(sums, outgoing, pricer.quads_per_block, pricer.quads_per_block, is_fresh)
 
-  claim is_safe(scores.trials[block], sums, outgoing, lane, is_fresh)
+  claim is_safe(pricer.trials[block], sums, outgoing, lane, is_fresh)
 
   prove every flip in 0..group_size {
     every k in 0..block_width {
       -max_cost
-          <= noted_incoming(scores.trials[block], sums, lane, is_fresh, flip, k)
+          <= noted_incoming(pricer.trials[block], sums, lane, is_fresh, flip, k)
           <= 3 * max_cost
         and -max_cost
-          <= noted_outgoing(scores.trials[block], outgoing, lane, is_fresh, flip, k)
+          <= noted_outgoing(pricer.trials[block], outgoing, lane, is_fresh, flip, k)
           <= 2 * max_cost
     }
   } by {
-    price_is_noted(scores, block, sums, outgoing, is_fresh, flip, k)
+    price_is_noted(pricer, block, sums, outgoing, is_fresh, flip, k)
   }
 }
 
@@ -395,20 +395,20 @@ proof fn seat_has_flip(place: Int, other: Int) {
 }
 
 proof fn trial_is_right(
-  scores: Scores,
+  pricer: Pricer,
   block: Int,
   trial: Trial,
   sums: Seats,
   outgoing: Seats,
   is_fresh: Bool,
 ) {
-  spec (grid, place) = (scores.grid(), scores.probe.place)
+  spec (grid, place) = (pricer.grid(), pricer.probe.place)
 
-  require scores.is_aimed(), 0 <= block < scores.costs.size, is_fresh or scores.is_ready(block)
-  require scores.pairing(block)
-    .has_sums(sums, outgoing, scores.quads_per_block, scores.quads_per_block, is_fresh)
+  require pricer.is_aimed(), 0 <= block < pricer.costs.size, is_fresh or pricer.is_ready(block)
+  require pricer.pairing(block)
+    .has_sums(sums, outgoing, pricer.quads_per_block, pricer.quads_per_block, is_fresh)
   require is_noted(
-    scores.trials[block],
+    pricer.trials[block],
     trial,
     sums,
     outgoing,
@@ -426,15 +426,15 @@ proof fn trial_is_right(
         place,
         other,
         flip,
-        is_fresh or grid.has_halves(place, other, scores.trials[block]),
+        is_fresh or grid.has_halves(place, other, pricer.trials[block]),
         trial.incoming_of(beside(place, flip), other),
         trial.outgoing_of(beside(place, flip), other),
       )
     }
   } by {
     k = other - block * block_width
-    sums_are_halves(scores, block, sums, outgoing, is_fresh, flip, k)
-    price_is_noted(scores, block, sums, outgoing, is_fresh, flip, k)
+    sums_are_halves(pricer, block, sums, outgoing, is_fresh, flip, k)
+    price_is_noted(pricer, block, sums, outgoing, is_fresh, flip, k)
   }
 
   prove every other in block * block_width..(block + 1) * block_width {
@@ -448,7 +448,7 @@ proof fn trial_is_right(
       place,
       other,
       trial,
-      is_fresh or grid.has_halves(place, other, scores.trials[block]),
+      is_fresh or grid.has_halves(place, other, pricer.trials[block]),
     )
   }
 }
@@ -571,7 +571,7 @@ proof fn kept_is_ready(grid: Grid, place: Int, block: Int, before: Trial, after:
   claim grid.is_ready(place, block, after)
 }
 
-proof fn price_is_known(scores: Scores, place: Int, other: Int) {
-  require place >= 0, other >= 0, scores.has_tried(place / group_size, other / block_width)
-  claim scores.grid().has_price(place, other, scores.trials[other / block_width])
+proof fn price_is_known(pricer: Pricer, place: Int, other: Int) {
+  require place >= 0, other >= 0, pricer.has_tried(place / group_size, other / block_width)
+  claim pricer.grid().has_price(place, other, pricer.trials[other / block_width])
 }

@@ -30,9 +30,9 @@ pub const max_height = 1 << 21
 const max_quads = max_height / quad_height
 const max_cost: i32 = 128 * max_height
 
-// The scores for a strip of a table's rows. A block's quads are stored together, and rows and
+// Prices the swaps in a strip of a table's rows. A block's quads are stored together, and rows and
 // places beyond the strip's have zero magnitudes.
-pub type Scores {
+pub type Pricer {
   columns: Size,
   quads_per_block: Size,
   quads: List<Quad>,
@@ -67,33 +67,33 @@ pub type Gain = Int where it > 0
 pub spec data Strip { table: Table, top: Int, height: Int }
 
 // Whether these are the strip's magnitudes in this order, with the caps and costs that they give.
-pub spec fn Scores.holds(self, strip: Strip, order: [Int]) -> Bool {
+pub spec fn Pricer.holds(self, strip: Strip, order: [Int]) -> Bool {
   @is_valid() and @grid().holds(strip, order)
 }
 
 // Whether a block's trial has the price of each swap with this group.
-pub spec fn Scores.has_tried(self, group: Int, block: Int) -> Bool {
+pub spec fn Pricer.has_tried(self, group: Int, block: Int) -> Bool {
   @trials.get(block) is some(trial) and @grid().is_tried(group, block, trial)
 }
 
 // Whether a block's trial still has the halves that a new column in this place doesn't change.
-pub spec fn Scores.has_kept(self, place: Int, block: Int) -> Bool {
+pub spec fn Pricer.has_kept(self, place: Int, block: Int) -> Bool {
   @trials.get(block) is some(trial) and @grid().is_kept(place, block, trial)
 }
 
 // What the trials say that a swap would save.
-pub spec fn Scores.offered(self, place: Int, other: Int) -> Int {
+pub spec fn Pricer.offered(self, place: Int, other: Int) -> Int {
   trial = @trials.get(other / block_width) else return 0
   @grid().cost(place) - trial.incoming_of(place, other) - trial.outgoing_of(place, other)
 }
 
-pub spec fn Scores.has_columns_of(self, before: Scores) -> Bool {
+pub spec fn Pricer.has_columns_of(self, before: Pricer) -> Bool {
   @grid() == before.grid() and @blocks() == before.blocks()
 }
 
-pub spec fn Scores.blocks(self) -> Int { @trials.size }
+pub spec fn Pricer.blocks(self) -> Int { @trials.size }
 
-pub fn Scores.new(table: Table, top: Size, height: Size) -> Scores {
+pub fn Pricer.new(table: Table, top: Size, height: Size) -> Pricer {
   require 1 <= height <= max_height, top + height <= table.rows
   claim result.holds(Strip { table, top, height }, range_list(0, table.columns))
 
@@ -101,7 +101,7 @@ pub fn Scores.new(table: Table, top: Size, height: Size) -> Scores {
   blocks = table.columns.ceil_div(block_width)
   blank = Quad { magnitudes: [0; vector_size], caps: [0; vector_size] }
   zeros = [[i32(0); block_width]; group_size]
-  var scores = Scores {
+  var pricer = Pricer {
     columns: table.columns,
     quads_per_block,
     quads: List.filled(blocks * quads_per_block, blank),
@@ -114,18 +114,18 @@ pub fn Scores.new(table: Table, top: Size, height: Size) -> Scores {
   spec strip = Strip { table, top, height }
   for block in 0..blocks {
     invariant every done in 0..block {
-      scores.grid().is_fresh(done) and is_filled(scores.grid().block(done), strip, done)
+      pricer.grid().is_fresh(done) and is_filled(pricer.grid().block(done), strip, done)
     }
 
-    spec before = scores.grid()
-    fill(edit scores.quads.chunk(block, quads_per_block), block, weights, table.columns)
-    proof block_is_replaced(before, scores.grid(), block)
-    proof block_is_filled(scores.grid().block(block), strip, block, weights)
-    scores.refresh(block)
+    spec before = pricer.grid()
+    fill(edit pricer.quads.chunk(block, quads_per_block), block, weights, table.columns)
+    proof block_is_replaced(before, pricer.grid(), block)
+    proof block_is_filled(pricer.grid().block(block), strip, block, weights)
+    pricer.refresh(block)
   }
 
-  proof grid_is_filled(scores.grid(), strip)
-  scores
+  proof grid_is_filled(pricer.grid(), strip)
+  pricer
 }
 
 // Sets a block's magnitudes from the strip's weights.
@@ -163,7 +163,7 @@ simd fn fill(edit quads: [Quad], block: Size, weights: [i8], columns: Size) {
 }
 
 // Exchanges the columns in two places.
-pub fn Scores.swap(edit self, one: Size, other: Size) {
+pub fn Pricer.swap(edit self, one: Size, other: Size) {
   proved require @is_valid(), one < @columns, other < @columns
   claim @is_swapped(old self, one, other)
 
@@ -205,7 +205,7 @@ proof fn loss_splits(own: u8, a: u8, b: u8, c: u8) {
 }
 
 // Works out the caps and the present costs of a block's places from its magnitudes.
-simd fn Scores.refresh(edit self, block: Size) {
+simd fn Pricer.refresh(edit self, block: Size) {
   proved require @has_shape(), block < @costs.size, is_bounded(@grid().block(block))
   claim @has_shape(), @trials == old @trials, @grid().is_refreshed((old self).grid(), block)
 
@@ -252,7 +252,7 @@ inline fn set_caps(edit quads: [Quad]) -> Lanes {
 }
 
 // Works out every swap between a group and the listed blocks.
-pub fn Scores.try_swaps(edit self, group: Size, blocks: [Size]) {
+pub fn Pricer.try_swaps(edit self, group: Size, blocks: [Size]) {
   proved require @is_valid(), group * group_size < @columns
   claim @has_columns_of(old self), every block in blocks { @has_tried(group, block) }
 
@@ -263,7 +263,7 @@ pub fn Scores.try_swaps(edit self, group: Size, blocks: [Size]) {
 // Works out every swap of the group that has just got another group's column in this place. The
 // blocks that are listed, in order, are tried afresh. The rest were tried before the swap, and it
 // didn't change them, apart from the group itself.
-pub fn Scores.retry_swaps(edit self, place: Size, untried: [Size]) {
+pub fn Pricer.retry_swaps(edit self, place: Size, untried: [Size]) {
   proved require @is_valid(), place < @columns
   proved require every block in 0..@blocks() { untried.has(block) or @has_kept(place, block) }
   claim @has_columns_of(old self),
@@ -281,7 +281,7 @@ pub fn Scores.retry_swaps(edit self, place: Size, untried: [Size]) {
   var start: Size = 0
   for block in untried {
     invariant every each in 0..@blocks() {
-      if each < start or untried.has(each) { @is_scored(each) }
+      if each < start or untried.has(each) { @is_priced(each) }
     }
 
     @retry_blocks(start, block)
@@ -300,7 +300,7 @@ inline fn Trial.bar(edit self, first_lane: Size) {
   }
 }
 
-fn Scores.start_round(edit self, place: Size) {
+fn Pricer.start_round(edit self, place: Size) {
   proved require @is_valid(), place < @columns
   claim @is_aimed(), @probe.place == place, @grid() == (old self).grid(), @trials == old @trials
 
@@ -309,49 +309,49 @@ fn Scores.start_round(edit self, place: Size) {
   @probe.aim(place, @quads.chunk(place / block_width, @quads_per_block))
 }
 
-// Neighboring blocks are scored together, since they then share what's loaded for the group.
-simd fn Scores.try_blocks(edit self, blocks: [Size]) {
+// Neighboring blocks are priced together, since they then share what's loaded for the group.
+simd fn Pricer.try_blocks(edit self, blocks: [Size]) {
   proved require @is_aimed()
-  claim @is_round_of(old self), every block in blocks { @is_scored(block) }
-  claim every block in 0..@blocks() { @is_scored(block) or @trials[block] == (old @trials)[block] }
+  claim @is_round_of(old self), every block in blocks { @is_priced(block) }
+  claim every block in 0..@blocks() { @is_priced(block) or @trials[block] == (old @trials)[block] }
 
   var at: Size = 0
   while at < blocks.size {
     if blocks.get(at + 1) == blocks[at] + 1 {
-      @score_blocks<2>(blocks[at], is_fresh: true)
+      @price_blocks<2>(blocks[at], is_fresh: true)
       at += 2
     } else {
-      @score_blocks<1>(blocks[at], is_fresh: true)
+      @price_blocks<1>(blocks[at], is_fresh: true)
       at += 1
     }
   }
 }
 
-simd fn Scores.retry_blocks(edit self, start: Size, end: Size) {
+simd fn Pricer.retry_blocks(edit self, start: Size, end: Size) {
   proved require @is_aimed(), end <= @blocks(), every each in 0..@blocks() { @is_ready(each) }
-  claim @has_scored(old self, start, end)
+  claim @has_priced(old self, start, end)
 
   var block = start
   while block + 4 <= end {
-    invariant start <= block <= max(start, end), @has_scored(old self, start, block)
+    invariant start <= block <= max(start, end), @has_priced(old self, start, block)
 
-    @score_blocks<4>(block, is_fresh: false)
+    @price_blocks<4>(block, is_fresh: false)
     block += 4
   }
 
   for last in block..end {
-    invariant @has_scored(old self, start, last)
+    invariant @has_priced(old self, start, last)
 
-    @score_blocks<1>(last, is_fresh: false)
+    @price_blocks<1>(last, is_fresh: false)
   }
 }
 
 // Fills in the trials of n blocks for the probe's group. Unless they're fresh, they already have
 // the incoming costs of the probe's place, and the outgoing costs of the other three.
-inline fn Scores.score_blocks<n>(edit self, first_block: Size, is_fresh: Bool) {
+inline fn Pricer.price_blocks<n>(edit self, first_block: Size, is_fresh: Bool) {
   proved require @is_aimed()
   proved require is_fresh or every block in first_block..first_block + n { @is_ready(block) }
-  claim first_block + n <= @blocks(), @has_scored(old self, first_block, first_block + n)
+  claim first_block + n <= @blocks(), @has_priced(old self, first_block, first_block + n)
 
   // Here a seat is numbered by the bits in which it differs from the probe's. The incoming costs of
   // seats 1 to 3 are only differences from that of seat 0.
@@ -391,7 +391,7 @@ inline fn Scores.score_blocks<n>(edit self, first_block: Size, is_fresh: Bool) {
 }
 
 // Adds up the costs over the strip's rows, from zeros.
-inline fn Scores.add_up<n>(
+inline fn Pricer.add_up<n>(
   self,
   first_block: Size,
   is_fresh: Bool,
@@ -654,7 +654,7 @@ inline fn keep_least(edit least: Lanes, one_half: Lanes, other_half: Lanes) {
 
 // What a swap would save, once its blocks have been tried for the first place's group. It's never
 // more than zero for two places in one group.
-pub fn Scores.gain(self, place: Size, other_place: Size) -> Int {
+pub fn Pricer.gain(self, place: Size, other_place: Size) -> Int {
   claim result == @offered(place, other_place)
 
   trial = @trials[other_place / block_width]
@@ -662,11 +662,11 @@ pub fn Scores.gain(self, place: Size, other_place: Size) -> Int {
   @cost(place) - trial.incoming[seat][lane] - trial.outgoing[seat][lane]
 }
 
-inline fn Scores.cost(self, place: Size) -> Int { @costs[place / block_width][place % block_width] }
+inline fn Pricer.cost(self, place: Size) -> Int { @costs[place / block_width][place % block_width] }
 
 // The group's best swap in this round, whose blocks are listed. Of equal offers, this takes the one
 // whose other place is first, and then whose own place is.
-pub simd fn Scores.best_offer(self, group: Size, blocks: [Size]) -> Offer? {
+pub simd fn Pricer.best_offer(self, group: Size, blocks: [Size]) -> Offer? {
   proved require every block in blocks { @has_tried(group, block) }
   claim if result is some(offer) {
     offer.place / group_size == group

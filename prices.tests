@@ -1,16 +1,16 @@
 import ./model
 import ./samples { Mix, Sample, drawn_rows, table_of }
 
-fn scores_of(rows: model.Rows) -> Scores { Scores.new(table_of(rows), 0, rows.size) }
+fn pricer_of(rows: model.Rows) -> Pricer { Pricer.new(table_of(rows), 0, rows.size) }
 
 // The group's gains are the model's, and none is offered within the group or beyond the table.
-fn expect_gains(scores: Scores, rows: model.Rows, order: [Int], group: Size) {
+fn expect_gains(pricer: Pricer, rows: model.Rows, order: [Int], group: Size) {
   for place in 4 * group..4 * group + 4 {
     for other in 0..order.size.round_up(block_width) {
       if other / 4 == group or max(place, other) >= order.size {
-        expect scores.gain(place, other) <= 0
+        expect pricer.gain(place, other) <= 0
       } else {
-        expect scores.gain(place, other) == model.gain(rows, order, place, other)
+        expect pricer.gain(place, other) == model.gain(rows, order, place, other)
       }
     }
   }
@@ -19,45 +19,45 @@ fn expect_gains(scores: Scores, rows: model.Rows, order: [Int], group: Size) {
 test "gains are the model's, before and after swaps" (sample: Sample, swaps: [(u8, u8); 3]) {
   rows = sample.rows()
   width = sample.width
-  var scores = scores_of(rows), order = List.filled_by(width, place => place)
+  var pricer = pricer_of(rows), order = List.filled_by(width, place => place)
   for (a, b) in swaps {
     (one, other) = (Int(a) % width, Int(b) % width)
-    scores.try_swaps(one / 4, List.filled_by(width.ceil_div(block_width), block => Size(block)))
-    expect_gains(scores, rows, order, one / 4)
+    pricer.try_swaps(one / 4, List.filled_by(width.ceil_div(block_width), block => Size(block)))
+    expect_gains(pricer, rows, order, one / 4)
 
-    scores.swap(one, other)
+    pricer.swap(one, other)
     order.swap(one, other)
 
     // The search never makes such a swap, or retries after one.
     if one / 4 == other / 4 { continue }
-    scores.retry_swaps(one, [other / block_width])
-    expect_gains(scores, rows, order, one / 4)
+    pricer.retry_swaps(one, [other / block_width])
+    expect_gains(pricer, rows, order, one / 4)
   }
 }
 
 test "gains are added up across many rows" {
   height = 262_149
   row: List<i8> = [-128, -128, -128, -128, 0]
-  var scores = scores_of(List.filled(height, row))
-  scores.try_swaps(0, [0])
-  expect scores.gain(0, 4) == height * 128
+  var pricer = pricer_of(List.filled(height, row))
+  pricer.try_swaps(0, [0])
+  expect pricer.gain(0, 4) == height * 128
 }
 
 // Tries the first group, and then has each of its seats swap with the last place.
 fn expect_gains_from_each_seat(rows: model.Rows) {
   width = rows[0].size
-  var scores = scores_of(rows), order = List.filled_by(width, place => place)
-  scores.try_swaps(0, List.filled_by(width.ceil_div(block_width), block => Size(block)))
-  expect_gains(scores, rows, order, 0)
+  var pricer = pricer_of(rows), order = List.filled_by(width, place => place)
+  pricer.try_swaps(0, List.filled_by(width.ceil_div(block_width), block => Size(block)))
+  expect_gains(pricer, rows, order, 0)
   for seat in 0..group_size {
-    scores.swap(seat, width - 1)
+    pricer.swap(seat, width - 1)
     order.swap(seat, width - 1)
-    scores.retry_swaps(seat, [(width - 1) / block_width])
-    expect_gains(scores, rows, order, 0)
+    pricer.retry_swaps(seat, [(width - 1) / block_width])
+    expect_gains(pricer, rows, order, 0)
   }
 }
 
-test "gains are the model's where blocks are scored together" {
+test "gains are the model's where blocks are priced together" {
   expect_gains_from_each_seat(drawn_rows(7, 100, each(Mix.all)))
 }
 
