@@ -1,14 +1,11 @@
-// Works out how much each swap of two columns would save, 64 swaps at a time.
+// Works out how much each swap of two columns would save, 64 swaps at a time, and picks the best.
 //
-// In one row, a group loses its two smallest magnitudes. Seen from one of its places, that's the
-// smallest of the other three, plus the lesser of its own magnitude and the middle of those three,
-// which is the place's "cap". Only that last term depends on the column that stands in the place.
-// So a column's "cost" in a place is the sum over the rows of min(cap, magnitude), and a swap
-// between two groups saves the two columns' present costs less their costs in each other's places.
+// grid.stet says what a column "costs" in a place. A swap between two groups saves the two columns'
+// present costs less their costs in each other's places, which sweep.stet adds up.
 //
 // A group often makes several swaps in a row. Each changes one of its columns and the caps of its
 // other three places, so half of what was worked out for the last swap is kept for the next.
-part probe, proofs/columns, proofs/probe, proofs/sweep, proofs/trials, proofs/gains
+part grid, probe, sweep, proofs/columns, proofs/probe, proofs/sweep, proofs/trials, proofs/gains
 
 import masks
 import ./dots { add_bytes, add_products, fits, lane_products, product }
@@ -16,27 +13,9 @@ import ./proofs/losses { least_pair, loss_at, saved_up_to, size_at, swap_changes
 import ./survivors { group_size }
 import ./table { Table }
 
-pub const block_width = 16
-pub const block_groups = block_width / group_size
-
-// A vector holds a quad of four rows for a block of 16 places, with a 32-bit lane for each place.
-const quad_height = 4
-const vector_size = block_width * quad_height
-const group_bytes = group_size * quad_height
-
-// A cost is at most 128 for each row, so with this many, four costs add up within 32 bits.
-// proofs/sweep.stet and proofs/trials.stet prove that no cost or price wraps.
-pub const max_height = 1 << 21
-const max_quads = max_height / quad_height
-const max_cost: i32 = 128 * max_height
-
-// Prices the swaps in a strip of a table's rows. A block's quads are stored together, and rows and
-// places beyond the strip's have zero magnitudes.
+// Prices the swaps in a strip of a table's rows. It has a trial for each block.
 pub type Pricer {
-  columns: Size,
-  quads_per_block: Size,
-  quads: List<Quad>,
-  costs: List<Lanes>,
+  grid: Grid,
   trials: List<Trial>,
   probe: Probe,
 
@@ -46,12 +25,8 @@ pub type Pricer {
 
 const no_prices = [[i32.max_value(); block_width]; group_size]
 
-type Vector = [u8; vector_size]
-type Lanes = [i32; block_width]
 type Seats = [Lanes; group_size]
 type Seat = Int where 0 <= it < group_size
-
-data Quad { magnitudes: Vector, caps: Vector }
 
 // The costs after each swap between a group and a block, by the group's seat and the block's lane.
 // `incoming` is what the lane's column would cost in the seat, and `outgoing` is how much more the
@@ -63,32 +38,29 @@ data Trial { incoming: Seats, outgoing: Seats }
 pub data Offer { place: Size, other_place: Size, gain: Gain }
 pub type Gain = Int where it > 0
 
-// Some of a table's rows.
-pub spec data Strip { table: Table, top: Int, height: Int }
-
 // Whether these are the strip's magnitudes in this order, with the caps and costs that they give.
 pub spec fn Pricer.holds(self, strip: Strip, order: [Int]) -> Bool {
-  @is_valid() and @grid().holds(strip, order)
+  @is_valid() and @grid.holds(strip, order)
 }
 
 // Whether a block's trial has the price of each swap with this group.
 pub spec fn Pricer.has_tried(self, group: Int, block: Int) -> Bool {
-  @trials.get(block) is some(trial) and @grid().is_tried(group, block, trial)
+  @trials.get(block) is some(trial) and @grid.is_tried(group, block, trial)
 }
 
 // Whether a block's trial still has the halves that a new column in this place doesn't change.
 pub spec fn Pricer.has_kept(self, place: Int, block: Int) -> Bool {
-  @trials.get(block) is some(trial) and @grid().is_kept(place, block, trial)
+  @trials.get(block) is some(trial) and @grid.is_kept(place, block, trial)
 }
 
 // What the trials say that a swap would save.
 pub spec fn Pricer.offered(self, place: Int, other: Int) -> Int {
   trial = @trials.get(other / block_width) else return 0
-  @grid().cost(place) - trial.incoming_of(place, other) - trial.outgoing_of(place, other)
+  @grid.cost(place) - trial.incoming_of(place, other) - trial.outgoing_of(place, other)
 }
 
 pub spec fn Pricer.has_columns_of(self, before: Pricer) -> Bool {
-  @grid() == before.grid() and @blocks() == before.blocks()
+  @grid == before.grid and @blocks() == before.blocks()
 }
 
 pub spec fn Pricer.blocks(self) -> Int { @trials.size }
@@ -97,163 +69,26 @@ pub fn Pricer.new(table: Table, top: Size, height: Size) -> Pricer {
   require 1 <= height <= max_height, top + height <= table.rows
   claim result.holds(Strip { table, top, height }, range_list(0, table.columns))
 
-  quads_per_block = height.ceil_div(quad_height)
-  blocks = table.columns.ceil_div(block_width)
-  blank = Quad { magnitudes: [0; vector_size], caps: [0; vector_size] }
+  grid = Grid.new(table, top, height)
   zeros = [[i32(0); block_width]; group_size]
-  var pricer = Pricer {
-    columns: table.columns,
-    quads_per_block,
-    quads: List.filled(blocks * quads_per_block, blank),
-    costs: List.filled(blocks, [i32(0); block_width]),
-    trials: List.filled(blocks, Trial { incoming: zeros, outgoing: zeros }),
-    probe: Probe.new(quads_per_block),
-  }
-
-  weights = table.weights[top * table.columns..(top + height) * table.columns]
-  spec strip = Strip { table, top, height }
-  for block in 0..blocks {
-    invariant every done in 0..block {
-      pricer.grid().is_fresh(done) and is_filled(pricer.grid().block(done), strip, done)
-    }
-
-    spec before = pricer.grid()
-    fill(edit pricer.quads.chunk(block, quads_per_block), block, weights, table.columns)
-    proof block_is_replaced(before, pricer.grid(), block)
-    proof block_is_filled(pricer.grid().block(block), strip, block, weights)
-    pricer.refresh(block)
-  }
-
-  proof grid_is_filled(pricer.grid(), strip)
-  pricer
-}
-
-// Sets a block's magnitudes from the strip's weights.
-simd fn fill(edit quads: [Quad], block: Size, weights: [i8], columns: Size) {
-  claim every number, quad in quads { is_read(quad.magnitudes, weights, columns, block, number) }
-
-  width = min(block_width, columns - block * block_width)
-  var at = block * block_width
-  for number, edit quad in quads {
-    var rows = [i8(0); vector_size]
-    for row in 0..quad_height {
-      invariant at == row_start(columns, block, number * quad_height + row)
-      invariant every k in 0..row * block_width {
-        rows[k] == weight_in(
-          weights,
-          columns,
-          block,
-          number * quad_height + k / block_width,
-          k % block_width,
-        )
-      }
-
-      var some_weights = [i8(0); block_width]
-      if at < weights.size { some_weights[..width].copy_from(weights[at..at + width]) }
-      for lane in 0..block_width { rows[row * block_width + lane] = some_weights[lane] }
-      at += columns
-    }
-
-    for k in 0..vector_size {
-      quad.magnitudes[k] = rows[(k & 3) * block_width + (k >> 2)].abs()
-    }
-
-    prove is_read(quad.magnitudes, weights, columns, block, number)
+  Pricer {
+    trials: List.filled(grid.costs.size, Trial { incoming: zeros, outgoing: zeros }),
+    probe: Probe.new(grid.per_block),
+    grid,
   }
 }
 
-// Exchanges the columns in two places.
+// Exchanges the columns in two places. The trials are then out of date, until they're retried.
 pub fn Pricer.swap(edit self, one: Size, other: Size) {
-  proved require @is_valid(), one < @columns, other < @columns
+  proved require @is_valid(), one < @grid.columns, other < @grid.columns
   claim @is_swapped(old self, one, other)
 
-  (one_start, one_lane) = (one / block_width * @quads_per_block, one % block_width * quad_height)
-  (other_start, other_lane) =
-    (other / block_width * @quads_per_block, other % block_width * quad_height)
-  for quad in 0..@quads_per_block {
-    invariant are_exchanged(old @quads, @quads, one_start, one_lane, other_start, other_lane, quad)
-
-    exchange(edit @quads, one_start + quad, one_lane, other_start + quad, other_lane)
-  }
-
-  spec exchanged = @grid()
-  proof columns_are_exchanged((old self).grid(), exchanged, one, other)
-  @refresh(one / block_width)
-  spec halfway = @grid()
-  @refresh(other / block_width)
-  proof swap_ends((old self).grid(), exchanged, halfway, @grid(), one, other)
-}
-
-// Exchanges one lane of a quad's magnitudes with one of another's. Lanes are given by their first
-// bytes.
-inline fn exchange(edit quads: [Quad], one: Size, one_lane: Size, other: Size, other_lane: Size) {
-  proved require one_lane % quad_height == 0, other_lane % quad_height == 0
-  claim are_exchanged(old quads, quads, one, one_lane, other, other_lane, 1)
-
-  held = quads[one].magnitudes.load_le32(one_lane)
-  moved = quads[other].magnitudes.load_le32(other_lane)
-  quads[one].magnitudes.store_le32(one_lane, moved)
-  quads[other].magnitudes.store_le32(other_lane, held)
-}
-
-inline fn middle(a: u8, b: u8, c: u8) -> u8 { max(min(a, b), min(max(a, b), c)) }
-
-// The rule at the top of this file, for one row: the least sum of two of the four magnitudes is
-// what the group loses.
-proof fn loss_splits(own: u8, a: u8, b: u8, c: u8) {
-  claim least_pair(own, a, b, c) == min(a, min(b, c)) + min(middle(a, b, c), own)
-}
-
-// Works out the caps and the present costs of a block's places from its magnitudes.
-simd fn Pricer.refresh(edit self, block: Size) {
-  proved require @has_shape(), block < @costs.size, is_bounded(@grid().block(block))
-  claim @has_shape(), @trials == old @trials, @grid().is_refreshed((old self).grid(), block)
-
-  costs = set_caps(edit @quads.chunk(block, @quads_per_block))
-
-  // A place beyond the table's last gets a cost so low that no swap with it can gain.
-  @costs[block] = costs
-  for lane in min(@columns - block * block_width, block_width)..block_width {
-    invariant every k in 0..block_width {
-      @costs[block][k]
-        == if @columns - block * block_width <= k < lane { -max_cost } else { costs[k] }
-    }
-
-    @costs[block][lane] = -max_cost
-  }
-
-  proof block_is_replaced((old self).grid(), @grid(), block)
-}
-
-// Returns the places' costs.
-inline fn set_caps(edit quads: [Quad]) -> Lanes {
-  proved require quads.size <= max_quads, is_bounded(quads)
-  claim have_same_magnitudes(quads, old quads), has_caps(quads)
-  claim every lane in 0..block_width {
-    result[lane] == cost_of(magnitudes_of(quads, lane), caps_of(quads, lane), quads.size)
-  }
-
-  var costs = [i32(0); block_width]
-  for number, edit quad in quads {
-    var own = [u8(0); vector_size], caps = [u8(0); vector_size]
-    for k in 0..vector_size { own[k] = quad.magnitudes[k] }
-
-    // Flipping a bit of the seat brings the same row of another of the group's places.
-    for k in 0..vector_size { caps[k] = middle(own[k ^ 4], own[k ^ 8], own[k ^ 12]) }
-    for k in 0..vector_size { quad.caps[k] = caps[k] }
-    prove quad == Quad { magnitudes: own, caps }
-    spec before = costs
-    add_lesser(edit costs, own, caps)
-    proof own_costs_grow(before, costs, old quads, number, Quad { magnitudes: own, caps })
-  }
-
-  proof caps_are_set(old quads, quads, costs)
-  costs
+  @grid.swap(one, other)
 }
 
 // Works out every swap between a group and the listed blocks.
 pub fn Pricer.try_swaps(edit self, group: Size, blocks: [Size]) {
-  proved require @is_valid(), group * group_size < @columns
+  proved require @is_valid(), group * group_size < @grid.columns
   claim @has_columns_of(old self), every block in blocks { @has_tried(group, block) }
 
   @start_round(group * group_size)
@@ -264,7 +99,7 @@ pub fn Pricer.try_swaps(edit self, group: Size, blocks: [Size]) {
 // blocks that are listed, in order, are tried afresh. The rest were tried before the swap, and it
 // didn't change them, apart from the group itself.
 pub fn Pricer.retry_swaps(edit self, place: Size, untried: [Size]) {
-  proved require @is_valid(), place < @columns
+  proved require @is_valid(), place < @grid.columns
   proved require every block in 0..@blocks() { untried.has(block) or @has_kept(place, block) }
   claim @has_columns_of(old self),
     every block in 0..@blocks() { @has_tried(place / group_size, block) }
@@ -274,7 +109,7 @@ pub fn Pricer.retry_swaps(edit self, place: Size, untried: [Size]) {
   // What's kept for the group's own places is out of date, so it's made too dear to be chosen.
   @trials[place / block_width].bar(place % block_width / group_size * group_size)
   prove every block in 0..@blocks() { untried.has(block) or @is_ready(block) } by {
-    kept_is_ready(@grid(), place, block, (old @trials)[block], @trials[block])
+    kept_is_ready(@grid, place, block, (old @trials)[block], @trials[block])
   }
 
   @try_blocks(untried)
@@ -301,12 +136,12 @@ inline fn Trial.bar(edit self, first_lane: Size) {
 }
 
 fn Pricer.start_round(edit self, place: Size) {
-  proved require @is_valid(), place < @columns
-  claim @is_aimed(), @probe.place == place, @grid() == (old self).grid(), @trials == old @trials
+  proved require @is_valid(), place < @grid.columns
+  claim @is_aimed(), @probe.place == place, @grid == old @grid, @trials == old @trials
 
-  proof block_is_at(@grid(), place / block_width)
+  proof block_is_at(@grid, place / block_width)
   @least_prices = no_prices
-  @probe.aim(place, @quads.chunk(place / block_width, @quads_per_block))
+  @probe.aim(place, @grid.quads.chunk(place / block_width, @grid.per_block))
 }
 
 // Neighboring blocks are priced together, since they then share what's loaded for the group.
@@ -376,8 +211,8 @@ inline fn Pricer.price_blocks<n>(edit self, first_block: Size, is_fresh: Bool) {
     is_fresh,
   )
   prove every block in first_block..first_block + n {
-    @grid().is_ready(@probe.place, block, @trials[block])
-      and @grid().is_tried(@probe.place / group_size, block, @trials[block])
+    @grid.is_ready(@probe.place, block, @trials[block])
+      and @grid.is_tried(@probe.place / group_size, block, @trials[block])
   } by {
     trial_is_right(
       old self,
@@ -387,180 +222,6 @@ inline fn Pricer.price_blocks<n>(edit self, first_block: Size, is_fresh: Bool) {
       outgoing[block - first_block],
       is_fresh,
     )
-  }
-}
-
-// Adds up the costs over the strip's rows, from zeros.
-inline fn Pricer.add_up<n>(
-  self,
-  first_block: Size,
-  is_fresh: Bool,
-  edit incoming: [Seats; n],
-  edit outgoing: [Seats; n],
-) {
-  proved require @is_aimed(), every seats in incoming { is_zero(seats) }
-  claim first_block + n <= @costs.size
-  claim every b in 0..n {
-    @pairing(first_block + b)
-      .has_sums(incoming[b], outgoing[b], @quads_per_block, @quads_per_block, is_fresh)
-  }
-
-  own = @quads.chunk(@probe.place / block_width, @quads_per_block)
-  lane = @probe.place % block_width
-  others = @quads[first_block * own.size..(first_block + n) * own.size]
-  costs = @costs[first_block..first_block + n]
-  proof block_is_at(@grid(), @probe.place / block_width)
-  for b in 0..n {
-    invariant every done in 0..b {
-      @pairing(first_block + done).has_sums(incoming[done], outgoing[done], 0, 0, is_fresh)
-    }
-
-    start_below(edit outgoing[b], costs[b])
-    proof sums_begin(self, first_block + b, incoming[b], outgoing[b], is_fresh)
-  }
-
-  var start: Size = 0
-  for number, stretch in @probe.stretches {
-    invariant start == start_of(@probe.stretches, number)
-    invariant every b in 0..n {
-      @pairing(first_block + b).has_sums(incoming[b], outgoing[b], start, start, is_fresh)
-    }
-
-    end = stretch.end
-    if end > own.size { panic("a stretch lies within its strip") }
-    lanes = @probe.lanes[..end * group_bytes]
-    var near = [[i32(0); block_width]; n], far = [[i32(0); block_width]; n]
-    prove @aim().is_short(start, end, stretch.most)
-    for quad in start..end {
-      invariant every b in 0..n {
-        @pairing(first_block + b).has_sums(incoming[b], outgoing[b], quad, start, is_fresh)
-      }
-
-      invariant every b in 0..n {
-        @pairing(first_block + b).has_carried(near[b], far[b], start, quad)
-      }
-
-      for b in 0..n {
-        invariant every each in 0..n {
-          @pairing(first_block + each).has_sums(
-            incoming[each],
-            outgoing[each],
-            if each < b { quad + 1 } else { quad },
-            start,
-            is_fresh,
-          )
-        }
-
-        invariant every each in 0..n {
-          @pairing(first_block + each)
-            .has_carried(near[each], far[each], start, if each < b { quad + 1 } else { quad })
-        }
-
-        other = others[b * own.size + quad]
-        spec pairing = @pairing(first_block + b)
-        proof quad_is_paired(self, first_block, b, quad)
-        spec (near_before, far_before, incoming_before, outgoing_before) =
-          (near[b], far[b], incoming[b], outgoing[b])
-        add_excesses(edit near[b], edit far[b], other.magnitudes, lanes, quad)
-        proof carried_grow(
-          pairing,
-          near_before,
-          far_before,
-          near[b],
-          far[b],
-          @probe.lanes,
-          start,
-          quad,
-          end,
-        )
-        add_costs(edit incoming[b], edit outgoing[b], own[quad], other, lane, is_fresh)
-        proof sums_grow(
-          pairing,
-          incoming_before,
-          outgoing_before,
-          incoming[b],
-          outgoing[b],
-          start,
-          quad,
-          is_fresh,
-        )
-      }
-    }
-
-    for b in 0..n {
-      invariant every each in 0..n {
-        @pairing(first_block + each).has_sums(
-          incoming[each],
-          outgoing[each],
-          end,
-          if each < b { end } else { start },
-          is_fresh,
-        )
-      }
-
-      spec before = incoming[b]
-      stretch.add_differences(near[b], far[b], edit incoming[b])
-      proof stretch_ends(
-        @pairing(first_block + b),
-        stretch,
-        start,
-        near[b],
-        far[b],
-        before,
-        incoming[b],
-        outgoing[b],
-        is_fresh,
-      )
-    }
-
-    start = end
-  }
-}
-
-inline fn start_below(edit outgoing: Seats, costs: Lanes) {
-  claim every seat in 0..group_size {
-    every k in 0..block_width { outgoing[seat][k] == 0 -% costs[k] }
-  }
-
-  for flip in 0..group_size {
-    for k in 0..block_width { outgoing[flip][k] = 0 -% costs[k] }
-  }
-}
-
-// Adds one quad to the costs that are worked out directly.
-inline fn add_costs(
-  edit incoming: Seats,
-  edit outgoing: Seats,
-  own: Quad,
-  other: Quad,
-  lane: Int,
-  is_fresh: Bool,
-) {
-  proved require 0 <= lane < block_width
-  claim are_costs_added(old incoming, old outgoing, incoming, outgoing, own, other, lane, is_fresh)
-
-  if is_fresh {
-    add_lesser(edit incoming[0], other.magnitudes, repeated(own.caps, lane))
-  }
-
-  for flip in 0..group_size {
-    invariant every each in 0..group_size {
-      if each < flip and (is_fresh or each == 0) {
-        is_lesser_added(
-          (old outgoing)[each],
-          outgoing[each],
-          other.caps,
-          repeated(own.magnitudes, beside(lane, each)),
-        )
-      } else {
-        outgoing[each] == (old outgoing)[each]
-      }
-    }
-
-    proof flips_are_beside(lane, flip)
-    if is_fresh or flip == 0 {
-      add_lesser(edit outgoing[flip], other.caps, repeated(own.magnitudes, lane ^ flip))
-    }
   }
 }
 
@@ -659,10 +320,8 @@ pub fn Pricer.gain(self, place: Size, other_place: Size) -> Int {
 
   trial = @trials[other_place / block_width]
   (seat, lane) = (place % group_size, other_place % block_width)
-  @cost(place) - trial.incoming[seat][lane] - trial.outgoing[seat][lane]
+  @grid.present_cost(place) - trial.incoming[seat][lane] - trial.outgoing[seat][lane]
 }
-
-inline fn Pricer.cost(self, place: Size) -> Int { @costs[place / block_width][place % block_width] }
 
 // The group's best swap in this round, whose blocks are listed. Of equal offers, this takes the one
 // whose other place is first, and then whose own place is.
@@ -678,7 +337,7 @@ pub simd fn Pricer.best_offer(self, group: Size, blocks: [Size]) -> Offer? {
   for seat in 0..group_size {
     var price = i32.max_value()
     for lane in 0..block_width { price = min(price, @least_prices[seat][lane]) }
-    gain = max(gain, @cost(group * group_size + seat) - price)
+    gain = max(gain, @grid.present_cost(group * group_size + seat) - price)
   }
 
   if gain <= 0 { return none }
@@ -686,11 +345,9 @@ pub simd fn Pricer.best_offer(self, group: Size, blocks: [Size]) -> Offer? {
   // Only the seats that had that gain are searched for it.
   var prices = [i32(0); group_size], is_wanted = [false; group_size]
   for seat in 0..group_size {
-    invariant every done in 0..seat {
-      prices[done] == @grid().cost(group * group_size + done) - gain
-    }
+    invariant every done in 0..seat { prices[done] == @grid.cost(group * group_size + done) - gain }
 
-    price = i32(@cost(group * group_size + seat) - gain)
+    price = i32(@grid.present_cost(group * group_size + seat) - gain)
     prices[seat] = price
     is_wanted[seat] = masks.bitmask_x16(lane => @least_prices[seat][lane] == price) != 0
   }
@@ -722,25 +379,4 @@ pub simd fn Pricer.best_offer(self, group: Size, blocks: [Size]) -> Offer? {
   }
 
   panic("the least price is some swap's")
-}
-
-// One lane of a vector, in every lane.
-inline fn repeated(vector: Vector, lane: Int) -> Vector {
-  claim every k in 0..vector_size {
-    result[k] == vector[(lane & (block_width - 1)) * quad_height + k % quad_height]
-  }
-
-  at = (lane & (block_width - 1)) * quad_height
-  var copies = [u8(0); vector_size]
-  for k in 0..vector_size { copies[k] = vector[at + (k & 3)] }
-  copies
-}
-
-// Adds the lesser of each pair of bytes to its lane's sum.
-inline fn add_lesser(edit sums: Lanes, one: Vector, other: Vector) {
-  claim is_lesser_added(old sums, sums, one, other)
-
-  var lesser = [u8(0); vector_size]
-  for k in 0..vector_size { lesser[k] = min(one[k], other[k]) }
-  add_bytes(edit sums, lesser)
 }

@@ -209,21 +209,12 @@ proof fn caps_are_set(before: [Quad], after: [Quad], costs: Lanes) {
   }
 }
 
-// The part of a Pricer that only a swap changes.
-spec data Grid { columns: Int, per_block: Int, quads: List<Quad>, costs: List<Lanes> }
-
-spec fn Pricer.grid(self) -> Grid {
-  Grid { columns: @columns, per_block: @quads_per_block, quads: @quads, costs: @costs }
-}
-
 spec fn Grid.has_shape(self) -> Bool {
   1 <= @per_block <= max_quads
     and @columns >= 1
     and @costs.size == @columns.ceil_div(block_width)
     and @quads.size == @costs.size * @per_block
 }
-
-spec fn Pricer.has_shape(self) -> Bool { @grid().has_shape() and @trials.size == @costs.size }
 
 spec fn Grid.block(self, block: Int) -> [Quad] {
   opaque
@@ -274,8 +265,6 @@ spec fn are_fresh(quads: [Quad], costs: Lanes, width: Int) -> Bool {
 spec fn Grid.is_valid(self) -> Bool {
   @has_shape() and every block in 0..@costs.size { @is_fresh(block) }
 }
-
-pub spec fn Pricer.is_valid(self) -> Bool { @grid().is_valid() and @trials.size == @costs.size }
 
 spec fn Grid.has_shape_of(self, other: Grid) -> Bool {
   @has_shape() and other.has_shape() and @columns == other.columns and @per_block == other.per_block

@@ -22,7 +22,7 @@ pub proof fn offer_is_real(pricer: Pricer, strip: Strip, order: [Int], place: In
     pricer.offered(place, other) <= 0
   }
 
-  grid = pricer.grid()
+  grid = pricer.grid
   price_is_known(pricer, place, other)
   place_is_fresh(grid, place)
   place_is_fresh(grid, other)
@@ -135,7 +135,7 @@ proof fn loss_is_seen_from(table: Table, row: Int, order: [Int], place: Int) {
 }
 
 pub spec fn Pricer.is_swapped(self, before: Pricer, one: Int, other: Int) -> Bool {
-  @is_valid() and @trials == before.trials and @grid().is_swapped(before.grid(), one, other)
+  @is_valid() and @trials == before.trials and @grid.is_swapped(before.grid, one, other)
 }
 
 // After a swap, the grid is that of the new order, and other blocks' trials are still half
@@ -157,7 +157,7 @@ pub proof fn swap_is_followed(
       after.has_kept(one, block)
     }
   } by {
-    block_is_kept(before.grid(), after.grid(), one, other, block, before.trials[block])
+    block_is_kept(before.grid, after.grid, one, other, block, before.trials[block])
   }
 }
 

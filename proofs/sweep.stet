@@ -5,18 +5,18 @@ part of prices
 spec data Pairing { aim: Aim, others: List<Quad>, costs: Lanes }
 
 spec fn Pricer.aim(self) -> Aim {
-  Aim { quads: @grid().block(@probe.place / block_width), lane: @probe.place % block_width }
+  Aim { quads: @grid.block(@probe.place / block_width), lane: @probe.place % block_width }
 }
 
 spec fn Pricer.is_aimed(self) -> Bool {
-  @is_valid() and @probe.place < @costs.size * block_width and @probe.is_aimed(@aim())
+  @is_valid() and @probe.place < @grid.costs.size * block_width and @probe.is_aimed(@aim())
 }
 
 spec fn Pricer.pairing(self, block: Int) -> Pairing {
   Pairing {
     aim: @aim(),
-    others: @grid().block(block),
-    costs: @costs.get(block) else [0; block_width],
+    others: @grid.block(block),
+    costs: @grid.costs.get(block) else [0; block_width],
   }
 }
 
@@ -92,22 +92,22 @@ spec fn Pairing.has_carried(self, near: Lanes, far: Lanes, start: Int, end: Int)
 }
 
 proof fn quad_is_paired(pricer: Pricer, first_block: Int, b: Int, quad: Int) {
-  spec (pairing, size) = (pricer.pairing(first_block + b), pricer.quads_per_block)
+  spec (pairing, size) = (pricer.pairing(first_block + b), pricer.grid.per_block)
 
   require pricer.is_aimed(),
     first_block >= 0,
     b >= 0,
-    first_block + b < pricer.costs.size,
+    first_block + b < pricer.grid.costs.size,
     0 <= quad < size
 
   claim pairing.is_valid(), pairing.others.size == size
-  claim pricer.quads.get(first_block * size + b * size + quad) == pairing.others[quad]
+  claim pricer.grid.quads.get(first_block * size + b * size + quad) == pairing.others[quad]
 }
 
 proof fn sums_begin(pricer: Pricer, block: Int, incoming: Seats, outgoing: Seats, is_fresh: Bool) {
-  require pricer.is_aimed(), 0 <= block < pricer.costs.size, is_zero(incoming)
+  require pricer.is_aimed(), 0 <= block < pricer.grid.costs.size, is_zero(incoming)
   require every seat in 0..group_size {
-    every k in 0..block_width { outgoing[seat][k] == 0 -% pricer.costs[block][k] }
+    every k in 0..block_width { outgoing[seat][k] == 0 -% pricer.grid.costs[block][k] }
   }
 
   claim pricer.pairing(block).has_sums(incoming, outgoing, 0, 0, is_fresh)

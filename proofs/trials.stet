@@ -2,6 +2,8 @@
 // round.
 part of prices
 
+pub spec fn Pricer.is_valid(self) -> Bool { @grid.is_valid() and @trials.size == @grid.costs.size }
+
 spec fn seat_of(place: Int, flip: Int) -> Int {
   claim 0 <= result < group_size
 
@@ -234,7 +236,7 @@ spec fn Grid.is_tried(self, group: Int, block: Int, trial: Trial) -> Bool {
 }
 
 spec fn Pricer.is_ready(self, block: Int) -> Bool {
-  @trials.get(block) is some(trial) and @grid().is_ready(@probe.place, block, trial)
+  @trials.get(block) is some(trial) and @grid.is_ready(@probe.place, block, trial)
 }
 
 spec fn Pricer.is_priced(self, block: Int) -> Bool {
@@ -249,7 +251,7 @@ spec fn Pricer.has_priced(self, before: Pricer, start: Int, end: Int) -> Bool {
 }
 
 spec fn Pricer.is_round_of(self, before: Pricer) -> Bool {
-  @grid() == before.grid() and @probe == before.probe and @trials.size == before.trials.size
+  @grid == before.grid and @probe == before.probe and @trials.size == before.trials.size
 }
 
 // Puts a sweep's sums in the grid's terms.
@@ -262,15 +264,15 @@ proof fn sums_are_halves(
   flip: Int,
   k: Int,
 ) {
-  spec (grid, place, other) = (pricer.grid(), pricer.probe.place, block * block_width + k)
+  spec (grid, place, other) = (pricer.grid, pricer.probe.place, block * block_width + k)
   spec (seat, lane) = (beside(place, flip), place % block_width)
 
   require pricer.is_aimed(),
-    0 <= block < pricer.costs.size,
+    0 <= block < pricer.grid.costs.size,
     0 <= flip < group_size,
     0 <= k < block_width
   require pricer.pairing(block)
-    .has_sums(sums, outgoing, pricer.quads_per_block, pricer.quads_per_block, is_fresh)
+    .has_sums(sums, outgoing, pricer.grid.per_block, pricer.grid.per_block, is_fresh)
 
   claim if is_fresh { sums[0][k] == grid.incoming(place, other) }
   claim if flip > 0 {
@@ -286,7 +288,7 @@ proof fn sums_are_halves(
 
   pairing = pricer.pairing(block)
   prove pairing.has_sum(
-    sums, outgoing, pricer.quads_per_block, pricer.quads_per_block, is_fresh, flip, k,
+    sums, outgoing, pricer.grid.per_block, pricer.grid.per_block, is_fresh, flip, k,
   )
   prove seat / block_width == place / block_width
     and seat % block_width == beside(lane, flip)
@@ -306,15 +308,15 @@ proof fn price_is_noted(
   flip: Int,
   k: Int,
 ) {
-  spec (grid, place, other) = (pricer.grid(), pricer.probe.place, block * block_width + k)
+  spec (grid, place, other) = (pricer.grid, pricer.probe.place, block * block_width + k)
   spec lane = place % block_width
 
   require pricer.is_aimed(),
-    0 <= block < pricer.costs.size,
+    0 <= block < pricer.grid.costs.size,
     0 <= flip < group_size,
     0 <= k < block_width
   require pricer.pairing(block)
-    .has_sums(sums, outgoing, pricer.quads_per_block, pricer.quads_per_block, is_fresh)
+    .has_sums(sums, outgoing, pricer.grid.per_block, pricer.grid.per_block, is_fresh)
   require is_fresh or pricer.is_ready(block)
 
   claim is_price(
@@ -357,9 +359,9 @@ spec fn is_price(
 proof fn sums_are_safe(pricer: Pricer, block: Int, sums: Seats, outgoing: Seats, is_fresh: Bool) {
   spec lane = pricer.probe.place % block_width
 
-  require pricer.is_aimed(), 0 <= block < pricer.costs.size, is_fresh or pricer.is_ready(block)
+  require pricer.is_aimed(), 0 <= block < pricer.grid.costs.size, is_fresh or pricer.is_ready(block)
   require pricer.pairing(block)
-    .has_sums(sums, outgoing, pricer.quads_per_block, pricer.quads_per_block, is_fresh)
+    .has_sums(sums, outgoing, pricer.grid.per_block, pricer.grid.per_block, is_fresh)
 
   claim is_safe(pricer.trials[block], sums, outgoing, lane, is_fresh)
 
@@ -402,11 +404,11 @@ proof fn trial_is_right(
   outgoing: Seats,
   is_fresh: Bool,
 ) {
-  spec (grid, place) = (pricer.grid(), pricer.probe.place)
+  spec (grid, place) = (pricer.grid, pricer.probe.place)
 
-  require pricer.is_aimed(), 0 <= block < pricer.costs.size, is_fresh or pricer.is_ready(block)
+  require pricer.is_aimed(), 0 <= block < pricer.grid.costs.size, is_fresh or pricer.is_ready(block)
   require pricer.pairing(block)
-    .has_sums(sums, outgoing, pricer.quads_per_block, pricer.quads_per_block, is_fresh)
+    .has_sums(sums, outgoing, pricer.grid.per_block, pricer.grid.per_block, is_fresh)
   require is_noted(
     pricer.trials[block],
     trial,
@@ -573,5 +575,5 @@ proof fn kept_is_ready(grid: Grid, place: Int, block: Int, before: Trial, after:
 
 proof fn price_is_known(pricer: Pricer, place: Int, other: Int) {
   require place >= 0, other >= 0, pricer.has_tried(place / group_size, other / block_width)
-  claim pricer.grid().has_price(place, other, pricer.trials[other / block_width])
+  claim pricer.grid.has_price(place, other, pricer.trials[other / block_width])
 }
