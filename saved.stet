@@ -32,7 +32,7 @@ fn row_size(groups: Size) -> Int { 2 * groups + groups.ceil_div(2) }
 // A section that these bytes don't have is empty.
 data Sections { rows: Int, biases: Int, checksum: Int, end: Int }
 
-fn Header.sections(self) -> Sections {
+inline fn Header.sections(self) -> Sections {
   rows = header_size + @order_size()
   biases = rows + @rows * row_size(@columns.ceil_div(group_size))
   checksum = biases + @rows * @format.bias_bytes_per_row
@@ -40,7 +40,7 @@ fn Header.sections(self) -> Sections {
 }
 
 // A false header may have counts so large that working out its sections would overflow.
-fn Header.has_size(self, size: Size) -> Bool {
+inline fn Header.has_size(self, size: Size) -> Bool {
   rows_size = @rows.checked_mul(row_size(@columns.ceil_div(group_size))) else return false
   rows_size <= size and @sections().end == size
 }
@@ -299,7 +299,7 @@ fn read_table(bytes: [u8], header: Header) -> Packed fails Problem {
   Packed { rows, columns, order, tiles }
 }
 
-fn read_header(bytes: [u8]) -> Header fails Problem {
+inline fn read_header(bytes: [u8]) -> Header fails Problem {
   format = read_format(bytes)
   if bytes.size < header_size { fail :damaged(:wrong_size) }
   rows = read_count(bytes.load_be64(5), format)
@@ -309,13 +309,13 @@ fn read_header(bytes: [u8]) -> Header fails Problem {
   Header { format, rows, columns, is_reordered: bytes[21] == 1 }
 }
 
-fn read_format(bytes: [u8]) -> Format fails Problem {
-  if not Format.all.any(format => bytes.starts_with(format.magic)) { fail :not_a_packed_table }
-  version = bytes.get(4) else fail :damaged(:wrong_size)
+inline fn read_format(bytes: [u8]) -> Format fails Problem {
   for format in Format.all {
-    if bytes.starts_with(format.magic) and format.version == version { return format }
+    if bytes.get(4) == format.version and bytes.starts_with(format.magic) { return format }
   }
 
+  if not Format.all.any(format => bytes.starts_with(format.magic)) { fail :not_a_packed_table }
+  version = bytes.get(4) else fail :damaged(:wrong_size)
   fail :unknown_version(version)
 }
 
@@ -365,7 +365,7 @@ fn read_big_endian(bytes: [u8]) -> Int {
   number
 }
 
-fn read_rows(bytes: [u8], rows: Size, columns: Size) -> Tiles fails Problem {
+inline fn read_rows(bytes: [u8], rows: Size, columns: Size) -> Tiles fails Problem {
   proved require rows >= 1,
     columns >= 1,
     bytes.size == rows * row_size(columns.ceil_div(group_size))
@@ -442,15 +442,14 @@ simd fn read_row(bytes: [u8], columns: Size, edit pairs: RowPairs) fails Problem
   if not is_possible { fail :damaged(:bad_position) }
 }
 
-// A table has no bytes here, so its biases stay zero.
+// A table has no bytes here, and its biases are zeros.
 fn read_biases(bytes: [u8], rows: Size) -> List<i32> {
-  proved require bytes.size % bias_size == 0, bytes.size <= rows * bias_size, rows <= 1 << 48
+  proved require bytes.is_empty() or bytes.size == rows * bias_size, rows <= 1 << 48
   claim never panics
   claim result.size == rows, every row, bias in result { bias == saved_bias(bytes, row) }
 
-  var biases = List.filled(rows, i32(0))
-  for row in 0..bytes.size / bias_size { biases[row] = i32.wrap(bytes.load_le32(row * bias_size)) }
-  biases
+  if bytes.is_empty() { return List.filled(rows, i32(0)) }
+  List.filled_by(rows, row => i32.wrap(bytes.load_le32(row * bias_size)))
 }
 
 // A saved table never loads with one byte changed, wherever that is.
