@@ -4,7 +4,9 @@
 // present costs less their costs in each other's places, which sweep.stet adds up.
 //
 // A group often makes several swaps in a row. Each changes one of its columns and the caps of its
-// other three places, so half of what was worked out for the last swap is kept for the next.
+// other three places, so a trial has two halves. The "kept half" is the incoming costs of the place
+// that swapped, and the outgoing costs of the other three. It still holds after the swap, and only
+// the "changed half" has to be worked out again.
 part grid, probe, sweep, proofs/columns, proofs/probe, proofs/sweep, proofs/trials, proofs/gains
 
 import masks
@@ -34,6 +36,9 @@ type Seat = Int where 0 <= it < group_size
 // "price", and it gains the seat's present cost less that.
 data Trial { incoming: Seats, outgoing: Seats }
 
+// Which halves of a trial are to be worked out.
+type Halves = both | changed_only
+
 // A swap that's on offer, by its places.
 pub data Offer { place: Size, other_place: Size, gain: Gain }
 pub type Gain = Int where it > 0
@@ -48,7 +53,7 @@ pub spec fn Pricer.has_tried(self, group: Int, block: Int) -> Bool {
   @trials.get(block) is some(trial) and @grid.is_tried(group, block, trial)
 }
 
-// Whether a block's trial still has the halves that a new column in this place doesn't change.
+// Whether a block's trial still has the half that a new column in this place doesn't change.
 pub spec fn Pricer.has_kept(self, place: Int, block: Int) -> Bool {
   @trials.get(block) is some(trial) and @grid.is_kept(place, block, trial)
 }
@@ -153,10 +158,10 @@ simd fn Pricer.try_blocks(edit self, blocks: [Size]) {
   var at: Size = 0
   while at < blocks.size {
     if blocks.get(at + 1) == blocks[at] + 1 {
-      @price_blocks<2>(blocks[at], is_fresh: true)
+      @price_blocks<2>(blocks[at], :both)
       at += 2
     } else {
-      @price_blocks<1>(blocks[at], is_fresh: true)
+      @price_blocks<1>(blocks[at], :both)
       at += 1
     }
   }
@@ -170,74 +175,111 @@ simd fn Pricer.retry_blocks(edit self, start: Size, end: Size) {
   while block + 4 <= end {
     invariant start <= block <= max(start, end), @has_priced(old self, start, block)
 
-    @price_blocks<4>(block, is_fresh: false)
+    @price_blocks<4>(block, :changed_only)
     block += 4
   }
 
   for last in block..end {
     invariant @has_priced(old self, start, last)
 
-    @price_blocks<1>(last, is_fresh: false)
+    @price_blocks<1>(last, :changed_only)
   }
 }
 
-// Fills in the trials of n blocks for the probe's group. Unless they're fresh, they already have
-// the incoming costs of the probe's place, and the outgoing costs of the other three.
-inline fn Pricer.price_blocks<n>(edit self, first_block: Size, is_fresh: Bool) {
+// Fills in the trials of n blocks for the probe's group, and lowers the least prices to match.
+inline fn Pricer.price_blocks<n>(edit self, first_block: Size, halves: Halves) {
   proved require @is_aimed()
-  proved require is_fresh or every block in first_block..first_block + n { @is_ready(block) }
+  proved require halves is :both or every block in first_block..first_block + n { @is_ready(block) }
   claim first_block + n <= @blocks(), @has_priced(old self, first_block, first_block + n)
 
   // Here a seat is numbered by the bits in which it differs from the probe's. The incoming costs of
   // seats 1 to 3 are only differences from that of seat 0.
   var incoming = [[[i32(0); block_width]; group_size]; n]
   var outgoing = [[[i32(0); block_width]; group_size]; n]
-  @add_up(first_block, is_fresh, edit incoming, edit outgoing)
+  @add_up(first_block, halves, edit incoming, edit outgoing)
 
-  spec sums = incoming
   lane = @probe.place % block_width
-  prove every b in 0..n {
-    is_safe(@trials[first_block + b], sums[b], outgoing[b], lane, is_fresh)
-  } by {
-    sums_are_safe(self, first_block + b, sums[b], outgoing[b], is_fresh)
+  end = first_block + n
+  if halves is :both {
+    store_kept_halves(edit @trials[first_block..end], incoming, outgoing, lane)
   }
 
-  note(
-    edit @trials[first_block..first_block + n],
+  prove every block in first_block..end { @is_ready(block) } by {
+    b = block - first_block
+    if halves is :both {
+      kept_half_is_ready(old self, block, @trials[block], incoming[b], outgoing[b])
+    }
+  }
+
+  spec (ready, sums) = (self, incoming)
+  prove every b in 0..n {
+    is_safe(@trials[first_block + b], sums[b], outgoing[b], lane)
+  } by {
+    sums_are_safe(self, first_block + b, sums[b], outgoing[b], halves)
+  }
+
+  store_changed_halves(
+    edit @trials[first_block..end],
     edit @least_prices,
     edit incoming,
     outgoing,
     lane,
-    is_fresh,
   )
-  prove every block in first_block..first_block + n {
+  prove every block in first_block..end {
     @grid.is_ready(@probe.place, block, @trials[block])
       and @grid.is_tried(@probe.place / group_size, block, @trials[block])
   } by {
-    trial_is_right(
-      old self,
-      block,
-      @trials[block],
-      sums[block - first_block],
-      outgoing[block - first_block],
-      is_fresh,
-    )
+    b = block - first_block
+    trial_is_right(ready, block, @trials[block], sums[b], outgoing[b], halves)
   }
 }
 
-// Puts the sums in their trials, and lowers each seat's least prices to match.
-inline fn note<n>(
+inline fn store_kept_halves<n>(
+  edit trials: [Trial],
+  incoming: [Seats; n],
+  outgoing: [Seats; n],
+  lane: Int,
+) {
+  proved require trials.size == n, 0 <= lane < block_width
+  claim every b in 0..n {
+    has_kept_half(trials[b], incoming[b], outgoing[b], lane, group_size)
+  }
+
+  for b in 0..n {
+    invariant every done in 0..b {
+      has_kept_half(trials[done], incoming[done], outgoing[done], lane, group_size)
+    }
+
+    trials[b].store_kept_half(incoming[b], outgoing[b], lane)
+  }
+}
+
+inline fn Trial.store_kept_half(edit self, incoming: Seats, outgoing: Seats, lane: Int) {
+  proved require 0 <= lane < block_width
+  claim has_kept_half(self, incoming, outgoing, lane, group_size)
+
+  for k in 0..block_width { @incoming[lane & 3][k] = incoming[0][k] }
+  for flip in 1..group_size {
+    invariant has_kept_half(self, incoming, outgoing, lane, flip)
+
+    proof flips_are_beside(lane, flip)
+    for k in 0..block_width { @outgoing[(lane ^ flip) & 3][k] = outgoing[flip][k] }
+  }
+}
+
+// Completes trials that have their kept halves. Each seat's least prices are lowered on the way,
+// while its costs are still in registers.
+inline fn store_changed_halves<n>(
   edit trials: [Trial],
   edit least_prices: Seats,
   edit incoming: [Seats; n],
   outgoing: [Seats; n],
   lane: Int,
-  is_fresh: Bool,
 ) {
   proved require trials.size == n, 0 <= lane < block_width
-  proved require every b in 0..n { is_safe(trials[b], incoming[b], outgoing[b], lane, is_fresh) }
+  proved require every b in 0..n { is_safe(trials[b], incoming[b], outgoing[b], lane) }
   claim every b in 0..n {
-    is_noted((old trials)[b], trials[b], (old incoming)[b], outgoing[b], lane, is_fresh, group_size)
+    is_stored((old trials)[b], trials[b], (old incoming)[b], outgoing[b], lane, group_size)
   }
 
   for flip in 0..group_size {
@@ -246,22 +288,21 @@ inline fn note<n>(
     for k in 0..block_width { least[k] = least_prices[seat][k] }
     for b in 0..n {
       invariant every each in 0..n {
-        is_noting(
+        is_storing(
           (old trials)[each],
           trials[each],
           (old incoming)[each],
           incoming[each],
           outgoing[each],
           lane,
-          is_fresh,
           if each < b { flip + 1 } else { flip },
         )
       }
 
       edit trial = trials[b]
       spec (before, sums) = (trial, incoming[b])
-      trial.note(seat, flip, edit incoming[b], outgoing[b], is_fresh)
-      proof noting_goes_on(
+      trial.complete_seat(seat, flip, edit incoming[b], outgoing[b])
+      proof storing_goes_on(
         (old trials)[b],
         before,
         trial,
@@ -270,7 +311,6 @@ inline fn note<n>(
         incoming[b],
         outgoing[b],
         lane,
-        is_fresh,
         flip,
       )
       keep_least(edit least, incoming[b][flip], trial.outgoing[seat])
@@ -280,37 +320,31 @@ inline fn note<n>(
   }
 }
 
-// Fills in one seat, and leaves its whole incoming costs in `incoming[flip]`.
-inline fn Trial.note(
+// Leaves the seat's whole incoming costs in `incoming[flip]`. The probe's own seat has to come
+// first, since the others' differences are added to its costs.
+inline fn Trial.complete_seat(
   edit self,
   seat: Seat,
   flip: Seat,
   edit incoming: Seats,
   outgoing: Seats,
-  is_fresh: Bool,
 ) {
-  claim is_seat_noted(old self, self, old incoming, incoming, outgoing, seat, flip, is_fresh)
+  claim is_seat_stored(old self, self, old incoming, incoming, outgoing, seat, flip)
 
-  if flip == 0 and not is_fresh {
+  if flip == 0 {
     for k in 0..block_width { incoming[0][k] = @incoming[seat][k] }
+    for k in 0..block_width { @outgoing[seat][k] = outgoing[0][k] }
   } else {
-    if flip > 0 {
-      for k in 0..block_width { incoming[flip][k] = incoming[flip][k] +% incoming[0][k] }
-    }
-
+    for k in 0..block_width { incoming[flip][k] = incoming[flip][k] +% incoming[0][k] }
     for k in 0..block_width { @incoming[seat][k] = incoming[flip][k] }
-  }
-
-  if is_fresh or flip == 0 {
-    for k in 0..block_width { @outgoing[seat][k] = outgoing[flip][k] }
   }
 }
 
-inline fn keep_least(edit least: Lanes, one_half: Lanes, other_half: Lanes) {
-  proved require every k in 0..block_width { fits(one_half[k] + other_half[k]) }
-  claim every k in 0..block_width { least[k] == min((old least)[k], one_half[k] + other_half[k]) }
+inline fn keep_least(edit least: Lanes, incoming: Lanes, outgoing: Lanes) {
+  proved require every k in 0..block_width { fits(incoming[k] + outgoing[k]) }
+  claim every k in 0..block_width { least[k] == min((old least)[k], incoming[k] + outgoing[k]) }
 
-  for k in 0..block_width { least[k] = min(least[k], one_half[k] +% other_half[k]) }
+  for k in 0..block_width { least[k] = min(least[k], incoming[k] +% outgoing[k]) }
 }
 
 // What a swap would save, once its blocks have been tried for the first place's group. It's never

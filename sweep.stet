@@ -1,11 +1,12 @@
 // The search's inner loop, which adds up the costs of a group's swaps with a few blocks.
 part of prices
 
-// Adds up the costs over the strip's rows, from zeros.
+// Adds up the costs over the strip's rows, from zeros. The changed half is the probe's differences
+// and seat 0's outgoing costs. Both halves share one pass, so that each quad is loaded only once.
 inline fn Pricer.add_up<n>(
   self,
   first_block: Size,
-  is_fresh: Bool,
+  halves: Halves,
   edit incoming: [Seats; n],
   edit outgoing: [Seats; n],
 ) {
@@ -13,7 +14,7 @@ inline fn Pricer.add_up<n>(
   claim first_block + n <= @grid.costs.size
   claim every b in 0..n {
     @pairing(first_block + b)
-      .has_sums(incoming[b], outgoing[b], @grid.per_block, @grid.per_block, is_fresh)
+      .has_sums(incoming[b], outgoing[b], @grid.per_block, @grid.per_block, halves)
   }
 
   own = @grid.quads.chunk(@probe.place / block_width, @grid.per_block)
@@ -23,18 +24,18 @@ inline fn Pricer.add_up<n>(
   proof block_is_at(@grid, @probe.place / block_width)
   for b in 0..n {
     invariant every done in 0..b {
-      @pairing(first_block + done).has_sums(incoming[done], outgoing[done], 0, 0, is_fresh)
+      @pairing(first_block + done).has_sums(incoming[done], outgoing[done], 0, 0, halves)
     }
 
     start_below(edit outgoing[b], costs[b])
-    proof sums_begin(self, first_block + b, incoming[b], outgoing[b], is_fresh)
+    proof sums_begin(self, first_block + b, incoming[b], outgoing[b], halves)
   }
 
   var start: Size = 0
   for number, stretch in @probe.stretches {
     invariant start == start_of(@probe.stretches, number)
     invariant every b in 0..n {
-      @pairing(first_block + b).has_sums(incoming[b], outgoing[b], start, start, is_fresh)
+      @pairing(first_block + b).has_sums(incoming[b], outgoing[b], start, start, halves)
     }
 
     end = stretch.end
@@ -44,7 +45,7 @@ inline fn Pricer.add_up<n>(
     prove @aim().is_short(start, end, stretch.most)
     for quad in start..end {
       invariant every b in 0..n {
-        @pairing(first_block + b).has_sums(incoming[b], outgoing[b], quad, start, is_fresh)
+        @pairing(first_block + b).has_sums(incoming[b], outgoing[b], quad, start, halves)
       }
 
       invariant every b in 0..n {
@@ -58,7 +59,7 @@ inline fn Pricer.add_up<n>(
             outgoing[each],
             if each < b { quad + 1 } else { quad },
             start,
-            is_fresh,
+            halves,
           )
         }
 
@@ -84,7 +85,11 @@ inline fn Pricer.add_up<n>(
           quad,
           end,
         )
-        add_costs(edit incoming[b], edit outgoing[b], own[quad], other, lane, is_fresh)
+        if halves is :both {
+          add_kept_half(edit incoming[b], edit outgoing[b], own[quad], other, lane)
+        }
+
+        add_lesser(edit outgoing[b][0], other.caps, repeated(own[quad].magnitudes, lane))
         proof sums_grow(
           pairing,
           incoming_before,
@@ -93,20 +98,15 @@ inline fn Pricer.add_up<n>(
           outgoing[b],
           start,
           quad,
-          is_fresh,
+          halves,
         )
       }
     }
 
     for b in 0..n {
       invariant every each in 0..n {
-        @pairing(first_block + each).has_sums(
-          incoming[each],
-          outgoing[each],
-          end,
-          if each < b { end } else { start },
-          is_fresh,
-        )
+        @pairing(first_block + each)
+          .has_sums(incoming[each], outgoing[each], end, if each < b { end } else { start }, halves)
       }
 
       spec before = incoming[b]
@@ -120,7 +120,7 @@ inline fn Pricer.add_up<n>(
         before,
         incoming[b],
         outgoing[b],
-        is_fresh,
+        halves,
       )
     }
 
@@ -138,25 +138,21 @@ inline fn start_below(edit outgoing: Seats, costs: Lanes) {
   }
 }
 
-// Adds one quad to the costs that are worked out directly.
-inline fn add_costs(
+// Adds one quad to the incoming costs of seat 0, and the outgoing costs of the others.
+inline fn add_kept_half(
   edit incoming: Seats,
   edit outgoing: Seats,
   own: Quad,
   other: Quad,
   lane: Int,
-  is_fresh: Bool,
 ) {
   proved require 0 <= lane < block_width
-  claim are_costs_added(old incoming, old outgoing, incoming, outgoing, own, other, lane, is_fresh)
+  claim is_kept_half_added(old incoming, old outgoing, incoming, outgoing, own, other, lane)
 
-  if is_fresh {
-    add_lesser(edit incoming[0], other.magnitudes, repeated(own.caps, lane))
-  }
-
-  for flip in 0..group_size {
+  add_lesser(edit incoming[0], other.magnitudes, repeated(own.caps, lane))
+  for flip in 1..group_size {
     invariant every each in 0..group_size {
-      if each < flip and (is_fresh or each == 0) {
+      if 1 <= each < flip {
         is_lesser_added(
           (old outgoing)[each],
           outgoing[each],
@@ -169,9 +165,7 @@ inline fn add_costs(
     }
 
     proof flips_are_beside(lane, flip)
-    if is_fresh or flip == 0 {
-      add_lesser(edit outgoing[flip], other.caps, repeated(own.magnitudes, lane ^ flip))
-    }
+    add_lesser(edit outgoing[flip], other.caps, repeated(own.magnitudes, lane ^ flip))
   }
 }
 

@@ -175,7 +175,7 @@ proof fn block_is_kept(before: Grid, after: Grid, one: Int, other: Int, block: I
 
   place_is_kept(before, after, one, other, one)
   prove every third in block * block_width..(block + 1) * block_width {
-    third / group_size == one / group_size or after.has_halves(one, third, trial)
+    third / group_size == one / group_size or after.has_exact_half(one, third, trial)
   } by {
     place_is_kept(before, after, one, other, third)
     prove before.has_price(one, third, trial)

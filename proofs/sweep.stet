@@ -55,12 +55,12 @@ spec fn Pairing.has_sums(
   outgoing: Seats,
   quads: Int,
   finished: Int,
-  is_fresh: Bool,
+  halves: Halves,
 ) -> Bool {
   opaque
   every flip in 0..group_size {
     every k in 0..block_width {
-      @has_sum(incoming, outgoing, quads, finished, is_fresh, flip, k)
+      @has_sum(incoming, outgoing, quads, finished, halves, flip, k)
     }
   }
 }
@@ -71,17 +71,17 @@ spec fn Pairing.has_sum(
   outgoing: Seats,
   quads: Int,
   finished: Int,
-  is_fresh: Bool,
+  halves: Halves,
   flip: Int,
   k: Int,
 ) -> Bool {
   require 0 <= flip < group_size, 0 <= k < block_width
 
-  direct = if is_fresh { @incoming(0, k, quads) } else { 0 }
+  direct = if halves is :both { @incoming(0, k, quads) } else { 0 }
   incoming[flip][k]
       == (if flip == 0 { direct } else { @incoming(flip, k, finished) - @incoming(0, k, finished) })
     and outgoing[flip][k]
-      == (if is_fresh or flip == 0 { @outgoing(flip, k, quads) } else { 0 }) - @costs[k]
+      == (if halves is :both or flip == 0 { @outgoing(flip, k, quads) } else { 0 }) - @costs[k]
 }
 
 spec fn Pairing.has_carried(self, near: Lanes, far: Lanes, start: Int, end: Int) -> Bool {
@@ -104,13 +104,13 @@ proof fn quad_is_paired(pricer: Pricer, first_block: Int, b: Int, quad: Int) {
   claim pricer.grid.quads.get(first_block * size + b * size + quad) == pairing.others[quad]
 }
 
-proof fn sums_begin(pricer: Pricer, block: Int, incoming: Seats, outgoing: Seats, is_fresh: Bool) {
+proof fn sums_begin(pricer: Pricer, block: Int, incoming: Seats, outgoing: Seats, halves: Halves) {
   require pricer.is_aimed(), 0 <= block < pricer.grid.costs.size, is_zero(incoming)
   require every seat in 0..group_size {
     every k in 0..block_width { outgoing[seat][k] == 0 -% pricer.grid.costs[block][k] }
   }
 
-  claim pricer.pairing(block).has_sums(incoming, outgoing, 0, 0, is_fresh)
+  claim pricer.pairing(block).has_sums(incoming, outgoing, 0, 0, halves)
 }
 
 proof fn flips_are_beside(lane: Int, flip: Int) {
@@ -118,6 +118,30 @@ proof fn flips_are_beside(lane: Int, flip: Int) {
   claim lane ^ flip == beside(lane, flip),
     (lane ^ flip) & 3 == beside(lane, flip) % group_size,
     0 <= beside(lane, flip) < block_width
+}
+
+spec fn is_kept_half_added(
+  incoming_before: Seats,
+  outgoing_before: Seats,
+  incoming: Seats,
+  outgoing: Seats,
+  own: Quad,
+  other: Quad,
+  lane: Int,
+) -> Bool {
+  require 0 <= lane < block_width
+
+  is_lesser_added(incoming_before[0], incoming[0], other.magnitudes, repeated(own.caps, lane))
+    and outgoing[0] == outgoing_before[0]
+    and every flip in 1..group_size {
+      incoming[flip] == incoming_before[flip]
+        and is_lesser_added(
+          outgoing_before[flip],
+          outgoing[flip],
+          other.caps,
+          repeated(own.magnitudes, beside(lane, flip)),
+        )
+    }
 }
 
 spec fn are_costs_added(
@@ -128,17 +152,17 @@ spec fn are_costs_added(
   own: Quad,
   other: Quad,
   lane: Int,
-  is_fresh: Bool,
+  halves: Halves,
 ) -> Bool {
   require 0 <= lane < block_width
 
   every flip in 0..group_size {
-    (if is_fresh and flip == 0 {
+    (if halves is :both and flip == 0 {
       is_lesser_added(incoming_before[0], incoming[0], other.magnitudes, repeated(own.caps, lane))
     } else {
       incoming[flip] == incoming_before[flip]
     })
-      and if is_fresh or flip == 0 {
+      and if halves is :both or flip == 0 {
         is_lesser_added(
           outgoing_before[flip],
           outgoing[flip],
@@ -159,7 +183,7 @@ proof fn sums_grow(
   outgoing: Seats,
   start: Int,
   quad: Int,
-  is_fresh: Bool,
+  halves: Halves,
 ) {
   spec aim = pairing.aim
 
@@ -167,7 +191,7 @@ proof fn sums_grow(
     0 <= aim.lane < block_width,
     0 <= quad < aim.quads.size,
     quad < pairing.others.size
-  require pairing.has_sums(incoming_before, outgoing_before, quad, start, is_fresh)
+  require pairing.has_sums(incoming_before, outgoing_before, quad, start, halves)
   require are_costs_added(
     incoming_before,
     outgoing_before,
@@ -176,14 +200,14 @@ proof fn sums_grow(
     aim.quads[quad],
     pairing.others[quad],
     aim.lane,
-    is_fresh,
+    halves,
   )
 
-  claim pairing.has_sums(incoming, outgoing, quad + 1, start, is_fresh)
+  claim pairing.has_sums(incoming, outgoing, quad + 1, start, halves)
 
   prove every flip in 0..group_size {
     every k in 0..block_width {
-      pairing.has_sum(incoming, outgoing, quad + 1, start, is_fresh, flip, k)
+      pairing.has_sum(incoming, outgoing, quad + 1, start, halves, flip, k)
     }
   } by {
     costs_grow(pairing, quad, flip, k)
@@ -411,14 +435,14 @@ proof fn stretch_ends(
   before: Seats,
   incoming: Seats,
   outgoing: Seats,
-  is_fresh: Bool,
+  halves: Halves,
 ) {
   spec end = stretch.end
 
   require end <= max_quads,
     pairing.aim.is_short(start, end, stretch.most),
     pairing.has_carried(near, far, start, end)
-  require pairing.has_sums(before, outgoing, end, start, is_fresh), incoming[0] == before[0]
+  require pairing.has_sums(before, outgoing, end, start, halves), incoming[0] == before[0]
   require every k in 0..block_width {
     (first, second, third) = stretch.differences(near[k], far[k])
     incoming[1][k] == before[1][k] +% first
@@ -426,7 +450,7 @@ proof fn stretch_ends(
       and incoming[3][k] == before[3][k] +% third
   }
 
-  claim pairing.has_sums(incoming, outgoing, end, end, is_fresh)
+  claim pairing.has_sums(incoming, outgoing, end, end, halves)
 
   prove every k in 0..block_width {
     (first, second, third) = stretch.differences(near[k], far[k])

@@ -1,4 +1,4 @@
-// Why the trials have each swap's exact price, whether they're fresh or half kept from the last
+// Why the trials have each swap's exact price, whether their kept halves are new or from the last
 // round.
 part of prices
 
@@ -11,69 +11,52 @@ spec fn seat_of(place: Int, flip: Int) -> Int {
 }
 
 // A seat's whole incoming cost, and its outgoing cost, from a sweep's sums and what was kept.
-spec fn noted_incoming(
-  kept: Trial,
-  sums: Seats,
-  lane: Int,
-  is_fresh: Bool,
-  flip: Int,
-  k: Int,
-) -> Int {
+spec fn stored_incoming(kept: Trial, sums: Seats, lane: Int, flip: Int, k: Int) -> Int {
   require 0 <= flip < group_size, 0 <= k < block_width
 
-  (if is_fresh { sums[0][k] } else { kept.incoming[seat_of(lane, 0)][k] })
-    + if flip == 0 { 0 } else { sums[flip][k] }
+  kept.incoming[seat_of(lane, 0)][k] + if flip == 0 { 0 } else { sums[flip][k] }
 }
 
-spec fn noted_outgoing(
-  kept: Trial,
-  outgoing: Seats,
-  lane: Int,
-  is_fresh: Bool,
-  flip: Int,
-  k: Int,
-) -> Int {
+spec fn stored_outgoing(kept: Trial, outgoing: Seats, lane: Int, flip: Int, k: Int) -> Int {
   require 0 <= flip < group_size, 0 <= k < block_width
 
-  if is_fresh or flip == 0 { outgoing[flip][k] } else { kept.outgoing[seat_of(lane, flip)][k] }
+  if flip == 0 { outgoing[0][k] } else { kept.outgoing[seat_of(lane, flip)][k] }
 }
 
-// Neither half of a price is so large that adding them could wrap.
-spec fn is_safe(kept: Trial, sums: Seats, outgoing: Seats, lane: Int, is_fresh: Bool) -> Bool {
+// Neither term of a price is so large that adding them could wrap.
+spec fn is_safe(kept: Trial, sums: Seats, outgoing: Seats, lane: Int) -> Bool {
   opaque
   every flip in 0..group_size {
     every k in 0..block_width {
-      -max_cost <= noted_incoming(kept, sums, lane, is_fresh, flip, k) <= 3 * max_cost
-        and -max_cost <= noted_outgoing(kept, outgoing, lane, is_fresh, flip, k) <= 2 * max_cost
+      -max_cost <= stored_incoming(kept, sums, lane, flip, k) <= 3 * max_cost
+        and -max_cost <= stored_outgoing(kept, outgoing, lane, flip, k) <= 2 * max_cost
     }
   }
 }
 
-// The first few flips have been noted, and the other seats are as they were.
-spec fn is_noted(
+// The first few flips have been stored, and the other seats are as they were.
+spec fn is_stored(
   kept: Trial,
   trial: Trial,
   sums: Seats,
   outgoing: Seats,
   lane: Int,
-  is_fresh: Bool,
   flips: Int,
 ) -> Bool {
   opaque
   every flip in 0..group_size {
     every k in 0..block_width {
-      is_lane_noted(kept, trial, sums, outgoing, lane, is_fresh, flips, flip, k)
+      is_lane_stored(kept, trial, sums, outgoing, lane, flips, flip, k)
     }
   }
 }
 
-spec fn is_lane_noted(
+spec fn is_lane_stored(
   kept: Trial,
   trial: Trial,
   sums: Seats,
   outgoing: Seats,
   lane: Int,
-  is_fresh: Bool,
   flips: Int,
   flip: Int,
   k: Int,
@@ -82,31 +65,30 @@ spec fn is_lane_noted(
 
   seat = seat_of(lane, flip)
   if flip < flips {
-    trial.incoming[seat][k] == noted_incoming(kept, sums, lane, is_fresh, flip, k)
-      and trial.outgoing[seat][k] == noted_outgoing(kept, outgoing, lane, is_fresh, flip, k)
+    trial.incoming[seat][k] == stored_incoming(kept, sums, lane, flip, k)
+      and trial.outgoing[seat][k] == stored_outgoing(kept, outgoing, lane, flip, k)
   } else {
     trial.incoming[seat][k] == kept.incoming[seat][k]
       and trial.outgoing[seat][k] == kept.outgoing[seat][k]
   }
 }
 
-spec fn is_noting(
+spec fn is_storing(
   kept: Trial,
   trial: Trial,
   sums: Seats,
   incoming: Seats,
   outgoing: Seats,
   lane: Int,
-  is_fresh: Bool,
   flips: Int,
 ) -> Bool {
   if flips == 0 { return trial == kept and incoming == sums }
-  is_noted(kept, trial, sums, outgoing, lane, is_fresh, flips)
+  is_stored(kept, trial, sums, outgoing, lane, flips)
     and incoming[0] == trial.incoming[seat_of(lane, 0)]
     and every flip in 0..group_size { flip < flips or incoming[flip] == sums[flip] }
 }
 
-spec fn is_seat_noted(
+spec fn is_seat_stored(
   before: Trial,
   trial: Trial,
   sums: Seats,
@@ -114,7 +96,6 @@ spec fn is_seat_noted(
   outgoing: Seats,
   seat: Int,
   flip: Int,
-  is_fresh: Bool,
 ) -> Bool {
   require 0 <= seat < group_size, 0 <= flip < group_size
 
@@ -127,19 +108,13 @@ spec fn is_seat_noted(
     and incoming[flip] == trial.incoming[seat]
     and every k in 0..block_width {
       trial.incoming[seat][k]
-          == (if flip > 0 {
-            sums[flip][k] +% sums[0][k]
-          } else if is_fresh {
-            sums[0][k]
-          } else {
-            before.incoming[seat][k]
-          })
+          == (if flip > 0 { sums[flip][k] +% sums[0][k] } else { before.incoming[seat][k] })
         and trial.outgoing[seat][k]
-          == if is_fresh or flip == 0 { outgoing[flip][k] } else { before.outgoing[seat][k] }
+          == if flip == 0 { outgoing[0][k] } else { before.outgoing[seat][k] }
     }
 }
 
-proof fn noting_goes_on(
+proof fn storing_goes_on(
   kept: Trial,
   before: Trial,
   trial: Trial,
@@ -148,36 +123,24 @@ proof fn noting_goes_on(
   incoming: Seats,
   outgoing: Seats,
   lane: Int,
-  is_fresh: Bool,
   flip: Int,
 ) {
-  require 0 <= lane < block_width,
-    0 <= flip < group_size,
-    is_safe(kept, sums, outgoing, lane, is_fresh)
-  require is_noting(kept, before, sums, so_far, outgoing, lane, is_fresh, flip)
-  require is_seat_noted(
-    before,
-    trial,
-    so_far,
-    incoming,
-    outgoing,
-    seat_of(lane, flip),
-    flip,
-    is_fresh,
-  )
-  claim is_noting(kept, trial, sums, incoming, outgoing, lane, is_fresh, flip + 1)
+  require 0 <= lane < block_width, 0 <= flip < group_size, is_safe(kept, sums, outgoing, lane)
+  require is_storing(kept, before, sums, so_far, outgoing, lane, flip)
+  require is_seat_stored(before, trial, so_far, incoming, outgoing, seat_of(lane, flip), flip)
+  claim is_storing(kept, trial, sums, incoming, outgoing, lane, flip + 1)
   claim every k in 0..block_width {
     fits(incoming[flip][k] + trial.outgoing[seat_of(lane, flip)][k])
   }
 
   prove every other in 0..group_size {
     every k in 0..block_width {
-      is_lane_noted(kept, trial, sums, outgoing, lane, is_fresh, flip + 1, other, k)
+      is_lane_stored(kept, trial, sums, outgoing, lane, flip + 1, other, k)
     }
   }
 }
 
-// The two halves of the exact price for swapping two places' columns.
+// The two terms of the exact price for swapping two places' columns.
 spec fn Grid.incoming(self, place: Int, other: Int) -> Int {
   cost_of(@magnitudes(other), @caps(place), @per_block)
 }
@@ -194,8 +157,8 @@ spec fn Trial.outgoing_of(self, place: Int, other: Int) -> Int {
   @outgoing[place.floor_mod(group_size)][other.floor_mod(block_width)]
 }
 
-// The halves that a swap in this place doesn't change are exact.
-spec fn Grid.has_halves(self, place: Int, other: Int, trial: Trial) -> Bool {
+// The kept half, which a swap in this place doesn't change, is exact.
+spec fn Grid.has_exact_half(self, place: Int, other: Int, trial: Trial) -> Bool {
   trial.incoming_of(place, other) == @incoming(place, other) and every flip in 1..group_size {
     trial.outgoing_of(beside(place, flip), other) == @outgoing(beside(place, flip), other)
   }
@@ -211,7 +174,7 @@ spec fn is_barred(place: Int, other: Int, trial: Trial) -> Bool {
 spec fn Grid.is_ready(self, place: Int, block: Int, trial: Trial) -> Bool {
   opaque
   every other in block * block_width..(block + 1) * block_width {
-    @has_halves(place, other, trial) or is_barred(place, other, trial)
+    @has_exact_half(place, other, trial) or is_barred(place, other, trial)
   }
 }
 
@@ -255,12 +218,12 @@ spec fn Pricer.is_round_of(self, before: Pricer) -> Bool {
 }
 
 // Puts a sweep's sums in the grid's terms.
-proof fn sums_are_halves(
+proof fn sums_are_costs(
   pricer: Pricer,
   block: Int,
   sums: Seats,
   outgoing: Seats,
-  is_fresh: Bool,
+  halves: Halves,
   flip: Int,
   k: Int,
 ) {
@@ -272,14 +235,14 @@ proof fn sums_are_halves(
     0 <= flip < group_size,
     0 <= k < block_width
   require pricer.pairing(block)
-    .has_sums(sums, outgoing, pricer.grid.per_block, pricer.grid.per_block, is_fresh)
+    .has_sums(sums, outgoing, pricer.grid.per_block, pricer.grid.per_block, halves)
 
-  claim if is_fresh { sums[0][k] == grid.incoming(place, other) }
+  claim if halves is :both { sums[0][k] == grid.incoming(place, other) }
   claim if flip > 0 {
     sums[flip][k] == grid.incoming(seat, other) - grid.incoming(place, other)
   }
 
-  claim if is_fresh or flip == 0 { outgoing[flip][k] == grid.outgoing(seat, other) }
+  claim if halves is :both or flip == 0 { outgoing[flip][k] == grid.outgoing(seat, other) }
   claim seat_of(lane, flip) == seat.floor_mod(group_size),
     seat_of(lane, 0) == place.floor_mod(group_size),
     other.floor_mod(block_width) == k
@@ -288,7 +251,7 @@ proof fn sums_are_halves(
 
   pairing = pricer.pairing(block)
   prove pairing.has_sum(
-    sums, outgoing, pricer.grid.per_block, pricer.grid.per_block, is_fresh, flip, k,
+    sums, outgoing, pricer.grid.per_block, pricer.grid.per_block, halves, flip, k,
   )
   prove seat / block_width == place / block_width
     and seat % block_width == beside(lane, flip)
@@ -298,13 +261,49 @@ proof fn sums_are_halves(
   place_is_fresh(grid, seat)
 }
 
-// What gets noted for one swap, if it's fresh, half kept or barred.
-proof fn price_is_noted(
+// Whether a trial has the kept half of a sweep's sums, for the first few flips.
+spec fn has_kept_half(trial: Trial, sums: Seats, outgoing: Seats, lane: Int, flips: Int) -> Bool {
+  trial.incoming[seat_of(lane, 0)] == sums[0] and every flip in 1..group_size {
+    flip >= flips or trial.outgoing[seat_of(lane, flip)] == outgoing[flip]
+  }
+}
+
+// A trial whose kept half has just been worked out is as good as one from the last round.
+proof fn kept_half_is_ready(
+  pricer: Pricer,
+  block: Int,
+  trial: Trial,
+  sums: Seats,
+  outgoing: Seats,
+) {
+  spec (grid, place) = (pricer.grid, pricer.probe.place)
+
+  require pricer.is_aimed(), 0 <= block < grid.costs.size
+  require pricer.pairing(block).has_sums(sums, outgoing, grid.per_block, grid.per_block, :both)
+  require has_kept_half(trial, sums, outgoing, place % block_width, group_size)
+
+  claim grid.is_ready(place, block, trial)
+
+  prove every other in block * block_width..(block + 1) * block_width {
+    grid.has_exact_half(place, other, trial)
+  } by {
+    k = other - block * block_width
+    sums_are_costs(pricer, block, sums, outgoing, :both, 0, k)
+    prove every flip in 1..group_size {
+      trial.outgoing_of(beside(place, flip), other) == grid.outgoing(beside(place, flip), other)
+    } by {
+      sums_are_costs(pricer, block, sums, outgoing, :both, flip, k)
+    }
+  }
+}
+
+// What gets stored for one swap, whether its kept half is exact or barred.
+proof fn price_is_stored(
   pricer: Pricer,
   block: Int,
   sums: Seats,
   outgoing: Seats,
-  is_fresh: Bool,
+  halves: Halves,
   flip: Int,
   k: Int,
 ) {
@@ -316,22 +315,21 @@ proof fn price_is_noted(
     0 <= flip < group_size,
     0 <= k < block_width
   require pricer.pairing(block)
-    .has_sums(sums, outgoing, pricer.grid.per_block, pricer.grid.per_block, is_fresh)
-  require is_fresh or pricer.is_ready(block)
+    .has_sums(sums, outgoing, pricer.grid.per_block, pricer.grid.per_block, halves)
+  require pricer.is_ready(block)
 
   claim is_price(
     grid,
     place,
     other,
     flip,
-    is_fresh or grid.has_halves(place, other, pricer.trials[block]),
-    noted_incoming(pricer.trials[block], sums, lane, is_fresh, flip, k),
-    noted_outgoing(pricer.trials[block], outgoing, lane, is_fresh, flip, k),
+    grid.has_exact_half(place, other, pricer.trials[block]),
+    stored_incoming(pricer.trials[block], sums, lane, flip, k),
+    stored_outgoing(pricer.trials[block], outgoing, lane, flip, k),
   )
 
-  sums_are_halves(pricer, block, sums, outgoing, is_fresh, flip, k)
-  prove is_fresh
-    or grid.has_halves(place, other, pricer.trials[block])
+  sums_are_costs(pricer, block, sums, outgoing, halves, flip, k)
+  prove grid.has_exact_half(place, other, pricer.trials[block])
     or is_barred(place, other, pricer.trials[block])
 }
 
@@ -356,26 +354,24 @@ spec fn is_price(
     }
 }
 
-proof fn sums_are_safe(pricer: Pricer, block: Int, sums: Seats, outgoing: Seats, is_fresh: Bool) {
+proof fn sums_are_safe(pricer: Pricer, block: Int, sums: Seats, outgoing: Seats, halves: Halves) {
   spec lane = pricer.probe.place % block_width
 
-  require pricer.is_aimed(), 0 <= block < pricer.grid.costs.size, is_fresh or pricer.is_ready(block)
+  require pricer.is_aimed(), 0 <= block < pricer.grid.costs.size, pricer.is_ready(block)
   require pricer.pairing(block)
-    .has_sums(sums, outgoing, pricer.grid.per_block, pricer.grid.per_block, is_fresh)
+    .has_sums(sums, outgoing, pricer.grid.per_block, pricer.grid.per_block, halves)
 
-  claim is_safe(pricer.trials[block], sums, outgoing, lane, is_fresh)
+  claim is_safe(pricer.trials[block], sums, outgoing, lane)
 
   prove every flip in 0..group_size {
     every k in 0..block_width {
-      -max_cost
-          <= noted_incoming(pricer.trials[block], sums, lane, is_fresh, flip, k)
-          <= 3 * max_cost
+      -max_cost <= stored_incoming(pricer.trials[block], sums, lane, flip, k) <= 3 * max_cost
         and -max_cost
-          <= noted_outgoing(pricer.trials[block], outgoing, lane, is_fresh, flip, k)
+          <= stored_outgoing(pricer.trials[block], outgoing, lane, flip, k)
           <= 2 * max_cost
     }
   } by {
-    price_is_noted(pricer, block, sums, outgoing, is_fresh, flip, k)
+    price_is_stored(pricer, block, sums, outgoing, halves, flip, k)
   }
 }
 
@@ -402,22 +398,14 @@ proof fn trial_is_right(
   trial: Trial,
   sums: Seats,
   outgoing: Seats,
-  is_fresh: Bool,
+  halves: Halves,
 ) {
   spec (grid, place) = (pricer.grid, pricer.probe.place)
 
-  require pricer.is_aimed(), 0 <= block < pricer.grid.costs.size, is_fresh or pricer.is_ready(block)
+  require pricer.is_aimed(), 0 <= block < pricer.grid.costs.size, pricer.is_ready(block)
   require pricer.pairing(block)
-    .has_sums(sums, outgoing, pricer.grid.per_block, pricer.grid.per_block, is_fresh)
-  require is_noted(
-    pricer.trials[block],
-    trial,
-    sums,
-    outgoing,
-    place % block_width,
-    is_fresh,
-    group_size,
-  )
+    .has_sums(sums, outgoing, pricer.grid.per_block, pricer.grid.per_block, halves)
+  require is_stored(pricer.trials[block], trial, sums, outgoing, place % block_width, group_size)
 
   claim grid.is_ready(place, block, trial), grid.is_tried(place / group_size, block, trial)
 
@@ -428,19 +416,19 @@ proof fn trial_is_right(
         place,
         other,
         flip,
-        is_fresh or grid.has_halves(place, other, pricer.trials[block]),
+        grid.has_exact_half(place, other, pricer.trials[block]),
         trial.incoming_of(beside(place, flip), other),
         trial.outgoing_of(beside(place, flip), other),
       )
     }
   } by {
     k = other - block * block_width
-    sums_are_halves(pricer, block, sums, outgoing, is_fresh, flip, k)
-    price_is_noted(pricer, block, sums, outgoing, is_fresh, flip, k)
+    sums_are_costs(pricer, block, sums, outgoing, halves, flip, k)
+    price_is_stored(pricer, block, sums, outgoing, halves, flip, k)
   }
 
   prove every other in block * block_width..(block + 1) * block_width {
-    (grid.has_halves(place, other, trial) or is_barred(place, other, trial))
+    (grid.has_exact_half(place, other, trial) or is_barred(place, other, trial))
       and every seat in place / group_size * group_size..(place / group_size + 1) * group_size {
         grid.has_price(seat, other, trial)
       }
@@ -450,7 +438,7 @@ proof fn trial_is_right(
       place,
       other,
       trial,
-      is_fresh or grid.has_halves(place, other, pricer.trials[block]),
+      grid.has_exact_half(place, other, pricer.trials[block]),
     )
   }
 }
@@ -469,7 +457,7 @@ proof fn prices_are_right(grid: Grid, place: Int, other: Int, trial: Trial, is_e
     )
   }
 
-  claim grid.has_halves(place, other, trial) or is_barred(place, other, trial)
+  claim grid.has_exact_half(place, other, trial) or is_barred(place, other, trial)
   claim every seat in place / group_size * group_size..(place / group_size + 1) * group_size {
     grid.has_price(seat, other, trial)
   } by {
@@ -548,7 +536,7 @@ proof fn costs_add_up(a: [u8], a_caps: [u8], b: [u8], b_caps: [u8], quads: Int) 
 spec fn Grid.is_kept(self, place: Int, block: Int, trial: Trial) -> Bool {
   opaque
   every other in block * block_width..(block + 1) * block_width {
-    other / group_size == place / group_size or @has_halves(place, other, trial)
+    other / group_size == place / group_size or @has_exact_half(place, other, trial)
   }
 }
 
