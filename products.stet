@@ -265,6 +265,7 @@ inline fn multiply_band<n>(
     column += tile_width
   }
 
+  // The last tile may have no right slice.
   if column + slice_width <= inputs.size {
     tile = planes[at..at + 2 * plane_size + n * vector_size]
     left_inputs = repeated(inputs, column)
@@ -274,9 +275,9 @@ inline fn multiply_band<n>(
       }
 
       here = v * vector_size
-      spec before = right[v]
+      spec before = left[v]
       add_slice(
-        edit right[v],
+        edit left[v],
         tile,
         here + plane_size,
         plane_size,
@@ -291,8 +292,8 @@ inline fn multiply_band<n>(
         v,
         column / slice_width,
         before,
-        right[v],
         left[v],
+        right[v],
       )
     }
   }
