@@ -1,5 +1,6 @@
 // A pruned table in its packed form.
-part classifier, comparison, saved, proofs/classifier, proofs/packed, proofs/saved
+part classifier, comparison, multiplication, saved
+part proofs/classifier, proofs/packed, proofs/saved
 
 import crc { crc32, crc32_of, crc32_shows_change }
 import cpu/simd512
@@ -16,7 +17,10 @@ import ./survivors {
   Pair, Position, RowPairs, all_fit, are_in_order, group_of, group_size, weight_in, zero_pair,
 }
 import ./table { Table }
-import ./tiles { Tiles, band_height, padded_groups, products_up_to, run_width, tiles_are_equal }
+import ./tiles {
+  Region, Tiles, band_height, padded_groups, prepare_run, products_up_to, run_width,
+  tiles_are_equal,
+}
 
 // The tiles hold the columns in their new order, but every method takes and gives the caller's.
 pub type Packed { pub readonly rows: Size, pub readonly columns: Size, order: Order, tiles: Tiles }
@@ -111,107 +115,3 @@ pub fn Packed.to_table(self) -> Table {
 
 // The memory that the packed form takes. The dense table takes one byte for each weight.
 pub fn Packed.size_in_bytes(self) -> Size { @tiles.size_in_bytes() + @order.size_in_bytes() }
-
-// Multiplies the pruned table by an input, which has a number for each column.
-pub fn Packed.multiply(self, input: [i8]) -> List<Int> fails Problem {
-  claim never panics
-  claim succeeds == (input.size == @columns)
-  claim if succeeds { is_product(result, @to_table(), input) }
-
-  var output = List.filled(@rows, 0)
-  @multiply_into(input, edit output)
-  output
-}
-
-// Like multiply, but overwrites an output that the caller owns, and doesn't use the heap.
-pub fn Packed.multiply_into(self, input: [i8], edit output: [Int]) fails Problem {
-  claim never allocates
-  claim never panics
-  claim terminates
-  claim succeeds == (input.size == @columns and output.size == @rows)
-  claim if succeeds { is_product(output, @to_table(), input) }
-  claim if fails { output == old output }
-
-  if input.size != @columns { fail :wrong_input_size(@columns, input.size) }
-  if output.size != @rows { fail :wrong_output_size(@rows, output.size) }
-
-  @multiply_rows(0, input, edit output)
-  proof product_is_plain(self, @to_table(), input, output)
-}
-
-// Gives the products of the rows from `first_row` on, for as many as the output has room for.
-inline fn Packed.multiply_rows(self, first_row: Size, input: [i8], edit output: [Int]) {
-  proved require input.size == @columns, @tiles.are_bands(first_row, output.size)
-  claim never panics
-  claim @has_products(first_row, output, input, @tiles.groups())
-
-  if @columns <= run_width {
-    @multiply_run(first_row, 0, input, edit output, proof_only(@reordered(input)))
-  } else {
-    @multiply_runs(first_row, input, edit output)
-  }
-}
-
-fn Packed.multiply_runs(self, first_row: Size, input: [i8], edit output: [Int]) {
-  proved require input.size == @columns,
-    @tiles.are_bands(first_row, output.size),
-    @columns > run_width
-  claim never panics
-  claim @has_products(first_row, output, input, @tiles.groups())
-
-  var gathered = [i8(0); run_width]
-  for start in 0..@columns by run_width {
-    invariant start == 0 or @has_products(first_row, output, input, start / group_size)
-
-    size = min(run_width, @columns - start)
-    @order.gather(input, start, edit gathered[..size])
-    @multiply_run(
-      first_row,
-      start / run_width,
-      gathered[..size],
-      edit output,
-      proof_only(@reordered(input)),
-    )
-  }
-}
-
-// A narrow order is applied here, while the inputs are in registers. Any other has been already.
-// `all` is the whole input in the packed order.
-inline fn Packed.multiply_run(
-  self,
-  first_row: Size,
-  run: Size,
-  inputs: [i8],
-  edit output: [Int],
-  all: ProofOnly<List<i8>>,
-) {
-  proved require @is_run(run, inputs, all), @tiles.has_room(first_row, output, run)
-  claim never panics
-  claim @tiles.has_run(first_row, old output, output, run, all)
-
-  match network.vectors_for(inputs.size) {
-    1 => @multiply_vectors<1>(first_row, run, inputs, edit output, all)
-    2 => @multiply_vectors<2>(first_row, run, inputs, edit output, all)
-    4 => @multiply_vectors<4>(first_row, run, inputs, edit output, all)
-    8 => @multiply_vectors<8>(first_row, run, inputs, edit output, all)
-    else => @multiply_vectors<network.max_vectors>(first_row, run, inputs, edit output, all)
-  }
-}
-
-simd fn Packed.multiply_vectors<n>(
-  self,
-  first_row: Size,
-  run: Size,
-  inputs: [i8],
-  edit output: [Int],
-  all: ProofOnly<List<i8>>,
-) {
-  proved require @is_run(run, inputs, all), n == network.vectors_for(inputs.size)
-  proved require @tiles.has_room(first_row, output, run)
-  claim never panics
-  claim @tiles.has_run(first_row, old output, output, run, all)
-
-  var vectors = network.load<n>(inputs)
-  if @order is :narrow(routes) { routes.reorder(edit vectors) }
-  @tiles.multiply_run(first_row, run, vectors, edit output, all)
-}

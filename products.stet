@@ -1,4 +1,5 @@
-// The multiplication kernel, which reads a band of tiles as it lies in memory.
+// The multiplication kernel, which reads a band of tiles as it lies in memory. multiplication.stet
+// shows the path that leads here.
 part of tiles
 
 // Processors multiply unsigned bytes by signed ones. So this is added to each input, and to make up
@@ -29,17 +30,16 @@ pub spec fn group_products(pairs: [Pair], inputs: [i8], group: Int) -> Int {
     + pair.second * (inputs.get(group * group_size + pair.second_position) else 0)
 }
 
+// The part of a table that one call of the kernel covers. It's one run of columns, in as many rows
+// from `first_row` on as the output has room for. `all_inputs` has every run's, in the packed
+// order.
+pub data Region { first_row: Size, run: Size, all_inputs: ProofOnly<List<i8>> }
+
 // Whether a run's products have replaced the output, if it's the first, or else been added to it.
-pub spec fn Tiles.has_run(
-  self,
-  first_row: Int,
-  before: [Int],
-  output: [Int],
-  run: Int,
-  inputs: [i8],
-) -> Bool {
-  output.size == before.size
-    and every at, total in output { total == @after_run(first_row + at, before[at], run, inputs) }
+pub spec fn Tiles.has_run(self, region: Region, before: [Int], output: [Int]) -> Bool {
+  output.size == before.size and every at, total in output {
+    total == @after_run(region.first_row + at, before[at], region.run, region.all_inputs)
+  }
 }
 
 pub spec fn Tiles.after_run(self, row: Int, before: Int, run: Int, inputs: [i8]) -> Int {
@@ -57,8 +57,8 @@ pub spec fn Tiles.are_bands(self, first_row: Int, count: Int) -> Bool {
 }
 
 // Whether the output has a number for each row of some bands, which a run can be added to.
-pub spec fn Tiles.has_room(self, first_row: Int, output: [Int], run: Int) -> Bool {
-  @are_bands(first_row, output.size) and can_add(output, run)
+pub spec fn Tiles.has_room(self, region: Region, output: [Int]) -> Bool {
+  @are_bands(region.first_row, output.size) and can_add(output, region.run)
 }
 
 pub spec fn Tiles.has_all_sums(self) -> Bool {
@@ -84,26 +84,21 @@ inline fn prepared(inputs: [i8; vector_size]) -> Vector {
   out
 }
 
-// Multiplies one run of columns by its inputs, which are in the packed order. The output is for the
-// rows from `first_row` on. The first run overwrites it, and the others add to it. Inputs that only
-// fill up the last slice meet zero weights, so they may be anything, though the proof takes them as
-// zeros. `all_inputs` has every run's.
-pub inline fn Tiles.multiply_run<n>(
-  self,
-  first_row: Size,
-  run: Size,
+// Prepares one run's inputs, which are in the packed order. Those that only fill up the last slice
+// meet zero weights, so they may be anything, though the proof takes them as zeros.
+pub inline fn prepare_run<n>(
   inputs: [[i8; vector_size]; n],
-  edit output: [Int],
-  all_inputs: ProofOnly<List<i8>>,
-) {
-  proved require @has_all_sums(), run * run_groups < @groups(), @has_room(first_row, output, run)
-  proved require min(run_slices, @slices - run * run_slices) * slice_width <= n * vector_size
+  region: ProofOnly<Region>,
+) -> [u8; n * vector_size] {
+  spec run = region.run
+  spec all_inputs = region.all_inputs
+
   proved require every at in 0..n * vector_size {
     network.byte_at(inputs, at) == (all_inputs.get(run * run_width + at) else 0)
   }
 
   claim never panics
-  claim @has_run(first_row, old output, output, run, all_inputs)
+  claim every at, input in result { input == prepared_input(all_inputs, run, at) }
 
   var flat = [u8(0); n * vector_size]
   for v in 0..n {
@@ -116,24 +111,22 @@ pub inline fn Tiles.multiply_run<n>(
     }
   }
 
-  @multiply_bands(first_row, run, flat, edit output, all_inputs)
+  flat
 }
 
-simd fn Tiles.multiply_bands(
-  self,
-  first_row: Size,
-  run: Size,
-  inputs: [u8],
-  edit output: [Int],
-  all_inputs: ProofOnly<List<i8>>,
-) {
-  require first_row + output.size <= @rows
-  proved require @has_all_sums(), run * run_groups < @groups(), @has_room(first_row, output, run)
-  proved require min(run_slices, @slices - run * run_slices) * slice_width <= inputs.size
-  proved require every at, input in inputs { input == prepared_input(all_inputs, run, at) }
-  claim never panics
-  claim @has_run(first_row, old output, output, run, all_inputs)
+// Multiplies a region by its run's prepared inputs. The first run overwrites the output, and the
+// others add to it.
+pub simd fn Tiles.walk_bands(self, region: Region, inputs: [u8], edit output: [Int]) {
+  spec all_inputs = region.all_inputs
 
+  require region.first_row + output.size <= @rows
+  proved require @has_all_sums(), region.run * run_groups < @groups(), @has_room(region, output)
+  proved require min(run_slices, @slices - region.run * run_slices) * slice_width <= inputs.size
+  proved require every at, input in inputs { input == prepared_input(all_inputs, region.run, at) }
+  claim never panics
+  claim @has_run(region, old output, output)
+
+  Region { first_row, run, .. } = region
   slices = inputs[..min(run_slices, @slices - run * run_slices) * slice_width]
   for done in 0..output.size - band_height + 1 by band_height {
     invariant every at, total in output {
