@@ -33,10 +33,10 @@ pub proof fn allowance_is_followed(
       and calibrate(dense, biases, samples, max_swaps, allowance) returns found
       and prune_after(dense, []) returns unswapped {
     pruned = unswapped.packed.to_table()
-    sums = corrected_biases(dense, biases, pruned, samples)
+    new_biases = corrected_biases(dense, biases, pruned, samples)
     swap_count = usual.report.pruning.swaps.size
     changed_count = usual.changes(dense, biases, samples)
-    count = changed_inputs(dense, biases, pruned, sums, samples).size
+    count = changed_inputs(dense, biases, pruned, new_biases, samples).size
     if swap_count == 0 or count > changed_count + allowance {
       found == usual
     } else if count > usual.report.plain_changed_count {
@@ -62,8 +62,8 @@ pub proof fn unused_allowance_is_explained(
   claim if calibrate(dense, biases, samples, max_swaps, allowance) returns found
       and prune_after(dense, []) returns unswapped {
     pruned = unswapped.packed.to_table()
-    sums = corrected_biases(dense, biases, pruned, samples)
-    count = changed_inputs(dense, biases, pruned, sums, samples).size
+    new_biases = corrected_biases(dense, biases, pruned, samples)
+    count = changed_inputs(dense, biases, pruned, new_biases, samples).size
     if count <= found.changes(dense, biases, samples) + allowance
         and not found.report.pruning.swaps.is_empty() {
       found.report.refused_changed_count == count and count > found.report.plain_changed_count

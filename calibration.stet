@@ -21,8 +21,8 @@ pub fn calibrate(
   spec made = usual.report.swaps
   spec used = result.report.pruning.swaps
   spec table = result.classifier.packed.to_table()
-  spec sums = result.classifier.biases
-  spec changed = changed_inputs(dense, biases, table, sums, samples)
+  spec new_biases = result.classifier.biases
+  spec changed = changed_inputs(dense, biases, table, new_biases, samples)
   spec plain_changed = changed_inputs(dense, biases, usual.packed.to_table(), biases, samples)
 
   claim terminates
@@ -45,7 +45,8 @@ pub fn calibrate(
   }
 
   claim if succeeds {
-    corrected_biases(dense, biases, table, samples) == sums or (sums == biases and used == made)
+    corrected_biases(dense, biases, table, samples) == new_biases
+      or (new_biases == biases and used == made)
   }
 
   claim if succeeds and allowance is none {
@@ -56,7 +57,8 @@ pub fn calibrate(
     every step in 0..=8 {
       count = eighths(step, made.size)
       if prune_after(dense, made[..count]) returns rival {
-        outranks(table, sums, used.size, rival.packed.to_table(), count, dense, biases, samples)
+        rival_table = rival.packed.to_table()
+        outranks(table, new_biases, used.size, rival_table, count, dense, biases, samples)
       }
     }
   }
@@ -65,11 +67,11 @@ pub fn calibrate(
   claim if succeeds and result.report.without_allowance is not none {
     used.is_empty()
       and result.classifier.packed.has_own_order()
-      and corrected_biases(dense, biases, table, samples) == sums
+      and corrected_biases(dense, biases, table, samples) == new_biases
   }
 
   // The rest of the report is true.
-  claim if succeeds { are_added(biases, result.report.corrections, sums) }
+  claim if succeeds { are_added(biases, result.report.corrections, new_biases) }
   claim if succeeds {
     result.report.comparison == result.classifier.compare(dense, biases, samples)
   }

@@ -4,12 +4,12 @@ part of tiles
 
 // Processors multiply unsigned bytes by signed ones. So this is added to each input, and to make up
 // for it, a row's sum starts at -128 times the sum of its weights.
-const input_bias = 128
+const input_offset = 128
 
-inline fn biased(input: i8) -> u8 {
-  claim result == input + input_bias
+inline fn made_unsigned(input: i8) -> u8 {
+  claim result == input + input_offset
 
-  u8.wrap(input) ^ input_bias
+  u8.wrap(input) ^ input_offset
 }
 
 // The sum of some groups' survivors, each times the input in its place. Missing inputs are zero.
@@ -68,14 +68,14 @@ pub spec fn Tiles.has_all_sums(self) -> Bool {
 type Vector = [u8; vector_size]
 type Sums = [i32; lanes]
 
-// Turns two tiles' inputs into what the kernel reads. They're biased, and a right slice has its
-// four groups' first inputs together, then their second, and so on. That lets its positions be used
-// in the bits where they're stored.
+// Turns two tiles' inputs into what the kernel reads. They're made unsigned, and a right slice has
+// its four groups' first inputs together, then their second, and so on. That lets its positions be
+// used in the bits where they're stored.
 inline fn prepared(inputs: [i8; vector_size]) -> Vector {
-  claim every k in 0..vector_size { result[k] == inputs[unprepared(k)] + input_bias }
+  claim every k in 0..vector_size { result[k] == inputs[unprepared(k)] + input_offset }
 
   var plain = [u8(0); vector_size], out = [u8(0); vector_size]
-  for k in 0..vector_size { plain[k] = biased(inputs[k]) }
+  for k in 0..vector_size { plain[k] = made_unsigned(inputs[k]) }
   for k in 0..vector_size {
     out[k] =
       plain[if k & slice_width == 0 { k } else { (k & 48) | ((k & 3) << 2) | ((k >> 2) & 3) }]

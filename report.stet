@@ -50,7 +50,8 @@ pub spec fn Report.adds_up(self, original: Table) -> Bool {
     }
 }
 
-pub fn compare(original: Table, take pruned: Table, take swaps: List<Swap>) -> Report {
+// Reports on what pruning took from the original.
+pub fn build_report(original: Table, take pruned: Table, take swaps: List<Swap>) -> Report {
   require pruned.rows == original.rows, pruned.columns == original.columns
   claim result.discarded.rows == original.rows, result.discarded.columns == original.columns
   claim every at, weight in original.weights {

@@ -137,10 +137,10 @@ pub spec fn eighths(step: Int, swaps: Int) -> Int {
   step * swaps / 8
 }
 
-pub spec fn are_added(biases: [i32], corrections: [Int], sums: [i32]) -> Bool {
+pub spec fn are_added(biases: [i32], corrections: [Int], new_biases: [i32]) -> Bool {
   corrections.size == biases.size
-    and sums.size == biases.size
-    and every row, sum in sums { sum == biases[row] + corrections[row] }
+    and new_biases.size == biases.size
+    and every row, bias in new_biases { bias == biases[row] + corrections[row] }
 }
 
 // Whether a table with its own biases and count of swaps does at least as well as a rival that's

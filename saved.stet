@@ -69,7 +69,7 @@ pub fn Packed.to_bytes(self) -> List<u8> {
   spec unsealed = out
   seal(edit out)
   proof sealed_bytes_hold(@header(:table_2), unsealed, out, self)
-  proof classifier_shrinks(@header(:table_2))
+  proof saved_table_shrinks(@header(:table_2))
   proof held_table_loads(@header(:table_2), out, self)
   out
 }

@@ -179,9 +179,10 @@ test "a saved order that moves nothing loads as no order at all" {
 
 // How much room a saved table takes.
 
-type ClassifierWidth = Int where 64 <= it <= 2048
+// At these widths, README.md promises that four rows save in fewer bytes than dense ones.
+type ShrinkingWidth = Int where 64 <= it <= 2048
 
-test "four shuffled rows save in fewer bytes than dense ones" (width: ClassifierWidth) {
+test "four shuffled rows save in fewer bytes than dense ones" (width: ShrinkingWidth) {
   expect packed_in(drawn_rows(4, width, :uniform), shuffled(width, 1)).to_bytes().size < 4 * width
 }
 

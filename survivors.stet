@@ -115,11 +115,12 @@ pub spec fn Pair.is_best_of(self, group: [i8; group_size]) -> Bool {
     and every other in 0..group_size {
       other == first
         or other == second
-        or (outranks(group, first, other) and outranks(group, second, other))
+        or (outweighs(group, first, other) and outweighs(group, second, other))
     }
 }
 
-spec fn outranks(group: [i8; group_size], kept: Int, other: Int) -> Bool {
+// Whether one weight has the larger magnitude, or ties and comes first.
+spec fn outweighs(group: [i8; group_size], kept: Int, other: Int) -> Bool {
   require 0 <= kept < group_size, 0 <= other < group_size
 
   lead = Int(group[kept]).abs() - Int(group[other]).abs()

@@ -57,7 +57,7 @@ pub spec fn Tiles.pairs(self, row: Int) -> [Pair] {
 pub spec fn Tiles.has_sums(self, row: Int) -> Bool {
   opaque
   every run in 0..@slices.ceil_div(run_slices) {
-    @layout().first_sum(@bytes, row, run) == -input_bias * weight_of(run_of(@pairs(row), run))
+    @layout().first_sum(@bytes, row, run) == -input_offset * weight_of(run_of(@pairs(row), run))
   }
 }
 
@@ -180,7 +180,7 @@ pub simd fn Tiles.store_row(edit self, row: Size, pairs: RowPairs) {
     proof band_ends_inside(layout, row, run * run_planes)
     edit bytes = @bytes[..]
     spec at_first = bytes
-    first_sum = -input_bias * (sum_of(firsts) + sum_of(seconds))
+    first_sum = -input_offset * (sum_of(firsts) + sum_of(seconds))
     store_word(edit bytes, band.place_of_sum(row), u32.wrap(first_sum))
     proof weight_splits(pairs, run, firsts, seconds)
     proof sum_is_stored(layout, old @bytes, at_first, bytes, row, pairs, run, first_sum)

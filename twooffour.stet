@@ -9,7 +9,7 @@ import ./order { Order }
 import ./packed { dense_scores, first_highest, own_order_saves_smallest, pack }
 import ./problem
 import ./proofs/losses { gains_add_up }
-import ./report { compare, report_has_loss }
+import ./report { build_report, report_has_loss }
 import ./rules {
   are_added, can_run, changed_inputs, corrected_biases, correction, decision, eighths, is_pruned,
   least_loss, nearest_mean, order_after, outranks, reduces_loss, row_loss, shortfall,
@@ -78,7 +78,7 @@ fn prune_as(original: Table, take arrangement: Arrangement) -> Pruning {
   order = Order.of(arrangement.columns) else panic("swaps leave every column in one place")
   survivors = pack(original, order)
   spec listed = arrangement.columns
-  measured = compare(original, survivors.to_table(), arrangement.swaps)
+  measured = build_report(original, survivors.to_table(), arrangement.swaps)
   proof report_has_loss(measured, original, survivors.to_table(), listed)
   Pruning { report: measured, packed: survivors }
 }

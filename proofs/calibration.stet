@@ -78,8 +78,8 @@ spec fn Target.changes(self, candidate: Candidate) -> Int {
 spec fn Target.counts_unswapped(self, count: Int) -> Bool {
   if prune_after(@dense, []) returns unswapped {
     pruned = unswapped.packed.to_table()
-    sums = corrected_biases(@dense, @biases, pruned, @samples)
-    count == changed_inputs(@dense, @biases, pruned, sums, @samples).size
+    new_biases = corrected_biases(@dense, @biases, pruned, @samples)
+    count == changed_inputs(@dense, @biases, pruned, new_biases, @samples).size
   }
 }
 

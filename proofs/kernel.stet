@@ -9,7 +9,7 @@ spec data Kernel { planes: List<u8>, plane_size: PlaneSize, inputs: List<u8> }
 const max_slice_sum = 1 << 18
 
 // A run keeps 512 weights of a row.
-const max_first_sum = input_bias * 128 * 2 * run_groups
+const max_first_sum = input_offset * 128 * 2 * run_groups
 
 spec fn byte_in(bytes: [u8], at: Int) -> u8 { bytes.get(at) else 0 }
 

@@ -8,7 +8,7 @@ spec fn unprepared(at: Int) -> Int {
 
 spec fn prepared_input(inputs: [i8], run: Int, at: Int) -> Int {
   opaque
-  (inputs.get(run * run_width + unprepared(at)) else 0) + input_bias
+  (inputs.get(run * run_width + unprepared(at)) else 0) + input_offset
 }
 
 // Whether the kernel's row reads this row of the tiles, and this run's inputs.
@@ -70,21 +70,21 @@ proof fn row_is_exact(kernel: Kernel, within: Int, tiles: Tiles, row: Int, run: 
   prove every slice in 0..slices {
     every group in 0..slice_groups {
       whole = run * run_groups + slice * slice_groups + group
-      kernel.group_sum(within, slice, group) == biased_products(tiles.pairs(row), inputs, whole)
+      kernel.group_sum(within, slice, group) == offset_products(tiles.pairs(row), inputs, whole)
     }
   } by {
     group_is_exact(kernel, within, tiles, row, run, inputs, slice, group)
   }
 
-  bias_adds_up(kernel, within, tiles.pairs(row), inputs, run * run_groups, slices)
+  offset_adds_up(kernel, within, tiles.pairs(row), inputs, run * run_groups, slices)
 }
 
-spec fn biased_products(pairs: [Pair], inputs: [i8], group: Int) -> Int {
+spec fn offset_products(pairs: [Pair], inputs: [i8], group: Int) -> Int {
   pair = pairs.get(group) else return 0
-  group_products(pairs, inputs, group) + input_bias * (pair.first + pair.second)
+  group_products(pairs, inputs, group) + input_offset * (pair.first + pair.second)
 }
 
-proof fn bias_adds_up(
+proof fn offset_adds_up(
   kernel: Kernel,
   within: Int,
   pairs: [Pair],
@@ -98,7 +98,7 @@ proof fn bias_adds_up(
   require every slice in 0..slices {
     every group in 0..slice_groups {
       kernel.group_sum(within, slice, group)
-        == biased_products(pairs, inputs, start + slice * slice_groups + group)
+        == offset_products(pairs, inputs, start + slice * slice_groups + group)
     }
   }
 
@@ -106,12 +106,12 @@ proof fn bias_adds_up(
 
   claim kernel.total(within, slices)
     == kernel.first_sum(within)
-      + input_bias * weight_of(pairs[start..end])
+      + input_offset * weight_of(pairs[start..end])
       + products_up_to(pairs, inputs, end)
       - products_up_to(pairs, inputs, start)
 
   if slices > 0 {
-    bias_adds_up(kernel, within, pairs, inputs, start, slices - 1)
+    offset_adds_up(kernel, within, pairs, inputs, start, slices - 1)
     prove weight_of(pairs[start..end])
       == weight_of(pairs[start..end - 4]) + weight_of(pairs[end - 4..end])
     prove pairs[end - 4..end] == [pairs[end - 4], pairs[end - 3], pairs[end - 2], pairs[end - 1]]
@@ -155,7 +155,7 @@ proof fn group_is_exact(
     0 <= slice < kernel.inputs.size / slice_width,
     0 <= group < slice_groups
 
-  claim kernel.group_sum(within, slice, group) == biased_products(tiles.pairs(row), inputs, whole)
+  claim kernel.group_sum(within, slice, group) == offset_products(tiles.pairs(row), inputs, whole)
 
   (plane, is_right) = (1 + slice / 2 * tile_planes, slice % 2 == 1)
   side = if is_right { 3 } else { 1 }
@@ -201,5 +201,5 @@ proof fn input_is_prepared(
   require every each, input in kernel.inputs { input == prepared_input(inputs, run, each) }
 
   claim product(byte_in(kernel.inputs, at), weight)
-    == i8.wrap(weight) * (inputs.get(place) else 0) + input_bias * i8.wrap(weight)
+    == i8.wrap(weight) * (inputs.get(place) else 0) + input_offset * i8.wrap(weight)
 }

@@ -148,7 +148,7 @@ proof fn sealed_bytes_hold(header: Header, unsealed: [u8], sealed: [u8], packed:
   header_is_first(sealed)
 }
 
-proof fn classifier_shrinks(header: Header) {
+proof fn saved_table_shrinks(header: Header) {
   spec size = row_size(header.columns.ceil_div(group_size))
 
   require header.format is :table_2

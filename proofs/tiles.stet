@@ -187,7 +187,7 @@ spec fn Layout.is_stored(
     }
   })
     and (every run in 0..runs {
-      @first_sum(bytes, row, run) == -input_bias * weight_of(run_of(pairs.list(), run))
+      @first_sum(bytes, row, run) == -input_offset * weight_of(run_of(pairs.list(), run))
     })
     and every group in 0..min(slices * slice_groups, pairs.list().size) {
       @pair(bytes, row, group) == pairs.list()[group]
@@ -225,7 +225,7 @@ proof fn sum_is_stored(
   require layout.is_valid(), 0 <= row < layout.rows, 0 <= run < layout.runs()
   require layout.is_stored(first, before, row, pairs, run, run * run_slices)
   require is_written(before, bytes, layout.offset(row, run * run_planes), u32.wrap(sum))
-  require sum == -input_bias * weight_of(run_of(pairs.list(), run))
+  require sum == -input_offset * weight_of(run_of(pairs.list(), run))
   claim layout.is_stored(first, bytes, row, pairs, run + 1, run * run_slices)
 
   prove every other in 0..layout.rows {
