@@ -18,7 +18,7 @@ pub const small_input: List<i8> = [1, 2, 3, 4, 5, 6, 7, 8]
 
 pub fn small_table() -> Packed { prune(table_of(small_rows)).packed }
 
-// README.md's example of calibrating.
+// The example in docs/calibrating.md.
 pub const wider_rows: Rows = [[4, 2, 3, 1, 9, 9, 6, 8], [0, 8, 4, 8, 8, 6, 5, 3]]
 
 pub const wider_samples: Rows = [

@@ -198,7 +198,7 @@ fn nearest_mean(numbers: [Int]) -> Int {
   total.sign() * ((2 * total.abs() + numbers.size) / (2 * numbers.size))
 }
 
-// The saved form, in README.md's words.
+// The saved form, in the words of docs/format.md.
 pub fn saved(rows: Rows, order: [Int], version: u8) -> List<u8> {
   var bytes = concat(["2of4", [version]])
   for count in [rows.size, order.size] {

@@ -1,6 +1,6 @@
 // A packed table or a classifier as bytes, so that it can be pruned on one machine and used on
-// another. The format doesn't depend on how the tiles lie in memory. README.md describes it, for
-// other programs to read.
+// another. The format doesn't depend on how the tiles lie in memory. docs/format.md describes it,
+// for other programs to read.
 part of packed
 
 const header_size = 22
