@@ -62,8 +62,6 @@ fn Target.find_usual_winner(self, max_swaps: Size?) -> Choice {
     count = @count_changed(candidate.classifier)
     if step == 0 { unswapped_changed_count = count }
     prove @is_candidate(candidate, swaps)
-    prove @leads(candidate, swaps, step)
-    prove if count > fewest { @leads(best, swaps, step) }
     prove if count <= fewest {
       every done in 0..step { @leads(candidate, swaps, done) }
     } by {

@@ -89,8 +89,6 @@ fn Classifier.decide_in_batches<n>(self, input: [i8]) -> Int {
       at = batch.find(highest) else panic("one of the scores is the highest")
       (best_row, best_score) = (first_row + at, highest)
     }
-
-    prove @leads(input, best_row, first_row + batch.size)
   }
 
   best_row

@@ -161,8 +161,6 @@ simd fn Grid.refresh(edit self, block: Size) {
 
     @costs[block][lane] = -max_cost
   }
-
-  proof block_is_replaced(old self, self, block)
 }
 
 // Returns the places' costs.

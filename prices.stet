@@ -245,13 +245,7 @@ inline fn store_kept_halves<n>(
     has_kept_half(trials[b], incoming[b], outgoing[b], lane, group_size)
   }
 
-  for b in 0..n {
-    invariant every done in 0..b {
-      has_kept_half(trials[done], incoming[done], outgoing[done], lane, group_size)
-    }
-
-    trials[b].store_kept_half(incoming[b], outgoing[b], lane)
-  }
+  for b in 0..n { trials[b].store_kept_half(incoming[b], outgoing[b], lane) }
 }
 
 inline fn Trial.store_kept_half(edit self, incoming: Seats, outgoing: Seats, lane: Int) {
@@ -262,7 +256,6 @@ inline fn Trial.store_kept_half(edit self, incoming: Seats, outgoing: Seats, lan
   for flip in 1..group_size {
     invariant has_kept_half(self, incoming, outgoing, lane, flip)
 
-    proof flips_are_beside(lane, flip)
     for k in 0..block_width { @outgoing[(lane ^ flip) & 3][k] = outgoing[flip][k] }
   }
 }

@@ -106,9 +106,6 @@ pub inline fn prepare_run<n>(
 
     ready = prepared(inputs[v])
     for k in 0..vector_size { flat[v * vector_size + k] = ready[k] }
-    prove every at in v * vector_size..(v + 1) * vector_size {
-      flat[at] == prepared_input(all_inputs, run, at)
-    }
   }
 
   flat

@@ -206,6 +206,7 @@ fn Packed.write_rows(self, edit bytes: [u8]) {
   size = row_size(groups)
   var pairs = RowPairs.zeros(@tiles.groups())
   for row in 0..@rows {
+    // The rows so far read back as the tiles have them.
     invariant every done in 0..row { saved_row(bytes, @columns, done) == @tiles.pairs(done) }
 
     @tiles.load_row(row, edit pairs)

@@ -151,19 +151,6 @@ inline fn add_kept_half(
 
   add_lesser(edit incoming[0], other.magnitudes, repeated(own.caps, lane))
   for flip in 1..group_size {
-    invariant every each in 0..group_size {
-      if 1 <= each < flip {
-        is_lesser_added(
-          (old outgoing)[each],
-          outgoing[each],
-          other.caps,
-          repeated(own.magnitudes, beside(lane, each)),
-        )
-      } else {
-        outgoing[each] == (old outgoing)[each]
-      }
-    }
-
     proof flips_are_beside(lane, flip)
     add_lesser(edit outgoing[flip], other.caps, repeated(own.magnitudes, lane ^ flip))
   }

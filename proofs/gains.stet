@@ -205,10 +205,6 @@ proof fn place_is_kept(before: Grid, after: Grid, one: Int, other: Int, place: I
     or (after.magnitudes(place) == before.magnitudes(place)
       and after.cost(place) == before.cost(place))
 
-  prove every flip in 1..group_size {
-    after.magnitudes(beside(place, flip)) == before.magnitudes(beside(place, flip))
-  }
-
   place_is_fresh(before, place)
   place_is_fresh(after, place)
 }

@@ -125,8 +125,6 @@ proof fn row_has_lanes(
   prove signs[at + 4] == is_high[at + 4] -% is_high[at]
     and signs[at + 8] == is_high[at + 8] -% is_high[at]
     and signs[at + 12] == is_high[at + 12] -% is_high[at]
-  prove factors[at + 8] == signs[at + 4] +% (signs[at + 8] <<% radix_bits)
-    and factors[at + 12] == signs[at + 8] +% (signs[at + 12] <<% radix_bits)
   factor_is_signed(is_high[at], is_high[at + 8], is_high[at + 12])
 }
 

@@ -258,7 +258,6 @@ proof fn sums_are_costs(
     and seat >= 0
   prove other / block_width == block and other % block_width == k
   place_is_fresh(grid, other)
-  place_is_fresh(grid, seat)
 }
 
 // Whether a trial has the kept half of a sweep's sums, for the first few flips.
@@ -423,7 +422,6 @@ proof fn trial_is_right(
     }
   } by {
     k = other - block * block_width
-    sums_are_costs(pricer, block, sums, outgoing, halves, flip, k)
     price_is_stored(pricer, block, sums, outgoing, halves, flip, k)
   }
 
@@ -474,7 +472,6 @@ proof fn own_swap_gains_nothing(grid: Grid, place: Int, other: Int) {
     place / group_size == other / group_size
   claim grid.incoming(place, other) + grid.outgoing(place, other) >= grid.cost(place)
 
-  place_is_fresh(grid, place)
   place_is_fresh(grid, other)
   (own, given, own_caps, given_caps) =
     (grid.magnitudes(place), grid.magnitudes(other), grid.caps(place), grid.caps(other))
